@@ -1,0 +1,22 @@
+import ./cell { Cell }
+import ./route { Route, horizon, standing_at }
+
+// Makes a route from steps such as "ee.s", where a period is a wait.
+pub fn walk(x: Int, y: Int, steps: Str) -> Route {
+  var cells = standing_at(Cell(x, y))
+  for tick, step in steps.bytes {
+    if "eswn".find(step) is some(side) { cells[tick + 1..].fill(cells[tick].neighbors()[side]) }
+  }
+
+  cells
+}
+
+// The rule in SPEC.md's words: one cell at one tick, or a swap.
+pub fn collide(a: Route, b: Route) -> Bool {
+  for tick in 0..=horizon {
+    if a[tick] == b[tick] { return true }
+    if tick > 0 and a[tick] == b[tick - 1] and b[tick] == a[tick - 1] { return true }
+  }
+
+  false
+}

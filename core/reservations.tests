@@ -1,0 +1,33 @@
+import ./helpers { collide, walk }
+
+fn Reservations.has_room_for(self, wanted: Route) -> Bool {
+  for tick, to in wanted {
+    if not @at(tick).allows(wanted[max(tick - 1, 0)], to) { return false }
+  }
+
+  true
+}
+
+test "a booking shuts out exactly the routes that would collide with it" {
+  steps = ["e", "s", "w", "n", "."]
+  walks = steps.flat_map(first => steps.map(second => "{first}{second}"))
+  for booked in walks.map(path => walk(3, 3, path)) {
+    var stack = Reservations(8, 8)
+    stack.book(booked)
+    for (x, y) in [(3, 3), (4, 3), (3, 4), (2, 2), (5, 3), (3, 2)] {
+      for wanted in walks.map(path => walk(x, y, path)) {
+        expect stack.has_room_for(wanted) == not collide(booked, wanted)
+      }
+    }
+  }
+}
+
+test "a route that has been rolled and canceled leaves nothing behind" {
+  var stack = Reservations(8, 8)
+  booked = walk(1, 1, "eswn")
+  stack.book(booked)
+  stack.roll([booked[0]], [booked[1]], [booked[horizon]])
+  expect stack.at(0).cells.has(Cell(2, 1)) and stack.at(horizon).cells.has(Cell(1, 1))
+  stack.cancel(walk(2, 1, "swn"))
+  expect stack.layers == Reservations(8, 8).layers
+}
