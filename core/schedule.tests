@@ -1,0 +1,69 @@
+import random
+import ./helpers { collide, walk }
+
+fn schedule_of(routes: [Route]) -> Schedule {
+  var schedule = Schedule(8, 8)
+  for cells in routes { _ = schedule.add(cells[0]) }
+  for worker in 0..routes.size { _ = schedule.lift(worker) }
+  for worker, cells in routes { schedule.book(worker, cells) }
+  schedule
+}
+
+fn Schedule.routes(self) -> List<Route> {
+  List.filled_by(@cells_at(0).size, worker => @route_of(worker))
+}
+
+test "a worker with no new plan keeps its last cell long after its route has run out" {
+  var schedule = schedule_of([walk(0, 0, "ee")])
+  for _ in 0..100 { schedule.advance() }
+  expect schedule.route_of(0) == standing_at(Cell(2, 0))
+  expect schedule.first_conflict(walk(0, 0, "eee")) == Conflict { tick: 2, worker: 0 }
+}
+
+test "a swap is a conflict, and following is not" {
+  schedule = schedule_of([walk(5, 5, ""), walk(1, 0, "e")])
+  expect schedule.first_conflict(walk(2, 0, "w")) == Conflict { tick: 1, worker: 1 }
+  expect schedule.first_conflict(walk(0, 0, "e")) is none
+}
+
+test "a file of workers pulls up behind one that's added in its way" {
+  var schedule = schedule_of([walk(0, 0, "eeeeee"), walk(1, 0, "eeeeee"), walk(0, 1, "eeeeee")])
+  expect schedule.add(Cell(4, 0)) == 3
+  expect schedule.routes()
+    == [walk(0, 0, "ee"), walk(1, 0, "ee"), walk(0, 1, "eeeeee"), walk(4, 0, "")]
+}
+
+test "routes never collide, and the boards hold just what the routes say" (seed: u16) {
+  var rng = random.new(seed), schedule = Schedule(8, 8)
+  for _ in 0..60 {
+    cell = Cell(rng.below(4), rng.below(4))
+    if schedule.holder(0, cell) is some(worker) {
+      if rng.chance(0.5) { schedule.remove(worker) }
+    } else {
+      _ = schedule.add(cell)
+    }
+
+    routes = schedule.routes()
+    for worker, cells in routes {
+      expect not routes[..worker].any(other => collide(cells, other))
+    }
+
+    rebuilt = schedule_of(routes)
+    for tick in 0..=horizon {
+      expect schedule.reserved.at(tick) == rebuilt.reserved.at(tick)
+    }
+
+    for worker, before in routes {
+      var wanted = standing_at(before[0])
+      for tick in 1..5 {
+        next = wanted[tick].neighbors()[rng.below(4)]
+        if 0 <= next.x() < 4 and 0 <= next.y() < 4 { wanted[tick..].fill(next) }
+      }
+
+      _ = schedule.lift(worker)
+      schedule.book(worker, if schedule.first_conflict(wanted) is none { wanted } else { before })
+    }
+
+    schedule.advance()
+  }
+}
