@@ -1,0 +1,98 @@
+import random
+import ./helpers { collide, walk }
+
+fn floor_where(width: Int, height: Int, is_floor: fn(Int, Int) -> Bool) -> Bitboard {
+  var floor = Bitboard(width, height)
+  for y in 0..height {
+    for x in 0..width {
+      if is_floor(x, y) { floor.add(Cell(x, y)) }
+    }
+  }
+
+  floor
+}
+
+// The plain version goes a cell at a time, and looks at the routes and not at the boards.
+fn plain_step(floor: Bitboard, routes: [Route], before: Set<Cell>, tick: Int) -> Set<Cell> {
+  taken = Set.of(routes.map(other => other[tick]))
+  moves = Set.of(routes.map(other => (other[tick - 1], other[tick])))
+  var after = Set<Cell>()
+  for from in before {
+    for (dx, dy) in [(0, 0), (1, 0), (-1, 0), (0, 1), (0, -1)] {
+      to = Cell(from.x() + dx, from.y() + dy)
+      if floor.has(to) and not taken.has(to) and not moves.has((to, from)) { after.add(to) }
+    }
+  }
+
+  after
+}
+
+fn wander(floor: Bitboard, start: Cell, edit rng: random.Rng) -> Route {
+  var cells = standing_at(start)
+  for tick in 1..=horizon {
+    next = cells[tick].neighbors()[rng.below(4)]
+    if floor.has(next) { cells[tick..].fill(next) }
+  }
+
+  cells
+}
+
+test "the spread finds the plain version's cells, and a traced route is free" (seed: u16) {
+  var rng = random.new(seed)
+  var reach = Reach()
+  var reserved = Reservations(100, 70)
+  var routes = List<Route>()
+  wall_share = each(0.0, 0.3)
+  floor = floor_where(100, 70, (_, _) => not rng.chance(wall_share))
+  for _ in 0..60 {
+    cells = wander(floor, Cell(54 + rng.below(20), 25 + rng.below(20)), edit rng)
+    if routes.any(other => collide(cells, other)) { continue }
+    reserved.book(cells)
+    routes.push(cells)
+  }
+
+  // The second search would show anything that the first left behind.
+  for _ in 0..2 {
+    start = Cell(58 + rng.below(12), 29 + rng.below(12))
+    if reserved.at(0).cells.has(start) { continue }
+    lasts = reach.spread(floor, reserved, start, none)
+    var expected = Set.of([start])
+    for tick in 1..=horizon {
+      expected = plain_step(floor, routes, expected, tick)
+      expect expected.all(cell => reach.has(tick, cell))
+      expect reach.rows.chunk(tick, rows_per_tick).sum(row => row.count_ones()) == expected.size
+      if expected.is_empty() { break }
+    }
+
+    expect lasts == not expected.is_empty()
+    if not lasts { continue }
+    end = reach.pick(reach.ends_by(horizon), rng.next()) else panic("it lasts")
+    traced = reach.trace(end, reserved, reserved)
+    expect traced[0] == start and traced[horizon] == end
+    expect not routes.any(other => collide(traced, other))
+    for tick in 1..=horizon {
+      expect floor.has(traced[tick])
+      expect traced[tick] == traced[tick - 1] or traced[tick].neighbors().has(traced[tick - 1])
+    }
+  }
+}
+
+test "a worker in a corridor ducks into a niche, and is lost without one" {
+  has_niche = each(true, false)
+  floor = floor_where(9, 2, (x, y) => y == 0 or (has_niche and x == 2))
+  var reach = Reach(), reserved = Reservations(9, 2)
+  reserved.book(walk(6, 0, "wwwwww"))
+  expect reach.spread(floor, reserved, Cell(1, 0), none) == has_niche
+  if has_niche {
+    expect reach.trace(Cell(4, 0), reserved, reserved) == walk(1, 0, "es..nee")
+  }
+}
+
+test "a worker steps on a goal that another will keep, but only if it can get away again" {
+  floor = floor_where(20, 2, (x, y) => y == 0 or x == 3)
+  (distance, can_visit) = each((15, true), (5, false))
+  var reach = Reach(), reserved = Reservations(20, 2)
+  reserved.book(walk(distance, 0, "w".repeat(distance)))
+  expect reach.spread(floor, reserved, Cell(3, 1), Cell(0, 0))
+  expect reach.trace(Cell(3, 1), reserved, reserved).has(Cell(0, 0)) == can_visit
+}
