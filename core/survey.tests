@@ -1,0 +1,79 @@
+import random
+
+fn Survey.measure(edit self, goal: Cell, wanted: Cell, slice: Size) -> Job {
+  var job = @begin(goal, wanted, 0)
+  loop {
+    var allowance = slice
+    if @work(edit job, edit allowance) { return job }
+  }
+}
+
+// The plain version keeps whole distances, for every cell that can be reached.
+fn plain_distances(floor: Set<Cell>, goal: Cell) -> Map<Cell, Int> {
+  var distances = Map<Cell, Int>(), queue = Deque.of([(goal, 0)])
+  while queue.pop_front() is some((cell, distance)) {
+    if not floor.has(cell) or distances.has(cell) { continue }
+    distances[cell] = distance
+    for next in cell.neighbors() { queue.push_back((next, distance + 1)) }
+  }
+
+  distances
+}
+
+test "a field agrees with plain distances, however its work is sliced" (seed: u16, is_maze: Bool) {
+  var rng = random.new(seed), survey = Survey(90, 21), floor = Set<Cell>()
+  for y in 0..21 {
+    for x in 0..90 {
+      // The maze winds to and fro for a thousand steps.
+      is_wall = if is_maze { y % 2 == 1 and x != y / 2 % 2 * 89 } else { rng.chance(0.3) }
+      survey.set_wall(Cell(x, y), is_wall)
+      if not is_wall { floor.add(Cell(x, y)) }
+    }
+  }
+
+  for slice in [1, 37, 100_000] {
+    [goal, start] = rng.sample(floor.keys(), 2) else panic("there's plenty of floor")
+    job = survey.measure(goal, start, slice)
+    distances = plain_distances(floor, goal)
+    distance = distances.get(start) else {
+      expect job.is_exhaustive() and not job.field.covers(start)
+      continue
+    }
+
+    expect job.field.ideal_gain(start) == min(distance, 31)
+    var offered = List<(Cell, Int)>()
+    for cell, steps in plain_distances(floor, start) {
+      if steps > 31 { continue }
+      gain = distance - (distances.get(cell) else panic("it's joined to the start"))
+      expect job.field.gain(start, cell) == gain
+      if rng.chance(0.1) { offered.push((cell, gain)) }
+    }
+
+    best = offered.map(((_, gain)) => gain).max()
+    expect job.field.nearest(start, patch_of(start, offered))
+      == patch_of(start, offered.filter(((_, gain)) => gain == best))
+  }
+}
+
+fn patch_of(center: Cell, cells: [(Cell, Int)]) -> [u64; 64] {
+  var patch = [u64(0); 64]
+  for (cell, _) in cells {
+    patch[cell.y() - center.y() + 32] |= u64(1) << (cell.x() - center.x() + 32)
+  }
+
+  patch
+}
+
+test "a short trip on a large map measures only its surroundings" {
+  var survey = Survey(1000, 1000)
+  job = survey.measure(Cell(500, 500), Cell(505, 500), 100_000)
+  expect job.field.area == Area { left: 463, top: 463, width: 75, height: 75 }
+  expect not job.is_exhaustive()
+}
+
+test "a goal inside a wall can't be reached from anywhere" {
+  var survey = Survey(3, 1)
+  survey.set_wall(Cell(0, 0), true)
+  job = survey.measure(Cell(0, 0), Cell(1, 0), 10)
+  expect job.is_exhaustive() and not job.field.covers(Cell(1, 0))
+}
