@@ -5,9 +5,8 @@
 
 pub module
 
-import ./core/atlas { Atlas }
 import ./core/cell { Cell }
-import ./core/schedule { Schedule }
+import ./core/planner { Planner }
 
 // A map's width or height, from 1 to 65,472 cells.
 pub type Side = cell.Side
@@ -34,11 +33,26 @@ Refusal is Shown {
   }
 }
 
+pub data Options {
+  // The most searches for a route that one tick may run.
+  searches_per_tick: Size = 512,
+  // The most cells that one tick may measure. A new goal takes about as many as are nearer to it
+  // than its worker is, and the worker waits until that's done.
+  cells_per_tick: Size = 200_000,
+}
+
+pub type Work = planner.Work
+
+pub type Event = arrived(Worker)
+
 pub type Crowd {
   pub readonly width: Side,
   pub readonly height: Side,
-  atlas: Atlas,
-  schedule: Schedule,
+  // These can be changed between ticks.
+  pub options: Options,
+  // The planning that the latest tick did.
+  pub readonly last_work: Work = Work { searches: 0, cells: 0 },
+  planner: Planner,
   // The core numbers its workers with no gaps. These lead from its numbers to ours, and back.
   members: List<Worker> = [],
   numbers: Map<Worker, Size> = Map(),
@@ -46,28 +60,25 @@ pub type Crowd {
 }
 
 // Makes a map with no walls and no workers.
-pub fn Crowd.new(width: Side, height: Side) -> Crowd {
-  Crowd { width, height, atlas: Atlas(width, height), schedule: Schedule(width, height) }
+pub fn Crowd.new(width: Side, height: Side, options: Options = Options {}) -> Crowd {
+  Crowd { width, height, options, planner: Planner(width, height) }
 }
 
 // Whether a worker could stand on a point: it's on the map, and isn't a wall.
 pub fn Crowd.is_floor(self, point: Point) -> Bool {
-  @cell_at(point) is some(at) and @atlas.floor.has(at)
+  @cell_at(point) is some(at) and @planner.atlas.floor.has(at)
 }
 
 // Anyone who was going to cross the cell stops short of it, and is routed again.
 pub fn Crowd.add_wall(edit self, point: Point) fails Refusal {
   at = @cell_at(point) else fail :off_map(point)
   if @worker_at(point) is not none { fail :occupied(point) }
-
-  // A worker that's put there for a moment clears the cell of routes.
-  @schedule.remove(@schedule.add(at))
-  @atlas.set_wall(at, true)
+  @planner.set_wall(at, true)
 }
 
 pub fn Crowd.remove_wall(edit self, point: Point) fails Refusal {
   at = @cell_at(point) else fail :off_map(point)
-  @atlas.set_wall(at, false)
+  @planner.set_wall(at, false)
 }
 
 // Adds an idle worker.
@@ -76,28 +87,57 @@ pub fn Crowd.add(edit self, point: Point) -> Worker fails Refusal {
   if @worker_at(point) is not none { fail :occupied(point) }
   worker = Worker { id: @next_id }
   @next_id += 1
-  @numbers[worker] = @schedule.add(at)
+  @numbers[worker] = @planner.add(at)
   @members.push(worker)
   worker
 }
 
 pub fn Crowd.remove(edit self, worker: Worker) fails Refusal {
   number = @number_of(worker)
-  @schedule.remove(number)
+  @planner.remove(number)
   _ = @numbers.swap_remove(worker)
   @members.swap_remove(number)
   if @members.get(number) is some(moved) { @numbers[moved] = number }
+}
+
+// Gives a worker a goal, in place of any that it had. Once it ends a tick there, it has arrived and
+// is idle again. Any number of workers may have the same goal.
+pub fn Crowd.send(edit self, worker: Worker, goal: Point) fails Refusal {
+  @planner.set_goal(@number_of(worker), @floor_at(goal))
+}
+
+// Makes a worker idle. It stops at the nearest place where it's in nobody's way.
+pub fn Crowd.stop(edit self, worker: Worker) fails Refusal {
+  @planner.set_goal(@number_of(worker), none)
+}
+
+// Plans within the allowance, and then moves each worker by at most one cell.
+pub fn Crowd.tick(edit self) -> List<Event> {
+  allowance = Work { searches: @options.searches_per_tick, cells: @options.cells_per_tick }
+  @last_work = @planner.plan(allowance)
+  @planner.advance().map(number => Event.arrived(@members[number]))
 }
 
 // Returns every worker, in no particular order.
 pub fn Crowd.workers(self) -> [Worker] { @members }
 
 pub fn Crowd.position(self, worker: Worker) -> Point fails Refusal {
-  point_of(@schedule.cells_at(0)[@number_of(worker)])
+  point_of(@planner.position(@number_of(worker)))
+}
+
+// Returns none if the worker is idle.
+pub fn Crowd.goal(self, worker: Worker) -> Point? fails Refusal {
+  point_of(try @planner.agents[@number_of(worker)].goal)
+}
+
+// Returns where a worker is, and where it's booked to be after each of the next 31 ticks. Unless
+// it's given a new plan, it will do just that, and then wait on the last cell.
+pub fn Crowd.route(self, worker: Worker) -> List<Point> fails Refusal {
+  @planner.schedule.route_of(@number_of(worker)).map(point_of)
 }
 
 pub fn Crowd.worker_at(self, point: Point) -> Worker? {
-  @members[try @schedule.holder(0, try @cell_at(point))]
+  @members[try @planner.schedule.holder(0, try @cell_at(point))]
 }
 
 fn Crowd.number_of(self, worker: Worker) -> Size fails Refusal {

@@ -1,0 +1,142 @@
+// Decides whose route is refreshed in each tick, and what it becomes.
+import random
+import ./agent { Agent }
+import ./atlas { Atlas }
+import ./cell { Cell, Side }
+import ./reach { Reach }
+import ./route { Route, horizon }
+import ./schedule { Schedule }
+
+// A route is extended long before it runs out, so that others see where the worker is going.
+const refresh_period = 8
+
+// An amount of planning.
+pub data Work {
+  // Searches for a route, each of which covers the next 31 ticks.
+  searches: Size,
+  // Cells whose distance to a goal is measured.
+  cells: Size,
+}
+
+pub type Planner {
+  pub readonly atlas: Atlas,
+  pub readonly schedule: Schedule,
+  pub readonly agents: List<Agent> = [],
+  reach: Reach = Reach(),
+  // It only breaks ties, and has a fixed seed so that a game can be replayed.
+  rng: random.Rng = random.new(0),
+  now: Int = 0,
+  next_in_turn: Size = 0,
+  searches_left: Size = 0,
+}
+
+pub fn Planner.new(width: Side, height: Side) -> Planner {
+  Planner { atlas: Atlas(width, height), schedule: Schedule(width, height) }
+}
+
+pub fn Planner.add(edit self, at: Cell) -> Size {
+  @agents.push(Agent {})
+  @schedule.add(at)
+}
+
+// The last worker takes the removed one's number.
+pub fn Planner.remove(edit self, worker: Size) {
+  @set_goal(worker, none)
+  @agents.swap_remove(worker)
+  @schedule.remove(worker)
+}
+
+pub fn Planner.set_wall(edit self, at: Cell, is_wall: Bool) {
+  // A worker that's put there for a moment clears the cell of routes.
+  if is_wall { @schedule.remove(@schedule.add(at)) }
+  @atlas.set_wall(at, is_wall)
+}
+
+pub fn Planner.set_goal(edit self, worker: Size, goal: Cell?) {
+  if goal == @agents[worker].goal { return }
+  if goal is some(new_goal) { @atlas.acquire(new_goal) }
+  if @agents[worker].goal is some(old_goal) { @atlas.release(old_goal) }
+  @agents[worker] = Agent { goal }
+}
+
+// Refreshes the routes that are due, and returns the work that it did. Workers take turns, and the
+// next call goes on from where the allowance ran out.
+pub fn Planner.plan(edit self, allowance: Work) -> Work {
+  for worker in 0..@agents.size {
+    if @agents[worker].due <= @now and @agents[worker].goal is some(goal) {
+      @atlas.request(goal, @position(worker))
+    }
+  }
+
+  cells = @atlas.measure(allowance.cells)
+  @searches_left = allowance.searches
+  for _ in 0..@agents.size {
+    if @searches_left == 0 { break }
+    worker = @next_in_turn % @agents.size
+    if @needs_route(worker) { @refresh(worker) }
+    @next_in_turn = worker + 1
+  }
+
+  Work { searches: allowance.searches - @searches_left, cells }
+}
+
+// Moves everyone by one tick, and returns those who have arrived.
+pub fn Planner.advance(edit self) -> List<Size> {
+  @schedule.advance()
+  @now += 1
+  var arrived = List<Size>()
+  for worker in 0..@agents.size {
+    if @agents[worker].goal == @position(worker) {
+      @set_goal(worker, none)
+      arrived.push(worker)
+    }
+  }
+
+  arrived
+}
+
+pub fn Planner.position(self, worker: Size) -> Cell { @schedule.cells_at(0)[worker] }
+
+// Returns the worker's goal, if the way to it is known.
+fn Planner.heading(self, worker: Size, from: Cell) -> Cell? {
+  goal = try @agents[worker].goal
+  if @atlas.field_to(goal).covers(from) { goal } else { none }
+}
+
+// A worker with nowhere to go only needs a route if it's still walking.
+fn Planner.needs_route(self, worker: Size) -> Bool {
+  if @agents[worker].due > @now { return false }
+  at = @position(worker)
+  @heading(worker, at) is not none or @schedule.cells_at(horizon)[worker] != at
+}
+
+fn Planner.refresh(edit self, worker: Size) {
+  start = @schedule.lift(worker)[0]
+  found = @search(worker, start) else panic("the route that was lifted is still free")
+  @schedule.book(worker, found)
+
+  // One that's waiting for its field stays due, so that it sets off as soon as that's ready.
+  if @agents[worker].goal == @heading(worker, start) { @agents[worker].due = @now + refresh_period }
+}
+
+// Finds the best route around everyone else's, for a worker whose own has been lifted.
+fn Planner.search(edit self, worker: Size, start: Cell) -> Route? {
+  @searches_left -= 1
+  heading = @heading(worker, start)
+  if not @reach.spread(@atlas.floor, @schedule.reserved, start, heading) { return none }
+  end = @end_toward(heading) else @nearest_end()
+  @reach.trace(end, @schedule.reserved, @schedule.reserved)
+}
+
+fn Planner.end_toward(edit self, heading: Cell?) -> Cell? {
+  ends = @atlas.field_to(try heading).nearest(@reach.start, @reach.ends_by(horizon))
+  @reach.pick(ends, @rng.next())
+}
+
+fn Planner.nearest_end(edit self) -> Cell {
+  for tick in 0..=horizon {
+    if @reach.pick(@reach.ends_by(tick), @rng.next()) is some(end) { return end }
+  }
+
+  panic("the spread lasted to the horizon")
+}
