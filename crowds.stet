@@ -7,6 +7,7 @@ pub module
 
 import ./core/cell { Cell }
 import ./core/planner { Planner }
+import ./core/progress
 
 // A map's width or height, from 1 to 65,472 cells.
 pub type Side = cell.Side
@@ -33,7 +34,13 @@ Refusal is Shown {
   }
 }
 
+// A number of ticks, which is at least 1.
+pub type Patience = progress.Patience
+
 pub data Options {
+  // A worker is stuck once it has gone this many ticks without getting nearer to its goal than it
+  // has already been, whatever the cause.
+  stuck_after: Patience = 100,
   // The most searches for a route that one tick may run.
   searches_per_tick: Size = 512,
   // The most cells that one tick may measure. A new goal takes about as many as are nearer to it
@@ -43,7 +50,9 @@ pub data Options {
 
 pub type Work = planner.Work
 
-pub type Event = arrived(Worker)
+// A stuck worker keeps its goal and keeps trying. It isn't reported again until it has made
+// headway.
+pub type Event = arrived(Worker) | stuck(Worker)
 
 pub type Crowd {
   pub readonly width: Side,
@@ -115,7 +124,10 @@ pub fn Crowd.stop(edit self, worker: Worker) fails Refusal {
 pub fn Crowd.tick(edit self) -> List<Event> {
   allowance = Work { searches: @options.searches_per_tick, cells: @options.cells_per_tick }
   @last_work = @planner.plan(allowance)
-  @planner.advance().map(number => Event.arrived(@members[number]))
+  @planner.advance(@options.stuck_after).map(((number, news)) => match news {
+    :arrived => Event.arrived(@members[number])
+    :stuck => Event.stuck(@members[number])
+  })
 }
 
 // Returns every worker, in no particular order.
@@ -128,6 +140,10 @@ pub fn Crowd.position(self, worker: Worker) -> Point fails Refusal {
 // Returns none if the worker is idle.
 pub fn Crowd.goal(self, worker: Worker) -> Point? fails Refusal {
   point_of(try @planner.agents[@number_of(worker)].goal)
+}
+
+pub fn Crowd.is_stuck(self, worker: Worker) -> Bool fails Refusal {
+  @planner.agents[@number_of(worker)].progress.is_stuck
 }
 
 // Returns where a worker is, and where it's booked to be after each of the next 31 ticks. Unless

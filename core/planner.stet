@@ -3,6 +3,7 @@ import random
 import ./agent { Agent }
 import ./atlas { Atlas }
 import ./cell { Cell, Side }
+import ./progress { Patience }
 import ./reach { Reach }
 import ./route { Route, horizon }
 import ./schedule { Schedule }
@@ -17,6 +18,8 @@ pub data Work {
   // Cells whose distance to a goal is measured.
   cells: Size,
 }
+
+pub type News = arrived | stuck
 
 pub type Planner {
   pub readonly atlas: Atlas,
@@ -80,19 +83,26 @@ pub fn Planner.plan(edit self, allowance: Work) -> Work {
   Work { searches: allowance.searches - @searches_left, cells }
 }
 
-// Moves everyone by one tick, and returns those who have arrived.
-pub fn Planner.advance(edit self) -> List<Size> {
-  @schedule.advance()
-  @now += 1
-  var arrived = List<Size>()
+// Moves everyone by one tick, and returns those who have just arrived or become stuck.
+pub fn Planner.advance(edit self, patience: Patience) -> List<(Size, News)> {
+  var news = List<(Size, News)>()
   for worker in 0..@agents.size {
-    if @agents[worker].goal == @position(worker) {
+    goal = @agents[worker].goal else continue
+    (from, to) = (@position(worker), @schedule.cells_at(1)[worker])
+    if to == goal {
       @set_goal(worker, none)
-      arrived.push(worker)
+      news.push((worker, :arrived))
+      continue
     }
+
+    // Until a way to the goal is known, no step is nearer or farther.
+    gain = @atlas.field_to(goal).gain(from, to) else 0
+    if @agents[worker].progress.record(gain, patience) { news.push((worker, :stuck)) }
   }
 
-  arrived
+  @schedule.advance()
+  @now += 1
+  news
 }
 
 pub fn Planner.position(self, worker: Size) -> Cell { @schedule.cells_at(0)[worker] }

@@ -1,0 +1,40 @@
+// Tells when a worker is stuck. Only getting nearer to the goal than ever before counts as headway,
+// so one that shuffles to and fro is as stuck as one that stands still.
+
+pub type Patience = Int where it >= 1
+
+pub type Progress {
+  // How many steps farther from its goal the worker is than the nearest that it has been.
+  pub readonly setback: Size,
+  pub readonly ticks_without_headway: Size,
+  pub readonly is_stuck: Bool,
+}
+
+pub fn Progress.new() -> Progress {
+  Progress { setback: 0, ticks_without_headway: 0, is_stuck: false }
+}
+
+// Records a tick that took the worker `gain` steps nearer, and returns whether to report it now.
+pub fn Progress.record(edit self, gain: Int, patience: Patience) -> Bool {
+  spec is_headway = gain > old @setback
+
+  claim @setback == max(old @setback - gain, 0)
+  claim @ticks_without_headway == if is_headway { 0 } else { old @ticks_without_headway + 1 }
+  claim result == (@is_stuck and not old @is_stuck)
+
+  // No report is missed or early, and none is repeated or withdrawn until there's headway.
+  claim if @ticks_without_headway >= patience { @is_stuck }
+  claim if result { @ticks_without_headway >= patience }
+  claim if old @is_stuck { @is_stuck == not is_headway }
+
+  if gain > @setback {
+    self = Progress()
+    return false
+  }
+
+  @setback -= gain
+  @ticks_without_headway += 1
+  is_news = not @is_stuck and @ticks_without_headway >= patience
+  if is_news { @is_stuck = true }
+  is_news
+}

@@ -1,0 +1,114 @@
+import crowds { Crowd, Options, Point, Worker }
+import random
+import ./helpers { checked_tick, positions }
+
+fn random_point(crowd: Crowd, edit rng: random.Rng) -> Point {
+  Point(rng.below(crowd.width), rng.below(crowd.height))
+}
+
+// The map is small, and anything from empty to full of walls and workers.
+fn random_crowd(edit rng: random.Rng, options: Options) -> Crowd {
+  var crowd = Crowd(1 + rng.below(12), 1 + rng.below(6), options)
+  area = crowd.width * crowd.height
+  for _ in 0..rng.below(1 + area / 2) { crowd.add_wall(random_point(crowd, edit rng)) }
+  for _ in 0..=rng.below(area) {
+    point = random_point(crowd, edit rng)
+    if crowd.is_floor(point) and crowd.worker_at(point) is none { _ = crowd.add(point) }
+  }
+
+  crowd
+}
+
+fn random_call(edit crowd: Crowd, edit rng: random.Rng) {
+  (point, goal) = (random_point(crowd, edit rng), random_point(crowd, edit rng))
+  if crowd.worker_at(point) is some(worker) {
+    match rng.below(8) {
+      0 => crowd.remove(worker)
+      1 => crowd.stop(worker)
+      else => if crowd.is_floor(goal) { crowd.send(worker, goal) }
+    }
+  } else if not crowd.is_floor(point) {
+    if rng.chance(0.3) { crowd.remove_wall(point) }
+  } else if rng.chance(0.2) {
+    crowd.add_wall(point)
+  } else if rng.chance(0.2) {
+    _ = crowd.add(point)
+  }
+}
+
+test "whatever is called, moves are safe, and so are the routes that are left" (seed: u32) {
+  var rng = random.new(seed), crowd = random_crowd(edit rng, Options {})
+  for _ in 0..60 {
+    for _ in 0..4 { random_call(edit crowd, edit rng) }
+    crowd.options = Options { searches_per_tick: rng.below(40), cells_per_tick: rng.below(200) }
+    _ = checked_tick(edit crowd)
+  }
+
+  crowd.options.searches_per_tick = 0
+  routes = crowd.workers().map(worker => crowd.route(worker))
+  for tick in 1..40 {
+    _ = checked_tick(edit crowd)
+    expect positions(crowd) == routes.map(cells => cells[min(tick, 31)])
+  }
+}
+
+test "the same calls give the same moves" (seed: u32) {
+  play = List.filled_by(2, _ => {
+    var rng = random.new(seed), crowd = random_crowd(edit rng, Options { searches_per_tick: 30 })
+    List.filled_by(20, _ => {
+      random_call(edit crowd, edit rng)
+      (crowd.tick(), positions(crowd))
+    })
+  })
+
+  expect play[0] == play[1]
+}
+
+fn plain_distance(crowd: Crowd, from: Point, goal: Point) -> Int? {
+  var seen = Set<Point>(), queue = Deque.of([(from, 0)])
+  while queue.pop_front() is some((at, steps)) {
+    if at == goal { return steps }
+    if not crowd.is_floor(at) or seen.has(at) { continue }
+    seen.add(at)
+    for (dx, dy) in [(1, 0), (-1, 0), (0, 1), (0, -1)] {
+      queue.push_back((Point(at.x + dx, at.y + dy), steps + 1))
+    }
+  }
+
+  none
+}
+
+data Record { distance: Int?, tick: Int }
+
+test "reports come exactly when a worker's best distance has stood for that long" (seed: u32) {
+  var rng = random.new(seed), records = Map<Worker, Record>()
+  stuck_after = 1 + rng.below(6)
+  var crowd = random_crowd(edit rng, Options { stuck_after, searches_per_tick: 30 })
+  for worker in copy crowd.workers() {
+    goal = random_point(crowd, edit rng)
+    if not crowd.is_floor(goal) { continue }
+    crowd.send(worker, goal)
+    records[worker] = Record {
+      distance: plain_distance(crowd, crowd.position(worker), goal),
+      tick: 0,
+    }
+  }
+
+  for tick in 1..=30 {
+    events = checked_tick(edit crowd)
+    for worker in crowd.workers() {
+      var waited = 0
+      if crowd.goal(worker) is some(goal) and edit records.get(worker) is some(best) {
+        distance = plain_distance(crowd, crowd.position(worker), goal)
+        if distance is some(now) and best.distance is some(least) and now < least {
+          best = Record { distance, tick }
+        }
+
+        waited = tick - best.tick
+      }
+
+      expect events.has(:stuck(worker)) == (waited == stuck_after)
+      expect crowd.is_stuck(worker) == (waited >= stuck_after)
+    }
+  }
+}
