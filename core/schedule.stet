@@ -31,6 +31,8 @@ pub inline fn Schedule.cells_at(self, tick: Tick) -> [Cell] { @columns[@slot(tic
 
 inline fn Schedule.slot(self, tick: Tick) -> Tick { (@present + tick) % (horizon + 1) }
 
+pub fn Schedule.has_route(self, worker: Size) -> Bool { @cells_at(0)[worker] != nowhere }
+
 pub fn Schedule.route_of(self, worker: Size) -> Route {
   var cells = standing_at(nowhere)
   for tick in 0..=horizon { cells[tick] = @cells_at(tick)[worker] }
@@ -84,7 +86,7 @@ pub fn Schedule.lift(edit self, worker: Size) -> Route {
 }
 
 pub fn Schedule.book(edit self, worker: Size, cells: Route) {
-  require @cells_at(0)[worker] == nowhere
+  require not @has_route(worker)
 
   @reserved.book(cells)
   for tick, cell in cells { @columns[@slot(tick)][worker] = cell }
