@@ -1,10 +1,21 @@
 // What one worker wants, and how it has been getting on.
 import ./cell { Cell }
 import ./progress { Progress }
+import ./route { Tick, horizon }
+
+// How many steps a worker tries to push through. A shorter push moves fewer others, so in a crush
+// it may work where a long one jammed.
+const strides: [Tick; 3] = [horizon, 4, 1]
 
 pub data Agent {
   goal: Cell? = none,
   progress: Progress = Progress(),
   // The tick from which its route should be refreshed.
   due: Int = 0,
+  // How many of its pushes have jammed since it last got through.
+  jams: Size = 0,
 }
+
+pub fn Agent.stride(self) -> Tick { strides[@jams % strides.size] }
+
+pub fn Agent.may_move(self, other: Agent) -> Bool { @goal is not none and other.goal is none }

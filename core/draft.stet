@@ -24,6 +24,9 @@ pub fn Draft.pin(edit self, cells: Route) {
   @pinned_routes.push(cells)
 }
 
+// Whether the worker who stands on a cell is pinned.
+pub fn Draft.is_pinned(self, position: Cell) -> Bool { @pinned.at(0).cells.has(position) }
+
 pub fn Draft.displace(edit self, edit booked: Schedule, worker: Size) {
   cells = booked.lift(worker)
   if not @originals.has(worker) { @originals[worker] = cells }

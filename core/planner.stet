@@ -1,15 +1,21 @@
 // Decides whose route is refreshed in each tick, and what it becomes.
+part pushing
+
 import random
 import ./agent { Agent }
 import ./atlas { Atlas }
 import ./cell { Cell, Side }
+import ./draft { Draft }
 import ./progress { Patience }
 import ./reach { Reach }
-import ./route { Route, horizon }
+import ./route { Route, Tick, horizon }
 import ./schedule { Schedule }
 
 // A route is extended long before it runs out, so that others see where the worker is going.
 const refresh_period = 8
+
+// A worker puts up with this many ticks of delay, which is enough to walk around someone.
+const tolerated_delay = 2
 
 // An amount of planning.
 pub data Work {
@@ -25,6 +31,7 @@ pub type Planner {
   pub readonly atlas: Atlas,
   pub readonly schedule: Schedule,
   pub readonly agents: List<Agent> = [],
+  draft: Draft,
   reach: Reach = Reach(),
   // It only breaks ties, and has a fixed seed so that a game can be replayed.
   rng: random.Rng = random.new(0),
@@ -34,7 +41,11 @@ pub type Planner {
 }
 
 pub fn Planner.new(width: Side, height: Side) -> Planner {
-  Planner { atlas: Atlas(width, height), schedule: Schedule(width, height) }
+  Planner {
+    atlas: Atlas(width, height),
+    schedule: Schedule(width, height),
+    draft: Draft(width, height),
+  }
 }
 
 pub fn Planner.add(edit self, at: Cell) -> Size {
@@ -122,31 +133,68 @@ fn Planner.needs_route(self, worker: Size) -> Bool {
 
 fn Planner.refresh(edit self, worker: Size) {
   start = @schedule.lift(worker)[0]
-  found = @search(worker, start) else panic("the route that was lifted is still free")
+  found = @polite_route(worker, start) else panic("the route that was lifted is still free")
   @schedule.book(worker, found)
 
   // One that's waiting for its field stays due, so that it sets off as soon as that's ready.
-  if @agents[worker].goal == @heading(worker, start) { @agents[worker].due = @now + refresh_period }
+  heading = @heading(worker, start)
+  if heading == @agents[worker].goal { @agents[worker].due = @now + refresh_period }
+  goal = heading else return
+  delay = @delay_of(found, goal)
+  if delay <= tolerated_delay {
+    @agents[worker].jams = 0
+    return
+  }
+
+  outcome = @push(worker, goal, delay)
+  edit state = @agents[worker]
+  match outcome {
+    :done => {
+      state.due = @now + min(state.stride(), refresh_period)
+      state.jams = 0
+    }
+    :blocked => state.jams = 0
+    :jammed => {
+      state.due = @now + 1
+      state.jams += 1
+    }
+  }
+}
+
+// How many ticks a route loses, against one with nobody in its way.
+fn Planner.delay_of(self, cells: Route, goal: Cell) -> Int {
+  field = @atlas.field_to(goal)
+  if cells[1..].find(goal) is some(index) { return index + 1 - field.ideal_gain(cells[0]) }
+
+  // An end that's beyond the field is as bad as any can be.
+  horizon - (field.gain(cells[0], cells[horizon]) else -horizon)
+}
+
+// Every search has to be granted here.
+fn Planner.take_search(edit self) -> Bool {
+  if @searches_left == 0 { return false }
+  @searches_left -= 1
+  true
 }
 
 // Finds the best route around everyone else's, for a worker whose own has been lifted.
-fn Planner.search(edit self, worker: Size, start: Cell) -> Route? {
-  @searches_left -= 1
+fn Planner.polite_route(edit self, worker: Size, start: Cell) -> Route? {
   heading = @heading(worker, start)
-  if not @reach.spread(@atlas.floor, @schedule.reserved, start, heading) { return none }
-  end = @end_toward(heading) else @nearest_end()
+  if not (@take_search() and @reach.spread(@atlas.floor, @schedule.reserved, start, heading)) {
+    return none
+  }
+
+  end = @end_toward(heading, horizon) else @nearest_end()
   @reach.trace(end, @schedule.reserved, @schedule.reserved)
 }
 
-fn Planner.end_toward(edit self, heading: Cell?) -> Cell? {
-  ends = @atlas.field_to(try heading).nearest(@reach.start, @reach.ends_by(horizon))
+// Picks the end that's nearest to the goal, of those that are at most a stride away.
+fn Planner.end_toward(edit self, heading: Cell?, stride: Tick) -> Cell? {
+  ends = @atlas.field_to(try heading).nearest(@reach.start, @reach.ends_by(stride))
   @reach.pick(ends, @rng.next())
 }
 
 fn Planner.nearest_end(edit self) -> Cell {
-  for tick in 0..=horizon {
-    if @reach.pick(@reach.ends_by(tick), @rng.next()) is some(end) { return end }
-  }
-
-  panic("the spread lasted to the horizon")
+  @reach.soonest_end(@reach.ends_by(horizon), @rng.next())
+    else panic("the spread lasted to the horizon")
 }

@@ -118,7 +118,7 @@ fn Reach.narrow(edit self, tick: Tick, only: Cell) {
   @rows[at + row] = u64(1) << column
 }
 
-inline fn Reach.has(self, tick: Tick, cell: Cell) -> Bool {
+pub inline fn Reach.has(self, tick: Tick, cell: Cell) -> Bool {
   (column, row) = @place_of(cell)
   0 <= column < window_side
     and 0 <= row < window_side
@@ -139,6 +139,22 @@ pub fn Reach.ends_by(self, tick: Tick) -> Patch {
   ends
 }
 
+// Returns one of the given ends that the worker can get to first.
+pub simd fn Reach.soonest_end(self, ends: Patch, luck: u64) -> Cell? {
+  for tick in 0..=horizon {
+    reached = @rows[tick * rows_per_tick..][..window_side]
+    var both = [u64(0); window_side], any_cell: u64 = 0
+    for row in 0..window_side {
+      both[row] = reached[row] & ends[row]
+      any_cell |= both[row]
+    }
+
+    if any_cell != 0 { return @pick(both, luck) }
+  }
+
+  none
+}
+
 // Returns one of a patch's cells. Which one depends on `luck`, so that no direction is favored.
 pub fn Reach.pick(self, patch: Patch, luck: u64) -> Cell? {
   var used_rows: u64 = 0
@@ -153,36 +169,33 @@ fn set_bit_from(bits: u64, first: Int) -> Int {
   (bits.rotate_right(first).trailing_zeros() + first) % 64
 }
 
-// Traces a route back from an end, through the reservations that the spread was given. Where it has
-// a choice, it keeps clear of the `shunned` ones too. After that it prefers to wait, which going
-// backward means that the worker sets off early and takes few needless steps.
+// Traces a route back from an end, through the reservations that the spread was given. It waits
+// wherever it can, which going backward means that the worker sets off early and never puts off its
+// steps from one refresh to the next. Given a choice of steps, it avoids `shunned` cells too.
 pub fn Reach.trace(self, end: Cell, reserved: Reservations, shunned: Reservations) -> Route {
   require @has(horizon, end)
 
   var cells = standing_at(end)
-  for tick in reverse 1..=horizon {
-    to = cells[tick]
-    cells[tick - 1] = @step_back(tick, to, reserved.at(tick), from => {
-      not shunned.at(tick - 1).cells.has(from) and not shunned.at(tick).is_crossed(from, to)
-    })
+  for tick in reverse 0..horizon {
+    to = cells[tick + 1]
+    cells[tick] = if @has(tick, to) {
+      to
+    } else {
+      @step_back(tick, to, reserved.at(tick + 1), shunned.at(tick).cells)
+    }
   }
 
   cells
 }
 
-inline fn Reach.step_back(
-  self,
-  tick: Tick,
-  to: Cell,
-  layer: Layer,
-  is_good: fn(Cell) -> Bool,
-) -> Cell {
+// Returns a cell that the worker can be on at a tick, and step to `to` from.
+inline fn Reach.step_back(self, tick: Tick, to: Cell, next: Layer, shunned: Bitboard) -> Cell {
   [east, south, west, north] = to.neighbors()
   var possible: Cell? = none
-  for from in [to, east, west, south, north] {
-    if not @has(tick - 1, from) or layer.is_crossed(from, to) { continue }
-    if is_good(from) { return from }
-    if possible is none { possible = from }
+  for from in [east, west, south, north] {
+    if not @has(tick, from) or next.is_crossed(from, to) { continue }
+    if not shunned.has(from) { return from }
+    possible = from
   }
 
   possible else panic("every cell that's reached was reached from somewhere")

@@ -95,17 +95,20 @@ pub fn Schedule.book(edit self, worker: Size, cells: Route) {
 // Returns the earliest place where a route that isn't booked runs into one that is.
 pub fn Schedule.first_conflict(self, cells: Route) -> Conflict? {
   for tick in 1..=horizon {
-    layer = @reserved.at(tick)
-    (from, to) = (cells[tick - 1], cells[tick])
-    if layer.allows(from, to) { continue }
-
-    // A worker that crosses the other way ends the tick where this one began it.
-    held = if layer.cells.has(to) { to } else { from }
-    worker = @holder(tick, held) else panic("every reservation is on some worker's route")
-    return Conflict { tick, worker }
+    [on_cell, oncoming] = @obstacles(tick, cells[tick - 1], cells[tick])
+    if (on_cell else oncoming) is some(worker) { return Conflict { tick, worker } }
   }
 
   none
+}
+
+// Returns who is in the way of a step that ends at a tick: the worker who will be on that cell, and
+// the one who will cross the other way, and so end up where the step began.
+pub fn Schedule.obstacles(self, tick: Tick, from: Cell, to: Cell) -> [Size?; 2] {
+  on_cell = @holder(tick, to)
+  if not @reserved.at(tick).is_crossed(from, to) { return [on_cell, none] }
+  behind = @holder(tick, from)
+  [on_cell, if behind == @holder(tick - 1, to) { behind } else { none }]
 }
 
 pub fn Schedule.holder(self, tick: Tick, cell: Cell) -> Size? {
