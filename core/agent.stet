@@ -12,10 +12,18 @@ pub data Agent {
   progress: Progress = Progress(),
   // The tick from which its route should be refreshed.
   due: Int = 0,
+  // It takes a ticket when it's first held up, and keeps it for the rest of its trip. If rank rose
+  // and fell on the way, two workers could take turns at driving each other down a long corridor.
+  ticket: Size? = none,
   // How many of its pushes have jammed since it last got through.
   jams: Size = 0,
 }
 
 pub fn Agent.stride(self) -> Tick { strides[@jams % strides.size] }
 
-pub fn Agent.may_move(self, other: Agent) -> Bool { @goal is not none and other.goal is none }
+// The worker that has waited longer goes first.
+pub fn Agent.outranks(self, other: Agent) -> Bool {
+  own = @ticket else return false
+  theirs = other.ticket else return true
+  own < theirs
+}

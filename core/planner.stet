@@ -37,6 +37,7 @@ pub type Planner {
   rng: random.Rng = random.new(0),
   now: Int = 0,
   next_in_turn: Size = 0,
+  next_ticket: Size = 0,
   searches_left: Size = 0,
 }
 
@@ -87,7 +88,11 @@ pub fn Planner.plan(edit self, allowance: Work) -> Work {
   for _ in 0..@agents.size {
     if @searches_left == 0 { break }
     worker = @next_in_turn % @agents.size
+    has_whole_allowance = @searches_left == allowance.searches
     if @needs_route(worker) { @refresh(worker) }
+
+    // One that was cut off by the end of the allowance has the first turn in the next tick.
+    if @searches_left == 0 and not has_whole_allowance { break }
     @next_in_turn = worker + 1
   }
 
@@ -144,6 +149,11 @@ fn Planner.refresh(edit self, worker: Size) {
   if delay <= tolerated_delay {
     @agents[worker].jams = 0
     return
+  }
+
+  if @agents[worker].ticket is none {
+    @agents[worker].ticket = @next_ticket
+    @next_ticket += 1
   }
 
   outcome = @push(worker, goal, delay)

@@ -40,6 +40,11 @@ fn Planner.draft_push(edit self, pusher: Size, goal: Cell, delay: Int) -> Push {
   :done
 }
 
+// A worker with no way to its goal is treated as idle, however long it has waited.
+fn Planner.may_move(self, pusher: Size, other: Size) -> Bool {
+  @agents[pusher].outranks(@agents[other]) or @heading(other, @position(other)) is none
+}
+
 // Finds a route that only runs into workers whom the pusher may move. The boards don't say whose a
 // reservation is, so each of the others is pinned when a route runs into it, for the next search.
 fn Planner.forced_route(edit self, pusher: Size, start: Cell, heading: Cell?) -> Route? {
@@ -52,7 +57,7 @@ fn Planner.forced_route(edit self, pusher: Size, start: Cell, heading: Cell?) ->
     for tick in 1..=horizon {
       for obstacle in @schedule.obstacles(tick, found[tick - 1], found[tick]) {
         other = obstacle else continue
-        if @agents[pusher].may_move(@agents[other]) { continue }
+        if @may_move(pusher, other) { continue }
         is_allowed = false
         if not @draft.is_pinned(@position(other)) { @draft.pin(@schedule.route_of(other)) }
       }

@@ -1,5 +1,5 @@
-import crowds { Point, Worker }
-import ./helpers { positions, scene, ticks_to_finish }
+import crowds { Crowd, Options, Point, Worker }
+import ./helpers { checked_tick, positions, scene, ticks_to_finish }
 
 test "an idle worker leaves a doorway in time, so the other doesn't lose a tick" {
   var crowd = scene("""
@@ -47,4 +47,61 @@ test "everyone who shares a goal gets a turn on it" {
 
   for id in 0..12 { crowd.send(Worker { id }, Point(7, 1)) }
   expect ticks_to_finish(edit crowd, 100) is not none
+}
+
+// Two rooms that are 4 cells wide and 5 high, joined by a corridor along row 2.
+fn two_rooms(corridor: Int, options: Options = Options {}) -> Crowd {
+  side = "....{"#".repeat(corridor)}...."
+  scene([side, side, ".".repeat(corridor + 8), side, side].join("\n"), options)
+}
+
+test "two workers who meet in a doorway take turns, and neither goes in twice" {
+  var crowd = scene("""
+    ..#..
+    bA.Ba
+    ..#..
+    """)
+
+  var in_doorway = List<Worker>()
+  for _ in 0..7 {
+    _ = checked_tick(edit crowd)
+    if crowd.worker_at(Point(2, 1)) is some(worker) { in_doorway.push(worker) }
+  }
+
+  expect in_doorway.size == 2 and ticks_to_finish(edit crowd, 0) == 0
+}
+
+test "of two who meet deep in a corridor, the one who has waited longer never steps back" {
+  var crowd = two_rooms(80)
+  west = (crowd.add(Point(43, 2)), Point(87, 2))
+  east = (crowd.add(Point(44, 2)), Point(0, 2))
+  ((early, early_goal), (late, late_goal)) = each((west, east), (east, west))
+  crowd.send(early, early_goal)
+  _ = checked_tick(edit crowd)
+  crowd.send(late, late_goal)
+  for _ in 1..44 { _ = checked_tick(edit crowd) }
+  expect crowd.position(early) == early_goal and ticks_to_finish(edit crowd, 100) is not none
+}
+
+test "two crowds change rooms through a corridor, even on a small allowance" {
+  (corridor, searches_per_tick) = (each(1, 8, 40), each(16, 512))
+  var crowd = two_rooms(corridor, Options { searches_per_tick })
+  for y in 0..5 {
+    for x in [0, 1, crowd.width - 2, crowd.width - 1] {
+      crowd.send(crowd.add(Point(x, y)), Point(crowd.width - 1 - x, y))
+    }
+  }
+
+  expect ticks_to_finish(edit crowd, 20 * (corridor + 4)) is not none
+}
+
+test "a long waiter whose goal is then walled off steps aside like an idle worker" {
+  var crowd = two_rooms(8)
+  (waiter, other) = (crowd.add(Point(6, 2)), crowd.add(Point(7, 2)))
+  crowd.send(waiter, Point(15, 0))
+  _ = checked_tick(edit crowd)
+  crowd.add_wall(Point(15, 0))
+  crowd.send(other, Point(0, 2))
+  for _ in 0..40 { _ = checked_tick(edit crowd) }
+  expect crowd.goal(other) is none
 }
