@@ -9,6 +9,7 @@ pub type Draft {
   // The routes that this change may not disturb. A search against these boards alone finds a way
   // through everyone else.
   pub readonly pinned: Reservations,
+  pub readonly has_bystanders: Bool = false,
   pinned_routes: List<Route> = [],
   originals: Map<Size, Route> = Map(),
   // The workers who have no route at the moment, and where they stand.
@@ -19,18 +20,33 @@ pub fn Draft.new(width: Side, height: Side) -> Draft {
   Draft { pinned: Reservations(width, height) }
 }
 
-pub fn Draft.pin(edit self, cells: Route) {
+// Keeps a worker's route as it is for the rest of the change.
+pub fn Draft.pin_bystander(edit self, booked: Schedule, worker: Size) {
+  @has_bystanders = true
+  if not @pinned.at(0).cells.has(booked.cells_at(0)[worker]) { @pin(booked.route_of(worker)) }
+}
+
+fn Draft.pin(edit self, cells: Route) {
   @pinned.book(cells)
   @pinned_routes.push(cells)
 }
 
-// Whether the worker who stands on a cell is pinned.
-pub fn Draft.is_pinned(self, position: Cell) -> Bool { @pinned.at(0).cells.has(position) }
-
-pub fn Draft.displace(edit self, edit booked: Schedule, worker: Size) {
+// Lifts a worker's route, and returns where it stands.
+pub fn Draft.lift(edit self, edit booked: Schedule, worker: Size) -> Cell {
   cells = booked.lift(worker)
   if not @originals.has(worker) { @originals[worker] = cells }
-  @displaced.push_back((worker, cells[0]))
+  cells[0]
+}
+
+// Books and pins a route that's clear of the pinned ones, and displaces everyone in its way.
+pub fn Draft.impose(edit self, edit booked: Schedule, worker: Size, cells: Route) {
+  while booked.first_conflict(cells) is some(conflict) {
+    start = @lift(edit booked, conflict.worker)
+    @displaced.push_back((conflict.worker, start))
+  }
+
+  booked.book(worker, cells)
+  @pin(cells)
 }
 
 // Workers are placed in the order that they were displaced, so a file backs away from its front.
@@ -42,6 +58,7 @@ pub fn Draft.keep(edit self) {
   for cells in @pinned_routes { @pinned.cancel(cells) }
   @pinned_routes.clear()
   @originals.clear()
+  @has_bystanders = false
 }
 
 pub fn Draft.undo(edit self, edit booked: Schedule) {

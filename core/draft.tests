@@ -2,17 +2,17 @@ import ./helpers { walk }
 
 test "undoing puts back every route, whether it was replaced once, twice or not at all" {
   var booked = Schedule(8, 8), draft = Draft(8, 8)
-  for x in 0..3 { _ = booked.add(Cell(x, 0)) }
+  for x in 0..4 { _ = booked.add(Cell(x, 0)) }
   before = copy booked
 
-  for (worker, steps) in [(0, "s"), (1, "s"), (1, "ss")] {
-    draft.displace(edit booked, worker)
-    expect draft.next_displaced() == (worker, Cell(worker, 0))
-    booked.book(worker, walk(worker, 0, steps))
-  }
+  _ = draft.lift(edit booked, 0)
+  draft.pin_bystander(booked, 3)
+  draft.impose(edit booked, 0, walk(0, 0, "ee"))
+  expect draft.next_displaced() == (1, Cell(1, 0)) and not booked.has_route(2)
+  booked.book(1, walk(1, 0, "s"))
+  _ = draft.lift(edit booked, 1)
+  booked.book(1, walk(1, 0, "ss"))
 
-  draft.pin(booked.route_of(0))
-  draft.displace(edit booked, 2)
   draft.undo(edit booked)
   expect booked == before and draft.pinned == Reservations(8, 8)
   expect draft.next_displaced() is none

@@ -1,14 +1,15 @@
 // Decides whose route is refreshed in each tick, and what it becomes.
-part pushing
+part corridors, dead_ends, pushing
 
 import random
-import ./agent { Agent }
+import ./agent { Agent, Errand }
 import ./atlas { Atlas }
 import ./cell { Cell, Side }
 import ./draft { Draft }
 import ./progress { Patience }
+import ./rank { Rank }
 import ./reach { Reach }
-import ./route { Route, Tick, horizon }
+import ./route { Route, Tick, horizon, step_count }
 import ./schedule { Schedule }
 
 // A route is extended long before it runs out, so that others see where the worker is going.
@@ -69,6 +70,7 @@ pub fn Planner.set_wall(edit self, at: Cell, is_wall: Bool) {
 
 pub fn Planner.set_goal(edit self, worker: Size, goal: Cell?) {
   if goal == @agents[worker].goal { return }
+  @end_errand(worker)
   if goal is some(new_goal) { @atlas.acquire(new_goal) }
   if @agents[worker].goal is some(old_goal) { @atlas.release(old_goal) }
   @agents[worker] = Agent { goal }
@@ -78,8 +80,8 @@ pub fn Planner.set_goal(edit self, worker: Size, goal: Cell?) {
 // next call goes on from where the allowance ran out.
 pub fn Planner.plan(edit self, allowance: Work) -> Work {
   for worker in 0..@agents.size {
-    if @agents[worker].due <= @now and @agents[worker].goal is some(goal) {
-      @atlas.request(goal, @position(worker))
+    if @agents[worker].due <= @now and @agents[worker].target() is some(target) {
+      @atlas.request(target, @position(worker))
     }
   }
 
@@ -103,17 +105,15 @@ pub fn Planner.plan(edit self, allowance: Work) -> Work {
 pub fn Planner.advance(edit self, patience: Patience) -> List<(Size, News)> {
   var news = List<(Size, News)>()
   for worker in 0..@agents.size {
-    goal = @agents[worker].goal else continue
     (from, to) = (@position(worker), @schedule.cells_at(1)[worker])
+    @follow_errand(worker, from, to)
+    goal = @agents[worker].goal else continue
     if to == goal {
       @set_goal(worker, none)
       news.push((worker, :arrived))
-      continue
+    } else if @agents[worker].record(@gain_of_step(goal, from, to), patience) {
+      news.push((worker, :stuck))
     }
-
-    // Until a way to the goal is known, no step is nearer or farther.
-    gain = @atlas.field_to(goal).gain(from, to) else 0
-    if @agents[worker].progress.record(gain, patience) { news.push((worker, :stuck)) }
   }
 
   @schedule.advance()
@@ -121,12 +121,17 @@ pub fn Planner.advance(edit self, patience: Patience) -> List<(Size, News)> {
   news
 }
 
+// Until a way to the goal is known, no step is nearer or farther.
+fn Planner.gain_of_step(self, goal: Cell, from: Cell, to: Cell) -> Int {
+  @atlas.field_to(goal).gain(from, to) else 0
+}
+
 pub fn Planner.position(self, worker: Size) -> Cell { @schedule.cells_at(0)[worker] }
 
-// Returns the worker's goal, if the way to it is known.
+// Returns the worker's target, if the way to it is known.
 fn Planner.heading(self, worker: Size, from: Cell) -> Cell? {
-  goal = try @agents[worker].goal
-  if @atlas.field_to(goal).covers(from) { goal } else { none }
+  target = try @agents[worker].target()
+  if @atlas.field_to(target).covers(from) { target } else { none }
 }
 
 // A worker with nowhere to go only needs a route if it's still walking.
@@ -143,32 +148,15 @@ fn Planner.refresh(edit self, worker: Size) {
 
   // One that's waiting for its field stays due, so that it sets off as soon as that's ready.
   heading = @heading(worker, start)
-  if heading == @agents[worker].goal { @agents[worker].due = @now + refresh_period }
+  if heading == @agents[worker].target() { @agents[worker].due = @now + refresh_period }
   goal = heading else return
   delay = @delay_of(found, goal)
-  if delay <= tolerated_delay {
-    @agents[worker].jams = 0
-    return
-  }
+  if delay > tolerated_delay { @push(worker, goal, delay) } else { @agents[worker].jams = 0 }
+}
 
-  if @agents[worker].ticket is none {
-    @agents[worker].ticket = @next_ticket
-    @next_ticket += 1
-  }
-
-  outcome = @push(worker, goal, delay)
-  edit state = @agents[worker]
-  match outcome {
-    :done => {
-      state.due = @now + min(state.stride(), refresh_period)
-      state.jams = 0
-    }
-    :blocked => state.jams = 0
-    :jammed => {
-      state.due = @now + 1
-      state.jams += 1
-    }
-  }
+fn Planner.take_ticket(edit self) -> Size {
+  @next_ticket += 1
+  @next_ticket - 1
 }
 
 // How many ticks a route loses, against one with nobody in its way.

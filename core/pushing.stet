@@ -1,43 +1,77 @@
 // Pushing: a worker that's held up takes its way through others, who are routed out of it.
 part of planner
 
+// An idle worker walks this far to keep out of everyone's way. Beyond that it nudges a neighbor
+// instead, or it might back all the way down a corridor whose mouth is crowded.
+const longest_sidestep = 6
+
 type Push =
   // The worker has a better route, and everyone that it moved has a safe one.
   | done
-  // Those that it may not move leave it nothing better.
-  | blocked
-  // Someone that it moved had nowhere to go, or the searches ran out.
-  | jammed
+  | no_better
+  | out_of_searches
+  | jammed(Jam)
 
-// Looks for a route that's delayed less than the worker's present one. Nothing changes unless it's
-// done.
-fn Planner.push(edit self, pusher: Size, goal: Cell, delay: Int) -> Push {
+// Of the workers that a push moved: the first that was hemmed in, and the one that had no way out.
+data Jam { first: Size, trapped: Size }
+
+// Looks for a route that's delayed less than the worker's present one, and if there's none, decides
+// what to try next.
+fn Planner.push(edit self, pusher: Size, goal: Cell, delay: Int) {
+  if @agents[pusher].rank is none { @agents[pusher].rank = Rank(@take_ticket()) }
   outcome = @draft_push(pusher, goal, delay)
+  has_met_senior = @draft.has_bystanders
   if outcome is :done { @draft.keep() } else { @draft.undo(edit @schedule) }
-  outcome
+
+  should_retry = match outcome {
+    :done | :no_better => false
+    :out_of_searches => true
+    :jammed(jam) => not @give_way(pusher, goal, jam, has_met_senior)
+  }
+
+  edit state = @agents[pusher]
+  if outcome is :done {
+    state.due = @now + min(state.stride(), refresh_period)
+  } else if not has_met_senior {
+    state.rank = state.rank?.after_failure()
+  }
+
+  state.jams = if should_retry { state.jams + 1 } else { 0 }
+  if should_retry { state.due = @now + 1 }
 }
 
 fn Planner.draft_push(edit self, pusher: Size, goal: Cell, delay: Int) -> Push {
-  @draft.displace(edit @schedule, pusher)
+  origin = @draft.lift(edit @schedule, pusher)
+  wanted = @forced_route(pusher, origin, goal) else return :out_of_searches
+  if @delay_of(wanted, goal) >= delay { return :no_better }
+  @draft.impose(edit @schedule, pusher, wanted)
+
+  var first_hemmed_in: Size? = none
   while @draft.next_displaced() is some((worker, start)) {
-    if worker != pusher and @polite_route(worker, start) is some(found) {
+    if @polite_route(worker, start) is some(found) and not @is_long_sidestep(worker, found) {
       @schedule.book(worker, found)
       continue
     }
 
-    // One that's hemmed in pushes in turn, with the first one's rank, but only to get clear.
-    heading = if worker == pusher { some(goal) } else { none }
-    found = @forced_route(pusher, start, heading) else return :jammed
-    if worker == pusher and @delay_of(found, goal) >= delay { return :blocked }
-    while @schedule.first_conflict(found) is some(conflict) {
-      @draft.displace(edit @schedule, conflict.worker)
+    // One that's hemmed in pushes in turn, with the pusher's rank, but only to get clear.
+    first = first_hemmed_in else worker
+    first_hemmed_in = first
+    escape = @forced_route(pusher, start, none) else {
+      return if @searches_left == 0 {
+        :out_of_searches
+      } else {
+        :jammed(Jam { first, trapped: worker })
+      }
     }
 
-    @schedule.book(worker, found)
-    @draft.pin(found)
+    @draft.impose(edit @schedule, worker, escape)
   }
 
   :done
+}
+
+fn Planner.is_long_sidestep(self, worker: Size, cells: Route) -> Bool {
+  @agents[worker].goal is none and step_count(cells) > longest_sidestep
 }
 
 // A worker with no way to its goal is treated as idle, however long it has waited.
@@ -59,7 +93,7 @@ fn Planner.forced_route(edit self, pusher: Size, start: Cell, heading: Cell?) ->
         other = obstacle else continue
         if @may_move(pusher, other) { continue }
         is_allowed = false
-        if not @draft.is_pinned(@position(other)) { @draft.pin(@schedule.route_of(other)) }
+        @draft.pin_bystander(@schedule, other)
       }
     }
 

@@ -12,3 +12,9 @@ pub type Tick = Int where 0 <= it <= horizon
 pub type Route = [Cell; horizon + 1]
 
 pub fn standing_at(cell: Cell) -> Route { [cell; horizon + 1] }
+
+pub fn step_count(cells: Route) -> Size {
+  var steps: Size = 0
+  for tick in 0..horizon { steps += Int(cells[tick] != cells[tick + 1]) }
+  steps
+}

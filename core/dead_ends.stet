@@ -1,0 +1,84 @@
+// What to do when a push fails because those in the way have nowhere to go.
+part of planner
+
+// An errand is dropped after this many ticks without headway, and given again if it's still needed.
+const errand_patience = 2 * horizon
+
+// If letting workers out of dead ends has failed this often, the pusher tries other things.
+const dead_end_attempts = 3
+
+// Someone who is cornered can't give way, so after a jam the pusher may have to. Returns whether it
+// does.
+fn Planner.give_way(edit self, pusher: Size, goal: Cell, jam: Jam, has_met_senior: Bool) -> Bool {
+  is_early = @rank_of(pusher).failures < dead_end_attempts
+  if is_early and @mouth_of_dead_end(@position(jam.trapped)) is some(mouth) {
+    @let_go_first(jam.trapped, pusher, mouth)
+    return true
+  }
+
+  // If even one step jams, with nobody to wait for, then the space ahead is full.
+  if has_met_senior or @agents[pusher].stride() > 1 { return false }
+  refuge = @place_behind(@position(pusher), goal) else return false
+  @let_go_first(jam.first, pusher, refuge)
+  true
+}
+
+// Lends a worker a rank just above the pusher's. If it has nowhere to go, it's sent to the refuge.
+fn Planner.let_go_first(edit self, worker: Size, pusher: Size, refuge: Cell) {
+  if @heading(worker, @position(worker)) is none {
+    @atlas.acquire(refuge)
+    @end_errand(worker)
+    @agents[worker].errand = Errand { refuge }
+  }
+
+  @agents[worker].rank = @rank_of(pusher).lent(@take_ticket())
+  @agents[worker].due = @now
+}
+
+fn Planner.follow_errand(edit self, worker: Size, from: Cell, to: Cell) {
+  refuge = @agents[worker].errand?.refuge else return
+  gain = @gain_of_step(refuge, from, to)
+  if edit @agents[worker].errand is some(errand)
+      and (to == refuge or errand.progress.record(gain, errand_patience)) {
+    @end_errand(worker)
+  }
+}
+
+fn Planner.end_errand(edit self, worker: Size) {
+  errand = @agents[worker].errand.take() else return
+  @atlas.release(errand.refuge)
+  @agents[worker].rank = none
+}
+
+fn Planner.rank_of(self, pusher: Size) -> Rank {
+  @agents[pusher].rank else panic("a pusher has a rank")
+}
+
+// Returns the junction where a dead end begins, if the cell is in one.
+fn Planner.mouth_of_dead_end(edit self, at: Cell) -> Cell? {
+  if @exit_count(at) > 2 { return none }
+  var is_dead_end = @exit_count(at) == 1, mouth: Cell? = none
+  for next in at.neighbors() {
+    if not @atlas.floor.has(next) { continue }
+    end = try @end_of_corridor(at, next)
+    if @exit_count(end) == 1 { is_dead_end = true } else { mouth = end }
+  }
+
+  if is_dead_end { mouth } else { none }
+}
+
+// Picks a place that's up to three junctions farther from the goal. It's random so that, where one
+// way of making room doesn't work, the next attempt is another.
+fn Planner.place_behind(edit self, origin: Cell, goal: Cell) -> Cell? {
+  var at = origin
+  for _ in 0..=@rng.below(3) {
+    ways = at.neighbors().filter(next => {
+      @atlas.floor.has(next) and @atlas.field_to(goal).gain(at, next) != 1
+    })
+
+    way = @rng.choice(ways) else break
+    at = try @end_of_corridor(at, way)
+  }
+
+  at
+}

@@ -1,0 +1,70 @@
+import crowds { Crowd, Options, Point, Worker }
+import ./helpers { checked_tick, scene, ticks_to_finish }
+
+// A room of 3 by 3, with a dead end that runs east along row 1.
+fn shaft(depth: Int, options: Options = Options {}) -> Crowd {
+  side = "...{"#".repeat(depth)}"
+  scene([side, ".".repeat(depth + 3), side].join("\n"), options)
+}
+
+test "a worker who came first still backs out, to let another leave a dead end" {
+  depth = each(3, 50)
+  var crowd = shaft(depth)
+  face = Point(depth + 2, 1)
+  (entering, leaving) = (crowd.add(Point(depth + 1, 1)), crowd.add(face))
+  crowd.send(entering, face)
+  _ = checked_tick(edit crowd)
+  crowd.send(leaving, Point(0, 0))
+  expect ticks_to_finish(edit crowd, 2 * depth + 24) is not none
+}
+
+test "idle workers come out of a dead end, and the caller isn't told of their errands" {
+  (depth, idlers) = (each(4, 40), each(1, 3))
+  var crowd = shaft(depth)
+  for index in 0..idlers { _ = crowd.add(Point(depth + 2 - index, 1)) }
+  crowd.send(crowd.add(Point(0, 0)), Point(depth + 2, 1))
+  expect ticks_to_finish(edit crowd, (idlers + 1) * (2 * depth + 16)) is not none
+}
+
+test "an order takes the place of an errand, even one to the same cell" {
+  var crowd = shaft(6)
+  idler = crowd.add(Point(8, 1))
+  crowd.send(crowd.add(Point(0, 0)), Point(8, 1))
+  for _ in 0..3 { _ = checked_tick(edit crowd) }
+  expect crowd.position(idler).x < 8 and crowd.goal(idler) is none
+  crowd.send(idler, Point(2, 1))
+  expect crowd.goal(idler) == Point(2, 1) and ticks_to_finish(edit crowd, 30) is not none
+}
+
+test "a worker gets to the back of a full room, at the end of a full corridor" {
+  var crowd = scene("""
+    ...###**
+    A..*****
+    ...#####
+    """)
+
+  crowd.send(Worker { id: 2 }, Point(7, 0))
+  expect ticks_to_finish(edit crowd, 200) is not none
+}
+
+test "two who can never pass are reported, and don't hold up a latecomer for good" {
+  var crowd = scene("b.....AB.....a*")
+  for _ in 0..200 { _ = checked_tick(edit crowd) }
+  expect crowd.is_stuck(Worker { id: 0 }) and crowd.is_stuck(Worker { id: 1 })
+  latecomer = Worker { id: 2 }
+  crowd.send(latecomer, Point(2, 0))
+  for _ in 0..200 { _ = checked_tick(edit crowd) }
+  expect crowd.goal(latecomer) is none
+}
+
+test "a worker whose own goal is walled off still comes out of a dead end" {
+  var crowd = scene("""
+    ...######
+    A.....B#b
+    ...######
+    """)
+
+  crowd.send(Worker { id: 0 }, Point(6, 1))
+  for _ in 0..40 { _ = checked_tick(edit crowd) }
+  expect crowd.goal(Worker { id: 0 }) is none and crowd.goal(Worker { id: 1 }) == Point(8, 1)
+}
