@@ -18,6 +18,8 @@ pub data Agent {
   // The tick from which its route should be refreshed.
   due: Int = 0,
   rank: Rank? = none,
+  // Whether it's waiting for its turn at a corridor.
+  is_queuing: Bool = false,
   // How many of its pushes have jammed since it last got through.
   jams: Size = 0,
 }

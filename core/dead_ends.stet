@@ -37,7 +37,7 @@ fn Planner.let_go_first(edit self, worker: Size, pusher: Size, refuge: Cell) {
 
 fn Planner.follow_errand(edit self, worker: Size, from: Cell, to: Cell) {
   refuge = @agents[worker].errand?.refuge else return
-  gain = @gain_of_step(refuge, from, to)
+  gain = @gain_toward(refuge, from, to)
   if edit @agents[worker].errand is some(errand)
       and (to == refuge or errand.progress.record(gain, errand_patience)) {
     @end_errand(worker)

@@ -11,6 +11,7 @@ import ./rank { Rank }
 import ./reach { Reach }
 import ./route { Route, Tick, horizon, step_count }
 import ./schedule { Schedule }
+import ./signals { Corridor, Signals }
 
 // A route is extended long before it runs out, so that others see where the worker is going.
 const refresh_period = 8
@@ -33,7 +34,10 @@ pub type Planner {
   pub readonly schedule: Schedule,
   pub readonly agents: List<Agent> = [],
   draft: Draft,
+  signals: Signals = Signals(),
+  // These two are scratch space.
   reach: Reach = Reach(),
+  trail: List<Cell> = [],
   // It only breaks ties, and has a fixed seed so that a game can be replayed.
   rng: random.Rng = random.new(0),
   now: Int = 0,
@@ -111,7 +115,7 @@ pub fn Planner.advance(edit self, patience: Patience) -> List<(Size, News)> {
     if to == goal {
       @set_goal(worker, none)
       news.push((worker, :arrived))
-    } else if @agents[worker].record(@gain_of_step(goal, from, to), patience) {
+    } else if @agents[worker].record(@gain_toward(goal, from, to), patience) {
       news.push((worker, :stuck))
     }
   }
@@ -122,7 +126,7 @@ pub fn Planner.advance(edit self, patience: Patience) -> List<(Size, News)> {
 }
 
 // Until a way to the goal is known, no step is nearer or farther.
-fn Planner.gain_of_step(self, goal: Cell, from: Cell, to: Cell) -> Int {
+fn Planner.gain_toward(self, goal: Cell, from: Cell, to: Cell) -> Int {
   @atlas.field_to(goal).gain(from, to) else 0
 }
 
@@ -183,7 +187,15 @@ fn Planner.polite_route(edit self, worker: Size, start: Cell) -> Route? {
   }
 
   end = @end_toward(heading, horizon) else @nearest_end()
-  @reach.trace(end, @schedule.reserved, @schedule.reserved)
+  best = @reach.trace(end, @schedule.reserved, @schedule.reserved)
+  @agents[worker].is_queuing = false
+  target = heading else return best
+  entrance = @closed_entrance(best) else return best
+
+  @agents[worker].is_queuing = true
+  steps = max(@gain_toward(target, start, entrance) - queue_gap, 0)
+  place = @end_toward(target, min(steps, horizon)) else @nearest_end()
+  @reach.trace(place, @schedule.reserved, @schedule.reserved)
 }
 
 // Picks the end that's nearest to the goal, of those that are at most a stride away.

@@ -5,6 +5,9 @@ part of planner
 // instead, or it might back all the way down a corridor whose mouth is crowded.
 const longest_sidestep = 6
 
+// A pusher has to have failed this often before it drives anyone into a long corridor.
+const gentle_attempts = 6
+
 type Push =
   // The worker has a better route, and everyone that it moved has a safe one.
   | done
@@ -19,6 +22,7 @@ data Jam { first: Size, trapped: Size }
 // what to try next.
 fn Planner.push(edit self, pusher: Size, goal: Cell, delay: Int) {
   if @agents[pusher].rank is none { @agents[pusher].rank = Rank(@take_ticket()) }
+  if @agents[pusher].is_queuing { return }
   outcome = @draft_push(pusher, goal, delay)
   has_met_senior = @draft.has_bystanders
   if outcome is :done { @draft.keep() } else { @draft.undo(edit @schedule) }
@@ -32,7 +36,7 @@ fn Planner.push(edit self, pusher: Size, goal: Cell, delay: Int) {
   edit state = @agents[pusher]
   if outcome is :done {
     state.due = @now + min(state.stride(), refresh_period)
-  } else if not has_met_senior {
+  } else if not has_met_senior and not state.is_queuing {
     state.rank = state.rank?.after_failure()
   }
 
@@ -44,11 +48,15 @@ fn Planner.draft_push(edit self, pusher: Size, goal: Cell, delay: Int) -> Push {
   origin = @draft.lift(edit @schedule, pusher)
   wanted = @forced_route(pusher, origin, goal) else return :out_of_searches
   if @delay_of(wanted, goal) >= delay { return :no_better }
+  @agents[pusher].is_queuing = @closed_entrance(wanted) is not none
+  if @agents[pusher].is_queuing { return :no_better }
   @draft.impose(edit @schedule, pusher, wanted)
 
   var first_hemmed_in: Size? = none
   while @draft.next_displaced() is some((worker, start)) {
-    if @polite_route(worker, start) is some(found) and not @is_long_sidestep(worker, found) {
+    if @polite_route(worker, start) is some(found)
+        and not @is_long_sidestep(worker, found)
+        and not @is_swept_away(worker, found) {
       @schedule.book(worker, found)
       continue
     }
@@ -64,6 +72,10 @@ fn Planner.draft_push(edit self, pusher: Size, goal: Cell, delay: Int) -> Push {
       }
     }
 
+    if @rank_of(pusher).failures < gentle_attempts and @is_swept_away(worker, escape) {
+      return :jammed(Jam { first, trapped: worker })
+    }
+
     @draft.impose(edit @schedule, worker, escape)
   }
 
@@ -74,9 +86,17 @@ fn Planner.is_long_sidestep(self, worker: Size, cells: Route) -> Bool {
   @agents[worker].goal is none and step_count(cells) > longest_sidestep
 }
 
-// A worker with no way to its goal is treated as idle, however long it has waited.
+// Whether a route takes a worker into a long corridor, away from where it wants to go.
+fn Planner.is_swept_away(edit self, worker: Size, cells: Route) -> Bool {
+  target = @heading(worker, cells[0]) else return false
+  @gain_toward(target, cells[0], cells[horizon]) < 0 and @corridor_entered_by(cells) is not none
+}
+
+// A worker that's queuing, or has no way to its goal, steps aside however long it has waited.
 fn Planner.may_move(self, pusher: Size, other: Size) -> Bool {
-  @agents[pusher].outranks(@agents[other]) or @heading(other, @position(other)) is none
+  @agents[pusher].outranks(@agents[other])
+    or @agents[other].is_queuing
+    or @heading(other, @position(other)) is none
 }
 
 // Finds a route that only runs into workers whom the pusher may move. The boards don't say whose a

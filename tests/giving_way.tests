@@ -105,3 +105,42 @@ test "a long waiter whose goal is then walled off steps aside like an idle worke
   for _ in 0..40 { _ = checked_tick(edit crowd) }
   expect crowd.goal(other) is none
 }
+
+test "workers wait outside a long corridor, and nobody is driven back along it" {
+  length = each(40, 80)
+  var crowd = two_rooms(length)
+  for y in 0..5 {
+    for x in [0, crowd.width - 1] {
+      crowd.send(crowd.add(Point(x, y)), Point(crowd.width - 1 - x, y))
+    }
+  }
+
+  var steps_inside = 0
+  for _ in 0..2 * length + 50 {
+    before = positions(crowd)
+    _ = checked_tick(edit crowd)
+    for index, at in positions(crowd) {
+      steps_inside += Int(at != before[index] and 4 <= at.x < length + 4)
+    }
+  }
+
+  expect ticks_to_finish(edit crowd, 0) == 0 and steps_inside == 10 * length
+}
+
+test "an endless stream one way doesn't keep a worker from going the other" {
+  length = each(1, 10, 20, 40)
+  var crowd = two_rooms(length)
+  loner = crowd.add(Point(length + 7, 0))
+  for tick in 0..20 + 2 * length + 60 {
+    if crowd.worker_at(Point(0, 2)) is none and crowd.workers().size < 12 {
+      crowd.send(crowd.add(Point(0, 2)), Point(length + 7, tick % 5))
+    }
+
+    if tick == 20 { crowd.send(loner, Point(0, 0)) }
+    for event in checked_tick(edit crowd) {
+      if event is :arrived(worker) and worker != loner { crowd.remove(worker) }
+    }
+  }
+
+  expect crowd.goal(loner) is none
+}
