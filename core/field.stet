@@ -4,7 +4,7 @@
 // That takes one byte for a cell, however long the walk is.
 import ./bitboard { middle, window_side }
 import ./cell { Cell }
-import ./reach { Patch }
+import ./reach { Patch, used_rows }
 import ./route { Tick, horizon }
 
 // A mark below this is a distance. Any other is a wall or a cell that wasn't measured.
@@ -71,40 +71,42 @@ pub fn Field.ideal_gain(self, from: Cell) -> Tick {
 pub simd fn Field.nearest(self, center: Cell, patch: Patch) -> Patch {
   here = @mark(center) else panic("the center is covered")
   corner = @index_of(center) - middle * @area.width - middle
-  rows = span(@area.top - center.y() + middle, @area.height)
   columns = span(@area.left - center.x() + middle, @area.width)
 
-  var kept = patch, is_found = false, low = 0, high = 2 * bias
+  // `rows` has a bit for each row that still has a candidate.
+  var rows = span(@area.top - center.y() + middle, @area.height) & used_rows(patch)
+  var low = 1, high = 2 * bias
   while high - low > 1 {
     least = (low + high) / 2
-    var better = [u64(0); window_side], any_cell: u64 = 0
-    for row in 0..window_side {
-      if kept[row] == 0 or (rows >> row) & 1 == 0 { continue }
-      at = corner + row * @area.width
-      west = gaining(@marks[at..at + 32], here, u8(least))
-      east = gaining(@marks[at + 32..at + 64], here, u8(least))
-      better[row] = kept[row] & columns & (u64(west) | (u64(east) << 32))
-      any_cell |= better[row]
+    var better: u64 = 0, left = rows
+    while left != 0 {
+      row = left.trailing_zeros()
+      left &= left - 1
+      cells = patch[row] & columns & @gaining(corner + row * @area.width, here, u8(least))
+      better |= u64(Int(cells != 0)) << row
     }
 
-    if any_cell == 0 { high = least } else { (kept, is_found, low) = (better, true, least) }
+    if better == 0 { high = least } else { (rows, low) = (better, least) }
   }
 
-  if is_found { kept } else { [u64(0); window_side] }
+  var best = [u64(0); window_side]
+  while rows != 0 {
+    row = rows.trailing_zeros()
+    rows &= rows - 1
+    best[row] = patch[row] & columns & @gaining(corner + row * @area.width, here, u8(low))
+  }
+
+  best
 }
 
-// Returns a bit for each mark whose biased gain is at least the given one.
-inline fn gaining(marks: [u8], here: u8, least: u8) -> u32 {
-  require marks.size == 32
-
-  var found: u32 = 0
-  for k in 0..32 {
-    gain = biased_gain(here, marks[k])
-    found |= if (marks[k] < modulus) & (gain >= least) & (gain < 2 * bias) {
-      u32(1) << k
-    } else {
-      0
-    }
+// Returns a bit for each of 64 marks, which is set if its biased gain is at least the given one.
+inline fn Field.gaining(self, at: Int, here: u8, least: u8) -> u64 {
+  marks = @marks[at..at + window_side]
+  var found: u64 = 0
+  for k in 0..window_side {
+    // A mark that isn't a distance keeps its top bit, which puts it out of range.
+    gain = biased_gain(here, marks[k]) | (marks[k] & modulus)
+    found |= if (gain >= least) & (gain < 2 * bias) { u64(1) << k } else { 0 }
   }
 
   found

@@ -11,6 +11,9 @@ pub type Patch = [u64; window_side]
 // Each tick's rows are followed by empty ones, so that the last row has one below it.
 const rows_per_tick = window_side + 8
 
+// How many rows are worked on at once.
+const lanes = 8
+
 // It's reused from one search to the next and never cleared, since a spread writes the same rows of
 // each tick every time.
 pub type Reach { pub readonly start: Cell, rows: List<u64> }
@@ -77,23 +80,31 @@ inline fn spread_rows(
 ) -> Bool {
   require before.size == rows_per_tick, after.size == rows_per_tick
 
-  // Only the rows within the radius can be reached. A few more make up whole vectors.
-  end = middle + radius + 1
-  var any_cell: u64 = 0
-  for row in max(end - (2 * radius + 1).round_up(4), 1)..end {
-    cells = spread_row(
-      here: before[row],
-      from_north: before[row - 1] & ~south.row(row - 1),
-      from_south: before[row + 1] & ~south.row(row),
-      crossed: east.row(row),
-      free: floor.row(row) & ~taken.row(row),
-    )
+  // Only the rows within the radius can be reached. The last block may overlap the one before it.
+  var any_cell = [u64(0); lanes]
+  for next in middle - radius..=middle + radius by lanes {
+    top = min(next, window_side - lanes)
+    var from_north = [u64(0); lanes], cells = [u64(0); lanes]
+    for k in 0..lanes {
+      from_north[k] = before[top + k - 1] & ~south.row(top + k - 1)
+    }
 
-    after[row] = cells
-    any_cell |= cells
+    for k in 0..lanes {
+      row = top + k
+      cells[k] = spread_row(
+        here: before[row],
+        from_north: from_north[k],
+        from_south: before[row + 1] & ~south.row(row),
+        crossed: east.row(row),
+        free: floor.row(row) & ~taken.row(row),
+      )
+    }
+
+    for k in 0..lanes { after[top + k] = cells[k] }
+    for k in 0..lanes { any_cell[k] |= cells[k] }
   }
 
-  any_cell != 0
+  any_cell != [0; lanes]
 }
 
 // A bit of `crossed` closes the border between its column and the next.
@@ -130,7 +141,7 @@ inline fn Reach.place_of(self, cell: Cell) -> (Int, Int) {
 }
 
 // Returns the cells where a route may end, of those that the worker can be on at the given tick.
-pub fn Reach.ends_by(self, tick: Tick) -> Patch {
+pub simd fn Reach.ends_by(self, tick: Tick) -> Patch {
   var ends = [u64(0); window_side]
   for row in 0..window_side {
     ends[row] = @rows[tick * rows_per_tick + row] & @rows[horizon * rows_per_tick + row]
@@ -156,13 +167,22 @@ pub simd fn Reach.soonest_end(self, ends: Patch, luck: u64) -> Cell? {
 }
 
 // Returns one of a patch's cells. Which one depends on `luck`, so that no direction is favored.
-pub fn Reach.pick(self, patch: Patch, luck: u64) -> Cell? {
-  var used_rows: u64 = 0
-  for row in 0..window_side { used_rows |= u64(Int(patch[row] != 0)) << row }
-  if used_rows == 0 { return none }
-  row = set_bit_from(used_rows, Int(luck % 64))
+pub simd fn Reach.pick(self, patch: Patch, luck: u64) -> Cell? {
+  rows = used_rows(patch)
+  if rows == 0 { return none }
+  row = set_bit_from(rows, Int(luck % 64))
   column = set_bit_from(patch[row], Int(luck / 64 % 64))
   Cell(@start.x() + column - middle, @start.y() + row - middle)
+}
+
+// Returns a bit for each row that isn't empty.
+pub inline fn used_rows(patch: Patch) -> u64 {
+  var rows: u64 = 0
+  for row in 0..window_side {
+    rows |= if patch[row] != 0 { u64(1) << row } else { 0 }
+  }
+
+  rows
 }
 
 fn set_bit_from(bits: u64, first: Int) -> Int {
