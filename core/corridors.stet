@@ -17,10 +17,12 @@ fn Planner.closed_entrance(edit self, cells: Route) -> Cell? {
   if @signals.admit(corridor, @now) { none } else { corridor.entrance }
 }
 
-// Returns the long corridor that a route goes into and ends in, if there is one.
+// Returns the long corridor that a route goes into and ends in, if there is one. It only counts if
+// the worker and the mouth are in the open, since a queue in another corridor would block that one.
 fn Planner.corridor_entered_by(edit self, cells: Route) -> Corridor? {
   outside = try cells.find_last_where(at => @exit_count(at) > 2)
   entrance = try cells.get(outside + 1)
+  if not (@is_in_open(cells[0]) and @is_in_open(cells[outside])) { return none }
   _ = try @end_of_corridor(cells[outside], entrance)
   length = @trail.size - 2
   if length < shortest_signaled { return none }
@@ -60,4 +62,17 @@ fn Planner.end_of_corridor(edit self, start: Cell, first: Cell) -> Cell? {
 
 fn Planner.exit_count(self, at: Cell) -> Size {
   at.neighbors().count(next => @atlas.floor.has(next))
+}
+
+// Whether a cell is part of a square of floor, where workers can walk around each other.
+fn Planner.is_in_open(self, at: Cell) -> Bool {
+  sides = at.neighbors()
+  for side, next in sides {
+    turn = (side + 1) % 4
+    if [next, next.neighbors()[turn], sides[turn]].all(other => @atlas.floor.has(other)) {
+      return true
+    }
+  }
+
+  false
 }

@@ -11,7 +11,7 @@ const dead_end_attempts = 3
 // does.
 fn Planner.give_way(edit self, pusher: Size, goal: Cell, jam: Jam, has_met_senior: Bool) -> Bool {
   is_early = @rank_of(pusher).failures < dead_end_attempts
-  if is_early and @mouth_of_dead_end(@position(jam.trapped)) is some(mouth) {
+  if is_early and @mouth_of_dead_end(@position(jam.trapped), @position(pusher)) is some(mouth) {
     @let_go_first(jam.trapped, pusher, mouth)
     return true
   }
@@ -54,14 +54,15 @@ fn Planner.rank_of(self, pusher: Size) -> Rank {
   @agents[pusher].rank else panic("a pusher has a rank")
 }
 
-// Returns the junction where a dead end begins, if the cell is in one.
-fn Planner.mouth_of_dead_end(edit self, at: Cell) -> Cell? {
+// Returns the junction where a dead end begins, if the cell is in one. It doesn't count if the
+// pusher is deeper in, since then it's the pusher who has to come out first.
+fn Planner.mouth_of_dead_end(edit self, at: Cell, pusher_at: Cell) -> Cell? {
   if @exit_count(at) > 2 { return none }
   var is_dead_end = @exit_count(at) == 1, mouth: Cell? = none
   for next in at.neighbors() {
     if not @atlas.floor.has(next) { continue }
     end = try @end_of_corridor(at, next)
-    if @exit_count(end) == 1 { is_dead_end = true } else { mouth = end }
+    if @exit_count(end) == 1 { is_dead_end = not @trail.has(pusher_at) } else { mouth = end }
   }
 
   if is_dead_end { mouth } else { none }

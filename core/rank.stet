@@ -18,11 +18,11 @@ pub fn Rank.new(ticket: Size) -> Rank {
   Rank { waiting_since: ticket, granted: ticket, failures: 0 }
 }
 
-// The failures go with it, so that two workers can't keep a rank alive by lending it to and fro.
+// Each loan counts as a failure, so two workers can't keep a rank alive by lending it to and fro.
 pub fn Rank.lent(self, ticket: Size) -> Rank {
   claim if ticket > @granted { result.is_above(self) }
 
-  Rank { ..self, granted: ticket }
+  Rank { ..self, granted: ticket, failures: @failures + 1 }
 }
 
 pub fn Rank.after_failure(self) -> Rank? {
