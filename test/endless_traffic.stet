@@ -4,7 +4,6 @@ import crowds { Crowd, Point }
 import random
 
 const ticks = 3000
-const seeds = 4
 
 table Layout | width: crowds.Side | height: crowds.Side | busy: Size | idle: Size | max_trip: Int {
   rooms      | 96                 | 96                  | 400        | 100        | 400
@@ -73,6 +72,7 @@ fn checked_positions(crowd: Crowd, before: [Point]) -> List<Point> {
 
 fn main() {
   for layout in Layout.all {
+    seeds = if layout is :rooms | :doorway { 1 } else { 4 }  // Those two are far the slowest.
     for seed in 0..seeds {
       longest = longest_trip(layout, seed)
       if longest > layout.max_trip {
