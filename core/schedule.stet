@@ -48,15 +48,12 @@ pub fn Schedule.add(edit self, cell: Cell) -> Size {
   added = @cells_at(0).size
   for edit column in @columns { column.push(nowhere) }
   var unbooked: List<(Size, Route)> = [(added, standing_at(cell))]
-  while unbooked.pop() is some((worker, wanted)) {
-    var kept = wanted
+
+  // The latest cut is always on top, so the steps that a route keeps are still free when it's
+  // popped. Any conflict is someone walking into the cell where it stops.
+  while unbooked.pop() is some((worker, kept)) {
     while @first_conflict(kept) is some(conflict) {
-      // Whichever of the two is moving has to stop.
-      if kept[conflict.tick] != kept[conflict.tick - 1] {
-        kept = stopped_before(kept, conflict.tick)
-      } else {
-        unbooked.push((conflict.worker, stopped_before(@lift(conflict.worker), conflict.tick)))
-      }
+      unbooked.push((conflict.worker, stopped_before(@lift(conflict.worker), conflict.tick)))
     }
 
     @book(worker, kept)
