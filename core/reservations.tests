@@ -1,3 +1,5 @@
+import sim
+import tasks
 import ./helpers { collide, walk }
 
 fn Reservations.has_room_for(self, wanted: Route) -> Bool {
@@ -30,4 +32,14 @@ test "a route that has been rolled and canceled leaves nothing behind" {
   expect stack.at(0).cells.has(Cell(2, 1)) and stack.at(horizon).cells.has(Cell(1, 1))
   stack.cancel(walk(2, 1, "swn"))
   expect stack.layers == Reservations(8, 8).layers
+}
+
+test "booking a shared cell or a swap is a panic" {
+  second = each(walk(3, 1, "w"), walk(2, 1, "w"))
+  sim.allow_panics(1)
+  expect tasks.isolated(() => {
+    var stack = Reservations(8, 8)
+    stack.book(walk(1, 1, "e"))
+    stack.book(second)
+  }) fails _
 }

@@ -1,4 +1,4 @@
-import crowds { Crowd, Point }
+import crowds { Crowd, Point, Refusal, Worker }
 
 test "a point off the map is refused" {
   var crowd = Crowd(4, 3)
@@ -29,4 +29,20 @@ test "a removed worker is unknown for good, and the others keep their places" {
   expect crowd.position(first) fails :unknown_worker(_)
   expect crowd.remove(first) fails :unknown_worker(_)
   expect crowd.position(second) == Point(3, 2) and crowd.worker_at(Point(0, 0)) == third
+}
+
+test "a refusal says what was wrong" {
+  point = Point(2, -1)
+  refusals: List<Refusal> = [
+    :off_map(point),
+    :wall(point),
+    :occupied(point),
+    :unknown_worker(Worker { id: 7 }),
+  ]
+  expect refusals.map(refusal => "{refusal}") == [
+    "2, -1 is off the map",
+    "2, -1 is a wall",
+    "a worker is standing on 2, -1",
+    "worker 7 isn't in this crowd",
+  ]
 }

@@ -68,3 +68,16 @@ test "a worker whose own goal is walled off still comes out of a dead end" {
   for _ in 0..40 { _ = checked_tick(edit crowd) }
   expect crowd.goal(Worker { id: 0 }) is none and crowd.goal(Worker { id: 1 }) == Point(8, 1)
 }
+
+test "an idle worker is fetched from a dead end that takes several searches to follow" {
+  var crowd = shaft(600, Options { searches_per_tick: 16 })
+  _ = crowd.add(Point(602, 1))
+  crowd.send(crowd.add(Point(601, 1)), Point(602, 1))
+  expect ticks_to_finish(edit crowd, 1300) is not none
+}
+
+test "a ring that's full of idle workers turns as a whole" {
+  var crowd = scene("***\n*#*\n***")
+  crowd.send(Worker { id: 0 }, Point(2, 2))
+  expect ticks_to_finish(edit crowd, 20) is not none
+}
