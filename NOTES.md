@@ -4,6 +4,7 @@
 - SPEC.md doesn't say how workers move. Here a worker takes one step north, south, east or west in a tick, or waits, and every step costs the same.
 - SPEC.md doesn't say what the allowance is counted in. Here it's work and not time, so that the same calls always give the same moves.
 - SPEC.md doesn't say what "stuck" means. Here it's getting no nearer to the goal than the worker has already been, so shuffling to and fro counts as stuck.
+- Should a worker that's busy at a bench be able to refuse to step aside? SPEC.md only has walking and idle workers, so here every worker without a goal can be moved.
 
 ## Rules that must always hold
 1. No two workers ever stand on one cell.
@@ -12,4 +13,16 @@
 4. A worker that gets no new plan has a safe place to wait, for as long as it takes.
 5. A stuck worker is reported after the chosen number of ticks, and one that's getting nearer isn't.
 6. A tick never plans more than its allowance.
-7. Workers that meet in a doorway or a corridor get past each other: idle ones step aside, and the longest waiter goes first.
+7. Workers that meet in a doorway or a corridor get past each other, given room to pass: idle ones step aside, and long waiters go first.
+
+## Other rules
+- An idle worker that has stepped aside doesn't go back.
+- A worker walks around others if that costs at most 2 ticks, and otherwise tries to move them.
+- A worker's wait is counted from the first time it's held up on its trip. It loses its place after 12 tries that fail with no earlier waiter in the way, so one that can never arrive doesn't block the rest.
+- A worker that's cornered in a dead end goes before a longer waiter. If it's idle, it walks out by itself, and no event is sent.
+- Where a corridor of 16 cells or more opens onto a room, workers wait outside while it flows the other way. Each end's turn to enter lasts 31 ticks. Those who are waiting step aside for anyone.
+- A goal that can't be reached is accepted, since a wall may come down. Its worker steps aside like an idle one, and is reported as stuck.
+- Sending a worker to the goal that it already has changes nothing. Any other goal starts its wait and its stuck count again.
+- A new wall or worker stops everyone who was going to cross that cell, until their routes are next refreshed.
+- After a wall changes, workers steer by the old distances until the allowance has covered new ones.
+- Following 256 cells of a corridor to its end counts as one search.
