@@ -1,0 +1,78 @@
+import crowds { Point }
+import ./helpers { checked_tick, ticks_to_finish }
+import ./traffic { Layout, Traffic }
+
+test "two crowds change rooms without meeting in the corridor" {
+  layout = Layout { length: each(16..=40), is_upright: each(false, true) }
+  var traffic = Traffic(layout, layout.two_crowds())
+  expect traffic.finishes_by(2 * layout.length + 60)
+  expect traffic.meetings == 0 and traffic.retreats == 0 and traffic.stuck_reports == 0
+  expect traffic.turns == 2
+}
+
+test "crowds still take turns on a very small allowance" {
+  layout = Layout { length: each(18, 40) }
+  var traffic = Traffic(layout, layout.two_crowds())
+  traffic.crowd.options.searches_per_tick = each(8, 4)  // With 2, nobody can be moved aside.
+  expect traffic.finishes_by(600) and traffic.meetings == 0 and traffic.retreats == 0
+}
+
+test "nobody walks in because the allowance ran out partway along the corridor" {
+  layout = Layout { length: 600 }
+  var traffic = Traffic(layout, layout.two_crowds())
+  traffic.crowd.options.searches_per_tick = each(16, 17)
+  expect traffic.finishes_by(2600) and traffic.meetings == 0 and traffic.retreats == 0
+}
+
+test "a worker still crosses a corridor that's too long for a whole allowance to follow" {
+  var crowd = Layout { length: 600 }.empty_crowd()
+  crowd.options.searches_per_tick = each(1..=4)
+  crowd.send(crowd.add(Point(0, 3)), Point(611, 3))
+  expect ticks_to_finish(edit crowd, 700) == 611
+}
+
+test "an idle worker in the corridor doesn't hold up the crowds" {
+  layout = Layout { length: 18 }
+  var traffic = Traffic(layout, layout.two_crowds())
+  _ = traffic.crowd.add(Point(15, 3))
+  expect traffic.finishes_by(131)
+}
+
+test "two crowds get through a doorway without queuing" {
+  layout = Layout { length: 1 }
+  var traffic = Traffic(layout, layout.two_crowds())
+  expect traffic.finishes_by(57)
+}
+
+test "a worker who's alone never waits, even to go straight back" {
+  layout = Layout { length: each(5, 16, 18, 40) }
+  var crowd = layout.empty_crowd()
+  worker = crowd.add(Point(0, 3))
+  for x in [layout.width() - 1, 5, layout.length + 6, 5, layout.length + 6] {
+    distance = (x - crowd.position(worker).x).abs()
+    crowd.send(worker, Point(x, 3))
+    expect ticks_to_finish(edit crowd, 200) == distance
+  }
+}
+
+type Departure = removed | stopped | sent_elsewhere | walled_off
+
+test "nobody waits for a worker who has left the queue" {
+  var crowd = Layout { length: 40 }.empty_crowd()
+  (first, waiter) = (crowd.add(Point(5, 3)), crowd.add(Point(51, 0)))
+  crowd.send(first, Point(51, 6))
+  crowd.send(waiter, Point(0, 0))
+  for _ in 0..35 { _ = checked_tick(edit crowd) }
+  match each(Departure.all) {
+    :removed => crowd.remove(waiter)
+    :stopped => crowd.stop(waiter)
+    :sent_elsewhere => crowd.send(waiter, Point(51, 0))
+    :walled_off => crowd.add_wall(Point(0, 0))
+  }
+
+  for _ in 0..10 { _ = checked_tick(edit crowd) }
+  second = crowd.add(Point(5, 3))
+  crowd.send(second, Point(46, 3))
+  for _ in 0..10 { _ = checked_tick(edit crowd) }
+  expect crowd.position(second) == Point(15, 3)
+}
