@@ -1,10 +1,7 @@
 # Notes
 
 ## Open questions
-- SPEC.md doesn't say how workers move. Here a worker takes one step north, south, east or west in a tick, or waits, and every step costs the same.
-- SPEC.md doesn't say what the allowance is counted in. Here it's work and not time, so that the same calls always give the same moves.
-- SPEC.md doesn't say what "stuck" means. Here it's getting no nearer to the goal than the worker has already been, so shuffling to and fro counts as stuck.
-- Should a worker that's busy at a bench be able to refuse to step aside? SPEC.md only has walking and idle workers, so here every worker without a goal can be moved.
+None.
 
 ## Rules that must always hold
 1. No two workers ever stand on one cell.
@@ -14,15 +11,22 @@
 5. A stuck worker is reported after the chosen number of ticks, and one that's getting nearer isn't.
 6. A tick never plans more than its allowance.
 7. Workers that meet in a doorway or a corridor get past each other, given room to pass: idle ones step aside, and long waiters go first.
+8. Crowds that meet at a corridor between rooms go through in turns, and don't drive each other back out.
+9. A stream from one end of a corridor never shuts out the other end.
 
 ## Other rules
+- A worker takes one step north, south, east or west in a tick, or waits, and every step costs the same.
+- The allowance is counted in work and not time, so the same calls always give the same moves.
+- Any worker without a goal can be moved.
 - An idle worker that has stepped aside doesn't go back.
 - A worker walks around others if that costs at most 2 ticks, and otherwise tries to move them.
 - A worker's wait is counted from the first time it's held up on its trip. It loses its place after 12 tries that fail with no earlier waiter in the way, so one that can never arrive doesn't block the rest.
 - A worker that's cornered in a dead end goes before a longer waiter. If it's idle, it walks out by itself, and no event is sent.
-- Where a corridor of 16 cells or more opens onto a room, workers wait outside while it flows the other way. Each end's turn to enter lasts 31 ticks. Those who are waiting step aside for anyone.
+- Where a corridor of 16 cells or more opens onto a room, workers wait outside while it flows the other way, and those waiting at one end go through together. This includes dead ends. Those who are waiting step aside for anyone.
+- While the other end is waiting, a turn to enter lasts 31 ticks at most, from when its first worker steps in. It ends sooner if all its workers are through. Nobody waits at a corridor that no one else wants.
+- Turns give way to rank, so that someone may be driven out, where waiting could last for good: a corridor hasn't cleared in twice its length plus 62 ticks, or the queue for another corridor has filled the room and held a worker in this one for 16 ticks.
 - A goal that can't be reached is accepted, since a wall may come down. Its worker steps aside like an idle one, and is reported as stuck.
 - Sending a worker to the goal that it already has changes nothing. Any other goal starts its wait and its stuck count again.
 - A new wall or worker stops everyone who was going to cross that cell, until their routes are next refreshed.
 - After a wall changes, workers steer by the old distances until the allowance has covered new ones.
-- Following 256 cells of a corridor to its end counts as one search.
+- Following 256 cells of a corridor to its end counts as one search. A corridor that a whole tick's allowance can't follow has no turns.

@@ -11,6 +11,9 @@ const strides: [Tick; 3] = [horizon, 4, 1]
 // A walk that the planner orders, to get a worker out of the way. The caller never hears of it.
 pub data Errand { refuge: Cell, progress: Progress = Progress() }
 
+// A wait for a turn at a corridor.
+pub data Queue { entrance: Cell, since: Int }
+
 pub data Agent {
   goal: Cell? = none,
   progress: Progress = Progress(),
@@ -18,8 +21,7 @@ pub data Agent {
   // The tick from which its route should be refreshed.
   due: Int = 0,
   rank: Rank? = none,
-  // Whether it's waiting for its turn at a corridor.
-  is_queuing: Bool = false,
+  queue: Queue? = none,
   // How many of its pushes have jammed since it last got through.
   jams: Size = 0,
 }

@@ -50,6 +50,14 @@ pub fn Atlas.set_wall(edit self, cell: Cell, is_wall: Bool) {
   }
 }
 
+// Runs a search on the floor, as it would be without one of its cells.
+pub fn Atlas.search_without(edit self, barred: Cell?, search: fn(Bitboard) -> Bool) -> Bool {
+  if barred is some(cell) { @floor.remove(cell) }
+  is_found = search(@floor)
+  if barred is some(cell) { @floor.add(cell) }
+  is_found
+}
+
 // Workers with the same goal share a field, which is kept until the last of them releases it.
 pub fn Atlas.acquire(edit self, goal: Cell) {
   @entries.get_or_insert(goal, Entry { field: Field.empty(goal) }).users += 1

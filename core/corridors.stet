@@ -7,40 +7,57 @@ const steps_per_search = 256
 // In a shorter corridor, routes meet in the boards early enough to sort themselves out.
 const shortest_signaled = 16
 
-// A queue keeps this many steps back from an entrance, to leave room for those coming out.
-const queue_gap = 3
+// A worker that's only waiting for its next refresh gets going again sooner than this.
+const backed_up_after = 2 * refresh_period
 
-// Returns the entrance where a worker has to queue, if its route ends in a corridor that it may not
-// enter yet.
-fn Planner.closed_entrance(edit self, cells: Route) -> Cell? {
-  corridor = try @corridor_entered_by(cells)
-  if @signals.admit(corridor, @now) { none } else { corridor.entrance }
+// Whether a step leads from the open into a passage. A junction of corridors has no signals, since
+// a queue there would block the others.
+inline fn Planner.is_way_in(self, mouth: Cell, entrance: Cell) -> Bool {
+  mouth != entrance
+    and @exit_count(entrance) == 2
+    and @exit_count(mouth) > 2
+    and @atlas.floor.has(entrance)
+    and @is_in_open(mouth)
 }
 
-// Returns the long corridor that a route goes into and ends in, if there is one. It only counts if
-// the worker and the mouth are in the open, since a queue in another corridor would block that one.
-fn Planner.corridor_entered_by(edit self, cells: Route) -> Corridor? {
-  outside = try cells.find_last_where(at => @exit_count(at) > 2)
-  entrance = try cells.get(outside + 1)
-  if not (@is_in_open(cells[0]) and @is_in_open(cells[outside])) { return none }
-  _ = try @end_of_corridor(cells[outside], entrance)
+// Returns the corridor behind a way in that's taken at a tick, if its signals apply.
+fn Planner.signaled_corridor(edit self, mouth: Cell, entrance: Cell, tick: Int) -> Corridor? {
+  is_cut_off = @end_of_corridor(mouth, entrance) is none
   length = @trail.size - 2
   if length < shortest_signaled { return none }
+
+  // One that's too long for any tick to follow is left to rank.
+  if is_cut_off and @trail.size / steps_per_search >= @searches_allowed { return none }
+
+  // Those who come the other way are inside now, or will enter before this worker is through.
+  exit = @trail[length]
   var has_oncoming = false
   for index in 1..=length {
-    has_oncoming = has_oncoming or @is_anyone_heading(@trail[index], @trail[index - 1])
+    worker = @draft.holder(@schedule, 0, @trail[index]) else continue
+    if @is_backed_up(worker, [entrance, exit]) { return none }
+    has_oncoming = has_oncoming or @wants_step(worker, @trail[index], @trail[index - 1])
   }
 
-  Corridor { entrance, exit: @trail[length], length, has_oncoming }
+  // One who enters before its next refresh would never hear that this end had taken the turn.
+  for later in 1..=(tick + length).clamp(refresh_period, horizon) {
+    if has_oncoming { break }
+    worker = @draft.holder(@schedule, later, exit) else continue
+    has_oncoming = @wants_step(worker, exit, @trail[length - 1])
+  }
+
+  Corridor { entrance, exit, length, is_cut_off, has_oncoming, entry: @now + tick }
 }
 
-// Whether a worker that's on a cell now, or whose route ends there, wants to step to another.
-fn Planner.is_anyone_heading(self, from: Cell, to: Cell) -> Bool {
-  [0, horizon].any(tick => {
-    @schedule.holder(tick, from) is some(worker)
-      and @agents[worker].target() is some(target)
-      and @gain_toward(target, from, to) == 1
-  })
+fn Planner.wants_step(self, worker: Size, from: Cell, to: Cell) -> Bool {
+  @agents[worker].target() is some(target) and @gain_toward(target, from, to) == 1
+}
+
+// Whether a worker in a corridor has been brought to a stop by the queue for another one. The room
+// between them is full, and two queues may be waiting for each other, so it's left to rank.
+fn Planner.is_backed_up(self, worker: Size, ends: [Cell]) -> Bool {
+  @agents[worker].queue is some(queue)
+    and not ends.has(queue.entrance)
+    and @agents[worker].progress.ticks_without_headway >= backed_up_after
 }
 
 // Follows a corridor from a first step to a junction or a dead end, and leaves the cells in

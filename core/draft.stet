@@ -2,7 +2,7 @@
 // move others out of its way, without ever leaving one of them with no safe route.
 import ./cell { Cell, Side }
 import ./reservations { Reservations }
-import ./route { Route }
+import ./route { Route, Tick }
 import ./schedule { Schedule }
 
 pub type Draft {
@@ -12,8 +12,8 @@ pub type Draft {
   pub readonly has_bystanders: Bool = false,
   pinned_routes: List<Route> = [],
   originals: Map<Size, Route> = Map(),
-  // The workers who have no route at the moment, and where they stand.
-  displaced: Deque<(Size, Cell)> = Deque(),
+  // The workers who have no route at the moment, and the ones that they had.
+  displaced: Deque<(Size, Route)> = Deque(),
 }
 
 pub fn Draft.new(width: Side, height: Side) -> Draft {
@@ -41,8 +41,8 @@ pub fn Draft.lift(edit self, edit booked: Schedule, worker: Size) -> Cell {
 // Books and pins a route that's clear of the pinned ones, and displaces everyone in its way.
 pub fn Draft.impose(edit self, edit booked: Schedule, worker: Size, cells: Route) {
   while booked.first_conflict(cells) is some(conflict) {
-    start = @lift(edit booked, conflict.worker)
-    @displaced.push_back((conflict.worker, start))
+    @displaced.push_back((conflict.worker, booked.route_of(conflict.worker)))
+    _ = @lift(edit booked, conflict.worker)
   }
 
   booked.book(worker, cells)
@@ -50,7 +50,23 @@ pub fn Draft.impose(edit self, edit booked: Schedule, worker: Size, cells: Route
 }
 
 // Workers are placed in the order that they were displaced, so a file backs away from its front.
-pub fn Draft.next_displaced(edit self) -> (Size, Cell)? { @displaced.pop_front() }
+pub fn Draft.next_displaced(edit self) -> (Size, Cell)? {
+  (worker, cells) = try @displaced.pop_front()
+  (worker, cells[0])
+}
+
+// Returns who will be on a cell, taking those who are displaced to keep the routes that they had.
+pub fn Draft.holder(self, booked: Schedule, tick: Tick, cell: Cell) -> Size? {
+  booked.holder(tick, cell) else @displaced_from(tick, cell)
+}
+
+fn Draft.displaced_from(self, tick: Tick, cell: Cell) -> Size? {
+  for (worker, cells) in @displaced {
+    if cells[tick] == cell { return worker }
+  }
+
+  none
+}
 
 pub fn Draft.keep(edit self) {
   require @displaced.is_empty()

@@ -52,6 +52,10 @@ pub proof fn marks_lose_nothing(from: Size, to: Size) {
   claim biased_gain(u8(from % modulus), u8(to % modulus)) == from - to + bias
 }
 
+pub fn Field.next_step(self, from: Cell) -> Cell? {
+  from.neighbors().first_where(next => @gain(from, next) == 1)
+}
+
 // The gain of a route from a covered cell, with nobody in its way.
 pub fn Field.ideal_gain(self, from: Cell) -> Tick {
   steps = Int(@mark(from) else panic("the cell is covered"))
@@ -59,9 +63,7 @@ pub fn Field.ideal_gain(self, from: Cell) -> Tick {
 
   // The goal is either that many steps away or at least 128 more, and walking tells which.
   var at = from
-  for _ in 0..steps {
-    at = at.neighbors().first_where(next => @gain(at, next) == 1) else return horizon
-  }
+  for _ in 0..steps { at = @next_step(at) else return horizon }
 
   if at == @goal { steps } else { horizon }
 }

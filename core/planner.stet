@@ -1,8 +1,8 @@
 // Decides whose route is refreshed in each tick, and what it becomes.
-part corridors, dead_ends, pushing
+part corridors, dead_ends, pushing, queuing
 
 import random
-import ./agent { Agent, Errand }
+import ./agent { Agent, Errand, Queue }
 import ./atlas { Atlas }
 import ./cell { Cell, Side }
 import ./draft { Draft }
@@ -43,6 +43,7 @@ pub type Planner {
   now: Int = 0,
   next_in_turn: Size = 0,
   next_ticket: Size = 0,
+  searches_allowed: Size = 0,
   searches_left: Size = 0,
 }
 
@@ -75,6 +76,7 @@ pub fn Planner.set_wall(edit self, at: Cell, is_wall: Bool) {
 pub fn Planner.set_goal(edit self, worker: Size, goal: Cell?) {
   if goal == @agents[worker].goal { return }
   @end_errand(worker)
+  @set_queue(worker, none)
   if goal is some(new_goal) { @atlas.acquire(new_goal) }
   if @agents[worker].goal is some(old_goal) { @atlas.release(old_goal) }
   @agents[worker] = Agent { goal }
@@ -90,6 +92,7 @@ pub fn Planner.plan(edit self, allowance: Work) -> Work {
   }
 
   cells = @atlas.measure(allowance.cells)
+  @searches_allowed = allowance.searches
   @searches_left = allowance.searches
   for _ in 0..@agents.size {
     if @searches_left == 0 { break }
@@ -138,23 +141,31 @@ fn Planner.heading(self, worker: Size, from: Cell) -> Cell? {
   if @atlas.field_to(target).covers(from) { target } else { none }
 }
 
-// A worker with nowhere to go only needs a route if it's still walking.
+// A worker with nowhere to go only needs a route if it's still walking or queuing.
 fn Planner.needs_route(self, worker: Size) -> Bool {
   if @agents[worker].due > @now { return false }
   at = @position(worker)
-  @heading(worker, at) is not none or @schedule.cells_at(horizon)[worker] != at
+  @heading(worker, at) is not none
+    or @schedule.cells_at(horizon)[worker] != at
+    or @agents[worker].queue is not none
 }
 
 fn Planner.refresh(edit self, worker: Size) {
-  start = @schedule.lift(worker)[0]
-  found = @polite_route(worker, start) else panic("the route that was lifted is still free")
-  @schedule.book(worker, found)
+  before = @schedule.lift(worker)
+  start = before[0]
+  var found = @polite_plan(worker, start) else panic("the route that was lifted is still free")
+  if found.trespass is not none {
+    found = Plan { ..@judge(worker, before), closed: found.closed }
+  }
+
+  @schedule.book(worker, found.cells)
+  @announce(worker, found)
 
   // One that's waiting for its field stays due, so that it sets off as soon as that's ready.
   heading = @heading(worker, start)
-  if heading == @agents[worker].target() { @agents[worker].due = @now + refresh_period }
+  if heading == @agents[worker].target() { @agents[worker].due = @now + @ticks_to_refresh(worker) }
   goal = heading else return
-  delay = @delay_of(found, goal)
+  delay = @delay_of(found.cells, goal)
   if delay > tolerated_delay { @push(worker, goal, delay) } else { @agents[worker].jams = 0 }
 }
 
@@ -179,23 +190,33 @@ fn Planner.take_search(edit self) -> Bool {
   true
 }
 
-// Finds the best route around everyone else's, for a worker whose own has been lifted.
-fn Planner.polite_route(edit self, worker: Size, start: Cell) -> Route? {
+// Finds the best route around everyone else's, for a worker whose own has been lifted. If that one
+// trespasses, it searches once more with the cell barred, which may not help.
+fn Planner.polite_plan(edit self, worker: Size, start: Cell, pusher: Size? = none) -> Plan? {
+  first = try @polite_try(worker, start, pusher, none)
+  barred = first.trespass else return first
+  @polite_try(worker, start, pusher, barred) else first
+}
+
+fn Planner.polite_try(edit self, worker: Size, start: Cell, pusher: Size?, barred: Cell?) -> Plan? {
   heading = @heading(worker, start)
-  if not (@take_search() and @reach.spread(@atlas.floor, @schedule.reserved, start, heading)) {
-    return none
-  }
+  has_route = @take_search()
+    and @atlas.search_without(
+      barred,
+      floor => @reach.spread(floor, @schedule.reserved, start, heading),
+    )
+  if not has_route { return none }
 
-  end = @end_toward(heading, horizon) else @nearest_end()
-  best = @reach.trace(end, @schedule.reserved, @schedule.reserved)
-  @agents[worker].is_queuing = false
+  best = @judge(worker, @route_toward(heading, horizon), pusher)
   target = heading else return best
-  entrance = @closed_entrance(best) else return best
+  entrance = best.closed else return best
+  to_queue = @route_toward(target, @steps_to_queue(target, start, entrance))
+  Plan { ..@judge(worker, to_queue, pusher), closed: entrance }
+}
 
-  @agents[worker].is_queuing = true
-  steps = max(@gain_toward(target, start, entrance) - queue_gap, 0)
-  place = @end_toward(target, min(steps, horizon)) else @nearest_end()
-  @reach.trace(place, @schedule.reserved, @schedule.reserved)
+fn Planner.route_toward(edit self, heading: Cell?, stride: Tick) -> Route {
+  end = @end_toward(heading, stride) else @nearest_end()
+  @reach.trace(end, @schedule.reserved, @schedule.reserved)
 }
 
 // Picks the end that's nearest to the goal, of those that are at most a stride away.

@@ -5,7 +5,7 @@ part of planner
 // instead, or it might back all the way down a corridor whose mouth is crowded.
 const longest_sidestep = 6
 
-// A pusher has to have failed this often before it drives anyone into a long corridor.
+// A pusher has to have failed this often before it makes anyone trespass at a corridor.
 const gentle_attempts = 6
 
 type Push =
@@ -22,7 +22,7 @@ data Jam { first: Size, trapped: Size }
 // what to try next.
 fn Planner.push(edit self, pusher: Size, goal: Cell, delay: Int) {
   if @agents[pusher].rank is none { @agents[pusher].rank = Rank(@take_ticket()) }
-  if @agents[pusher].is_queuing { return }
+  if @is_standing_by(pusher) { return }
   outcome = @draft_push(pusher, goal, delay)
   has_met_senior = @draft.has_bystanders
   if outcome is :done { @draft.keep() } else { @draft.undo(edit @schedule) }
@@ -33,10 +33,11 @@ fn Planner.push(edit self, pusher: Size, goal: Cell, delay: Int) {
     :jammed(jam) => not @give_way(pusher, goal, jam, has_met_senior)
   }
 
+  is_excused = has_met_senior or @is_standing_by(pusher)
   edit state = @agents[pusher]
   if outcome is :done {
     state.due = @now + min(state.stride(), refresh_period)
-  } else if not has_met_senior and not state.is_queuing {
+  } else if not is_excused {
     state.rank = state.rank?.after_failure()
   }
 
@@ -46,25 +47,30 @@ fn Planner.push(edit self, pusher: Size, goal: Cell, delay: Int) {
 
 fn Planner.draft_push(edit self, pusher: Size, goal: Cell, delay: Int) -> Push {
   origin = @draft.lift(edit @schedule, pusher)
-  wanted = @forced_route(pusher, origin, goal) else return :out_of_searches
-  if @delay_of(wanted, goal) >= delay { return :no_better }
-  @agents[pusher].is_queuing = @closed_entrance(wanted) is not none
-  if @agents[pusher].is_queuing { return :no_better }
-  @draft.impose(edit @schedule, pusher, wanted)
+  wanted = @wanted_plan(pusher, origin, goal) else return :out_of_searches
+  if wanted.entered.is_empty() and wanted.closed is not none {
+    @set_queue(pusher, wanted.closed)
+    if @is_in_open(origin) { return :no_better }
+  }
 
+  if wanted.trespass is not none or @delay_of(wanted.cells, goal) >= delay { return :no_better }
+  @draft.impose(edit @schedule, pusher, wanted.cells)
+
+  var plans: List<(Size, Plan)> = [(pusher, wanted)]
   var first_hemmed_in: Size? = none
   while @draft.next_displaced() is some((worker, start)) {
-    if @polite_route(worker, start) is some(found)
-        and not @is_long_sidestep(worker, found)
-        and not @is_swept_away(worker, found) {
-      @schedule.book(worker, found)
+    if @polite_plan(worker, start, pusher) is some(found)
+        and found.trespass is none
+        and not @is_long_sidestep(worker, found.cells) {
+      @schedule.book(worker, found.cells)
+      plans.push((worker, found))
       continue
     }
 
     // One that's hemmed in pushes in turn, with the pusher's rank, but only to get clear.
     first = first_hemmed_in else worker
     first_hemmed_in = first
-    escape = @forced_route(pusher, start, none) else {
+    escape = @escape_plan(pusher, worker, start) else {
       return if @searches_left == 0 {
         :out_of_searches
       } else {
@@ -72,39 +78,62 @@ fn Planner.draft_push(edit self, pusher: Size, goal: Cell, delay: Int) -> Push {
       }
     }
 
-    if @rank_of(pusher).failures < gentle_attempts and @is_swept_away(worker, escape) {
-      return :jammed(Jam { first, trapped: worker })
-    }
+    @draft.impose(edit @schedule, worker, escape.cells)
+    plans.push((worker, escape))
 
-    @draft.impose(edit @schedule, worker, escape)
+    // Behind a queue, getting clear often means stopping, and it may be in another corridor.
+    if wanted.closed is not none { @agents[worker].due = @now + 1 }
   }
 
+  for (worker, plan) in plans { @announce(worker, plan) }
   :done
+}
+
+// Finds the pusher's own route. One that has to get through a passage to reach a queue only pushes
+// as far as the queue.
+fn Planner.wanted_plan(edit self, pusher: Size, origin: Cell, goal: Cell) -> Plan? {
+  stride = @agents[pusher].stride()
+  whole = @judge(pusher, try @forced_route(pusher, origin, goal, stride))
+  entrance = whole.closed else return whole
+  if whole.entered.is_empty() and @is_in_open(origin) { return whole }
+  steps = @steps_to_queue(goal, origin, entrance).clamp(1, stride)
+  Plan { ..@judge(pusher, try @forced_route(pusher, origin, goal, steps)), closed: entrance }
+}
+
+fn Planner.escape_plan(edit self, pusher: Size, worker: Size, start: Cell) -> Plan? {
+  first = @judge(worker, try @forced_route(pusher, start, none), pusher)
+  if first.trespass is none or @rank_of(pusher).failures >= gentle_attempts { return first }
+  second = @judge(worker, try @forced_route(pusher, start, none, barred: first.trespass), pusher)
+  if second.trespass is none { second } else { none }
 }
 
 fn Planner.is_long_sidestep(self, worker: Size, cells: Route) -> Bool {
   @agents[worker].goal is none and step_count(cells) > longest_sidestep
 }
 
-// Whether a route takes a worker into a long corridor, away from where it wants to go.
-fn Planner.is_swept_away(edit self, worker: Size, cells: Route) -> Bool {
-  target = @heading(worker, cells[0]) else return false
-  @gain_toward(target, cells[0], cells[horizon]) < 0 and @corridor_entered_by(cells) is not none
-}
-
 // A worker that's queuing, or has no way to its goal, steps aside however long it has waited.
 fn Planner.may_move(self, pusher: Size, other: Size) -> Bool {
   @agents[pusher].outranks(@agents[other])
-    or @agents[other].is_queuing
+    or @is_standing_by(other)
     or @heading(other, @position(other)) is none
 }
 
 // Finds a route that only runs into workers whom the pusher may move. The boards don't say whose a
 // reservation is, so each of the others is pinned when a route runs into it, for the next search.
-fn Planner.forced_route(edit self, pusher: Size, start: Cell, heading: Cell?) -> Route? {
-  stride = @agents[pusher].stride()
+fn Planner.forced_route(
+  edit self,
+  pusher: Size,
+  start: Cell,
+  heading: Cell?,
+  stride: Tick = horizon,
+  barred: Cell? = none,
+) -> Route? {
   visit = if stride == horizon { heading } else { none }
-  while @take_search() and @reach.spread(@atlas.floor, @draft.pinned, start, visit) {
+  while @take_search()
+      and @atlas.search_without(
+        barred,
+        floor => @reach.spread(floor, @draft.pinned, start, visit),
+      ) {
     end = @end_toward(heading, stride) else @end_toward_room()
     found = @reach.trace(end, @draft.pinned, @schedule.reserved)
     var is_allowed = true

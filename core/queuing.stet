@@ -1,0 +1,107 @@
+// Holds routes to the signals. Judging a route changes nothing, since a push may yet be undone. The
+// signals only hear of a route once it's kept.
+part of planner
+
+// A queue keeps this many steps back from an entrance, to leave room for those coming out.
+const queue_gap = 3
+
+// A route, and what it does at corridors that have signals.
+data Plan {
+  cells: Route,
+  entered: List<Corridor> = [],
+  // The entrance, after those, where the worker has to wait.
+  closed: Cell? = none,
+  // The first cell that the route should have kept off.
+  trespass: Cell? = none,
+}
+
+// Judges each corridor on a route. The pusher is the one who displaced this worker, if anyone did.
+fn Planner.judge(edit self, worker: Size, cells: Route, pusher: Size? = none) -> Plan {
+  var plan = Plan { cells }, at = cells[0]
+  target = @heading(worker, at) else return plan
+  plan.trespass = @needless_retreat(cells, target, pusher)
+
+  // This looks past the route's end, to find a worker that's held up just short of an entrance.
+  for tick in 1..=horizon + queue_gap {
+    if at == target { break }
+    mouth = at
+    at = cells.get(tick) else @atlas.field_to(target).next_step(mouth) else break
+    if not @is_way_in(mouth, at) { continue }
+    corridor = @signaled_corridor(mouth, at, tick) else continue
+
+    // A worker that was driven out over the entrance can't be kept off it.
+    is_avoidable = cells.find(at) == tick
+    if tick <= horizon and not @goes_on(mouth, cells[tick..], target) {
+      if is_avoidable { plan.trespass = plan.trespass else at }
+    } else if @signals.allows(corridor, @waited_at(worker, at), @now) {
+      plan.entered.push(corridor)
+    } else {
+      plan.closed = at
+      if is_avoidable { plan.trespass = plan.trespass else at }
+      break
+    }
+  }
+
+  plan
+}
+
+// Whether the rest of a route leads on from a mouth. If not, it only uses the corridor to dodge.
+fn Planner.goes_on(self, mouth: Cell, rest: [Cell], target: Cell) -> Bool {
+  if rest.first_where(at => at == mouth or at == target) is some(first) { return first == target }
+  @gain_toward(target, mouth, rest[rest.size - 1]) > 0
+}
+
+// Returns the mouth where a route backs out of a corridor, unless a pusher is driving it out.
+fn Planner.needless_retreat(edit self, cells: Route, target: Cell, pusher: Size?) -> Cell? {
+  out = try cells.find_where(at => @exit_count(at) > 2)
+  if out == 0 or cells[..out].has(target) { return none }
+  (mouth, entrance) = (cells[out], cells[out - 1])
+  if not (@is_way_in(mouth, entrance) and @gain_toward(target, mouth, entrance) == 1) {
+    return none
+  }
+
+  corridor = try @signaled_corridor(mouth, entrance, 0)
+  is_driven_out = pusher is some(driver)
+    and @wants_step(driver, entrance, mouth)
+    and @schedule.route_of(driver).any(at => @trail[1..=corridor.length].has(at))
+  if is_driven_out { none } else { mouth }
+}
+
+// Tells the signals of a plan that's kept. A worker only queues for the next corridor on its way.
+fn Planner.announce(edit self, worker: Size, plan: Plan) {
+  for corridor in plan.entered { @signals.enter(corridor, @now) }
+  @set_queue(worker, if plan.entered.is_empty() { plan.closed } else { none })
+}
+
+fn Planner.set_queue(edit self, worker: Size, entrance: Cell?) {
+  before = @agents[worker].queue?.entrance
+  if entrance == before { return }
+  if before is some(left) { @signals.leave_queue(left) }
+  if entrance is some(joined) { @signals.join_queue(joined) }
+  @agents[worker].queue = entrance.map(at => Queue { entrance: at, since: @now })
+}
+
+fn Planner.waited_at(self, worker: Size, entrance: Cell) -> Int {
+  queue = @agents[worker].queue else return 0
+  if queue.entrance == entrance { @now - queue.since } else { 0 }
+}
+
+// Whether a worker is queuing where others can get around it. One that's still in the corridor
+// before has to press on, or it would block that one.
+fn Planner.is_standing_by(self, worker: Size) -> Bool {
+  @agents[worker].queue is not none and @is_in_open(@position(worker))
+}
+
+fn Planner.steps_to_queue(self, target: Cell, start: Cell, entrance: Cell) -> Tick {
+  (@gain_toward(target, start, entrance) - queue_gap).clamp(0, horizon)
+}
+
+// A worker in a queue asks again as soon as the last of those who are booked has come out.
+fn Planner.ticks_to_refresh(self, worker: Size) -> Int {
+  entrance = @agents[worker].queue?.entrance else return refresh_period
+  for tick in reverse 0..=horizon {
+    if @schedule.reserved.at(tick).cells.has(entrance) { return min(tick + 1, refresh_period) }
+  }
+
+  refresh_period
+}
