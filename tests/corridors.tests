@@ -1,9 +1,9 @@
 import crowds { Point }
-import ./helpers { checked_tick, ticks_to_finish }
+import ./helpers { checked_tick, positions, scene, ticks_to_finish }
 import ./traffic { Layout, Traffic }
 
 test "two crowds change rooms without meeting in the corridor" {
-  layout = Layout { length: each(16..=40), is_upright: each(false, true) }
+  layout = Layout { length: each(5..=40), is_upright: each(false, true) }
   var traffic = Traffic(layout, layout.two_crowds())
   expect traffic.finishes_by(2 * layout.length + 60)
   expect traffic.meetings == 0 and traffic.retreats == 0 and traffic.stuck_reports == 0
@@ -11,7 +11,7 @@ test "two crowds change rooms without meeting in the corridor" {
 }
 
 test "crowds still take turns on a very small allowance" {
-  layout = Layout { length: each(18, 40) }
+  layout = Layout { length: each(5, 18, 40) }
   var traffic = Traffic(layout, layout.two_crowds())
   traffic.crowd.options.searches_per_tick = each(8, 4)  // With 2, nobody can be moved aside.
   expect traffic.finishes_by(600) and traffic.meetings == 0 and traffic.retreats == 0
@@ -29,6 +29,25 @@ test "a worker still crosses a corridor that's too long for a whole allowance to
   crowd.options.searches_per_tick = each(1..=4)
   crowd.send(crowd.add(Point(0, 3)), Point(611, 3))
   expect ticks_to_finish(edit crowd, 700) == 611
+}
+
+test "crowds take turns at a corridor that bends" {
+  var crowd = scene("""
+    Aef.#...#.abE
+    Bgh...#.#.cdF
+    C...###.....G
+    D...#####...H
+    """)
+
+  // Each worker should step once on each of the corridor's eight cells.
+  var steps_inside = 0
+  for _ in 0..50 {
+    before = positions(crowd)
+    _ = checked_tick(edit crowd)
+    for index, at in positions(crowd) { steps_inside += Int(at != before[index] and 4 <= at.x < 9) }
+  }
+
+  expect ticks_to_finish(edit crowd, 0) == 0 and steps_inside == 8 * 8
 }
 
 test "an idle worker in the corridor doesn't hold up the crowds" {
@@ -75,4 +94,13 @@ test "nobody waits for a worker who has left the queue" {
   crowd.send(second, Point(46, 3))
   for _ in 0..10 { _ = checked_tick(edit crowd) }
   expect crowd.position(second) == Point(15, 3)
+}
+
+test "crowds that go to and fro all keep finishing trips" {
+  set_time_limit(120s)
+  layout = Layout { length: 12 }
+  var traffic = Traffic(layout, layout.two_crowds())
+  traffic.shuttle(2000)
+  expect traffic.arrivals.all(trips => trips >= 25)
+  expect traffic.meetings == 0 and traffic.retreats == 0 and traffic.longest_turn <= 31
 }
