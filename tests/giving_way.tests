@@ -128,7 +128,7 @@ test "workers wait outside a long corridor, and nobody is driven back along it" 
 }
 
 test "an endless stream one way doesn't keep a worker from going the other" {
-  length = each(1, 10, 20, 40)
+  length = each(1, 5, 10, 20, 40)
   var crowd = two_rooms(length)
   loner = crowd.add(Point(length + 7, 0))
   for tick in 0..20 + 2 * length + 60 {

@@ -3,7 +3,7 @@ import random
 import ./traffic { Layout, Traffic, Trip }
 
 // This runs from the shortest corridor that has turns to one that no route can see through.
-type Length = Int where 16 <= it <= 40
+type Length = Int where 5 <= it <= 40
 
 fn random_layout(edit rng: random.Rng, length: Length, rooms: Int = 2) -> Layout {
   (room_width, height) = (5 + rng.below(6), 5 + rng.below(6))
@@ -36,6 +36,10 @@ fn expect_one_turn_each(length: Length, seed: u32) {
 
 test "small crowds that meet at a corridor take one turn each" (length: Length, seed: u32) {
   expect_one_turn_each(length, seed)
+}
+
+test "a worker who could just slip through ahead of the other crowd doesn't split both" {
+  expect_one_turn_each(5, 8_323_079)
 }
 
 test "streams take turns of 31 ticks at most, whenever they set off" (length: Length, seed: u32) {
