@@ -22,7 +22,7 @@ None.
 - A worker walks around others if that costs at most 2 ticks, and otherwise tries to move them.
 - A worker's wait is counted from the first time it's held up on its trip. It loses its place after 12 tries that fail with no earlier waiter in the way, so one that can never arrive doesn't block the rest.
 - A worker that's cornered in a dead end goes before a longer waiter. If it's idle, it walks out by itself, and no event is sent.
-- Where a corridor of 16 cells or more opens onto a room, workers wait outside while it flows the other way, and those waiting at one end go through together. This includes dead ends. Those who are waiting step aside for anyone.
+- Where a corridor of 5 cells or more opens onto a room, workers wait outside while it flows the other way, and those waiting at one end go through together. This includes dead ends. Those who are waiting step aside for anyone.
 - While the other end is waiting, a turn to enter lasts 31 ticks at most, from when its first worker steps in. It ends sooner if all its workers are through. Nobody waits at a corridor that no one else wants.
 - Turns give way to rank, so that someone may be driven out, where waiting could last for good: a corridor hasn't cleared in twice its length plus 62 ticks, or the queue for another corridor has filled the room and held a worker in this one for 16 ticks.
 - A goal that can't be reached is accepted, since a wall may come down. Its worker steps aside like an idle one, and is reported as stuck.

@@ -4,8 +4,8 @@ part of planner
 // Following a corridor this far is charged as one search, which takes about as long.
 const steps_per_search = 256
 
-// In a shorter corridor, routes meet in the boards early enough to sort themselves out.
-const shortest_signaled = 16
+// Anything shorter is a doorway, where routes sort themselves out in the boards.
+const shortest_signaled = 5
 
 // A worker that's only waiting for its next refresh gets going again sooner than this.
 const backed_up_after = 2 * refresh_period

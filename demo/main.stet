@@ -40,7 +40,7 @@ fn main() {
   _ = crowd.add(Point(6, 1))
 
   draw(crowd)
-  for tick in 1..=24 {
+  for tick in 1..=28 {
     for event in crowd.tick() {
       match event {
         :arrived(worker) => Console.print("tick {tick}: {name_of(worker)} has arrived")

@@ -12,6 +12,7 @@ table Layout | width: crowds.Side | height: crowds.Side | busy: Size | idle: Siz
   mine       | 61                 | 43                  | 40         | 10         | 250
   deep_mine  | 21                 | 101                 | 25         | 5          | 1000
   lanes      | 61                 | 61                  | 40         | 10         | 800
+  warren     | 44                 | 44                  | 120        | 20         | 800
 }
 
 fn Layout.has_wall(self, x: Int, y: Int) -> Bool {
@@ -21,6 +22,8 @@ fn Layout.has_wall(self, x: Int, y: Int) -> Bool {
     :tunnel => 10 <= x < 90 and y != 5
     :mine => x % 2 == 1 and not 20 <= y < 23
     :deep_mine => x % 2 == 1 and not 49 <= y < 52
+    // Small rooms, which the queues for their corridors can fill.
+    :warren => (x % 13 >= 5 or y % 13 >= 5) and x % 13 != 2 and y % 13 != 2
     :lanes => x % 30 != 0 and y % 20 != 0
   }
 }
@@ -72,7 +75,7 @@ fn checked_positions(crowd: Crowd, before: [Point]) -> List<Point> {
 
 fn main() {
   for layout in Layout.all {
-    seeds = if layout is :rooms | :doorway { 1 } else { 4 }  // Those two are far the slowest.
+    seeds = if layout is :rooms | :doorway | :warren { 1 } else { 4 }  // Those are far the slowest.
     for seed in 0..seeds {
       longest = longest_trip(layout, seed)
       if longest > layout.max_trip {
