@@ -42,6 +42,10 @@ test "a worker who could just slip through ahead of the other crowd doesn't spli
   expect_one_turn_each(5, 8_323_079)
 }
 
+test "a worker who's held up just short of the entrance doesn't lose its end's turn" {
+  expect_one_turn_each(5, 770)
+}
+
 test "streams take turns of 31 ticks at most, whenever they set off" (length: Length, seed: u32) {
   var rng = random.new(seed)
   layout = random_layout(edit rng, length)
