@@ -11,8 +11,8 @@ const strides: [Tick; 3] = [horizon, 4, 1]
 // A walk that the planner orders, to get a worker out of the way. The caller never hears of it.
 pub data Errand { refuge: Cell, progress: Progress = Progress() }
 
-// A wait for a turn at a corridor.
-pub data Queue { entrance: Cell, since: Int }
+// A wait to enter a corridor. A worker whose turn has come may still be held up by others.
+pub data Queue { entrance: Cell, since: Int, has_turn: Bool }
 
 pub data Agent {
   goal: Cell? = none,

@@ -11,6 +11,8 @@ data Plan {
   entered: List<Corridor> = [],
   // The entrance, after those, where the worker has to wait.
   closed: Cell? = none,
+  // Whether the route stops short of the last corridor that it may enter.
+  is_held_up: Bool = false,
   // The first cell that the route should have kept off.
   trespass: Cell? = none,
 }
@@ -27,7 +29,10 @@ fn Planner.judge(edit self, worker: Size, cells: Route, pusher: Size? = none) ->
     mouth = at
     at = cells.get(tick) else @atlas.field_to(target).next_step(mouth) else break
     if not @is_way_in(mouth, at) { continue }
-    corridor = @signaled_corridor(mouth, at, tick) else continue
+    var corridor = @signaled_corridor(mouth, at, tick) else continue
+
+    // One that's held up keeps its part in a turn for as long as a push could still get it in.
+    if tick > horizon { corridor.entry = @now + @gain_toward(target, cells[0], at) }
 
     // A worker that was driven out over the entrance can't be kept off it.
     is_avoidable = cells.find(at) == tick
@@ -35,6 +40,7 @@ fn Planner.judge(edit self, worker: Size, cells: Route, pusher: Size? = none) ->
       if is_avoidable { plan.trespass = plan.trespass else at }
     } else if @signals.allows(corridor, @waited_at(worker, at), @now) {
       plan.entered.push(corridor)
+      plan.is_held_up = tick > horizon
     } else {
       plan.closed = at
       if is_avoidable { plan.trespass = plan.trespass else at }
@@ -70,15 +76,19 @@ fn Planner.needless_retreat(edit self, cells: Route, target: Cell, pusher: Size?
 // Tells the signals of a plan that's kept. A worker only queues for the next corridor on its way.
 fn Planner.announce(edit self, worker: Size, plan: Plan) {
   for corridor in plan.entered { @signals.enter(corridor, @now) }
-  @set_queue(worker, if plan.entered.is_empty() { plan.closed } else { none })
+  match plan.entered {
+    [] => @set_queue(worker, plan.closed)
+    [next] if plan.is_held_up => @set_queue(worker, next.entrance, has_turn: true)
+    else => @set_queue(worker, none)
+  }
 }
 
-fn Planner.set_queue(edit self, worker: Size, entrance: Cell?) {
-  before = @agents[worker].queue?.entrance
-  if entrance == before { return }
-  if before is some(left) { @signals.leave_queue(left) }
+fn Planner.set_queue(edit self, worker: Size, entrance: Cell?, has_turn: Bool = false) {
+  if @agents[worker].queue is some(left) { @signals.leave_queue(left.entrance) }
   if entrance is some(joined) { @signals.join_queue(joined) }
-  @agents[worker].queue = entrance.map(at => Queue { entrance: at, since: @now })
+  @agents[worker].queue = entrance.map(at => {
+    Queue { entrance: at, since: @now - @waited_at(worker, at), has_turn }
+  })
 }
 
 fn Planner.waited_at(self, worker: Size, entrance: Cell) -> Int {
@@ -86,10 +96,10 @@ fn Planner.waited_at(self, worker: Size, entrance: Cell) -> Int {
   if queue.entrance == entrance { @now - queue.since } else { 0 }
 }
 
-// Whether a worker is queuing where others can get around it. One that's still in the corridor
-// before has to press on, or it would block that one.
+// Whether a worker is waiting for a turn where others can get around it. One that's still in the
+// corridor before has to press on, or it would block that one.
 fn Planner.is_standing_by(self, worker: Size) -> Bool {
-  @agents[worker].queue is not none and @is_in_open(@position(worker))
+  @agents[worker].queue is some(queue) and not queue.has_turn and @is_in_open(@position(worker))
 }
 
 fn Planner.steps_to_queue(self, target: Cell, start: Cell, entrance: Cell) -> Tick {

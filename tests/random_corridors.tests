@@ -43,7 +43,7 @@ test "a worker who could just slip through ahead of the other crowd doesn't spli
 }
 
 test "a worker who's held up just short of the entrance doesn't lose its end's turn" {
-  expect_one_turn_each(5, 770)
+  expect_one_turn_each(5, each(770, 8_388_613))
 }
 
 test "streams take turns of 31 ticks at most, whenever they set off" (length: Length, seed: u32) {
