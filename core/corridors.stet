@@ -38,8 +38,8 @@ fn Planner.signaled_corridor(edit self, mouth: Cell, entrance: Cell, tick: Int) 
     has_oncoming = has_oncoming or @wants_step(worker, @trail[index], @trail[index - 1])
   }
 
-  // One who enters before its next refresh would never hear that this end had taken the turn.
-  for later in 1..=(tick + length).clamp(refresh_period, horizon) {
+  // Nobody slips in ahead of one who, by its next refresh, would be too near to stop.
+  for later in 1..=(tick + length).clamp(2 * refresh_period, horizon) {
     if has_oncoming { break }
     worker = @draft.holder(@schedule, later, exit) else continue
     has_oncoming = @wants_step(worker, exit, @trail[length - 1])

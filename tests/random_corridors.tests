@@ -39,7 +39,7 @@ test "small crowds that meet at a corridor take one turn each" (length: Length, 
 }
 
 test "a worker who could just slip through ahead of the other crowd doesn't split both" {
-  expect_one_turn_each(5, 8_323_079)
+  expect_one_turn_each(5, each(8_323_079, 2_757_668_324))
 }
 
 test "a worker who's held up just short of the entrance doesn't lose its end's turn" {
