@@ -8,7 +8,7 @@ const steps_per_search = 256
 const shortest_signaled = 5
 
 // A worker that's only waiting for its next refresh gets going again sooner than this.
-const backed_up_after = 2 * refresh_period
+const backed_up_after = 3 * refresh_period
 
 // Whether a step leads from the open into a passage. A junction of corridors has no signals, since
 // a queue there would block the others.
@@ -20,8 +20,14 @@ inline fn Planner.is_way_in(self, mouth: Cell, entrance: Cell) -> Bool {
     and @is_in_open(mouth)
 }
 
-// Returns the corridor behind a way in that's taken at a tick, if its signals apply.
-fn Planner.signaled_corridor(edit self, mouth: Cell, entrance: Cell, tick: Int) -> Corridor? {
+// Returns the corridor behind a way in that a route takes at a tick, if its signals apply.
+fn Planner.signaled_corridor(
+  edit self,
+  mouth: Cell,
+  entrance: Cell,
+  cells: Route,
+  tick: Int,
+) -> Corridor? {
   is_cut_off = @end_of_corridor(mouth, entrance) is none
   length = @trail.size - 2
   if length < shortest_signaled { return none }
@@ -38,8 +44,10 @@ fn Planner.signaled_corridor(edit self, mouth: Cell, entrance: Cell, tick: Int) 
     has_oncoming = has_oncoming or @wants_step(worker, @trail[index], @trail[index - 1])
   }
 
-  // Nobody slips in ahead of one who, by its next refresh, would be too near to stop.
-  for later in 1..=(tick + length).clamp(2 * refresh_period, horizon) {
+  // A worker only slips in ahead of one if it walks straight through, and if the other won't be too
+  // near to stop by its next refresh.
+  through = if cells.get(tick + length) == @trail[length + 1] { tick + length } else { horizon }
+  for later in 1..=max(through, 2 * refresh_period) {
     if has_oncoming { break }
     worker = @draft.holder(@schedule, later, exit) else continue
     has_oncoming = @wants_step(worker, exit, @trail[length - 1])

@@ -29,7 +29,7 @@ fn Planner.judge(edit self, worker: Size, cells: Route, pusher: Size? = none) ->
     mouth = at
     at = cells.get(tick) else @atlas.field_to(target).next_step(mouth) else break
     if not @is_way_in(mouth, at) { continue }
-    var corridor = @signaled_corridor(mouth, at, tick) else continue
+    var corridor = @signaled_corridor(mouth, at, cells, tick) else continue
 
     // One that's held up keeps its part in a turn for as long as a push could still get it in.
     if tick > horizon { corridor.entry = @now + @gain_toward(target, cells[0], at) }
@@ -66,7 +66,7 @@ fn Planner.needless_retreat(edit self, cells: Route, target: Cell, pusher: Size?
     return none
   }
 
-  corridor = try @signaled_corridor(mouth, entrance, 0)
+  corridor = try @signaled_corridor(mouth, entrance, cells, 0)
   is_driven_out = pusher is some(driver)
     and @wants_step(driver, entrance, mouth)
     and @schedule.route_of(driver).any(at => @trail[1..=corridor.length].has(at))

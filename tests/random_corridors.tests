@@ -55,11 +55,19 @@ test "streams take turns of 31 ticks at most, whenever they set off" (length: Le
   expect traffic.meetings == 0 and traffic.retreats == 0 and traffic.longest_turn <= 31
 }
 
-test "crowds pass in a room, where a route crosses several corridors" (length: Length, seed: u32) {
+fn expect_passing_in_a_room(length: Length, seed: u32) {
   var rng = random.new(seed)
   rooms = 3 + rng.below(2)
   layout = random_layout(edit rng, length, rooms)
   var traffic = Traffic(layout, random_trips(edit rng, layout, 8))
   expect traffic.finishes_by(layout.width() + 2 * length + 80)
   expect traffic.meetings == 0 and traffic.retreats == 0
+}
+
+test "crowds pass in a room, where a route crosses several corridors" (length: Length, seed: u32) {
+  expect_passing_in_a_room(length, seed)
+}
+
+test "a worker whose route stops inside doesn't slip in ahead of an oncoming one" {
+  expect_passing_in_a_room(13, 1_059_697_835)
 }
