@@ -46,13 +46,21 @@ test "a worker who's held up just short of the entrance doesn't lose its end's t
   expect_one_turn_each(5, each(770, 8_388_613))
 }
 
-test "streams take turns of 31 ticks at most, whenever they set off" (length: Length, seed: u32) {
+fn expect_streams_take_turns(length: Length, seed: u32) {
   var rng = random.new(seed)
   layout = random_layout(edit rng, length)
   trips = random_trips(edit rng, layout, 24).map(trip => Trip { ..trip, sent_at: rng.below(60) })
   var traffic = Traffic(layout, trips)
   expect traffic.finishes_by(60 + 5 * (length + 31))
   expect traffic.meetings == 0 and traffic.retreats == 0 and traffic.longest_turn <= 31
+}
+
+test "streams take turns of 31 ticks at most, whenever they set off" (length: Length, seed: u32) {
+  expect_streams_take_turns(length, seed)
+}
+
+test "a worker who's sent as it steps aside into the corridor drives nobody back" {
+  expect_streams_take_turns(30, 1_432_342_918)
 }
 
 fn expect_passing_in_a_room(length: Length, seed: u32) {

@@ -64,6 +64,8 @@ pub type Traffic {
   trips: List<Trip>,
   // For each worker, the corridor whose first cell it has been past, until it comes out.
   deep_in: List<Int?>,
+  // Those who were stepping aside into a corridor when they were sent, until they come out.
+  sent_inside: Set<Size> = Set(),
   turn: Turn = Turn { direction: 0 },
   now: Int = 0,
   pub readonly arrivals: List<Int>,
@@ -111,7 +113,10 @@ fn Traffic.columns(self) -> List<Int> {
 // Returns who arrived.
 fn Traffic.tick(edit self) -> List<Size> {
   for id, trip in @trips {
-    if trip.sent_at == @now { @crowd.send(Worker { id }, @layout.turned(trip.to)) }
+    if trip.sent_at != @now { continue }
+    next = @layout.turned(@crowd.route(Worker { id })[1])
+    if @layout.zone(next.x) % 2 == 1 { @sent_inside.add(id) }
+    @crowd.send(Worker { id }, @layout.turned(trip.to))
   }
 
   before = @columns()
@@ -142,7 +147,8 @@ fn Traffic.count_faults(edit self, columns: [Int]) {
     if zone % 2 == 0 {
       @retreats += Int(@deep_in[id] == zone + direction)
       @deep_in[id] = none
-    } else if @is_walking(id) {
+      _ = @sent_inside.swap_remove(id)
+    } else if @is_walking(id) and not @sent_inside.has(id) {
       flows.add((zone, direction))
       if @layout.zone(x - direction) == zone { @deep_in[id] = zone }
     }
