@@ -25,6 +25,7 @@ None.
 - Where a corridor of 5 cells or more opens onto a room, workers wait outside while it flows the other way, and those waiting at one end go through together. This includes dead ends. Those who are waiting step aside for anyone.
 - While the other end is waiting, a turn to enter lasts 31 ticks at most, from when its first worker steps in. It ends sooner if all its workers are through. Nobody waits at a corridor that no one else wants.
 - Turns give way to rank, so that someone may be driven out, where waiting could last for good: a corridor hasn't cleared in twice its length plus 62 ticks, or the queue for another corridor has filled the room and held a worker in this one for 24 ticks.
+- Idle workers aren't held to turns, so one may step aside into a corridor. If it's sent against the flow while it's there, rank decides who gives way.
 - A goal that can't be reached is accepted, since a wall may come down. Its worker steps aside like an idle one, and is reported as stuck.
 - Sending a worker to the goal that it already has changes nothing. Any other goal starts its wait and its stuck count again.
 - A new wall or worker stops everyone who was going to cross that cell, until their routes are next refreshed.

@@ -1,6 +1,6 @@
 # crowds
 
-A Stet package that routes hundreds of workers over a grid without collisions. They pass each other in doorways, take turns at long corridors and back out of dead ends. Idle workers step aside, and the one that has waited longest goes first.
+A Stet package that routes hundreds of workers over a grid without collisions. They pass each other in doorways, take turns at corridors and back out of dead ends. Idle workers step aside, and the one that has waited longest goes first.
 
 Add it to your project with `stet add PATH/TO/crowds game/crowds`, and then:
 
@@ -48,7 +48,7 @@ You can change `crowd.options` between ticks, and `crowd.last_work` says how muc
 | Option | Default | Meaning |
 |-|-|-|
 | `stuck_after` | 100 | A worker is reported after this many ticks without getting nearer to its goal than it has been. Time in a queue counts |
-| `searches_per_tick` | 512 | Each walking worker takes one search every 8 ticks. Moving others aside takes about two for each worker involved, all in one tick, so below 16 or so a file of workers may never be moved |
+| `searches_per_tick` | 512 | Each walking worker takes one search every 8 ticks, or a few at a busy corridor. Moving others aside takes about two for each worker involved, all in one tick, so below 16 or so a file of workers may never be moved |
 | `cells_per_tick` | 200,000 | A new goal's distances are measured outward until they pass its worker, who waits till then. To set hundreds off at once on a large map, raise this for that tick |
 
 Outside the allowance, a tick does a little bookkeeping for each worker.
@@ -57,6 +57,8 @@ Outside the allowance, a tick does a little bookkeeping for each worker.
 For the present and each of the next 31 ticks, three bitboards hold the reserved cells and the two kinds of crossing (core/reservations.stet). A search spreads a worker's reachable cells through them by shifts, and traces a route back from the end that's nearest to the goal (core/reach.stet). A route's last cell stays reserved for good, which is the worker's safe place to wait.
 
 A worker that's held up books a route through idle workers and later waiters, who are routed around it. If any of them would be left with no safe route, the whole change is undone (core/pushing.stet).
+
+A corridor of 5 cells or more that opens onto a room has signals (core/signals.stet). Workers queue outside while it flows the other way, and then go through together. Every route to a goal is judged at each corridor that it enters (core/queuing.stet). Where waiting could last for good, as when queues fill a small room, the longest waiter goes first instead, and may drive others out. NOTES.md has the exact rules.
 
 The planner doesn't try every combination of moves. Where several workers have hardly any room, as in a sliding puzzle, it can miss a way through, and then they're reported as stuck.
 
@@ -86,3 +88,4 @@ The map takes about 25 bytes a cell, counting a margin of 32 cells all around. E
 - With no allowance, workers finish their routes and wait safely.
 - The search, the distances and the stuck reports agree with plain versions.
 - Workers get through doorways, corridors and dead ends, and traffic keeps flowing for thousands of ticks.
+- Crowds at a corridor between rooms take turns of at most 31 ticks, don't meet inside or back out, and don't shut each other out. These tests draw the rooms, the crowds and corridors of 5 to 40 cells.
