@@ -1,7 +1,7 @@
 # Notes
 
 ## Open questions
-None.
+- Rules 7 and 8 clash where a corridor never clears, or queues fill the room between two corridors. Here rule 7 wins, so after a wait someone may be driven out, as described below. Is that right?
 
 ## Rules that must always hold
 1. No two workers ever stand on one cell.
