@@ -1,0 +1,93 @@
+// Sends workers through a square of rooms, where there's more than one way round, and says how they
+// behaved, from positions alone.
+import crowds { Crowd, Point, Worker }
+import ./helpers { checked_tick, positions }
+
+// A corridor runs from the middle of each room's side to the next room.
+pub data Colony { rooms_across: Int, side: Int = 5, length: Int = 8 }
+
+pub const ring = Colony { rooms_across: 2 }
+
+fn Colony.width(self) -> Int { @rooms_across * (@side + @length) - @length }
+
+fn Colony.is_in_room(self, at: Point) -> Bool {
+  [at.x, at.y].all(along => along % (@side + @length) < @side)
+}
+
+fn Colony.is_floor(self, at: Point) -> Bool {
+  @is_in_room(at) or [at.x, at.y].any(along => along % (@side + @length) == @side / 2)
+}
+
+// Returns every cell of the map, in reading order.
+fn Colony.cells(self) -> List<Point> {
+  List.filled_by(@width() * @width(), index => Point(index % @width(), index / @width()))
+}
+
+pub fn Colony.room_cells(self) -> List<Point> { @cells().filter(at => @is_in_room(at)) }
+
+data Walker {
+  arrival: Int? = none,
+  // The room cell that it was last on.
+  door: Point,
+  // Whether it has been past a corridor's first cell since then, with a goal.
+  has_gone_deep: Bool = false,
+}
+
+pub type Game {
+  pub crowd: Crowd,
+  colony: Colony,
+  walkers: List<Walker> = [],
+  now: Int = 0,
+  pub readonly turns_back: Int = 0,
+  pub readonly stuck_reports: Int = 0,
+}
+
+// Each trip is a start and a goal.
+pub fn Game.new(colony: Colony, trips: [(Point, Point)]) -> Game {
+  var crowd = Crowd(colony.width(), colony.width())
+  for at in colony.cells() {
+    if not colony.is_floor(at) { crowd.add_wall(at) }
+  }
+
+  for (from, to) in trips { crowd.send(crowd.add(from), to) }
+  Game { crowd, colony, walkers: trips.map(((from, _)) => Walker { door: from }) }
+}
+
+// Returns whether everyone arrives by a tick.
+pub fn Game.finishes_by(edit self, limit: Int) -> Bool {
+  while not @is_finished() and @now < limit { _ = @tick() }
+  @is_finished()
+}
+
+fn Game.is_finished(self) -> Bool { @walkers.all(walker => walker.arrival is not none) }
+
+pub fn Game.arrival(self, id: Size) -> Int? { @walkers[id].arrival }
+
+// Returns who arrived.
+pub fn Game.tick(edit self) -> List<Worker> {
+  has_goal = @crowd.workers().map(worker => @crowd.goal(worker) is not none)
+  events = checked_tick(edit @crowd)
+  @now += 1
+  for id, to in positions(@crowd) { @follow(id, to, has_goal[id]) }
+
+  var arrived = List<Worker>()
+  for event in events {
+    match event {
+      :arrived(worker) => arrived.push(worker)
+      :stuck(_) => @stuck_reports += 1
+    }
+  }
+
+  for worker in arrived { @walkers[worker.id].arrival = @now }
+  arrived
+}
+
+fn Game.follow(edit self, id: Size, to: Point, has_goal: Bool) {
+  edit walker = @walkers[id]
+  if @colony.is_in_room(to) {
+    @turns_back += Int(walker.has_gone_deep and walker.door == to)
+    (walker.door, walker.has_gone_deep) = (to, false)
+  } else if has_goal and (to.x - walker.door.x).abs() + (to.y - walker.door.y).abs() > 1 {
+    walker.has_gone_deep = true
+  }
+}

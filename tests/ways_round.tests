@@ -1,0 +1,36 @@
+import crowds { Point }
+import ./colony { Game, ring }
+
+// A trip is a start's x and y, and then a goal's. It's also tried with x and y exchanged.
+fn ring_game(trips: [(Int, Int, Int, Int)]) -> Game {
+  is_exchanged = each(false, true)
+  Game(ring, trips.map(((x, y, to_x, to_y)) => {
+    if is_exchanged { (Point(y, x), Point(to_y, to_x)) } else { (Point(x, y), Point(to_x, to_y)) }
+  }))
+}
+
+test "two workers don't shuffle in and out of a room's two corridors" {
+  var game = ring_game([(15, 0, 2, 15), (14, 13, 15, 1), (4, 13, 14, 13), (4, 4, 15, 3)])
+  expect game.finishes_by(60) and game.turns_back == 0 and game.stuck_reports == 0
+}
+
+test "two workers who meet halfway round the ring get past each other" {
+  var game = ring_game([(14, 1, 13, 16), (15, 3, 4, 3), (1, 0, 15, 13), (3, 16, 0, 1)])
+  expect game.finishes_by(60) and game.turns_back == 0 and game.stuck_reports == 0
+}
+
+test "a worker waits for its turn in the room, and not up another corridor" {
+  var game = ring_game([(3, 14, 1, 0), (0, 0, 2, 17)])
+  expect game.finishes_by(32) and game.turns_back == 0
+}
+
+test "a waiting worker doesn't drive out one who's going the right way" {
+  var game = ring_game([(14, 14, 1, 1), (3, 13, 1, 3), (17, 2, 13, 16)])
+  expect game.finishes_by(34) and game.turns_back == 0
+}
+
+test "a worker doesn't wait at a corridor that nobody else uses" {
+  var game = ring_game([(2, 15, 4, 2), (14, 16, 14, 3), (4, 2, 4, 14)])
+  expect game.finishes_by(30) and game.turns_back == 0
+  expect game.arrival(1) == 15
+}
