@@ -1,6 +1,8 @@
 // Sends workers through a square of rooms, where there's more than one way round, and says how they
 // behaved, from positions alone.
+import arrays
 import crowds { Crowd, Point, Worker }
+import random
 import ./helpers { checked_tick, positions }
 
 // A corridor runs from the middle of each room's side to the next room.
@@ -25,7 +27,24 @@ fn Colony.cells(self) -> List<Point> {
 
 pub fn Colony.room_cells(self) -> List<Point> { @cells().filter(at => @is_in_room(at)) }
 
+// Names the room or corridor that a cell is in.
+fn Colony.zone(self, at: Point) -> Point {
+  period = @side + @length
+  [x, y] = arrays.map([at.x, at.y], along => along / period * 2 + Int(along % period >= @side))
+  Point(x, y)
+}
+
+// No two trips have the same start, or the same goal.
+pub fn Colony.random_trips(self, edit rng: random.Rng, count: Size) -> List<(Point, Point)> {
+  cells = @room_cells()
+  (starts, goals) = (rng.sample(cells, count), rng.sample(cells, count))
+  List.filled_by(count, index => (starts[index], goals[index]))
+}
+
 data Walker {
+  at: Point,
+  zones: Set<Point>,
+  has_waited: Bool = false,
   arrival: Int? = none,
   // The room cell that it was last on.
   door: Point,
@@ -50,7 +69,8 @@ pub fn Game.new(colony: Colony, trips: [(Point, Point)]) -> Game {
   }
 
   for (from, to) in trips { crowd.send(crowd.add(from), to) }
-  Game { crowd, colony, walkers: trips.map(((from, _)) => Walker { door: from }) }
+  walkers = trips.map(((at, _)) => Walker { at, zones: Set.of([colony.zone(at)]), door: at })
+  Game { crowd, colony, walkers }
 }
 
 // Returns whether everyone arrives by a tick.
@@ -62,6 +82,14 @@ pub fn Game.finishes_by(edit self, limit: Int) -> Bool {
 fn Game.is_finished(self) -> Bool { @walkers.all(walker => walker.arrival is not none) }
 
 pub fn Game.arrival(self, id: Size) -> Int? { @walkers[id].arrival }
+
+// Counts the workers who stood still on their way, though nobody else was ever in any of the rooms
+// or corridors that they used.
+pub fn Game.needless_waits(self) -> Int {
+  @walkers.count(walker => {
+    walker.has_waited and @walkers.count(other => other.zones.has_any(walker.zones)) == 1
+  })
+}
 
 // Returns who arrived.
 pub fn Game.tick(edit self) -> List<Worker> {
@@ -84,6 +112,9 @@ pub fn Game.tick(edit self) -> List<Worker> {
 
 fn Game.follow(edit self, id: Size, to: Point, has_goal: Bool) {
   edit walker = @walkers[id]
+  if to == walker.at and @crowd.goal(Worker { id }) is not none { walker.has_waited = true }
+  walker.at = to
+  walker.zones.add(@colony.zone(to))
   if @colony.is_in_room(to) {
     @turns_back += Int(walker.has_gone_deep and walker.door == to)
     (walker.door, walker.has_gone_deep) = (to, false)

@@ -1,5 +1,6 @@
 import crowds { Point }
-import ./colony { Game, ring }
+import random
+import ./colony { Colony, Game, ring }
 
 // A trip is a start's x and y, and then a goal's. It's also tried with x and y exchanged.
 fn ring_game(trips: [(Int, Int, Int, Int)]) -> Game {
@@ -33,4 +34,48 @@ test "a worker doesn't wait at a corridor that nobody else uses" {
   var game = ring_game([(2, 15, 4, 2), (14, 16, 14, 3), (4, 2, 4, 14)])
   expect game.finishes_by(30) and game.turns_back == 0
   expect game.arrival(1) == 15
+}
+
+type Handful = Size where 2 <= it <= 10
+
+// Faults here take an unlucky meeting, so each input plays several games.
+fn expect_orderly_games(colony: Colony, workers: Handful, edit rng: random.Rng) {
+  for _ in 0..5 {
+    var game = Game(colony, colony.random_trips(edit rng, workers))
+    expect game.finishes_by(200)
+    expect game.turns_back == 0 and game.stuck_reports == 0
+    expect game.needless_waits() == 0
+  }
+}
+
+test "workers on the ring all arrive, and don't turn back" (workers: Handful, seed: u32) {
+  var rng = random.new(seed)
+  expect_orderly_games(ring, workers, edit rng)
+}
+
+test "so do workers among rooms and corridors of other sizes" (workers: Handful, seed: u32) {
+  var rng = random.new(seed)
+  colony = Colony {
+    rooms_across: 2 + rng.below(2),
+    side: 5 + rng.below(3),
+    length: 5 + rng.below(8),
+  }
+
+  expect_orderly_games(colony, workers, edit rng)
+}
+
+test "a busy colony of 16 rooms keeps finishing trips, and hardly anyone turns back" {
+  set_time_limit(120s)
+  colony = Colony { rooms_across: 4 }
+  cells = colony.room_cells()
+  var game = Game(colony, List.filled_by(30, i => (cells[13 * i], cells[(13 * i + 157) % 400])))
+  var trips = List.filled(30, 0)
+  for _ in 0..2000 {
+    for worker in game.tick() {
+      trips[worker.id] += 1
+      game.crowd.send(worker, cells[(13 * worker.id + 157 * (trips[worker.id] + 1)) % 400])
+    }
+  }
+
+  expect game.turns_back <= 20 and trips.sum() >= 1200
 }
