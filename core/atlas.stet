@@ -50,11 +50,11 @@ pub fn Atlas.set_wall(edit self, cell: Cell, is_wall: Bool) {
   }
 }
 
-// Runs a search on the floor, as it would be without one of its cells.
-pub fn Atlas.search_without(edit self, barred: Cell?, search: fn(Bitboard) -> Bool) -> Bool {
-  if barred is some(cell) { @floor.remove(cell) }
+// Runs a search on the floor, as it would be without some of its cells.
+pub fn Atlas.search_without(edit self, barred: [Cell], search: fn(Bitboard) -> Bool) -> Bool {
+  for cell in barred { @floor.remove(cell) }
   is_found = search(@floor)
-  if barred is some(cell) { @floor.add(cell) }
+  for cell in barred { @floor.add(cell) }
   is_found
 }
 

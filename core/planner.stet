@@ -190,15 +190,28 @@ fn Planner.take_search(edit self) -> Bool {
   true
 }
 
-// Finds the best route around everyone else's, for a worker whose own has been lifted. If that one
-// trespasses, it searches once more with the cell barred, which may not help.
+// Finds the best route around everyone else's, for a worker whose own has been lifted. While that
+// one trespasses, it bars the cell and searches again, which may not help.
 fn Planner.polite_plan(edit self, worker: Size, start: Cell, pusher: Size? = none) -> Plan? {
-  first = try @polite_try(worker, start, pusher, none)
-  barred = first.trespass else return first
-  @polite_try(worker, start, pusher, barred) else first
+  var barred = List<Cell>()
+  var plan = try @polite_try(worker, start, pusher, barred)
+  while plan.trespass is some(cell) {
+    // One that's about to try its push again needs the searches for that.
+    if pusher is none and plan.closed is none and @agents[worker].jams > 0 { break }
+    barred.push(cell)
+    plan = @polite_try(worker, start, pusher, barred) else break
+  }
+
+  plan
 }
 
-fn Planner.polite_try(edit self, worker: Size, start: Cell, pusher: Size?, barred: Cell?) -> Plan? {
+fn Planner.polite_try(
+  edit self,
+  worker: Size,
+  start: Cell,
+  pusher: Size?,
+  barred: [Cell],
+) -> Plan? {
   heading = @heading(worker, start)
   has_route = @take_search()
     and @atlas.search_without(

@@ -102,8 +102,9 @@ fn Planner.wanted_plan(edit self, pusher: Size, origin: Cell, goal: Cell) -> Pla
 
 fn Planner.escape_plan(edit self, pusher: Size, worker: Size, start: Cell) -> Plan? {
   first = @judge(worker, try @forced_route(pusher, start, none), pusher)
-  if first.trespass is none or @rank_of(pusher).failures >= gentle_attempts { return first }
-  second = @judge(worker, try @forced_route(pusher, start, none, barred: first.trespass), pusher)
+  cell = first.trespass else return first
+  if @rank_of(pusher).failures >= gentle_attempts { return first }
+  second = @judge(worker, try @forced_route(pusher, start, none, barred: [cell]), pusher)
   if second.trespass is none { second } else { none }
 }
 
@@ -126,7 +127,7 @@ fn Planner.forced_route(
   start: Cell,
   heading: Cell?,
   stride: Tick = horizon,
-  barred: Cell? = none,
+  barred: [Cell] = [],
 ) -> Route? {
   visit = if stride == horizon { heading } else { none }
   while @take_search()

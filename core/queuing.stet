@@ -34,16 +34,19 @@ fn Planner.judge(edit self, worker: Size, cells: Route, pusher: Size? = none) ->
     // One that's held up keeps its part in a turn for as long as a push could still get it in.
     if tick > horizon { corridor.entry = @now + @gain_toward(target, cells[0], at) }
 
-    // A worker that was driven out over the entrance can't be kept off it.
-    is_avoidable = cells.find(at) == tick
     if tick <= horizon and not @goes_on(mouth, cells[tick..], target) {
-      if is_avoidable { plan.trespass = plan.trespass else at }
+      plan.trespass = plan.trespass else first_avoidable(cells, tick)
+
+      // The worker isn't coming to the corridors beyond a wrong one, so it mustn't queue for them.
+      if not cells[tick..].has(mouth) { break }
     } else if @signals.allows(corridor, @waited_at(worker, at), @now) {
       plan.entered.push(corridor)
       plan.is_held_up = tick > horizon
     } else {
       plan.closed = at
-      if is_avoidable { plan.trespass = plan.trespass else at }
+
+      // A worker that was driven out over the entrance can't be kept off it.
+      if cells.find(at) == tick { plan.trespass = plan.trespass else at }
       break
     }
   }
@@ -51,10 +54,20 @@ fn Planner.judge(edit self, worker: Size, cells: Route, pusher: Size? = none) ->
   plan
 }
 
-// Whether the rest of a route leads on from a mouth. If not, it only uses the corridor to dodge.
+// Whether the rest of a route leads on from a mouth, by a shortest way. If not, it only uses the
+// corridor to dodge, or takes a longer way round, which a later search would turn back from.
 fn Planner.goes_on(self, mouth: Cell, rest: [Cell], target: Cell) -> Bool {
+  if @gain_toward(target, mouth, rest[0]) != 1 { return false }
   if rest.first_where(at => at == mouth or at == target) is some(first) { return first == target }
   @gain_toward(target, mouth, rest[rest.size - 1]) > 0
+}
+
+// Returns the cell to bar, where a route steps into a corridor at a tick. It can't be one that the
+// worker has come by, and there's none if the route is back out before it passes those.
+fn first_avoidable(cells: Route, tick: Int) -> Cell? {
+  (behind, mouth) = (cells[..tick], cells[tick - 1])
+  first = try cells[tick..].first_where(at => at == mouth or not behind.has(at))
+  if first == mouth { none } else { first }
 }
 
 // Returns the mouth where a route backs out of a corridor, unless a pusher is driving it out.

@@ -3,7 +3,7 @@
 import arrays
 import crowds { Crowd, Point, Worker }
 import random
-import ./helpers { checked_tick, positions }
+import ./helpers { checked_tick }
 
 // A corridor runs from the middle of each room's side to the next room.
 pub data Colony { rooms_across: Int, side: Int = 5, length: Int = 8 }
@@ -96,7 +96,7 @@ pub fn Game.tick(edit self) -> List<Worker> {
   has_goal = @crowd.workers().map(worker => @crowd.goal(worker) is not none)
   events = checked_tick(edit @crowd)
   @now += 1
-  for id, to in positions(@crowd) { @follow(id, to, has_goal[id]) }
+  for id in 0..@walkers.size { @follow(id, has_goal[id]) }
 
   var arrived = List<Worker>()
   for event in events {
@@ -110,7 +110,8 @@ pub fn Game.tick(edit self) -> List<Worker> {
   arrived
 }
 
-fn Game.follow(edit self, id: Size, to: Point, has_goal: Bool) {
+fn Game.follow(edit self, id: Size, has_goal: Bool) {
+  to = @crowd.position(Worker { id })
   edit walker = @walkers[id]
   if to == walker.at and @crowd.goal(Worker { id }) is not none { walker.has_waited = true }
   walker.at = to

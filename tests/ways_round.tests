@@ -79,3 +79,10 @@ test "a busy colony of 16 rooms keeps finishing trips, and hardly anyone turns b
 
   expect game.turns_back <= 20 and trips.sum() >= 1200
 }
+
+test "a worker with a small allowance moves an idle one aside, and doesn't go round" {
+  var game = Game(ring, [(Point(4, 3), Point(4, 15))])
+  game.crowd.options.searches_per_tick = each(3, 4, 512)
+  _ = game.crowd.add(Point(2, 5))
+  expect game.finishes_by(30) and game.turns_back == 0
+}
