@@ -1,6 +1,7 @@
 import crowds { Point }
 import random
 import ./colony { Colony, Game, ring }
+import ./helpers { checked_tick, scene }
 
 // A trip is a start's x and y, and then a goal's. It's also tried with x and y exchanged.
 fn ring_game(trips: [(Int, Int, Int, Int)]) -> Game {
@@ -85,4 +86,26 @@ test "a worker with a small allowance moves an idle one aside, and doesn't go ro
   game.crowd.options.searches_per_tick = each(3, 4, 512)
   _ = game.crowd.add(Point(2, 5))
   expect game.finishes_by(30) and game.turns_back == 0
+}
+
+test "a worker waits in the room, though a doorway leads to a longer way round" {
+  rooms = """
+    .....########.....
+    .....########.....
+    ..................
+    .....########.....
+    .....########.....
+
+    """
+  doorways = "##.############.##\n".repeat(each(1..=4))
+  var crowd = scene(rooms + doorways + rooms)
+  crowd.send(crowd.add(Point(4, 2)), Point(17, 2))
+  waiter = crowd.add(Point(each(13..18), each(0, 1, 3)))
+  crowd.send(waiter, Point(3, 3))
+  for _ in 0..25 {
+    _ = checked_tick(edit crowd)
+    expect crowd.position(waiter).y < 5
+  }
+
+  expect crowd.goal(waiter) is none
 }
