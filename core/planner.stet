@@ -29,6 +29,14 @@ pub data Work {
 
 pub type News = arrived | stuck
 
+// What a search has to keep to, besides the reservations.
+data Limits {
+  barred: List<Cell> = [],
+  // An entrance where the worker has to wait. It then looks for a place in the queue, and not for
+  // the goal, since the best way there without that entrance may be far round.
+  closed: Cell? = none,
+}
+
 pub type Planner {
   pub readonly atlas: Atlas,
   pub readonly schedule: Schedule,
@@ -193,13 +201,14 @@ fn Planner.take_search(edit self) -> Bool {
 // Finds the best route around everyone else's, for a worker whose own has been lifted. While that
 // one trespasses, it bars the cell and searches again, which may not help.
 fn Planner.polite_plan(edit self, worker: Size, start: Cell, pusher: Size? = none) -> Plan? {
-  var barred = List<Cell>()
-  var plan = try @polite_try(worker, start, pusher, barred)
+  var limits = Limits {}
+  var plan = try @polite_try(worker, start, pusher, limits)
   while plan.trespass is some(cell) {
     // One that's about to try its push again needs the searches for that.
     if pusher is none and plan.closed is none and @agents[worker].jams > 0 { break }
-    barred.push(cell)
-    plan = @polite_try(worker, start, pusher, barred) else break
+    limits.barred.push(cell)
+    limits.closed = plan.closed
+    plan = @polite_try(worker, start, pusher, limits) else break
   }
 
   plan
@@ -210,19 +219,23 @@ fn Planner.polite_try(
   worker: Size,
   start: Cell,
   pusher: Size?,
-  barred: [Cell],
+  limits: Limits,
 ) -> Plan? {
   heading = @heading(worker, start)
+  visit = if limits.closed is none { heading } else { none }
   has_route = @take_search()
     and @atlas.search_without(
-      barred,
-      floor => @reach.spread(floor, @schedule.reserved, start, heading),
+      limits.barred,
+      floor => @reach.spread(floor, @schedule.reserved, start, visit),
     )
   if not has_route { return none }
 
-  best = @judge(worker, @route_toward(heading, horizon), pusher)
-  target = heading else return best
-  entrance = best.closed else return best
+  entrance = limits.closed else {
+    best = @judge(worker, @route_toward(heading, horizon), pusher)
+    best.closed else return best
+  }
+
+  target = heading else panic("only a worker with a heading finds a corridor closed")
   to_queue = @route_toward(target, @steps_to_queue(target, start, entrance))
   Plan { ..@judge(worker, to_queue, pusher), closed: entrance }
 }
