@@ -44,7 +44,7 @@ pub fn Colony.random_trips(self, edit rng: random.Rng, count: Size) -> List<(Poi
 data Walker {
   at: Point,
   zones: Set<Point>,
-  has_waited: Bool = false,
+  waited_in: Set<Point> = Set(),
   arrival: Int? = none,
   // The room cell that it was last on.
   door: Point,
@@ -83,11 +83,10 @@ fn Game.is_finished(self) -> Bool { @walkers.all(walker => walker.arrival is not
 
 pub fn Game.arrival(self, id: Size) -> Int? { @walkers[id].arrival }
 
-// Counts the workers who stood still on their way, though nobody else was ever in any of the rooms
-// or corridors that they used.
+// Counts the workers who stood still on their way, in a room where nobody else came.
 pub fn Game.needless_waits(self) -> Int {
   @walkers.count(walker => {
-    walker.has_waited and @walkers.count(other => other.zones.has_any(walker.zones)) == 1
+    walker.waited_in.any(zone => @walkers.count(other => other.zones.has(zone)) == 1)
   })
 }
 
@@ -113,7 +112,7 @@ pub fn Game.tick(edit self) -> List<Worker> {
 fn Game.follow(edit self, id: Size, has_goal: Bool) {
   to = @crowd.position(Worker { id })
   edit walker = @walkers[id]
-  if to == walker.at and @crowd.goal(Worker { id }) is not none { walker.has_waited = true }
+  if to == walker.at and @colony.is_in_room(to) and @crowd.goal(Worker { id }) is not none { walker.waited_in.add(@colony.zone(to)) }
   walker.at = to
   walker.zones.add(@colony.zone(to))
   if @colony.is_in_room(to) {

@@ -109,3 +109,9 @@ test "a worker waits in the room, though a doorway leads to a longer way round" 
 
   expect crowd.goal(waiter) is none
 }
+
+test "nobody waits for a worker who then takes another way that's as short" {
+  trips = [(Point(0, 4), Point(29, 28)), (Point(1, 26), Point(13, 13))]
+  var game = Game(Colony { rooms_across: 3 }, trips)
+  expect game.finishes_by(60) and game.needless_waits() == 0
+}
