@@ -28,7 +28,7 @@ fn Colony.cells(self) -> List<Point> {
 pub fn Colony.room_cells(self) -> List<Point> { @cells().filter(at => @is_in_room(at)) }
 
 // Names the room or corridor that a cell is in.
-fn Colony.zone(self, at: Point) -> Point {
+pub fn Colony.zone(self, at: Point) -> Point {
   period = @side + @length
   [x, y] = arrays.map([at.x, at.y], along => along / period * 2 + Int(along % period >= @side))
   Point(x, y)
@@ -112,7 +112,10 @@ pub fn Game.tick(edit self) -> List<Worker> {
 fn Game.follow(edit self, id: Size, has_goal: Bool) {
   to = @crowd.position(Worker { id })
   edit walker = @walkers[id]
-  if to == walker.at and @colony.is_in_room(to) and @crowd.goal(Worker { id }) is not none { walker.waited_in.add(@colony.zone(to)) }
+  if to == walker.at and @colony.is_in_room(to) and @crowd.goal(Worker { id }) is not none {
+    walker.waited_in.add(@colony.zone(to))
+  }
+
   walker.at = to
   walker.zones.add(@colony.zone(to))
   if @colony.is_in_room(to) {

@@ -115,3 +115,19 @@ test "nobody waits for a worker who then takes another way that's as short" {
   var game = Game(Colony { rooms_across: 3 }, trips)
   expect game.finishes_by(60) and game.needless_waits() == 0
 }
+
+// Others wait for a worker on the strength of its route.
+test "a worker who's alone goes through every corridor that it books" (seed: u32) {
+  var rng = random.new(seed)
+  colony = Colony { rooms_across: 4, side: 3 + rng.below(10), length: 5 + rng.below(8) }
+  var game = Game(colony, colony.random_trips(edit rng, 1))
+  var booked = Set<Point>(), visited = Set<Point>()
+  worker = game.crowd.workers()[0]
+  while game.crowd.goal(worker) is not none {
+    _ = game.tick()
+    booked.extend(game.crowd.route(worker).map(at => colony.zone(at)))
+    visited.add(colony.zone(game.crowd.position(worker)))
+  }
+
+  expect booked == visited and game.needless_waits() == 0
+}
