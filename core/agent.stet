@@ -22,6 +22,8 @@ pub data Agent {
   due: Int = 0,
   rank: Rank? = none,
   queue: Queue? = none,
+  // The tick at which it steps into the last corridor that it's booked to enter.
+  last_entry: Int? = none,
   // How many of its pushes have jammed since it last got through.
   jams: Size = 0,
 }

@@ -31,6 +31,8 @@ pub type News = arrived | stuck
 
 // What a search has to keep to, besides the reservations.
 data Limits {
+  // The steps that the route has to begin with.
+  promised: [Cell],
   barred: List<Cell> = [],
   // An entrance where the worker has to wait. It then looks for a place in the queue, and not for
   // the goal, since the best way there without that entrance may be far round.
@@ -161,7 +163,9 @@ fn Planner.needs_route(self, worker: Size) -> Bool {
 fn Planner.refresh(edit self, worker: Size) {
   before = @schedule.lift(worker)
   start = before[0]
-  var found = @polite_plan(worker, start) else panic("the route that was lifted is still free")
+  promised = before[1..=@promised_steps(worker, before)]
+  var found = @polite_plan(worker, start, none, promised)
+    else panic("the route that was lifted is still free")
   if found.trespass is not none {
     found = Plan { ..@judge(worker, before), closed: found.closed }
   }
@@ -200,14 +204,21 @@ fn Planner.take_search(edit self) -> Bool {
 
 // Finds the best route around everyone else's, for a worker whose own has been lifted. While that
 // one trespasses, it bars the cell and searches again, which may not help.
-fn Planner.polite_plan(edit self, worker: Size, start: Cell, pusher: Size? = none) -> Plan? {
-  var limits = Limits {}
+fn Planner.polite_plan(
+  edit self,
+  worker: Size,
+  start: Cell,
+  pusher: Size? = none,
+  promised: [Cell] = [],
+) -> Plan? {
+  var limits = Limits { promised }
   var plan = try @polite_try(worker, start, pusher, limits)
   while plan.trespass is some(cell) {
     // One that's about to try its push again needs the searches for that.
     if pusher is none and plan.closed is none and @agents[worker].jams > 0 { break }
     limits.barred.push(cell)
     limits.closed = plan.closed
+    if promised.has(cell) { limits.promised = [] }
     plan = @polite_try(worker, start, pusher, limits) else break
   }
 
@@ -226,7 +237,7 @@ fn Planner.polite_try(
   has_route = @take_search()
     and @atlas.search_without(
       limits.barred,
-      floor => @reach.spread(floor, @schedule.reserved, start, visit),
+      floor => @reach.spread(floor, @schedule.reserved, start, visit, limits.promised),
     )
   if not has_route { return none }
 

@@ -9,6 +9,8 @@ const queue_gap = 3
 data Plan {
   cells: Route,
   entered: List<Corridor> = [],
+  // When the route steps into the last of those that it gets to.
+  last_entry: Int? = none,
   // The entrance, after those, where the worker has to wait.
   closed: Cell? = none,
   // Whether the route stops short of the last corridor that it may enter.
@@ -42,6 +44,7 @@ fn Planner.judge(edit self, worker: Size, cells: Route, pusher: Size? = none) ->
     } else if @signals.allows(corridor, @waited_at(worker, at), @now) {
       plan.entered.push(corridor)
       plan.is_held_up = tick > horizon
+      if not plan.is_held_up { plan.last_entry = corridor.entry }
     } else {
       plan.closed = at
 
@@ -89,11 +92,21 @@ fn Planner.needless_retreat(edit self, cells: Route, target: Cell, pusher: Size?
 // Tells the signals of a plan that's kept. A worker only queues for the next corridor on its way.
 fn Planner.announce(edit self, worker: Size, plan: Plan) {
   for corridor in plan.entered { @signals.enter(corridor, @now) }
+  @agents[worker].last_entry = plan.last_entry
   match plan.entered {
     [] => @set_queue(worker, plan.closed)
     [next] if plan.is_held_up => @set_queue(worker, next.entrance, has_turn: true)
     else => @set_queue(worker, none)
   }
+}
+
+// Returns how many steps of a worker's route take it into the corridors that it has booked. Others
+// may be waiting for it there, so it doesn't change to another way unless this one is delayed.
+fn Planner.promised_steps(self, worker: Size, cells: Route) -> Tick {
+  target = @heading(worker, cells[0]) else return 0
+  entry = @agents[worker].last_entry else return 0
+  steps = Tick.of(entry - @now) else return 0
+  if steps - @gain_toward(target, cells[0], cells[steps]) <= tolerated_delay { steps } else { 0 }
 }
 
 fn Planner.set_queue(edit self, worker: Size, entrance: Cell?, has_turn: Bool = false) {

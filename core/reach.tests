@@ -96,3 +96,11 @@ test "a worker steps on a goal that another will keep, but only if it can get aw
   expect reach.spread(floor, reserved, Cell(3, 1), Cell(0, 0))
   expect reach.trace(Cell(3, 1), reserved, reserved).has(Cell(0, 0)) == can_visit
 }
+
+test "a route begins with the steps that it's given, though there's a shorter one" {
+  floor = floor_where(9, 3, (_, _) => true)
+  var reach = Reach(), reserved = Reservations(9, 3)
+  expect reach.spread(floor, reserved, Cell(0, 0), Cell(3, 1), walk(0, 0, "sse")[1..=3])
+  expect reach.trace(Cell(3, 1), reserved, reserved)[..=3] == walk(0, 0, "sse")[..=3]
+  expect reach.has(6, Cell(3, 1)) and not reach.has(5, Cell(3, 1))
+}
