@@ -131,3 +131,8 @@ test "a worker who's alone goes through every corridor that it books" (seed: u32
 
   expect booked == visited and game.needless_waits() == 0
 }
+
+test "a worker who has set off another way round doesn't still queue for the first" {
+  var rng = random.new(3_355_963_924)
+  expect_orderly_games(ring, 10, edit rng)
+}
