@@ -49,7 +49,8 @@ fn Planner.draft_push(edit self, pusher: Size, goal: Cell, delay: Int) -> Push {
   origin = @draft.lift(edit @schedule, pusher)
   wanted = @wanted_plan(pusher, origin, goal) else return :out_of_searches
   if wanted.entered.is_empty() and wanted.closed is not none {
-    @set_queue(pusher, wanted.closed)
+    // One that's booked to go another way isn't coming to this corridor.
+    if @agents[pusher].last_entry is none { @set_queue(pusher, wanted.closed) }
     if @is_in_open(origin) { return :no_better }
   }
 
