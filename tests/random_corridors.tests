@@ -63,6 +63,10 @@ test "a worker who's sent as it steps aside into the corridor drives nobody back
   expect_streams_take_turns(30, 1_432_342_918)
 }
 
+test "a worker who has just come out makes way in the room, and not back in the corridor" {
+  expect_streams_take_turns(40, 3_033_987_196)
+}
+
 fn expect_passing_in_a_room(length: Length, seed: u32) {
   var rng = random.new(seed)
   rooms = 3 + rng.below(2)
