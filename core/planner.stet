@@ -31,8 +31,8 @@ pub type News = arrived | stuck
 
 // What a search has to keep to, besides the reservations.
 data Limits {
-  // The steps that the route has to begin with.
-  promised: [Cell],
+  // The route begins with these, and only then keeps off the barred cells.
+  first_steps: List<Cell> = [],
   barred: List<Cell> = [],
   // An entrance where the worker has to wait. It then looks for a place in the queue, and not for
   // the goal, since the best way there without that entrance may be far round.
@@ -211,14 +211,17 @@ fn Planner.polite_plan(
   pusher: Size? = none,
   promised: [Cell] = [],
 ) -> Plan? {
-  var limits = Limits { promised }
+  var limits = Limits { first_steps: promised }
   var plan = try @polite_try(worker, start, pusher, limits)
-  while plan.trespass is some(cell) {
+  while plan.trespass is some(Trespass { cell, steps_out }) {
     // One that's about to try its push again needs the searches for that.
     if pusher is none and plan.closed is none and @agents[worker].jams > 0 { break }
     limits.barred.push(cell)
     limits.closed = plan.closed
-    if promised.has(cell) { limits.promised = [] }
+    if steps_out > 0 or limits.first_steps.has(cell) {
+      limits.first_steps = plan.cells[1..=steps_out]
+    }
+
     plan = @polite_try(worker, start, pusher, limits) else break
   }
 
@@ -237,7 +240,7 @@ fn Planner.polite_try(
   has_route = @take_search()
     and @atlas.search_without(
       limits.barred,
-      floor => @reach.spread(floor, @schedule.reserved, start, visit, limits.promised),
+      floor => @reach.spread(floor, @schedule.reserved, start, visit, limits.first_steps),
     )
   if not has_route { return none }
 

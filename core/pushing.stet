@@ -103,10 +103,15 @@ fn Planner.wanted_plan(edit self, pusher: Size, origin: Cell, goal: Cell) -> Pla
 
 fn Planner.escape_plan(edit self, pusher: Size, worker: Size, start: Cell) -> Plan? {
   first = @judge(worker, try @forced_route(pusher, start, none), pusher)
-  cell = first.trespass else return first
+  Trespass { cell, steps_out } = first.trespass else return first
   if @rank_of(pusher).failures >= gentle_attempts { return first }
-  second = @judge(worker, try @forced_route(pusher, start, none, barred: [cell]), pusher)
-  if second.trespass is none { second } else { none }
+  limits = Limits { first_steps: first.cells[1..=steps_out], barred: [cell] }
+  second =
+    @forced_route(pusher, start, none, limits: limits).map(cells => @judge(worker, cells, pusher))
+  if second is some(plan) and plan.trespass is none { return plan }
+
+  // With no floor to make way on, one that has just come out of a corridor steps back in.
+  if steps_out > 0 { first } else { none }
 }
 
 fn Planner.is_long_sidestep(self, worker: Size, cells: Route) -> Bool {
@@ -128,13 +133,13 @@ fn Planner.forced_route(
   start: Cell,
   heading: Cell?,
   stride: Tick = horizon,
-  barred: [Cell] = [],
+  limits: Limits = Limits {},
 ) -> Route? {
   visit = if stride == horizon { heading } else { none }
   while @take_search()
       and @atlas.search_without(
-        barred,
-        floor => @reach.spread(floor, @draft.pinned, start, visit),
+        limits.barred,
+        floor => @reach.spread(floor, @draft.pinned, start, visit, limits.first_steps),
       ) {
     end = @end_toward(heading, stride) else @end_toward_room()
     found = @reach.trace(end, @draft.pinned, @schedule.reserved)

@@ -15,15 +15,21 @@ data Plan {
   closed: Cell? = none,
   // Whether the route stops short of the last corridor that it may enter.
   is_held_up: Bool = false,
-  // The first cell that the route should have kept off.
-  trespass: Cell? = none,
+  trespass: Trespass? = none,
+}
+
+// The first cell that a route should have kept off.
+data Trespass {
+  cell: Cell,
+  // If the route steps back into a corridor that it came out of, the steps that brought it out.
+  steps_out: Tick = 0,
 }
 
 // Judges each corridor on a route. The pusher is the one who displaced this worker, if anyone did.
 fn Planner.judge(edit self, worker: Size, cells: Route, pusher: Size? = none) -> Plan {
   var plan = Plan { cells }, at = cells[0]
   target = @heading(worker, at) else return plan
-  plan.trespass = @needless_retreat(cells, target, pusher)
+  plan.trespass = @needless_retreat(cells, target, pusher).map(cell => Trespass { cell })
 
   // This looks past the route's end, to find a worker that's held up just short of an entrance.
   for tick in 1..=horizon + queue_gap {
@@ -37,7 +43,8 @@ fn Planner.judge(edit self, worker: Size, cells: Route, pusher: Size? = none) ->
     if tick > horizon { corridor.entry = @now + @gain_toward(target, cells[0], at) }
 
     if tick <= horizon and not @goes_on(mouth, cells[tick..], target) {
-      plan.trespass = plan.trespass else first_avoidable(cells, tick)
+      steps_out = cells[..tick].find_last_where(cell => cell == at).map(last => last + 1) else 0
+      plan.trespass = plan.trespass else Trespass { cell: at, steps_out }
 
       // The worker isn't coming to the corridors beyond a wrong one, so it mustn't queue for them.
       if not cells[tick..].has(mouth) { break }
@@ -49,7 +56,7 @@ fn Planner.judge(edit self, worker: Size, cells: Route, pusher: Size? = none) ->
       plan.closed = at
 
       // A worker that was driven out over the entrance can't be kept off it.
-      if cells.find(at) == tick { plan.trespass = plan.trespass else at }
+      if cells.find(at) == tick { plan.trespass = plan.trespass else Trespass { cell: at } }
       break
     }
   }
@@ -63,14 +70,6 @@ fn Planner.goes_on(self, mouth: Cell, rest: [Cell], target: Cell) -> Bool {
   if @gain_toward(target, mouth, rest[0]) != 1 { return false }
   if rest.first_where(at => at == mouth or at == target) is some(first) { return first == target }
   @gain_toward(target, mouth, rest[rest.size - 1]) > 0
-}
-
-// Returns the cell to bar, where a route steps into a corridor at a tick. It can't be one that the
-// worker has come by, and there's none if the route is back out before it passes those.
-fn first_avoidable(cells: Route, tick: Int) -> Cell? {
-  (behind, mouth) = (cells[..tick], cells[tick - 1])
-  first = try cells[tick..].first_where(at => at == mouth or not behind.has(at))
-  if first == mouth { none } else { first }
 }
 
 // Returns the mouth where a route backs out of a corridor, unless a pusher is driving it out.

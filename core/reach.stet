@@ -25,7 +25,7 @@ pub fn Reach.new() -> Reach {
 
 // Finds where a worker can be at each tick, and returns false if it can't last to the horizon. If
 // it can step on its goal at the first chance and still get clear, only those ways are kept. Any
-// first steps, which have to be free, are taken as given.
+// first steps, which have to be free of reservations, are taken as given.
 pub fn Reach.spread(
   edit self,
   floor: Bitboard,
@@ -37,8 +37,12 @@ pub fn Reach.spread(
   @start = start
   @narrow(0, start)
   for tick in 1..=horizon {
-    if not @spread_to(tick, floor, reserved.at(tick)) { return false }
-    if first_steps.get(tick - 1) is some(step) { @narrow(tick, step) }
+    if first_steps.get(tick - 1) is some(step) {
+      @narrow(tick, step)
+    } else if not @spread_to(tick, floor, reserved.at(tick)) {
+      return false
+    }
+
     if goal is some(cell) and @has(tick, cell) {
       @narrow(tick, cell)
       return @spread_from(tick + 1, floor, reserved) or @spread_from(tick, floor, reserved)
