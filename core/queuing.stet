@@ -105,7 +105,7 @@ fn Planner.promised_steps(self, worker: Size, cells: Route) -> Tick {
   target = @heading(worker, cells[0]) else return 0
   entry = @agents[worker].last_entry else return 0
   steps = Tick.of(entry - @now) else return 0
-  if steps - @gain_toward(target, cells[0], cells[steps]) <= tolerated_delay { steps } else { 0 }
+  if @gain_toward(target, cells[0], cells[steps]) == steps { steps } else { 0 }
 }
 
 fn Planner.set_queue(edit self, worker: Size, entrance: Cell?, has_turn: Bool = false) {
