@@ -116,6 +116,13 @@ test "nobody waits for a worker who then takes another way that's as short" {
   expect game.finishes_by(60) and game.needless_waits() == 0
 }
 
+test "a worker who has to move someone further on still comes by the way that it booked" {
+  trips = [(25, 14, 1, 28), (2, 12, 13, 26), (12, 26, 2, 24)]
+  colony = Colony { rooms_across: 3, length: 7 }
+  var game = Game(colony, trips.map(((x, y, to_x, to_y)) => (Point(x, y), Point(to_x, to_y))))
+  expect game.finishes_by(60) and game.needless_waits() == 0
+}
+
 // Others wait for a worker on the strength of its route.
 test "a worker who's alone goes through every corridor that it books" (seed: u32) {
   var rng = random.new(seed)
