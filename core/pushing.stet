@@ -46,8 +46,9 @@ fn Planner.push(edit self, pusher: Size, goal: Cell, delay: Int) {
 }
 
 fn Planner.draft_push(edit self, pusher: Size, goal: Cell, delay: Int) -> Push {
+  booked = @schedule.route_of(pusher)
   origin = @draft.lift(edit @schedule, pusher)
-  wanted = @wanted_plan(pusher, origin, goal) else return :out_of_searches
+  wanted = @wanted_plan(pusher, booked, goal) else return :out_of_searches
   if wanted.entered.is_empty() and wanted.closed is not none {
     // One that's booked to go another way isn't coming to this corridor.
     if @agents[pusher].last_entry is none { @set_queue(pusher, wanted.closed) }
@@ -92,13 +93,20 @@ fn Planner.draft_push(edit self, pusher: Size, goal: Cell, delay: Int) -> Push {
 
 // Finds the pusher's own route. One that has to get through a passage to reach a queue only pushes
 // as far as the queue.
-fn Planner.wanted_plan(edit self, pusher: Size, origin: Cell, goal: Cell) -> Plan? {
+fn Planner.wanted_plan(edit self, pusher: Size, booked: Route, goal: Cell) -> Plan? {
   stride = @agents[pusher].stride()
-  whole = @judge(pusher, try @forced_route(pusher, origin, goal, stride))
+  whole = try @pushed_plan(pusher, booked, goal, stride)
   entrance = whole.closed else return whole
-  if whole.entered.is_empty() and @is_in_open(origin) { return whole }
-  steps = @steps_to_queue(goal, origin, entrance).clamp(1, stride)
-  Plan { ..@judge(pusher, try @forced_route(pusher, origin, goal, steps)), closed: entrance }
+  if whole.entered.is_empty() and @is_in_open(booked[0]) { return whole }
+  steps = @steps_to_queue(goal, booked[0], entrance).clamp(1, stride)
+  Plan { ..try @pushed_plan(pusher, booked, goal, steps), closed: entrance }
+}
+
+// A push keeps to the corridors that the worker has booked, if it goes that far.
+fn Planner.pushed_plan(edit self, pusher: Size, booked: Route, goal: Cell, stride: Tick) -> Plan? {
+  promised = @promised_steps(pusher, booked)
+  limits = Limits { first_steps: booked[1..=if promised <= stride { promised } else { 0 }] }
+  @judge(pusher, try @forced_route(pusher, booked[0], goal, stride, limits))
 }
 
 fn Planner.escape_plan(edit self, pusher: Size, worker: Size, start: Cell) -> Plan? {
