@@ -67,6 +67,10 @@ test "a worker who has just come out makes way in the room, and not back in the 
   expect_streams_take_turns(40, 3_033_987_196)
 }
 
+test "the far end's turn still ends when a whole queue has been moved aside" {
+  expect_streams_take_turns(40, 2_427_203_916)
+}
+
 fn expect_passing_in_a_room(length: Length, seed: u32) {
   var rng = random.new(seed)
   rooms = 3 + rng.below(2)
