@@ -87,7 +87,13 @@ fn Planner.draft_push(edit self, pusher: Size, goal: Cell, delay: Int) -> Push {
     if wanted.closed is not none { @agents[worker].due = @now + 1 }
   }
 
-  for (worker, plan) in plans { @announce(worker, plan) }
+  for (worker, plan) in plans {
+    // One that's moved too far aside to see its entrance is still waiting for it.
+    is_waiting = worker != pusher and @is_standing_by(worker)
+    waited_for = if is_waiting { @agents[worker].queue?.entrance } else { none }
+    @announce(worker, Plan { ..plan, closed: plan.closed else waited_for })
+  }
+
   :done
 }
 
