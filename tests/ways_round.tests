@@ -143,3 +143,10 @@ test "a worker who has set off another way round doesn't still queue for the fir
   var rng = random.new(3_355_963_924)
   expect_orderly_games(ring, 10, edit rng)
 }
+
+test "a worker takes the long way round once a wall closes the short one" {
+  var game = Game(ring, [(Point(2, 2), Point(2, 15))])
+  for _ in 0..each(0, 5) { _ = game.tick() }
+  game.crowd.add_wall(Point(2, 11))
+  expect game.finishes_by(60)
+}
