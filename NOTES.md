@@ -1,7 +1,7 @@
 # Notes
 
 ## Open questions
-- Rules 7 and 8 clash where a corridor never clears, or queues fill the room between two corridors. Here rule 7 wins, so after a wait someone may be driven out, as described below. Is that right?
+None.
 
 ## Rules that must always hold
 1. No two workers ever stand on one cell.
@@ -10,9 +10,12 @@
 4. A worker that gets no new plan has a safe place to wait, for as long as it takes.
 5. A stuck worker is reported after the chosen number of ticks, and one that's getting nearer isn't.
 6. A tick never plans more than its allowance.
-7. Workers that meet in a doorway or a corridor get past each other, given room to pass: idle ones step aside, and long waiters go first.
-8. Crowds that meet at a corridor between rooms go through in turns, and don't drive each other back out.
+7. Workers that meet in a doorway or a corridor get past each other, given room to pass, also where there's more than one way round: idle ones step aside, and long waiters go first.
+8. Crowds that meet at a corridor between rooms go through in turns, and don't drive each other back out. Where waiting could last for good, rule 7 comes first.
 9. A stream from one end of a corridor never shuts out the other end.
+10. A worker whose corridor flows the other way waits in the room, and makes way there while there's floor to do so.
+11. A worker that goes into a corridor goes through, unless its goal or the map changes, or it's driven out as described below.
+12. Nobody is kept waiting for a worker that isn't coming.
 
 ## Other rules
 - A worker takes one step north, south, east or west in a tick, or waits, and every step costs the same.
@@ -24,6 +27,9 @@
 - A worker that's cornered in a dead end goes before a longer waiter. If it's idle, it walks out by itself, and no event is sent.
 - Where a corridor of 5 cells or more opens onto a room, workers wait outside while it flows the other way, and those waiting at one end go through together. This includes dead ends. Those who are waiting step aside for anyone.
 - While the other end is waiting, a turn to enter lasts 31 ticks at most, from when its first worker steps in. It ends sooner if all its workers are through. Nobody waits at a corridor that no one else wants.
+- A worker only goes into such a corridor if that's a shortest way to its goal from there. So it may take a neighboring corridor, but never one that leads away, however long the wait. With 1 or 2 searches a tick, too few to move anyone, an idle worker in the corridor stops it.
+- A passage of 4 cells or fewer is a doorway. Doorways and junctions have no turns, and a worker may try a way round through one and come back.
+- A worker keeps to the corridors on its booked route, unless it's delayed or moved on the way there, or one of them closes. If it does change its way, or is stopped or removed, those who were waiting for it notice within 8 ticks.
 - Turns give way to rank, so that someone may be driven out, where waiting could last for good: a corridor hasn't cleared in twice its length plus 62 ticks, or the queue for another corridor has filled the room and held a worker in this one for 24 ticks.
 - Idle workers aren't held to turns, so one may step aside into a corridor. If it's sent against the flow while it's there, rank decides who gives way.
 - A goal that can't be reached is accepted, since a wall may come down. Its worker steps aside like an idle one, and is reported as stuck.

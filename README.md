@@ -58,7 +58,7 @@ For the present and each of the next 31 ticks, three bitboards hold the reserved
 
 A worker that's held up books a route through idle workers and later waiters, who are routed around it. If any of them would be left with no safe route, the whole change is undone (core/pushing.stet).
 
-A corridor of 5 cells or more that opens onto a room has signals (core/signals.stet). Workers queue outside while it flows the other way, and then go through together. Every route to a goal is judged at each corridor that it enters (core/queuing.stet). Where waiting could last for good, as when queues fill a small room, the longest waiter goes first instead, and may drive others out. NOTES.md has the exact rules.
+A corridor of 5 cells or more that opens onto a room has signals (core/signals.stet). Workers queue outside while it flows the other way, and then go through together. Every route to a goal is judged at each corridor that it enters (core/queuing.stet). Where there's more than one way round, a worker waits rather than go up a corridor that leads away from its goal, and keeps to those that it has booked, since others may be waiting for it. Where waiting could last for good, as when queues fill a small room, the longest waiter goes first instead, and may drive others out. NOTES.md has the exact rules.
 
 The planner doesn't try every combination of moves. Where several workers have hardly any room, as in a sliding puzzle, it can miss a way through, and then they're reported as stuck.
 
@@ -89,3 +89,4 @@ The map takes about 25 bytes a cell, counting a margin of 32 cells all around. E
 - The search, the distances and the stuck reports agree with plain versions.
 - Workers get through doorways, corridors and dead ends, and traffic keeps flowing for thousands of ticks.
 - Crowds at a corridor between rooms take turns of at most 31 ticks, don't meet inside or back out, and don't shut each other out. These tests draw the rooms, the crowds and corridors of 5 to 40 cells.
+- Where corridors join rooms in a ring or a grid, everyone arrives, nobody turns back in a corridor, and nobody waits in a room that no one else comes to. These tests draw the rooms, corridors of 5 to 12 cells, and up to 10 workers.
