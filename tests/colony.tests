@@ -1,6 +1,5 @@
 // Sends workers through a square of rooms, where there's more than one way round, and says how they
 // behaved, from positions alone.
-import arrays
 import crowds { Crowd, Point, Worker }
 import random
 import ./helpers { checked_tick }
@@ -28,10 +27,11 @@ fn Colony.cells(self) -> List<Point> {
 pub fn Colony.room_cells(self) -> List<Point> { @cells().filter(at => @is_in_room(at)) }
 
 // Names the room or corridor that a cell is in.
-pub fn Colony.zone(self, at: Point) -> Point {
+pub fn Colony.zone(self, at: Point) -> Point { Point(@band(at.x), @band(at.y)) }
+
+fn Colony.band(self, along: Int) -> Int {
   period = @side + @length
-  [x, y] = arrays.map([at.x, at.y], along => along / period * 2 + Int(along % period >= @side))
-  Point(x, y)
+  along / period * 2 + Int(along % period >= @side)
 }
 
 // No two trips have the same start, or the same goal.
