@@ -1,0 +1,123 @@
+// What is known about the map: its floor, and a field for each goal that some worker has.
+//
+// Fields are measured on request, within an allowance. When a wall changes, the fields near it stay
+// in use until their replacements are ready, so that building doesn't bring everyone to a halt.
+import ./bitboard { Bitboard }
+import ./cell { Cell, Side }
+import ./field { Field }
+import ./survey { Job, Survey }
+
+pub type Atlas {
+  pub readonly floor: Bitboard,
+  survey: Survey,
+  entries: Map<Cell, Entry> = Map(),
+  job: Job? = none,
+  is_job_stale: Bool = false,
+  // The goals that are waiting for a survey. The two queues take turns, so a new trip never waits
+  // for hundreds of renewals, and a stream of new trips never shuts them out.
+  needed: Deque<Request> = Deque(),
+  renewals: Deque<Request> = Deque(),
+  is_renewals_turn: Bool = false,
+}
+
+data Request { goal: Cell, from: Cell }
+
+data Entry {
+  field: Field,
+  users: Size = 0,
+  radius: Size = 0,
+  is_exhaustive: Bool = false,
+  is_stale: Bool = false,
+  is_requested: Bool = false,
+}
+
+pub fn Atlas.new(width: Side, height: Side) -> Atlas {
+  var floor = Bitboard(width, height)
+  for y in 0..height {
+    for x in 0..width { floor.add(Cell(x, y)) }
+  }
+
+  Atlas { floor, survey: Survey(width, height) }
+}
+
+pub fn Atlas.set_wall(edit self, cell: Cell, is_wall: Bool) {
+  if @floor.has(cell) != is_wall { return }
+  if is_wall { @floor.remove(cell) } else { @floor.add(cell) }
+  @survey.set_wall(cell, is_wall)
+  @is_job_stale = true
+  for _, edit entry in @entries {
+    if entry.field.area.has(cell) { entry.is_stale = true }
+  }
+}
+
+// Runs a search on the floor, as it would be without some of its cells.
+pub fn Atlas.search_without(edit self, barred: [Cell], search: fn(Bitboard) -> Bool) -> Bool {
+  for cell in barred { @floor.remove(cell) }
+  is_found = search(@floor)
+  for cell in barred { @floor.add(cell) }
+  is_found
+}
+
+// Workers with the same goal share a field, which is kept until the last of them releases it.
+pub fn Atlas.acquire(edit self, goal: Cell) {
+  @entries.get_or_insert(goal, Entry { field: Field.empty(goal) }).users += 1
+}
+
+pub fn Atlas.release(edit self, goal: Cell) {
+  edit entry = @entry(goal)
+  entry.users -= 1
+  if entry.users > 0 { return }
+  if entry.is_requested {
+    @needed.retain(request => request.goal != goal)
+    @renewals.retain(request => request.goal != goal)
+  }
+
+  _ = @entries.swap_remove(goal)
+}
+
+pub fn Atlas.field_to(self, goal: Cell) -> read Field { @entry(goal).field }
+
+fn Atlas.entry(self, goal: Cell) -> edit Entry {
+  @entries.get(goal) else panic("a goal is acquired before it's used")
+}
+
+// Asks for an up-to-date field that covers a cell, unless there's no way from there to the goal.
+pub fn Atlas.request(edit self, goal: Cell, from: Cell) {
+  edit entry = @entry(goal)
+  is_usable = entry.is_exhaustive or entry.field.covers(from)
+  if entry.is_requested or (is_usable and not entry.is_stale) { return }
+  entry.is_requested = true
+  edit queue = if is_usable { @renewals } else { @needed }
+  queue.push_back(Request { goal, from })
+}
+
+// Works on the requests, and returns how much of the allowance that took.
+pub fn Atlas.measure(edit self, allowance: Size) -> Size {
+  var left = allowance
+  while left > 0 {
+    var job = @job.take() else @begin_job() else break
+    if @survey.work(edit job, edit left) { @finish(job) } else { @job = job }
+  }
+
+  allowance - left
+}
+
+fn Atlas.begin_job(edit self) -> Job? {
+  is_renewal = @needed.is_empty() or (@is_renewals_turn and not @renewals.is_empty())
+  request = try if is_renewal { @renewals.pop_front() } else { @needed.pop_front() }
+  @is_renewals_turn = not is_renewal
+  @is_job_stale = false
+  @survey.begin(request.goal, request.from, @entry(request.goal).radius)
+}
+
+fn Atlas.finish(edit self, take job: Job) {
+  // Everyone may have given up on this goal since the job began.
+  edit entry = @entries.get(job.field.goal) else return
+  entry.radius = job.radius
+  entry.is_exhaustive = job.is_exhaustive()
+  entry.is_stale = @is_job_stale
+
+  // If they did, and then someone took it up again, that request is still in the queue.
+  entry.is_requested = @needed.any(request => request.goal == job.field.goal)
+  entry.field = take job.field
+}

@@ -1,0 +1,169 @@
+// The package as it was before it was tuned, which is the plain version that tests/same_game.tests
+// compares it with. It shares no code with the package. To change a rule, change it here first.
+
+import ./cell { Cell }
+import ./planner { Planner }
+import ./progress
+
+// A map's width or height, from 1 to 65,472 cells.
+pub type Side = cell.Side
+
+// The north-west corner of the map is 0, 0.
+pub data Point { x: Int, y: Int }
+
+pub fn Point.new(x: Int, y: Int) -> Point { Point { x, y } }
+
+// A crowd numbers its workers from 0 as they're added, and never uses a number twice.
+pub data Worker { id: Size }
+
+// A call that's refused changes nothing.
+pub type Refusal = off_map(Point) | wall(Point) | occupied(Point) | unknown_worker(Worker)
+
+Refusal is Shown {
+  fn text(self) -> Text {
+    match self {
+      :off_map(point) => "{point.x}, {point.y} is off the map"
+      :wall(point) => "{point.x}, {point.y} is a wall"
+      :occupied(point) => "a worker is standing on {point.x}, {point.y}"
+      :unknown_worker(worker) => "worker {worker.id} isn't in this crowd"
+    }
+  }
+}
+
+// A number of ticks, which is at least 1.
+pub type Patience = progress.Patience
+
+pub data Options {
+  // A worker is stuck once it has gone this many ticks without getting nearer to its goal than it
+  // has already been, whatever the cause.
+  stuck_after: Patience = 100,
+  // The most searches for a route that one tick may run.
+  searches_per_tick: Size = 512,
+  // The most cells that one tick may measure. A new goal takes about as many as are nearer to it
+  // than its worker is, and the worker waits until that's done.
+  cells_per_tick: Size = 200_000,
+}
+
+pub type Work = planner.Work
+
+// A stuck worker keeps its goal and keeps trying. It isn't reported again until it has made
+// headway.
+pub type Event = arrived(Worker) | stuck(Worker)
+
+pub type Crowd {
+  pub readonly width: Side,
+  pub readonly height: Side,
+  // These can be changed between ticks.
+  pub options: Options,
+  // The planning that the latest tick did.
+  pub readonly last_work: Work = Work { searches: 0, cells: 0 },
+  planner: Planner,
+  // The core numbers its workers with no gaps. These lead from its numbers to ours, and back.
+  members: List<Worker> = [],
+  numbers: Map<Worker, Size> = Map(),
+  next_id: Size = 0,
+}
+
+// Makes a map with no walls and no workers.
+pub fn Crowd.new(width: Side, height: Side, options: Options = Options {}) -> Crowd {
+  Crowd { width, height, options, planner: Planner(width, height) }
+}
+
+// Whether a worker could stand on a point: it's on the map, and isn't a wall.
+pub fn Crowd.is_floor(self, point: Point) -> Bool {
+  @cell_at(point) is some(at) and @planner.atlas.floor.has(at)
+}
+
+// Anyone who was going to cross the cell stops short of it, and is routed again.
+pub fn Crowd.add_wall(edit self, point: Point) fails Refusal {
+  at = @cell_at(point) else fail :off_map(point)
+  if @worker_at(point) is not none { fail :occupied(point) }
+  @planner.set_wall(at, true)
+}
+
+pub fn Crowd.remove_wall(edit self, point: Point) fails Refusal {
+  at = @cell_at(point) else fail :off_map(point)
+  @planner.set_wall(at, false)
+}
+
+// Adds an idle worker.
+pub fn Crowd.add(edit self, point: Point) -> Worker fails Refusal {
+  at = @floor_at(point)
+  if @worker_at(point) is not none { fail :occupied(point) }
+  worker = Worker { id: @next_id }
+  @next_id += 1
+  @numbers[worker] = @planner.add(at)
+  @members.push(worker)
+  worker
+}
+
+pub fn Crowd.remove(edit self, worker: Worker) fails Refusal {
+  number = @number_of(worker)
+  @planner.remove(number)
+  _ = @numbers.swap_remove(worker)
+  @members.swap_remove(number)
+  if @members.get(number) is some(moved) { @numbers[moved] = number }
+}
+
+// Gives a worker a goal, in place of any that it had. Once it ends a tick there, it has arrived and
+// is idle again. Any number of workers may have the same goal.
+pub fn Crowd.send(edit self, worker: Worker, goal: Point) fails Refusal {
+  @planner.set_goal(@number_of(worker), @floor_at(goal))
+}
+
+// Makes a worker idle. It stops at the nearest place where it's in nobody's way.
+pub fn Crowd.stop(edit self, worker: Worker) fails Refusal {
+  @planner.set_goal(@number_of(worker), none)
+}
+
+// Plans within the allowance, and then moves each worker by at most one cell.
+pub fn Crowd.tick(edit self) -> List<Event> {
+  allowance = Work { searches: @options.searches_per_tick, cells: @options.cells_per_tick }
+  @last_work = @planner.plan(allowance)
+  @planner.advance(@options.stuck_after).map(((number, news)) => match news {
+    :arrived => Event.arrived(@members[number])
+    :stuck => Event.stuck(@members[number])
+  })
+}
+
+// Returns every worker, in no particular order.
+pub fn Crowd.workers(self) -> [Worker] { @members }
+
+pub fn Crowd.position(self, worker: Worker) -> Point fails Refusal {
+  point_of(@planner.position(@number_of(worker)))
+}
+
+// Returns none if the worker is idle.
+pub fn Crowd.goal(self, worker: Worker) -> Point? fails Refusal {
+  point_of(try @planner.agents[@number_of(worker)].goal)
+}
+
+pub fn Crowd.is_stuck(self, worker: Worker) -> Bool fails Refusal {
+  @planner.agents[@number_of(worker)].progress.is_stuck
+}
+
+// Returns where a worker is, and where it's booked to be after each of the next 31 ticks. Unless
+// it's given a new plan, it will do just that, and then wait on the last cell.
+pub fn Crowd.route(self, worker: Worker) -> List<Point> fails Refusal {
+  @planner.schedule.route_of(@number_of(worker)).map(point_of)
+}
+
+pub fn Crowd.worker_at(self, point: Point) -> Worker? {
+  @members[try @planner.schedule.holder(0, try @cell_at(point))]
+}
+
+fn Crowd.number_of(self, worker: Worker) -> Size fails Refusal {
+  @numbers.get(worker) else fail :unknown_worker(worker)
+}
+
+fn Crowd.cell_at(self, point: Point) -> Cell? {
+  if 0 <= point.x < @width and 0 <= point.y < @height { Cell(point.x, point.y) } else { none }
+}
+
+fn Crowd.floor_at(self, point: Point) -> Cell fails Refusal {
+  at = @cell_at(point) else fail :off_map(point)
+  if not @is_floor(point) { fail :wall(point) }
+  at
+}
+
+fn point_of(at: Cell) -> Point { Point(at.x(), at.y()) }
