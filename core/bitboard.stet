@@ -1,69 +1,58 @@
 // One bit for each cell of a map.
 //
-// The map is cut into strips that are 64 cells wide, and each strip is stored from top to bottom.
-// So any 64 by 64 window is two runs of adjacent words, which vector code reads several rows at a
-// time.
+// The map is cut into tiles of 32 by 16 cells. A tile is one cache line and one vector, so a search
+// works on whole tiles just as they're stored.
 import ./cell { Cell, Side, margin }
 
-pub const window_side = 64
+pub const tile_width = 32
+pub const tile_height = 16
 
-// The row and the column of a window that its center cell is in.
-pub const middle = 32
+// Bit 0 of a row is its westernmost cell.
+pub type Tile = [u32; tile_height]
 
-pub type Shift = Int where 0 <= it < 64
+pub const empty_tile: Tile = [0; tile_height]
 
-pub type Bitboard { words: List<u64>, strip_size: u32 }
+// How a map and its margin are cut up. Tiles are numbered in reading order.
+pub data Tiling { columns: u16, rows: u16 }
 
-// The square of a bitboard around one cell.
-pub data Window { left: [u64], right: [u64], shift: Shift }
-  where left.size == window_side and right.size == window_side
-
-pub fn Bitboard.new(width: Side, height: Side) -> Bitboard {
-  strip_size = height + 2 * margin
-  strips = width.ceil_div(64) + 1
-  Bitboard { words: List.filled(strips * strip_size, u64(0)), strip_size: u32(strip_size) }
-}
-
-pub inline fn Bitboard.has(self, cell: Cell) -> Bool { @words[@word_of(cell)] & bit_of(cell) != 0 }
-
-pub inline fn Bitboard.add(edit self, cell: Cell) { @words[@word_of(cell)] |= bit_of(cell) }
-
-pub inline fn Bitboard.remove(edit self, cell: Cell) { @words[@word_of(cell)] &= ~bit_of(cell) }
-
-// The center has to be on the map.
-pub inline fn Bitboard.window(self, center: Cell) -> Window {
-  corner = Cell(center.x() - middle, center.y() - middle)
-  left = @word_of(corner)
-  right = left + @strip_size
-  Window {
-    left: @words[left..left + window_side],
-    right: @words[right..right + window_side],
-    shift: (corner.x() + margin) % 64,
+pub fn Tiling.new(width: Side, height: Side) -> Tiling {
+  Tiling {
+    columns: u16((width + 2 * margin).ceil_div(tile_width)),
+    rows: u16((height + 2 * margin).ceil_div(tile_height)),
   }
 }
 
-// Bit 0 of a row is its westernmost cell.
-pub inline fn Window.row(self, row: Int) -> u64 {
-  require 0 <= row < window_side
+pub fn Tiling.size(self) -> Size { Int(@columns) * @rows }
 
-  splice(@left[row], @right[row], @shift)
+pub inline fn Tiling.tile_of(self, cell: Cell) -> Size {
+  cell.row() / tile_height * @columns + cell.column() / tile_width
 }
 
-// Returns 64 bits of two words that lie side by side, starting at a bit of the left one.
-inline fn splice(left: u64, right: u64, shift: Shift) -> u64 {
-  claim every column in 0..64 {
-    has_bit(result, column)
-      == (has_bit(left, column + shift) or has_bit(right, column + shift - 64))
-  } by bits
-
-  // The right word moves in two steps, since one shift can't be by 64.
-  (left >> shift) | ((right <<% 1) <<% (63 - shift))
+pub inline fn is_in(tile: Tile, cell: Cell) -> Bool {
+  (tile[cell.row() % tile_height] >> (cell.column() % tile_width)) & 1 == 1
 }
 
-pub spec fn has_bit(row: u64, column: Int) -> Bool { 0 <= column < 64 and (row >> column) & 1 == 1 }
+pub inline fn put_in(edit tile: Tile, cell: Cell) { tile[cell.row() % tile_height] |= bit_of(cell) }
 
-inline fn Bitboard.word_of(self, cell: Cell) -> Int {
-  (cell.x() + margin) / 64 * @strip_size + cell.y() + margin
+pub inline fn take_from(edit tile: Tile, cell: Cell) {
+  tile[cell.row() % tile_height] &= ~bit_of(cell)
 }
 
-inline fn bit_of(cell: Cell) -> u64 { u64(1) << ((cell.x() + margin) % 64) }
+inline fn bit_of(cell: Cell) -> u32 { u32(1) << (cell.column() % tile_width) }
+
+pub type Bitboard { pub readonly tiling: Tiling, pub readonly tiles: List<Tile> }
+
+pub fn Bitboard.new(width: Side, height: Side) -> Bitboard {
+  tiling = Tiling(width, height)
+  Bitboard { tiling, tiles: List.filled(tiling.size(), empty_tile) }
+}
+
+pub inline fn Bitboard.has(self, cell: Cell) -> Bool { is_in(@tiles[@tiling.tile_of(cell)], cell) }
+
+pub inline fn Bitboard.add(edit self, cell: Cell) {
+  put_in(edit @tiles[@tiling.tile_of(cell)], cell)
+}
+
+pub inline fn Bitboard.remove(edit self, cell: Cell) {
+  take_from(edit @tiles[@tiling.tile_of(cell)], cell)
+}

@@ -1,6 +1,6 @@
 import random
 
-test "a window shows the cells around its center, across strips and past the edges" (seed: u8) {
+test "a board holds just the cells that were added, across tiles and past the edges" (seed: u8) {
   width = each(1, 64, 65, 150)
   var rng = random.new(seed), board = Bitboard(width, 40), model = Set<(Int, Int)>()
   for _ in 0..300 {
@@ -16,21 +16,16 @@ test "a window shows the cells around its center, across strips and past the edg
     expect board.has(Cell(x, y)) == model.has((x, y))
   }
 
-  for (x, y) in [(0, 0), (width - 1, 39), (rng.below(width), rng.below(40))] {
-    window = board.window(Cell(x, y))
-    for row in 0..64 {
-      for column in 0..64 {
-        expect ((window.row(row) >> column) & 1 == 1) == model.has((x + column - 32, y + row - 32))
-      }
-    }
+  for y in -margin..40 + margin {
+    for x in -margin..width + margin { expect board.has(Cell(x, y)) == model.has((x, y)) }
   }
 }
 
-test "the far corner of the widest and of the tallest map has a window" {
+test "the far corner of the widest and of the tallest map has its margin" {
   (width, height) = each((cell.max_side, 1), (1, cell.max_side))
   var board = Bitboard(width, height)
   corner = Cell(width - 1, height - 1)
   board.add(corner)
-  expect board.window(corner).row(middle) == 1 << middle
+  expect board.has(corner) and not board.has(Cell(width + margin - 1, height + margin - 1))
   expect corner.neighbors().all(neighbor => not board.has(neighbor))
 }

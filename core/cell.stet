@@ -8,6 +8,8 @@ pub const max_side = (1 << 16) - 2 * margin
 
 pub type Side = Int where 1 <= it <= max_side
 
+pub type Coordinate = Int where 0 <= it < 1 << 16
+
 pub data Cell { packed: u32 }
 
 const one_row: u32 = 1 << 16
@@ -22,6 +24,11 @@ pub inline fn Cell.new(x: Int, y: Int) -> Cell {
 pub inline fn Cell.x(self) -> Int { Int(@packed % one_row) - margin }
 
 pub inline fn Cell.y(self) -> Int { Int(@packed / one_row) - margin }
+
+// These two count from the outside of the margin, so they're never negative.
+pub inline fn Cell.column(self) -> Coordinate { Int(@packed % one_row) }
+
+pub inline fn Cell.row(self) -> Coordinate { Int(@packed / one_row) }
 
 // Returns the cells to the east, south, west and north.
 pub inline fn Cell.neighbors(self) -> [Cell; 4] {

@@ -10,7 +10,6 @@ pub type Draft {
   // through everyone else.
   pub readonly pinned: Reservations,
   pub readonly has_bystanders: Bool = false,
-  pinned_routes: List<Route> = [],
   originals: Map<Size, Route> = Map(),
   // The workers who have no route at the moment, and the ones that they had.
   displaced: Deque<(Size, Route)> = Deque(),
@@ -23,12 +22,7 @@ pub fn Draft.new(width: Side, height: Side) -> Draft {
 // Keeps a worker's route as it is for the rest of the change.
 pub fn Draft.pin_bystander(edit self, booked: Schedule, worker: Size) {
   @has_bystanders = true
-  if not @pinned.at(0).cells.has(booked.cells_at(0)[worker]) { @pin(booked.route_of(worker)) }
-}
-
-fn Draft.pin(edit self, cells: Route) {
-  @pinned.book(cells)
-  @pinned_routes.push(cells)
+  if not @pinned.has(0, booked.cells_at(0)[worker]) { @pinned.book(booked.route_of(worker)) }
 }
 
 // Lifts a worker's route, and returns where it stands.
@@ -46,7 +40,7 @@ pub fn Draft.impose(edit self, edit booked: Schedule, worker: Size, cells: Route
   }
 
   booked.book(worker, cells)
-  @pin(cells)
+  @pinned.book(cells)
 }
 
 // Workers are placed in the order that they were displaced, so a file backs away from its front.
@@ -71,8 +65,7 @@ fn Draft.displaced_from(self, tick: Tick, cell: Cell) -> Size? {
 pub fn Draft.keep(edit self) {
   require @displaced.is_empty()
 
-  for cells in @pinned_routes { @pinned.cancel(cells) }
-  @pinned_routes.clear()
+  @pinned.clear()
   @originals.clear()
   @has_bystanders = false
 }

@@ -2,9 +2,8 @@
 //
 // A search only compares cells that are a few dozen steps apart, so a distance is kept modulo 128.
 // That takes one byte for a cell, however long the walk is.
-import ./bitboard { middle, window_side }
 import ./cell { Cell }
-import ./reach { Patch, used_rows }
+import ./reach { Scores }
 import ./route { Tick, horizon }
 
 // A mark below this is a distance. Any other is a wall or a cell that wasn't measured.
@@ -17,10 +16,10 @@ pub inline fn Area.has(self, cell: Cell) -> Bool {
 }
 
 // The marks cover the area row by row. They have `padding` more at each end, so that any row of a
-// window can be read whole.
+// block can be read whole.
 pub data Field { goal: Cell, area: Area, marks: List<u8> }
 
-pub const padding = middle
+pub const padding = 8
 
 pub fn Field.empty(goal: Cell) -> Field {
   Field { goal, area: Area { left: 0, top: 0, width: 0, height: 0 }, marks: [] }
@@ -28,7 +27,7 @@ pub fn Field.empty(goal: Cell) -> Field {
 
 pub fn Field.covers(self, cell: Cell) -> Bool { @mark(cell) is not none }
 
-inline fn Field.mark(self, cell: Cell) -> u8? {
+pub inline fn Field.mark(self, cell: Cell) -> u8? {
   if not @area.has(cell) { return none }
   mark = @marks[@index_of(cell)]
   if mark < modulus { mark } else { none }
@@ -68,54 +67,22 @@ pub fn Field.ideal_gain(self, from: Cell) -> Tick {
   if at == @goal { steps } else { horizon }
 }
 
-// Returns those cells of a patch that are nearest to the goal, leaving out any that aren't covered.
-// It's a binary search on the gain, which compares a whole row of marks at a time.
-pub simd fn Field.nearest(self, center: Cell, patch: Patch) -> Patch {
-  here = @mark(center) else panic("the center is covered")
-  corner = @index_of(center) - middle * @area.width - middle
-  columns = span(@area.left - center.x() + middle, @area.width)
-
-  // `rows` has a bit for each row that still has a candidate.
-  var rows = span(@area.top - center.y() + middle, @area.height) & used_rows(patch)
-  var low = 1, high = 2 * bias
-  while high - low > 1 {
-    least = (low + high) / 2
-    var better: u64 = 0, left = rows
-    while left != 0 {
-      row = left.trailing_zeros()
-      left &= left - 1
-      cells = patch[row] & columns & @gaining(corner + row * @area.width, here, u8(least))
-      better |= u64(Int(cells != 0)) << row
-    }
-
-    if better == 0 { high = least } else { (rows, low) = (better, least) }
+// Scores a block of cells by how much nearer to the goal they are than a cell with the given mark.
+// One that isn't covered scores 0.
+pub inline fn Field.scores(self, corner: Cell, here: u8) -> Scores {
+  var marks = [u8(modulus); 64], scores = [u8(0); 64]
+  (left, top) = (corner.x() - @area.left, corner.y() - @area.top)
+  if not -8 < left < @area.width { return scores }
+  for row in max(-top, 0)..min(@area.height - top, 8) {
+    marks.store_le64(8 * row, @marks.load_le64(@index_of(corner) + row * @area.width))
   }
 
-  var best = [u64(0); window_side]
-  while rows != 0 {
-    row = rows.trailing_zeros()
-    rows &= rows - 1
-    best[row] = patch[row] & columns & @gaining(corner + row * @area.width, here, u8(low))
-  }
-
-  best
-}
-
-// Returns a bit for each of 64 marks, which is set if its biased gain is at least the given one.
-inline fn Field.gaining(self, at: Int, here: u8, least: u8) -> u64 {
-  marks = @marks[at..at + window_side]
-  var found: u64 = 0
-  for k in 0..window_side {
+  (first, end) = (u8(max(-left, 0)), u8(min(@area.width - left, 8)))
+  for k in 0..64 {
     // A mark that isn't a distance keeps its top bit, which puts it out of range.
     gain = biased_gain(here, marks[k]) | (marks[k] & modulus)
-    found |= if (gain >= least) & (gain < 2 * bias) { u64(1) << k } else { 0 }
+    scores[k] = if (gain < 2 * bias) & (u8(k % 8) >= first) & (u8(k % 8) < end) { gain } else { 0 }
   }
 
-  found
-}
-
-// Returns the bits of a window's side that a range overlaps. The range includes the middle.
-fn span(first: Int, size: Size) -> u64 {
-  all = u64.max_value()
-  (all <<% max(first, 0)) & (all >> max(window_side - first - size, 0))
+  scores
 }

@@ -261,11 +261,11 @@ fn Planner.route_toward(edit self, heading: Cell?, stride: Tick) -> Route {
 
 // Picks the end that's nearest to the goal, of those that are at most a stride away.
 fn Planner.end_toward(edit self, heading: Cell?, stride: Tick) -> Cell? {
-  ends = @atlas.field_to(try heading).nearest(@reach.start, @reach.ends_by(stride))
-  @reach.pick(ends, @rng.next())
+  field = @atlas.field_to(try heading)
+  here = field.mark(@reach.start) else panic("a worker with a heading is on its field")
+  @reach.best_end(stride, @rng.next(), corner => field.scores(corner, here))
 }
 
 fn Planner.nearest_end(edit self) -> Cell {
-  @reach.soonest_end(@reach.ends_by(horizon), @rng.next())
-    else panic("the spread lasted to the horizon")
+  @reach.soonest_end(@rng.next()) else panic("the spread lasted to the horizon")
 }

@@ -176,10 +176,7 @@ fn Planner.forced_route(
 // Picks the first place to stop on the way to the nearest cell that nobody is keeping. Whoever is
 // there does the same, so in a crush a chain of workers each moves up by one.
 fn Planner.end_toward_room(edit self) -> Cell {
-  kept = @schedule.reserved.at(horizon).cells.window(@reach.start)
-  var vacant = @reach.ends_by(horizon)
-  for row, edit cells in vacant { cells &= ~kept.row(row) }
-  room = @reach.soonest_end(vacant, @rng.next()) else return @nearest_end()
+  room = @reach.soonest_vacant_end(@schedule.reserved, @rng.next()) else return @nearest_end()
   way = @reach.trace(room, @draft.pinned, @schedule.reserved)
   way.first_where(at => @reach.has(horizon, at)) else panic("the room itself is an end")
 }

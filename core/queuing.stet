@@ -135,7 +135,7 @@ fn Planner.steps_to_queue(self, target: Cell, start: Cell, entrance: Cell) -> Ti
 fn Planner.ticks_to_refresh(self, worker: Size) -> Int {
   entrance = @agents[worker].queue?.entrance else return refresh_period
   for tick in reverse 0..=horizon {
-    if @schedule.reserved.at(tick).cells.has(entrance) { return min(tick + 1, refresh_period) }
+    if @schedule.reserved.has(tick, entrance) { return min(tick + 1, refresh_period) }
   }
 
   refresh_period

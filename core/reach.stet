@@ -1,32 +1,61 @@
 // The search in space and time. The cells that a worker can be on spread from each tick to the next
-// by shifts, 64 to a word, and a route is then traced backward from the chosen end.
-import ./bitboard { Bitboard, Window, has_bit, middle, window_side }
-import ./cell { Cell }
-import ./reservations { Layer, Reservations }
+// by shifts, a tile at a time, and a route is then traced backward from the chosen end.
+//
+// Walls and other workers keep most spreads far smaller than they could be. So a spread only works
+// on a frame of tiles, which stays in registers, and grows when the cells come to its edge.
+part ends
+
+import masks
+import cpu/simd512
+import ./bitboard { Bitboard, Tile, empty_tile, is_in, tile_height, tile_width }
+import ./cell { Cell, margin }
+import ./reservations { Reservations, east, south }
 import ./route { Route, Tick, horizon, standing_at }
 
-// A set of cells in the window around the worker.
-pub type Patch = [u64; window_side]
+// The window is the tiles around a worker that hold every cell within the margin's width of it.
+const window_columns = 3
+const window_rows = 5
+const window_tiles = window_columns * window_rows
+const window_width = window_columns * tile_width
+const window_height = window_rows * tile_height
 
-// Each tick's rows are followed by empty ones, so that the last row has one below it.
-const rows_per_tick = window_side + 8
+// The window's tiles are numbered down each column in turn.
+type WindowTile = Int where 0 <= it < window_tiles
 
-// How many rows are worked on at once.
-const lanes = 8
+// A set of cells in the window, as the rows of one tile after another.
+type Patch = [u32; window_tiles * tile_height]
 
-// It's reused from one search to the next and never cleared, since a spread writes the same rows of
-// each tick every time.
-pub type Reach { pub readonly start: Cell, rows: List<u64> }
-  where rows.size == (horizon + 1) * rows_per_tick
+// A rectangle of the window's tiles, which includes both ends of each range.
+data Frame { left: Int, right: Int, top: Int, bottom: Int }
 
-pub fn Reach.new() -> Reach {
-  Reach { start: Cell(0, 0), rows: List.filled((horizon + 1) * rows_per_tick, u64(0)) }
+// A new frame takes in this many cells around the worker, since each time it grows costs about as
+// much as a few ticks of one more tile.
+const head_start = 3
+
+// It's reused from one search to the next, and never cleared.
+pub type Reach {
+  pub readonly start: Cell = Cell(0, 0),
+  // The window's north-west cell.
+  corner: Cell = Cell(0, 0),
+  // Where the worker can be at each tick.
+  patches: Box<[Patch; horizon + 1]> = Box.of([[0; window_tiles * tile_height]; horizon + 1]),
+  // A bit for each tile that a patch uses. The others hold whatever an earlier search left, except
+  // that the tiles next to any cell of the following tick's patch are always valid.
+  used: [u16; horizon + 1] = [0; horizon + 1],
+  // Up to this tick, the worker's cell was given and not spread to.
+  last_given: Tick = 0,
+  given: Route = standing_at(Cell(0, 0)),
+  // These two are scratch space.
+  blocks: Box<[u64; 128]> = Box.of([0; 128]),
+  scores: Box<[Scores; 128]> = Box.of([[0; 64]; 128]),
 }
+
+pub fn Reach.new() -> Reach { Reach {} }
 
 // Finds where a worker can be at each tick, and returns false if it can't last to the horizon. If
 // it can step on its goal at the first chance and still get clear, only those ways are kept. Any
 // first steps, which have to be free of reservations, are taken as given.
-pub fn Reach.spread(
+pub simd fn Reach.spread(
   edit self,
   floor: Bitboard,
   reserved: Reservations,
@@ -34,166 +63,329 @@ pub fn Reach.spread(
   goal: Cell?,
   first_steps: [Cell] = [],
 ) -> Bool {
+  simd512.enable()
   @start = start
-  @narrow(0, start)
-  for tick in 1..=horizon {
-    if first_steps.get(tick - 1) is some(step) {
-      @narrow(tick, step)
-    } else if not @spread_to(tick, floor, reserved.at(tick)) {
-      return false
-    }
-
-    if goal is some(cell) and @has(tick, cell) {
-      @narrow(tick, cell)
-      return @spread_from(tick + 1, floor, reserved) or @spread_from(tick, floor, reserved)
-    }
-  }
-
-  true
-}
-
-fn Reach.spread_from(edit self, first: Int, floor: Bitboard, reserved: Reservations) -> Bool {
-  for tick in first..=horizon {
-    if not @spread_to(tick, floor, reserved.at(tick)) { return false }
-  }
-
-  true
-}
-
-// Works out one tick's cells from those of the tick before, and says whether there are any.
-simd fn Reach.spread_to(edit self, tick: Tick, floor: Bitboard, layer: Layer) -> Bool {
-  require tick >= 1
-
-  at = tick * rows_per_tick
-  spread_rows(
-    @rows[at - rows_per_tick..at],
-    edit @rows[at..at + rows_per_tick],
-    tick,
-    floor.window(@start),
-    layer.cells.window(@start),
-    layer.east_borders.window(@start),
-    layer.south_borders.window(@start),
+  @corner = Cell(
+    start.x() / tile_width * tile_width - margin,
+    start.y() / tile_height * tile_height - margin,
   )
-}
 
-inline fn spread_rows(
-  before: [u64],
-  edit after: [u64],
-  radius: Tick,
-  floor: Window,
-  taken: Window,
-  east: Window,
-  south: Window,
-) -> Bool {
-  require before.size == rows_per_tick, after.size == rows_per_tick
-
-  // Only the rows within the radius can be reached. The last block may overlap the one before it.
-  var any_cell = [u64(0); lanes]
-  for next in middle - radius..=middle + radius by lanes {
-    top = min(next, window_side - lanes)
-    var from_north = [u64(0); lanes], cells = [u64(0); lanes]
-    for k in 0..lanes {
-      from_north[k] = before[top + k - 1] & ~south.row(top + k - 1)
-    }
-
-    for k in 0..lanes {
-      row = top + k
-      cells[k] = spread_row(
-        here: before[row],
-        from_north: from_north[k],
-        from_south: before[row + 1] & ~south.row(row),
-        crossed: east.row(row),
-        free: floor.row(row) & ~taken.row(row),
-      )
-    }
-
-    for k in 0..lanes { after[top + k] = cells[k] }
-    for k in 0..lanes { any_cell[k] |= cells[k] }
+  @give(0, start)
+  var is_goal_given = false
+  for index, step in first_steps {
+    @give(index + 1, step)
+    is_goal_given = goal == step
+    if is_goal_given { break }
   }
 
-  any_cell != [0; lanes]
+  (given, wanted) = (@last_given, if is_goal_given { none } else { goal })
+  match @spread_from(given, @narrow(given, @given[given]), floor, reserved, wanted) {
+    :lasts => true
+    :at_goal(tick, frame) => {
+      cell = goal else panic("the spread came to it")
+      @spread_from(tick, @narrow(tick, cell), floor, reserved, none) is :lasts
+        or @spread_from(tick - 1, frame, floor, reserved, none) is :lasts
+    }
+    :dies_out => {
+      if not is_goal_given { return false }
+      @last_given = given - 1
+      frame = @narrow(given - 1, @given[given - 1])
+      @spread_from(given - 1, frame, floor, reserved, none) is :lasts
+    }
+  }
 }
 
-// A bit of `crossed` closes the border between its column and the next.
-inline fn spread_row(here: u64, from_north: u64, from_south: u64, crossed: u64, free: u64) -> u64 {
-  claim every x in 0..64 {
+inline fn Reach.give(edit self, tick: Tick, cell: Cell) {
+  (x, y) = @place_of(cell)
+  tile = x / tile_width * window_rows + y / tile_height
+  @store(tick, tile, empty_tile)
+  @patches[tick][word_of(x, y)] = u32(1) << (x % tile_width)
+  @used[tick] = u16(1) << tile
+  @given[tick] = cell
+  @last_given = tick
+}
+
+// Leaves one cell in a tick's patch, and returns a frame to spread from it in.
+inline fn Reach.narrow(edit self, tick: Tick, only: Cell) -> Frame {
+  (x, y) = @place_of(only)
+  frame = Frame {
+    left: max(x - head_start, 0) / tile_width,
+    right: min(x + head_start, window_width - 1) / tile_width,
+    top: max(y - head_start, 0) / tile_height,
+    bottom: min(y + head_start, window_height - 1) / tile_height,
+  }
+
+  for column in [frame.left, frame.right] {
+    for row in [frame.top, frame.bottom] { @store(tick, column * window_rows + row, empty_tile) }
+  }
+
+  @patches[tick][word_of(x, y)] = u32(1) << (x % tile_width)
+  @used[tick] = frame.tiles()
+  frame
+}
+
+// Returns a bit for each of the frame's tiles.
+inline fn Frame.tiles(self) -> u16 {
+  rows = (u32(2) << @bottom) - (u32(1) << @top)
+  columns = (u32(1 << window_rows) << (@right * window_rows)) - (u32(1) << (@left * window_rows))
+  u16((rows * 0b00001_00001_00001) & columns)
+}
+
+// Why a run of ticks in one frame ended.
+data Stop { tick: Tick, is_empty: Bool, is_at_goal: Bool, grown: Frame }
+
+// A spread that comes to the goal stops at that tick, and gives the frame that it came there in.
+type Outcome = lasts | dies_out | at_goal(Tick, Frame)
+
+// Spreads on from a tick whose cells are all inside a frame, and not on its edge.
+simd fn Reach.spread_from(
+  edit self,
+  first: Tick,
+  first_frame: Frame,
+  floor: Bitboard,
+  reserved: Reservations,
+  goal: Cell?,
+) -> Outcome {
+  simd512.enable()
+  var tick: Tick = first, frame = first_frame
+  while tick < horizon {
+    stop = match frame.right - frame.left {
+      0 => @run_in_columns<1>(tick, frame, floor, reserved, goal)
+      1 => @run_in_columns<2>(tick, frame, floor, reserved, goal)
+      else => @run_in_columns<3>(tick, frame, floor, reserved, goal)
+    }
+
+    if stop.is_empty { return :dies_out }
+    tick = stop.tick
+    var added = stop.grown.tiles() & ~frame.tiles()
+    while added != 0 {
+      @store(tick - 1, added.trailing_zeros(), empty_tile)
+      @store(tick, added.trailing_zeros(), empty_tile)
+      added &= added - 1
+    }
+
+    if stop.is_at_goal { return :at_goal(tick, frame) }
+    frame = stop.grown
+  }
+
+  :lasts
+}
+
+inline fn Reach.run_in_columns<columns>(
+  edit self,
+  first: Tick,
+  frame: Frame,
+  floor: Bitboard,
+  reserved: Reservations,
+  goal: Cell?,
+) -> Stop {
+  match frame.bottom - frame.top {
+    0 => @run<columns, 1>(first, frame, floor, reserved, goal)
+    1 => @run<columns, 2>(first, frame, floor, reserved, goal)
+    2 => @run<columns, 3>(first, frame, floor, reserved, goal)
+    3 => @run<columns, 4>(first, frame, floor, reserved, goal)
+    else => @run<columns, 5>(first, frame, floor, reserved, goal)
+  }
+}
+
+// Works out each tick's cells from those of the tick before, in a frame of the given size, until
+// they come to its edge or the goal, or there are none.
+inline fn Reach.run<columns, rows>(
+  edit self,
+  first: Tick,
+  frame: Frame,
+  floor: Bitboard,
+  reserved: Reservations,
+  goal: Cell?,
+) -> Stop {
+  require first < horizon
+  require 0 <= frame.left <= window_columns - columns, 0 <= frame.top <= window_rows - rows
+
+  origin = frame.left * window_rows + frame.top
+  on_map = floor.tiling.tile_of(@corner) + frame.top * floor.tiling.columns + frame.left
+  var cells = [[empty_tile; rows]; columns], open = [[empty_tile; rows]; columns]
+  var pages = [[0; rows]; columns]
+  for c in 0..columns {
+    for r in 0..rows {
+      cells[c][r] = @load(first, origin + c * window_rows + r)
+      open[c][r] = floor.tiles[on_map + r * floor.tiling.columns + c]
+      pages[c][r] = reserved.page_numbers[on_map + r * floor.tiling.columns + c]
+    }
+  }
+
+  tiles = frame.tiles()
+  (goal_word, goal_bit) = @bit_within(tiles, goal)
+  var tick: Tick = first
+  loop {
+    tick += 1
+    slot = reserved.slot(tick)
+
+    // These are the cells that can step east, and south.
+    var eastward = [[empty_tile; rows]; columns], southward = [[empty_tile; rows]; columns]
+    var next = [[empty_tile; rows]; columns]
+    for c in 0..columns {
+      for r in 0..rows {
+        layer = reserved.pages[pages[c][r]][slot]
+        here = cells[c][r]
+        for k in 0..tile_height { eastward[c][r][k] = here[k] & ~layer.borders[east][k] }
+        for k in 0..tile_height { southward[c][r][k] = here[k] & ~layer.borders[south][k] }
+        from_north =
+          rows_down(if r > 0 { southward[c][r - 1] } else { empty_tile }, southward[c][r])
+        from_south = rows_up(here, if r < rows - 1 { cells[c][r + 1] } else { empty_tile })
+        from_west = if c > 0 { eastward[c - 1][r] } else { empty_tile }
+        to_east = if c < columns - 1 { cells[c + 1][r] } else { empty_tile }
+        for k in 0..tile_height {
+          next[c][r][k] = spread_row(
+            here: here[k],
+            from_north: from_north[k],
+            from_south: from_south[k] & ~layer.borders[south][k],
+            from_west: from_west[k],
+            to_east: to_east[k],
+            crossed: layer.borders[east][k],
+            free: open[c][r][k] & ~layer.cells[k],
+          )
+        }
+
+        @store(tick, origin + c * window_rows + r, next[c][r])
+      }
+    }
+
+    @used[tick] = tiles
+    var all = empty_tile, top = empty_tile, bottom = empty_tile, sides = empty_tile
+    for c in 0..columns {
+      for r in 0..rows {
+        cells[c][r] = next[c][r]
+        for k in 0..tile_height { all[k] |= next[c][r][k] }
+      }
+
+      for k in 0..tile_height { top[k] |= next[c][0][k] }
+      for k in 0..tile_height { bottom[k] |= next[c][rows - 1][k] }
+    }
+
+    var left = empty_tile, right = empty_tile
+    for r in 0..rows {
+      for k in 0..tile_height { left[k] |= next[0][r][k] }
+      for k in 0..tile_height { right[k] |= next[columns - 1][r][k] }
+    }
+
+    for k in 0..tile_height {
+      sides[k] = (left[k] & west_edge[k])
+        | (right[k] & east_edge[k])
+        | (top[k] & north_edge[k])
+        | (bottom[k] & south_edge[k])
+    }
+
+    is_empty = not has_any(all)
+    is_at_goal = @patches[tick][goal_word] & goal_bit != 0
+    if tick == horizon or has_any(sides) or is_empty or is_at_goal {
+      grown = Frame {
+        left: frame.left - Int(meets(left, west_edge)),
+        right: frame.right + Int(meets(right, east_edge)),
+        top: frame.top - Int(meets(top, north_edge)),
+        bottom: frame.bottom + Int(meets(bottom, south_edge)),
+      }
+
+      return Stop { tick, is_empty, is_at_goal, grown }
+    }
+  }
+}
+
+const west_edge: Tile = [1; tile_height]
+const east_edge: Tile = [1 << 31; tile_height]
+const north_edge: Tile = full_row(0)
+const south_edge: Tile = full_row(tile_height - 1)
+
+fn full_row(row: Int) -> Tile {
+  var tile = empty_tile
+  tile[row] = u32.max_value()
+  tile
+}
+
+inline fn has_any(tile: Tile) -> Bool { masks.bitmask_x16(k => tile[k] != 0) != 0 }
+
+inline fn meets(a: Tile, b: Tile) -> Bool { masks.bitmask_x16(k => a[k] & b[k] != 0) != 0 }
+
+inline fn rows_down(above: Tile, tile: Tile) -> Tile {
+  var moved = empty_tile
+  for k in 0..tile_height {
+    moved[k] = if k == 0 { above[tile_height - 1] } else { tile[k - 1] }
+  }
+
+  moved
+}
+
+inline fn rows_up(tile: Tile, below: Tile) -> Tile {
+  var moved = empty_tile
+  for k in 0..tile_height {
+    moved[k] = if k == tile_height - 1 { below[0] } else { tile[k + 1] }
+  }
+
+  moved
+}
+
+// A bit of `crossed` closes the border between its column and the next. The row goes on in the
+// tiles to either side, and `from_west` is those cells of the western one that may step east.
+inline fn spread_row(
+  here: u32,
+  from_north: u32,
+  from_south: u32,
+  from_west: u32,
+  to_east: u32,
+  crossed: u32,
+  free: u32,
+) -> u32 {
+  claim every x in 0..32 {
     has_bit(result, x)
       == (has_bit(free, x)
         and (has_bit(here, x)
           or has_bit(from_north, x)
           or has_bit(from_south, x)
           or (has_bit(here, x - 1) and not has_bit(crossed, x - 1))
-          or (has_bit(here, x + 1) and not has_bit(crossed, x))))
+          or has_bit(from_west, x + 31)
+          or ((has_bit(here, x + 1) or has_bit(to_east, x - 31)) and not has_bit(crossed, x))))
   } by bits
 
-  (here | from_north | from_south | ((here & ~crossed) <<% 1) | ((here >> 1) & ~crossed)) & free
+  eastward = ((here & ~crossed) <<% 1) | (from_west >> 31)
+  westward = ((here >> 1) | (to_east <<% 31)) & ~crossed
+  (here | from_north | from_south | eastward | westward) & free
 }
 
-fn Reach.narrow(edit self, tick: Tick, only: Cell) {
-  (column, row) = @place_of(only)
-  at = tick * rows_per_tick
-  @rows[at..at + window_side].fill(0)
-  @rows[at + row] = u64(1) << column
-}
+spec fn has_bit(row: u32, column: Int) -> Bool { 0 <= column < 32 and (row >> column) & 1 == 1 }
 
-pub inline fn Reach.has(self, tick: Tick, cell: Cell) -> Bool {
-  (column, row) = @place_of(cell)
-  0 <= column < window_side
-    and 0 <= row < window_side
-    and (@rows[tick * rows_per_tick + row] >> column) & 1 == 1
-}
-
-inline fn Reach.place_of(self, cell: Cell) -> (Int, Int) {
-  (cell.x() - @start.x() + middle, cell.y() - @start.y() + middle)
-}
-
-// Returns the cells where a route may end, of those that the worker can be on at the given tick.
-pub simd fn Reach.ends_by(self, tick: Tick) -> Patch {
-  var ends = [u64(0); window_side]
-  for row in 0..window_side {
-    ends[row] = @rows[tick * rows_per_tick + row] & @rows[horizon * rows_per_tick + row]
-  }
-
-  ends
-}
-
-// Returns one of the given ends that the worker can get to first.
-pub simd fn Reach.soonest_end(self, ends: Patch, luck: u64) -> Cell? {
-  for tick in 0..=horizon {
-    reached = @rows[tick * rows_per_tick..][..window_side]
-    var both = [u64(0); window_side], any_cell: u64 = 0
-    for row in 0..window_side {
-      both[row] = reached[row] & ends[row]
-      any_cell |= both[row]
-    }
-
-    if any_cell != 0 { return @pick(both, luck) }
-  }
-
-  none
-}
-
-// Returns one of a patch's cells. Which one depends on `luck`, so that no direction is favored.
-pub simd fn Reach.pick(self, patch: Patch, luck: u64) -> Cell? {
-  rows = used_rows(patch)
-  if rows == 0 { return none }
-  row = set_bit_from(rows, Int(luck % 64))
-  column = set_bit_from(patch[row], Int(luck / 64 % 64))
-  Cell(@start.x() + column - middle, @start.y() + row - middle)
-}
-
-// Returns a bit for each row that isn't empty.
-pub inline fn used_rows(patch: Patch) -> u64 {
-  var rows: u64 = 0
-  for row in 0..window_side {
-    rows |= if patch[row] != 0 { u64(1) << row } else { 0 }
-  }
-
+inline fn Reach.load(self, tick: Tick, tile: WindowTile) -> Tile {
+  var rows = empty_tile
+  for k in 0..tile_height { rows[k] = @patches[tick][tile * tile_height + k] }
   rows
 }
 
-fn set_bit_from(bits: u64, first: Int) -> Int {
-  (bits.rotate_right(first).trailing_zeros() + first) % 64
+inline fn Reach.store(edit self, tick: Tick, tile: WindowTile, rows: Tile) {
+  edit patch = @patches[tick]
+  for k in 0..tile_height { patch[tile * tile_height + k] = rows[k] }
+}
+
+type Word = Int where 0 <= it < window_tiles * tile_height
+
+// Returns a cell's word and bit in a patch, with no bit unless it's in one of the given tiles.
+inline fn Reach.bit_within(self, tiles: u16, cell: Cell?) -> (Word, u32) {
+  (x, y) = @place_of(cell else return (0, 0))
+  if not (0 <= x < window_width and 0 <= y < window_height) { return (0, 0) }
+  word = word_of(x, y)
+  (word, u32((tiles >> (word / tile_height)) & 1) << (x % tile_width))
+}
+
+pub inline fn Reach.has(self, tick: Tick, cell: Cell) -> Bool {
+  (word, bit) = @bit_within(@used[tick], cell)
+  @patches[tick][word] & bit != 0
+}
+
+inline fn Reach.place_of(self, cell: Cell) -> (Int, Int) {
+  (cell.column() - @corner.column(), cell.row() - @corner.row())
+}
+
+inline fn word_of(x: Int, y: Int) -> Word {
+  require 0 <= x < window_width, 0 <= y < window_height
+
+  x / tile_width * window_height + y
 }
 
 // Traces a route back from an end, through the reservations that the spread was given. It waits
@@ -202,26 +394,35 @@ fn set_bit_from(bits: u64, first: Int) -> Int {
 pub fn Reach.trace(self, end: Cell, reserved: Reservations, shunned: Reservations) -> Route {
   require @has(horizon, end)
 
-  var cells = standing_at(end)
-  for tick in reverse 0..horizon {
-    to = cells[tick + 1]
-    cells[tick] = if @has(tick, to) {
-      to
-    } else {
-      @step_back(tick, to, reserved.at(tick + 1), shunned.at(tick).cells)
-    }
+  var cells = @given, to = end
+  cells[horizon] = end
+  for tick in reverse @last_given + 1..horizon {
+    if not @is_reached(tick, to) { to = @step_back(tick, to, reserved, shunned) }
+    cells[tick] = to
   }
 
   cells
 }
 
+// Like `has`, for a cell that's on or next to one that the worker can be on a tick later.
+inline fn Reach.is_reached(self, tick: Tick, cell: Cell) -> Bool {
+  (x, y) = @place_of(cell)
+  (@patches[tick][word_of(x, y)] >> (x % tile_width)) & 1 == 1
+}
+
 // Returns a cell that the worker can be on at a tick, and step to `to` from.
-inline fn Reach.step_back(self, tick: Tick, to: Cell, next: Layer, shunned: Bitboard) -> Cell {
-  [east, south, west, north] = to.neighbors()
+inline fn Reach.step_back(
+  self,
+  tick: Tick,
+  to: Cell,
+  reserved: Reservations,
+  shunned: Reservations,
+) -> Cell {
+  [to_east, to_south, to_west, to_north] = to.neighbors()
   var possible: Cell? = none
-  for from in [east, west, south, north] {
-    if not @has(tick, from) or next.is_crossed(from, to) { continue }
-    if not shunned.has(from) { return from }
+  for from in [to_east, to_west, to_south, to_north] {
+    if not @is_reached(tick, from) or reserved.is_crossed(tick + 1, from, to) { continue }
+    if not shunned.has(tick, from) { return from }
     possible = from
   }
 

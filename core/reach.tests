@@ -37,6 +37,15 @@ fn wander(floor: Bitboard, start: Cell, edit rng: random.Rng) -> Route {
   cells
 }
 
+fn Reach.cell_count(self, tick: Tick) -> Int {
+  var count = 0
+  for tile in 0..window_tiles {
+    if (@used[tick] >> tile) & 1 == 1 { count += @load(tick, tile).sum(row => row.count_ones()) }
+  }
+
+  count
+}
+
 test "the spread finds the plain version's cells, and a traced route is free" (seed: u16) {
   var rng = random.new(seed)
   var reach = Reach()
@@ -54,19 +63,19 @@ test "the spread finds the plain version's cells, and a traced route is free" (s
   // The second search would show anything that the first left behind.
   for _ in 0..2 {
     start = Cell(58 + rng.below(12), 29 + rng.below(12))
-    if reserved.at(0).cells.has(start) { continue }
+    if reserved.has(0, start) { continue }
     lasts = reach.spread(floor, reserved, start, none)
     var expected = Set.of([start])
     for tick in 1..=horizon {
       expected = plain_step(floor, routes, expected, tick)
       expect expected.all(cell => reach.has(tick, cell))
-      expect reach.rows.chunk(tick, rows_per_tick).sum(row => row.count_ones()) == expected.size
+      expect reach.cell_count(tick) == expected.size
       if expected.is_empty() { break }
     }
 
     expect lasts == not expected.is_empty()
     if not lasts { continue }
-    end = reach.pick(reach.ends_by(horizon), rng.next()) else panic("it lasts")
+    end = reach.best_end(horizon, rng.next(), _ => [1; 64]) else panic("it lasts")
     traced = reach.trace(end, reserved, reserved)
     expect traced[0] == start and traced[horizon] == end
     expect not routes.any(other => collide(traced, other))
@@ -103,4 +112,27 @@ test "a route begins with the steps that it's given, though there's a shorter on
   expect reach.spread(floor, reserved, Cell(0, 0), Cell(3, 1), walk(0, 0, "sse")[1..=3])
   expect reach.trace(Cell(3, 1), reserved, reserved)[..=3] == walk(0, 0, "sse")[..=3]
   expect reach.has(6, Cell(3, 1)) and not reach.has(5, Cell(3, 1))
+}
+
+test "the best end is any of those with the highest score, as luck has it" {
+  floor = floor_where(100, 70, (_, _) => true)
+  var reach = Reach()
+  expect reach.spread(floor, Reservations(100, 70), Cell(62, 33), none)
+  (near, far) = (Cell(64, 31), Cell(31, 33))
+  scored = Map.of_pairs([(near, 9), (far, 9), (Cell(62, 34), 8), (Cell(30, 33), 10)])
+  (tick, expected) = each((3, [Cell(62, 34)][..]), (4, [near][..]), (horizon, [near, far][..]))
+  var chosen = Set<Cell?>()
+  for luck in 0..64 {
+    chosen.add(reach.best_end(tick, u64(luck), corner => {
+      var scores = [u8(0); 64]
+      for k in 0..64 {
+        scores[k] = u8(scored.get(Cell(corner.x() + k % 8, corner.y() + k / 8)) else 0)
+      }
+
+      scores
+    }))
+  }
+
+  expect chosen.size == expected.size and expected.all(cell => chosen.has(cell))
+  expect reach.best_end(tick, 0, _ => [0; 64]) is none
 }

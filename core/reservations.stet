@@ -1,44 +1,100 @@
 // The rolling stack of bitboards, which says what is reserved at each tick but not by whom.
-import ./bitboard { Bitboard }
+//
+// All the ticks of one tile are kept together, in a page, which a search reads straight through. A
+// tile gets its page when a route first comes to it.
+import ./bitboard { Tile, Tiling, empty_tile, is_in, put_in, take_from }
 import ./cell { Cell, Side }
 import ./route { Route, Tick, horizon }
 
 // What is reserved at one tick: the cells that are stood on, and the borders between cells that
 // were crossed to get there. A crossing needs no direction, since two workers that crossed the same
 // way would also share a cell.
-pub data Layer { cells: Bitboard, east_borders: Bitboard, south_borders: Bitboard }
+pub data Layer { cells: Tile, borders: [Tile; 2] }
+
+// A border is recorded at the cell to its west or north, on one of these two boards.
+pub const east = 0
+pub const south = 1
 
 // The layers are a ring, so rolling forward moves no memory.
-pub type Reservations { layers: List<Layer>, present: Tick }
+pub type Page = [Layer; horizon + 1]
 
-pub fn Reservations.new(width: Side, height: Side) -> Reservations {
-  empty = Bitboard(width, height)
-  layer = Layer { cells: empty, east_borders: empty, south_borders: empty }
-  Reservations { layers: List.filled(horizon + 1, layer), present: 0 }
+const empty_page: Page = [Layer { cells: empty_tile, borders: [empty_tile; 2] }; horizon + 1]
+
+pub type Reservations {
+  tiling: Tiling,
+  // Each tile's page. Those that have none share page 0, which stays empty.
+  pub readonly page_numbers: List<u32>,
+  pub readonly pages: List<Page> = [empty_page],
+  paged_tiles: List<u32> = [],
+  present: Tick = 0,
 }
 
-pub inline fn Reservations.at(self, tick: Tick) -> edit Layer {
-  @layers[(@present + tick) % (horizon + 1)]
+pub fn Reservations.new(width: Side, height: Side) -> Reservations {
+  tiling = Tiling(width, height)
+  Reservations { tiling, page_numbers: List.filled(tiling.size(), u32(0)) }
+}
+
+// Returns where a tick's layer is in each page.
+pub inline fn Reservations.slot(self, tick: Tick) -> Tick { (@present + tick) % (horizon + 1) }
+
+// Returns the layer of the tile that a cell is in.
+pub inline fn Reservations.layer(self, tick: Tick, cell: Cell) -> edit Layer {
+  @pages[@page_numbers[@tiling.tile_of(cell)]][@slot(tick)]
+}
+
+pub inline fn Reservations.has(self, tick: Tick, cell: Cell) -> Bool {
+  is_in(@layer(tick, cell).cells, cell)
+}
+
+pub inline fn Reservations.is_crossed(self, tick: Tick, from: Cell, to: Cell) -> Bool {
+  at = north_west(from, to)
+  from != to and is_in(@layer(tick, at).borders[side_between(from, to)], at)
+}
+
+// Whether a worker may end a tick with a step, or with a wait if the cells are the same.
+pub inline fn Reservations.allows(self, tick: Tick, from: Cell, to: Cell) -> Bool {
+  not @has(tick, to) and not @is_crossed(tick, from, to)
 }
 
 // Every route passes through here, so a bug in planning is a panic and never a collision.
 pub fn Reservations.book(edit self, route: Route) {
   for tick, to in route {
     from = route[max(tick - 1, 0)]
-    edit layer = @at(tick)
-    if not layer.allows(from, to) { panic("a route was booked across another") }
-    layer.cells.add(to)
-    if from != to { layer.borders(from, to).add(north_west(from, to)) }
+    if @page_numbers[@tiling.tile_of(to)] == 0 { @add_page(@tiling.tile_of(to)) }
+    if not @allows(tick, from, to) { panic("a route was booked across another") }
+    put_in(edit @layer(tick, to).cells, to)
+    at = north_west(from, to)
+    if from != to {
+      put_in(edit @layer(tick, at).borders[side_between(from, to)], at)
+    }
   }
+}
+
+fn Reservations.add_page(edit self, tile: Size) {
+  @page_numbers[tile] = u32(@pages.size)
+  @pages.push(empty_page)
+  @paged_tiles.push(u32(tile))
 }
 
 pub fn Reservations.cancel(edit self, route: Route) {
   for tick, to in route {
-    from = route[max(tick - 1, 0)]
-    edit layer = @at(tick)
-    layer.cells.remove(to)
-    if from != to { layer.borders(from, to).remove(north_west(from, to)) }
+    take_from(edit @layer(tick, to).cells, to)
+    @uncross(tick, route[max(tick - 1, 0)], to)
   }
+}
+
+inline fn Reservations.uncross(edit self, tick: Tick, from: Cell, to: Cell) {
+  at = north_west(from, to)
+  if from != to {
+    take_from(edit @layer(tick, at).borders[side_between(from, to)], at)
+  }
+}
+
+// Cancels every route.
+pub fn Reservations.clear(edit self) {
+  for tile in @paged_tiles { @page_numbers[tile] = 0 }
+  @paged_tiles.clear()
+  @pages.truncate(1)
 }
 
 // Moves on by one tick, given the first, second and last cell of every booked route. The present
@@ -47,27 +103,16 @@ pub fn Reservations.roll(edit self, firsts: [Cell], seconds: [Cell], lasts: [Cel
   require firsts.size == seconds.size
 
   for index, from in firsts {
-    to = seconds[index]
-    @at(0).cells.remove(from)
-    if from != to { @at(1).borders(from, to).remove(north_west(from, to)) }
+    take_from(edit @layer(0, from).cells, from)
+    @uncross(1, from, seconds[index])
   }
 
   @present = (@present + 1) % (horizon + 1)
-  for last in lasts { @at(horizon).cells.add(last) }
+  for last in lasts { put_in(edit @layer(horizon, last).cells, last) }
 }
 
-// Whether a worker may end this layer's tick with a step, or with a wait if the cells are the same.
-pub inline fn Layer.allows(self, from: Cell, to: Cell) -> Bool {
-  not @cells.has(to) and not @is_crossed(from, to)
+inline fn side_between(a: Cell, b: Cell) -> Int {
+  if a.row() == b.row() { east } else { south }
 }
 
-pub inline fn Layer.is_crossed(self, from: Cell, to: Cell) -> Bool {
-  from != to and @borders(from, to).has(north_west(from, to))
-}
-
-inline fn Layer.borders(self, from: Cell, to: Cell) -> edit Bitboard {
-  if from.y() == to.y() { @east_borders } else { @south_borders }
-}
-
-// A border is recorded at the cell to its north or west.
 inline fn north_west(a: Cell, b: Cell) -> Cell { Cell { packed: min(a.packed, b.packed) } }

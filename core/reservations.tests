@@ -4,7 +4,7 @@ import ./helpers { collide, walk }
 
 fn Reservations.has_room_for(self, wanted: Route) -> Bool {
   for tick, to in wanted {
-    if not @at(tick).allows(wanted[max(tick - 1, 0)], to) { return false }
+    if not @allows(tick, wanted[max(tick - 1, 0)], to) { return false }
   }
 
   true
@@ -29,9 +29,9 @@ test "a route that has been rolled and canceled leaves nothing behind" {
   booked = walk(1, 1, "eswn")
   stack.book(booked)
   stack.roll([booked[0]], [booked[1]], [booked[horizon]])
-  expect stack.at(0).cells.has(Cell(2, 1)) and stack.at(horizon).cells.has(Cell(1, 1))
+  expect stack.has(0, Cell(2, 1)) and stack.has(horizon, Cell(1, 1))
   stack.cancel(walk(2, 1, "swn"))
-  expect stack.layers == Reservations(8, 8).layers
+  expect stack.pages.all(page => page == empty_page)
 }
 
 test "booking a shared cell or a swap is a panic" {

@@ -43,7 +43,7 @@ pub fn Schedule.route_of(self, worker: Size) -> Route {
 // short, and then so are those that would run into the workers who stop. It needs no search, and it
 // ends because each cut takes a step out of some route.
 pub fn Schedule.add(edit self, cell: Cell) -> Size {
-  require not @reserved.at(0).cells.has(cell)
+  require not @reserved.has(0, cell)
 
   added = @cells_at(0).size
   for edit column in @columns { column.push(nowhere) }
@@ -103,13 +103,13 @@ pub fn Schedule.first_conflict(self, cells: Route) -> Conflict? {
 // the one who will cross the other way, and so end up where the step began.
 pub fn Schedule.obstacles(self, tick: Tick, from: Cell, to: Cell) -> [Size?; 2] {
   on_cell = @holder(tick, to)
-  if not @reserved.at(tick).is_crossed(from, to) { return [on_cell, none] }
+  if not @reserved.is_crossed(tick, from, to) { return [on_cell, none] }
   behind = @holder(tick, from)
   [on_cell, if behind == @holder(tick - 1, to) { behind } else { none }]
 }
 
 pub fn Schedule.holder(self, tick: Tick, cell: Cell) -> Size? {
-  if @reserved.at(tick).cells.has(cell) { position_in(@cells_at(tick), cell.packed) } else { none }
+  if @reserved.has(tick, cell) { position_in(@cells_at(tick), cell.packed) } else { none }
 }
 
 simd fn position_in(column: [Cell], packed: u32) -> Size? {

@@ -50,7 +50,7 @@ test "routes never collide, and the boards hold just what the routes say" (seed:
 
     rebuilt = schedule_of(routes)
     for tick in 0..=horizon {
-      expect schedule.reserved.at(tick) == rebuilt.reserved.at(tick)
+      expect schedule.reserved.layer(tick, cell) == rebuilt.reserved.layer(tick, cell)
     }
 
     for worker, before in routes {

@@ -41,27 +41,18 @@ test "a field agrees with plain distances, however its work is sliced" (seed: u1
     }
 
     expect job.field.ideal_gain(start) == min(distance, 31)
-    var offered = List<(Cell, Int)>()
     for cell, steps in plain_distances(floor, start) {
       if steps > 31 { continue }
       gain = distance - (distances.get(cell) else panic("it's joined to the start"))
       expect job.field.gain(start, cell) == gain
-      if rng.chance(0.1) { offered.push((cell, gain)) }
+      if rng.chance(0.1) { expect score_of(job.field, start, cell) == gain + 32 }
     }
-
-    best = offered.map(((_, gain)) => gain).max()
-    expect job.field.nearest(start, patch_of(start, offered))
-      == patch_of(start, offered.filter(((_, gain)) => gain == best))
   }
 }
 
-fn patch_of(center: Cell, cells: [(Cell, Int)]) -> [u64; 64] {
-  var patch = [u64(0); 64]
-  for (cell, _) in cells {
-    patch[cell.y() - center.y() + 32] |= u64(1) << (cell.x() - center.x() + 32)
-  }
-
-  patch
+fn score_of(field: Field, start: Cell, cell: Cell) -> u8 {
+  here = field.mark(start) else panic("the start is covered")
+  field.scores(Cell(cell.x() / 8 * 8, cell.y() / 8 * 8), here)[cell.y() % 8 * 8 + cell.x() % 8]
 }
 
 test "a short trip on a large map measures only its surroundings" {
