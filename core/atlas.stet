@@ -4,12 +4,14 @@
 // in use until their replacements are ready, so that building doesn't bring everyone to a halt.
 import ./bitboard { Bitboard }
 import ./cell { Cell, Side }
-import ./field { Field }
+import ./field { Distances, Field }
+import ./patterns { Patterns }
 import ./survey { Job, Survey }
 
 pub type Atlas {
   pub readonly floor: Bitboard,
   survey: Survey,
+  patterns: Patterns = Patterns(),
   entries: Map<Cell, Entry> = Map(),
   job: Job? = none,
   is_job_stale: Bool = false,
@@ -72,10 +74,12 @@ pub fn Atlas.release(edit self, goal: Cell) {
     @renewals.retain(request => request.goal != goal)
   }
 
-  _ = @entries.swap_remove(goal)
+  if take @entries.swap_remove(goal) is some(unused) { unused.field.release(edit @patterns) }
 }
 
-pub fn Atlas.field_to(self, goal: Cell) -> read Field { @entry(goal).field }
+pub inline fn Atlas.field_to(self, goal: Cell) -> Distances {
+  Distances { field: @entry(goal).field, patterns: @patterns }
+}
 
 fn Atlas.entry(self, goal: Cell) -> edit Entry {
   @entries.get(goal) else panic("a goal is acquired before it's used")
@@ -83,8 +87,9 @@ fn Atlas.entry(self, goal: Cell) -> edit Entry {
 
 // Asks for an up-to-date field that covers a cell, unless there's no way from there to the goal.
 pub fn Atlas.request(edit self, goal: Cell, from: Cell) {
+  is_covered = @field_to(goal).covers(from)
   edit entry = @entry(goal)
-  is_usable = entry.is_exhaustive or entry.field.covers(from)
+  is_usable = entry.is_exhaustive or is_covered
   if entry.is_requested or (is_usable and not entry.is_stale) { return }
   entry.is_requested = true
   edit queue = if is_usable { @renewals } else { @needed }
@@ -98,7 +103,7 @@ pub fn Atlas.measure(edit self, allowance: Size) -> Size {
   var left = allowance
   while left > 0 {
     var job = @job.take() else @begin_job() else break
-    if @survey.work(edit job, edit left) { @finish(job) } else { @job = job }
+    if @survey.work(edit job, edit @patterns, edit left) { @finish(job) } else { @job = job }
   }
 
   allowance - left
@@ -114,12 +119,12 @@ fn Atlas.begin_job(edit self) -> Job? {
 
 fn Atlas.finish(edit self, take job: Job) {
   // Everyone may have given up on this goal since the job began.
-  edit entry = @entries.get(job.field.goal) else return
+  edit entry = @entries.get(job.field.goal) else return job.field.release(edit @patterns)
   entry.radius = job.radius
   entry.is_exhaustive = job.is_exhaustive()
   entry.is_stale = @is_job_stale
 
   // If they did, and then someone took it up again, that request is still in the queue.
   entry.is_requested = @needed.any(request => request.goal == job.field.goal)
-  entry.field = take job.field
+  replace(edit entry.field, take job.field).release(edit @patterns)
 }

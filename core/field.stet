@@ -1,13 +1,8 @@
 // Walking distances to one goal, which steer a route whose goal is beyond the horizon.
-//
-// A search only compares cells that are a few dozen steps apart, so a distance is kept modulo 128.
-// That takes one byte for a cell, however long the walk is.
 import ./cell { Cell }
+import ./patterns { Block, Patterns, block_side, block_size, empty_block, modulus, uncovered }
 import ./reach { Scores }
 import ./route { Tick, horizon }
-
-// A mark below this is a distance. Any other is a wall or a cell that wasn't measured.
-pub const modulus = 128
 
 pub data Area { left: Int, top: Int, width: Size, height: Size }
 
@@ -15,30 +10,66 @@ pub inline fn Area.has(self, cell: Cell) -> Bool {
   0 <= cell.x() - @left < @width and 0 <= cell.y() - @top < @height
 }
 
-// The marks cover the area row by row. They have `padding` more at each end, so that any row of a
-// block can be read whole.
-pub data Field { goal: Cell, area: Area, marks: List<u8> }
+// A rectangle of blocks, counted from the outside of the map's margin.
+pub data Extent { left: u16, top: u16, columns: u16, rows: u16 }
 
-pub const padding = 8
+// Returns the blocks that an area overlaps.
+pub fn Area.extent(self) -> Extent {
+  (first, last) = (Cell(@left, @top), Cell(@left + @width - 1, @top + @height - 1))
+  (left, top) = (first.column() / block_side, first.row() / block_side)
+  Extent {
+    left: u16(left),
+    top: u16(top),
+    columns: u16(last.column() / block_side + 1 - left),
+    rows: u16(last.row() / block_side + 1 - top),
+  }
+}
+
+pub fn Extent.size(self) -> Size { Int(@columns) * @rows }
+
+// Blocks are numbered in reading order.
+pub inline fn Extent.block_of(self, cell: Cell) -> Size? {
+  (column, row) = (cell.column() / block_side - @left, cell.row() / block_side - @top)
+  if 0 <= column < @columns and 0 <= row < @rows { row * @columns + column } else { none }
+}
+
+pub inline fn place_in_block(cell: Cell) -> Int {
+  cell.row() % block_side * block_side + cell.column() % block_side
+}
+
+pub data Field { goal: Cell, extent: Extent, blocks: List<Block>, area: Area }
 
 pub fn Field.empty(goal: Cell) -> Field {
-  Field { goal, area: Area { left: 0, top: 0, width: 0, height: 0 }, marks: [] }
+  Field {
+    goal,
+    extent: Extent { left: 0, top: 0, columns: 0, rows: 0 },
+    blocks: [],
+    area: Area { left: 0, top: 0, width: 0, height: 0 },
+  }
 }
 
-pub fn Field.covers(self, cell: Cell) -> Bool { @mark(cell) is not none }
-
-pub inline fn Field.mark(self, cell: Cell) -> u8? {
-  if not @area.has(cell) { return none }
-  mark = @marks[@index_of(cell)]
-  if mark < modulus { mark } else { none }
+pub inline fn Field.block_at(self, cell: Cell) -> Block {
+  @blocks[@extent.block_of(cell) else return empty_block]
 }
 
-inline fn Field.index_of(self, cell: Cell) -> Int {
-  padding + (cell.y() - @area.top) * @area.width + cell.x() - @area.left
+pub fn Field.release(take self, edit patterns: Patterns) {
+  for block in @blocks { patterns.release(block) }
+}
+
+// A field, with the patterns that it takes to read it.
+pub data Distances { field: read Field, patterns: read Patterns }
+
+pub inline fn Distances.covers(self, cell: Cell) -> Bool { @mark(cell) is not none }
+
+// Returns a number that's equal to a cell's distance modulo 128.
+pub inline fn Distances.mark(self, cell: Cell) -> u8? {
+  block = @field.blocks[try @field.extent.block_of(cell)]
+  offset = @patterns.all[block.pattern][place_in_block(cell)]
+  if offset == uncovered { none } else { u8.wrap(block.base) +% offset }
 }
 
 // How many steps nearer to the goal `to` is than `from`, if they're within one route of each other.
-pub fn Field.gain(self, from: Cell, to: Cell) -> Int? {
+pub inline fn Distances.gain(self, from: Cell, to: Cell) -> Int? {
   Int(biased_gain(try @mark(from), try @mark(to))) - bias
 }
 
@@ -51,37 +82,36 @@ pub proof fn marks_lose_nothing(from: Size, to: Size) {
   claim biased_gain(u8(from % modulus), u8(to % modulus)) == from - to + bias
 }
 
-pub fn Field.next_step(self, from: Cell) -> Cell? {
-  from.neighbors().first_where(next => @gain(from, next) == 1)
+pub fn Distances.next_step(self, from: Cell) -> Cell? {
+  here = try @mark(from)
+  for next in from.neighbors() {
+    if @mark(next) is some(there) and biased_gain(here, there) == bias + 1 { return next }
+  }
+
+  none
 }
 
 // The gain of a route from a covered cell, with nobody in its way.
-pub fn Field.ideal_gain(self, from: Cell) -> Tick {
-  steps = Int(@mark(from) else panic("the cell is covered"))
+pub fn Distances.ideal_gain(self, from: Cell) -> Tick {
+  steps = Int(@mark(from) else panic("the cell is covered")) % modulus
   if steps >= horizon { return horizon }
 
   // The goal is either that many steps away or at least 128 more, and walking tells which.
   var at = from
   for _ in 0..steps { at = @next_step(at) else return horizon }
 
-  if at == @goal { steps } else { horizon }
+  if at == @field.goal { steps } else { horizon }
 }
 
 // Scores a block of cells by how much nearer to the goal they are than a cell with the given mark.
 // One that isn't covered scores 0.
-pub inline fn Field.scores(self, corner: Cell, here: u8) -> Scores {
-  var marks = [u8(modulus); 64], scores = [u8(0); 64]
-  (left, top) = (corner.x() - @area.left, corner.y() - @area.top)
-  if not -8 < left < @area.width { return scores }
-  for row in max(-top, 0)..min(@area.height - top, 8) {
-    marks.store_le64(8 * row, @marks.load_le64(@index_of(corner) + row * @area.width))
-  }
-
-  (first, end) = (u8(max(-left, 0)), u8(min(@area.width - left, 8)))
-  for k in 0..64 {
-    // A mark that isn't a distance keeps its top bit, which puts it out of range.
-    gain = biased_gain(here, marks[k]) | (marks[k] & modulus)
-    scores[k] = if (gain < 2 * bias) & (u8(k % 8) >= first) & (u8(k % 8) < end) { gain } else { 0 }
+pub inline fn Distances.scores(self, corner: Cell, here: u8) -> Scores {
+  block = @field.block_at(corner)
+  offsets = @patterns.all[block.pattern]
+  var scores = [u8(0); block_size]
+  for k in 0..block_size {
+    gain = biased_gain(here -% u8.wrap(block.base), offsets[k])
+    scores[k] = if (gain < 2 * bias) & (offsets[k] != uncovered) { gain } else { 0 }
   }
 
   scores

@@ -1,11 +1,16 @@
 // Measures a field by breadth-first search from its goal. The work can stop after any cell and go
 // on in the next tick, and it goes no farther out than it's asked to.
-import ./cell { Cell, Side }
-import ./field { Area, Field, modulus, padding }
+import cpu/simd512
+import ./cell { Cell, Side, margin }
+import ./field { Area, Field }
+import ./patterns { Marks, Patterns, block_side, block_size, no_distance }
 import ./route { horizon }
 
-const unmeasured: u8 = 128
-const wall: u8 = 255
+// Distances are marked modulo this, which keeps them well clear of the two marks that aren't.
+const longest_exact = no_distance / 2
+
+const unmeasured = no_distance
+const wall: u16 = u16.max_value()
 
 // Copying this many marks takes about as long as measuring one cell.
 const copies_per_cell = 16
@@ -13,11 +18,20 @@ const copies_per_cell = 16
 pub type Survey {
   width: Side,
   height: Side,
-  // The whole map, with a wall around it. Between surveys, every floor cell is unmeasured.
-  marks: List<u8>,
+  // The whole map, with a wall around it that also fills out its last blocks. Between surveys,
+  // every floor cell is unmeasured.
+  marks: List<u16>,
+  stride: u32,
+  steps: Steps,
+  // Changes to rows that count as copied, but which may still be waiting for the rest of a block.
+  held_back: List<(Cell, Bool)> = [],
+  first_uncopied: Int = 0,
   // These hold positions in `marks`, and only grow. The job says how much of each is in use.
   frontier: List<u32> = [],
   next: List<u32> = [],
+  // Scratch space, for the sides on which each cell found a neighbor, and for a row of blocks.
+  fresh: List<u8> = [],
+  band: List<Marks> = [],
 }
 
 // A survey has one job at a time, which has to be finished before the next is begun.
@@ -37,7 +51,9 @@ pub type Job {
 pub fn Job.is_exhaustive(self) -> Bool { @next_size == 0 }
 
 pub fn Survey.new(width: Side, height: Side) -> Survey {
-  var survey = Survey { width, height, marks: List.filled((width + 1) * (height + 2), wall) }
+  stride = (width + 1).round_up(block_side)
+  marks = List.filled(stride * (height.round_up(block_side) + 2), wall)
+  var survey = Survey { width, height, marks, stride: u32(stride), steps: steps_for(stride) }
   for y in 0..height {
     at = survey.index_of(Cell(0, y))
     survey.marks[at..at + width].fill(unmeasured)
@@ -46,10 +62,31 @@ pub fn Survey.new(width: Side, height: Side) -> Survey {
   survey
 }
 
-inline fn Survey.index_of(self, cell: Cell) -> Int { (cell.y() + 1) * (@width + 1) + cell.x() }
+// For each set of the sides north, west, east and south, what to add to a position to step there.
+type Steps = [[u32; 4]; 16]
+
+fn steps_for(stride: Int) -> Steps {
+  var steps = [[u32(0); 4]; 16]
+  for sides, edit listed in steps {
+    var count = 0
+    for side, step in [-stride, -1, 1, stride] {
+      if (sides >> side) & 1 == 0 { continue }
+      listed[count] = u32.wrap(step)
+      count += 1
+    }
+  }
+
+  steps
+}
+
+inline fn Survey.index_of(self, cell: Cell) -> Int { (cell.y() + 1) * @stride + cell.x() }
 
 pub fn Survey.set_wall(edit self, cell: Cell, is_wall: Bool) {
-  @marks[@index_of(cell)] = if is_wall { wall } else { unmeasured }
+  if cell.y() < @first_uncopied {
+    @held_back.push((cell, is_wall))
+  } else {
+    @marks[@index_of(cell)] = if is_wall { wall } else { unmeasured }
+  }
 }
 
 // Begins a field that reaches the wanted cell, and goes out to at least the given radius.
@@ -67,23 +104,43 @@ pub fn Survey.begin(edit self, goal: Cell, wanted: Cell, radius: Size) -> Job {
 }
 
 // Works until the allowance, which is in cells, is used up. Returns true once the job is finished.
-pub fn Survey.work(edit self, edit job: Job, edit allowance: Size) -> Bool {
+pub fn Survey.work(
+  edit self,
+  edit job: Job,
+  edit patterns: Patterns,
+  edit allowance: Size,
+) -> Bool {
   claim allowance <= old allowance
 
   while allowance > 0 {
     if job.rows_copied is some(row) {
-      @copy_row(edit job.field, row)
-      job.rows_copied = row + 1
-      allowance -= min(job.field.area.width.ceil_div(copies_per_cell), allowance)
-      if row + 1 == job.field.area.height {
-        job.field.marks.grow_by(padding, wall)
+      area = job.field.area
+      (cost, rows_left) = (area.width.ceil_div(copies_per_cell), area.height - row)
+      rows = min(allowance.ceil_div(cost), rows_left)
+      allowance -= min(rows * cost, allowance)
+      job.rows_copied = row + rows
+      @first_uncopied = area.top + row + rows
+      @copy_blocks(edit job.field, edit patterns, rows == rows_left)
+      if rows == rows_left {
+        @first_uncopied = 0
+        for (cell, is_wall) in replace(edit @held_back, []) { @set_wall(cell, is_wall) }
         return true
       }
     } else if job.frontier_size > 0 {
       count = min(job.frontier_size, allowance)
       batch = @frontier[job.frontier_size - count..job.frontier_size]
-      mark = u8(job.distance % modulus)
-      job.next_size += expand(edit @marks, @width + 1, batch, mark, edit @next[job.next_size..])
+      mark = u16(job.distance % longest_exact)
+      @fresh.grow_to(count, 0)
+      edit next = @next[job.next_size..]
+      job.next_size += expand(
+        edit @marks,
+        @stride,
+        @steps,
+        batch,
+        mark,
+        edit @fresh[..count],
+        edit next,
+      )
       job.frontier_size -= count
       allowance -= count
     } else {
@@ -95,26 +152,49 @@ pub fn Survey.work(edit self, edit job: Job, edit allowance: Size) -> Bool {
 }
 
 // Marks the unmeasured neighbors of some cells, lists them in `next`, and returns their number.
-fn expand(edit marks: [u8], stride: Size, cells: [u32], mark: u8, edit next: [u32]) -> Size {
+// Done in one pass, each mark would wait to see where the last cell was listed.
+simd fn expand(
+  edit marks: [u16],
+  stride: u32,
+  steps: Steps,
+  cells: [u32],
+  mark: u16,
+  edit fresh: [u8],
+  edit next: [u32],
+) -> Size {
+  require fresh.size == cells.size
+
+  for index, cell in cells {
+    (at, across) = (Int(cell), Int(stride))
+    north = visit(edit marks, at - across, mark)
+    west = visit(edit marks, at - 1, mark)
+    east = visit(edit marks, at + 1, mark)
+    south = visit(edit marks, at + across, mark)
+    fresh[index] = north + 2 * west + 4 * east + 8 * south
+  }
+
   var count: Size = 0
-  for cell in cells {
-    at = Int(cell)
-    for neighbor in [at - stride, at - 1, at + 1, at + stride] {
-      if marks[neighbor] == unmeasured {
-        marks[neighbor] = mark
-        next[count] = u32(neighbor)
-        count += 1
-      }
-    }
+  for index, cell in cells {
+    sides = fresh[index] % 16
+    edit listed = next[count..count + 4]
+    for k in 0..4 { listed[k] = cell +% steps[sides][k] }
+    count += sides.count_ones()
   }
 
   count
 }
 
+// Returns 1 if the cell was unmeasured. No branch could predict that, so this always stores.
+inline fn visit(edit marks: [u16], at: Int, mark: u16) -> u8 {
+  found = marks[at]
+  marks[at] = if found == unmeasured { mark } else { found }
+  u8(Int(found == unmeasured))
+}
+
 // Every cell at the job's distance has been marked, so it either goes one farther or starts to
 // copy.
 fn Survey.end_ring(edit self, edit job: Job) {
-  if job.wanted is some(cell) and @marks[@index_of(cell)] < modulus {
+  if job.wanted is some(cell) and @marks[@index_of(cell)] < no_distance {
     job.wanted = none
     job.radius = max(job.radius, job.distance)
   }
@@ -123,8 +203,8 @@ fn Survey.end_ring(edit self, edit job: Job) {
     // The area takes in the walls that border the field too, since opening one would change it.
     area = @area_around(job.field.goal, job.distance + 1)
     job.field.area = area
-    job.field.marks.reserve_exact(area.width * area.height + 2 * padding)
-    job.field.marks.grow_by(padding, wall)
+    job.field.extent = area.extent()
+    job.field.blocks.reserve_exact(area.extent().size())
     job.rows_copied = 0
     return
   }
@@ -142,10 +222,26 @@ fn Survey.area_around(self, center: Cell, radius: Size) -> Area {
   Area { left, top, width, height }
 }
 
-// Moves one row of distances into the field, and leaves that row ready for the next job.
-simd fn Survey.copy_row(edit self, edit to: Field, row: Size) {
-  at = @index_of(Cell(to.area.left, to.area.top + row))
-  edit marks = @marks[at..at + to.area.width]
-  to.marks.extend(marks)
-  for edit mark in marks { mark = max(mark, unmeasured) }
+// Moves the rows of blocks that have been paid for into the field, and leaves their marks ready for
+// the next job.
+simd fn Survey.copy_blocks(edit self, edit to: Field, edit patterns: Patterns, is_last: Bool) {
+  simd512.enable()
+  extent = to.extent
+  for row in to.blocks.size / extent.columns..extent.rows {
+    top = (extent.top + row) * block_side - margin
+    if top + block_side > @first_uncopied and not is_last { return }
+    first = @index_of(Cell(Int(extent.left) * block_side - margin, top))
+    @band.grow_to(extent.columns, [0; block_size])
+    edit band = @band[..extent.columns]
+    for y in 0..block_side {
+      edit line = @marks[first + y * @stride..][..band.size * block_side]
+      for column, edit block in band {
+        for x in 0..block_side { block[y * block_side + x] = line[column * block_side + x] }
+      }
+
+      for edit mark in line { mark = max(mark, unmeasured) }
+    }
+
+    patterns.pack(band, edit to.blocks)
+  }
 }

@@ -1,10 +1,15 @@
 import random
+import ./field { Distances }
 
-fn Survey.measure(edit self, goal: Cell, wanted: Cell, slice: Size) -> Job {
-  var job = @begin(goal, wanted, 0)
+data Measured { job: Job, patterns: Patterns }
+
+fn Measured.field(self) -> Distances { Distances { field: @job.field, patterns: @patterns } }
+
+fn Survey.measure(edit self, goal: Cell, wanted: Cell, slice: Size) -> Measured {
+  var job = @begin(goal, wanted, 0), patterns = Patterns()
   loop {
     var allowance = slice
-    if @work(edit job, edit allowance) { return job }
+    if @work(edit job, edit patterns, edit allowance) { return Measured { job, patterns } }
   }
 }
 
@@ -33,38 +38,38 @@ test "a field agrees with plain distances, however its work is sliced" (seed: u1
 
   for slice in [1, 37, 100_000] {
     [goal, start] = rng.sample(floor.keys(), 2) else panic("there's plenty of floor")
-    job = survey.measure(goal, start, slice)
+    measured = survey.measure(goal, start, slice)
     distances = plain_distances(floor, goal)
     distance = distances.get(start) else {
-      expect job.is_exhaustive() and not job.field.covers(start)
+      expect measured.job.is_exhaustive() and not measured.field().covers(start)
       continue
     }
 
-    expect job.field.ideal_gain(start) == min(distance, 31)
+    expect measured.field().ideal_gain(start) == min(distance, 31)
     for cell, steps in plain_distances(floor, start) {
       if steps > 31 { continue }
       gain = distance - (distances.get(cell) else panic("it's joined to the start"))
-      expect job.field.gain(start, cell) == gain
-      if rng.chance(0.1) { expect score_of(job.field, start, cell) == gain + 32 }
+      expect measured.field().gain(start, cell) == gain
+      if rng.chance(0.1) { expect score_of(measured.field(), start, cell) == gain + 32 }
     }
   }
 }
 
-fn score_of(field: Field, start: Cell, cell: Cell) -> u8 {
+fn score_of(field: Distances, start: Cell, cell: Cell) -> u8 {
   here = field.mark(start) else panic("the start is covered")
   field.scores(Cell(cell.x() / 8 * 8, cell.y() / 8 * 8), here)[cell.y() % 8 * 8 + cell.x() % 8]
 }
 
 test "a short trip on a large map measures only its surroundings" {
   var survey = Survey(1000, 1000)
-  job = survey.measure(Cell(500, 500), Cell(505, 500), 100_000)
-  expect job.field.area == Area { left: 463, top: 463, width: 75, height: 75 }
-  expect not job.is_exhaustive()
+  measured = survey.measure(Cell(500, 500), Cell(505, 500), 100_000)
+  expect measured.job.field.area == Area { left: 463, top: 463, width: 75, height: 75 }
+  expect not measured.job.is_exhaustive()
 }
 
 test "a goal inside a wall can't be reached from anywhere" {
   var survey = Survey(3, 1)
   survey.set_wall(Cell(0, 0), true)
-  job = survey.measure(Cell(0, 0), Cell(1, 0), 10)
-  expect job.is_exhaustive() and not job.field.covers(Cell(1, 0))
+  measured = survey.measure(Cell(0, 0), Cell(1, 0), 10)
+  expect measured.job.is_exhaustive() and not measured.field().covers(Cell(1, 0))
 }
