@@ -2,30 +2,52 @@
 //
 // Fields are measured on request, within an allowance. When a wall changes, the fields near it stay
 // in use until their replacements are ready, so that building doesn't bring everyone to a halt.
+//
+// Most replacements are made by mending the old field. That's charged as the survey that it stands
+// in for, and takes effect on the same tick, so a caller can't tell which was done.
 import ./bitboard { Bitboard }
 import ./cell { Cell, Side }
 import ./field { Distances, Field }
-import ./patterns { Patterns }
-import ./survey { Job, Survey }
+import ./mending { Mended, Mender, Order }
+import ./patterns { Block, Patterns }
+import ./survey { Bill, Job, Survey }
+
+// A field that has missed more changes than this is surveyed again.
+const remembered_changes = 256
 
 pub type Atlas {
   pub readonly floor: Bitboard,
   survey: Survey,
   patterns: Patterns = Patterns(),
   entries: Map<Cell, Entry> = Map(),
+  mender: Mender,
+  // The latest cells whose walls came or went, and how many there have ever been.
+  changes: List<Cell> = [],
+  change_count: Size = 0,
+  // At most one of these is in hand at a time.
   job: Job? = none,
+  repair: Repair? = none,
   is_job_stale: Bool = false,
   // The goals that are waiting for a survey. The two queues take turns, so a new trip never waits
   // for hundreds of renewals, and a stream of new trips never shuts them out.
   needed: Deque<Request> = Deque(),
   renewals: Deque<Request> = Deque(),
   is_renewals_turn: Bool = false,
+  // The allowances that the repair has used up.
+  payments: List<Size> = [],
+  // Scratch space.
+  mended_blocks: List<Block> = [],
 }
 
 data Request { goal: Cell, from: Cell }
 
+// A field that's waiting in the mender until its bill is paid.
+data Repair { request: Request, mended: Mended, bill: Bill }
+
 data Entry {
   field: Field,
+  // How many changes there had been when the field was measured.
+  measured_at: Size = 0,
   users: Size = 0,
   radius: Size = 0,
   is_exhaustive: Bool = false,
@@ -39,11 +61,15 @@ pub fn Atlas.new(width: Side, height: Side) -> Atlas {
     for x in 0..width { floor.add(Cell(x, y)) }
   }
 
-  Atlas { floor, survey: Survey(width, height) }
+  Atlas { floor, survey: Survey(width, height), mender: Mender(width, height) }
 }
 
 pub fn Atlas.set_wall(edit self, cell: Cell, is_wall: Bool) {
   if @floor.has(cell) != is_wall { return }
+  @turn_repair_into_job()
+  if @changes.size == 2 * remembered_changes { @changes.remove_range(0, remembered_changes) }
+  @changes.push(cell)
+  @change_count += 1
   if is_wall { @floor.remove(cell) } else { @floor.add(cell) }
   @survey.set_wall(cell, is_wall)
   @is_job_stale = true
@@ -69,7 +95,9 @@ pub fn Atlas.release(edit self, goal: Cell) {
   edit entry = @entry(goal)
   entry.users -= 1
   if entry.users > 0 { return }
-  if entry.is_requested {
+  is_requested = entry.is_requested
+  if @repair?.request.goal == goal { @turn_repair_into_job() }
+  if is_requested {
     @needed.retain(request => request.goal != goal)
     @renewals.retain(request => request.goal != goal)
   }
@@ -102,19 +130,80 @@ pub fn Atlas.measure(edit self, allowance: Size) -> Size {
 
   var left = allowance
   while left > 0 {
-    var job = @job.take() else @begin_job() else break
-    if @survey.work(edit job, edit @patterns, edit left) { @finish(job) } else { @job = job }
+    if edit @repair is some(repair) {
+      @payments.push(left)
+      if repair.bill.pay(edit left) { @finish_repair() }
+    } else if @job.take() is some(taken) {
+      var job = taken
+      if @survey.work(edit job, edit @patterns, edit left) { @finish(job) } else { @job = job }
+    } else {
+      @begin(@next_request() else break, allowance)
+    }
   }
 
   allowance - left
 }
 
-fn Atlas.begin_job(edit self) -> Job? {
+fn Atlas.next_request(edit self) -> Request? {
   is_renewal = @needed.is_empty() or (@is_renewals_turn and not @renewals.is_empty())
   request = try if is_renewal { @renewals.pop_front() } else { @needed.pop_front() }
   @is_renewals_turn = not is_renewal
+  request
+}
+
+fn Atlas.begin(edit self, request: Request, allowance: Size) {
   @is_job_stale = false
-  @survey.begin(request.goal, request.from, @entry(request.goal).radius)
+  @payments.clear()
+  @repair = @mend(request, allowance)
+  if @repair is none {
+    @job = @survey.begin(request.goal, request.from, @entry(request.goal).radius)
+  }
+}
+
+// A repair is done all at once, and may have to be redone as a survey all at once. So it's only for
+// a field that one tick's allowance could cover.
+fn Atlas.mend(edit self, request: Request, allowance: Size) -> Repair? {
+  entry = @entry(request.goal)
+  missed = @change_count - entry.measured_at
+  if missed > remembered_changes or (try entry.field.census).covered > allowance { return none }
+  order = Order { wanted: request.from, radius: entry.radius, was_exhaustive: entry.is_exhaustive }
+  stale = Distances { field: entry.field, patterns: @patterns }
+  mended = try @mender.mend(stale, @floor, @changes.last_items(missed), order)
+  Repair { request, mended, bill: @survey.bill(request.goal, mended.census, mended.is_exhaustive) }
+}
+
+// What a survey makes of a wall that changes under it depends on just how far it has got. So the
+// survey that the repair stood in for is run after all, as far as it has been paid for.
+fn Atlas.turn_repair_into_job(edit self) {
+  request = (@repair.take() else return).request
+  var job = @survey.begin(request.goal, request.from, @entry(request.goal).radius)
+  for payment in @payments {
+    var left = payment
+    if @survey.work(edit job, edit @patterns, edit left) { panic("its bill isn't paid yet") }
+  }
+
+  @job = job
+}
+
+fn Atlas.finish_repair(edit self) {
+  Repair { request, mended, bill } = @repair.take() else panic("there's a repair in hand")
+  @mended_blocks.clear()
+  @patterns.pack(@mender.sheets, edit @mended_blocks)
+  edit entry = @entries.get(request.goal) else panic("its goal is still wanted")
+  entry.field.set_area(bill.area, edit @patterns)
+  for index, block in @mended_blocks {
+    @patterns.release(entry.field.replace_block(@mender.anchors[index], block))
+  }
+
+  entry.field.census = if @mended_blocks.all(block => block.is_exact) {
+    mended.census
+  } else {
+    none
+  }
+
+  entry.measured_at = @change_count
+  (entry.radius, entry.is_exhaustive) = (mended.radius, mended.is_exhaustive)
+  (entry.is_stale, entry.is_requested) = (false, false)
 }
 
 fn Atlas.finish(edit self, take job: Job) {
@@ -123,6 +212,8 @@ fn Atlas.finish(edit self, take job: Job) {
   entry.radius = job.radius
   entry.is_exhaustive = job.is_exhaustive()
   entry.is_stale = @is_job_stale
+  entry.measured_at = @change_count
+  if @is_job_stale { job.field.census = none }
 
   // If they did, and then someone took it up again, that request is still in the queue.
   entry.is_requested = @needed.any(request => request.goal == job.field.goal)

@@ -1,6 +1,8 @@
 // Walking distances to one goal, which steer a route whose goal is beyond the horizon.
-import ./cell { Cell }
-import ./patterns { Block, Patterns, block_side, block_size, empty_block, modulus, uncovered }
+import ./cell { Cell, margin }
+import ./patterns {
+  Block, Patterns, block_side, block_size, empty_block, modulus, no_distance, uncovered,
+}
 import ./reach { Scores }
 import ./route { Tick, horizon }
 
@@ -33,11 +35,30 @@ pub inline fn Extent.block_of(self, cell: Cell) -> Size? {
   if 0 <= column < @columns and 0 <= row < @rows { row * @columns + column } else { none }
 }
 
+// Returns a block's north-west cell.
+pub inline fn Extent.corner(self, column: Int, row: Int) -> Cell {
+  Cell((@left + column) * block_side - margin, (@top + row) * block_side - margin)
+}
+
 pub inline fn place_in_block(cell: Cell) -> Int {
   cell.row() % block_side * block_side + cell.column() % block_side
 }
 
-pub data Field { goal: Cell, extent: Extent, blocks: List<Block>, area: Area }
+// Distances are marked modulo this, which keeps them well clear of the marks that aren't distances.
+pub const longest_exact = no_distance / 2
+
+// How many cells a field covers, how far off the farthest of them are, and how many those are.
+pub data Census { covered: Size = 0, farthest: Size = 0, at_farthest: Size = 0 }
+
+pub data Field {
+  goal: Cell,
+  extent: Extent,
+  blocks: List<Block>,
+  // A wall that changes in here may change the field.
+  area: Area,
+  // Only a field that has the exact distances on one state of the map has this, and can be mended.
+  census: Census? = none,
+}
 
 pub fn Field.empty(goal: Cell) -> Field {
   Field {
@@ -50,6 +71,29 @@ pub fn Field.empty(goal: Cell) -> Field {
 
 pub inline fn Field.block_at(self, cell: Cell) -> Block {
   @blocks[@extent.block_of(cell) else return empty_block]
+}
+
+// Puts a block in place of the one that a cell is in, and returns whichever is left over.
+pub fn Field.replace_block(edit self, cell: Cell, block: Block) -> Block {
+  replace(edit @blocks[@extent.block_of(cell) else return block], block)
+}
+
+// Changes the area, and with it the extent. Any blocks that this drops are released.
+pub fn Field.set_area(edit self, area: Area, edit patterns: Patterns) {
+  @area = area
+  if area.extent() == @extent { return }
+  extent = area.extent()
+  var blocks = List.filled(extent.size(), empty_block)
+  for index, block in @blocks {
+    corner = @extent.corner(index % @extent.columns, index / @extent.columns)
+    if extent.block_of(corner) is some(place) {
+      blocks[place] = block
+    } else {
+      patterns.release(block)
+    }
+  }
+
+  (@extent, @blocks) = (extent, blocks)
 }
 
 pub fn Field.release(take self, edit patterns: Patterns) {

@@ -2,12 +2,9 @@
 // on in the next tick, and it goes no farther out than it's asked to.
 import cpu/simd512
 import ./cell { Cell, Side, margin }
-import ./field { Area, Field }
+import ./field { Area, Census, Field, longest_exact }
 import ./patterns { Marks, Patterns, block_side, block_size, no_distance }
 import ./route { horizon }
-
-// Distances are marked modulo this, which keeps them well clear of the two marks that aren't.
-const longest_exact = no_distance / 2
 
 const unmeasured = no_distance
 const wall: u16 = u16.max_value()
@@ -43,6 +40,7 @@ pub type Job {
   distance: Size = 0,
   frontier_size: Size = 0,
   next_size: Size = 0,
+  census: Census = Census {},
   // It's none until the measuring is done.
   rows_copied: Size? = none,
 }
@@ -115,13 +113,15 @@ pub fn Survey.work(
   while allowance > 0 {
     if job.rows_copied is some(row) {
       area = job.field.area
-      (cost, rows_left) = (area.width.ceil_div(copies_per_cell), area.height - row)
-      rows = min(allowance.ceil_div(cost), rows_left)
-      allowance -= min(rows * cost, allowance)
+      rows_left = area.height - row
+      rows = pay_for_rows(area, rows_left, edit allowance)
       job.rows_copied = row + rows
       @first_uncopied = area.top + row + rows
       @copy_blocks(edit job.field, edit patterns, rows == rows_left)
       if rows == rows_left {
+        is_exact =
+          0 < job.distance < longest_exact and job.field.blocks.all(block => block.is_exact)
+        if is_exact { job.field.census = job.census }
         @first_uncopied = 0
         for (cell, is_wall) in replace(edit @held_back, []) { @set_wall(cell, is_wall) }
         return true
@@ -149,6 +149,37 @@ pub fn Survey.work(
   }
 
   false
+}
+
+// Returns how many rows of an area the allowance covers. The last may only be paid for in part.
+fn pay_for_rows(area: Area, rows: Size, edit allowance: Size) -> Size {
+  claim allowance <= old allowance
+
+  cost = area.width.ceil_div(copies_per_cell)
+  paid = min(allowance.ceil_div(cost), rows)
+  allowance -= min(paid * cost, allowance)
+  paid
+}
+
+// What's left to pay of the allowance that a survey would take.
+pub type Bill { pub readonly area: Area, cells: Size, rows: Size }
+
+// Returns the bill for a survey that would find a field with the given census.
+pub fn Survey.bill(self, goal: Cell, census: Census, is_exhaustive: Bool) -> Bill {
+  area = @area_around(goal, census.farthest + Int(is_exhaustive) + 1)
+  cells = census.covered - if is_exhaustive { 0 } else { census.at_farthest }
+  Bill { area, cells, rows: area.height }
+}
+
+// Takes from the allowance just as `work` would, and returns true once all is paid.
+pub fn Bill.pay(edit self, edit allowance: Size) -> Bool {
+  claim allowance <= old allowance
+
+  cells = min(@cells, allowance)
+  @cells -= cells
+  allowance -= cells
+  @rows -= pay_for_rows(@area, @rows, edit allowance)
+  @rows == 0
 }
 
 // Marks the unmeasured neighbors of some cells, lists them in `next`, and returns their number.
@@ -194,6 +225,11 @@ inline fn visit(edit marks: [u16], at: Int, mark: u16) -> u8 {
 // Every cell at the job's distance has been marked, so it either goes one farther or starts to
 // copy.
 fn Survey.end_ring(edit self, edit job: Job) {
+  if job.next_size > 0 {
+    covered = job.census.covered + job.next_size
+    job.census = Census { covered, farthest: job.distance, at_farthest: job.next_size }
+  }
+
   if job.wanted is some(cell) and @marks[@index_of(cell)] < no_distance {
     job.wanted = none
     job.radius = max(job.radius, job.distance)
