@@ -139,7 +139,7 @@ pub fn Crowd.position(self, worker: Worker) -> Point fails Refusal {
 
 // Returns none if the worker is idle.
 pub fn Crowd.goal(self, worker: Worker) -> Point? fails Refusal {
-  point_of(try @planner.agents[@number_of(worker)].goal)
+  point_of(try @planner.agents[@number_of(worker)].goal?.cell)
 }
 
 pub fn Crowd.is_stuck(self, worker: Worker) -> Bool fails Refusal {

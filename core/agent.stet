@@ -1,4 +1,5 @@
 // What one worker wants, and how it has been getting on.
+import ./atlas { Goal }
 import ./cell { Cell }
 import ./progress { Patience, Progress }
 import ./rank { Rank }
@@ -9,13 +10,13 @@ import ./route { Tick, horizon }
 const strides: [Tick; 3] = [horizon, 4, 1]
 
 // A walk that the planner orders, to get a worker out of the way. The caller never hears of it.
-pub data Errand { refuge: Cell, progress: Progress = Progress() }
+pub data Errand { refuge: Goal, progress: Progress = Progress() }
 
 // A wait to enter a corridor. A worker whose turn has come may still be held up by others.
 pub data Queue { entrance: Cell, since: Int, has_turn: Bool }
 
 pub data Agent {
-  goal: Cell? = none,
+  goal: Goal? = none,
   progress: Progress = Progress(),
   errand: Errand? = none,
   // The tick from which its route should be refreshed.
@@ -29,7 +30,7 @@ pub data Agent {
 }
 
 // Where it's trying to get to now.
-pub fn Agent.target(self) -> Cell? { @errand?.refuge else @goal }
+pub fn Agent.target(self) -> Goal? { @errand?.refuge else @goal }
 
 pub fn Agent.stride(self) -> Tick { strides[@jams % strides.size] }
 

@@ -19,7 +19,10 @@ pub type Atlas {
   pub readonly floor: Bitboard,
   survey: Survey,
   patterns: Patterns = Patterns(),
-  entries: Map<Cell, Entry> = Map(),
+  // An entry with no users is vacant.
+  entries: List<Entry> = [],
+  vacancies: List<u32> = [],
+  numbers: Map<Cell, u32> = Map(),
   mender: Mender,
   // The latest cells whose walls came or went, and how many there have ever been.
   changes: List<Cell> = [],
@@ -39,7 +42,12 @@ pub type Atlas {
   mended_blocks: List<Block> = [],
 }
 
-data Request { goal: Cell, from: Cell }
+// A goal that has been acquired, with the number that finds its field without a lookup.
+pub type Goal { pub readonly cell: Cell, number: u32 }
+
+Goal is Equal
+
+data Request { goal: Goal, from: Cell }
 
 // A field that's waiting in the mender until its bill is paid.
 data Repair { request: Request, mended: Mended, bill: Bill }
@@ -73,7 +81,7 @@ pub fn Atlas.set_wall(edit self, cell: Cell, is_wall: Bool) {
   if is_wall { @floor.remove(cell) } else { @floor.add(cell) }
   @survey.set_wall(cell, is_wall)
   @is_job_stale = true
-  for _, edit entry in @entries {
+  for edit entry in @entries {
     if entry.field.area.has(cell) { entry.is_stale = true }
   }
 }
@@ -87,39 +95,46 @@ pub fn Atlas.search_without(edit self, barred: [Cell], search: fn(Bitboard) -> B
 }
 
 // Workers with the same goal share a field, which is kept until the last of them releases it.
-pub fn Atlas.acquire(edit self, goal: Cell) {
-  @entries.get_or_insert(goal, Entry { field: Field.empty(goal) }).users += 1
+pub fn Atlas.acquire(edit self, cell: Cell) -> Goal {
+  number = @numbers.get(cell) else @add_entry(cell)
+  @entries[number].users += 1
+  Goal { cell, number }
 }
 
-pub fn Atlas.release(edit self, goal: Cell) {
-  edit entry = @entry(goal)
-  entry.users -= 1
-  if entry.users > 0 { return }
-  is_requested = entry.is_requested
+fn Atlas.add_entry(edit self, cell: Cell) -> u32 {
+  number = @vacancies.pop() else u32(@entries.size)
+  entry = Entry { field: Field.empty(cell) }
+  if number < @entries.size { @entries[number] = entry } else { @entries.push(entry) }
+  @numbers[cell] = number
+  number
+}
+
+pub fn Atlas.release(edit self, goal: Goal) {
+  @entry(goal).users -= 1
+  if @entry(goal).users > 0 { return }
   if @repair?.request.goal == goal { @turn_repair_into_job() }
-  if is_requested {
+  if @entry(goal).is_requested {
     @needed.retain(request => request.goal != goal)
     @renewals.retain(request => request.goal != goal)
   }
 
-  if take @entries.swap_remove(goal) is some(unused) { unused.field.release(edit @patterns) }
+  replace(edit @entries[goal.number].field, Field.empty(goal.cell)).release(edit @patterns)
+  _ = @numbers.swap_remove(goal.cell)
+  @vacancies.push(goal.number)
 }
 
-pub inline fn Atlas.field_to(self, goal: Cell) -> Distances {
+pub inline fn Atlas.field_to(self, goal: Goal) -> Distances {
   Distances { field: @entry(goal).field, patterns: @patterns }
 }
 
-fn Atlas.entry(self, goal: Cell) -> edit Entry {
-  @entries.get(goal) else panic("a goal is acquired before it's used")
-}
+inline fn Atlas.entry(self, goal: Goal) -> edit Entry { @entries[goal.number] }
 
 // Asks for an up-to-date field that covers a cell, unless there's no way from there to the goal.
-pub fn Atlas.request(edit self, goal: Cell, from: Cell) {
-  is_covered = @field_to(goal).covers(from)
-  edit entry = @entry(goal)
-  is_usable = entry.is_exhaustive or is_covered
-  if entry.is_requested or (is_usable and not entry.is_stale) { return }
-  entry.is_requested = true
+pub fn Atlas.request(edit self, goal: Goal, from: Cell) {
+  if @entry(goal).is_requested { return }
+  is_usable = @entry(goal).is_exhaustive or @field_to(goal).covers(from)
+  if is_usable and not @entry(goal).is_stale { return }
+  @entry(goal).is_requested = true
   edit queue = if is_usable { @renewals } else { @needed }
   queue.push_back(Request { goal, from })
 }
@@ -156,7 +171,7 @@ fn Atlas.begin(edit self, request: Request, allowance: Size) {
   @payments.clear()
   @repair = @mend(request, allowance)
   if @repair is none {
-    @job = @survey.begin(request.goal, request.from, @entry(request.goal).radius)
+    @job = @survey.begin(request.goal.cell, request.from, @entry(request.goal).radius)
   }
 }
 
@@ -169,14 +184,18 @@ fn Atlas.mend(edit self, request: Request, allowance: Size) -> Repair? {
   order = Order { wanted: request.from, radius: entry.radius, was_exhaustive: entry.is_exhaustive }
   stale = Distances { field: entry.field, patterns: @patterns }
   mended = try @mender.mend(stale, @floor, @changes.last_items(missed), order)
-  Repair { request, mended, bill: @survey.bill(request.goal, mended.census, mended.is_exhaustive) }
+  Repair {
+    request,
+    mended,
+    bill: @survey.bill(request.goal.cell, mended.census, mended.is_exhaustive),
+  }
 }
 
 // What a survey makes of a wall that changes under it depends on just how far it has got. So the
 // survey that the repair stood in for is run after all, as far as it has been paid for.
 fn Atlas.turn_repair_into_job(edit self) {
   request = (@repair.take() else return).request
-  var job = @survey.begin(request.goal, request.from, @entry(request.goal).radius)
+  var job = @survey.begin(request.goal.cell, request.from, @entry(request.goal).radius)
   for payment in @payments {
     var left = payment
     if @survey.work(edit job, edit @patterns, edit left) { panic("its bill isn't paid yet") }
@@ -189,7 +208,7 @@ fn Atlas.finish_repair(edit self) {
   Repair { request, mended, bill } = @repair.take() else panic("there's a repair in hand")
   @mended_blocks.clear()
   @patterns.pack(@mender.sheets, edit @mended_blocks)
-  edit entry = @entries.get(request.goal) else panic("its goal is still wanted")
+  edit entry = @entries[request.goal.number]
   entry.field.set_area(bill.area, edit @patterns)
   for index, block in @mended_blocks {
     @patterns.release(entry.field.replace_block(@mender.anchors[index], block))
@@ -208,7 +227,8 @@ fn Atlas.finish_repair(edit self) {
 
 fn Atlas.finish(edit self, take job: Job) {
   // Everyone may have given up on this goal since the job began.
-  edit entry = @entries.get(job.field.goal) else return job.field.release(edit @patterns)
+  number = @numbers.get(job.field.goal) else return job.field.release(edit @patterns)
+  edit entry = @entries[number]
   entry.radius = job.radius
   entry.is_exhaustive = job.is_exhaustive()
   entry.is_stale = @is_job_stale
@@ -216,6 +236,6 @@ fn Atlas.finish(edit self, take job: Job) {
   if @is_job_stale { job.field.census = none }
 
   // If they did, and then someone took it up again, that request is still in the queue.
-  entry.is_requested = @needed.any(request => request.goal == job.field.goal)
+  entry.is_requested = @needed.any(request => request.goal.number == number)
   replace(edit entry.field, take job.field).release(edit @patterns)
 }

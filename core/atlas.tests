@@ -1,11 +1,11 @@
-const goal = Cell(0, 0)
+const goal = Goal { cell: Cell(0, 0), number: 0 }
 const near = Cell(2, 0)
 const far = Cell(99, 0)
 const plenty = 10_000
 
 fn requested_atlas() -> Atlas {
   var atlas = Atlas(100, 3)
-  atlas.acquire(goal)
+  expect atlas.acquire(goal.cell) == goal
   atlas.request(goal, near)
   atlas
 }
@@ -13,7 +13,7 @@ fn requested_atlas() -> Atlas {
 test "a shared field is measured once, and grows for a worker that's beyond it" {
   var atlas = requested_atlas()
   expect atlas.measure(plenty) > 0 and not atlas.field_to(goal).covers(far)
-  atlas.acquire(goal)
+  expect atlas.acquire(goal.cell) == goal
   atlas.request(goal, Cell(5, 1))
   expect atlas.measure(plenty) == 0
   atlas.request(goal, far)
@@ -22,7 +22,7 @@ test "a shared field is measured once, and grows for a worker that's beyond it" 
   atlas.release(goal)
   expect atlas.field_to(goal).covers(near)
   atlas.release(goal)
-  expect atlas.entries.is_empty()
+  expect atlas.numbers.is_empty() and atlas.entries.all(entry => entry.field.blocks.is_empty())
 }
 
 test "a new wall renews a field, even if it's built in the middle of the survey" {
@@ -51,18 +51,16 @@ test "a goal that's walled in isn't measured again until a wall near it changes"
 type Step = acquire(Bool) | release(Bool) | request(Bool, Bool) | measure(u8) | wall(Bool)
 
 test "goals can come and go at any point in a survey" (steps: List<Step>) {
-  var atlas = Atlas(100, 3), held = List<Cell>()
+  var atlas = Atlas(100, 3), held = List<Goal>()
   for step in steps {
     match step {
-      :acquire(which) => {
-        atlas.acquire(Cell(0, Int(which)))
-        held.push(Cell(0, Int(which)))
-      }
-      :release(which) => if held.find(Cell(0, Int(which))) is some(at) {
+      :acquire(which) => held.push(atlas.acquire(Cell(0, Int(which))))
+      :release(which) => if held.find_where(one => one.cell.y() == Int(which)) is some(at) {
         atlas.release(held.remove(at))
       }
-      :request(which, is_far) => if held.has(Cell(0, Int(which))) {
-        atlas.request(Cell(0, Int(which)), if is_far { far } else { near })
+      :request(which, is_far) => if held.first_where(one => one.cell.y() == Int(which))
+          is some(one) {
+        atlas.request(one, if is_far { far } else { near })
       }
       :measure(allowance) => _ = atlas.measure(allowance)
       :wall(is_wall) => atlas.set_wall(Cell(1, 0), is_wall)
@@ -76,5 +74,6 @@ test "goals can come and go at any point in a survey" (steps: List<Step>) {
     expect atlas.field_to(target).covers(far)
   }
 
-  expect atlas.entries.size == Set.of(held).size
+  expect atlas.numbers.size == Set.of(held.map(one => one.cell)).size
+  expect atlas.numbers.size + atlas.vacancies.size == atlas.entries.size
 }

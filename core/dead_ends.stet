@@ -9,7 +9,7 @@ const dead_end_attempts = 3
 
 // Someone who is cornered can't give way, so after a jam the pusher may have to. Returns whether it
 // does.
-fn Planner.give_way(edit self, pusher: Size, goal: Cell, jam: Jam, has_met_senior: Bool) -> Bool {
+fn Planner.give_way(edit self, pusher: Size, goal: Goal, jam: Jam, has_met_senior: Bool) -> Bool {
   is_early = @rank_of(pusher).failures < dead_end_attempts
   if is_early and @mouth_of_dead_end(@position(jam.trapped), @position(pusher)) is some(mouth) {
     @let_go_first(jam.trapped, pusher, mouth)
@@ -26,9 +26,9 @@ fn Planner.give_way(edit self, pusher: Size, goal: Cell, jam: Jam, has_met_senio
 // Lends a worker a rank just above the pusher's. If it has nowhere to go, it's sent to the refuge.
 fn Planner.let_go_first(edit self, worker: Size, pusher: Size, refuge: Cell) {
   if @heading(worker, @position(worker)) is none {
-    @atlas.acquire(refuge)
+    errand = Errand { refuge: @atlas.acquire(refuge) }
     @end_errand(worker)
-    @agents[worker].errand = Errand { refuge }
+    @agents[worker].errand = errand
   }
 
   @agents[worker].rank = @rank_of(pusher).lent(@take_ticket())
@@ -39,7 +39,7 @@ fn Planner.follow_errand(edit self, worker: Size, from: Cell, to: Cell) {
   refuge = @agents[worker].errand?.refuge else return
   gain = @gain_toward(refuge, from, to)
   if edit @agents[worker].errand is some(errand)
-      and (to == refuge or errand.progress.record(gain, errand_patience)) {
+      and (to == refuge.cell or errand.progress.record(gain, errand_patience)) {
     @end_errand(worker)
   }
 }
@@ -70,7 +70,7 @@ fn Planner.mouth_of_dead_end(edit self, at: Cell, pusher_at: Cell) -> Cell? {
 
 // Picks a place that's up to three junctions farther from the goal. It's random so that, where one
 // way of making room doesn't work, the next attempt is another.
-fn Planner.place_behind(edit self, origin: Cell, goal: Cell) -> Cell? {
+fn Planner.place_behind(edit self, origin: Cell, goal: Goal) -> Cell? {
   var at = origin
   for _ in 0..=@rng.below(3) {
     ways = at.neighbors().filter(next => {

@@ -26,7 +26,7 @@ test "a renewed field is the plain version's, at the same cost" (seed: u32, is_s
 
   goal = twins.any_cell()
   var from = twins.any_cell()
-  twins.fast.acquire(goal)
+  held = twins.fast.acquire(goal)
   twins.slow.acquire(twin_of(goal))
   for _ in 0..30 {
     for _ in 0..twins.rng.below(5) {
@@ -37,11 +37,11 @@ test "a renewed field is the plain version's, at the same cost" (seed: u32, is_s
       from = Cell((from.x() + twins.rng.below(9) - 4).clamp(0, width - 1), twins.rng.below(height))
     }
 
-    twins.fast.request(goal, from)
+    twins.fast.request(held, from)
     twins.slow.request(twin_of(goal), twin_of(from))
     allowance = if is_sliced { twins.rng.below(2 * width * height) } else { 10_000 }
     expect twins.fast.measure(allowance) == twins.slow.measure(allowance)
-    (field, model) = (twins.fast.field_to(goal), twins.slow.field_to(twin_of(goal)))
+    (field, model) = (twins.fast.field_to(held), twins.slow.field_to(twin_of(goal)))
     expect field.field.area.width == model.area.width
     for y in 0..height {
       for x in 0..width {
@@ -54,8 +54,7 @@ test "a renewed field is the plain version's, at the same cost" (seed: u32, is_s
 
 test "a wall that only changes a few distances is mended in a few blocks" {
   var atlas = Atlas(100, 100), mender = Mender(100, 100)
-  (goal, from, wall) = (Cell(0, 0), Cell(99, 99), Cell(90, 0))
-  atlas.acquire(goal)
+  (goal, from, wall) = (atlas.acquire(Cell(0, 0)), Cell(99, 99), Cell(90, 0))
   atlas.request(goal, from)
   _ = atlas.measure(100_000)
   atlas.set_wall(wall, true)

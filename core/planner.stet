@@ -3,7 +3,7 @@ part corridors, dead_ends, pushing, queuing
 
 import random
 import ./agent { Agent, Errand, Queue }
-import ./atlas { Atlas }
+import ./atlas { Atlas, Goal }
 import ./cell { Cell, Side }
 import ./draft { Draft }
 import ./progress { Patience }
@@ -83,11 +83,11 @@ pub fn Planner.set_wall(edit self, at: Cell, is_wall: Bool) {
   @atlas.set_wall(at, is_wall)
 }
 
-pub fn Planner.set_goal(edit self, worker: Size, goal: Cell?) {
-  if goal == @agents[worker].goal { return }
+pub fn Planner.set_goal(edit self, worker: Size, cell: Cell?) {
+  if cell == @agents[worker].goal?.cell { return }
   @end_errand(worker)
   @set_queue(worker, none)
-  if goal is some(new_goal) { @atlas.acquire(new_goal) }
+  goal = cell.map(at => @atlas.acquire(at))
   if @agents[worker].goal is some(old_goal) { @atlas.release(old_goal) }
   @agents[worker] = Agent { goal }
 }
@@ -125,7 +125,7 @@ pub fn Planner.advance(edit self, patience: Patience) -> List<(Size, News)> {
     (from, to) = (@position(worker), @schedule.cells_at(1)[worker])
     @follow_errand(worker, from, to)
     goal = @agents[worker].goal else continue
-    if to == goal {
+    if to == goal.cell {
       @set_goal(worker, none)
       news.push((worker, :arrived))
     } else if @agents[worker].record(@gain_toward(goal, from, to), patience) {
@@ -139,14 +139,14 @@ pub fn Planner.advance(edit self, patience: Patience) -> List<(Size, News)> {
 }
 
 // Until a way to the goal is known, no step is nearer or farther.
-fn Planner.gain_toward(self, goal: Cell, from: Cell, to: Cell) -> Int {
+fn Planner.gain_toward(self, goal: Goal, from: Cell, to: Cell) -> Int {
   @atlas.field_to(goal).gain(from, to) else 0
 }
 
 pub fn Planner.position(self, worker: Size) -> Cell { @schedule.cells_at(0)[worker] }
 
 // Returns the worker's target, if the way to it is known.
-fn Planner.heading(self, worker: Size, from: Cell) -> Cell? {
+fn Planner.heading(self, worker: Size, from: Cell) -> Goal? {
   target = try @agents[worker].target()
   if @atlas.field_to(target).covers(from) { target } else { none }
 }
@@ -187,9 +187,9 @@ fn Planner.take_ticket(edit self) -> Size {
 }
 
 // How many ticks a route loses, against one with nobody in its way.
-fn Planner.delay_of(self, cells: Route, goal: Cell) -> Int {
+fn Planner.delay_of(self, cells: Route, goal: Goal) -> Int {
   field = @atlas.field_to(goal)
-  if cells[1..].find(goal) is some(index) { return index + 1 - field.ideal_gain(cells[0]) }
+  if cells[1..].find(goal.cell) is some(index) { return index + 1 - field.ideal_gain(cells[0]) }
 
   // An end that's beyond the field is as bad as any can be.
   horizon - (field.gain(cells[0], cells[horizon]) else -horizon)
@@ -236,7 +236,7 @@ fn Planner.polite_try(
   limits: Limits,
 ) -> Plan? {
   heading = @heading(worker, start)
-  visit = if limits.closed is none { heading } else { none }
+  visit = if limits.closed is none { heading?.cell } else { none }
   has_route = @take_search()
     and @atlas.search_without(
       limits.barred,
@@ -254,13 +254,13 @@ fn Planner.polite_try(
   Plan { ..@judge(worker, to_queue, pusher), closed: entrance }
 }
 
-fn Planner.route_toward(edit self, heading: Cell?, stride: Tick) -> Route {
+fn Planner.route_toward(edit self, heading: Goal?, stride: Tick) -> Route {
   end = @end_toward(heading, stride) else @nearest_end()
   @reach.trace(end, @schedule.reserved, @schedule.reserved)
 }
 
 // Picks the end that's nearest to the goal, of those that are at most a stride away.
-fn Planner.end_toward(edit self, heading: Cell?, stride: Tick) -> Cell? {
+fn Planner.end_toward(edit self, heading: Goal?, stride: Tick) -> Cell? {
   field = @atlas.field_to(try heading)
   here = field.mark(@reach.start) else panic("a worker with a heading is on its field")
   @reach.best_end(stride, @rng.next(), corner => field.scores(corner, here))

@@ -20,7 +20,7 @@ data Jam { first: Size, trapped: Size }
 
 // Looks for a route that's delayed less than the worker's present one, and if there's none, decides
 // what to try next.
-fn Planner.push(edit self, pusher: Size, goal: Cell, delay: Int) {
+fn Planner.push(edit self, pusher: Size, goal: Goal, delay: Int) {
   if @agents[pusher].rank is none { @agents[pusher].rank = Rank(@take_ticket()) }
   if @is_standing_by(pusher) { return }
   outcome = @draft_push(pusher, goal, delay)
@@ -45,7 +45,7 @@ fn Planner.push(edit self, pusher: Size, goal: Cell, delay: Int) {
   if should_retry { state.due = @now + 1 }
 }
 
-fn Planner.draft_push(edit self, pusher: Size, goal: Cell, delay: Int) -> Push {
+fn Planner.draft_push(edit self, pusher: Size, goal: Goal, delay: Int) -> Push {
   booked = @schedule.route_of(pusher)
   origin = @draft.lift(edit @schedule, pusher)
   wanted = @wanted_plan(pusher, booked, goal) else return :out_of_searches
@@ -99,7 +99,7 @@ fn Planner.draft_push(edit self, pusher: Size, goal: Cell, delay: Int) -> Push {
 
 // Finds the pusher's own route. One that has to get through a passage to reach a queue only pushes
 // as far as the queue.
-fn Planner.wanted_plan(edit self, pusher: Size, booked: Route, goal: Cell) -> Plan? {
+fn Planner.wanted_plan(edit self, pusher: Size, booked: Route, goal: Goal) -> Plan? {
   stride = @agents[pusher].stride()
   whole = try @pushed_plan(pusher, booked, goal, stride)
   entrance = whole.closed else return whole
@@ -109,7 +109,7 @@ fn Planner.wanted_plan(edit self, pusher: Size, booked: Route, goal: Cell) -> Pl
 }
 
 // A push keeps to the corridors that the worker has booked, if it goes that far.
-fn Planner.pushed_plan(edit self, pusher: Size, booked: Route, goal: Cell, stride: Tick) -> Plan? {
+fn Planner.pushed_plan(edit self, pusher: Size, booked: Route, goal: Goal, stride: Tick) -> Plan? {
   promised = @promised_steps(pusher, booked)
   limits = Limits { first_steps: booked[1..=if promised <= stride { promised } else { 0 }] }
   @judge(pusher, try @forced_route(pusher, booked[0], goal, stride, limits))
@@ -145,11 +145,11 @@ fn Planner.forced_route(
   edit self,
   pusher: Size,
   start: Cell,
-  heading: Cell?,
+  heading: Goal?,
   stride: Tick = horizon,
   limits: Limits = Limits {},
 ) -> Route? {
-  visit = if stride == horizon { heading } else { none }
+  visit = if stride == horizon { heading?.cell } else { none }
   while @take_search()
       and @atlas.search_without(
         limits.barred,

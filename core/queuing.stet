@@ -33,7 +33,7 @@ fn Planner.judge(edit self, worker: Size, cells: Route, pusher: Size? = none) ->
 
   // This looks past the route's end, to find a worker that's held up just short of an entrance.
   for tick in 1..=horizon + queue_gap {
-    if at == target { break }
+    if at == target.cell { break }
     mouth = at
     at = cells.get(tick) else @atlas.field_to(target).next_step(mouth) else break
     if not @is_way_in(mouth, at) { continue }
@@ -66,16 +66,19 @@ fn Planner.judge(edit self, worker: Size, cells: Route, pusher: Size? = none) ->
 
 // Whether the rest of a route leads on from a mouth, by a shortest way. If not, it only uses the
 // corridor to dodge, or takes a longer way round, which a later search would turn back from.
-fn Planner.goes_on(self, mouth: Cell, rest: [Cell], target: Cell) -> Bool {
+fn Planner.goes_on(self, mouth: Cell, rest: [Cell], target: Goal) -> Bool {
   if @gain_toward(target, mouth, rest[0]) != 1 { return false }
-  if rest.first_where(at => at == mouth or at == target) is some(first) { return first == target }
+  if rest.first_where(at => at == mouth or at == target.cell) is some(first) {
+    return first == target.cell
+  }
+
   @gain_toward(target, mouth, rest[rest.size - 1]) > 0
 }
 
 // Returns the mouth where a route backs out of a corridor, unless a pusher is driving it out.
-fn Planner.needless_retreat(edit self, cells: Route, target: Cell, pusher: Size?) -> Cell? {
+fn Planner.needless_retreat(edit self, cells: Route, target: Goal, pusher: Size?) -> Cell? {
   out = try cells.find_where(at => @exit_count(at) > 2)
-  if out == 0 or cells[..out].has(target) { return none }
+  if out == 0 or cells[..out].has(target.cell) { return none }
   (mouth, entrance) = (cells[out], cells[out - 1])
   if not (@is_way_in(mouth, entrance) and @gain_toward(target, mouth, entrance) == 1) {
     return none
@@ -127,7 +130,7 @@ fn Planner.is_standing_by(self, worker: Size) -> Bool {
   @agents[worker].queue is some(queue) and not queue.has_turn and @is_in_open(@position(worker))
 }
 
-fn Planner.steps_to_queue(self, target: Cell, start: Cell, entrance: Cell) -> Tick {
+fn Planner.steps_to_queue(self, target: Goal, start: Cell, entrance: Cell) -> Tick {
   (@gain_toward(target, start, entrance) - queue_gap).clamp(0, horizon)
 }
 
