@@ -149,7 +149,7 @@ pub fn Crowd.is_stuck(self, worker: Worker) -> Bool fails Refusal {
 // Returns where a worker is, and where it's booked to be after each of the next 31 ticks. Unless
 // it's given a new plan, it will do just that, and then wait on the last cell.
 pub fn Crowd.route(self, worker: Worker) -> List<Point> fails Refusal {
-  @planner.schedule.route_of(@number_of(worker)).map(point_of)
+  @planner.schedule.routes[@number_of(worker)].map(point_of)
 }
 
 pub fn Crowd.worker_at(self, point: Point) -> Worker? {

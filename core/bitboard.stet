@@ -28,17 +28,7 @@ pub inline fn Tiling.tile_of(self, cell: Cell) -> Size {
   cell.row() / tile_height * @columns + cell.column() / tile_width
 }
 
-pub inline fn is_in(tile: Tile, cell: Cell) -> Bool {
-  (tile[cell.row() % tile_height] >> (cell.column() % tile_width)) & 1 == 1
-}
-
-pub inline fn put_in(edit tile: Tile, cell: Cell) { tile[cell.row() % tile_height] |= bit_of(cell) }
-
-pub inline fn take_from(edit tile: Tile, cell: Cell) {
-  tile[cell.row() % tile_height] &= ~bit_of(cell)
-}
-
-inline fn bit_of(cell: Cell) -> u32 { u32(1) << (cell.column() % tile_width) }
+pub inline fn bit_of(cell: Cell) -> u32 { u32(1) << (cell.column() % tile_width) }
 
 pub type Bitboard { pub readonly tiling: Tiling, pub readonly tiles: List<Tile> }
 
@@ -47,12 +37,12 @@ pub fn Bitboard.new(width: Side, height: Side) -> Bitboard {
   Bitboard { tiling, tiles: List.filled(tiling.size(), empty_tile) }
 }
 
-pub inline fn Bitboard.has(self, cell: Cell) -> Bool { is_in(@tiles[@tiling.tile_of(cell)], cell) }
+pub inline fn Bitboard.has(self, cell: Cell) -> Bool { @word(cell) & bit_of(cell) != 0 }
 
-pub inline fn Bitboard.add(edit self, cell: Cell) {
-  put_in(edit @tiles[@tiling.tile_of(cell)], cell)
-}
+pub inline fn Bitboard.add(edit self, cell: Cell) { @word(cell) |= bit_of(cell) }
 
-pub inline fn Bitboard.remove(edit self, cell: Cell) {
-  take_from(edit @tiles[@tiling.tile_of(cell)], cell)
+pub inline fn Bitboard.remove(edit self, cell: Cell) { @word(cell) &= ~bit_of(cell) }
+
+inline fn Bitboard.word(self, cell: Cell) -> edit u32 {
+  @tiles[@tiling.tile_of(cell)][cell.row() % tile_height]
 }

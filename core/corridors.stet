@@ -47,10 +47,12 @@ fn Planner.signaled_corridor(
   // A worker only slips in ahead of one if it walks straight through, and if the other won't be too
   // near to stop by its next refresh.
   through = if cells.get(tick + length) == @trail[length + 1] { tick + length } else { horizon }
-  for later in 1..=max(through, 2 * refresh_period) {
-    if has_oncoming { break }
-    worker = @draft.holder(@schedule, later, exit) else continue
+  soon = (u32.max_value() >> (horizon - max(through, 2 * refresh_period))) & ~u32(1)
+  var ticks = if has_oncoming { 0 } else { @draft.ticks_held(@schedule, exit) & soon }
+  while ticks != 0 and not has_oncoming {
+    worker = @draft.holder(@schedule, ticks.trailing_zeros(), exit) else panic("it's held")
     has_oncoming = @wants_step(worker, exit, @trail[length - 1])
+    ticks &= ticks - 1
   }
 
   Corridor { entrance, exit, length, is_cut_off, has_oncoming, entry: @now + tick }

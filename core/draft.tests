@@ -14,6 +14,8 @@ test "undoing puts back every route, whether it was replaced once, twice or not 
   booked.book(1, walk(1, 0, "ss"))
 
   draft.undo(edit booked)
-  expect booked == before and draft.pinned == Reservations(8, 8)
+  expect booked.routes == before.routes and booked.reserved == before.reserved
+  for x in 0..4 { expect booked.holder(31, Cell(x, 0)) == x }
+  expect draft.pinned == Reservations(8, 8)
   expect draft.next_displaced() is none
 }

@@ -100,7 +100,8 @@ pub simd fn Reach.soonest_vacant_end(self, kept: Reservations, luck: u64) -> Cel
   simd512.enable()
   @soonest(luck, tile => {
     var rows = @load(horizon, tile)
-    taken = kept.layer(horizon, @corner_of(tile * blocks_per_tile)).cells
+    page = kept.page_of(@corner_of(tile * blocks_per_tile))
+    taken = tile_in(page, kept.slot(horizon), taken_cells)
     for k in 0..tile_height { rows[k] &= ~taken[k] }
     rows
   })

@@ -1,4 +1,6 @@
 import ./cell { Cell }
+import ./bitboard { Tile }
+import ./reservations { Reservations, tile_in }
 import ./route { Route, horizon, standing_at }
 
 // Makes a route from steps such as "ee.s", where a period is a wait.
@@ -19,4 +21,10 @@ pub fn collide(a: Route, b: Route) -> Bool {
   }
 
   false
+}
+
+// Returns every board of a map that fits in one tile, tick by tick.
+pub fn boards_of(stack: Reservations) -> List<Tile> {
+  page = stack.page_of(Cell(0, 0))
+  List.filled_by(3 * (horizon + 1), index => tile_in(page, stack.slot(index / 3), index % 3))
 }

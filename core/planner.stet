@@ -10,7 +10,7 @@ import ./progress { Patience }
 import ./rank { Rank }
 import ./reach { Reach }
 import ./route { Route, Tick, horizon, step_count }
-import ./schedule { Schedule }
+import ./schedule { Conflict, Schedule }
 import ./signals { Corridor, Signals }
 
 // A route is extended long before it runs out, so that others see where the worker is going.
@@ -45,9 +45,10 @@ pub type Planner {
   pub readonly agents: List<Agent> = [],
   draft: Draft,
   signals: Signals = Signals(),
-  // These two are scratch space.
+  // These three are scratch space.
   reach: Reach = Reach(),
   trail: List<Cell> = [],
+  conflicts: List<Conflict> = [],
   // It only breaks ties, and has a fixed seed so that a game can be replayed.
   rng: random.Rng = random.new(0),
   now: Int = 0,
@@ -122,7 +123,7 @@ pub fn Planner.plan(edit self, allowance: Work) -> Work {
 pub fn Planner.advance(edit self, patience: Patience) -> List<(Size, News)> {
   var news = List<(Size, News)>()
   for worker in 0..@agents.size {
-    (from, to) = (@position(worker), @schedule.cells_at(1)[worker])
+    (from, to) = (@position(worker), @schedule.routes[worker][1])
     @follow_errand(worker, from, to)
     goal = @agents[worker].goal else continue
     if to == goal.cell {
@@ -143,7 +144,7 @@ fn Planner.gain_toward(self, goal: Goal, from: Cell, to: Cell) -> Int {
   @atlas.field_to(goal).gain(from, to) else 0
 }
 
-pub fn Planner.position(self, worker: Size) -> Cell { @schedule.cells_at(0)[worker] }
+pub fn Planner.position(self, worker: Size) -> Cell { @schedule.routes[worker][0] }
 
 // Returns the worker's target, if the way to it is known.
 fn Planner.heading(self, worker: Size, from: Cell) -> Goal? {
@@ -156,7 +157,7 @@ fn Planner.needs_route(self, worker: Size) -> Bool {
   if @agents[worker].due > @now { return false }
   at = @position(worker)
   @heading(worker, at) is not none
-    or @schedule.cells_at(horizon)[worker] != at
+    or @schedule.routes[worker][horizon] != at
     or @agents[worker].queue is not none
 }
 

@@ -46,7 +46,7 @@ fn Planner.push(edit self, pusher: Size, goal: Goal, delay: Int) {
 }
 
 fn Planner.draft_push(edit self, pusher: Size, goal: Goal, delay: Int) -> Push {
-  booked = @schedule.route_of(pusher)
+  booked = @schedule.routes[pusher]
   origin = @draft.lift(edit @schedule, pusher)
   wanted = @wanted_plan(pusher, booked, goal) else return :out_of_searches
   if wanted.entered.is_empty() and wanted.closed is not none {
@@ -158,13 +158,11 @@ fn Planner.forced_route(
     end = @end_toward(heading, stride) else @end_toward_room()
     found = @reach.trace(end, @draft.pinned, @schedule.reserved)
     var is_allowed = true
-    for tick in 1..=horizon {
-      for obstacle in @schedule.obstacles(tick, found[tick - 1], found[tick]) {
-        other = obstacle else continue
-        if @may_move(pusher, other) { continue }
-        is_allowed = false
-        @draft.pin_bystander(@schedule, other)
-      }
+    @schedule.list_conflicts(found, edit @conflicts)
+    for Conflict { worker, tick: _ } in @conflicts {
+      if @may_move(pusher, worker) { continue }
+      is_allowed = false
+      @draft.pin_bystander(@schedule, worker)
     }
 
     if is_allowed { return found }

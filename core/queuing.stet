@@ -87,7 +87,7 @@ fn Planner.needless_retreat(edit self, cells: Route, target: Goal, pusher: Size?
   corridor = try @signaled_corridor(mouth, entrance, cells, 0)
   is_driven_out = pusher is some(driver)
     and @wants_step(driver, entrance, mouth)
-    and @schedule.route_of(driver).any(at => @trail[1..=corridor.length].has(at))
+    and @schedule.routes[driver].any(at => @trail[1..=corridor.length].has(at))
   if is_driven_out { none } else { mouth }
 }
 
@@ -137,9 +137,6 @@ fn Planner.steps_to_queue(self, target: Goal, start: Cell, entrance: Cell) -> Ti
 // A worker in a queue asks again as soon as the last of those who are booked has come out.
 fn Planner.ticks_to_refresh(self, worker: Size) -> Int {
   entrance = @agents[worker].queue?.entrance else return refresh_period
-  for tick in reverse 0..=horizon {
-    if @schedule.reserved.has(tick, entrance) { return min(tick + 1, refresh_period) }
-  }
-
-  refresh_period
+  taken = @schedule.reserved.ticks_taken(entrance)
+  if taken == 0 { refresh_period } else { min(taken.bit_width(), refresh_period) }
 }

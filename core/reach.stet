@@ -7,9 +7,9 @@ part ends
 
 import masks
 import cpu/simd512
-import ./bitboard { Bitboard, Tile, empty_tile, is_in, tile_height, tile_width }
+import ./bitboard { Bitboard, Tile, empty_tile, tile_height, tile_width }
 import ./cell { Cell, margin }
-import ./reservations { Reservations, east, south }
+import ./reservations { Reservations, east_borders, south_borders, taken_cells, tile_in }
 import ./route { Route, Tick, horizon, standing_at }
 
 // The window is the tiles around a worker that hold every cell within the margin's width of it.
@@ -225,10 +225,12 @@ inline fn Reach.run<columns, rows>(
     var next = [[empty_tile; rows]; columns]
     for c in 0..columns {
       for r in 0..rows {
-        layer = reserved.pages[pages[c][r]][slot]
+        page = reserved.pages[pages[c][r]]
+        taken = tile_in(page, slot, taken_cells)
+        (east, south) = (tile_in(page, slot, east_borders), tile_in(page, slot, south_borders))
         here = cells[c][r]
-        for k in 0..tile_height { eastward[c][r][k] = here[k] & ~layer.borders[east][k] }
-        for k in 0..tile_height { southward[c][r][k] = here[k] & ~layer.borders[south][k] }
+        for k in 0..tile_height { eastward[c][r][k] = here[k] & ~east[k] }
+        for k in 0..tile_height { southward[c][r][k] = here[k] & ~south[k] }
         from_north =
           rows_down(if r > 0 { southward[c][r - 1] } else { empty_tile }, southward[c][r])
         from_south = rows_up(here, if r < rows - 1 { cells[c][r + 1] } else { empty_tile })
@@ -238,11 +240,11 @@ inline fn Reach.run<columns, rows>(
           next[c][r][k] = spread_row(
             here: here[k],
             from_north: from_north[k],
-            from_south: from_south[k] & ~layer.borders[south][k],
+            from_south: from_south[k] & ~south[k],
             from_west: from_west[k],
             to_east: to_east[k],
-            crossed: layer.borders[east][k],
-            free: open[c][r][k] & ~layer.cells[k],
+            crossed: east[k],
+            free: open[c][r][k] & ~taken[k],
           )
         }
 

@@ -3,11 +3,7 @@ import tasks
 import ./helpers { collide, walk }
 
 fn Reservations.has_room_for(self, wanted: Route) -> Bool {
-  for tick, to in wanted {
-    if not @allows(tick, wanted[max(tick - 1, 0)], to) { return false }
-  }
-
-  true
+  @clashes(wanted) == Clashes { cells: 0, borders: 0 }
 }
 
 test "a booking shuts out exactly the routes that would collide with it" {
@@ -28,10 +24,13 @@ test "a route that has been rolled and canceled leaves nothing behind" {
   var stack = Reservations(8, 8)
   booked = walk(1, 1, "eswn")
   stack.book(booked)
-  stack.roll([booked[0]], [booked[1]], [booked[horizon]])
+
+  // With more pages than a route is worth, it's rolled by the route.
+  for tile in 0..each(0, 2) { stack.add_page(tile) }
+  stack.roll([booked])
   expect stack.has(0, Cell(2, 1)) and stack.has(horizon, Cell(1, 1))
   stack.cancel(walk(2, 1, "swn"))
-  expect stack.pages.all(page => page == empty_page)
+  expect stack.pages.all(page => page.all(word => word == 0))
 }
 
 test "booking a shared cell or a swap is a panic" {

@@ -1,43 +1,40 @@
 // Every worker's route, kept in step with the reservations. No two booked routes ever conflict.
 //
 // Workers are numbered from 0, with no gaps.
+import masks
+import cpu/simd512
 import ./cell { Cell, Side }
 import ./reservations { Reservations }
-import ./route { Route, Tick, horizon, standing_at }
+import ./route { Route, Tick, horizon, standing_at, ticks_following, ticks_together }
 
 // Stands for a worker whose route is lifted. It's in the margin, where no route goes.
 const nowhere = Cell { packed: 0 }
 
+// A scan compares this many tags between branches.
+const tags_per_step = 128
+
 pub type Schedule {
   pub readonly reserved: Reservations,
-  // A ring with a list for each tick, which has each worker's cell. A tick reads three of them
-  // straight through, and finding who holds a cell is a vector scan of one.
-  columns: List<List<Cell>>,
-  present: Tick,
+  pub readonly routes: List<Route> = [],
+  // A column for each of the reservations' slots, with a tag for each worker's cell at that tick.
+  // Finding who holds a cell is a vector scan of one. A match is only a hint, since a large map's
+  // cells share tags, and a lifted route leaves its tags behind.
+  tags: List<u16> = [],
+  column_size: u32 = 0,
+  // By a hash of a cell, the latest worker whose route ended there. In a crush that's usually its
+  // holder, so it's tried before a scan.
+  resting: List<u32> = [],
 }
+
+inline fn tag_of(cell: Cell) -> u16 { u16.wrap(cell.packed ^ (cell.packed >> 8)) }
 
 pub data Conflict { tick: Tick, worker: Size }
 
 pub fn Schedule.new(width: Side, height: Side) -> Schedule {
-  Schedule {
-    reserved: Reservations(width, height),
-    columns: List.filled(horizon + 1, List<Cell>()),
-    present: 0,
-  }
+  Schedule { reserved: Reservations(width, height) }
 }
 
-// Returns each worker's cell.
-pub inline fn Schedule.cells_at(self, tick: Tick) -> [Cell] { @columns[@slot(tick)] }
-
-inline fn Schedule.slot(self, tick: Tick) -> Tick { (@present + tick) % (horizon + 1) }
-
-pub fn Schedule.has_route(self, worker: Size) -> Bool { @cells_at(0)[worker] != nowhere }
-
-pub fn Schedule.route_of(self, worker: Size) -> Route {
-  var cells = standing_at(nowhere)
-  for tick in 0..=horizon { cells[tick] = @cells_at(tick)[worker] }
-  cells
-}
+pub inline fn Schedule.has_route(self, worker: Size) -> Bool { @routes[worker][0] != nowhere }
 
 // Adds a worker on a cell that nobody is standing on. Routes that would have crossed it are cut
 // short, and then so are those that would run into the workers who stop. It needs no search, and it
@@ -45,8 +42,9 @@ pub fn Schedule.route_of(self, worker: Size) -> Route {
 pub fn Schedule.add(edit self, cell: Cell) -> Size {
   require not @reserved.has(0, cell)
 
-  added = @cells_at(0).size
-  for edit column in @columns { column.push(nowhere) }
+  added = @routes.size
+  @routes.push(standing_at(nowhere))
+  if @routes.size.round_up(tags_per_step) > @column_size { @widen_columns() }
   var unbooked: List<(Size, Route)> = [(added, standing_at(cell))]
 
   // The latest cut is always on top, so the steps that a route keeps are still free when it's
@@ -62,6 +60,27 @@ pub fn Schedule.add(edit self, cell: Cell) -> Size {
   added
 }
 
+fn Schedule.widen_columns(edit self) {
+  // The extra line keeps the columns from all falling in the same sets of the cache.
+  @column_size = u32((@routes.size * 5 / 4).round_up(tags_per_step) + 32)
+  @tags = List.filled((horizon + 1) * @column_size, u16(0))
+  @resting = List.filled(4 * Int(@column_size), u32(0))
+  for worker in 0..@routes.size { @tag(worker) }
+}
+
+inline fn Schedule.tag(edit self, worker: Size) {
+  @resting[@resting_place(@routes[worker][horizon])] = u32(worker)
+  edit tags = @tags[worker..]
+  (present, stride, cells) = (@reserved.slot(0), Int(@column_size), @routes[worker])
+  for tick in 0..=horizon {
+    tags[(present + tick) % (horizon + 1) * stride] = tag_of(cells[tick])
+  }
+}
+
+inline fn Schedule.resting_place(self, cell: Cell) -> Int {
+  Int((u64(cell.packed *% 0x9e37_79b1) *% u64(@resting.size)) >> 32)
+}
+
 fn stopped_before(take cells: Route, tick: Tick) -> Route {
   last = cells[tick - 1]
   cells[tick..].fill(last)
@@ -71,59 +90,89 @@ fn stopped_before(take cells: Route, tick: Tick) -> Route {
 // The last worker takes the removed one's number.
 pub fn Schedule.remove(edit self, worker: Size) {
   _ = @lift(worker)
-  for edit column in @columns { column.swap_remove(worker) }
+  @routes.swap_remove(worker)
+  if worker < @routes.size { @tag(worker) }
 }
 
 // Takes a worker's route off the boards. It has to be given one again before the next tick.
-pub fn Schedule.lift(edit self, worker: Size) -> Route {
-  lifted = @route_of(worker)
-  @reserved.cancel(lifted)
-  for edit column in @columns { column[worker] = nowhere }
-  lifted
+pub simd fn Schedule.lift(edit self, worker: Size) -> Route {
+  simd512.enable()
+  @reserved.cancel(@routes[worker])
+  replace(edit @routes[worker], standing_at(nowhere))
 }
 
-pub fn Schedule.book(edit self, worker: Size, cells: Route) {
+pub simd fn Schedule.book(edit self, worker: Size, cells: Route) {
   require not @has_route(worker)
 
+  simd512.enable()
   @reserved.book(cells)
-  for tick, cell in cells { @columns[@slot(tick)][worker] = cell }
+  @routes[worker] = cells
+  @tag(worker)
 }
 
 // Returns the earliest place where a route that isn't booked runs into one that is.
-pub fn Schedule.first_conflict(self, cells: Route) -> Conflict? {
-  for tick in 1..=horizon {
-    [on_cell, oncoming] = @obstacles(tick, cells[tick - 1], cells[tick])
-    if (on_cell else oncoming) is some(worker) { return Conflict { tick, worker } }
+fn Schedule.first_conflict(self, cells: Route) -> Conflict? {
+  var conflicts = List<Conflict>()
+  @list_conflicts(cells, edit conflicts)
+  conflicts.first()
+}
+
+// Lists each worker that a route runs into, in order of when it first does. Of two at one tick, the
+// one who will be on the cell comes before the one who will cross the other way.
+pub simd fn Schedule.list_conflicts(self, cells: Route, edit conflicts: List<Conflict>) {
+  simd512.enable()
+  conflicts.clear()
+  var clashes = @reserved.clashes(cells)
+  while clashes.cells | clashes.borders != 0 {
+    tick = (clashes.cells | clashes.borders).trailing_zeros()
+
+    // One who crosses the other way ends up where the step began.
+    at = if (clashes.cells >> tick) & 1 == 1 { cells[tick] } else { cells[tick - 1] }
+    worker = @scan_for(tick, at)
+    conflicts.push(Conflict { tick, worker })
+
+    other = @routes[worker]
+    together = ticks_together(cells, other)
+    swaps = ticks_following(other, cells) & ticks_following(cells, other)
+    clashes.cells &= ~together
+    clashes.borders &= ~(swaps | (together & (together <<% 1)))
+  }
+}
+
+pub inline fn Schedule.holder(self, tick: Tick, cell: Cell) -> Size? {
+  if @reserved.has(tick, cell) { @holder_of_taken(tick, cell) } else { none }
+}
+
+simd fn Schedule.holder_of_taken(self, tick: Tick, cell: Cell) -> Size {
+  simd512.enable()
+  @scan_for(tick, cell)
+}
+
+inline fn Schedule.scan_for(self, tick: Tick, cell: Cell) -> Size {
+  likeliest = @resting[@resting_place(cell)]
+  if likeliest < @routes.size and @routes[likeliest][tick] == cell { return likeliest }
+
+  column = @tags[@reserved.slot(tick) * @column_size..][..@routes.size.round_up(tags_per_step)]
+  wanted = tag_of(cell)
+  for first in 0..column.size by tags_per_step {
+    tags = column[first..][..tags_per_step]
+    var low = masks.bitmask_x64(k => tags[k] == wanted)
+    var high = masks.bitmask_x64(k => tags[64 + k] == wanted)
+    while low | high != 0 {
+      worker = first + if low != 0 { low.trailing_zeros() } else { 64 + high.trailing_zeros() }
+      if worker < @routes.size and @routes[worker][tick] == cell { return worker }
+      if low != 0 { low &= low - 1 } else { high &= high - 1 }
+    }
   }
 
-  none
-}
-
-// Returns who is in the way of a step that ends at a tick: the worker who will be on that cell, and
-// the one who will cross the other way, and so end up where the step began.
-pub fn Schedule.obstacles(self, tick: Tick, from: Cell, to: Cell) -> [Size?; 2] {
-  on_cell = @holder(tick, to)
-  if not @reserved.is_crossed(tick, from, to) { return [on_cell, none] }
-  behind = @holder(tick, from)
-  [on_cell, if behind == @holder(tick - 1, to) { behind } else { none }]
-}
-
-pub fn Schedule.holder(self, tick: Tick, cell: Cell) -> Size? {
-  if @reserved.has(tick, cell) { position_in(@cells_at(tick), cell.packed) } else { none }
-}
-
-simd fn position_in(column: [Cell], packed: u32) -> Size? {
-  for worker, cell in column {
-    if cell.packed == packed { return worker }
-  }
-
-  none
+  panic("somebody holds each cell that's taken")
 }
 
 // Moves every worker one tick along its route, and holds its last cell for one tick more.
-pub fn Schedule.advance(edit self) {
-  (first, second, last) = (@slot(0), @slot(1), @slot(horizon))
-  @reserved.roll(@columns[first], @columns[second], @columns[last])
-  @columns.edit_two(first, last, (edit reused, edit ends) => reused.copy_from(ends))
-  @present = second
+pub simd fn Schedule.advance(edit self) {
+  simd512.enable()
+  (first, last) = (@reserved.slot(0) * @column_size, @reserved.slot(horizon) * @column_size)
+  @tags.copy_items(last, first, @routes.size)
+  @reserved.roll(@routes)
+  for edit cells in @routes { route.advance(edit cells) }
 }

@@ -1,5 +1,5 @@
 import random
-import ./helpers { collide, walk }
+import ./helpers { boards_of, collide, walk }
 
 fn schedule_of(routes: [Route]) -> Schedule {
   var schedule = Schedule(8, 8)
@@ -9,14 +9,10 @@ fn schedule_of(routes: [Route]) -> Schedule {
   schedule
 }
 
-fn Schedule.routes(self) -> List<Route> {
-  List.filled_by(@cells_at(0).size, worker => @route_of(worker))
-}
-
 test "a worker with no new plan keeps its last cell long after its route has run out" {
   var schedule = schedule_of([walk(0, 0, "ee")])
   for _ in 0..100 { schedule.advance() }
-  expect schedule.route_of(0) == standing_at(Cell(2, 0))
+  expect schedule.routes[0] == standing_at(Cell(2, 0))
   expect schedule.first_conflict(walk(0, 0, "eee")) == Conflict { tick: 2, worker: 0 }
 }
 
@@ -29,7 +25,7 @@ test "a swap is a conflict, and following is not" {
 test "a file of workers pulls up behind one that's added in its way" {
   var schedule = schedule_of([walk(0, 0, "eeeeee"), walk(1, 0, "eeeeee"), walk(0, 1, "eeeeee")])
   expect schedule.add(Cell(4, 0)) == 3
-  expect schedule.routes()
+  expect schedule.routes
     == [walk(0, 0, "ee"), walk(1, 0, "ee"), walk(0, 1, "eeeeee"), walk(4, 0, "")]
 }
 
@@ -43,15 +39,13 @@ test "routes never collide, and the boards hold just what the routes say" (seed:
       _ = schedule.add(cell)
     }
 
-    routes = schedule.routes()
+    routes = copy schedule.routes
     for worker, cells in routes {
       expect not routes[..worker].any(other => collide(cells, other))
     }
 
     rebuilt = schedule_of(routes)
-    for tick in 0..=horizon {
-      expect schedule.reserved.layer(tick, cell) == rebuilt.reserved.layer(tick, cell)
-    }
+    expect boards_of(schedule.reserved) == boards_of(rebuilt.reserved)
 
     for worker, before in routes {
       var wanted = standing_at(before[0])
@@ -61,9 +55,22 @@ test "routes never collide, and the boards hold just what the routes say" (seed:
       }
 
       _ = schedule.lift(worker)
+      var conflicts = List<Conflict>()
+      schedule.list_conflicts(wanted, edit conflicts)
+      expect conflicts.size == schedule.routes.count(other => collide(wanted, other))
+      expect conflicts.all(conflict => collide(wanted, schedule.routes[conflict.worker]))
       schedule.book(worker, if schedule.first_conflict(wanted) is none { wanted } else { before })
     }
 
     schedule.advance()
   }
+}
+
+test "a cell's holder is found among many, though far cells share its tag" {
+  var schedule = Schedule(600, 600)
+  cells = List.filled_by(300, index => Cell(index % 2 * 256 + index / 4, 32 + index / 2 % 2))
+  expect Set.of(cells.map(tag_of)).size < cells.size
+  for cell in cells { _ = schedule.add(cell) }
+  schedule.advance()
+  for worker, cell in cells { expect schedule.holder(worker % 32, cell) == worker }
 }
