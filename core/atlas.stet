@@ -11,12 +11,14 @@ import ./field { Distances, Field }
 import ./mending { Mended, Mender, Order }
 import ./patterns { Block, Patterns }
 import ./survey { Bill, Job, Survey }
+import ./terrain { Terrain }
 
 // A field that has missed more changes than this is surveyed again.
 const remembered_changes = 256
 
 pub type Atlas {
   pub readonly floor: Bitboard,
+  pub readonly terrain: Terrain,
   survey: Survey,
   patterns: Patterns = Patterns(),
   // An entry with no users is vacant.
@@ -69,7 +71,8 @@ pub fn Atlas.new(width: Side, height: Side) -> Atlas {
     for x in 0..width { floor.add(Cell(x, y)) }
   }
 
-  Atlas { floor, survey: Survey(width, height), mender: Mender(width, height) }
+  terrain = Terrain(floor, width, height)
+  Atlas { floor, terrain, survey: Survey(width, height), mender: Mender(width, height) }
 }
 
 pub fn Atlas.set_wall(edit self, cell: Cell, is_wall: Bool) {
@@ -79,6 +82,7 @@ pub fn Atlas.set_wall(edit self, cell: Cell, is_wall: Bool) {
   @changes.push(cell)
   @change_count += 1
   if is_wall { @floor.remove(cell) } else { @floor.add(cell) }
+  @terrain.update_around(@floor, cell)
   @survey.set_wall(cell, is_wall)
   @is_job_stale = true
   for edit entry in @entries {

@@ -13,11 +13,17 @@ const backed_up_after = 3 * refresh_period
 // Whether a step leads from the open into a passage. A junction of corridors has no signals, since
 // a queue there would block the others.
 inline fn Planner.is_way_in(self, mouth: Cell, entrance: Cell) -> Bool {
-  mouth != entrance
-    and @exit_count(entrance) == 2
-    and @exit_count(mouth) > 2
-    and @atlas.floor.has(entrance)
-    and @is_in_open(mouth)
+  (outside, inside) = (@atlas.terrain.at(mouth), @atlas.terrain.at(entrance))
+  inside.exit_count() == 2
+    and inside.is_floor()
+    and outside.exit_count() > 2
+    and outside.is_in_open()
+}
+
+// Returns the ticks at which a route takes a way in. It leaves out the corners of rooms, which have
+// two exits but lead at most three steps.
+inline fn ways_in(scenery: Scenery) -> Ticks {
+  scenery.passages & ((scenery.junctions & scenery.in_open) <<% 1)
 }
 
 // Returns the corridor behind a way in that a route takes at a tick, if its signals apply.
@@ -74,32 +80,18 @@ fn Planner.is_backed_up(self, worker: Size, ends: [Cell]) -> Bool {
 // `trail`, including the start and the end. Returns none if it's a ring, or the allowance runs out.
 fn Planner.end_of_corridor(edit self, start: Cell, first: Cell) -> Cell? {
   @trail.clear()
-  @trail.extend([start, first])
-  var previous = start, at = first
-  while @exit_count(at) == 2 {
-    if at == start or (@trail.size % steps_per_search == 0 and not @take_search()) { return none }
-    next = at.neighbors().first_where(other => other != previous and @atlas.floor.has(other))
-      else panic("it has two exits")
-    (previous, at) = (at, next)
-    @trail.push(at)
+  @trail.push(start)
+  @trail.push(first)
+  var paid_for = steps_per_search
+  loop {
+    @atlas.terrain.follow(edit @trail, paid_for)
+    at = @trail[@trail.size - 1]
+    if @exit_count(at) != 2 { return at }
+    if at == start or not @take_search() { return none }
+    paid_for += steps_per_search
   }
-
-  at
 }
 
-fn Planner.exit_count(self, at: Cell) -> Size {
-  at.neighbors().count(next => @atlas.floor.has(next))
-}
+inline fn Planner.exit_count(self, at: Cell) -> Size { @atlas.terrain.at(at).exit_count() }
 
-// Whether a cell is part of a square of floor, where workers can walk around each other.
-fn Planner.is_in_open(self, at: Cell) -> Bool {
-  sides = at.neighbors()
-  for side, next in sides {
-    turn = (side + 1) % 4
-    if [next, next.neighbors()[turn], sides[turn]].all(other => @atlas.floor.has(other)) {
-      return true
-    }
-  }
-
-  false
-}
+inline fn Planner.is_in_open(self, at: Cell) -> Bool { @atlas.terrain.at(at).is_in_open() }

@@ -127,12 +127,17 @@ pub proof fn marks_lose_nothing(from: Size, to: Size) {
 }
 
 pub fn Distances.next_step(self, from: Cell) -> Cell? {
-  here = try @mark(from)
-  for next in from.neighbors() {
-    if @mark(next) is some(there) and biased_gain(here, there) == bias + 1 { return next }
+  wanted = ((try @mark(from)) -% 1) % modulus
+  neighbors = from.neighbors()
+  var sides: u32 = 0
+  for side in 0..4 {
+    block = @field.block_at(neighbors[side])
+    offset = @patterns.all[block.pattern][place_in_block(neighbors[side])]
+    is_nearer = (offset != uncovered) & ((u8.wrap(block.base) +% offset) % modulus == wanted)
+    sides |= u32(Int(is_nearer)) << side
   }
 
-  none
+  neighbors.get(sides.trailing_zeros())
 }
 
 // The gain of a route from a covered cell, with nobody in its way.

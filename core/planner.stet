@@ -9,9 +9,10 @@ import ./draft { Draft }
 import ./progress { Patience }
 import ./rank { Rank }
 import ./reach { Reach }
-import ./route { Route, Tick, horizon, step_count }
+import ./route { Route, Tick, Ticks, horizon, step_count, ticks_on }
 import ./schedule { Conflict, Schedule }
 import ./signals { Corridor, Signals }
+import ./terrain { Scenery }
 
 // A route is extended long before it runs out, so that others see where the worker is going.
 const refresh_period = 8

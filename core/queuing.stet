@@ -26,64 +26,101 @@ data Trespass {
 }
 
 // Judges each corridor on a route. The pusher is the one who displaced this worker, if anyone did.
-fn Planner.judge(edit self, worker: Size, cells: Route, pusher: Size? = none) -> Plan {
-  var plan = Plan { cells }, at = cells[0]
-  target = @heading(worker, at) else return plan
-  plan.trespass = @needless_retreat(cells, target, pusher).map(cell => Trespass { cell })
+simd fn Planner.judge(edit self, worker: Size, cells: Route, pusher: Size? = none) -> Plan {
+  var plan = Plan { cells }
+  target = @heading(worker, cells[0]) else return plan
+  (scenery, on_target) = (@atlas.terrain.along(cells), ticks_on(cells, target.cell))
+  until_target = on_target ^ (on_target -% 1)
+  out = (scenery.junctions & until_target).trailing_zeros()
+  if 0 < out <= horizon and (scenery.passages >> (out - 1)) & (scenery.in_open >> out) & 1 == 1 {
+    plan.trespass = @needless_retreat(cells, out, target, pusher).map(cell => Trespass { cell })
+  }
+
+  var ways = ways_in(scenery) & until_target
+  while ways != 0 {
+    tick = ways.trailing_zeros()
+    if not @judge_way_in(edit plan, worker, target, tick, cells[tick - 1], cells[tick]) {
+      return plan
+    }
+
+    ways &= ways - 1
+  }
 
   // This looks past the route's end, to find a worker that's held up just short of an entrance.
-  for tick in 1..=horizon + queue_gap {
-    if at == target.cell { break }
-    mouth = at
-    at = cells.get(tick) else @atlas.field_to(target).next_step(mouth) else break
-    if not @is_way_in(mouth, at) { continue }
-    var corridor = @signaled_corridor(mouth, at, cells, tick) else continue
-
-    // One that's held up keeps its part in a turn for as long as a push could still get it in.
-    if tick > horizon { corridor.entry = @now + @gain_toward(target, cells[0], at) }
-
-    if tick <= horizon and not @goes_on(mouth, cells[tick..], target) {
-      steps_out = cells[..tick].find_last_where(cell => cell == at).map(last => last + 1) else 0
-      plan.trespass = plan.trespass else Trespass { cell: at, steps_out }
-
-      // The worker isn't coming to the corridors beyond a wrong one, so it mustn't queue for them.
-      if not cells[tick..].has(mouth) { break }
-    } else if @signals.allows(corridor, @waited_at(worker, at), @now) {
-      plan.entered.push(corridor)
-      plan.is_held_up = tick > horizon
-      if not plan.is_held_up { plan.last_entry = corridor.entry }
-    } else {
-      plan.closed = at
-
-      // A worker that was driven out over the entrance can't be kept off it.
-      if cells.find(at) == tick { plan.trespass = plan.trespass else Trespass { cell: at } }
+  if on_target != 0 { return plan }
+  var mouth = cells[horizon]
+  for tick in horizon + 1..=horizon + queue_gap {
+    at = @atlas.field_to(target).next_step(mouth) else break
+    if @is_way_in(mouth, at) and not @judge_way_in(edit plan, worker, target, tick, mouth, at) {
       break
     }
+
+    if at == target.cell { break }
+    mouth = at
   }
 
   plan
 }
 
-// Whether the rest of a route leads on from a mouth, by a shortest way. If not, it only uses the
-// corridor to dodge, or takes a longer way round, which a later search would turn back from.
-fn Planner.goes_on(self, mouth: Cell, rest: [Cell], target: Goal) -> Bool {
-  if @gain_toward(target, mouth, rest[0]) != 1 { return false }
-  if rest.first_where(at => at == mouth or at == target.cell) is some(first) {
-    return first == target.cell
+// Adds one step into a passage to a plan, and returns whether to go on to those after it.
+fn Planner.judge_way_in(
+  edit self,
+  edit plan: Plan,
+  worker: Size,
+  target: Goal,
+  tick: Int,
+  mouth: Cell,
+  at: Cell,
+) -> Bool {
+  var corridor = @signaled_corridor(mouth, at, plan.cells, tick) else return true
+
+  // One that's held up keeps its part in a turn for as long as a push could still get it in.
+  if tick > horizon {
+    corridor.entry = @now + @gain_toward(target, plan.cells[0], at)
   }
 
-  @gain_toward(target, mouth, rest[rest.size - 1]) > 0
+  if tick <= horizon and not @goes_on(mouth, plan.cells, tick, target) {
+    steps_out = plan.cells[..tick].find_last_where(cell => cell == at).map(last => last + 1) else 0
+    plan.trespass = plan.trespass else Trespass { cell: at, steps_out }
+
+    // The worker isn't coming to the corridors beyond a wrong one, so it mustn't queue for them.
+    return plan.cells[tick..].has(mouth)
+  }
+
+  if @signals.allows(corridor, @waited_at(worker, at), @now) {
+    plan.entered.push(corridor)
+    plan.is_held_up = tick > horizon
+    if not plan.is_held_up { plan.last_entry = corridor.entry }
+    return true
+  }
+
+  plan.closed = at
+
+  // A worker that was driven out over the entrance can't be kept off it.
+  if plan.cells.find(at) == tick { plan.trespass = plan.trespass else Trespass { cell: at } }
+  false
 }
 
-// Returns the mouth where a route backs out of a corridor, unless a pusher is driving it out.
-fn Planner.needless_retreat(edit self, cells: Route, target: Goal, pusher: Size?) -> Cell? {
-  out = try cells.find_where(at => @exit_count(at) > 2)
-  if out == 0 or cells[..out].has(target.cell) { return none }
-  (mouth, entrance) = (cells[out], cells[out - 1])
-  if not (@is_way_in(mouth, entrance) and @gain_toward(target, mouth, entrance) == 1) {
-    return none
-  }
+// Whether a route leads on from a mouth at a tick, by a shortest way. If not, it only uses the
+// corridor to dodge, or takes a longer way round, which a later search would turn back from.
+simd fn Planner.goes_on(self, mouth: Cell, cells: Route, tick: Tick, target: Goal) -> Bool {
+  if @gain_toward(target, mouth, cells[tick]) != 1 { return false }
+  stops = (ticks_on(cells, mouth) | ticks_on(cells, target.cell)) >> tick
+  if stops != 0 { return cells[tick + stops.trailing_zeros()] == target.cell }
+  @gain_toward(target, mouth, cells[horizon]) > 0
+}
 
+// Given the tick at which a route first comes out of a passage into the open, returns that mouth if
+// it's backing out of a corridor, unless a pusher is driving it out.
+fn Planner.needless_retreat(
+  edit self,
+  cells: Route,
+  out: Tick,
+  target: Goal,
+  pusher: Size?,
+) -> Cell? {
+  (mouth, entrance) = (cells[out], cells[out - 1])
+  if @gain_toward(target, mouth, entrance) != 1 { return none }
   corridor = try @signaled_corridor(mouth, entrance, cells, 0)
   is_driven_out = pusher is some(driver)
     and @wants_step(driver, entrance, mouth)
