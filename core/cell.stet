@@ -30,6 +30,10 @@ pub inline fn Cell.column(self) -> Coordinate { Int(@packed % one_row) }
 
 pub inline fn Cell.row(self) -> Coordinate { Int(@packed / one_row) }
 
+pub inline fn Cell.moved(self, dx: Int, dy: Int) -> Cell {
+  Cell { packed: u32(@packed + dy * one_row + dx) }
+}
+
 // Returns the cells to the east, south, west and north.
 pub inline fn Cell.neighbors(self) -> [Cell; 4] {
   [

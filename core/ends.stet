@@ -13,7 +13,7 @@ type Block = Int where 0 <= it < 128
 // that scores 0 is never chosen. The scores of a block are asked for by its north-west cell.
 pub simd fn Reach.best_end(edit self, tick: Tick, luck: u64, score: fn(Cell) -> Scores) -> Cell? {
   simd512.enable()
-  var occupied = [u8(0); 16], tiles = @used[tick] & @used[horizon]
+  var occupied: u64 = 0, occupied_after: u64 = 0, tiles = @used[tick] & @used[horizon]
   while tiles != 0 {
     tile = tiles.trailing_zeros()
     tiles &= tiles - 1
@@ -24,12 +24,14 @@ pub simd fn Reach.best_end(edit self, tick: Tick, luck: u64, score: fn(Cell) -> 
       bits |= if blocks[k] != 0 { u8(1) << k } else { 0 }
     }
 
-    occupied[tile] = bits
+    placed = u64(bits) << (tile % 8 * blocks_per_tile)
+    occupied |= if tile < 8 { placed } else { 0 }
+    occupied_after |= if tile < 8 { 0 } else { placed }
   }
 
   var highest = [u8(0); 64], scored = [u8(0); 128], count = 0
   for half in 0..2 {
-    var left = occupied.load_le64(8 * half)
+    var left = if half == 0 { occupied } else { occupied_after }
     while left != 0 {
       block = 64 * half + left.trailing_zeros()
       left &= left - 1

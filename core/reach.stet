@@ -26,11 +26,10 @@ type WindowTile = Int where 0 <= it < window_tiles
 type Patch = [u32; window_tiles * tile_height]
 
 // A rectangle of the window's tiles, which includes both ends of each range.
-data Frame { left: Int, right: Int, top: Int, bottom: Int }
+data Frame { left: FrameColumn, right: FrameColumn, top: FrameRow, bottom: FrameRow }
 
-// A new frame takes in this many cells around the worker, since each time it grows costs about as
-// much as a few ticks of one more tile.
-const head_start = 3
+type FrameColumn = Int where 0 <= it < window_columns
+type FrameRow = Int where 0 <= it < window_rows
 
 // It's reused from one search to the next, and never cleared.
 pub type Reach {
@@ -105,14 +104,14 @@ inline fn Reach.give(edit self, tick: Tick, cell: Cell) {
   @last_given = tick
 }
 
-// Leaves one cell in a tick's patch, and returns a frame to spread from it in.
+// Leaves one cell in a tick's patch, and returns the frame that holds it and its neighbors.
 inline fn Reach.narrow(edit self, tick: Tick, only: Cell) -> Frame {
   (x, y) = @place_of(only)
   frame = Frame {
-    left: max(x - head_start, 0) / tile_width,
-    right: min(x + head_start, window_width - 1) / tile_width,
-    top: max(y - head_start, 0) / tile_height,
-    bottom: min(y + head_start, window_height - 1) / tile_height,
+    left: max(x - 1, 0) / tile_width,
+    right: min(x + 1, window_width - 1) / tile_width,
+    top: max(y - 1, 0) / tile_height,
+    bottom: min(y + 1, window_height - 1) / tile_height,
   }
 
   for column in [frame.left, frame.right] {
@@ -147,12 +146,13 @@ simd fn Reach.spread_from(
   goal: Cell?,
 ) -> Outcome {
   simd512.enable()
+  goal_at = @bit_of(goal)
   var tick: Tick = first, frame = first_frame
   while tick < horizon {
     stop = match frame.right - frame.left {
-      0 => @run_in_columns<1>(tick, frame, floor, reserved, goal)
-      1 => @run_in_columns<2>(tick, frame, floor, reserved, goal)
-      else => @run_in_columns<3>(tick, frame, floor, reserved, goal)
+      0 => @run_in_columns<1>(tick, frame, floor, reserved, goal_at)
+      1 => @run_in_columns<2>(tick, frame, floor, reserved, goal_at)
+      else => @run_in_columns<3>(tick, frame, floor, reserved, goal_at)
     }
 
     if stop.is_empty { return :dies_out }
@@ -177,14 +177,14 @@ inline fn Reach.run_in_columns<columns>(
   frame: Frame,
   floor: Bitboard,
   reserved: Reservations,
-  goal: Cell?,
+  goal_at: (Word, u32),
 ) -> Stop {
   match frame.bottom - frame.top {
-    0 => @run<columns, 1>(first, frame, floor, reserved, goal)
-    1 => @run<columns, 2>(first, frame, floor, reserved, goal)
-    2 => @run<columns, 3>(first, frame, floor, reserved, goal)
-    3 => @run<columns, 4>(first, frame, floor, reserved, goal)
-    else => @run<columns, 5>(first, frame, floor, reserved, goal)
+    0 => @run<columns, 1>(first, frame, floor, reserved, goal_at)
+    1 => @run<columns, 2>(first, frame, floor, reserved, goal_at)
+    2 => @run<columns, 3>(first, frame, floor, reserved, goal_at)
+    3 => @run<columns, 4>(first, frame, floor, reserved, goal_at)
+    else => @run<columns, 5>(first, frame, floor, reserved, goal_at)
   }
 }
 
@@ -196,33 +196,36 @@ inline fn Reach.run<columns, rows>(
   frame: Frame,
   floor: Bitboard,
   reserved: Reservations,
-  goal: Cell?,
+  goal_at: (Word, u32),
 ) -> Stop {
   require first < horizon
   require 0 <= frame.left <= window_columns - columns, 0 <= frame.top <= window_rows - rows
 
   origin = frame.left * window_rows + frame.top
-  on_map = floor.tiling.tile_of(@corner) + frame.top * floor.tiling.columns + frame.left
+  stride = Int(floor.tiling.columns)
+  on_map = floor.tiling.tile_of(@corner) + frame.top * stride + frame.left
+  tiles = frame.tiles()
+  (goal_word, goal_bit) = within(tiles, goal_at)
+  edit patches = @patches.value[..]
   var cells = [[empty_tile; rows]; columns], open = [[empty_tile; rows]; columns]
-  var pages = [[0; rows]; columns]
+  var pages = [[u32(0); rows]; columns]
   for c in 0..columns {
     for r in 0..rows {
-      cells[c][r] = @load(first, origin + c * window_rows + r)
-      open[c][r] = floor.tiles[on_map + r * floor.tiling.columns + c]
-      pages[c][r] = reserved.page_numbers[on_map + r * floor.tiling.columns + c]
+      word = (origin + c * window_rows + r) * tile_height
+      for k in 0..tile_height { cells[c][r][k] = patches[first][word + k] }
+      for k in 0..tile_height { open[c][r][k] = floor.tiles[on_map + r * stride + c][k] }
+      pages[c][r] = reserved.page_numbers[on_map + r * stride + c]
     }
   }
 
-  tiles = frame.tiles()
-  (goal_word, goal_bit) = @bit_within(tiles, goal)
-  var tick: Tick = first
-  loop {
-    tick += 1
+  var last: Tick = horizon
+  for before in first..horizon {
+    tick: Tick = before + 1
     slot = reserved.slot(tick)
+    edit patch = patches[tick]
 
-    // These are the cells that can step east, and south.
+    // The cells that can step east, and south.
     var eastward = [[empty_tile; rows]; columns], southward = [[empty_tile; rows]; columns]
-    var next = [[empty_tile; rows]; columns]
     for c in 0..columns {
       for r in 0..rows {
         page = reserved.pages[pages[c][r]]
@@ -231,13 +234,14 @@ inline fn Reach.run<columns, rows>(
         here = cells[c][r]
         for k in 0..tile_height { eastward[c][r][k] = here[k] & ~east[k] }
         for k in 0..tile_height { southward[c][r][k] = here[k] & ~south[k] }
-        from_north =
-          rows_down(if r > 0 { southward[c][r - 1] } else { empty_tile }, southward[c][r])
+        above = if r > 0 { southward[c][r - 1] } else { empty_tile }
+        from_north = rows_down(above, southward[c][r])
         from_south = rows_up(here, if r < rows - 1 { cells[c][r + 1] } else { empty_tile })
         from_west = if c > 0 { eastward[c - 1][r] } else { empty_tile }
         to_east = if c < columns - 1 { cells[c + 1][r] } else { empty_tile }
+        var next = empty_tile
         for k in 0..tile_height {
-          next[c][r][k] = spread_row(
+          next[k] = spread_row(
             here: here[k],
             from_north: from_north[k],
             from_south: from_south[k] & ~south[k],
@@ -248,48 +252,69 @@ inline fn Reach.run<columns, rows>(
           )
         }
 
-        @store(tick, origin + c * window_rows + r, next[c][r])
+        word = (origin + c * window_rows + r) * tile_height
+        for k in 0..tile_height { patch[word + k] = next[k] }
+        cells[c][r] = next
       }
     }
 
     @used[tick] = tiles
-    var all = empty_tile, top = empty_tile, bottom = empty_tile, sides = empty_tile
-    for c in 0..columns {
-      for r in 0..rows {
-        cells[c][r] = next[c][r]
-        for k in 0..tile_height { all[k] |= next[c][r][k] }
-      }
-
-      for k in 0..tile_height { top[k] |= next[c][0][k] }
-      for k in 0..tile_height { bottom[k] |= next[c][rows - 1][k] }
-    }
-
-    var left = empty_tile, right = empty_tile
-    for r in 0..rows {
-      for k in 0..tile_height { left[k] |= next[0][r][k] }
-      for k in 0..tile_height { right[k] |= next[columns - 1][r][k] }
-    }
-
-    for k in 0..tile_height {
-      sides[k] = (left[k] & west_edge[k])
-        | (right[k] & east_edge[k])
-        | (top[k] & north_edge[k])
-        | (bottom[k] & south_edge[k])
-    }
-
-    is_empty = not has_any(all)
-    is_at_goal = @patches[tick][goal_word] & goal_bit != 0
-    if tick == horizon or has_any(sides) or is_empty or is_at_goal {
-      grown = Frame {
-        left: frame.left - Int(meets(left, west_edge)),
-        right: frame.right + Int(meets(right, east_edge)),
-        top: frame.top - Int(meets(top, north_edge)),
-        bottom: frame.bottom + Int(meets(bottom, south_edge)),
-      }
-
-      return Stop { tick, is_empty, is_at_goal, grown }
+    if has_any(on_edges(cells)) or not has_any(union(cells)) or patch[goal_word] & goal_bit != 0 {
+      last = tick
+      break
     }
   }
+
+  grown = Frame {
+    left: frame.left - Int(meets(column_union(cells, 0), west_edge)),
+    right: frame.right + Int(meets(column_union(cells, columns - 1), east_edge)),
+    top: frame.top - Int(meets(row_union(cells, 0), north_edge)),
+    bottom: frame.bottom + Int(meets(row_union(cells, rows - 1), south_edge)),
+  }
+
+  is_at_goal = patches[last][goal_word] & goal_bit != 0
+  Stop { tick: last, is_empty: not has_any(union(cells)), is_at_goal, grown }
+}
+
+// These lay a frame's tiles over each other.
+inline fn column_union<columns, rows>(cells: [[Tile; rows]; columns], column: Int) -> Tile {
+  var all = cells[column][0]
+  for r in 1..rows {
+    for k in 0..tile_height { all[k] |= cells[column][r][k] }
+  }
+
+  all
+}
+
+inline fn row_union<columns, rows>(cells: [[Tile; rows]; columns], row: Int) -> Tile {
+  var all = cells[0][row]
+  for c in 1..columns {
+    for k in 0..tile_height { all[k] |= cells[c][row][k] }
+  }
+
+  all
+}
+
+inline fn union<columns, rows>(cells: [[Tile; rows]; columns]) -> Tile {
+  var all = column_union(cells, 0)
+  for c in 1..columns {
+    column = column_union(cells, c)
+    for k in 0..tile_height { all[k] |= column[k] }
+  }
+
+  all
+}
+
+inline fn on_edges<columns, rows>(cells: [[Tile; rows]; columns]) -> Tile {
+  (left, right) = (column_union(cells, 0), column_union(cells, columns - 1))
+  (top, bottom) = (row_union(cells, 0), row_union(cells, rows - 1))
+  var found = empty_tile
+  for k in 0..tile_height {
+    sides = (left[k] & west_edge[k]) | (right[k] & east_edge[k])
+    found[k] = (sides | (top[k] & north_edge[k])) | (bottom[k] & south_edge[k])
+  }
+
+  found
 }
 
 const west_edge: Tile = [1; tile_height]
@@ -349,7 +374,7 @@ inline fn spread_row(
 
   eastward = ((here & ~crossed) <<% 1) | (from_west >> 31)
   westward = ((here >> 1) | (to_east <<% 31)) & ~crossed
-  (here | from_north | from_south | eastward | westward) & free
+  (((here | from_north | eastward) | from_south) | westward) & free
 }
 
 spec fn has_bit(row: u32, column: Int) -> Bool { 0 <= column < 32 and (row >> column) & 1 == 1 }
@@ -367,16 +392,20 @@ inline fn Reach.store(edit self, tick: Tick, tile: WindowTile, rows: Tile) {
 
 type Word = Int where 0 <= it < window_tiles * tile_height
 
-// Returns a cell's word and bit in a patch, with no bit unless it's in one of the given tiles.
-inline fn Reach.bit_within(self, tiles: u16, cell: Cell?) -> (Word, u32) {
+// Returns a cell's word and bit in a patch, with no bit if it's outside the window.
+inline fn Reach.bit_of(self, cell: Cell?) -> (Word, u32) {
   (x, y) = @place_of(cell else return (0, 0))
   if not (0 <= x < window_width and 0 <= y < window_height) { return (0, 0) }
-  word = word_of(x, y)
-  (word, u32((tiles >> (word / tile_height)) & 1) << (x % tile_width))
+  (word_of(x, y), u32(1) << (x % tile_width))
+}
+
+// Drops the bit unless it's in one of the given tiles.
+inline fn within(tiles: u16, at: (Word, u32)) -> (Word, u32) {
+  (at.0, at.1 * u32((tiles >> (at.0 / tile_height)) & 1))
 }
 
 pub inline fn Reach.has(self, tick: Tick, cell: Cell) -> Bool {
-  (word, bit) = @bit_within(@used[tick], cell)
+  (word, bit) = within(@used[tick], @bit_of(cell))
   @patches[tick][word] & bit != 0
 }
 
@@ -398,35 +427,71 @@ pub fn Reach.trace(self, end: Cell, reserved: Reservations, shunned: Reservation
 
   var cells = @given, to = end
   cells[horizon] = end
+  var (x, y) = @place_of(end)
   for tick in reverse @last_given + 1..horizon {
-    if not @is_reached(tick, to) { to = @step_back(tick, to, reserved, shunned) }
+    patch = @patches[tick]
+    if not is_in(patch, x, y) {
+      (dx, dy) = step_back(patch, x, y, (dx, dy) => {
+        from = to.moved(dx, dy)
+        if reserved.is_border_crossed(tick + 1, to, dx, dy) { return :barred }
+        if shunned.has(tick, from) { :shunned } else { :clear }
+      })
+
+      (x, y, to) = (x + dx, y + dy, to.moved(dx, dy))
+    }
+
     cells[tick] = to
   }
 
   cells
 }
 
-// Like `has`, for a cell that's on or next to one that the worker can be on a tick later.
-inline fn Reach.is_reached(self, tick: Tick, cell: Cell) -> Bool {
-  (x, y) = @place_of(cell)
-  (@patches[tick][word_of(x, y)] >> (x % tile_width)) & 1 == 1
+// Like `Reach.has`, for a cell that's on or next to one that the worker can be on a tick later.
+inline fn is_in(patch: Patch, x: Int, y: Int) -> Bool {
+  (patch[(x >> 5) * window_height + y] >> (x & 31)) & 1 == 1
 }
 
-// Returns a cell that the worker can be on at a tick, and step to `to` from.
-inline fn Reach.step_back(
-  self,
-  tick: Tick,
-  to: Cell,
-  reserved: Reservations,
-  shunned: Reservations,
-) -> Cell {
-  [to_east, to_south, to_west, to_north] = to.neighbors()
-  var possible: Cell? = none
-  for from in [to_east, to_west, to_south, to_north] {
-    if not @is_reached(tick, from) or reserved.is_crossed(tick + 1, from, to) { continue }
-    if not shunned.has(tick, from) { return from }
-    possible = from
+type Way = clear | shunned | barred
+
+// Returns the way to a neighbor that's in the patch. It's the first that's clear, or else the last
+// that's only shunned.
+inline fn step_back(patch: Patch, x: Int, y: Int, way: fn(Int, Int) -> Way) -> (Int, Int) {
+  (east, west) = (is_in(patch, x + 1, y), is_in(patch, x - 1, y))
+  (south, north) = (is_in(patch, x, y + 1), is_in(patch, x, y - 1))
+
+  // Every cell that's reached was reached from somewhere, so a lone neighbor needs no more tests.
+  var possible = (0, 0)
+  if east {
+    if not (west | south | north) { return (1, 0) }
+    match way(1, 0) {
+      :clear => return (1, 0)
+      :shunned => possible = (1, 0)
+      :barred => {}
+    }
   }
 
-  possible else panic("every cell that's reached was reached from somewhere")
+  if west {
+    if not (east | south | north) { return (-1, 0) }
+    match way(-1, 0) {
+      :clear => return (-1, 0)
+      :shunned => possible = (-1, 0)
+      :barred => {}
+    }
+  }
+
+  if south {
+    if not (east | west | north) { return (0, 1) }
+    match way(0, 1) {
+      :clear => return (0, 1)
+      :shunned => possible = (0, 1)
+      :barred => {}
+    }
+  }
+
+  if north and (possible == (0, 0) or way(0, -1) is not :barred) { return (0, -1) }
+  if possible == (0, 0) {
+    panic("every cell that's reached was reached from somewhere")
+  }
+
+  possible
 }

@@ -61,9 +61,16 @@ pub inline fn Reservations.has(self, tick: Tick, cell: Cell) -> Bool {
   @word(tick, taken_cells, cell) & bit_of(cell) != 0
 }
 
-pub inline fn Reservations.is_crossed(self, tick: Tick, from: Cell, to: Cell) -> Bool {
-  at = north_west(from, to)
-  from != to and @word(tick, borders_between(from, to), at) & bit_of(at) != 0
+// Whether anyone crosses the border between a cell and the one that's a step away.
+pub inline fn Reservations.is_border_crossed(
+  self,
+  tick: Tick,
+  cell: Cell,
+  dx: Int,
+  dy: Int,
+) -> Bool {
+  at = cell.moved(min(dx, 0), min(dy, 0))
+  @word(tick, if dy == 0 { east_borders } else { south_borders }, at) & bit_of(at) != 0
 }
 
 // Returns the ticks at which a cell is taken.
