@@ -3,12 +3,14 @@
 // Fields are measured on request, within an allowance. When a wall changes, the fields near it stay
 // in use until their replacements are ready, so that building doesn't bring everyone to a halt.
 //
-// Most replacements are made by mending the old field. That's charged as the survey that it stands
-// in for, and takes effect on the same tick, so a caller can't tell which was done.
+// A survey is the rule for what a field is and costs, but few are run. Most fields come by a
+// shortcut, which is to mend the old one or else to flood the floor. That's billed as the survey
+// that it stands in for, and takes effect on the same tick, so a caller can't tell which was done.
 import ./bitboard { Bitboard }
 import ./cell { Cell, Side }
-import ./field { Distances, Field }
-import ./mending { Mended, Mender, Order }
+import ./field { Distances, Field, Findings }
+import ./flood { Flood }
+import ./mending { Mender, Order }
 import ./patterns { Block, Patterns }
 import ./survey { Bill, Job, Survey }
 import ./terrain { Terrain }
@@ -26,19 +28,20 @@ pub type Atlas {
   vacancies: List<u32> = [],
   numbers: Map<Cell, u32> = Map(),
   mender: Mender,
+  flood: Flood,
   // The latest cells whose walls came or went, and how many there have ever been.
   changes: List<Cell> = [],
   change_count: Size = 0,
   // At most one of these is in hand at a time.
   job: Job? = none,
-  repair: Repair? = none,
+  shortcut: Shortcut? = none,
   is_job_stale: Bool = false,
   // The goals that are waiting for a survey. The two queues take turns, so a new trip never waits
   // for hundreds of renewals, and a stream of new trips never shuts them out.
   needed: Deque<Request> = Deque(),
   renewals: Deque<Request> = Deque(),
   is_renewals_turn: Bool = false,
-  // The allowances that the repair has used up.
+  // The allowances that the shortcut has used up.
   payments: List<Size> = [],
   // Scratch space.
   mended_blocks: List<Block> = [],
@@ -51,8 +54,8 @@ Goal is Equal
 
 data Request { goal: Goal, from: Cell }
 
-// A field that's waiting in the mender until its bill is paid.
-data Repair { request: Request, mended: Mended, bill: Bill }
+// A field that's waiting until its bill is paid. One that was mended is still in the mender.
+data Shortcut { request: Request, findings: Findings, bill: Bill, flooded: Field? }
 
 data Entry {
   field: Field,
@@ -72,12 +75,13 @@ pub fn Atlas.new(width: Side, height: Side) -> Atlas {
   }
 
   terrain = Terrain(floor, width, height)
-  Atlas { floor, terrain, survey: Survey(width, height), mender: Mender(width, height) }
+  flood = Flood(floor)
+  Atlas { floor, terrain, flood, survey: Survey(width, height), mender: Mender(width, height) }
 }
 
 pub fn Atlas.set_wall(edit self, cell: Cell, is_wall: Bool) {
   if @floor.has(cell) != is_wall { return }
-  @turn_repair_into_job()
+  @abandon_shortcut()
   if @changes.size == 2 * remembered_changes { @changes.remove_range(0, remembered_changes) }
   @changes.push(cell)
   @change_count += 1
@@ -116,7 +120,7 @@ fn Atlas.add_entry(edit self, cell: Cell) -> u32 {
 pub fn Atlas.release(edit self, goal: Goal) {
   @entry(goal).users -= 1
   if @entry(goal).users > 0 { return }
-  if @repair?.request.goal == goal { @turn_repair_into_job() }
+  if @shortcut?.request.goal == goal { @abandon_shortcut() }
   if @entry(goal).is_requested {
     @needed.retain(request => request.goal != goal)
     @renewals.retain(request => request.goal != goal)
@@ -149,9 +153,9 @@ pub fn Atlas.measure(edit self, allowance: Size) -> Size {
 
   var left = allowance
   while left > 0 {
-    if edit @repair is some(repair) {
+    if edit @shortcut is some(shortcut) {
       @payments.push(left)
-      if repair.bill.pay(edit left) { @finish_repair() }
+      if shortcut.bill.pay(edit left) { @finish_shortcut() }
     } else if @job.take() is some(taken) {
       var job = taken
       if @survey.work(edit job, edit @patterns, edit left) { @finish(job) } else { @job = job }
@@ -173,33 +177,46 @@ fn Atlas.next_request(edit self) -> Request? {
 fn Atlas.begin(edit self, request: Request, allowance: Size) {
   @is_job_stale = false
   @payments.clear()
-  @repair = @mend(request, allowance)
-  if @repair is none {
-    @job = @survey.begin(request.goal.cell, request.from, @entry(request.goal).radius)
-  }
+  @shortcut = @find_shortcut(request, allowance)
+  if @shortcut is none { @job = @begin_survey(request) }
 }
 
-// A repair is done all at once, and may have to be redone as a survey all at once. So it's only for
-// a field that one tick's allowance could cover.
-fn Atlas.mend(edit self, request: Request, allowance: Size) -> Repair? {
+fn Atlas.begin_survey(edit self, request: Request) -> Job {
+  @survey.begin(request.goal.cell, request.from, @entry(request.goal).radius)
+}
+
+// A shortcut is taken all at once, and may have to be redone as a survey all at once. So it's only
+// for a field that one tick's allowance could pay for.
+fn Atlas.find_shortcut(edit self, request: Request, allowance: Size) -> Shortcut? {
+  (goal, radius) = (request.goal.cell, @entry(request.goal).radius)
+  if @entry(request.goal).field.census is some(census) and census.covered > allowance {
+    return none
+  }
+
+  mended = @mend(request)
+  findings = mended else try @flood.run(@floor, goal, request.from, radius, allowance)
+  bill = @survey.bill(goal, findings)
+  if bill.total() > allowance { return none }
+  if mended is not none { return Shortcut { request, findings, bill, flooded: none } }
+  flooded = @flood.field(@floor, goal, findings.census, bill.area, edit @patterns)
+  Shortcut { request, findings, bill, flooded }
+}
+
+fn Atlas.mend(edit self, request: Request) -> Findings? {
   entry = @entry(request.goal)
   missed = @change_count - entry.measured_at
-  if missed > remembered_changes or (try entry.field.census).covered > allowance { return none }
+  if missed > remembered_changes { return none }
   order = Order { wanted: request.from, radius: entry.radius, was_exhaustive: entry.is_exhaustive }
   stale = Distances { field: entry.field, patterns: @patterns }
-  mended = try @mender.mend(stale, @floor, @changes.last_items(missed), order)
-  Repair {
-    request,
-    mended,
-    bill: @survey.bill(request.goal.cell, mended.census, mended.is_exhaustive),
-  }
+  @mender.mend(stale, @floor, @changes.last_items(missed), order)
 }
 
 // What a survey makes of a wall that changes under it depends on just how far it has got. So the
-// survey that the repair stood in for is run after all, as far as it has been paid for.
-fn Atlas.turn_repair_into_job(edit self) {
-  request = (@repair.take() else return).request
-  var job = @survey.begin(request.goal.cell, request.from, @entry(request.goal).radius)
+// survey that the shortcut stood in for is run after all, as far as it has been paid for.
+fn Atlas.abandon_shortcut(edit self) {
+  Shortcut { request, flooded, .. } = @shortcut.take() else return
+  if take flooded is some(field) { field.release(edit @patterns) }
+  var job = @begin_survey(request)
   for payment in @payments {
     var left = payment
     if @survey.work(edit job, edit @patterns, edit left) { panic("its bill isn't paid yet") }
@@ -208,25 +225,23 @@ fn Atlas.turn_repair_into_job(edit self) {
   @job = job
 }
 
-fn Atlas.finish_repair(edit self) {
-  Repair { request, mended, bill } = @repair.take() else panic("there's a repair in hand")
-  @mended_blocks.clear()
-  @patterns.pack(@mender.sheets, edit @mended_blocks)
+fn Atlas.finish_shortcut(edit self) {
+  Shortcut { request, findings, bill, flooded } = @shortcut.take() else panic("there's one in hand")
   edit entry = @entries[request.goal.number]
+  entry.measured_at = @change_count
+  (entry.radius, entry.is_exhaustive) = (findings.radius, findings.is_exhaustive)
+  (entry.is_stale, entry.is_requested) = (false, false)
+  if take flooded is some(field) {
+    return replace(edit entry.field, field).release(edit @patterns)
+  }
+
+  @mended_blocks.clear()
+  is_exact = @patterns.pack(@mender.sheets, edit @mended_blocks)
+  entry.field.census = if is_exact { findings.census } else { none }
   entry.field.set_area(bill.area, edit @patterns)
   for index, block in @mended_blocks {
     @patterns.release(entry.field.replace_block(@mender.anchors[index], block))
   }
-
-  entry.field.census = if @mended_blocks.all(block => block.is_exact) {
-    mended.census
-  } else {
-    none
-  }
-
-  entry.measured_at = @change_count
-  (entry.radius, entry.is_exhaustive) = (mended.radius, mended.is_exhaustive)
-  (entry.is_stale, entry.is_requested) = (false, false)
 }
 
 fn Atlas.finish(edit self, take job: Job) {

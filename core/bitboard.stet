@@ -2,6 +2,7 @@
 //
 // The map is cut into tiles of 32 by 16 cells. A tile is one cache line and one vector, so a search
 // works on whole tiles just as they're stored.
+import masks
 import ./cell { Cell, Side, margin }
 
 pub const tile_width = 32
@@ -11,6 +12,45 @@ pub const tile_height = 16
 pub type Tile = [u32; tile_height]
 
 pub const empty_tile: Tile = [0; tile_height]
+
+pub inline fn has_any(tile: Tile) -> Bool { masks.bitmask_x16(k => tile[k] != 0) != 0 }
+
+// These move a tile's rows by one, and bring in the nearest row of the next tile.
+pub inline fn rows_down(above: Tile, tile: Tile) -> Tile {
+  var moved = empty_tile
+  for k in 0..tile_height {
+    moved[k] = if k == 0 { above[tile_height - 1] } else { tile[k - 1] }
+  }
+
+  moved
+}
+
+pub inline fn rows_up(tile: Tile, below: Tile) -> Tile {
+  var moved = empty_tile
+  for k in 0..tile_height {
+    moved[k] = if k == tile_height - 1 { below[0] } else { tile[k + 1] }
+  }
+
+  moved
+}
+
+// A tile is 4 blocks of 8 by 8 wide, and 2 high.
+pub const blocks_per_tile = 8
+
+// Returns a word for each block of a tile, with a bit for each of its cells in reading order.
+pub inline fn blocks_of(rows: Tile) -> [u64; blocks_per_tile] {
+  var bytes = [u8(0); 64], moved = [u8(0); 64], blocks = [u64(0); blocks_per_tile]
+  for k in 0..64 { bytes[k] = u8.wrap(rows[k / 4] >> (8 * (k % 4))) }
+  for k in 0..64 { moved[k] = bytes[k / 32 * 32 + k % 8 * 4 + k / 8 % 4] }
+  for k in 0..blocks_per_tile { blocks[k] = moved.load_le64(8 * k) }
+  blocks
+}
+
+pub inline fn cell_count(tile: Tile) -> Size {
+  var count: u32 = 0
+  for k in 0..tile_height { count += u32(tile[k].count_ones()) }
+  count
+}
 
 // How a map and its margin are cut up. Tiles are numbered in reading order.
 pub data Tiling { columns: u16, rows: u16 }

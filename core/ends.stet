@@ -4,9 +4,7 @@ part of reach
 // A score for each cell of a block of 8 by 8, in reading order.
 pub type Scores = [u8; 64]
 
-// A tile is 4 blocks wide and 2 high. The window's blocks are numbered tile by tile.
-const blocks_per_tile = 8
-
+// The window's blocks are numbered tile by tile.
 type Block = Int where 0 <= it < 128
 
 // Returns an end with the highest score, of those that the worker can be on at the given tick. One
@@ -68,15 +66,6 @@ inline fn both(a: Tile, b: Tile) -> Tile {
   var rows = empty_tile
   for k in 0..tile_height { rows[k] = a[k] & b[k] }
   rows
-}
-
-// Returns a word for each block of a tile, with a bit for each of its cells in reading order.
-inline fn blocks_of(rows: Tile) -> [u64; blocks_per_tile] {
-  var bytes = [u8(0); 64], moved = [u8(0); 64], blocks = [u64(0); blocks_per_tile]
-  for k in 0..64 { bytes[k] = u8.wrap(rows[k / 4] >> (8 * (k % 4))) }
-  for k in 0..64 { moved[k] = bytes[k / 32 * 32 + k % 8 * 4 + k / 8 % 4] }
-  for k in 0..blocks_per_tile { blocks[k] = moved.load_le64(8 * k) }
-  blocks
 }
 
 // How far each block's north-west cell is from the window's, as a packed cell.

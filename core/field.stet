@@ -50,6 +50,10 @@ pub const longest_exact = no_distance / 2
 // How many cells a field covers, how far off the farthest of them are, and how many those are.
 pub data Census { covered: Size = 0, farthest: Size = 0, at_farthest: Size = 0 }
 
+// How a survey turns out. It's exhaustive if it covers every cell that the goal can be reached
+// from.
+pub data Findings { radius: Size, is_exhaustive: Bool, census: Census }
+
 pub data Field {
   goal: Cell,
   extent: Extent,
@@ -108,7 +112,7 @@ pub inline fn Distances.covers(self, cell: Cell) -> Bool { @mark(cell) is not no
 // Returns a number that's equal to a cell's distance modulo 128.
 pub inline fn Distances.mark(self, cell: Cell) -> u8? {
   block = @field.blocks[try @field.extent.block_of(cell)]
-  offset = @patterns.all[block.pattern][place_in_block(cell)]
+  offset = @patterns.all[block.pattern()][place_in_block(cell)]
   if offset == uncovered { none } else { u8.wrap(block.base) +% offset }
 }
 
@@ -132,7 +136,7 @@ pub fn Distances.next_step(self, from: Cell) -> Cell? {
   var sides: u32 = 0
   for side in 0..4 {
     block = @field.block_at(neighbors[side])
-    offset = @patterns.all[block.pattern][place_in_block(neighbors[side])]
+    offset = @patterns.all[block.pattern()][place_in_block(neighbors[side])]
     is_nearer = (offset != uncovered) & ((u8.wrap(block.base) +% offset) % modulus == wanted)
     sides |= u32(Int(is_nearer)) << side
   }
@@ -156,7 +160,7 @@ pub fn Distances.ideal_gain(self, from: Cell) -> Tick {
 // One that isn't covered scores 0.
 pub inline fn Distances.scores(self, corner: Cell, here: u8) -> Scores {
   block = @field.block_at(corner)
-  offsets = @patterns.all[block.pattern]
+  offsets = @patterns.all[block.pattern()]
   var scores = [u8(0); block_size]
   for k in 0..block_size {
     gain = biased_gain(here -% u8.wrap(block.base), offsets[k])

@@ -4,7 +4,7 @@ import masks
 import cpu/simd512
 import ./bitboard { Bitboard }
 import ./cell { Cell, Side }
-import ./field { Area, Census, Distances, Extent, longest_exact, place_in_block }
+import ./field { Area, Census, Distances, Extent, Findings, longest_exact, place_in_block }
 import ./patterns { Marks, block_side, block_size, no_distance, uncovered }
 import ./route { horizon }
 
@@ -16,9 +16,6 @@ const least_budget = 16
 
 // What a field's survey would have been asked for.
 pub data Order { wanted: Cell, radius: Size, was_exhaustive: Bool }
-
-// What that survey would have found.
-pub data Mended { radius: Size, is_exhaustive: Bool, census: Census }
 
 // A cell and its distance, packed so that they sort by the distance.
 data Visit { packed: u64 }
@@ -61,7 +58,7 @@ pub simd fn Mender.mend(
   floor: Bitboard,
   changes: [Cell],
   order: Order,
-) -> Mended? {
+) -> Findings? {
   simd512.enable()
   @start(try stale.field.census)
   if not floor.has(stale.field.goal) { return none }
@@ -78,7 +75,7 @@ pub simd fn Mender.mend(
   steps = @distance(stale, order.wanted)
   if steps >= no_distance {
     if not is_whole { return none }
-    return Mended { radius: order.radius, is_exhaustive: true, census: @census }
+    return Findings { radius: order.radius, is_exhaustive: true, census: @census }
   }
 
   radius = max(order.radius, steps)
@@ -90,7 +87,7 @@ pub simd fn Mender.mend(
     if @budget < 0 { return none }
   }
 
-  Mended { radius, is_exhaustive: @census.farthest < reach, census: @census }
+  Findings { radius, is_exhaustive: @census.farthest < reach, census: @census }
 }
 
 fn Mender.start(edit self, census: Census) {
@@ -229,7 +226,7 @@ inline fn Mender.distance(self, stale: Distances, cell: Cell) -> u16 {
   place = @places[@block_of(cell)]
   if place != 0 { return @sheets[place - 1][place_in_block(cell)] }
   block = stale.field.block_at(cell)
-  offset = stale.patterns.all[block.pattern][place_in_block(cell)]
+  offset = stale.patterns.all[block.pattern()][place_in_block(cell)]
   if offset == uncovered { no_distance } else { block.base + offset }
 }
 
@@ -251,7 +248,7 @@ inline fn Mender.set(edit self, stale: Distances, cell: Cell, steps: u16) {
 
 inline fn unpacked(stale: Distances, cell: Cell) -> Marks {
   block = stale.field.block_at(cell)
-  offsets = stale.patterns.all[block.pattern]
+  offsets = stale.patterns.all[block.pattern()]
   var marks = [no_distance; block_size]
   for k in 0..block_size {
     marks[k] = if offsets[k] == uncovered { no_distance } else { block.base +% u16(offsets[k]) }

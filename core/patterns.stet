@@ -26,11 +26,13 @@ const empty_pattern: Pattern = [uncovered; block_size]
 // modulo this.
 pub const modulus = 128
 
-// A block's cells are at its base plus their entries in its pattern. Where they're too far apart
-// for that, as in a long maze, it isn't exact, and that only holds modulo 128.
-pub data Block { pattern: u32, base: u16, is_exact: Bool }
+// A block's cells are at its base plus their entries in its pattern. The pattern's number is kept
+// in halves, which makes a block 6 bytes.
+pub type Block { low: u16, high: u16, pub readonly base: u16 }
 
-pub const empty_block = Block { pattern: 0, base: 0, is_exact: true }
+pub const empty_block = Block { low: 0, high: 0, base: 0 }
+
+pub inline fn Block.pattern(self) -> u32 { (u32(@high) << 16) | @low }
 
 // Pattern 0 is the empty one, and is never counted or freed, so 0 also ends each chain.
 pub type Patterns {
@@ -49,13 +51,17 @@ data Use { hash: u32, count: u32, next: u32 }
 pub fn Patterns.new() -> Patterns { Patterns {} }
 
 // Adds a block to a list for each of the given marks. It has to be released when it's no longer
-// needed. Each stage is done for all of them before the next, so that their waits for memory
+// needed. Returns false if any has cells too far apart to be exact, as in a long maze, and is only
+// right modulo 128.
+//
+// Each stage is done for all of them before the next, so that their waits for memory
 // overlap.
-pub simd fn Patterns.pack(edit self, all_marks: [Marks], edit blocks: List<Block>) {
+pub simd fn Patterns.pack(edit self, all_marks: [Marks], edit blocks: List<Block>) -> Bool {
   simd512.enable()
   @wanted.grow_to(all_marks.size, empty_pattern)
   @hashes.grow_to(all_marks.size, 0)
   first = blocks.size
+  var is_exact = true
   blocks.grow_by(all_marks.size, empty_block)
   for index, marks in all_marks {
     var base = u16.max_value(), pattern = empty_pattern, too_far: u64 = 0
@@ -72,10 +78,10 @@ pub simd fn Patterns.pack(edit self, all_marks: [Marks], edit blocks: List<Block
       too_far |= if (pattern[k] == uncovered) & (marks[k] < no_distance) { u64(1) << k } else { 0 }
     }
 
-    if too_far != 0 { pattern = inexact_pattern(marks, base) }
+    if too_far != 0 { (pattern, is_exact) = (inexact_pattern(marks, base), false) }
     @wanted[index] = pattern
     @hashes[index] = hash_of(pattern)
-    blocks[first + index] = Block { pattern: 0, base, is_exact: too_far == 0 }
+    blocks[first + index] = Block { low: 0, high: 0, base }
   }
 
   for hash in @hashes[..all_marks.size] {
@@ -85,8 +91,12 @@ pub simd fn Patterns.pack(edit self, all_marks: [Marks], edit blocks: List<Block
   }
 
   for index, edit block in blocks[first..] {
-    if block.base < no_distance { block.pattern = @acquire(index) }
+    if block.base >= no_distance { continue }
+    number = @acquire(index)
+    (block.low, block.high) = (u16.wrap(number), u16(number >> 16))
   }
+
+  is_exact
 }
 
 fn inexact_pattern(marks: Marks, base: u16) -> Pattern {
@@ -168,9 +178,9 @@ fn Patterns.grow(edit self) {
 }
 
 pub inline fn Patterns.release(edit self, block: Block) {
-  if block.pattern == 0 { return }
-  @uses[block.pattern].count -= 1
-  if @uses[block.pattern].count == 0 { @free(block.pattern) }
+  if block.pattern() == 0 { return }
+  @uses[block.pattern()].count -= 1
+  if @uses[block.pattern()].count == 0 { @free(block.pattern()) }
 }
 
 fn Patterns.free(edit self, number: u32) {

@@ -11,13 +11,18 @@ fn any_marks(edit rng: random.Rng) -> Marks {
   marks
 }
 
+fn is_narrow(marks: Marks) -> Bool {
+  distances = marks.filter(mark => mark < no_distance)
+  (distances.max() else 0) - (distances.min() else 0) < 255
+}
+
 test "blocks keep their distances as others come and go, and share what they can" (seed: u16) {
   var rng = random.new(seed), patterns = Patterns(), held = List<(Block, Marks)>()
   for _ in 0..200 {
     if held.is_empty() or rng.chance(0.6) {
       marks = any_marks(edit rng)
       var blocks = List<Block>()
-      patterns.pack([marks], edit blocks)
+      expect patterns.pack([marks], edit blocks) == is_narrow(marks)
       held.push((blocks[0], marks))
     } else {
       patterns.release(held.swap_remove(rng.below(held.size)).0)
@@ -25,17 +30,15 @@ test "blocks keep their distances as others come and go, and share what they can
   }
 
   for (block, marks) in held {
-    distances = marks.filter(mark => mark < no_distance)
-    expect block.is_exact == ((distances.max() else 0) - (distances.min() else 0) < 255)
-    for k, offset in patterns.all[block.pattern] {
+    for k, offset in patterns.all[block.pattern()] {
       expect (offset == uncovered) == (marks[k] >= no_distance)
       if offset == uncovered { continue }
       error = Int(block.base) + offset - marks[k]
-      expect if block.is_exact { error == 0 } else { error % modulus == 0 }
+      expect if is_narrow(marks) { error == 0 } else { error % modulus == 0 }
     }
   }
 
-  numbers = Set.of(held.map(((block, _)) => block.pattern))
+  numbers = Set.of(held.map(((block, _)) => block.pattern()))
   expect Set.of(numbers.map(number => patterns.all[number])).size == numbers.size
   for (block, _) in held { patterns.release(block) }
   expect patterns.chains.all(first => first == 0)

@@ -7,7 +7,10 @@ part ends
 
 import masks
 import cpu/simd512
-import ./bitboard { Bitboard, Tile, empty_tile, tile_height, tile_width }
+import ./bitboard {
+  Bitboard, Tile, blocks_of, blocks_per_tile, empty_tile, has_any, rows_down, rows_up, tile_height,
+  tile_width,
+}
 import ./cell { Cell, margin }
 import ./reservations { Reservations, east_borders, south_borders, taken_cells, tile_in }
 import ./route { Route, Tick, horizon, standing_at }
@@ -328,27 +331,7 @@ fn full_row(row: Int) -> Tile {
   tile
 }
 
-inline fn has_any(tile: Tile) -> Bool { masks.bitmask_x16(k => tile[k] != 0) != 0 }
-
 inline fn meets(a: Tile, b: Tile) -> Bool { masks.bitmask_x16(k => a[k] & b[k] != 0) != 0 }
-
-inline fn rows_down(above: Tile, tile: Tile) -> Tile {
-  var moved = empty_tile
-  for k in 0..tile_height {
-    moved[k] = if k == 0 { above[tile_height - 1] } else { tile[k - 1] }
-  }
-
-  moved
-}
-
-inline fn rows_up(tile: Tile, below: Tile) -> Tile {
-  var moved = empty_tile
-  for k in 0..tile_height {
-    moved[k] = if k == tile_height - 1 { below[0] } else { tile[k + 1] }
-  }
-
-  moved
-}
 
 // A bit of `crossed` closes the border between its column and the next. The row goes on in the
 // tiles to either side, and `from_west` is those cells of the western one that may step east.

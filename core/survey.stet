@@ -2,7 +2,7 @@
 // on in the next tick, and it goes no farther out than it's asked to.
 import cpu/simd512
 import ./cell { Cell, Side, margin }
-import ./field { Area, Census, Field, longest_exact }
+import ./field { Area, Census, Field, Findings, longest_exact }
 import ./patterns { Marks, Patterns, block_side, block_size, no_distance }
 import ./route { horizon }
 
@@ -41,6 +41,7 @@ pub type Job {
   frontier_size: Size = 0,
   next_size: Size = 0,
   census: Census = Census {},
+  is_exact: Bool = true,
   // It's none until the measuring is done.
   rows_copied: Size? = none,
 }
@@ -117,11 +118,9 @@ pub fn Survey.work(
       rows = pay_for_rows(area, rows_left, edit allowance)
       job.rows_copied = row + rows
       @first_uncopied = area.top + row + rows
-      @copy_blocks(edit job.field, edit patterns, rows == rows_left)
+      @copy_blocks(edit job, edit patterns, rows == rows_left)
       if rows == rows_left {
-        is_exact =
-          0 < job.distance < longest_exact and job.field.blocks.all(block => block.is_exact)
-        if is_exact { job.field.census = job.census }
+        if job.is_exact and 0 < job.distance < longest_exact { job.field.census = job.census }
         @first_uncopied = 0
         for (cell, is_wall) in replace(edit @held_back, []) { @set_wall(cell, is_wall) }
         return true
@@ -164,12 +163,15 @@ fn pay_for_rows(area: Area, rows: Size, edit allowance: Size) -> Size {
 // What's left to pay of the allowance that a survey would take.
 pub type Bill { pub readonly area: Area, cells: Size, rows: Size }
 
-// Returns the bill for a survey that would find a field with the given census.
-pub fn Survey.bill(self, goal: Cell, census: Census, is_exhaustive: Bool) -> Bill {
+// Returns the bill for a survey that would have the given findings.
+pub fn Survey.bill(self, goal: Cell, findings: Findings) -> Bill {
+  Findings { radius: _, is_exhaustive, census } = findings
   area = @area_around(goal, census.farthest + Int(is_exhaustive) + 1)
   cells = census.covered - if is_exhaustive { 0 } else { census.at_farthest }
   Bill { area, cells, rows: area.height }
 }
+
+pub fn Bill.total(self) -> Size { @cells + @rows * @area.width.ceil_div(copies_per_cell) }
 
 // Takes from the allowance just as `work` would, and returns true once all is paid.
 pub fn Bill.pay(edit self, edit allowance: Size) -> Bool {
@@ -260,10 +262,10 @@ fn Survey.area_around(self, center: Cell, radius: Size) -> Area {
 
 // Moves the rows of blocks that have been paid for into the field, and leaves their marks ready for
 // the next job.
-simd fn Survey.copy_blocks(edit self, edit to: Field, edit patterns: Patterns, is_last: Bool) {
+simd fn Survey.copy_blocks(edit self, edit job: Job, edit patterns: Patterns, is_last: Bool) {
   simd512.enable()
-  extent = to.extent
-  for row in to.blocks.size / extent.columns..extent.rows {
+  extent = job.field.extent
+  for row in job.field.blocks.size / extent.columns..extent.rows {
     top = (extent.top + row) * block_side - margin
     if top + block_side > @first_uncopied and not is_last { return }
     first = @index_of(Cell(Int(extent.left) * block_side - margin, top))
@@ -278,6 +280,6 @@ simd fn Survey.copy_blocks(edit self, edit to: Field, edit patterns: Patterns, i
       for edit mark in line { mark = max(mark, unmeasured) }
     }
 
-    patterns.pack(band, edit to.blocks)
+    if not patterns.pack(band, edit job.field.blocks) { job.is_exact = false }
   }
 }

@@ -1,0 +1,384 @@
+// Measures a whole field at once, by spreading its cells through the floor's tiles by shifts. That
+// gives just what a survey would, several times as fast, but it can't stop part of the way.
+import masks
+import cpu/simd512
+import ./bitboard {
+  Bitboard, Tile, bit_of, blocks_of, blocks_per_tile, cell_count, empty_tile, has_any, rows_down,
+  rows_up, tile_height, tile_width,
+}
+import ./cell { Cell }
+import ./field { Area, Census, Field, Findings, longest_exact, place_in_block }
+import ./patterns { Marks, Patterns, block_side, block_size, no_distance }
+import ./route { horizon }
+
+// The tiles to work on are chosen once for this many rings.
+const rings_per_round = 8
+
+// A tile's cells before a round, and after each of its rings.
+type History = [Tile; rings_per_round + 1]
+
+// Each tile has one bit of every cell's distance less 1, starting with the lowest.
+type Planes = [Tile; plane_count]
+
+const plane_count = 14
+
+// These say that a tile has cells in the latest ring, and the sides that they could leave by in a
+// round.
+const in_ring: u8 = 1
+const near_north: u8 = 2
+const near_south: u8 = 4
+const near_west: u8 = 8
+const near_east: u8 = 16
+
+// It's all scratch space.
+pub type Flood {
+  // For each tile, the cells that have been reached. Rings go from one to the other and back, and
+  // the spare one may be behind for a tile that's no longer in play.
+  reached: List<Tile>,
+  spare: List<Tile>,
+  // For each tile, its place in `planes` and `touched`, counted from 1.
+  places: List<u32>,
+  planes: List<Planes> = [],
+  touched: List<u32> = [],
+  // These start a row and a tile early, and have room to read a vector beyond the end.
+  flags: List<u8>,
+  in_play: List<u32> = [],
+  histories: List<History> = [],
+  // Two rows of blocks.
+  bands: [List<Marks>; 2] = [[], []],
+}
+
+pub fn Flood.new(floor: Bitboard) -> Flood {
+  size = floor.tiles.size
+  Flood {
+    reached: List.filled(size, empty_tile),
+    spare: List.filled(size, empty_tile),
+    places: List.filled(size, u32(0)),
+    flags: List.filled(size + 2 * Int(floor.tiling.columns) + 2 + 64, u8(0)),
+  }
+}
+
+// Finds what `Survey.begin` would go on to, for `field` to collect. Returns none if it would cover
+// more than the given number of cells, or be too long to be exact.
+pub simd fn Flood.run(
+  edit self,
+  floor: Bitboard,
+  goal: Cell,
+  wanted: Cell,
+  least_radius: Size,
+  most_cells: Size,
+) -> Findings? {
+  simd512.enable()
+  @clear()
+  if not floor.has(goal) { return none }
+  (first, stride) = (floor.tiling.tile_of(goal), Int(floor.tiling.columns))
+  @reached[first][goal.row() % tile_height] = bit_of(goal)
+  _ = @place_of(first)
+  @flags[first + stride + 1] = flags_of(@reached[first])
+  @in_play.push(u32(first))
+
+  var census = Census { covered: 1, farthest: 0, at_farthest: 1 }
+  var radius: Size? = if wanted == goal { least_radius } else { none }
+  for rings in 0..longest_exact - rings_per_round by rings_per_round {
+    @choose_tiles(floor)
+    count = if radius is some(known) {
+      min(known + horizon - rings, rings_per_round)
+    } else {
+      rings_per_round
+    }
+
+    @spread_round(floor, count)
+    (added, in_last_ring) = @record_round(rings / rings_per_round, stride)
+    census.covered += added
+    if census.covered > most_cells { return none }
+    if radius is none and @distance_to(floor, wanted) is some(steps) {
+      radius = max(least_radius, steps)
+    }
+
+    if in_last_ring > 0 {
+      (census.farthest, census.at_farthest) = (rings + rings_per_round, in_last_ring)
+      continue
+    }
+
+    for ring in reverse 1..rings_per_round {
+      size = @ring_size(ring)
+      if size == 0 { continue }
+      (census.farthest, census.at_farthest) = (rings + ring, size)
+      break
+    }
+
+    is_exhaustive = radius is none or census.farthest < (radius else 0) + horizon
+    return Findings { radius: radius else least_radius, is_exhaustive, census }
+  }
+
+  none
+}
+
+inline fn Flood.clear(edit self) {
+  for tile in @touched {
+    (@reached[tile], @spare[tile], @places[tile]) = (empty_tile, empty_tile, 0)
+  }
+
+  @touched.clear()
+  @planes.clear()
+  @in_play.clear()
+}
+
+inline fn Flood.place_of(edit self, tile: Size) -> Size {
+  if @places[tile] == 0 {
+    @planes.push([empty_tile; plane_count])
+    @touched.push(u32(tile))
+    @places[tile] = u32(@touched.size)
+  }
+
+  @places[tile] - 1
+}
+
+inline fn flags_of(ring: Tile) -> u8 {
+  rows = masks.bitmask_x16(k => ring[k] != 0)
+  west = masks.bitmask_x16(k => ring[k] & 0xff != 0)
+  east = masks.bitmask_x16(k => ring[k] & 0xff00_0000 != 0)
+  u8(Int(rows != 0)) * in_ring
+    + u8(Int(rows & 0xff != 0)) * near_north
+    + u8(Int(rows >> 8 != 0)) * near_south
+    + u8(Int(west != 0)) * near_west
+    + u8(Int(east != 0)) * near_east
+}
+
+// Puts in play each tile that the next round could add cells to, and clears the flags.
+simd fn Flood.choose_tiles(edit self, floor: Bitboard) {
+  simd512.enable()
+  stride = Int(floor.tiling.columns)
+  (first, last) = (Int(@in_play[0]), Int(@in_play[@in_play.size - 1]))
+  @in_play.clear()
+  for start in first - stride - 1..=last + stride + 1 by 64 {
+    above = @flags[start..][..66]
+    level = @flags[start + stride..][..66]
+    below = @flags[start + 2 * stride..][..66]
+    var found = masks.bitmask_x64(k => {
+      from_sides = (level[k + 1] & in_ring) | (level[k] & near_east) | (level[k + 2] & near_west)
+      from_above = (above[k + 1] & near_south)
+        | corner(above[k], near_south | near_east)
+        | corner(above[k + 2], near_south | near_west)
+      from_below = (below[k + 1] & near_north)
+        | corner(below[k], near_north | near_east)
+        | corner(below[k + 2], near_north | near_west)
+      from_sides | from_above | from_below != 0
+    })
+
+    var count = @in_play.size
+    @in_play.grow_by(found.count_ones(), 0)
+    while found != 0 {
+      tile = start + found.trailing_zeros()
+      found &= found - 1
+      @in_play[count] = u32(tile)
+      count += Int(has_any(difference(@reached[tile], floor.tiles[tile])))
+    }
+
+    @in_play.truncate(count)
+  }
+
+  @flags[first + stride + 1..=last + stride + 1].fill(0)
+}
+
+inline fn corner(flags: u8, both: u8) -> u8 {
+  if flags & both == both { both } else { 0 }
+}
+
+inline fn difference(a: Tile, b: Tile) -> Tile {
+  var rows = empty_tile
+  for k in 0..tile_height { rows[k] = a[k] ^ b[k] }
+  rows
+}
+
+// Adds some rings to the tiles in play. If that's less than a round, the rest are left empty.
+simd fn Flood.spread_round(edit self, floor: Bitboard, count: Int) {
+  simd512.enable()
+  @histories.grow_to(@in_play.size, [empty_tile; rings_per_round + 1])
+  edit histories = @histories[..@in_play.size]
+  for index, tile in @in_play { histories[index][0] = @reached[tile] }
+  (tiles, stride) = (floor.tiles, floor.tiling.columns)
+  for ring in 1..=count {
+    if ring % 2 == 1 {
+      spread_ring(@reached, edit @spare, tiles, stride, @in_play, edit histories, ring)
+    } else {
+      spread_ring(@spare, edit @reached, tiles, stride, @in_play, edit histories, ring)
+    }
+  }
+
+  if count == rings_per_round { return }
+  for index, edit history in histories {
+    last = history[count]
+    history[count..].fill(last)
+    @reached[@in_play[index]] = last
+  }
+}
+
+inline fn spread_ring(
+  before: [Tile],
+  edit after: [Tile],
+  floor: [Tile],
+  stride: u16,
+  tiles: [u32],
+  edit histories: [History],
+  ring: Int,
+) {
+  require after.size == before.size, floor.size == before.size, histories.size == tiles.size
+  require 1 <= ring <= rings_per_round
+
+  for index, number in tiles {
+    tile = Int(number)
+    (here, west, east) = (before[tile], before[tile - 1], before[tile + 1])
+    (north, south) = (rows_down(before[tile - stride], here), rows_up(here, before[tile + stride]))
+    var next = empty_tile
+    for k in 0..tile_height {
+      across = (here[k] <<% 1) | (west[k] >> 31)
+      back = (here[k] >> 1) | (east[k] <<% 31)
+      next[k] = (here[k] | across | back | north[k] | south[k]) & floor[tile][k]
+    }
+
+    after[tile] = next
+    histories[index][ring] = next
+  }
+}
+
+// Notes the distances of the cells that a round has added, and flags its last ring. Returns how
+// many cells it added, and how many of them are in that ring.
+simd fn Flood.record_round(edit self, round: Size, stride: Int) -> (Size, Size) {
+  simd512.enable()
+  var added: Size = 0, in_last_ring: Size = 0
+  for index in 0..@in_play.size {
+    tile = @in_play[index]
+    place = @place_of(tile)
+    edit planes = @planes[place]
+    [before, a, b, c, d, e, f, g, h] = @histories[index]
+    for k in 0..tile_height {
+      planes[0][k] |= a[k] ^ b[k] ^ c[k] ^ d[k] ^ e[k] ^ f[k] ^ g[k] ^ h[k]
+    }
+
+    for k in 0..tile_height { planes[1][k] |= b[k] ^ d[k] ^ f[k] ^ h[k] }
+    for k in 0..tile_height { planes[2][k] |= d[k] ^ h[k] }
+    (fresh, last_ring) = (difference(before, h), difference(g, h))
+    var bits = round
+    while bits != 0 {
+      edit plane = planes[3 + bits.trailing_zeros()]
+      for k in 0..tile_height { plane[k] |= fresh[k] }
+      bits &= bits - 1
+    }
+
+    added += cell_count(fresh)
+    in_last_ring += cell_count(last_ring)
+    @flags[tile + stride + 1] = flags_of(last_ring)
+  }
+
+  (added, in_last_ring)
+}
+
+inline fn Flood.ring_size(self, ring: Int) -> Size {
+  var size: Size = 0
+  for history in @histories[..@in_play.size] {
+    size += cell_count(difference(history[ring - 1], history[ring]))
+  }
+
+  size
+}
+
+// The cell can't be the goal.
+fn Flood.distance_to(self, floor: Bitboard, cell: Cell) -> Size? {
+  (tile, row) = (floor.tiling.tile_of(cell), cell.row() % tile_height)
+  if @reached[tile][row] & bit_of(cell) == 0 { return none }
+  var steps: Size = 1
+  for bit, plane in @planes[@places[tile] - 1] {
+    steps += Int(plane[row] & bit_of(cell) != 0) << bit
+  }
+
+  steps
+}
+
+// Returns the field that the latest run found, given an area that holds all of it.
+pub simd fn Flood.field(
+  edit self,
+  floor: Bitboard,
+  goal: Cell,
+  census: Census,
+  area: Area,
+  edit patterns: Patterns,
+) -> Field {
+  simd512.enable()
+  extent = area.extent()
+  var field = Field { goal, extent, blocks: [], area }, is_exact = true
+  field.blocks.reserve_exact(extent.size())
+  (left, top) = (Int(extent.left), Int(extent.top))
+  (right, bottom) = (left + extent.columns, top + extent.rows)
+  (first_tile, end_tile) = (left / blocks_across, right.ceil_div(blocks_across))
+  for edit band in @bands {
+    band.grow_to((end_tile - first_tile) * blocks_across, [0; block_size])
+  }
+
+  for tile_row in top / 2..bottom.ceil_div(2) {
+    for column in first_tile..end_tile {
+      @unslice(
+        tile_row * floor.tiling.columns + column,
+        census.farthest.bit_width(),
+        column - first_tile,
+      )
+    }
+
+    for row in max(2 * tile_row, top)..min(2 * tile_row + 2, bottom) {
+      edit band = @bands[row % 2][left % blocks_across..][..extent.columns]
+      if goal.row() / block_side == row {
+        band[goal.column() / block_side - left][place_in_block(goal)] = 0
+      }
+
+      if not patterns.pack(band, edit field.blocks) { is_exact = false }
+    }
+  }
+
+  if is_exact { field.census = census }
+  field
+}
+
+const blocks_across = tile_width / block_side
+
+// Turns a tile's planes into the marks of its blocks, at a tile's place in the bands.
+inline fn Flood.unslice(edit self, tile: Size, plane_count_used: Int, place: Size) {
+  if @places[tile] == 0 {
+    for edit band in @bands {
+      band[place * blocks_across..][..blocks_across].fill([no_distance; block_size])
+    }
+
+    return
+  }
+
+  planes = @planes[@places[tile] - 1]
+  covered = blocks_of(@reached[tile])
+  var bits = [[u64(0); blocks_per_tile]; plane_count]
+  for plane in 0..8 { bits[plane] = blocks_of(planes[plane]) }
+  for plane in 8..plane_count_used { bits[plane] = blocks_of(planes[plane]) }
+  for block in 0..blocks_per_tile {
+    var low = [u8(0); block_size], high = [u8(0); block_size]
+    for plane in 0..8 {
+      mask = bits[plane][block]
+      for k in 0..block_size {
+        low[k] = if (mask >> k) & 1 == 1 { low[k] | (u8(1) << plane) } else { low[k] }
+      }
+    }
+
+    for plane in 8..plane_count_used {
+      (mask, bit) = (bits[plane][block], u8(1) << (plane - 8))
+      for k in 0..block_size {
+        high[k] = if (mask >> k) & 1 == 1 { high[k] | bit } else { high[k] }
+      }
+    }
+
+    mask = covered[block]
+    edit marks = @bands[block / blocks_across][place * blocks_across + block % blocks_across]
+    for k in 0..block_size {
+      marks[k] = if (mask >> k) & 1 == 1 {
+        ((u16(high[k]) << 8) | u16(low[k])) +% 1
+      } else {
+        no_distance
+      }
+    }
+  }
+}

@@ -1,0 +1,52 @@
+import random
+import ./survey { Survey }
+
+test "a flood finds just what a survey does, and bills the same" (seed: u32, is_maze: Bool) {
+  var rng = random.new(seed)
+  (width, height) = (1 + rng.below(110), 1 + rng.below(60))
+  var floor = Bitboard(width, height), survey = Survey(width, height), patterns = Patterns()
+  wall_share = rng.float() * 0.4
+  for y in 0..height {
+    for x in 0..width {
+      is_wall = if is_maze {
+        y % 2 == 1 and x != y / 2 % 2 * (width - 1)
+      } else {
+        rng.chance(wall_share)
+      }
+
+      survey.set_wall(Cell(x, y), is_wall)
+      if not is_wall { floor.add(Cell(x, y)) }
+    }
+  }
+
+  // A later flood would show anything that an earlier one left behind.
+  var flood = Flood(floor)
+  for _ in 0..3 {
+    goal = Cell(rng.below(width), rng.below(height))
+    wanted = if rng.chance(0.3) { goal } else { Cell(rng.below(width), rng.below(height)) }
+    radius = rng.below(20)
+    var job = survey.begin(goal, wanted, radius), left: Size = 1_000_000
+    expect survey.work(edit job, edit patterns, edit left)
+    findings = flood.run(floor, goal, wanted, radius, 1_000_000) else {
+      expect not floor.has(goal)
+      continue
+    }
+
+    bill = survey.bill(goal, findings)
+    expect bill.total() == 1_000_000 - left
+    expect findings.radius == job.radius and findings.is_exhaustive == job.is_exhaustive()
+    expect flood.field(floor, goal, findings.census, bill.area, edit patterns) == job.field
+    if findings.census.covered > 1 {
+      expect flood.run(floor, goal, wanted, radius, findings.census.covered - 1) is none
+    }
+  }
+}
+
+test "a way that's too long to be exact is left to a survey" {
+  (length, is_flooded) = each((longest_exact - 50, true), (longest_exact + 50, false))
+  var floor = Bitboard(length, 1)
+  for x in 0..length { floor.add(Cell(x, 0)) }
+  var flood = Flood(floor)
+  findings = flood.run(floor, Cell(0, 0), Cell(length - 1, 0), 0, 1_000_000)
+  expect findings?.radius == if is_flooded { length - 1 } else { none }
+}
