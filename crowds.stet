@@ -156,7 +156,9 @@ pub fn Crowd.worker_at(self, point: Point) -> Worker? {
   @members[try @planner.schedule.holder(0, try @cell_at(point))]
 }
 
-fn Crowd.number_of(self, worker: Worker) -> Size fails Refusal {
+inline fn Crowd.number_of(self, worker: Worker) -> Size fails Refusal {
+  // Until workers are removed, the two numberings are the same.
+  if @members.get(worker.id) == worker { return worker.id }
   @numbers.get(worker) else fail :unknown_worker(worker)
 }
 

@@ -208,6 +208,7 @@ fn Atlas.mend(edit self, request: Request) -> Findings? {
   if missed > remembered_changes { return none }
   order = Order { wanted: request.from, radius: entry.radius, was_exhaustive: entry.is_exhaustive }
   stale = Distances { field: entry.field, patterns: @patterns }
+  for cell in @changes.last_items(missed) { stale.prefetch(cell) }
   @mender.mend(stale, @floor, @changes.last_items(missed), order)
 }
 

@@ -144,6 +144,20 @@ pub fn Distances.next_step(self, from: Cell) -> Cell? {
   neighbors.get(sides.trailing_zeros())
 }
 
+// Starts to fetch what a cell's mark is read from.
+pub inline fn Distances.prefetch(self, cell: Cell) {
+  @patterns.all.prefetch(@field.block_at(cell).pattern())
+}
+
+// Starts to fetch the blocks that a route from a cell is likeliest to end in.
+pub inline fn Distances.prefetch_around(self, center: Cell) {
+  middle = @field.extent.block_of(center) else return
+  for row in -3..=3 {
+    @field.blocks.prefetch(middle + row * @field.extent.columns - 3)
+    @field.blocks.prefetch(middle + row * @field.extent.columns + 3)
+  }
+}
+
 // The gain of a route from a covered cell, with nobody in its way.
 pub fn Distances.ideal_gain(self, from: Cell) -> Tick {
   steps = Int(@mark(from) else panic("the cell is covered")) % modulus

@@ -6,9 +6,9 @@ import ./bitboard {
   Bitboard, Tile, bit_of, blocks_of, blocks_per_tile, cell_count, empty_tile, has_any, rows_down,
   rows_up, tile_height, tile_width,
 }
-import ./cell { Cell }
-import ./field { Area, Census, Field, Findings, longest_exact, place_in_block }
-import ./patterns { Marks, Patterns, block_side, block_size, no_distance }
+import ./cell { Cell, margin }
+import ./field { Area, Census, Extent, Field, Findings, longest_exact, place_in_block }
+import ./patterns { Block, Marks, Patterns, block_side, block_size, empty_block, no_distance }
 import ./route { horizon }
 
 // The tiles to work on are chosen once for this many rings.
@@ -44,8 +44,10 @@ pub type Flood {
   flags: List<u8>,
   in_play: List<u32> = [],
   histories: List<History> = [],
-  // Two rows of blocks.
-  bands: [List<Marks>; 2] = [[], []],
+  // The blocks of a row of tiles that have any cells, where they go in the field, and once packed.
+  band: List<Marks> = [],
+  destinations: List<Size> = [],
+  packed: List<Block> = [],
 }
 
 pub fn Flood.new(floor: Bitboard) -> Flood {
@@ -306,79 +308,65 @@ pub simd fn Flood.field(
 ) -> Field {
   simd512.enable()
   extent = area.extent()
-  var field = Field { goal, extent, blocks: [], area }, is_exact = true
-  field.blocks.reserve_exact(extent.size())
-  (left, top) = (Int(extent.left), Int(extent.top))
-  (right, bottom) = (left + extent.columns, top + extent.rows)
-  (first_tile, end_tile) = (left / blocks_across, right.ceil_div(blocks_across))
-  for edit band in @bands {
-    band.grow_to((end_tile - first_tile) * blocks_across, [0; block_size])
-  }
-
-  for tile_row in top / 2..bottom.ceil_div(2) {
-    for column in first_tile..end_tile {
-      @unslice(
-        tile_row * floor.tiling.columns + column,
-        census.farthest.bit_width(),
-        column - first_tile,
-      )
+  var blocks = List.filled(extent.size(), empty_block), is_exact = true
+  (first, last) = (extent.corner(0, 0), extent.corner(extent.columns - 1, extent.rows - 1))
+  @band.grow_to(2 * Int(extent.columns), [0; block_size])
+  for row in first.row() / tile_height..=last.row() / tile_height {
+    @destinations.clear()
+    for column in first.column() / tile_width..=last.column() / tile_width {
+      corner = Cell(column * tile_width - margin, row * tile_height - margin)
+      @unslice(floor.tiling.tile_of(corner), corner, census.farthest.bit_width(), extent)
     }
 
-    for row in max(2 * tile_row, top)..min(2 * tile_row + 2, bottom) {
-      edit band = @bands[row % 2][left % blocks_across..][..extent.columns]
-      if goal.row() / block_side == row {
-        band[goal.column() / block_side - left][place_in_block(goal)] = 0
-      }
-
-      if not patterns.pack(band, edit field.blocks) { is_exact = false }
+    if goal.row() / tile_height == row {
+      index = @destinations.find_where(block => block == extent.block_of(goal))
+        else panic("the goal is covered")
+      @band[index][place_in_block(goal)] = 0
     }
+
+    @packed.clear()
+    if not patterns.pack(@band[..@destinations.size], edit @packed) { is_exact = false }
+    for index, block in @packed { blocks[@destinations[index]] = block }
   }
 
-  if is_exact { field.census = census }
-  field
+  Field { goal, extent, blocks, area, census: if is_exact { census } else { none } }
 }
 
-const blocks_across = tile_width / block_side
-
-// Turns a tile's planes into the marks of its blocks, at a tile's place in the bands.
-inline fn Flood.unslice(edit self, tile: Size, plane_count_used: Int, place: Size) {
-  if @places[tile] == 0 {
-    for edit band in @bands {
-      band[place * blocks_across..][..blocks_across].fill([no_distance; block_size])
-    }
-
-    return
-  }
-
+// Adds a tile's blocks to the band, by turning its planes into marks. The goal's comes out as 1.
+inline fn Flood.unslice(edit self, tile: Size, corner: Cell, planes_used: Int, extent: Extent) {
+  if @places[tile] == 0 { return }
   planes = @planes[@places[tile] - 1]
   covered = blocks_of(@reached[tile])
-  var bits = [[u64(0); blocks_per_tile]; plane_count]
+  var bits = [[u64(0); blocks_per_tile]; plane_count], occupied: u8 = 0
   for plane in 0..8 { bits[plane] = blocks_of(planes[plane]) }
-  for plane in 8..plane_count_used { bits[plane] = blocks_of(planes[plane]) }
-  for block in 0..blocks_per_tile {
-    var low = [u8(0); block_size], high = [u8(0); block_size]
-    for plane in 0..8 {
-      mask = bits[plane][block]
-      for k in 0..block_size {
-        low[k] = if (mask >> k) & 1 == 1 { low[k] | (u8(1) << plane) } else { low[k] }
-      }
-    }
+  for plane in 8..planes_used { bits[plane] = blocks_of(planes[plane]) }
+  for k in 0..blocks_per_tile {
+    occupied |= if covered[k] != 0 { u8(1) << k } else { 0 }
+  }
 
-    for plane in 8..plane_count_used {
-      (mask, bit) = (bits[plane][block], u8(1) << (plane - 8))
-      for k in 0..block_size {
-        high[k] = if (mask >> k) & 1 == 1 { high[k] | bit } else { high[k] }
-      }
+  while occupied != 0 {
+    block = occupied.trailing_zeros()
+    occupied &= occupied - 1
+    var low = [u8(0); block_size], high = [u8(0); block_size]
+    for plane in 0..8 { set_where(edit low, bits[plane][block], u8(1) << plane) }
+    for plane in 8..planes_used {
+      set_where(edit high, bits[plane][block], u8(1) << (plane - 8))
     }
 
     mask = covered[block]
-    edit marks = @bands[block / blocks_across][place * blocks_across + block % blocks_across]
+    edit marks = @band[@destinations.size]
     for k in 0..block_size {
-      marks[k] = if (mask >> k) & 1 == 1 {
-        ((u16(high[k]) << 8) | u16(low[k])) +% 1
-      } else {
-        no_distance
-      }
+      steps = ((u16(high[k]) << 8) | u16(low[k])) +% 1
+      marks[k] = if (mask >> k) & 1 == 1 { steps } else { no_distance }
     }
+
+    at = corner.moved(block % 4 * block_side, block / 4 * block_side)
+    @destinations.push(extent.block_of(at) else panic("the area holds the whole field"))
+  }
+}
+
+inline fn set_where(edit bytes: [u8; block_size], mask: u64, bit: u8) {
+  for k in 0..block_size {
+    bytes[k] = if (mask >> k) & 1 == 1 { bytes[k] | bit } else { bytes[k] }
   }
 }

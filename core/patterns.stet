@@ -91,7 +91,11 @@ pub simd fn Patterns.pack(edit self, all_marks: [Marks], edit blocks: List<Block
   }
 
   for index, edit block in blocks[first..] {
-    if block.base >= no_distance { continue }
+    if block.base >= no_distance {
+      block = empty_block
+      continue
+    }
+
     number = @acquire(index)
     (block.low, block.high) = (u16.wrap(number), u16(number >> 16))
   }

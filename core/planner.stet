@@ -46,9 +46,10 @@ pub type Planner {
   pub readonly agents: List<Agent> = [],
   draft: Draft,
   signals: Signals = Signals(),
-  // These three are scratch space.
+  // These four are scratch space.
   reach: Reach = Reach(),
   trail: List<Cell> = [],
+  gains: List<i8> = [],
   conflicts: List<Conflict> = [],
   // It only breaks ties, and has a fixed seed so that a game can be replayed.
   rng: random.Rng = random.new(0),
@@ -108,7 +109,7 @@ pub fn Planner.plan(edit self, allowance: Work) -> Work {
   @searches_left = allowance.searches
   for _ in 0..@agents.size {
     if @searches_left == 0 { break }
-    worker = @next_in_turn % @agents.size
+    worker = if @next_in_turn < @agents.size { @next_in_turn } else { @next_in_turn % @agents.size }
     has_whole_allowance = @searches_left == allowance.searches
     if @needs_route(worker) { @refresh(worker) }
 
@@ -122,15 +123,28 @@ pub fn Planner.plan(edit self, allowance: Work) -> Work {
 
 // Moves everyone by one tick, and returns those who have just arrived or become stuck.
 pub fn Planner.advance(edit self, patience: Patience) -> List<(Size, News)> {
+  // The fields are read in loops of their own, where their waits for memory can overlap.
+  @gains.clear()
+  for worker, agent in @agents {
+    if agent.goal is some(goal) { @atlas.field_to(goal).prefetch(@schedule.routes[worker][1]) }
+  }
+
+  for worker, agent in @agents {
+    (from, to) = (@position(worker), @schedule.routes[worker][1])
+    @gains.push(
+      if agent.goal is some(goal) and from != to { i8(@gain_toward(goal, from, to)) } else { 0 }
+    )
+  }
+
   var news = List<(Size, News)>()
   for worker in 0..@agents.size {
     (from, to) = (@position(worker), @schedule.routes[worker][1])
-    @follow_errand(worker, from, to)
+    if @agents[worker].errand is not none { @follow_errand(worker, from, to) }
     goal = @agents[worker].goal else continue
     if to == goal.cell {
       @set_goal(worker, none)
       news.push((worker, :arrived))
-    } else if @agents[worker].record(@gain_toward(goal, from, to), patience) {
+    } else if @agents[worker].record(@gains[worker], patience) {
       news.push((worker, :stuck))
     }
   }
@@ -238,6 +252,7 @@ fn Planner.polite_try(
   limits: Limits,
 ) -> Plan? {
   heading = @heading(worker, start)
+  if heading is some(goal) { @atlas.field_to(goal).prefetch_around(start) }
   visit = if limits.closed is none { heading?.cell } else { none }
   has_route = @take_search()
     and @atlas.search_without(
@@ -258,7 +273,7 @@ fn Planner.polite_try(
 
 fn Planner.route_toward(edit self, heading: Goal?, stride: Tick) -> Route {
   end = @end_toward(heading, stride) else @nearest_end()
-  @reach.trace(end, @schedule.reserved, @schedule.reserved)
+  @reach.trace(end, @schedule.reserved)
 }
 
 // Picks the end that's nearest to the goal, of those that are at most a stride away.

@@ -156,7 +156,7 @@ fn Planner.forced_route(
         floor => @reach.spread(floor, @draft.pinned, start, visit, limits.first_steps),
       ) {
     end = @end_toward(heading, stride) else @end_toward_room()
-    found = @reach.trace(end, @draft.pinned, @schedule.reserved)
+    found = @reach.trace_shunning(end, @draft.pinned, @schedule.reserved)
     var is_allowed = true
     @schedule.list_conflicts(found, edit @conflicts)
     for Conflict { worker, tick: _ } in @conflicts {
@@ -175,6 +175,6 @@ fn Planner.forced_route(
 // there does the same, so in a crush a chain of workers each moves up by one.
 fn Planner.end_toward_room(edit self) -> Cell {
   room = @reach.soonest_vacant_end(@schedule.reserved, @rng.next()) else return @nearest_end()
-  way = @reach.trace(room, @draft.pinned, @schedule.reserved)
+  way = @reach.trace_shunning(room, @draft.pinned, @schedule.reserved)
   way.first_where(at => @reach.has(horizon, at)) else panic("the room itself is an end")
 }

@@ -97,7 +97,10 @@ fn Planner.judge_way_in(
   plan.closed = at
 
   // A worker that was driven out over the entrance can't be kept off it.
-  if plan.cells.find(at) == tick { plan.trespass = plan.trespass else Trespass { cell: at } }
+  if tick <= horizon and ticks_on(plan.cells, at).trailing_zeros() == tick {
+    plan.trespass = plan.trespass else Trespass { cell: at }
+  }
+
   false
 }
 

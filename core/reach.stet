@@ -404,8 +404,27 @@ inline fn word_of(x: Int, y: Int) -> Word {
 
 // Traces a route back from an end, through the reservations that the spread was given. It waits
 // wherever it can, which going backward means that the worker sets off early and never puts off its
-// steps from one refresh to the next. Given a choice of steps, it avoids `shunned` cells too.
-pub fn Reach.trace(self, end: Cell, reserved: Reservations, shunned: Reservations) -> Route {
+// steps from one refresh to the next.
+pub fn Reach.trace(self, end: Cell, reserved: Reservations) -> Route {
+  @trace_back(end, reserved, (_, _) => false)
+}
+
+// Like `trace`, but given a choice of steps it avoids the cells that are taken in `shunned` too.
+pub fn Reach.trace_shunning(
+  self,
+  end: Cell,
+  reserved: Reservations,
+  shunned: Reservations,
+) -> Route {
+  @trace_back(end, reserved, (tick, cell) => shunned.has(tick, cell))
+}
+
+inline fn Reach.trace_back(
+  self,
+  end: Cell,
+  reserved: Reservations,
+  is_shunned: fn(Tick, Cell) -> Bool,
+) -> Route {
   require @has(horizon, end)
 
   var cells = @given, to = end
@@ -417,7 +436,7 @@ pub fn Reach.trace(self, end: Cell, reserved: Reservations, shunned: Reservation
       (dx, dy) = step_back(patch, x, y, (dx, dy) => {
         from = to.moved(dx, dy)
         if reserved.is_border_crossed(tick + 1, to, dx, dy) { return :barred }
-        if shunned.has(tick, from) { :shunned } else { :clear }
+        if is_shunned(tick, from) { :shunned } else { :clear }
       })
 
       (x, y, to) = (x + dx, y + dy, to.moved(dx, dy))

@@ -76,7 +76,7 @@ test "the spread finds the plain version's cells, and a traced route is free" (s
     expect lasts == not expected.is_empty()
     if not lasts { continue }
     end = reach.best_end(horizon, rng.next(), _ => [1; 64]) else panic("it lasts")
-    traced = reach.trace(end, reserved, reserved)
+    traced = reach.trace(end, reserved)
     expect traced[0] == start and traced[horizon] == end
     expect not routes.any(other => collide(traced, other))
     for tick in 1..=horizon {
@@ -93,7 +93,7 @@ test "a worker in a corridor ducks into a niche, and is lost without one" {
   reserved.book(walk(6, 0, "wwwwww"))
   expect reach.spread(floor, reserved, Cell(1, 0), none) == has_niche
   if has_niche {
-    expect reach.trace(Cell(4, 0), reserved, reserved) == walk(1, 0, "es..nee")
+    expect reach.trace(Cell(4, 0), reserved) == walk(1, 0, "es..nee")
   }
 }
 
@@ -103,14 +103,14 @@ test "a worker steps on a goal that another will keep, but only if it can get aw
   var reach = Reach(), reserved = Reservations(20, 2)
   reserved.book(walk(distance, 0, "w".repeat(distance)))
   expect reach.spread(floor, reserved, Cell(3, 1), Cell(0, 0))
-  expect reach.trace(Cell(3, 1), reserved, reserved).has(Cell(0, 0)) == can_visit
+  expect reach.trace(Cell(3, 1), reserved).has(Cell(0, 0)) == can_visit
 }
 
 test "a route begins with the steps that it's given, though there's a shorter one" {
   floor = floor_where(9, 3, (_, _) => true)
   var reach = Reach(), reserved = Reservations(9, 3)
   expect reach.spread(floor, reserved, Cell(0, 0), Cell(3, 1), walk(0, 0, "sse")[1..=3])
-  expect reach.trace(Cell(3, 1), reserved, reserved)[..=3] == walk(0, 0, "sse")[..=3]
+  expect reach.trace(Cell(3, 1), reserved)[..=3] == walk(0, 0, "sse")[..=3]
   expect reach.has(6, Cell(3, 1)) and not reach.has(5, Cell(3, 1))
 }
 
