@@ -14,6 +14,11 @@ import ./route { horizon }
 // The tiles to work on are chosen once for this many rings.
 const rings_per_round = 8
 
+// Where rings have fewer cells than this, as along one corridor, a survey is faster. A flood gives
+// up once that has gone on for long enough to matter.
+const narrow_ring = 3
+const longest_narrow = 256
+
 // A tile's cells before a round, and after each of its rings.
 type History = [Tile; rings_per_round + 1]
 
@@ -61,7 +66,7 @@ pub fn Flood.new(floor: Bitboard) -> Flood {
 }
 
 // Finds what `Survey.begin` would go on to, for `field` to collect. Returns none if it would cover
-// more than the given number of cells, or be too long to be exact.
+// more than the given number of cells, or is better left to a survey.
 pub simd fn Flood.run(
   edit self,
   floor: Bitboard,
@@ -92,7 +97,8 @@ pub simd fn Flood.run(
     @spread_round(floor, count)
     (added, in_last_ring) = @record_round(rings / rings_per_round, stride)
     census.covered += added
-    if census.covered > most_cells { return none }
+    is_narrow = rings >= longest_narrow and census.covered < narrow_ring * rings
+    if census.covered > most_cells or is_narrow { return none }
     if radius is none and @distance_to(floor, wanted) is some(steps) {
       radius = max(least_radius, steps)
     }

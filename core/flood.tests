@@ -9,7 +9,7 @@ test "a flood finds just what a survey does, and bills the same" (seed: u32, is_
   for y in 0..height {
     for x in 0..width {
       is_wall = if is_maze {
-        y % 2 == 1 and x != y / 2 % 2 * (width - 1)
+        y % 5 == 4 and x != y / 5 % 2 * (width - 1)
       } else {
         rng.chance(wall_share)
       }
@@ -42,10 +42,18 @@ test "a flood finds just what a survey does, and bills the same" (seed: u32, is_
   }
 }
 
-test "a way that's too long to be exact is left to a survey" {
-  (length, is_flooded) = each((longest_exact - 50, true), (longest_exact + 50, false))
-  var floor = Bitboard(length, 1)
-  for x in 0..length { floor.add(Cell(x, 0)) }
+test "a way that's too long to be exact, or long and narrow, is left to a survey" {
+  (length, lanes, is_flooded) = each(
+    (longest_exact - 50, 4, true),
+    (longest_exact + 50, 4, false),
+    (200, 1, true),
+    (400, 1, false),
+  )
+  var floor = Bitboard(length, lanes)
+  for x in 0..length {
+    for y in 0..lanes { floor.add(Cell(x, y)) }
+  }
+
   var flood = Flood(floor)
   findings = flood.run(floor, Cell(0, 0), Cell(length - 1, 0), 0, 1_000_000)
   expect findings?.radius == if is_flooded { length - 1 } else { none }

@@ -12,6 +12,11 @@ const wall: u16 = u16.max_value()
 // Copying this many marks takes about as long as measuring one cell.
 const copies_per_cell = 16
 
+// Rings of these sizes are faster without branches. A smaller one isn't worth setting up for, and a
+// larger one has long straight stretches, which branches predict.
+const smallest_ragged_ring = 6
+const largest_ragged_ring = 400
+
 pub type Survey {
   width: Side,
   height: Side,
@@ -129,21 +134,31 @@ pub fn Survey.work(
       count = min(job.frontier_size, allowance)
       batch = @frontier[job.frontier_size - count..job.frontier_size]
       mark = u16(job.distance % longest_exact)
-      @fresh.grow_to(count, 0)
       edit next = @next[job.next_size..]
-      job.next_size += expand(
-        edit @marks,
-        @stride,
-        @steps,
-        batch,
-        mark,
-        edit @fresh[..count],
-        edit next,
-      )
+      if smallest_ragged_ring <= count <= largest_ragged_ring {
+        @fresh.grow_to(count, 0)
+        edit fresh = @fresh[..count]
+        job.next_size += expand_in_passes(
+          edit @marks,
+          @stride,
+          @steps,
+          batch,
+          mark,
+          edit fresh,
+          edit next,
+        )
+      } else {
+        job.next_size += expand(edit @marks, @stride, batch, mark, edit next)
+      }
+
       job.frontier_size -= count
       allowance -= count
     } else {
-      @end_ring(edit job)
+      if job.next_size < smallest_ragged_ring {
+        @hurry_through_small_rings(edit job, edit allowance)
+      }
+
+      if allowance > 0 { @end_ring(edit job) }
     }
   }
 
@@ -185,8 +200,34 @@ pub fn Bill.pay(edit self, edit allowance: Size) -> Bool {
 }
 
 // Marks the unmeasured neighbors of some cells, lists them in `next`, and returns their number.
-// Done in one pass, each mark would wait to see where the last cell was listed.
-simd fn expand(
+inline fn expand(
+  edit marks: [u16],
+  stride: u32,
+  cells: [u32],
+  mark: u16,
+  edit next: [u32],
+) -> Size {
+  var count: Size = 0
+  for cell in cells {
+    add_if_new(edit marks, cell - stride, mark, edit next, edit count)
+    add_if_new(edit marks, cell - 1, mark, edit next, edit count)
+    add_if_new(edit marks, cell + 1, mark, edit next, edit count)
+    add_if_new(edit marks, cell + stride, mark, edit next, edit count)
+  }
+
+  count
+}
+
+inline fn add_if_new(edit marks: [u16], at: u32, mark: u16, edit next: [u32], edit count: Size) {
+  if marks[at] != unmeasured { return }
+  marks[at] = mark
+  next[count] = at
+  count += 1
+}
+
+// The same without branches. Done in one pass, each mark would wait to see where the last cell was
+// listed.
+simd fn expand_in_passes(
   edit marks: [u16],
   stride: u32,
   steps: Steps,
@@ -224,9 +265,39 @@ inline fn visit(edit marks: [u16], at: Int, mark: u16) -> u8 {
   u8(Int(found == unmeasured))
 }
 
+// Does what `end_ring` and `expand` would in turn, for as long as the rings are small and nothing
+// else happens. Along a corridor, going back to `work` for each would take most of the time.
+fn Survey.hurry_through_small_rings(edit self, edit job: Job, edit allowance: Size) {
+  claim allowance <= old allowance
+
+  var ring = [u32(0); 4 * smallest_ragged_ring], next = [u32(0); 4 * smallest_ragged_ring]
+  var size = job.next_size, distance = job.distance, census = job.census, left = allowance
+  ring[..size].copy_from(@next[..size])
+
+  // Position 0 is always a wall.
+  wanted = job.wanted.map(cell => @index_of(cell)) else 0
+  last = if job.wanted is none { job.radius + horizon } else { Int.max_value() }
+  stride = @stride
+  edit marks = @marks[..]
+  while 0 < size < smallest_ragged_ring
+      and size <= left
+      and distance < last
+      and marks[wanted] >= no_distance {
+    census = Census { covered: census.covered + size, farthest: distance, at_farthest: size }
+    left -= size
+    distance += 1
+    size = expand(edit marks, stride, ring[..size], u16(distance % longest_exact), edit next)
+    for index in 0..size { ring[index] = next[index] }
+  }
+
+  @next.grow_to(size, 0)
+  @next[..size].copy_from(ring[..size])
+  (job.next_size, job.distance, job.census, allowance) = (size, distance, census, left)
+}
+
 // Every cell at the job's distance has been marked, so it either goes one farther or starts to
 // copy.
-fn Survey.end_ring(edit self, edit job: Job) {
+inline fn Survey.end_ring(edit self, edit job: Job) {
   if job.next_size > 0 {
     covered = job.census.covered + job.next_size
     job.census = Census { covered, farthest: job.distance, at_farthest: job.next_size }
