@@ -3,7 +3,6 @@
 // From all the goals that lie beyond the same doors, a room's distances differ only by a constant.
 // So hundreds of fields share a few patterns for each block, which then stay in the cache.
 
-import hint
 import cpu/simd512
 
 pub const block_side = 8
@@ -154,7 +153,6 @@ inline fn hash_of(pattern: Pattern) -> u32 {
 inline fn Patterns.chain_of(self, hash: u32) -> Int { Int((u64(hash) *% u64(@chains.size)) >> 32) }
 
 fn Patterns.add(edit self, pattern: Pattern, hash: u32) -> u32 {
-  hint.no_inline()
   if @first_free == 0 { @grow() }
   number = @first_free
   @first_free = @uses[number].next
@@ -188,7 +186,6 @@ pub inline fn Patterns.release(edit self, block: Block) {
 }
 
 fn Patterns.free(edit self, number: u32) {
-  hint.no_inline()
   after = replace(edit @uses[number].next, @first_free)
   @first_free = number
   chain = @chain_of(@uses[number].hash)

@@ -82,7 +82,7 @@ pub fn Planner.remove(edit self, worker: Size) {
 
 pub fn Planner.set_wall(edit self, at: Cell, is_wall: Bool) {
   // A worker that's put there for a moment clears the cell of routes.
-  if is_wall { @schedule.remove(@schedule.add(at)) }
+  if is_wall and @schedule.reserved.ticks_taken(at) != 0 { @schedule.remove(@schedule.add(at)) }
   @atlas.set_wall(at, is_wall)
 }
 

@@ -2,7 +2,6 @@
 //
 // All the ticks of one tile are kept together, in a page, which a search reads straight through. A
 // tile gets its page when a route first comes to it.
-import hint
 import cpu/simd512
 import ./bitboard { Tile, Tiling, bit_of, empty_tile, tile_height, tile_width }
 import ./cell { Cell, Side }
@@ -233,7 +232,6 @@ inline fn Reservations.give_page(edit self, tile: Size) {
 }
 
 fn Reservations.add_page(edit self, tile: Size) {
-  hint.no_inline()
   @page_numbers[tile] = u32(@pages.size)
   @pages.push([0; page_size])
   @paged_tiles.push(u32(tile))
