@@ -151,6 +151,7 @@ pub fn Atlas.request(edit self, goal: Goal, from: Cell) {
 pub fn Atlas.measure(edit self, allowance: Size) -> Size {
   claim result <= allowance
 
+  @mender.begin_tick(allowance)
   var left = allowance
   while left > 0 {
     if edit @shortcut is some(shortcut) {

@@ -11,6 +11,9 @@ import ./route { horizon }
 // Mending a cell takes about as long as surveying this many.
 const cost_per_cell = 8
 
+// Looking through this many blocks takes about as long as mending a cell.
+const blocks_per_cell = 4
+
 // Even a field of a few cells is worth this many visits.
 const least_budget = 16
 
@@ -37,7 +40,9 @@ pub type Mender {
   // A cell of each sheet's block.
   pub readonly anchors: List<Cell> = [],
   census: Census = Census {},
+  // How many more cells this repair may visit, and all of those in this tick.
   budget: Int = 0,
+  tick_budget: Int = 0,
   // The rest are scratch space.
   doubtful: List<Cell> = [],
   lost: List<Cell> = [],
@@ -50,9 +55,31 @@ pub fn Mender.new(width: Side, height: Side) -> Mender {
   Mender { extent, places: List.filled(extent.size(), u32(0)) }
 }
 
+// A repair can cost far more than it's billed, as when a wall shuts a goal in and the whole of its
+// field is lost. So a tick's repairs also have a limit of their own.
+pub fn Mender.begin_tick(edit self, allowance: Size) { @tick_budget = budget_for(allowance) }
+
+fn budget_for(cells: Size) -> Int { least_budget + cells / cost_per_cell }
+
 // Leaves the blocks that may have changed in `sheets`. The changes have to include every cell whose
 // wall has come or gone since the field was measured. Returns none where a survey would be better.
-pub simd fn Mender.mend(
+pub fn Mender.mend(
+  edit self,
+  stale: Distances,
+  floor: Bitboard,
+  changes: [Cell],
+  order: Order,
+) -> Findings? {
+  census = try stale.field.census
+  budget = min(budget_for(census.covered), @tick_budget)
+  if budget < changes.size { return none }
+  @start(census, budget - changes.size)
+  findings = @repair(stale, floor, changes, order)
+  @tick_budget -= budget - @budget
+  findings
+}
+
+simd fn Mender.repair(
   edit self,
   stale: Distances,
   floor: Bitboard,
@@ -60,7 +87,6 @@ pub simd fn Mender.mend(
   order: Order,
 ) -> Findings? {
   simd512.enable()
-  @start(try stale.field.census)
   if not floor.has(stale.field.goal) { return none }
   if not order.was_exhaustive and not stale.covers(order.wanted) { return none }
   limit = u16(if order.was_exhaustive { longest_exact - 1 } else { @census.farthest })
@@ -90,7 +116,7 @@ pub simd fn Mender.mend(
   Findings { radius, is_exhaustive: @census.farthest < reach, census: @census }
 }
 
-fn Mender.start(edit self, census: Census) {
+fn Mender.start(edit self, census: Census, budget: Int) {
   for anchor in @anchors { @places[@block_of(anchor)] = 0 }
   @anchors.clear()
   @sheets.clear()
@@ -99,7 +125,7 @@ fn Mender.start(edit self, census: Census) {
   @seeds.clear()
   @queue.clear()
   @census = census
-  @budget = least_budget + census.covered / cost_per_cell
+  @budget = budget
 }
 
 // Forgets the distance of each new wall, and of each cell whose shortest ways all went through one.
@@ -173,6 +199,7 @@ simd fn Mender.spread(edit self, stale: Distances, floor: Bitboard, limit: u16) 
 // Queues the cells at the field's edge, so that it can grow.
 simd fn Mender.seed_rim(edit self, stale: Distances, limit: u16) {
   simd512.enable()
+  @budget -= stale.field.blocks.size / blocks_per_cell
   var rim = replace(edit @queue, [])
   @each_block(stale, (corner, marks) => {
     var found = masks.bitmask_x64(k => marks[k] == limit)
@@ -188,6 +215,7 @@ simd fn Mender.seed_rim(edit self, stale: Distances, limit: u16) {
 
 simd fn Mender.recount_farthest(edit self, stale: Distances) {
   simd512.enable()
+  @budget -= stale.field.blocks.size / blocks_per_cell
   var most = [u16(0); block_size], farthest: u16 = 0, count: Size = 0
   @each_block(stale, (_, marks) => {
     for k in 0..block_size {

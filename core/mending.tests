@@ -59,7 +59,23 @@ test "a wall that only changes a few distances is mended in a few blocks" {
   _ = atlas.measure(100_000)
   atlas.set_wall(wall, true)
   order = Order { wanted: from, radius: 198, was_exhaustive: true }
+  mender.begin_tick(100_000)
   mended = mender.mend(atlas.field_to(goal), atlas.floor, [wall], order)
   expect mended?.census == Census { covered: 9999, farthest: 198, at_farthest: 1 }
   expect mender.sheets.size == 2
+}
+
+test "repairs that come to nothing use up the tick's budget, and then aren't tried" {
+  var atlas = Atlas(100, 100), mender = Mender(100, 100)
+  (goal, from, walls) = (atlas.acquire(Cell(0, 0)), Cell(99, 99), [Cell(1, 0), Cell(0, 1)])
+  atlas.request(goal, from)
+  _ = atlas.measure(100_000)
+  for wall in walls { atlas.set_wall(wall, true) }
+  order = Order { wanted: from, radius: 198, was_exhaustive: true }
+  mender.begin_tick(20_000)
+  for _ in 0..100 {
+    expect mender.mend(atlas.field_to(goal), atlas.floor, walls, order) is none
+  }
+
+  expect -10 <= mender.tick_budget < walls.size
 }
