@@ -15,7 +15,7 @@ import ./patterns { Block, Patterns }
 import ./survey { Bill, Job, Survey }
 import ./terrain { Terrain }
 
-// A field that has missed more changes than this is surveyed again.
+// A field that has missed more changes than this is measured afresh.
 const remembered_changes = 256
 
 pub type Atlas {

@@ -125,9 +125,10 @@ const bias = horizon + 1
 
 inline fn biased_gain(from: u8, to: u8) -> u8 { (from -% to +% bias) & (modulus - 1) }
 
-pub proof fn marks_lose_nothing(from: Size, to: Size) {
+pub proof fn marks_lose_nothing(from: Size, to: Size, from_mark: u8, to_mark: u8) {
   require -horizon <= from - to <= horizon
-  claim biased_gain(u8(from % modulus), u8(to % modulus)) == from - to + bias
+  require from_mark % modulus == from % modulus, to_mark % modulus == to % modulus
+  claim biased_gain(from_mark, to_mark) == from - to + bias
 }
 
 pub fn Distances.next_step(self, from: Cell) -> Cell? {

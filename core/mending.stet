@@ -1,5 +1,5 @@
 // Brings a field up to date after walls have changed, by visiting only the cells whose distances
-// change. The result is just what a new survey would give, and usually takes a hundredth as long.
+// change. The result is just what a new survey would give, in a small part of the time.
 import masks
 import cpu/simd512
 import ./bitboard { Bitboard }
@@ -62,7 +62,7 @@ pub fn Mender.begin_tick(edit self, allowance: Size) { @tick_budget = budget_for
 fn budget_for(cells: Size) -> Int { least_budget + cells / cost_per_cell }
 
 // Leaves the blocks that may have changed in `sheets`. The changes have to include every cell whose
-// wall has come or gone since the field was measured. Returns none where a survey would be better.
+// wall has come or gone since the field was measured. Returns none if it's better measured afresh.
 pub fn Mender.mend(
   edit self,
   stale: Distances,

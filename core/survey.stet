@@ -9,7 +9,7 @@ import ./route { horizon }
 const unmeasured = no_distance
 const wall: u16 = u16.max_value()
 
-// Copying this many marks takes about as long as measuring one cell.
+// Copying this many marks is charged as measuring one cell.
 const copies_per_cell = 16
 
 // Rings of these sizes are faster without branches. A smaller one isn't worth setting up for, and a
