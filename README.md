@@ -51,10 +51,12 @@ You can change `crowd.options` between ticks, and `crowd.last_work` says how muc
 | `searches_per_tick` | 512 | Each walking worker takes one search every 8 ticks, or a few at a busy corridor. Moving others aside takes about two for each worker involved, all in one tick, so below 16 or so a file of workers may never be moved |
 | `cells_per_tick` | 200,000 | A new goal's distances are measured outward until they pass its worker, who waits till then. To set hundreds off at once on a large map, raise this for that tick |
 
-Outside the allowance, a tick does a little bookkeeping for each worker.
+Outside the allowance, a tick does a little bookkeeping for each worker. Cells are counted as a plain breadth-first search would measure them, though most fields are found in a faster way. If a wall changes or a goal is dropped while such a field is only partly paid for, that call runs the plain search after all, which takes at most one tick's cells.
 
 ## How it works
-For the present and each of the next 31 ticks, three bitboards hold the reserved cells and the two kinds of crossing (core/reservations.stet). A search spreads a worker's reachable cells through them by shifts, and traces a route back from the end that's nearest to the goal (core/reach.stet). A route's last cell stays reserved for good, which is the worker's safe place to wait.
+For the present and each of the next 31 ticks, three bitboards hold the reserved cells and the two kinds of crossing (core/reservations.stet). A search spreads a worker's reachable cells through them by shifts, in tiles of 32 by 16 cells, and traces a route back from the end that's nearest to the goal (core/reach.stet). A route's last cell stays reserved for good, which is the worker's safe place to wait.
+
+Each goal has a field of distances to it. A new one is flooded by shifts too (core/flood.stet), and after a wall changes only the distances that differ are mended (core/mending.stet). Fields share the blocks that they have in common (core/patterns.stet).
 
 A worker that's held up books a route through idle workers and later waiters, who are routed around it. If any of them would be left with no safe route, the whole change is undone (core/pushing.stet).
 
@@ -67,17 +69,19 @@ These are from bench/main.stet, on one core of a Xeon with AVX-512. Each run is 
 
 | Map | Workers | Searches a tick | Median tick | 99th percentile |
 |-|-:|-:|-:|-:|
-| Rooms, 256 by 256 | 600 | 75 | 0.6 ms | 1.1 ms |
-| The same, with a wall changed every tick | 600 | 55 | 0.9 ms | 1.5 ms |
-| Rooms, 128 by 128 | 1,200 | 508 | 2.5 ms | 4.1 ms |
-| Warehouse aisles, 133 by 61 | 350 | 145 | 0.5 ms | 0.8 ms |
-| Two packed rooms with one door | 170 | 239 | 0.8 ms | 1.4 ms |
+| Rooms, 256 by 256 | 600 | 75 | 0.3 ms | 0.7 ms |
+| The same, with a wall changed every tick | 600 | 55 | 0.45 ms | 0.75 ms |
+| Rooms, 128 by 128 | 1,200 | 508 | 1.0 ms | 1.2 ms |
+| Warehouse aisles, 133 by 61 | 350 | 145 | 0.25 ms | 0.4 ms |
+| Two packed rooms with one door | 170 | 239 | 0.3 ms | 0.5 ms |
 
-The map takes about 25 bytes a cell, counting a margin of 32 cells all around. Each different goal in use takes up to one more byte a cell. A side can be up to 65,472 cells, if you have the memory.
+bench/colony.stet plays two whole games among rooms and corridors, with a wall changed every 10 ticks. 20,000 ticks with 600 workers on 256 by 256 take 8 s, and 5,000 ticks with 1,200 workers on 128 by 128 take 3 s. Its memory peaks at 7 MB. Without AVX-512 they take about a third longer.
+
+The map takes about 3.5 bytes a cell, and 12 more in each tile that a route has ever crossed. Each different goal in use takes a tenth of a byte a cell, and up to 1.5 more for blocks that it shares with no other. A side can be up to 65,472 cells, if you have the memory.
 
 ## What's proved, checked and tested
 **Proved**
-- The shifts that spread one row of cells, and that cut a row out of a bitboard, agree with the rule for a single cell. The loops around them are only tested.
+- The shifts that spread one row of cells in a search agree with the rule for a single cell, also at the sides of a tile. Moving cells between rows, and the loops around them, are only tested.
 - The counter behind stuck reports is never early or late, and doesn't repeat until there's headway. The distances that it's fed are only tested.
 - Of two ranks, the one that has waited longer is higher, and ranks never go in a circle. How they're given out and obeyed is only tested.
 
@@ -87,6 +91,7 @@ The map takes about 25 bytes a cell, counting a margin of 32 cells all around. E
 - No two workers share a cell or swap places, nobody jumps or enters a wall, and a tick keeps to its allowance. The tests include random play that changes the workers, walls, goals and allowance on every tick.
 - With no allowance, workers finish their routes and wait safely.
 - The search, the distances and the stuck reports agree with plain versions.
+- Whole games have the same events, routes and work as on the untuned package, which is kept in tests/plain. A change to a rule has to be made there too.
 - Workers get through doorways, corridors and dead ends, and traffic keeps flowing for thousands of ticks.
 - Crowds at a corridor between rooms take turns of at most 31 ticks, don't meet inside or back out, and don't shut each other out. These tests draw the rooms, the crowds and corridors of 5 to 40 cells.
 - Where corridors join rooms in a ring or a grid, everyone arrives, nobody turns back in a corridor, and nobody waits in a room that no one else comes to. These tests draw the rooms, corridors of 5 to 12 cells, and up to 10 workers.
