@@ -1,6 +1,7 @@
 // What one worker wants, and how it has been getting on.
 import ./atlas { Goal }
 import ./cell { Cell }
+import ./field { Distances }
 import ./progress { Patience, Progress }
 import ./rank { Rank }
 import ./route { Tick, horizon }
@@ -18,6 +19,8 @@ pub data Queue { entrance: Cell, since: Int, has_turn: Bool }
 pub data Agent {
   goal: Goal? = none,
   progress: Progress = Progress(),
+  // The steps that it has taken beyond its field, which count once the field covers it again.
+  unmeasured: List<(Cell, Cell)> = [],
   errand: Errand? = none,
   // The tick from which its route should be refreshed.
   due: Int = 0,
@@ -44,4 +47,11 @@ pub fn Agent.record(edit self, gain: Int, patience: Patience) -> Bool {
   is_newly_stuck = @progress.record(gain, patience)
   if @progress.ticks_without_headway == 0 and edit @rank is some(held) { held.failures = 0 }
   is_newly_stuck
+}
+
+// Counts the unmeasured steps. Any that are still beyond the field went out over its rim and came
+// back to it, so they add up to nothing.
+pub fn Agent.catch_up(edit self, distances: Distances) {
+  for (from, to) in @unmeasured { @progress.count_late(distances.gain(from, to) else 0) }
+  @unmeasured.clear()
 }

@@ -137,10 +137,15 @@ pub inline fn Atlas.field_to(self, goal: Goal) -> Distances {
 
 inline fn Atlas.entry(self, goal: Goal) -> edit Entry { @entries[goal.number] }
 
+// Whether a goal's field covers a cell, or shows that there's no way from there.
+pub inline fn Atlas.is_measured(self, goal: Goal, from: Cell) -> Bool {
+  @entry(goal).is_exhaustive or @field_to(goal).covers(from)
+}
+
 // Asks for an up-to-date field that covers a cell, unless there's no way from there to the goal.
 pub fn Atlas.request(edit self, goal: Goal, from: Cell) {
   if @entry(goal).is_requested { return }
-  is_usable = @entry(goal).is_exhaustive or @field_to(goal).covers(from)
+  is_usable = @is_measured(goal, from)
   if is_usable and not @entry(goal).is_stale { return }
   @entry(goal).is_requested = true
   edit queue = if is_usable { @renewals } else { @needed }

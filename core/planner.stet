@@ -49,7 +49,7 @@ pub type Planner {
   // These four are scratch space.
   reach: Reach = Reach(),
   trail: List<Cell> = [],
-  gains: List<i8> = [],
+  gains: List<i8?> = [],
   conflicts: List<Conflict> = [],
   // It only breaks ties, and has a fixed seed so that a game can be replayed.
   rng: random.Rng = random.new(0),
@@ -132,7 +132,11 @@ pub fn Planner.advance(edit self, patience: Patience) -> List<(Size, News)> {
   for worker, agent in @agents {
     (from, to) = (@position(worker), @schedule.routes[worker][1])
     @gains.push(
-      if agent.goal is some(goal) and from != to { i8(@gain_toward(goal, from, to)) } else { 0 }
+      if agent.goal is some(goal) and from != to {
+        @atlas.field_to(goal).gain(from, to).map(gain => i8(gain))
+      } else {
+        0
+      }
     )
   }
 
@@ -144,7 +148,7 @@ pub fn Planner.advance(edit self, patience: Patience) -> List<(Size, News)> {
     if to == goal.cell {
       @set_goal(worker, none)
       news.push((worker, :arrived))
-    } else if @agents[worker].record(@gains[worker], patience) {
+    } else if @record_step(worker, goal, from, to, patience) {
       news.push((worker, :stuck))
     }
   }
@@ -152,6 +156,24 @@ pub fn Planner.advance(edit self, patience: Patience) -> List<(Size, News)> {
   @schedule.advance()
   @now += 1
   news
+}
+
+// Returns whether the worker has become stuck.
+inline fn Planner.record_step(
+  edit self,
+  worker: Size,
+  goal: Goal,
+  from: Cell,
+  to: Cell,
+  patience: Patience,
+) -> Bool {
+  edit state = @agents[worker]
+  if not state.unmeasured.is_empty() and @atlas.is_measured(goal, from) {
+    state.catch_up(@atlas.field_to(goal))
+  }
+
+  if @gains[worker] is none { state.unmeasured.push((from, to)) }
+  state.record(@gains[worker] else 0, patience)
 }
 
 // Until a way to the goal is known, no step is nearer or farther.

@@ -38,3 +38,14 @@ pub fn Progress.record(edit self, gain: Int, patience: Patience) -> Bool {
   if is_news { @is_stuck = true }
   is_news
 }
+
+// Counts a step of an earlier tick, whose gain wasn't known at the time.
+pub fn Progress.count_late(edit self, gain: Int) {
+  spec is_headway = gain > old @setback
+
+  claim @setback == max(old @setback - gain, 0)
+  claim @ticks_without_headway == if is_headway { 0 } else { old @ticks_without_headway }
+  claim @is_stuck == (old @is_stuck and not is_headway)
+
+  if gain > @setback { self = Progress() } else { @setback -= gain }
+}

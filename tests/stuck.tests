@@ -2,6 +2,7 @@ import crowds { Crowd, Event, Options, Point, Worker }
 import ./helpers { checked_tick, scene }
 
 const first = Worker { id: 0 }
+const second = Worker { id: 1 }
 
 // Returns each event with its tick, counting from 1.
 fn events_in(edit crowd: Crowd, ticks: Int) -> List<(Int, Event)> {
@@ -39,4 +40,65 @@ test "repeating an order doesn't put off the report, and a new goal starts the c
   (goal, ticks) = each((Point(3, 0), 2), (Point(2, 0), 5))
   crowd.send(first, goal)
   expect events_in(edit crowd, 20) == [(ticks, :stuck(first))]
+}
+
+// The first worker drives the second out of the east end of a corridor, far beyond the distances
+// that were measured for it.
+fn driven_back(width: crowds.Side, options: Options) -> Crowd {
+  var crowd = Crowd(width, 3, options)
+  for x in 3..width - 3 {
+    for y in [0, 2] { crowd.add_wall(Point(x, y)) }
+  }
+
+  crowd.send(crowd.add(Point(60, 1)), Point(width - 1, 1))
+  crowd.send(crowd.add(Point(61, 1)), Point(55, 1))
+  crowd
+}
+
+test "a worker that's driven back stays stuck until it's nearer than it began" {
+  var crowd = driven_back(126, Options {})
+  expect events_in(edit crowd, 126).has((100, :stuck(second)))
+  expect crowd.position(second) == Point(61, 1) and crowd.is_stuck(second)
+  _ = checked_tick(edit crowd)
+  expect crowd.position(second) == Point(60, 1) and not crowd.is_stuck(second)
+}
+
+test "lost ground counts in full, however long it goes unmeasured" {
+  (width, starved_until) = each((100, 0), (170, 0), (126, 50), (170, 150), (300, 280))
+  stuck_after = each(1, 70)
+  var crowd = driven_back(width, Options { stuck_after }), nearest = 6, waited = 0
+  for tick in 1..1000 {
+    events = checked_tick(edit crowd)
+    if crowd.goal(second) is none { break }
+    crowd.options.cells_per_tick = if tick < starved_until { 0 } else { 200_000 }
+    at = crowd.position(second)
+    distance = (at.x - 55).abs() + (at.y - 1).abs()
+    waited = if distance < nearest { 0 } else { waited + 1 }
+    nearest = min(nearest, distance)
+    expect events.has(:stuck(second)) == (waited == stuck_after)
+    expect crowd.is_stuck(second) == (waited >= stuck_after)
+  }
+
+  expect crowd.goal(second) is none
+}
+
+test "steps that are taken before a new goal is measured count once it is" {
+  var crowd = scene("..........A{".".repeat(40)}a", Options { stuck_after: 3 })
+  _ = checked_tick(edit crowd)
+  crowd.send(first, Point(0, 0))
+  crowd.options = Options { stuck_after: 3, searches_per_tick: 0, cells_per_tick: 0 }
+  expect events_in(edit crowd, 10) == [(3, :stuck(first))]
+  crowd.options = Options { stuck_after: 3 }
+  expect events_in(edit crowd, 10).is_empty()
+  expect crowd.position(first) == Point(11, 0) and crowd.is_stuck(first)
+  expect events_in(edit crowd, 1).is_empty() and not crowd.is_stuck(first)
+}
+
+test "a worker that walks the long way round a new wall isn't stuck" {
+  var crowd = scene("A.a{".".repeat(20)}\n.{"#".repeat(21)}.\n{".".repeat(23)}")
+  crowd.options = Options { stuck_after: 2, searches_per_tick: 0 }
+  _ = checked_tick(edit crowd)
+  crowd.add_wall(Point(1, 0))
+  crowd.options = Options { stuck_after: 2 }
+  expect events_in(edit crowd, 50) == [(46, :arrived(first))]
 }

@@ -17,6 +17,8 @@ pub data Queue { entrance: Cell, since: Int, has_turn: Bool }
 pub data Agent {
   goal: Cell? = none,
   progress: Progress = Progress(),
+  // The steps that it has taken beyond its field, which count once the field covers it again.
+  unmeasured: List<(Cell, Cell)> = [],
   errand: Errand? = none,
   // The tick from which its route should be refreshed.
   due: Int = 0,

@@ -81,6 +81,8 @@ fn Atlas.entry(self, goal: Cell) -> edit Entry {
   @entries.get(goal) else panic("a goal is acquired before it's used")
 }
 
+pub fn Atlas.is_exhaustive(self, goal: Cell) -> Bool { @entry(goal).is_exhaustive }
+
 // Asks for an up-to-date field that covers a cell, unless there's no way from there to the goal.
 pub fn Atlas.request(edit self, goal: Cell, from: Cell) {
   edit entry = @entry(goal)

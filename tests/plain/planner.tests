@@ -124,6 +124,7 @@ pub fn Planner.advance(edit self, patience: Patience) -> List<(Size, News)> {
     (from, to) = (@position(worker), @schedule.cells_at(1)[worker])
     @follow_errand(worker, from, to)
     goal = @agents[worker].goal else continue
+    @catch_up(worker, goal, from, to)
     if to == goal {
       @set_goal(worker, none)
       news.push((worker, :arrived))
@@ -135,6 +136,19 @@ pub fn Planner.advance(edit self, patience: Patience) -> List<(Size, News)> {
   @schedule.advance()
   @now += 1
   news
+}
+
+// Puts off the steps that the field can't measure, until it covers the worker again.
+fn Planner.catch_up(edit self, worker: Size, goal: Cell, from: Cell, to: Cell) {
+  field = @atlas.field_to(goal)
+  edit state = @agents[worker]
+  if field.covers(from) or @atlas.is_exhaustive(goal) {
+    for (left, entered) in replace(edit state.unmeasured, []) {
+      state.progress.count_late(field.gain(left, entered) else 0)
+    }
+  }
+
+  if from != to and field.gain(from, to) is none { state.unmeasured.push((from, to)) }
 }
 
 // Until a way to the goal is known, no step is nearer or farther.

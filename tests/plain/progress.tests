@@ -27,3 +27,8 @@ pub fn Progress.record(edit self, gain: Int, patience: Patience) -> Bool {
   if is_news { @is_stuck = true }
   is_news
 }
+
+// Counts a step of an earlier tick, whose gain wasn't known at the time.
+pub fn Progress.count_late(edit self, gain: Int) {
+  if gain > @setback { self = Progress() } else { @setback -= gain }
+}
