@@ -77,7 +77,18 @@ pub fn Bitboard.new(width: Side, height: Side) -> Bitboard {
   Bitboard { tiling, tiles: List.filled(tiling.size(), empty_tile) }
 }
 
-pub inline fn Bitboard.has(self, cell: Cell) -> Bool { @word(cell) & bit_of(cell) != 0 }
+// Unlike `has`, this has an answer for every cell.
+pub spec fn Bitboard.holds(self, cell: Cell) -> Bool {
+  opaque
+  @tiles.get(@tiling.tile_of(cell)) is some(tile)
+    and has_bit32(tile[cell.row() % tile_height], cell.column() % tile_width)
+}
+
+pub inline fn Bitboard.has(self, cell: Cell) -> Bool {
+  claim result == @holds(cell)
+
+  @word(cell) & bit_of(cell) != 0
+}
 
 pub inline fn Bitboard.add(edit self, cell: Cell) { @word(cell) |= bit_of(cell) }
 

@@ -30,6 +30,15 @@ pub inline fn Cell.column(self) -> Coordinate { Int(@packed % one_row) }
 
 pub inline fn Cell.row(self) -> Coordinate { Int(@packed / one_row) }
 
+pub spec fn Cell.is_on_map(self, width: Side, height: Side) -> Bool {
+  0 <= @x() < width and 0 <= @y() < height
+}
+
+// How many steps apart two cells would be with no walls.
+pub spec fn Cell.steps_to(self, other: Cell) -> Int {
+  (@x() - other.x()).abs() + (@y() - other.y()).abs()
+}
+
 pub inline fn Cell.moved(self, dx: Int, dy: Int) -> Cell {
   Cell { packed: u32(@packed + dy * one_row + dx) }
 }

@@ -1,5 +1,6 @@
 // A change to several routes that's either kept whole or undone whole. That lets a worker try to
 // move others out of its way, without ever leaving one of them with no safe route.
+import ./bitboard { Bitboard }
 import ./cell { Cell, Side }
 import ./reservations { Reservations }
 import ./route { Route, Tick, Ticks, ticks_on }
@@ -43,7 +44,7 @@ pub fn Draft.lift(edit self, edit booked: Schedule, worker: Size) -> Cell {
 }
 
 // Books and pins a route that's clear of the pinned ones, and displaces everyone in its way.
-pub fn Draft.impose(edit self, edit booked: Schedule, worker: Size, cells: Route) {
+pub fn Draft.impose(edit self, edit booked: Schedule, worker: Size, cells: Route, floor: Bitboard) {
   booked.list_conflicts(cells, edit @conflicts)
   for index in 0..@conflicts.size {
     other = @conflicts[index].worker
@@ -52,7 +53,7 @@ pub fn Draft.impose(edit self, edit booked: Schedule, worker: Size, cells: Route
     _ = @lift(edit booked, other)
   }
 
-  booked.book(worker, cells)
+  booked.book(worker, cells, floor)
   @pinned.book(cells)
 }
 
@@ -95,12 +96,12 @@ pub fn Draft.keep(edit self) {
   @has_bystanders = false
 }
 
-pub fn Draft.undo(edit self, edit booked: Schedule) {
+pub fn Draft.undo(edit self, edit booked: Schedule, floor: Bitboard) {
   for worker in @changed {
     if booked.has_route(worker) { _ = booked.lift(worker) }
   }
 
-  for index, worker in @changed { booked.book(worker, @originals[index]) }
+  for index, worker in @changed { booked.book(worker, @originals[index], floor) }
   @next_to_place = @displaced.size
   @keep()
 }

@@ -1,7 +1,18 @@
 import ./cell { Cell }
-import ./bitboard { Tile }
+import ./bitboard { Bitboard, Tile }
 import ./reservations { Reservations, tile_in }
 import ./route { Route, horizon, standing_at }
+
+pub fn floor_where(width: Int, height: Int, is_floor: fn(Int, Int) -> Bool) -> Bitboard {
+  var floor = Bitboard(width, height)
+  for y in 0..height {
+    for x in 0..width {
+      if is_floor(x, y) { floor.add(Cell(x, y)) }
+    }
+  }
+
+  floor
+}
 
 // Makes a route from steps such as "ee.s", where a period is a wait.
 pub fn walk(x: Int, y: Int, steps: Str) -> Route {

@@ -70,7 +70,7 @@ pub fn Planner.new(width: Side, height: Side) -> Planner {
 
 pub fn Planner.add(edit self, at: Cell) -> Size {
   @agents.push(Agent {})
-  @schedule.add(at)
+  @schedule.add(at, @atlas.floor)
 }
 
 // The last worker takes the removed one's number.
@@ -82,7 +82,10 @@ pub fn Planner.remove(edit self, worker: Size) {
 
 pub fn Planner.set_wall(edit self, at: Cell, is_wall: Bool) {
   // A worker that's put there for a moment clears the cell of routes.
-  if is_wall and @schedule.reserved.ticks_taken(at) != 0 { @schedule.remove(@schedule.add(at)) }
+  if is_wall and @schedule.reserved.ticks_taken(at) != 0 {
+    @schedule.remove(@schedule.add(at, @atlas.floor))
+  }
+
   @atlas.set_wall(at, is_wall)
 }
 
@@ -208,7 +211,7 @@ fn Planner.refresh(edit self, worker: Size) {
     found = Plan { ..@judge(worker, before), closed: found.closed }
   }
 
-  @schedule.book(worker, found.cells)
+  @schedule.book(worker, found.cells, @atlas.floor)
   @announce(worker, found)
 
   // One that's waiting for its field stays due, so that it sets off as soon as that's ready.

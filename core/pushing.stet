@@ -25,7 +25,7 @@ fn Planner.push(edit self, pusher: Size, goal: Goal, delay: Int) {
   if @is_standing_by(pusher) { return }
   outcome = @draft_push(pusher, goal, delay)
   has_met_senior = @draft.has_bystanders
-  if outcome is :done { @draft.keep() } else { @draft.undo(edit @schedule) }
+  if outcome is :done { @draft.keep() } else { @draft.undo(edit @schedule, @atlas.floor) }
 
   should_retry = match outcome {
     :done | :no_better => false
@@ -56,7 +56,7 @@ fn Planner.draft_push(edit self, pusher: Size, goal: Goal, delay: Int) -> Push {
   }
 
   if wanted.trespass is not none or @delay_of(wanted.cells, goal) >= delay { return :no_better }
-  @draft.impose(edit @schedule, pusher, wanted.cells)
+  @draft.impose(edit @schedule, pusher, wanted.cells, @atlas.floor)
 
   var plans: List<(Size, Plan)> = [(pusher, wanted)]
   var first_hemmed_in: Size? = none
@@ -64,7 +64,7 @@ fn Planner.draft_push(edit self, pusher: Size, goal: Goal, delay: Int) -> Push {
     if @polite_plan(worker, start, pusher) is some(found)
         and found.trespass is none
         and not @is_long_sidestep(worker, found.cells) {
-      @schedule.book(worker, found.cells)
+      @schedule.book(worker, found.cells, @atlas.floor)
       plans.push((worker, found))
       continue
     }
@@ -80,7 +80,7 @@ fn Planner.draft_push(edit self, pusher: Size, goal: Goal, delay: Int) -> Push {
       }
     }
 
-    @draft.impose(edit @schedule, worker, escape.cells)
+    @draft.impose(edit @schedule, worker, escape.cells, @atlas.floor)
     plans.push((worker, escape))
 
     // Behind a queue, getting clear often means stopping, and it may be in another corridor.

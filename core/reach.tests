@@ -1,16 +1,5 @@
 import random
-import ./helpers { collide, walk }
-
-fn floor_where(width: Int, height: Int, is_floor: fn(Int, Int) -> Bool) -> Bitboard {
-  var floor = Bitboard(width, height)
-  for y in 0..height {
-    for x in 0..width {
-      if is_floor(x, y) { floor.add(Cell(x, y)) }
-    }
-  }
-
-  floor
-}
+import ./helpers { collide, floor_where, walk }
 
 // The plain version goes a cell at a time, and looks at the routes and not at the boards.
 fn plain_step(floor: Bitboard, routes: [Route], before: Set<Cell>, tick: Int) -> Set<Cell> {

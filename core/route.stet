@@ -1,6 +1,7 @@
 // Where one worker will be at each of the coming ticks.
 import masks
-import ./cell { Cell }
+import ./bitboard { Bitboard }
+import ./cell { Cell, Side, margin }
 
 // This is as far as a worker can walk from the center of a bitboard's window without leaving it.
 pub const horizon = 31
@@ -15,6 +16,17 @@ pub type Route = [Cell; horizon + 1]
 // A set of ticks, with a bit for each.
 pub type Ticks = u32
 
+pub inline fn take_first(edit ticks: Ticks) -> Int {
+  claim if old ticks != 0 { has_bit32(old ticks, result) }
+  claim every tick in 0..32 {
+    has_bit32(ticks, tick) == (tick != result and has_bit32(old ticks, tick))
+  }
+
+  first = ticks.trailing_zeros()
+  ticks &= ticks - 1
+  first
+}
+
 pub inline fn standing_at(cell: Cell) -> Route { [cell; horizon + 1] }
 
 // Vector code works on the packed cells of half a route at a time.
@@ -26,6 +38,8 @@ pub type Half = Int where 0 <= it < 2
 pub const no_lanes: Lanes = [0; lanes]
 
 pub inline fn half_of(cells: Route, half: Half) -> Lanes {
+  claim every k in 0..lanes { result[k] == cells[half * lanes + k].packed }
+
   var packed = no_lanes
   for k in 0..lanes { packed[k] = cells[half * lanes + k].packed }
   packed
@@ -33,6 +47,8 @@ pub inline fn half_of(cells: Route, half: Half) -> Lanes {
 
 // Returns where the step that ends at each tick begins. There's no step at tick 0.
 pub inline fn half_before(cells: Route, half: Half) -> Lanes {
+  claim every k in 0..lanes { result[k] == cells[max(half * lanes + k - 1, 0)].packed }
+
   (first, second) = (half_of(cells, 0), half_of(cells, 1))
   var packed = no_lanes
   if half == 0 {
@@ -65,6 +81,8 @@ pub inline fn ticks_together(a: Route, b: Route) -> Ticks {
 
 // Returns the ticks that end with one route where the other has just been.
 pub inline fn ticks_following(a: Route, b: Route) -> Ticks {
+  claim every tick in 0..32 { has_bit32(result, tick) == (a[tick] == b[max(tick - 1, 0)]) }
+
   ticks_alike(half => half_of(a, half), half => half_before(b, half))
 }
 
@@ -73,6 +91,69 @@ pub inline fn ticks_on(cells: Route, cell: Cell) -> Ticks {
 }
 
 // Returns the ticks that end with a step.
-pub inline fn ticks_moving(cells: Route) -> Ticks { ~ticks_following(cells, cells) }
+pub inline fn ticks_moving(cells: Route) -> Ticks {
+  claim every tick in 0..32 {
+    has_bit32(result, tick) == (tick > 0 and cells[tick] != cells[tick - 1])
+  }
+
+  ~ticks_following(cells, cells)
+}
 
 pub simd fn step_count(cells: Route) -> Size { ticks_moving(cells).count_ones() }
+
+// Whether a route stays on the map, and moves at most one step in each tick.
+pub spec fn is_walk(cells: Route, width: Side, height: Side) -> Bool {
+  (every tick in 0..32 { cells[tick].is_on_map(width, height) })
+    and every tick in 1..32 { cells[tick].steps_to(cells[tick - 1]) <= 1 }
+}
+
+pub spec fn keeps_to(cells: Route, floor: Bitboard) -> Bool {
+  every tick in 0..32 { floor.holds(cells[tick]) }
+}
+
+pub inline fn check_walk(cells: Route, width: Side, height: Side) -> Bool {
+  claim result == is_walk(cells, width, height)
+
+  missteps(cells, 0, width, height) | missteps(cells, 1, width, height) == 0
+}
+
+inline fn missteps(cells: Route, half: Half, width: Side, height: Side) -> u16 {
+  claim (result == 0) == every tick in half * lanes..(half + 1) * lanes {
+    not is_misstep(cells[max(tick - 1, 0)].packed, cells[tick].packed, width, height)
+  }
+
+  (from, to) = (half_before(cells, half), half_of(cells, half))
+  masks.bitmask_x16(k => is_misstep(from[k], to[k], width, height))
+}
+
+inline fn is_misstep(from: u32, to: u32, width: Side, height: Side) -> Bool {
+  spec start = Cell { packed: from }
+  spec end = Cell { packed: to }
+
+  claim if not end.is_on_map(width, height) { result }
+  claim if start.is_on_map(width, height) and end.is_on_map(width, height) {
+    result == (end.steps_to(start) > 1)
+  }
+
+  gap = max(from, to) - min(from, to)
+  (x, y) = ((to & 0xffff) -% margin, (to >> 16) -% margin)
+  (x >= u32(width)) | (y >= u32(height)) | ((gap > 1) & (gap != 1 << 16))
+}
+
+pub inline fn check_floor(cells: Route, floor: Bitboard) -> Bool {
+  claim result == keeps_to(cells, floor)
+
+  var arrivals = ticks_moving(cells) | 1
+  while arrivals != 0 {
+    invariant every tick in 0..32 {
+      has_bit32(arrivals, tick)
+        or floor.holds(cells[tick])
+        or (tick > 0 and cells[tick] == cells[tick - 1])
+    }
+
+    if not floor.has(cells[take_first(edit arrivals)]) { return false }
+  }
+
+  prove every tick in 0..32 { floor.holds(cells[tick]) }
+  true
+}

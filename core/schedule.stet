@@ -3,9 +3,12 @@
 // Workers are numbered from 0, with no gaps.
 import masks
 import cpu/simd512
+import ./bitboard { Bitboard }
 import ./cell { Cell, Side }
 import ./reservations { Reservations }
-import ./route { Route, Tick, horizon, standing_at, ticks_following, ticks_together }
+import ./route {
+  Route, Tick, check_floor, check_walk, horizon, standing_at, ticks_following, ticks_together,
+}
 
 // Stands for a worker whose route is lifted. It's in the margin, where no route goes.
 const nowhere = Cell { packed: 0 }
@@ -14,8 +17,12 @@ const nowhere = Cell { packed: 0 }
 const tags_per_step = 128
 
 pub type Schedule {
+  pub readonly width: Side,
+  pub readonly height: Side,
   pub readonly reserved: Reservations,
   pub readonly routes: List<Route> = [],
+  // Where each worker stood when its route was last lifted.
+  lifted_from: List<Cell> = [],
   // A column for each of the reservations' slots, with a tag for each worker's cell at that tick.
   // Finding who holds a cell is a vector scan of one. A match is only a hint, since a large map's
   // cells share tags, and a lifted route leaves its tags behind.
@@ -31,7 +38,7 @@ inline fn tag_of(cell: Cell) -> u16 { u16.wrap(cell.packed ^ (cell.packed >> 8))
 pub data Conflict { tick: Tick, worker: Size }
 
 pub fn Schedule.new(width: Side, height: Side) -> Schedule {
-  Schedule { reserved: Reservations(width, height) }
+  Schedule { width, height, reserved: Reservations(width, height) }
 }
 
 pub inline fn Schedule.has_route(self, worker: Size) -> Bool { @routes[worker][0] != nowhere }
@@ -39,11 +46,12 @@ pub inline fn Schedule.has_route(self, worker: Size) -> Bool { @routes[worker][0
 // Adds a worker on a cell that nobody is standing on. Routes that would have crossed it are cut
 // short, and then so are those that would run into the workers who stop. It needs no search, and it
 // ends because each cut takes a step out of some route.
-pub fn Schedule.add(edit self, cell: Cell) -> Size {
+pub fn Schedule.add(edit self, cell: Cell, floor: Bitboard) -> Size {
   require not @reserved.has(0, cell)
 
   added = @routes.size
   @routes.push(standing_at(nowhere))
+  @lifted_from.push(cell)
   if @routes.size.round_up(tags_per_step) > @column_size { @widen_columns() }
   var unbooked: List<(Size, Route)> = [(added, standing_at(cell))]
 
@@ -54,7 +62,7 @@ pub fn Schedule.add(edit self, cell: Cell) -> Size {
       unbooked.push((conflict.worker, stopped_before(@lift(conflict.worker), conflict.tick)))
     }
 
-    @book(worker, kept)
+    @book(worker, kept, floor)
   }
 
   added
@@ -91,20 +99,28 @@ fn stopped_before(take cells: Route, tick: Tick) -> Route {
 pub fn Schedule.remove(edit self, worker: Size) {
   _ = @lift(worker)
   @routes.swap_remove(worker)
+  @lifted_from.swap_remove(worker)
   if worker < @routes.size { @tag(worker) }
 }
 
 // Takes a worker's route off the boards. It has to be given one again before the next tick.
 pub simd fn Schedule.lift(edit self, worker: Size) -> Route {
+  require @has_route(worker)
+
   simd512.enable()
+  @lifted_from[worker] = @routes[worker][0]
   @reserved.cancel(@routes[worker])
   replace(edit @routes[worker], standing_at(nowhere))
 }
 
-pub simd fn Schedule.book(edit self, worker: Size, cells: Route) {
+// Every route passes through here, so a bug in planning is a panic and never an unsafe move.
+pub simd fn Schedule.book(edit self, worker: Size, cells: Route, floor: Bitboard) {
   require not @has_route(worker)
 
   simd512.enable()
+  if cells[0] != @lifted_from[worker] { panic("a route doesn't start where its worker stands") }
+  if not check_walk(cells, @width, @height) { panic("a route jumps, or leaves the map") }
+  if not check_floor(cells, floor) { panic("a route enters a wall") }
   @reserved.book(cells)
   @routes[worker] = cells
   @tag(worker)
