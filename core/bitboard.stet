@@ -56,6 +56,8 @@ pub inline fn cell_count(tile: Tile) -> Size {
 pub data Tiling { columns: u16, rows: u16 }
 
 pub fn Tiling.new(width: Side, height: Side) -> Tiling {
+  claim result.spans(width, height)
+
   Tiling {
     columns: u16((width + 2 * margin).ceil_div(tile_width)),
     rows: u16((height + 2 * margin).ceil_div(tile_height)),
@@ -64,8 +66,26 @@ pub fn Tiling.new(width: Side, height: Side) -> Tiling {
 
 pub fn Tiling.size(self) -> Size { Int(@columns) * @rows }
 
+// Any other cell would be taken for one of these, or for none.
+pub spec fn Tiling.covers(self, cell: Cell) -> Bool {
+  cell.column() / tile_width < @columns and cell.row() / tile_height < @rows
+}
+
+pub spec fn Tiling.spans(self, width: Side, height: Side) -> Bool {
+  width + 2 * margin <= @columns * tile_width and height + 2 * margin <= @rows * tile_height
+}
+
 pub inline fn Tiling.tile_of(self, cell: Cell) -> Size {
   cell.row() / tile_height * @columns + cell.column() / tile_width
+}
+
+pub proof fn each_cell_has_its_own_bit(tiling: Tiling, a: Cell, b: Cell) {
+  require tiling.covers(a), tiling.covers(b)
+  claim tiling.tile_of(a) < tiling.size()
+  claim a == b
+    or tiling.tile_of(a) != tiling.tile_of(b)
+    or a.row() % tile_height != b.row() % tile_height
+    or a.column() % tile_width != b.column() % tile_width
 }
 
 pub inline fn bit_of(cell: Cell) -> u32 { u32(1) << (cell.column() % tile_width) }

@@ -64,8 +64,24 @@ pub inline fn half_before(cells: Route, half: Half) -> Lanes {
   packed
 }
 
+// Whether a route is what's left of another a tick later.
+pub spec fn follows_on(cells: Route, before: Route) -> Bool {
+  every tick in 0..32 { cells[tick] == before[min(tick + 1, horizon)] }
+}
+
+// Whether two workers would stand on one cell, or swap places.
+pub spec fn would_collide(a: Route, b: Route) -> Bool {
+  any tick in 0..32 {
+    a[tick] == b[tick] or (tick > 0 and a[tick] == b[tick - 1] and b[tick] == a[tick - 1])
+  }
+}
+
 // Makes a route what it will be a tick later.
-pub inline fn advance(edit cells: Route) { cells.copy_items(1, 0, horizon) }
+pub inline fn advance(edit cells: Route) {
+  claim follows_on(cells, old cells)
+
+  cells.copy_items(1, 0, horizon)
+}
 
 // Returns the ticks at which two routes are the same, given each by its halves.
 pub inline fn ticks_alike(a: fn(Half) -> Lanes, b: fn(Half) -> Lanes) -> Ticks {

@@ -1,13 +1,16 @@
 // Every worker's route, kept in step with the reservations. No two booked routes ever conflict.
 //
 // Workers are numbered from 0, with no gaps.
+part proofs/collisions
+
 import masks
 import cpu/simd512
 import ./bitboard { Bitboard }
 import ./cell { Cell, Side }
-import ./reservations { Reservations }
+import ./reservations { Place, Reservations, crossed, fits, stood_on, takes }
 import ./route {
-  Route, Tick, check_floor, check_walk, horizon, standing_at, ticks_following, ticks_together,
+  Route, Tick, check_floor, check_walk, follows_on, horizon, is_walk, standing_at, ticks_following,
+  ticks_together, would_collide,
 }
 
 // Stands for a worker whose route is lifted. It's in the margin, where no route goes.
@@ -31,6 +34,31 @@ pub type Schedule {
   // By a hash of a cell, the latest worker whose route ended there. In a crush that's usually its
   // holder, so it's tried before a scan.
   resting: List<u32> = [],
+}
+  claim @lifted_from.size == @routes.size and @reserved.tiling.spans(@width, @height)
+  claim every cells in @routes { is_lifted(cells) or is_walk(cells, @width, @height) }
+  claim are_apart(@routes)
+  claim holds_just(@reserved, @routes)
+
+spec fn is_lifted(cells: Route) -> Bool { cells[0] == nowhere }
+
+spec fn are_apart(routes: [Route]) -> Bool {
+  every a in 0..routes.size {
+    every b in 0..routes.size {
+      a == b
+        or is_lifted(routes[a])
+        or is_lifted(routes[b])
+        or not would_collide(routes[a], routes[b])
+    }
+  }
+}
+
+spec fn holds_just(reserved: Reservations, routes: [Route]) -> Bool {
+  every place: Place {
+    reserved.holds(place) == any worker in 0..routes.size {
+      not is_lifted(routes[worker]) and takes(routes[worker], place)
+    }
+  }
 }
 
 inline fn tag_of(cell: Cell) -> u16 { u16.wrap(cell.packed ^ (cell.packed >> 8)) }
@@ -109,6 +137,8 @@ pub simd fn Schedule.lift(edit self, worker: Size) -> Route {
 
   simd512.enable()
   @lifted_from[worker] = @routes[worker][0]
+  prove fits(@routes[worker], @reserved.tiling)
+  proof nobody_shares_with(@routes, worker, @width, @height)
   @reserved.cancel(@routes[worker])
   replace(edit @routes[worker], standing_at(nowhere))
 }
@@ -121,7 +151,9 @@ pub simd fn Schedule.book(edit self, worker: Size, cells: Route, floor: Bitboard
   if cells[0] != @lifted_from[worker] { panic("a route doesn't start where its worker stands") }
   if not check_walk(cells, @width, @height) { panic("a route jumps, or leaves the map") }
   if not check_floor(cells, floor) { panic("a route enters a wall") }
+  prove fits(cells, @reserved.tiling)
   @reserved.book(cells)
+  proof a_free_route_hits_nobody(old @reserved, @routes, cells)
   @routes[worker] = cells
   @tag(worker)
 }
@@ -186,9 +218,13 @@ inline fn Schedule.scan_for(self, tick: Tick, cell: Cell) -> Size {
 
 // Moves every worker one tick along its route, and holds its last cell for one tick more.
 pub simd fn Schedule.advance(edit self) {
+  require every cells in @routes { cells[0] != nowhere }
+  claim every worker in 0..@routes.size { follows_on(@routes[worker], (old @routes)[worker]) }
+
   simd512.enable()
   (first, last) = (@reserved.slot(0) * @column_size, @reserved.slot(horizon) * @column_size)
   @tags.copy_items(last, first, @routes.size)
   @reserved.roll(@routes)
   for edit cells in @routes { route.advance(edit cells) }
+  proof roll_together(old @reserved, @reserved, old @routes, @routes)
 }
