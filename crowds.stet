@@ -8,6 +8,7 @@ pub module
 import ./core/cell { Cell }
 import ./core/planner { Planner }
 import ./core/progress
+import ./core/route { follows_on }
 
 // A map's width or height, from 1 to 65,472 cells.
 pub type Side = cell.Side
@@ -67,6 +68,48 @@ pub type Crowd {
   numbers: Map<Worker, Size> = Map(),
   next_id: Size = 0,
 }
+  claim @planner.is_safe()
+  claim @planner.schedule.width == @width and @planner.schedule.height == @height
+  claim @members.size == @planner.schedule.routes.size
+  claim every number, worker in @members { @numbers.get(worker) == number and worker.id < @next_id }
+  claim every worker, number in @numbers { @members.get(number) == worker }
+  claim every method except [add_wall, remove_wall] {
+    @planner.atlas.floor == old @planner.atlas.floor
+  }
+  // Only a tick moves anyone.
+  claim every method except [tick] {
+    every worker, number in @numbers {
+      if (old @numbers).get(worker) is some(before) {
+        @planner.schedule.position(number) == (old @planner).schedule.position(before)
+      }
+    }
+  }
+  claim every method except [tick] {
+    if fails {
+      identical(@planner, old @planner) and @members == old @members and @next_id == old @next_id
+    }
+  }
+
+// However long two workers go without new plans, their routes keep them apart and on the floor.
+pub proof fn waiting_is_safe(crowd: Crowd, a: Worker, b: Worker, ticks: Size) {
+  require crowd.workers().has(a), crowd.workers().has(b)
+
+  spec now = min(ticks, route.horizon)
+  spec next = min(ticks + 1, route.horizon)
+
+  claim crowd.has_floor_at(crowd.route(a)[now])
+  claim if a != b {
+    crowd.route(a)[now] != crowd.route(b)[now]
+      and (crowd.route(a)[next] != crowd.route(b)[now]
+        or crowd.route(b)[next] != crowd.route(a)[now])
+  }
+}
+
+spec fn Crowd.has_floor_at(self, point: Point) -> Bool {
+  @cell_at(point) is some(at) and @planner.atlas.floor.holds(at)
+}
+
+spec fn steps_between(a: Point, b: Point) -> Int { (a.x - b.x).abs() + (a.y - b.y).abs() }
 
 // Makes a map with no walls and no workers.
 pub fn Crowd.new(width: Side, height: Side, options: Options = Options {}) -> Crowd {
@@ -75,23 +118,41 @@ pub fn Crowd.new(width: Side, height: Side, options: Options = Options {}) -> Cr
 
 // Whether a worker could stand on a point: it's on the map, and isn't a wall.
 pub fn Crowd.is_floor(self, point: Point) -> Bool {
+  claim result == @has_floor_at(point)
+
   @cell_at(point) is some(at) and @planner.atlas.floor.has(at)
 }
 
 // Anyone who was going to cross the cell stops short of it, and is routed again.
 pub fn Crowd.add_wall(edit self, point: Point) fails Refusal {
+  claim if succeeds {
+    every other: Point {
+      @has_floor_at(other) == (other != point and (old self).has_floor_at(other))
+    }
+  }
+
   at = @cell_at(point) else fail :off_map(point)
   if @worker_at(point) is not none { fail :occupied(point) }
   @planner.set_wall(at, true)
 }
 
 pub fn Crowd.remove_wall(edit self, point: Point) fails Refusal {
+  claim if succeeds {
+    every other: Point {
+      @has_floor_at(other) == (other == point or (old self).has_floor_at(other))
+    }
+  }
+
   at = @cell_at(point) else fail :off_map(point)
   @planner.set_wall(at, false)
 }
 
 // Adds an idle worker.
 pub fn Crowd.add(edit self, point: Point) -> Worker fails Refusal {
+  claim if succeeds {
+    @position(result) == point and not (old self).workers().has(result)
+  }
+
   at = @floor_at(point)
   if @worker_at(point) is not none { fail :occupied(point) }
   worker = Worker { id: @next_id }
@@ -122,6 +183,30 @@ pub fn Crowd.stop(edit self, worker: Worker) fails Refusal {
 
 // Plans within the allowance, and then moves each worker by at most one cell.
 pub fn Crowd.tick(edit self) -> List<Event> {
+  // No two workers end up on one cell, or swap places.
+  claim every a in @workers() {
+    every b in @workers() {
+      a == b
+        or (@position(a) != @position(b)
+          and (@position(a), @position(b)) != ((old self).position(b), (old self).position(a)))
+    }
+  }
+
+  // Nobody jumps, enters a wall or leaves the map.
+  claim every worker in @workers() {
+    steps_between((old self).position(worker), @position(worker)) <= 1
+      and @has_floor_at(@position(worker))
+  }
+
+  claim @workers() == (old self).workers()
+
+  // With no new plans, each worker follows its route, and then stays on its last cell.
+  claim if @options.searches_per_tick == 0 {
+    every number, cells in @planner.schedule.routes {
+      follows_on(cells, (old @planner.schedule.routes)[number])
+    }
+  }
+
   allowance = Work { searches: @options.searches_per_tick, cells: @options.cells_per_tick }
   @last_work = @planner.plan(allowance)
   @planner.advance(@options.stuck_after).map(((number, news)) => match news {
@@ -153,10 +238,14 @@ pub fn Crowd.route(self, worker: Worker) -> List<Point> fails Refusal {
 }
 
 pub fn Crowd.worker_at(self, point: Point) -> Worker? {
+  claim every worker in @workers() { (result == worker) == (@position(worker) == point) }
+
   @members[try @planner.schedule.holder(0, try @cell_at(point))]
 }
 
 inline fn Crowd.number_of(self, worker: Worker) -> Size fails Refusal {
+  claim if @numbers.get(worker) is some(number) { succeeds and result == number } else { fails }
+
   // Until workers are removed, the two numberings are the same.
   if @members.get(worker.id) == worker { return worker.id }
   @numbers.get(worker) else fail :unknown_worker(worker)

@@ -69,6 +69,8 @@ data Entry {
 }
 
 pub fn Atlas.new(width: Side, height: Side) -> Atlas {
+  claim result.floor.tiling.spans(width, height)
+
   var floor = Bitboard(width, height)
   for y in 0..height {
     for x in 0..width { floor.add(Cell(x, y)) }
@@ -80,6 +82,14 @@ pub fn Atlas.new(width: Side, height: Side) -> Atlas {
 }
 
 pub fn Atlas.set_wall(edit self, cell: Cell, is_wall: Bool) {
+  claim every other: Cell {
+    if @floor.tiling.covers(cell) and @floor.tiling.covers(other) {
+      @floor.holds(other) == if other == cell { not is_wall } else { (old @floor).holds(other) }
+    }
+  } by {
+    bitboard.each_cell_has_its_own_bit(@floor.tiling, cell, other)
+  }
+
   if @floor.has(cell) != is_wall { return }
   @abandon_shortcut()
   if @changes.size == 2 * remembered_changes { @changes.remove_range(0, remembered_changes) }
@@ -96,9 +106,13 @@ pub fn Atlas.set_wall(edit self, cell: Cell, is_wall: Bool) {
 
 // Runs a search on the floor, as it would be without some of its cells.
 pub fn Atlas.search_without(edit self, barred: [Cell], search: fn(Bitboard) -> Bool) -> Bool {
-  for cell in barred { @floor.remove(cell) }
+  claim @floor == old @floor
+
+  if not barred.all(cell => @floor.has(cell)) { panic("putting a barred wall back would open it") }
+  @floor.remove_all(barred)
   is_found = search(@floor)
-  for cell in barred { @floor.add(cell) }
+  @floor.add_all(barred)
+  proof bitboard.same_bits_make_the_same_board(@floor, old @floor)
   is_found
 }
 

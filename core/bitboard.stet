@@ -79,18 +79,24 @@ pub inline fn Tiling.tile_of(self, cell: Cell) -> Size {
   cell.row() / tile_height * @columns + cell.column() / tile_width
 }
 
+pub spec fn Tiling.share_a_bit(self, a: Cell, b: Cell) -> Bool { @bit_for(a) == @bit_for(b) }
+
+spec data Bit { tile: Int, row: Int, column: Int }
+
+spec fn Tiling.bit_for(self, cell: Cell) -> Bit {
+  Bit { tile: @tile_of(cell), row: cell.row() % tile_height, column: cell.column() % tile_width }
+}
+
 pub proof fn each_cell_has_its_own_bit(tiling: Tiling, a: Cell, b: Cell) {
   require tiling.covers(a), tiling.covers(b)
   claim tiling.tile_of(a) < tiling.size()
-  claim a == b
-    or tiling.tile_of(a) != tiling.tile_of(b)
-    or a.row() % tile_height != b.row() % tile_height
-    or a.column() % tile_width != b.column() % tile_width
+  claim tiling.share_a_bit(a, b) == (a == b)
 }
 
 pub inline fn bit_of(cell: Cell) -> u32 { u32(1) << (cell.column() % tile_width) }
 
 pub type Bitboard { pub readonly tiling: Tiling, pub readonly tiles: List<Tile> }
+  claim @tiles.size == @tiling.size()
 
 pub fn Bitboard.new(width: Side, height: Side) -> Bitboard {
   tiling = Tiling(width, height)
@@ -100,8 +106,13 @@ pub fn Bitboard.new(width: Side, height: Side) -> Bitboard {
 // Unlike `has`, this has an answer for every cell.
 pub spec fn Bitboard.holds(self, cell: Cell) -> Bool {
   opaque
-  @tiles.get(@tiling.tile_of(cell)) is some(tile)
-    and has_bit32(tile[cell.row() % tile_height], cell.column() % tile_width)
+  @is_set(@tiling.bit_for(cell))
+}
+
+spec fn Bitboard.is_set(self, bit: Bit) -> Bool {
+  0 <= bit.tile < @tiles.size
+    and 0 <= bit.row < tile_height
+    and has_bit32(@tiles[bit.tile][bit.row], bit.column)
 }
 
 pub inline fn Bitboard.has(self, cell: Cell) -> Bool {
@@ -110,9 +121,74 @@ pub inline fn Bitboard.has(self, cell: Cell) -> Bool {
   @word(cell) & bit_of(cell) != 0
 }
 
-pub inline fn Bitboard.add(edit self, cell: Cell) { @word(cell) |= bit_of(cell) }
+pub inline fn Bitboard.add(edit self, cell: Cell) {
+  claim every bit: Bit {
+    @is_set(bit) == ((old self).is_set(bit) or bit == @tiling.bit_for(cell))
+  }
 
-pub inline fn Bitboard.remove(edit self, cell: Cell) { @word(cell) &= ~bit_of(cell) }
+  @word(cell) |= bit_of(cell)
+}
+
+pub inline fn Bitboard.remove(edit self, cell: Cell) {
+  claim every bit: Bit {
+    @is_set(bit) == ((old self).is_set(bit) and bit != @tiling.bit_for(cell))
+  }
+
+  @word(cell) &= ~bit_of(cell)
+}
+
+pub inline fn Bitboard.add_all(edit self, cells: [Cell]) {
+  claim every bit: Bit {
+    @is_set(bit) == ((old self).is_set(bit) or any cell in cells { bit == @tiling.bit_for(cell) })
+  }
+
+  for done, cell in cells {
+    invariant every bit: Bit {
+      @is_set(bit)
+        == ((old self).is_set(bit) or any k in 0..done { bit == @tiling.bit_for(cells[k]) })
+    }
+
+    @add(cell)
+  }
+}
+
+pub inline fn Bitboard.remove_all(edit self, cells: [Cell]) {
+  claim every bit: Bit {
+    @is_set(bit)
+      == ((old self).is_set(bit) and not any cell in cells { bit == @tiling.bit_for(cell) })
+  }
+
+  for done, cell in cells {
+    invariant every bit: Bit {
+      @is_set(bit)
+        == ((old self).is_set(bit) and not any k in 0..done { bit == @tiling.bit_for(cells[k]) })
+    }
+
+    @remove(cell)
+  }
+}
+
+pub proof fn same_bits_make_the_same_board(a: Bitboard, b: Bitboard) {
+  require a.tiling == b.tiling, a.tiles.size == b.tiles.size
+  require every bit: Bit { a.is_set(bit) == b.is_set(bit) }
+  claim a == b
+
+  prove every tile in 0..a.tiles.size { a.tiles[tile] == b.tiles[tile] } by {
+    prove every row in 0..tile_height { a.tiles[tile][row] == b.tiles[tile][row] } by {
+      prove every column in 0..32 {
+        has_bit32(a.tiles[tile][row], column) == has_bit32(b.tiles[tile][row], column)
+      } by {
+        prove a.is_set(Bit { tile, row, column }) == b.is_set(Bit { tile, row, column })
+      }
+
+      same_bits_make_the_same_row(a.tiles[tile][row], b.tiles[tile][row])
+    }
+  }
+}
+
+proof fn same_bits_make_the_same_row(a: u32, b: u32) {
+  claim if every column in 0..32 { has_bit32(a, column) == has_bit32(b, column) } { a == b } by bits
+}
 
 inline fn Bitboard.word(self, cell: Cell) -> edit u32 {
   @tiles[@tiling.tile_of(cell)][cell.row() % tile_height]

@@ -4,7 +4,7 @@ import ./bitboard { Bitboard }
 import ./cell { Cell, Side }
 import ./reservations { Reservations }
 import ./route { Route, Tick, Ticks, ticks_on }
-import ./schedule { Conflict, Schedule }
+import ./schedule { Conflict, Schedule, is_lifted }
 
 pub type Draft {
   // The routes that this change may not disturb. A search against these boards alone finds a way
@@ -21,6 +21,25 @@ pub type Draft {
   // Scratch space.
   conflicts: List<Conflict> = [],
 }
+  claim @next_to_place <= @displaced.size and @originals.size == @changed.size
+
+// Whether each worker that has no route will get one, whether the change is kept or undone. One may
+// be in hand, and the others are waiting to be placed.
+pub spec fn Draft.accounts_for(self, booked: Schedule, in_hand: Size?) -> Bool {
+  every worker in 0..booked.routes.size {
+    if is_lifted(booked.routes[worker]) {
+      @changed.has(worker)
+        and (in_hand == worker
+          or any index in @next_to_place..@displaced.size { @displaced[index] == worker })
+    }
+  }
+}
+
+pub spec fn Draft.can_undo(self, booked: Schedule) -> Bool {
+  every worker in 0..booked.routes.size {
+    @changed.has(worker) or not is_lifted(booked.routes[worker])
+  }
+}
 
 pub fn Draft.new(width: Side, height: Side) -> Draft {
   Draft { pinned: Reservations(width, height) }
@@ -34,6 +53,16 @@ pub fn Draft.pin_bystander(edit self, booked: Schedule, worker: Size) {
 
 // Lifts a worker's route, and returns where it stands.
 pub fn Draft.lift(edit self, edit booked: Schedule, worker: Size) -> Cell {
+  claim @changed == if (old @changed).has(worker) { old @changed } else { old @changed + [worker] }
+  claim @originals
+    == if (old @changed).has(worker) {
+      old @originals
+    } else {
+      old @originals + [(old booked.routes)[worker]]
+    }
+
+  claim booked.is_lift_of(old booked, worker)
+
   cells = booked.lift(worker)
   if not @changed.has(worker) {
     @changed.push(worker)
@@ -45,8 +74,13 @@ pub fn Draft.lift(edit self, edit booked: Schedule, worker: Size) -> Cell {
 
 // Books and pins a route that's clear of the pinned ones, and displaces everyone in its way.
 pub fn Draft.impose(edit self, edit booked: Schedule, worker: Size, cells: Route, floor: Bitboard) {
+  proved require @accounts_for(booked, worker)
+  claim @accounts_for(booked, none) and booked.is_replan_of(old booked, floor)
+
   booked.list_conflicts(cells, edit @conflicts)
   for index in 0..@conflicts.size {
+    invariant @accounts_for(booked, worker) and booked.is_replan_of(old booked, floor)
+
     other = @conflicts[index].worker
     @displaced.push(other)
     @displaced_routes.push(booked.routes[other])
@@ -97,11 +131,35 @@ pub fn Draft.keep(edit self) {
 }
 
 pub fn Draft.undo(edit self, edit booked: Schedule, floor: Bitboard) {
+  proved require @can_undo(booked)
+  claim booked.is_whole() and booked.is_replan_of(old booked, floor)
+  claim every index, worker in old @changed { booked.routes.get(worker) == (old @originals)[index] }
+  claim every worker, cells in booked.routes {
+    (old @changed).has(worker) or cells == (old booked.routes)[worker]
+  }
+
   for worker in @changed {
+    invariant booked.is_replan_of(old booked, floor)
+    invariant every other, cells in booked.routes {
+      @changed.has(other) or cells == (old booked.routes)[other]
+    }
+
     if booked.has_route(worker) { _ = booked.lift(worker) }
   }
 
-  for index, worker in @changed { booked.book(worker, @originals[index], floor) }
+  for index, worker in @changed {
+    invariant booked.is_replan_of(old booked, floor)
+    invariant every other, cells in booked.routes {
+      @changed.has(other) or cells == (old booked.routes)[other]
+    }
+
+    invariant every done in 0..index {
+      booked.routes.get(@changed[done]) == @originals[done] and not is_lifted(@originals[done])
+    }
+
+    booked.book(worker, @originals[index], floor)
+  }
+
   @next_to_place = @displaced.size
   @keep()
 }

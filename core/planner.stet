@@ -9,7 +9,7 @@ import ./draft { Draft }
 import ./progress { Patience }
 import ./rank { Rank }
 import ./reach { Reach }
-import ./route { Route, Tick, Ticks, horizon, step_count, ticks_on }
+import ./route { Route, Tick, Ticks, follows_on, horizon, step_count, ticks_on }
 import ./schedule { Conflict, Schedule }
 import ./signals { Corridor, Signals }
 import ./terrain { Scenery }
@@ -59,8 +59,20 @@ pub type Planner {
   searches_allowed: Size = 0,
   searches_left: Size = 0,
 }
+  claim every method except [set_wall] { @atlas.floor == old @atlas.floor }
+
+// What holds between calls, besides the schedule's own claims: every worker has a route, and it
+// keeps off the walls.
+pub spec fn Planner.is_safe(self) -> Bool {
+  @schedule.is_whole()
+    and @schedule.is_on(@atlas.floor)
+    and @atlas.floor.tiling.spans(@schedule.width, @schedule.height)
+}
 
 pub fn Planner.new(width: Side, height: Side) -> Planner {
+  claim result.is_safe() and result.schedule.routes.is_empty()
+  claim result.schedule.width == width and result.schedule.height == height
+
   Planner {
     atlas: Atlas(width, height),
     schedule: Schedule(width, height),
@@ -69,6 +81,13 @@ pub fn Planner.new(width: Side, height: Side) -> Planner {
 }
 
 pub fn Planner.add(edit self, at: Cell) -> Size {
+  proved require @is_safe() and at.is_on_map(@schedule.width, @schedule.height)
+  claim @is_safe() and result == old @schedule.routes.size and @schedule.routes.size == result + 1
+  claim @schedule.position(result) == at
+  claim every worker in 0..result {
+    @schedule.position(worker) == (old @schedule).position(worker)
+  }
+
   @agents.push(Agent {})
   @schedule.add(at, @atlas.floor)
 }
@@ -81,11 +100,16 @@ pub fn Planner.remove(edit self, worker: Size) {
 }
 
 pub fn Planner.set_wall(edit self, at: Cell, is_wall: Bool) {
-  // A worker that's put there for a moment clears the cell of routes.
-  if is_wall and @schedule.reserved.ticks_taken(at) != 0 {
-    @schedule.remove(@schedule.add(at, @atlas.floor))
+  proved require @is_safe() and at.is_on_map(@schedule.width, @schedule.height)
+  claim @is_safe() and @schedule.is_replan_of(old @schedule, @atlas.floor)
+  claim every cell: Cell {
+    if cell.is_on_map(@schedule.width, @schedule.height) {
+      @atlas.floor.holds(cell)
+        == if cell == at { not is_wall } else { (old @atlas.floor).holds(cell) }
+    }
   }
 
+  if is_wall { @schedule.vacate(at, @atlas.floor) }
   @atlas.set_wall(at, is_wall)
 }
 
@@ -101,6 +125,10 @@ pub fn Planner.set_goal(edit self, worker: Size, cell: Cell?) {
 // Refreshes the routes that are due, and returns the work that it did. Workers take turns, and the
 // next call goes on from where the allowance ran out.
 pub fn Planner.plan(edit self, allowance: Work) -> Work {
+  proved require @schedule.is_whole()
+  claim if allowance.searches == 0 { @schedule.routes == old @schedule.routes }
+  claim @schedule.is_whole() and @schedule.is_replan_of(old @schedule, @atlas.floor)
+
   for worker in 0..@agents.size {
     if @agents[worker].due <= @now and @agents[worker].target() is some(target) {
       @atlas.request(target, @position(worker))
@@ -111,6 +139,13 @@ pub fn Planner.plan(edit self, allowance: Work) -> Work {
   @searches_allowed = allowance.searches
   @searches_left = allowance.searches
   for _ in 0..@agents.size {
+    invariant if allowance.searches == 0 {
+      @searches_left == 0 and @schedule.routes == old @schedule.routes
+    }
+
+    invariant @atlas.floor == old @atlas.floor
+    invariant @schedule.is_whole() and @schedule.is_replan_of(old @schedule, @atlas.floor)
+
     if @searches_left == 0 { break }
     worker = if @next_in_turn < @agents.size { @next_in_turn } else { @next_in_turn % @agents.size }
     has_whole_allowance = @searches_left == allowance.searches
@@ -126,6 +161,12 @@ pub fn Planner.plan(edit self, allowance: Work) -> Work {
 
 // Moves everyone by one tick, and returns those who have just arrived or become stuck.
 pub fn Planner.advance(edit self, patience: Patience) -> List<(Size, News)> {
+  proved require @is_safe()
+  claim @is_safe() and @schedule.routes.size == old @schedule.routes.size
+  claim every worker, cells in @schedule.routes {
+    follows_on(cells, (old @schedule.routes)[worker])
+  }
+
   // The fields are read in loops of their own, where their waits for memory can overlap.
   @gains.clear()
   for worker, agent in @agents {
@@ -202,6 +243,9 @@ fn Planner.needs_route(self, worker: Size) -> Bool {
 }
 
 fn Planner.refresh(edit self, worker: Size) {
+  proved require @schedule.is_whole()
+  claim @schedule.is_whole() and @schedule.is_replan_of(old @schedule, @atlas.floor)
+
   before = @schedule.lift(worker)
   start = before[0]
   promised = before[1..=@promised_steps(worker, before)]

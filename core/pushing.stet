@@ -21,6 +21,9 @@ data Jam { first: Size, trapped: Size }
 // Looks for a route that's delayed less than the worker's present one, and if there's none, decides
 // what to try next.
 fn Planner.push(edit self, pusher: Size, goal: Goal, delay: Int) {
+  proved require @schedule.is_whole()
+  claim @schedule.is_whole() and @schedule.is_replan_of(old @schedule, @atlas.floor)
+
   if @agents[pusher].rank is none { @agents[pusher].rank = Rank(@take_ticket()) }
   if @is_standing_by(pusher) { return }
   outcome = @draft_push(pusher, goal, delay)
@@ -46,6 +49,10 @@ fn Planner.push(edit self, pusher: Size, goal: Goal, delay: Int) {
 }
 
 fn Planner.draft_push(edit self, pusher: Size, goal: Goal, delay: Int) -> Push {
+  proved require @schedule.is_whole()
+  claim @schedule.is_replan_of(old @schedule, @atlas.floor)
+  claim if result is :done { @schedule.is_whole() } else { @draft.can_undo(@schedule) }
+
   booked = @schedule.routes[pusher]
   origin = @draft.lift(edit @schedule, pusher)
   wanted = @wanted_plan(pusher, booked, goal) else return :out_of_searches
@@ -61,6 +68,10 @@ fn Planner.draft_push(edit self, pusher: Size, goal: Goal, delay: Int) -> Push {
   var plans: List<(Size, Plan)> = [(pusher, wanted)]
   var first_hemmed_in: Size? = none
   while @draft.next_displaced() is some((worker, start)) {
+    invariant @atlas.floor == old @atlas.floor
+    invariant @draft.accounts_for(@schedule, none)
+    invariant @schedule.is_replan_of(old @schedule, @atlas.floor)
+
     if @polite_plan(worker, start, pusher) is some(found)
         and found.trespass is none
         and not @is_long_sidestep(worker, found.cells) {

@@ -9,8 +9,8 @@ import ./bitboard { Bitboard }
 import ./cell { Cell, Side }
 import ./reservations { Place, Reservations, crossed, fits, stood_on, takes }
 import ./route {
-  Route, Tick, check_floor, check_walk, follows_on, horizon, is_walk, standing_at, ticks_following,
-  ticks_together, would_collide,
+  Route, Tick, check_floor, check_walk, follows_on, horizon, is_walk, keeps_to, standing_at,
+  ticks_following, ticks_together, would_collide,
 }
 
 // Stands for a worker whose route is lifted. It's in the margin, where no route goes.
@@ -36,11 +36,13 @@ pub type Schedule {
   resting: List<u32> = [],
 }
   claim @lifted_from.size == @routes.size and @reserved.tiling.spans(@width, @height)
-  claim every cells in @routes { is_lifted(cells) or is_walk(cells, @width, @height) }
+  claim every cells in @routes {
+    cells == standing_at(nowhere) or is_walk(cells, @width, @height)
+  }
   claim are_apart(@routes)
   claim holds_just(@reserved, @routes)
 
-spec fn is_lifted(cells: Route) -> Bool { cells[0] == nowhere }
+pub spec fn is_lifted(cells: Route) -> Bool { cells[0] == nowhere }
 
 spec fn are_apart(routes: [Route]) -> Bool {
   every a in 0..routes.size {
@@ -61,11 +63,40 @@ spec fn holds_just(reserved: Reservations, routes: [Route]) -> Bool {
   }
 }
 
+// Whether every worker has a route, and so a safe place to wait.
+pub spec fn Schedule.is_whole(self) -> Bool {
+  every cells in @routes { not is_lifted(cells) }
+}
+
+pub spec fn Schedule.is_on(self, floor: Bitboard) -> Bool {
+  every cells in @routes { is_lifted(cells) or keeps_to(cells, floor) }
+}
+
+pub spec fn Schedule.position(self, worker: Int) -> Cell {
+  if not 0 <= worker < min(@routes.size, @lifted_from.size) { return nowhere }
+  if is_lifted(@routes[worker]) { @lifted_from[worker] } else { @routes[worker][0] }
+}
+
+pub spec fn Schedule.is_lift_of(self, before: Schedule, worker: Size) -> Bool {
+  worker < before.routes.size
+    and @routes == before.routes.with_item_at(worker, standing_at(nowhere))
+    and every other in 0..@routes.size { @position(other) == before.position(other) }
+}
+
+// Planning moves nobody, and leads nobody into a wall.
+pub spec fn Schedule.is_replan_of(self, before: Schedule, floor: Bitboard) -> Bool {
+  @routes.size == before.routes.size
+    and (every worker in 0..@routes.size { @position(worker) == before.position(worker) })
+    and (@is_on(floor) or not before.is_on(floor))
+}
+
 inline fn tag_of(cell: Cell) -> u16 { u16.wrap(cell.packed ^ (cell.packed >> 8)) }
 
 pub data Conflict { tick: Tick, worker: Size }
 
 pub fn Schedule.new(width: Side, height: Side) -> Schedule {
+  claim result.routes.is_empty() and result.width == width and result.height == height
+
   Schedule { width, height, reserved: Reservations(width, height) }
 }
 
@@ -76,24 +107,60 @@ pub inline fn Schedule.has_route(self, worker: Size) -> Bool { @routes[worker][0
 // ends because each cut takes a step out of some route.
 pub fn Schedule.add(edit self, cell: Cell, floor: Bitboard) -> Size {
   require not @reserved.has(0, cell)
+  proved require @is_whole() and @is_on(floor) and cell.is_on_map(@width, @height)
+  claim @is_whole() and @is_on(floor)
+  claim result == old @routes.size and @routes.size == result + 1
+  claim every tick in 0..32 { @routes[result][tick] == cell }
+  claim every worker in 0..result { @position(worker) == (old self).position(worker) }
 
   added = @routes.size
   @routes.push(standing_at(nowhere))
   @lifted_from.push(cell)
   if @routes.size.round_up(tags_per_step) > @column_size { @widen_columns() }
-  var unbooked: List<(Size, Route)> = [(added, standing_at(cell))]
+  var unbooked = List<(Size, Route)>()
+  @cut_in(added, standing_at(cell), floor, edit unbooked)
 
   // The latest cut is always on top, so the steps that a route keeps are still free when it's
   // popped. Any conflict is someone walking into the cell where it stops.
   while unbooked.pop() is some((worker, kept)) {
-    while @first_conflict(kept) is some(conflict) {
-      unbooked.push((conflict.worker, stopped_before(@lift(conflict.worker), conflict.tick)))
-    }
+    invariant @routes.size == added + 1 and @is_on(floor)
+    invariant every other in 0..added { @position(other) == (old self).position(other) }
+    invariant @is_waiting_for(unbooked, none)
 
-    @book(worker, kept, floor)
+    @cut_in(worker, kept, floor, edit unbooked)
   }
 
+  if @routes[added] != standing_at(cell) { panic("a route was cut too late") }
   added
+}
+
+// Books a route, and lifts those in its way. They're listed as far as they're clear of it.
+fn Schedule.cut_in(
+  edit self,
+  worker: Size,
+  cells: Route,
+  floor: Bitboard,
+  edit unbooked: List<(Size, Route)>,
+) {
+  proved require @is_waiting_for(unbooked, worker)
+  claim @is_waiting_for(unbooked, none) and @is_replan_of(old self, floor)
+
+  while @first_conflict(cells) is some(conflict) {
+    invariant @is_waiting_for(unbooked, worker) and @is_replan_of(old self, floor)
+
+    unbooked.push((conflict.worker, stopped_before(@lift(conflict.worker), conflict.tick)))
+  }
+
+  @book(worker, cells, floor)
+}
+
+// Whether each worker that has no route is listed, or is the one in hand.
+spec fn Schedule.is_waiting_for(self, unbooked: [(Size, Route)], in_hand: Size?) -> Bool {
+  every worker in 0..@routes.size {
+    not is_lifted(@routes[worker])
+      or in_hand == worker
+      or any entry in unbooked { entry.0 == worker }
+  }
 }
 
 fn Schedule.widen_columns(edit self) {
@@ -125,15 +192,47 @@ fn stopped_before(take cells: Route, tick: Tick) -> Route {
 
 // The last worker takes the removed one's number.
 pub fn Schedule.remove(edit self, worker: Size) {
+  spec last = old @routes.size - 1
+
+  claim @routes.size == last
+  claim every other in 0..last {
+    @routes[other] == (old @routes)[if other == worker { last } else { other }]
+  }
+
   _ = @lift(worker)
   @routes.swap_remove(worker)
   @lifted_from.swap_remove(worker)
   if worker < @routes.size { @tag(worker) }
 }
 
+// Cuts short every route that crosses a cell that nobody is standing on.
+pub fn Schedule.vacate(edit self, cell: Cell, floor: Bitboard) {
+  proved require @is_whole() and @is_on(floor) and cell.is_on_map(@width, @height)
+  claim @is_whole() and @is_replan_of(old self, floor)
+  claim every cells in @routes {
+    every tick in 0..32 { cells[tick] != cell }
+  }
+
+  if @reserved.ticks_taken(cell) == 0 {
+    prove every tick in 0..32 {
+      every cells in @routes { cells[tick] != cell }
+    } by {
+      whoever_is_there_holds_it(self, tick, cell)
+    }
+
+    return
+  }
+
+  // A worker that's put there for a moment clears the cell of routes.
+  added = @add(cell, floor)
+  prove every worker in 0..added { not would_collide(@routes[worker], @routes[added]) }
+  @remove(added)
+}
+
 // Takes a worker's route off the boards. It has to be given one again before the next tick.
 pub simd fn Schedule.lift(edit self, worker: Size) -> Route {
   require @has_route(worker)
+  claim result == (old @routes)[worker] and @is_lift_of(old self, worker)
 
   simd512.enable()
   @lifted_from[worker] = @routes[worker][0]
@@ -146,6 +245,8 @@ pub simd fn Schedule.lift(edit self, worker: Size) -> Route {
 // Every route passes through here, so a bug in planning is a panic and never an unsafe move.
 pub simd fn Schedule.book(edit self, worker: Size, cells: Route, floor: Bitboard) {
   require not @has_route(worker)
+  claim @routes == (old @routes).with_item_at(worker, cells) and not is_lifted(cells)
+  claim @is_replan_of(old self, floor)
 
   simd512.enable()
   if cells[0] != @lifted_from[worker] { panic("a route doesn't start where its worker stands") }
@@ -188,6 +289,12 @@ pub simd fn Schedule.list_conflicts(self, cells: Route, edit conflicts: List<Con
 }
 
 pub inline fn Schedule.holder(self, tick: Tick, cell: Cell) -> Size? {
+  claim if result is some(worker) { worker < @routes.size and @routes[worker][tick] == cell }
+  claim if result is none and cell.is_on_map(@width, @height) {
+    every cells in @routes { cells[tick] != cell }
+  }
+
+  proof if cell.is_on_map(@width, @height) { whoever_is_there_holds_it(self, tick, cell) }
   if @reserved.has(tick, cell) { @holder_of_taken(tick, cell) } else { none }
 }
 
@@ -197,6 +304,8 @@ simd fn Schedule.holder_of_taken(self, tick: Tick, cell: Cell) -> Size {
 }
 
 inline fn Schedule.scan_for(self, tick: Tick, cell: Cell) -> Size {
+  claim result < @routes.size and @routes[result][tick] == cell
+
   likeliest = @resting[@resting_place(cell)]
   if likeliest < @routes.size and @routes[likeliest][tick] == cell { return likeliest }
 
@@ -218,7 +327,8 @@ inline fn Schedule.scan_for(self, tick: Tick, cell: Cell) -> Size {
 
 // Moves every worker one tick along its route, and holds its last cell for one tick more.
 pub simd fn Schedule.advance(edit self) {
-  require every cells in @routes { cells[0] != nowhere }
+  proved require @is_whole()
+  claim @is_whole() and @routes.size == old @routes.size
   claim every worker in 0..@routes.size { follows_on(@routes[worker], (old @routes)[worker]) }
 
   simd512.enable()

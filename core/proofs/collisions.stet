@@ -81,3 +81,14 @@ proof fn roll_together(
     }
   }
 }
+
+proof fn whoever_is_there_holds_it(booked: Schedule, tick: Tick, cell: Cell) {
+  require cell.is_on_map(booked.width, booked.height)
+  claim booked.reserved.tiling.covers(cell)
+  claim every cells in booked.routes {
+    cells[tick] != cell
+      or booked.reserved.holds(Place { tick, board: reservations.taken_cells, cell })
+  } by {
+    prove takes(cells, stood_on(cells, tick)) and not is_lifted(cells)
+  }
+}
