@@ -8,6 +8,7 @@ pub module
 import ./core/cell { Cell }
 import ./core/planner { Planner }
 import ./core/progress
+import ./core/reach { Reach }
 import ./core/route { follows_on }
 
 // A map's width or height, from 1 to 65,472 cells.
@@ -199,6 +200,10 @@ pub fn Crowd.tick(edit self) -> List<Event> {
   }
 
   claim @workers() == (old self).workers()
+
+  // It keeps to its allowance, and runs no search that it doesn't report.
+  claim Reach.spread.calls.size <= @last_work.searches <= @options.searches_per_tick
+  claim @last_work.cells <= @options.cells_per_tick and @options == old @options
 
   // With no new plans, each worker follows its route, and then stays on its last cell.
   claim if @options.searches_per_tick == 0 {

@@ -79,6 +79,8 @@ fn Planner.is_backed_up(self, worker: Size, ends: [Cell]) -> Bool {
 // Follows a corridor from a first step to a junction or a dead end, and leaves the cells in
 // `trail`, including the start and the end. Returns none if it's a ring, or the allowance runs out.
 fn Planner.end_of_corridor(edit self, start: Cell, first: Cell) -> Cell? {
+  claim @trail.size <= steps_per_search * (1 + old @searches_left - @searches_left)
+
   @trail.clear()
   @trail.push(start)
   @trail.push(first)

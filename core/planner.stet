@@ -60,6 +60,11 @@ pub type Planner {
   searches_left: Size = 0,
 }
   claim every method except [set_wall] { @atlas.floor == old @atlas.floor }
+  claim every method except [plan] { @searches_left <= old @searches_left }
+  // Every search is paid for.
+  claim every method except [plan] {
+    Reach.spread.calls.size <= old @searches_left - @searches_left
+  }
 
 // What holds between calls, besides the schedule's own claims: every worker has a route, and it
 // keeps off the walls.
@@ -126,6 +131,8 @@ pub fn Planner.set_goal(edit self, worker: Size, cell: Cell?) {
 // next call goes on from where the allowance ran out.
 pub fn Planner.plan(edit self, allowance: Work) -> Work {
   proved require @schedule.is_whole()
+  claim Reach.spread.calls.size <= result.searches <= allowance.searches
+  claim result.cells <= allowance.cells
   claim if allowance.searches == 0 { @schedule.routes == old @schedule.routes }
   claim @schedule.is_whole() and @schedule.is_replan_of(old @schedule, @atlas.floor)
 
@@ -139,6 +146,7 @@ pub fn Planner.plan(edit self, allowance: Work) -> Work {
   @searches_allowed = allowance.searches
   @searches_left = allowance.searches
   for _ in 0..@agents.size {
+    invariant Reach.spread.calls.size <= allowance.searches - @searches_left
     invariant if allowance.searches == 0 {
       @searches_left == 0 and @schedule.routes == old @schedule.routes
     }
@@ -299,6 +307,8 @@ fn Planner.polite_plan(
   var limits = Limits { first_steps: promised }
   var plan = try @polite_try(worker, start, pusher, limits)
   while plan.trespass is some(Trespass { cell, steps_out }) {
+    invariant Reach.spread.calls.size <= old @searches_left - @searches_left
+
     // One that's about to try its push again needs the searches for that.
     if pusher is none and plan.closed is none and @agents[worker].jams > 0 { break }
     limits.barred.push(cell)

@@ -68,6 +68,7 @@ fn Planner.draft_push(edit self, pusher: Size, goal: Goal, delay: Int) -> Push {
   var plans: List<(Size, Plan)> = [(pusher, wanted)]
   var first_hemmed_in: Size? = none
   while @draft.next_displaced() is some((worker, start)) {
+    invariant Reach.spread.calls.size <= old @searches_left - @searches_left
     invariant @atlas.floor == old @atlas.floor
     invariant @draft.accounts_for(@schedule, none)
     invariant @schedule.is_replan_of(old @schedule, @atlas.floor)
@@ -166,6 +167,8 @@ fn Planner.forced_route(
         limits.barred,
         floor => @reach.spread(floor, @draft.pinned, start, visit, limits.first_steps),
       ) {
+    invariant Reach.spread.calls.size <= old @searches_left - @searches_left
+
     end = @end_toward(heading, stride) else @end_toward_room()
     found = @reach.trace_shunning(end, @draft.pinned, @schedule.reserved)
     var is_allowed = true
