@@ -5,6 +5,7 @@
 
 pub module
 
+import ./core/atlas { Atlas }
 import ./core/cell { Cell }
 import ./core/planner { Planner }
 import ./core/progress
@@ -204,6 +205,8 @@ pub fn Crowd.tick(edit self) -> List<Event> {
   // It keeps to its allowance, and runs no search that it doesn't report.
   claim Reach.spread.calls.size <= @last_work.searches <= @options.searches_per_tick
   claim @last_work.cells <= @options.cells_per_tick and @options == old @options
+  claim Atlas.measure.calls.size <= 1
+  claim before Atlas.measure(_, cells) { cells == old @options.cells_per_tick }
 
   // With no new plans, each worker follows its route, and then stays on its last cell.
   claim if @options.searches_per_tick == 0 {

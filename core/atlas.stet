@@ -170,9 +170,19 @@ pub fn Atlas.request(edit self, goal: Goal, from: Cell) {
 pub fn Atlas.measure(edit self, allowance: Size) -> Size {
   claim result <= allowance
 
+  // These are about the work that's really done, and not what it's billed as.
+  claim survey.looks() <= 4 * result
+  claim flood.spread_tile.calls.size <= max(allowance, 256)
+  claim Mender.set.calls.size <= allowance / 8 + 21
+
   @mender.begin_tick(allowance)
+  @flood.begin_tick(allowance)
   var left = allowance
   while left > 0 {
+    invariant survey.looks() <= 4 * (allowance - left)
+    invariant flood.spread_tile.calls.size + @flood.tick_budget <= max(allowance, 256)
+    invariant Mender.set.calls.size + @mender.changes_left() <= allowance / 8 + 21
+
     if edit @shortcut is some(shortcut) {
       @payments.push(left)
       if shortcut.bill.pay(edit left) { @finish_shortcut() }
@@ -208,6 +218,9 @@ fn Atlas.begin_survey(edit self, request: Request) -> Job {
 // A shortcut is taken all at once, and may have to be redone as a survey all at once. So it's only
 // for a field that one tick's allowance could pay for.
 fn Atlas.find_shortcut(edit self, request: Request, allowance: Size) -> Shortcut? {
+  claim flood.spread_tile.calls.size <= old @flood.tick_budget - @flood.tick_budget
+  claim Mender.set.calls.size <= (old @mender).changes_left() - @mender.changes_left()
+
   (goal, radius) = (request.goal.cell, @entry(request.goal).radius)
   if @entry(request.goal).field.census is some(census) and census.covered > allowance {
     return none

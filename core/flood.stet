@@ -19,6 +19,9 @@ const rings_per_round = 8
 const narrow_ring = 3
 const longest_narrow = 256
 
+// Even the smallest allowance is worth spreading this many tiles.
+const least_budget = 256
+
 // A tile's cells before a round, and after each of its rings.
 type History = [Tile; rings_per_round + 1]
 
@@ -35,8 +38,9 @@ const near_south: u8 = 4
 const near_west: u8 = 8
 const near_east: u8 = 16
 
-// It's all scratch space.
 pub type Flood {
+  // How many more times this tick's floods may spread a tile. The rest is scratch space.
+  pub readonly tick_budget: Size = 0,
   // For each tile, the cells that have been reached. Rings go from one to the other and back, and
   // the spare one may be behind for a tile that's no longer in play.
   reached: List<Tile>,
@@ -65,8 +69,12 @@ pub fn Flood.new(floor: Bitboard) -> Flood {
   }
 }
 
+// A flood that gives up isn't billed, so a tick's floods have a limit of their own. Spreading a
+// tile by one ring takes about as long as surveying a cell.
+pub fn Flood.begin_tick(edit self, allowance: Size) { @tick_budget = max(allowance, least_budget) }
+
 // Finds what `Survey.begin` would go on to, for `field` to collect. Returns none if it would cover
-// more than the given number of cells, or is better left to a survey.
+// more than the given number of cells, runs out of budget, or is better left to a survey.
 pub simd fn Flood.run(
   edit self,
   floor: Bitboard,
@@ -75,6 +83,9 @@ pub simd fn Flood.run(
   least_radius: Size,
   most_cells: Size,
 ) -> Findings? {
+  claim spread_tile.calls.size <= old @tick_budget - @tick_budget
+  claim if result is some(found) { found.census.covered <= most_cells }
+
   simd512.enable()
   @clear()
   if not floor.has(goal) { return none }
@@ -87,7 +98,10 @@ pub simd fn Flood.run(
   var census = Census { covered: 1, farthest: 0, at_farthest: 1 }
   var radius: Size? = if wanted == goal { least_radius } else { none }
   for rings in 0..longest_exact - rings_per_round by rings_per_round {
+    invariant spread_tile.calls.size <= old @tick_budget - @tick_budget
+
     @choose_tiles(floor)
+    @tick_budget = try Size.of(@tick_budget - rings_per_round * @in_play.size)
     count = if radius is some(known) {
       min(known + horizon - rings, rings_per_round)
     } else {
@@ -201,12 +215,17 @@ inline fn difference(a: Tile, b: Tile) -> Tile {
 
 // Adds some rings to the tiles in play. If that's less than a round, the rest are left empty.
 simd fn Flood.spread_round(edit self, floor: Bitboard, count: Int) {
+  proved require count <= rings_per_round
+  claim spread_tile.calls.size <= rings_per_round * @in_play.size
+
   simd512.enable()
   @histories.grow_to(@in_play.size, [empty_tile; rings_per_round + 1])
   edit histories = @histories[..@in_play.size]
   for index, tile in @in_play { histories[index][0] = @reached[tile] }
   (tiles, stride) = (floor.tiles, floor.tiling.columns)
   for ring in 1..=count {
+    invariant spread_tile.calls.size <= (ring - 1) * @in_play.size
+
     if ring % 2 == 1 {
       spread_ring(@reached, edit @spare, tiles, stride, @in_play, edit histories, ring)
     } else {
@@ -233,21 +252,42 @@ inline fn spread_ring(
 ) {
   require after.size == before.size, floor.size == before.size, histories.size == tiles.size
   require 1 <= ring <= rings_per_round
+  claim spread_tile.calls.size <= tiles.size
 
   for index, number in tiles {
     tile = Int(number)
-    (here, west, east) = (before[tile], before[tile - 1], before[tile + 1])
-    (north, south) = (rows_down(before[tile - stride], here), rows_up(here, before[tile + stride]))
-    var next = empty_tile
-    for k in 0..tile_height {
-      across = (here[k] <<% 1) | (west[k] >> 31)
-      back = (here[k] >> 1) | (east[k] <<% 31)
-      next[k] = (here[k] | across | back | north[k] | south[k]) & floor[tile][k]
-    }
+    next = spread_tile(
+      here: before[tile],
+      west: before[tile - 1],
+      east: before[tile + 1],
+      above: before[tile - stride],
+      below: before[tile + stride],
+      floor: floor[tile],
+    )
 
     after[tile] = next
     histories[index][ring] = next
   }
+}
+
+// Adds the floor that's next to a tile's cells, or to those of the tiles around it.
+inline fn spread_tile(
+  here: Tile,
+  west: Tile,
+  east: Tile,
+  above: Tile,
+  below: Tile,
+  floor: Tile,
+) -> Tile {
+  (north, south) = (rows_down(above, here), rows_up(here, below))
+  var next = empty_tile
+  for k in 0..tile_height {
+    across = (here[k] <<% 1) | (west[k] >> 31)
+    back = (here[k] >> 1) | (east[k] <<% 31)
+    next[k] = (here[k] | across | back | north[k] | south[k]) & floor[k]
+  }
+
+  next
 }
 
 // Notes the distances of the cells that a round has added, and flags its last ring. Returns how

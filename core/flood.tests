@@ -1,4 +1,5 @@
 import random
+import ./helpers { floor_where }
 import ./survey { Survey }
 
 test "a flood finds just what a survey does, and bills the same" (seed: u32, is_maze: Bool) {
@@ -27,6 +28,7 @@ test "a flood finds just what a survey does, and bills the same" (seed: u32, is_
     radius = rng.below(20)
     var job = survey.begin(goal, wanted, radius), left: Size = 1_000_000
     expect survey.work(edit job, edit patterns, edit left)
+    flood.begin_tick(1_000_000)
     findings = flood.run(floor, goal, wanted, radius, 1_000_000) else {
       expect not floor.has(goal)
       continue
@@ -55,6 +57,19 @@ test "a way that's too long to be exact, or long and narrow, is left to a survey
   }
 
   var flood = Flood(floor)
+  flood.begin_tick(1_000_000)
   findings = flood.run(floor, Cell(0, 0), Cell(length - 1, 0), 0, 1_000_000)
   expect findings?.radius == if is_flooded { length - 1 } else { none }
+}
+
+test "floods that come to nothing use up the tick's budget, and the next tick has its own" {
+  floor = floor_where(100, 100, (_, _) => true)
+  (goal, wanted) = (Cell(0, 0), Cell(99, 99))
+  var flood = Flood(floor)
+  flood.begin_tick(10_000)
+  for _ in 0..100 { expect flood.run(floor, goal, wanted, 0, 5000) is none }
+  expect flood.run(floor, goal, wanted, 0, 10_000) is none
+  flood.begin_tick(10_000)
+  expect flood.run(floor, goal, wanted, 0, 10_000)?.census
+    == Census { covered: 10_000, farthest: 198, at_farthest: 1 }
 }

@@ -59,6 +59,10 @@ pub fn Mender.new(width: Side, height: Side) -> Mender {
 // field is lost. So a tick's repairs also have a limit of their own.
 pub fn Mender.begin_tick(edit self, allowance: Size) { @tick_budget = budget_for(allowance) }
 
+// The most distances that this tick's repairs can still change. One that runs out of budget first
+// finishes with a cell and its four neighbors.
+pub spec fn Mender.changes_left(self) -> Int { max(@tick_budget + 5, 0) }
+
 fn budget_for(cells: Size) -> Int { least_budget + cells / cost_per_cell }
 
 // Leaves the blocks that may have changed in `sheets`. The changes have to include every cell whose
@@ -70,6 +74,8 @@ pub fn Mender.mend(
   changes: [Cell],
   order: Order,
 ) -> Findings? {
+  claim Mender.set.calls.size <= (old self).changes_left() - @changes_left()
+
   census = try stale.field.census
   budget = min(budget_for(census.covered), @tick_budget)
   if budget < changes.size { return none }
@@ -86,6 +92,10 @@ simd fn Mender.repair(
   changes: [Cell],
   order: Order,
 ) -> Findings? {
+  proved require @budget >= 0
+  claim Mender.set.calls.size <= old @budget - @budget
+  claim Mender.set.calls.size <= old @budget + changes.size + 5
+
   simd512.enable()
   if not floor.has(stale.field.goal) { return none }
   if not order.was_exhaustive and not stale.covers(order.wanted) { return none }
@@ -130,11 +140,19 @@ fn Mender.start(edit self, census: Census, budget: Int) {
 
 // Forgets the distance of each new wall, and of each cell whose shortest ways all went through one.
 inline fn Mender.forget_cut_off(edit self, stale: Distances, floor: Bitboard, changes: [Cell]) {
-  for cell in changes {
+  claim Mender.set.calls.size <= old @budget - @budget
+  claim @budget >= min(old @budget - changes.size, -1)
+
+  for done, cell in changes {
+    invariant Mender.set.calls.size <= old @budget - @budget <= done
+
     if not floor.has(cell) and stale.covers(cell) { @forget(stale, cell) }
   }
 
   while @budget >= 0 and @doubtful.pop() is some(cell) {
+    invariant Mender.set.calls.size <= old @budget - @budget
+    invariant @budget >= min(old @budget - changes.size, -1)
+
     steps = @distance(stale, cell)
     if steps >= no_distance or @nearest_neighbor(stale, cell) < steps { continue }
     @forget(stale, cell)
@@ -166,10 +184,16 @@ inline fn Mender.seed(edit self, stale: Distances, floor: Bitboard, cell: Cell, 
 
 // A breadth-first search, which takes in each seed when it gets to that distance.
 simd fn Mender.spread(edit self, stale: Distances, floor: Bitboard, limit: u16) {
+  claim Mender.set.calls.size <= old @budget - @budget
+  claim @budget >= min(old @budget, -5)
+
   simd512.enable()
   @seeds.sort_by(seed => seed.packed)
   var next_seed = 0, next_queued = 0
   while @budget >= 0 {
+    invariant Mender.set.calls.size <= old @budget - @budget
+    invariant @budget >= min(old @budget, -5)
+
     var visit = Visit { packed: u64.max_value() }
     if next_queued < @queue.size { visit = @queue[next_queued] }
     if next_seed < @seeds.size and @seeds[next_seed].distance() < visit.distance() {
@@ -185,7 +209,9 @@ simd fn Mender.spread(edit self, stale: Distances, floor: Bitboard, limit: u16) 
 
     if visit.distance() >= limit { continue }
     steps = visit.distance() + 1
-    for next in visit.cell().neighbors() {
+    for side, next in visit.cell().neighbors() {
+      invariant Mender.set.calls.size <= old @budget - @budget and @budget >= -1 - side
+
       if not floor.has(next) or @distance(stale, next) <= steps { continue }
       @set(stale, next, steps)
       @queue.push(Visit(next, steps))
@@ -259,6 +285,8 @@ inline fn Mender.distance(self, stale: Distances, cell: Cell) -> u16 {
 }
 
 inline fn Mender.set(edit self, stale: Distances, cell: Cell, steps: u16) {
+  claim @budget == old @budget - 1
+
   block = @block_of(cell)
   if @places[block] == 0 {
     @sheets.push(unpacked(stale, cell))

@@ -107,6 +107,9 @@ pub fn Survey.begin(edit self, goal: Cell, wanted: Cell, radius: Size) -> Job {
   job
 }
 
+// How many times a neighbor has been looked at. Measuring a cell looks at four.
+pub spec fn looks() -> Int { add_if_new.calls.size + visit.calls.size }
+
 // Works until the allowance, which is in cells, is used up. Returns true once the job is finished.
 pub fn Survey.work(
   edit self,
@@ -115,8 +118,11 @@ pub fn Survey.work(
   edit allowance: Size,
 ) -> Bool {
   claim allowance <= old allowance
+  claim looks() <= 4 * (old allowance - allowance)
 
   while allowance > 0 {
+    invariant looks() <= 4 * (old allowance - allowance)
+
     if job.rows_copied is some(row) {
       area = job.field.area
       rows_left = area.height - row
@@ -207,6 +213,8 @@ inline fn expand(
   mark: u16,
   edit next: [u32],
 ) -> Size {
+  claim add_if_new.calls.size <= 4 * cells.size
+
   var count: Size = 0
   for cell in cells {
     add_if_new(edit marks, cell - stride, mark, edit next, edit count)
@@ -237,6 +245,7 @@ simd fn expand_in_passes(
   edit next: [u32],
 ) -> Size {
   require fresh.size == cells.size
+  claim visit.calls.size <= 4 * cells.size
 
   for index, cell in cells {
     (at, across) = (Int(cell), Int(stride))
@@ -269,6 +278,7 @@ inline fn visit(edit marks: [u16], at: Int, mark: u16) -> u8 {
 // else happens. Along a corridor, going back to `work` for each would take most of the time.
 fn Survey.hurry_through_small_rings(edit self, edit job: Job, edit allowance: Size) {
   claim allowance <= old allowance
+  claim add_if_new.calls.size <= 4 * (old allowance - allowance)
 
   var ring = [u32(0); 4 * smallest_ragged_ring], next = [u32(0); 4 * smallest_ragged_ring]
   var size = job.next_size, distance = job.distance, census = job.census, left = allowance
@@ -283,6 +293,8 @@ fn Survey.hurry_through_small_rings(edit self, edit job: Job, edit allowance: Si
       and size <= left
       and distance < last
       and marks[wanted] >= no_distance {
+    invariant add_if_new.calls.size <= 4 * (allowance - left)
+
     census = Census { covered: census.covered + size, farthest: distance, at_farthest: size }
     left -= size
     distance += 1
