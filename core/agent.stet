@@ -52,6 +52,49 @@ pub fn Agent.record(edit self, gain: Int, patience: Patience) -> Bool {
 // Counts the unmeasured steps. Any that are still beyond the field went out over its rim and came
 // back to it, so they add up to nothing.
 pub fn Agent.catch_up(edit self, distances: Distances) {
-  for (from, to) in @unmeasured { @progress.count_late(distances.gain(from, to) else 0) }
+  claim every way: List<Size> {
+    every rim: Size {
+      if goes_by(old @unmeasured, way, distances, rim) {
+        has_counted(@progress, old @progress, way, old @unmeasured.size, rim)
+      }
+    }
+  }
+
+  for done, (from, to) in @unmeasured {
+    invariant every way: List<Size> {
+      every rim: Size {
+        if goes_by(@unmeasured, way, distances, rim) {
+          has_counted(@progress, old @progress, way, done, rim)
+        }
+      }
+    }
+
+    @progress.count_late(distances.gain(from, to) else 0)
+  }
+
   @unmeasured.clear()
+}
+
+// Whether `way` has a worker's distances before and after each of some steps, and a field is right
+// about them.
+spec fn goes_by(steps: [(Cell, Cell)], way: [Size], distances: Distances, rim: Size) -> Bool {
+  way.size == steps.size + 1 and every k in 0..steps.size {
+    distances.is_right(steps[k].0, way[k], rim)
+      and distances.is_right(steps[k].1, way[k + 1], rim)
+      and (way[k] - way[k + 1]).abs() <= 1
+  }
+}
+
+// The first steps of a way are headway just if one of them ends nearer than the worker had been.
+// Otherwise it has all the lost ground to make up.
+spec fn has_counted(now: Progress, before: Progress, way: [Size], steps: Size, rim: Size) -> Bool {
+  if steps >= way.size { return false }
+  nearest = min(way[0], rim) - before.setback
+  if any k in 0..=steps { way[k] < nearest } {
+    return now.ticks_without_headway == 0 and not now.is_stuck
+  }
+
+  now.setback == min(way[steps], rim) - nearest
+    and now.ticks_without_headway == before.ticks_without_headway
+    and now.is_stuck == before.is_stuck
 }

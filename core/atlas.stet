@@ -149,6 +149,10 @@ pub inline fn Atlas.field_to(self, goal: Goal) -> Distances {
   Distances { field: @entry(goal).field, patterns: @patterns }
 }
 
+pub spec fn Atlas.reading(self, goal: Goal, cell: Cell) -> Int? {
+  if goal.number < @entries.size { @field_to(goal).reading(cell) } else { none }
+}
+
 inline fn Atlas.entry(self, goal: Goal) -> edit Entry { @entries[goal.number] }
 
 // Whether a goal's field covers a cell, or shows that there's no way from there.

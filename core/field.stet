@@ -107,10 +107,29 @@ pub fn Field.release(take self, edit patterns: Patterns) {
 // A field, with the patterns that it takes to read it.
 pub data Distances { field: read Field, patterns: read Patterns }
 
+// A cell's distance modulo 128, or none if it isn't covered.
+pub spec fn Distances.reading(self, cell: Cell) -> Int? {
+  opaque
+
+  claim if result is some(steps) { 0 <= steps < modulus }
+
+  block = try @field.blocks.get(try @field.extent.block_of(cell))
+  offset = (try @patterns.all.get(block.pattern()))[place_in_block(cell)]
+  if offset == uncovered { none } else { (block.base + offset) % modulus }
+}
+
+// Whether the field is right about a cell that's this many steps from the goal, given that it
+// should reach as far as its rim.
+pub spec fn Distances.is_right(self, cell: Cell, steps: Int, rim: Int) -> Bool {
+  @reading(cell) == if steps <= rim { steps % modulus } else { none }
+}
+
 pub inline fn Distances.covers(self, cell: Cell) -> Bool { @mark(cell) is not none }
 
 // Returns a number that's equal to a cell's distance modulo 128.
 pub inline fn Distances.mark(self, cell: Cell) -> u8? {
+  claim @reading(cell) == if result is some(mark) { Int(mark) % modulus } else { none }
+
   block = @field.blocks[try @field.extent.block_of(cell)]
   offset = @patterns.all[block.pattern()][place_in_block(cell)]
   if offset == uncovered { none } else { u8.wrap(block.base) +% offset }
@@ -118,6 +137,17 @@ pub inline fn Distances.mark(self, cell: Cell) -> u8? {
 
 // How many steps nearer to the goal `to` is than `from`, if they're within one route of each other.
 pub inline fn Distances.gain(self, from: Cell, to: Cell) -> Int? {
+  claim (result is none) == (@reading(from) is none or @reading(to) is none)
+  claim every before: Size {
+    every after: Size {
+      if @reading(from) == before % modulus
+          and @reading(to) == after % modulus
+          and (before - after).abs() <= horizon {
+        result == before - after
+      }
+    }
+  }
+
   Int(biased_gain(try @mark(from), try @mark(to))) - bias
 }
 

@@ -14,6 +14,14 @@ pub fn Progress.new() -> Progress {
   Progress { setback: 0, ticks_without_headway: 0, is_stuck: false }
 }
 
+// Whether this is what a tick with the given gain makes of an earlier state.
+pub spec fn Progress.follows(self, before: Progress, gain: Int, patience: Patience) -> Bool {
+  is_headway = gain > before.setback
+  @setback == max(before.setback - gain, 0)
+    and @ticks_without_headway == (if is_headway { 0 } else { before.ticks_without_headway + 1 })
+    and @is_stuck == (not is_headway and (before.is_stuck or @ticks_without_headway >= patience))
+}
+
 // Records a tick that took the worker `gain` steps nearer, and returns whether to report it now.
 pub fn Progress.record(edit self, gain: Int, patience: Patience) -> Bool {
   spec is_headway = gain > old @setback
