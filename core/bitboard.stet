@@ -13,10 +13,22 @@ pub type Tile = [u32; tile_height]
 
 pub const empty_tile: Tile = [0; tile_height]
 
-pub inline fn has_any(tile: Tile) -> Bool { masks.bitmask_x16(k => tile[k] != 0) != 0 }
+// Any place outside the tile counts as empty.
+pub spec fn has_cell(tile: Tile, x: Int, y: Int) -> Bool {
+  0 <= y < tile_height and has_bit32(tile[y], x)
+}
+
+pub inline fn has_any(tile: Tile) -> Bool {
+  claim result == any k in 0..tile_height { tile[k] != 0 }
+
+  masks.bitmask_x16(k => tile[k] != 0) != 0
+}
 
 // These move a tile's rows by one, and bring in the nearest row of the next tile.
 pub inline fn rows_down(above: Tile, tile: Tile) -> Tile {
+  claim result[0] == above[tile_height - 1]
+    and every k in 1..tile_height { result[k] == tile[k - 1] }
+
   var moved = empty_tile
   for k in 0..tile_height {
     moved[k] = if k == 0 { above[tile_height - 1] } else { tile[k - 1] }
@@ -26,6 +38,9 @@ pub inline fn rows_down(above: Tile, tile: Tile) -> Tile {
 }
 
 pub inline fn rows_up(tile: Tile, below: Tile) -> Tile {
+  claim result[tile_height - 1] == below[0]
+    and every k in 0..tile_height - 1 { result[k] == tile[k + 1] }
+
   var moved = empty_tile
   for k in 0..tile_height {
     moved[k] = if k == tile_height - 1 { below[0] } else { tile[k + 1] }
@@ -39,6 +54,13 @@ pub const blocks_per_tile = 8
 
 // Returns a word for each block of a tile, with a bit for each of its cells in reading order.
 pub inline fn blocks_of(rows: Tile) -> [u64; blocks_per_tile] {
+  claim every block in 0..8 {
+    every place in 0..64 {
+      has_bit(result[block], place)
+        == has_cell(rows, block % 4 * 8 + place % 8, block / 4 * 8 + place / 8)
+    }
+  }
+
   var bytes = [u8(0); 64], moved = [u8(0); 64], blocks = [u64(0); blocks_per_tile]
   for k in 0..64 { bytes[k] = u8.wrap(rows[k / 4] >> (8 * (k % 4))) }
   for k in 0..64 { moved[k] = bytes[k / 32 * 32 + k % 8 * 4 + k / 8 % 4] }

@@ -3,8 +3,8 @@
 import masks
 import cpu/simd512
 import ./bitboard {
-  Bitboard, Tile, bit_of, blocks_of, blocks_per_tile, cell_count, empty_tile, has_any, rows_down,
-  rows_up, tile_height, tile_width,
+  Bitboard, Tile, bit_of, blocks_of, blocks_per_tile, cell_count, empty_tile, has_any, has_cell,
+  rows_down, rows_up, tile_height, tile_width,
 }
 import ./cell { Cell, margin }
 import ./field { Area, Census, Extent, Field, Findings, longest_exact, place_in_block }
@@ -157,6 +157,18 @@ inline fn Flood.place_of(edit self, tile: Size) -> Size {
 }
 
 inline fn flags_of(ring: Tile) -> u8 {
+  claim every y in 0..16 {
+    every x in 0..32 {
+      if has_cell(ring, x, y) {
+        result & in_ring != 0
+          and (y >= rings_per_round or result & near_north != 0)
+          and (y + rings_per_round < tile_height or result & near_south != 0)
+          and (x >= rings_per_round or result & near_west != 0)
+          and (x + rings_per_round < tile_width or result & near_east != 0)
+      }
+    }
+  }
+
   rows = masks.bitmask_x16(k => ring[k] != 0)
   west = masks.bitmask_x16(k => ring[k] & 0xff != 0)
   east = masks.bitmask_x16(k => ring[k] & 0xff00_0000 != 0)
@@ -279,6 +291,22 @@ inline fn spread_tile(
   below: Tile,
   floor: Tile,
 ) -> Tile {
+  claim every y in 0..16 {
+    every x in 0..32 {
+      has_cell(result, x, y)
+        == (has_cell(floor, x, y)
+          and (has_cell(here, x, y)
+            or has_cell(here, x - 1, y)
+            or has_cell(here, x + 1, y)
+            or has_cell(here, x, y - 1)
+            or has_cell(here, x, y + 1)
+            or has_cell(west, x + 31, y)
+            or has_cell(east, x - 31, y)
+            or has_cell(above, x, y + 15)
+            or has_cell(below, x, y - 15)))
+    }
+  }
+
   (north, south) = (rows_down(above, here), rows_up(here, below))
   var next = empty_tile
   for k in 0..tile_height {

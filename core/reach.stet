@@ -8,8 +8,8 @@ part ends
 import masks
 import cpu/simd512
 import ./bitboard {
-  Bitboard, Tile, blocks_of, blocks_per_tile, empty_tile, has_any, rows_down, rows_up, tile_height,
-  tile_width,
+  Bitboard, Tile, blocks_of, blocks_per_tile, empty_tile, has_any, has_cell, rows_down, rows_up,
+  tile_height, tile_width,
 }
 import ./cell { Cell, margin }
 import ./reservations { Reservations, east_borders, south_borders, taken_cells, tile_in }
@@ -109,6 +109,20 @@ inline fn Reach.give(edit self, tick: Tick, cell: Cell) {
 
 // Leaves one cell in a tick's patch, and returns the frame that holds it and its neighbors.
 inline fn Reach.narrow(edit self, tick: Tick, only: Cell) -> Frame {
+  spec across = only.column() - old @corner.column()
+  spec down = only.row() - old @corner.row()
+
+  claim every word in 0..window_tiles * tile_height {
+    if result.has_tile(word / tile_height) {
+      @patches[tick][word]
+        == if word == word_of(across, down) { 1 << (across % tile_width) } else { 0 }
+    }
+  }
+
+  claim if 0 < across < window_width - 1 and 0 < down < window_height - 1 {
+    result.surrounds(across, down)
+  }
+
   (x, y) = @place_of(only)
   frame = Frame {
     left: max(x - 1, 0) / tile_width,
@@ -121,13 +135,50 @@ inline fn Reach.narrow(edit self, tick: Tick, only: Cell) -> Frame {
     for row in [frame.top, frame.bottom] { @store(tick, column * window_rows + row, empty_tile) }
   }
 
+  prove every word in 0..window_tiles * tile_height {
+    not frame.has_tile(word / tile_height) or @patches[tick][word] == 0
+  }
+
   @patches[tick][word_of(x, y)] = u32(1) << (x % tile_width)
   @used[tick] = frame.tiles()
   frame
 }
 
+// Whether a frame has a cell of the window and all its neighbors, so that no step from it is lost.
+spec fn Frame.surrounds(self, x: Int, y: Int) -> Bool {
+  @left * tile_width < x < (@right + 1) * tile_width - 1
+    and @top * tile_height < y < (@bottom + 1) * tile_height - 1
+}
+
+// The same, for every cell of the tiles that fill another frame.
+spec fn Frame.surrounds_all<columns, rows>(
+  self,
+  cells: [[Tile; rows]; columns],
+  filled: Frame,
+) -> Bool {
+  every c in 0..columns {
+    every r in 0..rows {
+      @surrounds_tile(cells[c][r], filled.left + c, filled.top + r)
+    }
+  }
+}
+
+spec fn Frame.surrounds_tile(self, tile: Tile, column: Int, row: Int) -> Bool {
+  every y in 0..16 {
+    every x in 0..32 {
+      not has_cell(tile, x, y) or @surrounds(column * tile_width + x, row * tile_height + y)
+    }
+  }
+}
+
+spec fn Frame.has_tile(self, tile: Int) -> Bool {
+  @left <= tile / window_rows <= @right and @top <= tile % window_rows <= @bottom
+}
+
 // Returns a bit for each of the frame's tiles.
 inline fn Frame.tiles(self) -> u16 {
+  claim every tile in 0..16 { ((result >> tile) & 1 == 1) == @has_tile(tile) }
+
   rows = (u32(2) << @bottom) - (u32(1) << @top)
   columns = (u32(1 << window_rows) << (@right * window_rows)) - (u32(1) << (@left * window_rows))
   u16((rows * 0b00001_00001_00001) & columns)
@@ -268,19 +319,65 @@ inline fn Reach.run<columns, rows>(
     }
   }
 
-  grown = Frame {
-    left: frame.left - Int(meets(column_union(cells, 0), west_edge)),
-    right: frame.right + Int(meets(column_union(cells, columns - 1), east_edge)),
-    top: frame.top - Int(meets(row_union(cells, 0), north_edge)),
-    bottom: frame.bottom + Int(meets(row_union(cells, rows - 1), south_edge)),
-  }
-
+  grown = grown_around(frame, cells)
   is_at_goal = patches[last][goal_word] & goal_bit != 0
   Stop { tick: last, is_empty: not has_any(union(cells)), is_at_goal, grown }
 }
 
+// Adds a row or a column of tiles on each side that the cells have come to.
+inline fn grown_around<columns, rows>(frame: Frame, cells: [[Tile; rows]; columns]) -> Frame {
+  claim if frame.right == frame.left + columns - 1 and frame.bottom == frame.top + rows - 1 {
+    result.surrounds_all(cells, frame)
+  }
+
+  Frame {
+    left: frame.left - Int(column_meets(cells, 0, west_edge)),
+    right: frame.right + Int(column_meets(cells, columns - 1, east_edge)),
+    top: frame.top - Int(row_meets(cells, 0, north_edge)),
+    bottom: frame.bottom + Int(row_meets(cells, rows - 1, south_edge)),
+  }
+}
+
+inline fn column_meets<columns, rows>(
+  cells: [[Tile; rows]; columns],
+  column: Int,
+  edge: Tile,
+) -> Bool {
+  claim result or every r in 0..rows {
+    every k in 0..16 { cells[column][r][k] & edge[k] == 0 }
+  }
+
+  meets(column_union(cells, column), edge)
+}
+
+inline fn row_meets<columns, rows>(cells: [[Tile; rows]; columns], row: Int, edge: Tile) -> Bool {
+  claim result or every c in 0..columns {
+    every k in 0..16 { cells[c][row][k] & edge[k] == 0 }
+  }
+
+  meets(row_union(cells, row), edge)
+}
+
+// Whether no cell is in the outermost row or column of a frame's tiles.
+spec fn keep_off_edges<columns, rows>(cells: [[Tile; rows]; columns]) -> Bool {
+  (every c in 0..columns {
+    cells[c][0][0] == 0 and cells[c][rows - 1][tile_height - 1] == 0
+  })
+    and every r in 0..rows {
+      every y in 0..16 {
+        not has_cell(cells[0][r], 0, y) and not has_cell(cells[columns - 1][r], 31, y)
+      }
+    }
+}
+
+spec fn includes(all: Tile, tile: Tile) -> Bool {
+  every k in 0..16 { tile[k] & ~all[k] == 0 }
+}
+
 // These lay a frame's tiles over each other.
 inline fn column_union<columns, rows>(cells: [[Tile; rows]; columns], column: Int) -> Tile {
+  claim every r in 0..rows { includes(result, cells[column][r]) }
+
   var all = cells[column][0]
   for r in 1..rows {
     for k in 0..tile_height { all[k] |= cells[column][r][k] }
@@ -290,6 +387,8 @@ inline fn column_union<columns, rows>(cells: [[Tile; rows]; columns], column: In
 }
 
 inline fn row_union<columns, rows>(cells: [[Tile; rows]; columns], row: Int) -> Tile {
+  claim every c in 0..columns { includes(result, cells[c][row]) }
+
   var all = cells[0][row]
   for c in 1..columns {
     for k in 0..tile_height { all[k] |= cells[c][row][k] }
@@ -309,6 +408,8 @@ inline fn union<columns, rows>(cells: [[Tile; rows]; columns]) -> Tile {
 }
 
 inline fn on_edges<columns, rows>(cells: [[Tile; rows]; columns]) -> Tile {
+  claim if every k in 0..16 { result[k] == 0 } { keep_off_edges(cells) }
+
   (left, right) = (column_union(cells, 0), column_union(cells, columns - 1))
   (top, bottom) = (row_union(cells, 0), row_union(cells, rows - 1))
   var found = empty_tile
@@ -331,7 +432,11 @@ fn full_row(row: Int) -> Tile {
   tile
 }
 
-inline fn meets(a: Tile, b: Tile) -> Bool { masks.bitmask_x16(k => a[k] & b[k] != 0) != 0 }
+inline fn meets(a: Tile, b: Tile) -> Bool {
+  claim result == any k in 0..tile_height { a[k] & b[k] != 0 }
+
+  masks.bitmask_x16(k => a[k] & b[k] != 0) != 0
+}
 
 // A bit of `crossed` closes the border between its column and the next. The row goes on in the
 // tiles to either side, and `from_west` is those cells of the western one that may step east.
@@ -369,6 +474,15 @@ inline fn Reach.load(self, tick: Tick, tile: WindowTile) -> Tile {
 }
 
 inline fn Reach.store(edit self, tick: Tick, tile: WindowTile, rows: Tile) {
+  claim every word in 0..window_tiles * tile_height {
+    @patches[tick][word]
+      == if word / tile_height == tile {
+        rows[word % tile_height]
+      } else {
+        (old @patches)[tick][word]
+      }
+  }
+
   edit patch = @patches[tick]
   for k in 0..tile_height { patch[tile * tile_height + k] = rows[k] }
 }

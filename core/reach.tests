@@ -75,6 +75,22 @@ test "the spread finds the plain version's cells, and a traced route is free" (s
   }
 }
 
+test "on open floor, the frame grows to hold a whole diamond from any cell of a tile" {
+  set_time_limit(120s)
+  (floor, reserved) = (floor_where(100, 100, (_, _) => true), Reservations(100, 100))
+  var reach = Reach()
+  for place in 0..tile_width * tile_height {
+    start = Cell(32 + place % tile_width, 32 + place / tile_width)
+    expect reach.spread(floor, reserved, start, none)
+    for tick in 0..=horizon {
+      expect reach.cell_count(tick) == 2 * tick * (tick + 1) + 1
+      for (dx, dy) in [(tick, 0), (-tick, 0), (0, tick), (0, -tick)] {
+        expect reach.has(tick, start.moved(dx, dy))
+      }
+    }
+  }
+}
+
 test "a worker in a corridor ducks into a niche, and is lost without one" {
   has_niche = each(true, false)
   floor = floor_where(9, 2, (x, y) => y == 0 or (has_niche and x == 2))
