@@ -3,6 +3,9 @@
 // From all the goals that lie beyond the same doors, a room's distances differ only by a constant.
 // So hundreds of fields share a few patterns for each block, which then stay in the cache.
 
+part proofs/chains
+
+import masks
 import cpu/simd512
 
 pub const block_side = 8
@@ -40,9 +43,44 @@ pub type Patterns {
   // A hash table, with the first pattern of each chain. Its size is a power of two.
   chains: List<u32> = [0],
   first_free: u32 = 0,
+  // The free patterns, of which the last is the first to be used again.
+  free_list: ProofOnly<List<u32>> = proof_only([]),
   // These two are scratch space.
   wanted: List<Pattern> = [],
   hashes: List<u32> = [],
+}
+  claim @uses.size == @all.size and @all.first() == empty_pattern and @uses[0].count == 0
+  // Each other pattern is either free or in use, and a search can only find one that's in use.
+  claim are_free(@uses, @first_free, @free_list)
+  claim are_chained(@uses, @chains, @uses.size)
+
+pub spec fn Patterns.users(self, number: Int) -> Int { @uses.get(number)?.count else 0 }
+
+// Whether every pattern that was in use still is, and is as it was.
+pub spec fn Patterns.keeps_all_of(self, before: Patterns) -> Bool {
+  every number in 0..before.all.size {
+    @users(number) >= before.users(number)
+      and (before.users(number) == 0 or @all.get(number) == before.all[number])
+  }
+}
+
+// Whether a block reads back as the given marks, and its pattern is in use unless it's empty.
+pub spec fn Patterns.stores(self, block: Block, marks: Marks, is_exact: Bool) -> Bool {
+  block.pattern() < @all.size
+    and (block.pattern() == 0 or @users(block.pattern()) > 0)
+    and stands_for(@all[block.pattern()], block.base, marks, is_exact)
+}
+
+spec fn stands_for(pattern: Pattern, base: u16, marks: Marks, is_exact: Bool) -> Bool {
+  every k in 0..64 {
+    if marks[k] >= no_distance {
+      pattern[k] == uncovered
+    } else {
+      pattern[k] != uncovered
+        and (base + pattern[k]) % modulus == marks[k] % modulus
+        and (base + pattern[k] == marks[k] or not is_exact)
+    }
+  }
 }
 
 data Use { hash: u32, count: u32, next: u32 }
@@ -56,40 +94,124 @@ pub fn Patterns.new() -> Patterns { Patterns {} }
 // Each stage is done for all of them before the next, so that their waits for memory
 // overlap.
 pub simd fn Patterns.pack(edit self, all_marks: [Marks], edit blocks: List<Block>) -> Bool {
+  claim blocks.size == old blocks.size + all_marks.size and (old blocks).is_prefix_of(blocks)
+  claim every index, marks in all_marks { @stores(blocks[old blocks.size + index], marks, result) }
+  claim @keeps_all_of(old self)
+
   simd512.enable()
-  @wanted.grow_to(all_marks.size, empty_pattern)
-  @hashes.grow_to(all_marks.size, 0)
   first = blocks.size
-  var is_exact = true
   blocks.grow_by(all_marks.size, empty_block)
-  for index, marks in all_marks {
-    var base = u16.max_value(), pattern = empty_pattern, too_far: u64 = 0
-    for k in 0..block_size { base = min(base, marks[k]) }
-    for k in 0..block_size {
-      pattern[k] = if marks[k] < no_distance {
-        u8(min(marks[k] -% base, uncovered))
-      } else {
-        uncovered
-      }
-    }
-
-    for k in 0..block_size {
-      too_far |= if (pattern[k] == uncovered) & (marks[k] < no_distance) { u64(1) << k } else { 0 }
-    }
-
-    if too_far != 0 { (pattern, is_exact) = (inexact_pattern(marks, base), false) }
-    @wanted[index] = pattern
-    @hashes[index] = hash_of(pattern)
-    blocks[first + index] = Block { low: 0, high: 0, base }
-  }
-
+  is_exact = @find_wanted(all_marks, edit blocks[first..])
   for hash in @hashes[..all_marks.size] {
-    likeliest = @chains[@chain_of(hash)]
+    likeliest = @chains[chain_of(@chains, hash)]
     @all.prefetch(likeliest)
     @uses.prefetch(likeliest)
   }
 
-  for index, edit block in blocks[first..] {
+  @acquire_wanted(edit blocks[first..])
+  is_exact
+}
+
+// Works out each block's base and the pattern that it needs, and returns whether all are exact.
+inline fn Patterns.find_wanted(edit self, all_marks: [Marks], edit blocks: [Block]) -> Bool {
+  require blocks.size == all_marks.size
+  claim @wanted.size >= blocks.size
+  claim every index, marks in all_marks {
+    is_packing(@wanted[index], blocks[index].base, marks, result)
+  }
+
+  @wanted.grow_to(all_marks.size, empty_pattern)
+  @hashes.grow_to(all_marks.size, 0)
+  var is_exact = true
+  for index, marks in all_marks {
+    invariant every done in 0..index {
+      is_packing(@wanted[done], blocks[done].base, all_marks[done], is_exact)
+    }
+
+    base = least(marks)
+    var pattern = exact_pattern(marks, base)
+    if has_dropped_any(pattern, marks) {
+      (pattern, is_exact) = (inexact_pattern(marks, base), false)
+    }
+
+    prove is_packing(pattern, base, marks, is_exact)
+    @wanted[index] = pattern
+    @hashes[index] = hash_of(pattern)
+    blocks[index] = Block { low: 0, high: 0, base }
+  }
+
+  is_exact
+}
+
+inline fn least(marks: Marks) -> u16 {
+  claim every k in 0..block_size { result <= marks[k] }
+
+  var base = u16.max_value()
+  for k in 0..block_size { base = min(base, marks[k]) }
+  base
+}
+
+// A cell that's too far from the base comes out as uncovered.
+inline fn exact_pattern(marks: Marks, base: u16) -> Pattern {
+  claim every k in 0..block_size {
+    if marks[k] >= no_distance {
+      result[k] == uncovered
+    } else {
+      marks[k] < base or result[k] == min(marks[k] - base, uncovered)
+    }
+  }
+
+  var pattern = empty_pattern
+  for k in 0..block_size {
+    pattern[k] = if marks[k] < no_distance {
+      u8(min(marks[k] -% base, uncovered))
+    } else {
+      uncovered
+    }
+  }
+
+  pattern
+}
+
+inline fn has_dropped_any(pattern: Pattern, marks: Marks) -> Bool {
+  claim result or every k in 0..block_size { pattern[k] != uncovered or marks[k] >= no_distance }
+
+  masks.bitmask_x64(k => (pattern[k] == uncovered) & (marks[k] < no_distance)) != 0
+}
+
+fn inexact_pattern(marks: Marks, base: u16) -> Pattern {
+  claim stands_for(result, base, marks, false)
+
+  var pattern = empty_pattern
+  for k, mark in marks {
+    invariant every j in 0..block_size {
+      if j < k and marks[j] < no_distance {
+        marks[j] >= base and pattern[j] == (marks[j] - base) % modulus
+      } else {
+        pattern[j] == uncovered
+      }
+    }
+
+    if mark < no_distance { pattern[k] = u8((mark - base) % modulus) }
+  }
+
+  pattern
+}
+
+inline fn Patterns.acquire_wanted(edit self, edit blocks: [Block]) {
+  proved require @wanted.size >= blocks.size
+  claim every index, block in blocks {
+    @has_acquired(block, (old blocks)[index].base, @wanted[index])
+  }
+
+  claim @keeps_all_of(old self)
+
+  for index, edit block in blocks {
+    invariant @keeps_all_of(old self)
+    invariant every done in 0..index {
+      @has_acquired(blocks[done], (old blocks)[done].base, @wanted[done])
+    }
+
     if block.base >= no_distance {
       block = empty_block
       continue
@@ -97,44 +219,37 @@ pub simd fn Patterns.pack(edit self, all_marks: [Marks], edit blocks: List<Block
 
     number = @acquire(index)
     (block.low, block.high) = (u16.wrap(number), u16(number >> 16))
+    prove block.pattern() == number
   }
-
-  is_exact
-}
-
-fn inexact_pattern(marks: Marks, base: u16) -> Pattern {
-  var pattern = empty_pattern
-  for k, mark in marks {
-    if mark < no_distance { pattern[k] = u8((mark - base) % modulus) }
-  }
-
-  pattern
 }
 
 // Returns the number of one of the wanted patterns.
 inline fn Patterns.acquire(edit self, index: Size) -> u32 {
+  claim @all.get(result) == @wanted[index] and @keeps_all_of(old self)
+  claim every number: u32 {
+    @users(number) == (old self).users(number) + Int(number == result)
+  }
+
   hash = @hashes[index]
-  var number = @chains[@chain_of(hash)]
+  var number = @chains[chain_of(@chains, hash)]
   while number != 0 {
-    edit use = @uses[number]
+    invariant is_link(@uses, number, @uses.size) and identical(self, old self)
+
     if is_same(@all[number], @wanted[index]) {
-      use.count += 1
+      @uses[number].count += 1
       return number
     }
 
-    number = use.next
+    number = @uses[number].next
   }
 
   @add(@wanted[index], hash)
 }
 
 inline fn is_same(a: Pattern, b: Pattern) -> Bool {
-  var differences: u64 = 0
-  for k in 0..block_size {
-    differences |= if a[k] != b[k] { u64(1) << k } else { 0 }
-  }
+  claim result == (a == b)
 
-  differences == 0
+  masks.bitmask_x64(k => a[k] != b[k]) == 0
 }
 
 const multipliers: [u32; 16] = [
@@ -150,51 +265,99 @@ inline fn hash_of(pattern: Pattern) -> u32 {
   sum *% multipliers[0]
 }
 
-inline fn Patterns.chain_of(self, hash: u32) -> Int { Int((u64(hash) *% u64(@chains.size)) >> 32) }
+inline fn chain_of(chains: [u32], hash: u32) -> Int { Int((u64(hash) *% u64(chains.size)) >> 32) }
 
 fn Patterns.add(edit self, pattern: Pattern, hash: u32) -> u32 {
+  claim @all.get(result) == pattern and @keeps_all_of(old self)
+  claim every other: u32 {
+    @users(other) == (old self).users(other) + Int(other == result)
+  }
+
   if @first_free == 0 { @grow() }
   number = @first_free
   @first_free = @uses[number].next
+  @free_list = proof_only(@free_list[..@free_list.size - 1])
   @all[number] = pattern
-  @uses[number] = Use { hash, count: 1, next: 0 }
-  @link(number)
+  chain = chain_of(@chains, hash)
+  @uses[number] = Use { hash, count: 1, next: replace(edit @chains[chain], number) }
   number
-}
-
-fn Patterns.link(edit self, number: u32) {
-  chain = @chain_of(@uses[number].hash)
-  @uses[number].next = replace(edit @chains[chain], number)
 }
 
 // Adds a free pattern. It's only called when there are none, so all the others are in the table.
 fn Patterns.grow(edit self) {
-  if 4 * @all.size > @chains.size {
-    @chains = List.filled(2 * @chains.size, u32(0))
-    for number in 1..@all.size { @link(u32(number)) }
-  }
+  proved require @first_free == 0
+  claim @first_free != 0 and @all == old @all + [empty_pattern]
+  claim every number: Int { @users(number) == (old self).users(number) }
 
+  if 4 * @all.size > @chains.size { @chains = chained(edit @uses, 2 * @chains.size) }
   @first_free = u32(@all.size)
+  @free_list = proof_only([@first_free])
   @all.push(empty_pattern)
   @uses.push(Use { hash: 0, count: 0, next: 0 })
 }
 
+// Links every pattern into a new table.
+fn chained(edit uses: [Use], size: Size) -> List<u32> {
+  proved require every number in 1..uses.size { uses[number].count > 0 }
+  proved require uses.first()?.next == 0
+  claim are_chained(uses, result, uses.size)
+  claim every number, use in uses { use.count == (old uses)[number].count }
+
+  var chains = List.filled(size, u32(0))
+  for number in 1..uses.size {
+    invariant every other, use in uses { use.count == (old uses)[other].count }
+    invariant are_chained(uses, chains, number)
+
+    chain = chain_of(chains, uses[number].hash)
+    uses[number].next = replace(edit chains[chain], u32(number))
+  }
+
+  chains
+}
+
 pub inline fn Patterns.release(edit self, block: Block) {
+  claim @all == old @all
+  claim every number in 1..@all.size {
+    @users(number) == (old self).users(number) - Int(number == block.pattern())
+  }
+
   if block.pattern() == 0 { return }
-  @uses[block.pattern()].count -= 1
-  if @uses[block.pattern()].count == 0 { @free(block.pattern()) }
+  if @uses[block.pattern()].count == 1 {
+    @free(block.pattern())
+  } else {
+    @uses[block.pattern()].count -= 1
+  }
 }
 
 fn Patterns.free(edit self, number: u32) {
-  after = replace(edit @uses[number].next, @first_free)
-  @first_free = number
-  chain = @chain_of(@uses[number].hash)
-  var before = @chains[chain]
-  if before == number {
-    @chains[chain] = after
-    return
+  proved require @users(number) == 1
+  claim every other: Int {
+    @users(other) == (old self).users(other) - Int(other == number)
   }
 
-  while @uses[before].next != number { before = @uses[before].next }
-  @uses[before].next = after
+  (chain, after) = (chain_of(@chains, @uses[number].hash), @uses[number].next)
+  if @chains[chain] == number {
+    @chains[chain] = after
+  } else {
+    before = @link_to(number, @chains[chain])
+    @uses[before].next = after
+  }
+
+  @uses[number] = Use { hash: 0, count: 0, next: replace(edit @first_free, number) }
+  @free_list = proof_only(@free_list + [number])
+}
+
+// Follows a chain to the pattern that comes before the given one.
+inline fn Patterns.link_to(self, number: u32, first: u32) -> u32 {
+  proved require first != number and is_link(@uses, first, @uses.size)
+  claim result != number and is_link(@uses, result, @uses.size) and @uses[result].next == number
+
+  var before = first
+  while @uses[before].next != number {
+    invariant before != number and is_link(@uses, before, @uses.size)
+
+    before = @uses[before].next
+  }
+
+  before
 }
