@@ -1,3 +1,6 @@
+import random
+import ./helpers { plain_distances }
+
 const goal = Goal { cell: Cell(0, 0), number: 0 }
 const near = Cell(2, 0)
 const far = Cell(99, 0)
@@ -76,4 +79,97 @@ test "goals can come and go at any point in a survey" (steps: List<Step>) {
 
   expect atlas.numbers.size == Set.of(held.map(one => one.cell)).size
   expect atlas.numbers.size + atlas.vacancies.size == atlas.entries.size
+}
+
+// Checks a field against a plain search of the floor, and not against an earlier version's field.
+fn Atlas.expect_true_field(self, floor: Set<Cell>, cells: [Cell], target: Goal, from: Cell) {
+  (distances, measured) = (plain_distances(floor, target.cell), @field_to(target))
+  rim = cells.filter(cell => measured.covers(cell)).filter_map(cell => distances.get(cell)).max()
+    else 0
+  needed = distances.get(from) else cells.size
+  for cell in cells {
+    expected = if distances.get(cell) is some(steps) and steps <= max(rim, needed) {
+      steps % 128
+    } else {
+      none
+    }
+
+    expect measured.mark(cell).map(mark => Int(mark) % 128) == expected
+  }
+
+  if measured.field.census is some(census) {
+    expect census.covered == distances.count((_, steps) => steps <= rim)
+    expect census.farthest == rim
+      and census.at_farthest == distances.count((_, steps) => steps == rim)
+  }
+}
+
+// A count that's too low would let a pattern be reused under a field, and one too high is a leak.
+fn Atlas.expect_blocks_counted(self) {
+  var patterns = copy @patterns
+  for entry in @entries { entry.field.release(edit patterns) }
+  size = patterns.all.size
+  var blocks = List<Block>()
+  _ = patterns.pack(List.filled_by(size - 1, unlikely_marks), edit blocks)
+  expect patterns.all.size == size
+}
+
+// No map has these distances, and they differ for each number.
+fn unlikely_marks(number: Int) -> [u16; 64] {
+  var marks = [u16(0); 64]
+  (marks[0], marks[1]) = (u16(number % 200), u16(number / 200))
+  marks
+}
+
+test "fields come to the true distances, as walls and goals come and go" (
+  seed: u32,
+  is_maze: Bool,
+) {
+  var rng = random.new(seed)
+  (width, height) = (1 + rng.below(150), 1 + rng.below(24))
+  cells = List.filled_by(width * height, index => Cell(index % width, index / width))
+  var atlas = Atlas(width, height), floor = Set<Cell>()
+  wall_share = rng.float() * 0.4
+  for cell in cells {
+    (x, y) = (cell.x(), cell.y())
+    is_wall = if is_maze {
+      y % 4 == 3 and x != y / 4 % 2 * (width - 1)
+    } else {
+      rng.chance(wall_share)
+    }
+
+    if is_wall { atlas.set_wall(cell, true) } else { floor.add(cell) }
+  }
+
+  var trips = List.filled_by(
+    3,
+    _ => (atlas.acquire(cells[rng.below(cells.size)]), cells[rng.below(cells.size)]),
+  )
+  for _ in 0..5 {
+    for _ in 0..rng.below(8) {
+      cell = cells[rng.below(cells.size)]
+      edit trip = trips[rng.below(trips.size)]
+      match rng.below(8) {
+        0 => atlas.release(replace(edit trip.0, atlas.acquire(cell)))
+        1 => trip.1 = cell
+        2 | 3 => {
+          atlas.request(trip.0, trip.1)
+          _ = atlas.measure(rng.below(2 * cells.size))
+        }
+        else => {
+          atlas.set_wall(cell, floor.has(cell))
+          if floor.has(cell) { _ = floor.swap_remove(cell) } else { floor.add(cell) }
+        }
+      }
+    }
+
+    // The first round finishes whatever a change interrupted.
+    for _ in 0..2 {
+      for (target, from) in trips { atlas.request(target, from) }
+      _ = atlas.measure(1_000_000)
+    }
+
+    for (target, from) in trips { atlas.expect_true_field(floor, cells, target, from) }
+    atlas.expect_blocks_counted()
+  }
 }

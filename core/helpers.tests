@@ -34,6 +34,18 @@ pub fn collide(a: Route, b: Route) -> Bool {
   false
 }
 
+// The plain version keeps whole distances, for every cell that can be reached.
+pub fn plain_distances(floor: Set<Cell>, goal: Cell) -> Map<Cell, Int> {
+  var distances = Map<Cell, Int>(), queue = Deque.of([(goal, 0)])
+  while queue.pop_front() is some((cell, distance)) {
+    if not floor.has(cell) or distances.has(cell) { continue }
+    distances[cell] = distance
+    for next in cell.neighbors() { queue.push_back((next, distance + 1)) }
+  }
+
+  distances
+}
+
 // Returns every board of a map that fits in one tile, tick by tick.
 pub fn boards_of(stack: Reservations) -> List<Tile> {
   page = stack.page_of(Cell(0, 0))

@@ -1,5 +1,6 @@
 import random
 import ./field { Distances }
+import ./helpers { plain_distances }
 
 data Measured { job: Job, patterns: Patterns }
 
@@ -11,18 +12,6 @@ fn Survey.measure(edit self, goal: Cell, wanted: Cell, slice: Size) -> Measured 
     var allowance = slice
     if @work(edit job, edit patterns, edit allowance) { return Measured { job, patterns } }
   }
-}
-
-// The plain version keeps whole distances, for every cell that can be reached.
-fn plain_distances(floor: Set<Cell>, goal: Cell) -> Map<Cell, Int> {
-  var distances = Map<Cell, Int>(), queue = Deque.of([(goal, 0)])
-  while queue.pop_front() is some((cell, distance)) {
-    if not floor.has(cell) or distances.has(cell) { continue }
-    distances[cell] = distance
-    for next in cell.neighbors() { queue.push_back((next, distance + 1)) }
-  }
-
-  distances
 }
 
 test "a field agrees with plain distances, however its work is sliced" (seed: u16, is_maze: Bool) {

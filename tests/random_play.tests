@@ -80,22 +80,21 @@ fn plain_distance(crowd: Crowd, from: Point, goal: Point) -> Int? {
 
 data Record { distance: Int?, tick: Int }
 
-test "reports come exactly when a worker's best distance has stood for that long" (seed: u32) {
-  var rng = random.new(seed), records = Map<Worker, Record>()
-  stuck_after = 1 + rng.below(6)
-  var crowd = random_crowd(edit rng, Options { stuck_after, searches_per_tick: 30 })
-  for worker in copy crowd.workers() {
-    goal = random_point(crowd, edit rng)
-    if not crowd.is_floor(goal) { continue }
-    crowd.send(worker, goal)
+// Judges the reports by plain distances. The workers have to have just been sent.
+fn expect_true_reports(edit crowd: Crowd, ticks: Int, cells_per_tick: fn() -> Size) {
+  stuck_after = crowd.options.stuck_after
+  var records = Map<Worker, Record>()
+  for worker in crowd.workers() {
+    goal = crowd.goal(worker) else continue
     records[worker] = Record {
       distance: plain_distance(crowd, crowd.position(worker), goal),
       tick: 0,
     }
   }
 
-  for tick in 1..=30 {
+  for tick in 1..=ticks {
     events = checked_tick(edit crowd)
+    crowd.options.cells_per_tick = cells_per_tick()
     for worker in crowd.workers() {
       var waited = 0
       if crowd.goal(worker) is some(goal) and edit records.get(worker) is some(best) {
@@ -111,4 +110,30 @@ test "reports come exactly when a worker's best distance has stood for that long
       expect crowd.is_stuck(worker) == (waited >= stuck_after)
     }
   }
+}
+
+test "reports come exactly when a worker's best distance has stood for that long" (seed: u32) {
+  var rng = random.new(seed)
+  stuck_after = 1 + rng.below(6)
+  var crowd = random_crowd(edit rng, Options { stuck_after, searches_per_tick: 30 })
+  for worker in copy crowd.workers() {
+    goal = random_point(crowd, edit rng)
+    if crowd.is_floor(goal) { crowd.send(worker, goal) }
+  }
+
+  expect_true_reports(edit crowd, 30, () => 200_000)
+}
+
+test "so they do when workers are driven far back, and measuring lags behind" (seed: u32) {
+  var rng = random.new(seed)
+  width = 50 + rng.below(40)
+  var crowd = Crowd(width, 3, Options { stuck_after: 1 + rng.below(60) })
+  for x in 0..width - 4 {
+    for y in [0, 2] { crowd.add_wall(Point(x, y)) }
+  }
+
+  crowd.send(crowd.add(Point(5, 1)), Point(width - 1, 1))
+  for x in 6..7 + rng.below(3) { crowd.send(crowd.add(Point(x, 1)), Point(rng.below(5), 1)) }
+  most = 1 << rng.below(10)
+  expect_true_reports(edit crowd, 2 * width + 20, () => rng.below(most))
 }

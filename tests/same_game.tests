@@ -2,6 +2,7 @@
 // event, every booked route and the work of every tick.
 import crowds { Crowd, Options, Point, Worker }
 import random
+import ./helpers { checked_tick }
 import ./plain/crowd as plain
 
 type Terrain = open | rubble | rooms | corridors | winding
@@ -107,7 +108,7 @@ fn Twins.random_call(edit self) {
 }
 
 fn Twins.tick(edit self) {
-  events = @fast.tick()
+  events = checked_tick(edit @fast)
   expect @slow.tick() == events.map(event => match event {
     :arrived(worker) => plain.Event.arrived(plain_worker(worker))
     :stuck(worker) => plain.Event.stuck(plain_worker(worker))
