@@ -98,6 +98,12 @@ fn Atlas.expect_true_field(self, floor: Set<Cell>, cells: [Cell], target: Goal, 
   }
 
   if measured.field.census is some(census) {
+    for cell, steps in distances {
+      block = measured.field.block_at(cell)
+      offset = @patterns.all[block.pattern()][field.place_in_block(cell)]
+      expect steps > rim or Int(block.base) + offset == steps
+    }
+
     expect census.covered == distances.count((_, steps) => steps <= rim)
     expect census.farthest == rim
       and census.at_farthest == distances.count((_, steps) => steps == rim)
@@ -172,4 +178,51 @@ test "fields come to the true distances, as walls and goals come and go" (
     for (target, from) in trips { atlas.expect_true_field(floor, cells, target, from) }
     atlas.expect_blocks_counted()
   }
+}
+
+// Measures from a map's north-west corner, and then again after each batch of cells is toggled.
+fn expect_true_renewals(
+  width: Side,
+  height: Side,
+  from: Cell,
+  batches: [List<Cell>],
+  is_wall: fn(Int, Int) -> Bool,
+) {
+  cells = List.filled_by(width * height, index => Cell(index % width, index / width))
+  var atlas = Atlas(width, height), floor = Set.of(cells)
+  target = atlas.acquire(Cell(0, 0))
+  for batch in [cells.filter(cell => is_wall(cell.x(), cell.y()))] + batches {
+    for cell in batch {
+      atlas.set_wall(cell, floor.has(cell))
+      if floor.has(cell) { _ = floor.swap_remove(cell) } else { floor.add(cell) }
+    }
+
+    atlas.request(target, from)
+    allowance = each(500, 1_000_000)
+    while atlas.measure(allowance) > 0 {}
+    atlas.expect_true_field(floor, cells, target, from)
+    atlas.expect_blocks_counted()
+  }
+}
+
+test "a field isn't mended once a block has cells that are hundreds of steps apart" {
+  // This leaves 0, 7 open only to the far side of the wall.
+  batches: List<List<Cell>> = [[Cell(1, 7), Cell(0, 6), Cell(0, 8)], [Cell(1, 8), Cell(1, 9)]]
+  wall_row = each(8, 4)
+  expect_true_renewals(150, 16, Cell(0, 15), batches, (x, y) => y == wall_row and x < 149)
+}
+
+test "nor is one whose distances are too long to be exact" {
+  set_time_limit(120s)
+  width = field.longest_exact + 100
+  expect_true_renewals(width, 1, Cell(width - 9, 0), [[Cell(width - 5, 0)]], (_, _) => false)
+}
+
+test "a field that shrinks gives up its blocks" {
+  expect_true_renewals(70, 24, Cell(69, 0), [[Cell(40, 0)]], (x, y) => x >= 24 and y > 0)
+}
+
+test "a field is right after more changes than are remembered" {
+  changes = [Cell(198, 0)] + List.filled(each(254, 256, 600), Cell(50, 50))
+  expect_true_renewals(200, 60, Cell(199, 59), [changes], (_, _) => false)
 }
