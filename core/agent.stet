@@ -44,6 +44,10 @@ pub fn Agent.outranks(self, other: Agent) -> Bool {
 
 // Records a tick that took the worker `gain` steps nearer, and returns whether it has become stuck.
 pub fn Agent.record(edit self, gain: Int, patience: Patience) -> Bool {
+  // A worker keeps its place for the whole trip, and headway wipes out its failures.
+  claim @rank?.waiting_since == (old @rank)?.waiting_since
+  claim if gain > old @progress.setback and @rank is some(held) { held.failures == 0 }
+
   is_newly_stuck = @progress.record(gain, patience)
   if @progress.ticks_without_headway == 0 and edit @rank is some(held) { held.failures = 0 }
   is_newly_stuck

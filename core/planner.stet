@@ -100,6 +100,9 @@ pub fn Planner.add(edit self, at: Cell) -> Size {
 
 // The last worker takes the removed one's number.
 pub fn Planner.remove(edit self, worker: Size) {
+  // Even one with no goal may be on an errand, and queuing for that.
+  @end_errand(worker)
+  @set_queue(worker, none)
   @set_goal(worker, none)
   @agents.swap_remove(worker)
   @schedule.remove(worker)

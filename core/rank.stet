@@ -21,11 +21,17 @@ pub fn Rank.new(ticket: Size) -> Rank {
 // Each loan counts as a failure, so two workers can't keep a rank alive by lending it to and fro.
 pub fn Rank.lent(self, ticket: Size) -> Rank {
   claim if ticket > @granted { result.is_above(self) }
+  claim result.failures > @failures
 
   Rank { ..self, granted: ticket, failures: @failures + 1 }
 }
 
 pub fn Rank.after_failure(self) -> Rank? {
+  claim (result is none) == (@failures + 1 >= 12)
+  claim if result is some(kept) {
+    kept.waiting_since == @waiting_since and kept.failures > @failures
+  }
+
   if @failures + 1 < max_failures { Rank { ..self, failures: @failures + 1 } } else { none }
 }
 

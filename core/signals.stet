@@ -25,12 +25,34 @@ data Turn { first_entry: Int, last_entry: Int, is_forced: Bool }
 fn Turn.covers(self, time: Int) -> Bool { time < @first_entry + green_time }
 
 // Both maps are by entrance. An end keeps its latest turn until the other end has one.
-pub type Signals { turns: Map<Cell, Turn>, queue_sizes: Map<Cell, Size> }
+pub type Signals { turns: Map<Cell, Turn>, pub readonly queue_sizes: Map<Cell, Size> }
+  // An end only counts as waiting while someone is in its queue.
+  claim every _, size in @queue_sizes { size > 0 }
+
+spec fn Signals.waiting_at(self, entrance: Cell) -> Int { @queue_sizes.get(entrance) else 0 }
 
 pub fn Signals.new() -> Signals { Signals { turns: Map(), queue_sizes: Map() } }
 
 // Says whether a worker may enter, after queuing for a number of ticks.
 pub fn Signals.allows(self, corridor: Corridor, waited: Int, now: Int) -> Bool {
+  spec limit = 2 * corridor.length + 62
+  spec own_turn = @turns.get(corridor.entrance)
+  spec far_turn = @turns.get(corridor.exit)
+
+  // Short of the limit, nobody goes in against the flow, except behind one who reached it.
+  claim if result and corridor.has_oncoming and waited < limit { own_turn?.is_forced == true }
+
+  // Nor does a stream go on for over 31 ticks while the far end is waiting.
+  claim if result and @waiting_at(corridor.exit) > 0 and waited < limit and far_turn is none {
+    corridor.entry < (own_turn?.first_entry else corridor.entry) + 31
+  }
+
+  // Nobody waits at a corridor that no one else wants, or beyond the limit for one turn.
+  claim if not result and not corridor.is_cut_off {
+    (corridor.has_oncoming or @waiting_at(corridor.exit) > 0)
+      and (waited < limit or (far_turn is some(turn) and now < turn.first_entry + limit))
+  }
+
   if corridor.is_cut_off { return false }
   (own, far) = (@turns.get(corridor.entrance), @turns.get(corridor.exit))
 
@@ -50,6 +72,18 @@ pub fn Signals.allows(self, corridor: Corridor, waited: Int, now: Int) -> Bool {
 
 // Records that a worker's way in has been booked.
 pub fn Signals.enter(edit self, corridor: Corridor, now: Int) {
+  claim @turns.has(corridor.entrance)
+    and (corridor.exit == corridor.entrance or not @turns.has(corridor.exit))
+
+  // Going in doesn't put off the end of a turn that the far end is waiting for.
+  claim if corridor.exit != corridor.entrance
+      and (old @turns).get(corridor.entrance) is some(before)
+      and @turns.get(corridor.entrance) is some(after) {
+    after.first_entry <= before.first_entry
+      or corridor.has_oncoming
+      or @waiting_at(corridor.exit) == 0
+  }
+
   Corridor { entrance, exit, length, is_cut_off: _, has_oncoming, entry } = corridor
   _ = @turns.swap_remove(exit)
 
@@ -65,10 +99,18 @@ pub fn Signals.enter(edit self, corridor: Corridor, now: Int) {
 }
 
 pub fn Signals.join_queue(edit self, entrance: Cell) {
+  claim every end: Cell {
+    @waiting_at(end) == (old self).waiting_at(end) + Int(end == entrance)
+  }
+
   @queue_sizes.get_or_insert(entrance, 0) += 1
 }
 
 pub fn Signals.leave_queue(edit self, entrance: Cell) {
+  claim every end: Cell {
+    @waiting_at(end) == (old self).waiting_at(end) - Int(end == entrance)
+  }
+
   size = @queue_sizes.swap_remove(entrance) else panic("a worker leaves a queue that it joined")
   if size > 1 { @queue_sizes[entrance] = size - 1 }
 }

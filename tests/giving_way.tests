@@ -20,6 +20,17 @@ test "an idle worker in the open is walked around and left alone" {
   expect ticks_to_finish(edit crowd, 20) == 8 and positions(crowd)[1] == Point(3, 0)
 }
 
+test "an idle worker is moved if walking around it would cost more than 2 ticks" {
+  var crowd = scene("""
+    ####.##
+    A..*..a
+    ##.#.##
+    ##...##
+    """)
+
+  expect ticks_to_finish(edit crowd, 20) == 6
+}
+
 test "a file of idle workers walks out of a corridor that's longer than the horizon" {
   wall = "#".repeat(80)
   var crowd = scene("{wall}...\nA.****{".".repeat(76)}a\n{wall}...")

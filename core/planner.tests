@@ -1,0 +1,104 @@
+const plenty = Work { searches: 512, cells: 200_000 }
+
+// Makes two rooms of 3 by 3, with a passage between them and a dead end to the east.
+fn two_rooms(length: Size) -> Planner {
+  var planner = Planner(length + 10, 3)
+  for x in 0..length + 10 {
+    if x < 3 or length + 3 <= x < length + 6 { continue }
+    for y in [0, 2] { planner.set_wall(Cell(x, y), true) }
+  }
+
+  planner
+}
+
+fn Planner.tick(edit self) {
+  _ = @plan(plenty)
+  _ = @advance(100)
+}
+
+test "workers queue at a passage of 5 cells, and not at one of 4" {
+  length = each(4, 5)
+  var planner = two_rooms(length), has_queued = false
+  (west, east) = (Cell(0, 1), Cell(length + 5, 1))
+  for (from, to) in [(west, east), (east, west)] { planner.set_goal(planner.add(from), to) }
+  for _ in 0..40 {
+    planner.tick()
+    has_queued = has_queued or not planner.signals.queue_sizes.is_empty()
+  }
+
+  expect has_queued == (length == 5) and planner.position(0) == east
+}
+
+test "a worker is backed up after 24 ticks in the queue for another corridor" {
+  var planner = two_rooms(5)
+  worker = planner.add(Cell(4, 1))
+  planner.set_queue(worker, Cell(11, 1))
+  for ticks in 1..30 {
+    _ = planner.agents[worker].record(0, 100)
+    expect planner.is_backed_up(worker, [Cell(3, 1), Cell(7, 1)]) == (ticks >= 24)
+    expect not planner.is_backed_up(worker, [Cell(11, 1), Cell(14, 1)])
+  }
+}
+
+test "queues hold just the workers who are waiting, and no field outlives its users" (seed: u32) {
+  var rng = random.new(seed), planner = two_rooms(6)
+  cells = List
+    .filled_by(16 * 3, index => Cell(index % 16, index / 16))
+    .filter(cell => planner.atlas.floor.has(cell))
+  for _ in 0..120 {
+    (at, goal) = (cells[rng.below(cells.size)], cells[rng.below(cells.size)])
+    if planner.schedule.holder(0, at) is some(worker) {
+      match rng.below(8) {
+        0 => planner.remove(worker)
+        1 => planner.set_goal(worker, none)
+        else => planner.set_goal(worker, goal)
+      }
+    } else if planner.agents.size < 10 {
+      _ = planner.add(at)
+    }
+
+    planner.tick()
+    var waiting = Map<Cell, Size>()
+    for agent in planner.agents {
+      if agent.queue is some(queue) { waiting.get_or_insert(queue.entrance, 0) += 1 }
+    }
+
+    expect planner.signals.queue_sizes == waiting
+  }
+
+  while not planner.agents.is_empty() { planner.remove(0) }
+  expect planner.signals.queue_sizes.is_empty()
+  for cell in cells {
+    goal = planner.atlas.acquire(cell)
+    expect not planner.atlas.field_to(goal).covers(cell)
+  }
+}
+
+test "an idle worker that's removed during an errand leaves its queue, and frees its field" {
+  var planner = two_rooms(40)
+  (walker, idler) = (planner.add(Cell(2, 1)), planner.add(Cell(45, 0)))
+  planner.set_goal(walker, Cell(45, 2))
+  planner.agents[walker].rank = Rank(planner.take_ticket())
+  planner.let_go_first(idler, walker, Cell(0, 0))
+  for _ in 0..10 { planner.tick() }
+  expect planner.agents[idler].queue is not none
+  planner.remove(idler)
+
+  // The first worker's turn is long over, so this one would wait for anyone in the far queue.
+  for _ in 0..50 { planner.tick() }
+  latecomer = planner.add(Cell(2, 1))
+  planner.set_goal(latecomer, Cell(45, 0))
+  for _ in 0..10 { planner.tick() }
+  expect planner.position(latecomer) == Cell(12, 1)
+  refuge = planner.atlas.acquire(Cell(0, 0))
+  expect not planner.atlas.field_to(refuge).covers(refuge.cell)
+}
+
+test "the steps of a worker with no way to its goal don't pile up" {
+  var planner = two_rooms(6)
+  planner.set_wall(Cell(14, 1), true)
+  planner.set_goal(planner.add(Cell(4, 1)), Cell(15, 1))
+  planner.set_goal(planner.add(Cell(3, 1)), Cell(11, 1))
+  for _ in 0..20 { planner.tick() }
+  expect planner.position(0).x() > 8 and planner.agents[0].unmeasured.is_empty()
+}
