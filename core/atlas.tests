@@ -127,10 +127,7 @@ fn unlikely_marks(number: Int) -> [u16; 64] {
   marks
 }
 
-test "fields come to the true distances, as walls and goals come and go" (
-  seed: u32,
-  is_maze: Bool,
-) {
+fn expect_true_fields(seed: u32, is_maze: Bool) {
   var rng = random.new(seed)
   (width, height) = (1 + rng.below(150), 1 + rng.below(24))
   cells = List.filled_by(width * height, index => Cell(index % width, index / width))
@@ -169,8 +166,9 @@ test "fields come to the true distances, as walls and goals come and go" (
       }
     }
 
-    // The first round finishes whatever a change interrupted.
-    for _ in 0..2 {
+    // The first round finishes whatever a change interrupted. A field that's shared takes one
+    // request in each round.
+    for _ in 0..=trips.size {
       for (target, from) in trips { atlas.request(target, from) }
       _ = atlas.measure(1_000_000)
     }
@@ -178,6 +176,14 @@ test "fields come to the true distances, as walls and goals come and go" (
     for (target, from) in trips { atlas.expect_true_field(floor, cells, target, from) }
     atlas.expect_blocks_counted()
   }
+}
+
+test "fields come to the true distances, as walls and goals change" (seed: u32, is_maze: Bool) {
+  expect_true_fields(seed, is_maze)
+}
+
+test "so does a stale field that's shared with a worker who's walled off" {
+  expect_true_fields(286_037_731, false)
 }
 
 // Measures from a map's north-west corner, and then again after each batch of cells is toggled.
