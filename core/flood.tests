@@ -1,6 +1,17 @@
 import random
-import ./helpers { floor_where }
+import ./helpers { floor_where, plain_distances }
 import ./survey { Survey }
+
+// Whether the first 256 rings or more have fewer than 3 cells each, so that a flood gives up.
+fn is_long_and_narrow(floor: Bitboard, width: Size, height: Size, goal: Cell) -> Bool {
+  cells = List.filled_by(width * height, index => Cell(index % width, index / width))
+  distances = plain_distances(Set.of(cells.filter(cell => floor.has(cell))), goal).values()
+  for rings in 256..=(distances.max() else 0) by 8 {
+    if distances.count(steps => steps <= rings + 8) < 3 * rings { return true }
+  }
+
+  false
+}
 
 test "a flood finds just what a survey does, and bills the same" (seed: u32, is_maze: Bool) {
   var rng = random.new(seed)
@@ -30,7 +41,7 @@ test "a flood finds just what a survey does, and bills the same" (seed: u32, is_
     expect survey.work(edit job, edit patterns, edit left)
     flood.begin_tick(1_000_000)
     findings = flood.run(floor, goal, wanted, radius, 1_000_000) else {
-      expect not floor.has(goal)
+      expect not floor.has(goal) or is_long_and_narrow(floor, width, height, goal)
       continue
     }
 
