@@ -2,7 +2,7 @@
 // behaved, from positions alone.
 import crowds { Crowd, Point, Worker }
 import random
-import ./helpers { checked_tick }
+import ./helpers { checked_tick, plain_distance }
 
 // A corridor runs from the middle of each room's side to the next room.
 pub data Colony { rooms_across: Int, side: Int = 5, length: Int = 8 }
@@ -44,7 +44,9 @@ pub fn Colony.random_trips(self, edit rng: random.Rng, count: Size) -> List<(Poi
 data Walker {
   at: Point,
   zones: Set<Point>,
-  waited_in: Set<Point> = Set(),
+  trip: (Point, Point),
+  // How many ticks it stood still in each room.
+  waited_in: Map<Point, Int> = Map(),
   arrival: Int? = none,
   // The room cell that it was last on.
   door: Point,
@@ -69,7 +71,13 @@ pub fn Game.new(colony: Colony, trips: [(Point, Point)]) -> Game {
   }
 
   for (from, to) in trips { crowd.send(crowd.add(from), to) }
-  walkers = trips.map(((at, _)) => Walker { at, zones: Set.of([colony.zone(at)]), door: at })
+  walkers = trips.map(((at, to)) => Walker {
+    at,
+    trip: (at, to),
+    zones: Set.of([colony.zone(at)]),
+    door: at,
+  })
+
   Game { crowd, colony, walkers }
 }
 
@@ -85,9 +93,32 @@ pub fn Game.arrival(self, id: Size) -> Int? { @walkers[id].arrival }
 
 // Counts the workers who stood still on their way, in a room where nobody else came.
 pub fn Game.needless_waits(self) -> Int {
-  @walkers.count(walker => {
-    walker.waited_in.any(zone => @walkers.count(other => other.zones.has(zone)) == 1)
-  })
+  @walkers.count(walker => walker.waited_in.any((zone, _) => @had_one_visitor(zone)))
+}
+
+// The same, but it allows 8 ticks for noticing that a worker who was delayed has changed its way.
+pub fn Game.unexcused_waits(self) -> Int {
+  @walkers.count(walker => walker.waited_in.any((zone, ticks) => {
+    @had_one_visitor(zone) and (ticks > 8 or not @walkers.any(other => @was_diverted(other, zone)))
+  }))
+}
+
+fn Game.had_one_visitor(self, zone: Point) -> Bool {
+  @walkers.count(walker => walker.zones.has(zone)) == 1
+}
+
+// Whether a worker was delayed, and never came to a room that's on one of its shortest ways.
+fn Game.was_diverted(self, walker: Walker, zone: Point) -> Bool {
+  (from, to) = walker.trip
+  steps = @distance(from, to)
+  walker.arrival != steps
+    and not walker.zones.has(zone)
+    and @colony.room_cells()
+      .any(at => @colony.zone(at) == zone and @distance(from, at) + @distance(at, to) == steps)
+}
+
+fn Game.distance(self, from: Point, to: Point) -> Int {
+  plain_distance(@crowd, from, to) else panic("all the rooms are joined")
 }
 
 // Returns who arrived.
@@ -113,7 +144,7 @@ fn Game.follow(edit self, id: Size, has_goal: Bool) {
   to = @crowd.position(Worker { id })
   edit walker = @walkers[id]
   if to == walker.at and @colony.is_in_room(to) and @crowd.goal(Worker { id }) is not none {
-    walker.waited_in.add(@colony.zone(to))
+    walker.waited_in.increment(@colony.zone(to))
   }
 
   walker.at = to

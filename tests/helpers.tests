@@ -59,3 +59,17 @@ pub fn ticks_to_finish(edit crowd: Crowd, limit: Int) -> Int? {
 
   none
 }
+
+pub fn plain_distance(crowd: Crowd, from: Point, goal: Point) -> Int? {
+  var seen = Set<Point>(), queue = Deque.of([(from, 0)])
+  while queue.pop_front() is some((at, steps)) {
+    if at == goal { return steps }
+    if not crowd.is_floor(at) or seen.has(at) { continue }
+    seen.add(at)
+    for (dx, dy) in [(1, 0), (-1, 0), (0, 1), (0, -1)] {
+      queue.push_back((Point(at.x + dx, at.y + dy), steps + 1))
+    }
+  }
+
+  none
+}

@@ -1,6 +1,6 @@
 import crowds { Crowd, Options, Point, Worker }
 import random
-import ./helpers { checked_tick, positions }
+import ./helpers { checked_tick, plain_distance, positions }
 
 fn random_point(crowd: Crowd, edit rng: random.Rng) -> Point {
   Point(rng.below(crowd.width), rng.below(crowd.height))
@@ -62,20 +62,6 @@ test "the same calls give the same moves" (seed: u32) {
   })
 
   expect play[0] == play[1]
-}
-
-fn plain_distance(crowd: Crowd, from: Point, goal: Point) -> Int? {
-  var seen = Set<Point>(), queue = Deque.of([(from, 0)])
-  while queue.pop_front() is some((at, steps)) {
-    if at == goal { return steps }
-    if not crowd.is_floor(at) or seen.has(at) { continue }
-    seen.add(at)
-    for (dx, dy) in [(1, 0), (-1, 0), (0, 1), (0, -1)] {
-      queue.push_back((Point(at.x + dx, at.y + dy), steps + 1))
-    }
-  }
-
-  none
 }
 
 data Record { distance: Int?, tick: Int }

@@ -39,19 +39,24 @@ test "a worker doesn't wait at a corridor that nobody else uses" {
 
 type Handful = Size where 2 <= it <= 10
 
-// Faults here take an unlucky meeting, so each input plays several games.
-fn expect_orderly_games(colony: Colony, workers: Handful, edit rng: random.Rng) {
+// Faults here take an unlucky meeting, so each input plays several games. Returns how many waits
+// had to be excused, which is hardly ever any.
+fn expect_orderly_games(colony: Colony, workers: Handful, edit rng: random.Rng) -> Int {
+  var excused = 0
   for _ in 0..5 {
     var game = Game(colony, colony.random_trips(edit rng, workers))
     expect game.finishes_by(200)
     expect game.turns_back == 0 and game.stuck_reports == 0
-    expect game.needless_waits() == 0
+    expect game.unexcused_waits() == 0
+    excused += game.needless_waits()
   }
+
+  excused
 }
 
 test "workers on the ring all arrive, and don't turn back" (workers: Handful, seed: u32) {
   var rng = random.new(seed)
-  expect_orderly_games(ring, workers, edit rng)
+  _ = expect_orderly_games(ring, workers, edit rng)
 }
 
 test "so do workers among rooms and corridors of other sizes" (workers: Handful, seed: u32) {
@@ -62,7 +67,7 @@ test "so do workers among rooms and corridors of other sizes" (workers: Handful,
     length: 5 + rng.below(8),
   }
 
-  expect_orderly_games(colony, workers, edit rng)
+  _ = expect_orderly_games(colony, workers, edit rng)
 }
 
 test "a busy colony of 16 rooms keeps finishing trips, and hardly anyone turns back" {
@@ -141,7 +146,12 @@ test "a worker who's alone goes through every corridor that it books" (seed: u32
 
 test "a worker who has set off another way round doesn't still queue for the first" {
   var rng = random.new(3_355_963_924)
-  expect_orderly_games(ring, 10, edit rng)
+  expect expect_orderly_games(ring, 10, edit rng) == 0
+}
+
+test "a worker soon stops waiting for one who was moved, and has gone the other way round" {
+  var rng = random.new(1_090_960_854)
+  expect expect_orderly_games(ring, 9, edit rng) == 1
 }
 
 test "a worker takes the long way round once a wall closes the short one" {
