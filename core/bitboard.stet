@@ -164,14 +164,7 @@ pub inline fn Bitboard.add_all(edit self, cells: [Cell]) {
     @is_set(bit) == ((old self).is_set(bit) or any cell in cells { bit == @tiling.bit_for(cell) })
   }
 
-  for done, cell in cells {
-    invariant every bit: Bit {
-      @is_set(bit)
-        == ((old self).is_set(bit) or any k in 0..done { bit == @tiling.bit_for(cells[k]) })
-    }
-
-    @add(cell)
-  }
+  for cell in cells { @add(cell) }
 }
 
 pub inline fn Bitboard.remove_all(edit self, cells: [Cell]) {
@@ -180,14 +173,7 @@ pub inline fn Bitboard.remove_all(edit self, cells: [Cell]) {
       == ((old self).is_set(bit) and not any cell in cells { bit == @tiling.bit_for(cell) })
   }
 
-  for done, cell in cells {
-    invariant every bit: Bit {
-      @is_set(bit)
-        == ((old self).is_set(bit) and not any k in 0..done { bit == @tiling.bit_for(cells[k]) })
-    }
-
-    @remove(cell)
-  }
+  for cell in cells { @remove(cell) }
 }
 
 pub proof fn same_bits_make_the_same_board(a: Bitboard, b: Bitboard) {

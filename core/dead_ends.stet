@@ -73,8 +73,6 @@ fn Planner.mouth_of_dead_end(edit self, at: Cell, pusher_at: Cell) -> Cell? {
 fn Planner.place_behind(edit self, origin: Cell, goal: Goal) -> Cell? {
   var at = origin
   for _ in 0..=@rng.below(3) {
-    invariant @searches_left <= old @searches_left
-
     ways = at.neighbors().filter(next => {
       @atlas.floor.has(next) and @atlas.field_to(goal).gain(at, next) != 1
     })

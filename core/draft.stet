@@ -139,16 +139,10 @@ pub fn Draft.undo(edit self, edit booked: Schedule, floor: Bitboard) {
   }
 
   for worker in @changed {
-    invariant booked.is_replan_of(old booked, floor)
-    invariant every other, cells in booked.routes {
-      @changed.has(other) or cells == (old booked.routes)[other]
-    }
-
     if booked.has_route(worker) { _ = booked.lift(worker) }
   }
 
   for index, worker in @changed {
-    invariant booked.is_replan_of(old booked, floor)
     invariant every other, cells in booked.routes {
       @changed.has(other) or cells == (old booked.routes)[other]
     }

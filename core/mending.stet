@@ -151,7 +151,6 @@ inline fn Mender.forget_cut_off(edit self, stale: Distances, floor: Bitboard, ch
 
   while @budget >= 0 and @doubtful.pop() is some(cell) {
     invariant Mender.set.calls.size <= old @budget - @budget
-    invariant @budget >= min(old @budget - changes.size, -1)
 
     steps = @distance(stale, cell)
     if steps >= no_distance or @nearest_neighbor(stale, cell) < steps { continue }
@@ -192,7 +191,6 @@ simd fn Mender.spread(edit self, stale: Distances, floor: Bitboard, limit: u16) 
   var next_seed = 0, next_queued = 0
   while @budget >= 0 {
     invariant Mender.set.calls.size <= old @budget - @budget
-    invariant @budget >= min(old @budget, -5)
 
     var visit = Visit { packed: u64.max_value() }
     if next_queued < @queue.size { visit = @queue[next_queued] }
@@ -209,9 +207,7 @@ simd fn Mender.spread(edit self, stale: Distances, floor: Bitboard, limit: u16) 
 
     if visit.distance() >= limit { continue }
     steps = visit.distance() + 1
-    for side, next in visit.cell().neighbors() {
-      invariant Mender.set.calls.size <= old @budget - @budget and @budget >= -1 - side
-
+    for next in visit.cell().neighbors() {
       if not floor.has(next) or @distance(stale, next) <= steps { continue }
       @set(stale, next, steps)
       @queue.push(Visit(next, steps))

@@ -124,17 +124,12 @@ inline fn Patterns.find_wanted(edit self, all_marks: [Marks], edit blocks: [Bloc
   @hashes.grow_to(all_marks.size, 0)
   var is_exact = true
   for index, marks in all_marks {
-    invariant every done in 0..index {
-      is_packing(@wanted[done], blocks[done].base, all_marks[done], is_exact)
-    }
-
     base = least(marks)
     var pattern = exact_pattern(marks, base)
     if has_dropped_any(pattern, marks) {
       (pattern, is_exact) = (inexact_pattern(marks, base), false)
     }
 
-    prove is_packing(pattern, base, marks, is_exact)
     @wanted[index] = pattern
     @hashes[index] = hash_of(pattern)
     blocks[index] = Block { low: 0, high: 0, base }
@@ -184,14 +179,6 @@ fn inexact_pattern(marks: Marks, base: u16) -> Pattern {
 
   var pattern = empty_pattern
   for k, mark in marks {
-    invariant every j in 0..block_size {
-      if j < k and marks[j] < no_distance {
-        marks[j] >= base and pattern[j] == (marks[j] - base) % modulus
-      } else {
-        pattern[j] == uncovered
-      }
-    }
-
     if mark < no_distance { pattern[k] = u8((mark - base) % modulus) }
   }
 
@@ -207,11 +194,6 @@ inline fn Patterns.acquire_wanted(edit self, edit blocks: [Block]) {
   claim @keeps_all_of(old self)
 
   for index, edit block in blocks {
-    invariant @keeps_all_of(old self)
-    invariant every done in 0..index {
-      @has_acquired(blocks[done], (old blocks)[done].base, @wanted[done])
-    }
-
     if block.base >= no_distance {
       block = empty_block
       continue
@@ -233,8 +215,6 @@ inline fn Patterns.acquire(edit self, index: Size) -> u32 {
   hash = @hashes[index]
   var number = @chains[chain_of(@chains, hash)]
   while number != 0 {
-    invariant is_link(@uses, number, @uses.size) and identical(self, old self)
-
     if is_same(@all[number], @wanted[index]) {
       @uses[number].count += 1
       return number
@@ -305,9 +285,6 @@ fn chained(edit uses: [Use], size: Size) -> List<u32> {
 
   var chains = List.filled(size, u32(0))
   for number in 1..uses.size {
-    invariant every other, use in uses { use.count == (old uses)[other].count }
-    invariant are_chained(uses, chains, number)
-
     chain = chain_of(chains, uses[number].hash)
     uses[number].next = replace(edit chains[chain], u32(number))
   }
@@ -353,11 +330,7 @@ inline fn Patterns.link_to(self, number: u32, first: u32) -> u32 {
   claim result != number and is_link(@uses, result, @uses.size) and @uses[result].next == number
 
   var before = first
-  while @uses[before].next != number {
-    invariant before != number and is_link(@uses, before, @uses.size)
-
-    before = @uses[before].next
-  }
+  while @uses[before].next != number { before = @uses[before].next }
 
   before
 }

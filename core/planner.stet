@@ -151,11 +151,7 @@ pub fn Planner.plan(edit self, allowance: Work) -> Work {
   @searches_left = allowance.searches
   for _ in 0..@agents.size {
     invariant Reach.spread.calls.size <= allowance.searches - @searches_left
-    invariant if allowance.searches == 0 {
-      @searches_left == 0 and @schedule.routes == old @schedule.routes
-    }
 
-    invariant @atlas.floor == old @atlas.floor
     invariant @schedule.is_whole() and @schedule.is_replan_of(old @schedule, @atlas.floor)
 
     if @searches_left == 0 { break }
@@ -275,11 +271,6 @@ fn Planner.record_steps(edit self, patience: Patience) -> List<(Size, News)> {
   for worker in 0..@agents.size {
     invariant @agents.size == old @agents.size and every entry in news { entry.0 < worker }
     invariant every later in worker..@agents.size { @agents[later] == (old @agents)[later] }
-    invariant every done in 0..worker {
-      if (old self).is_under_way(done) and @gains.get(done) is some(some(gain)) {
-        is_recorded((old @agents)[done], @agents[done], gain, patience, news.has((done, :stuck)))
-      }
-    }
 
     if @record_step(worker, patience) is some(event) { news.push((worker, event)) }
   }

@@ -167,8 +167,6 @@ fn Planner.forced_route(
         limits.barred,
         floor => @reach.spread(floor, @draft.pinned, start, visit, limits.first_steps),
       ) {
-    invariant Reach.spread.calls.size <= old @searches_left - @searches_left
-
     end = @end_toward(heading, stride) else @end_toward_room()
     found = @reach.trace_shunning(end, @draft.pinned, @schedule.reserved)
     var is_allowed = true

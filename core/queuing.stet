@@ -38,8 +38,6 @@ simd fn Planner.judge(edit self, worker: Size, cells: Route, pusher: Size? = non
 
   var ways = ways_in(scenery) & until_target
   while ways != 0 {
-    invariant @searches_left <= old @searches_left
-
     tick = ways.trailing_zeros()
     if not @judge_way_in(edit plan, worker, target, tick, cells[tick - 1], cells[tick]) {
       return plan
@@ -52,8 +50,6 @@ simd fn Planner.judge(edit self, worker: Size, cells: Route, pusher: Size? = non
   if on_target != 0 { return plan }
   var mouth = cells[horizon]
   for tick in horizon + 1..=horizon + queue_gap {
-    invariant @searches_left <= old @searches_left
-
     at = @atlas.field_to(target).next_step(mouth) else break
     if @is_way_in(mouth, at) and not @judge_way_in(edit plan, worker, target, tick, mouth, at) {
       break

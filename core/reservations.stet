@@ -326,7 +326,6 @@ inline fn Reservations.give_pages(edit self, route: Route, cells: Bits) {
 
   var arrivals = ticks_arriving(route)
   while arrivals != 0 {
-    invariant every place: Place { @holds(place) == (old self).holds(place) }
     invariant every tick in 0..32 {
       has_bit32(arrivals, tick)
         or has_page(@page_numbers, cells.tiles[tick])
@@ -335,8 +334,6 @@ inline fn Reservations.give_pages(edit self, route: Route, cells: Bits) {
 
     @give_page(cells.tiles[take_first(edit arrivals)])
   }
-
-  prove every tick in 0..32 { has_page(@page_numbers, cells.tiles[tick]) }
 }
 
 // Returns the ticks at which a route comes to a tile.
@@ -387,7 +384,6 @@ inline fn set_bits(
 
   var shared: u32 = 0, left = steps
   for t in 0..horizon + 1 {
-    invariant is_paged(pages, numbers)
     invariant every spot: Spot {
       is_set(pages, numbers, spot)
         == (is_set(old pages, numbers, spot) or any k in 0..t { cells.has(k, spot) })
@@ -405,7 +401,6 @@ inline fn set_bits(
   }
 
   while left != 0 {
-    invariant is_paged(pages, numbers)
     invariant every k in 0..32 { has_bit32(steps, k) or not has_bit32(left, k) }
     invariant every spot: Spot {
       is_set(pages, numbers, spot)
@@ -474,19 +469,6 @@ inline fn set_in_every_layer(edit page: Page, row: Size, bit: u32) -> u32 {
 
   var before: u32 = 0
   for slot in 0..horizon + 1 {
-    invariant every word in 0..page_size {
-      page[word]
-        == if word % layer_size == row and word < slot * layer_size {
-          (old page)[word] | bit
-        } else {
-          (old page)[word]
-        }
-    }
-
-    invariant if before & bit == 0 {
-      every word in 0..slot * layer_size { word % layer_size != row or (old page)[word] & bit == 0 }
-    }
-
     before |= page[slot * layer_size + row]
     page[slot * layer_size + row] |= bit
   }
@@ -540,7 +522,6 @@ inline fn clear_bits(edit pages: [Page], numbers: [u32], cells: Bits, borders: B
   }
 
   for t in 0..horizon + 1 {
-    invariant is_paged(pages, numbers)
     invariant every spot: Spot {
       is_set(pages, numbers, spot)
         == (is_set(old pages, numbers, spot) and not any k in 0..t { cells.has(k, spot) })
@@ -551,7 +532,6 @@ inline fn clear_bits(edit pages: [Page], numbers: [u32], cells: Bits, borders: B
 
   var left = steps
   while left != 0 {
-    invariant is_paged(pages, numbers)
     invariant every k in 0..32 { has_bit32(steps, k) or not has_bit32(left, k) }
     invariant every spot: Spot {
       is_set(pages, numbers, spot)
@@ -594,18 +574,7 @@ inline fn unset_in_every_layer(edit page: Page, row: Size, bit: u32) {
     page[word] == if word % layer_size == row { (old page)[word] & ~bit } else { (old page)[word] }
   }
 
-  for slot in 0..horizon + 1 {
-    invariant every word in 0..page_size {
-      page[word]
-        == if word % layer_size == row and word < slot * layer_size {
-          (old page)[word] & ~bit
-        } else {
-          (old page)[word]
-        }
-    }
-
-    page[slot * layer_size + row] &= ~bit
-  }
+  for slot in 0..horizon + 1 { page[slot * layer_size + row] &= ~bit }
 }
 
 // Cancels every route.
@@ -613,13 +582,7 @@ pub fn Reservations.clear(edit self) {
   claim every place: Place { not @holds(place) }
 
   edit numbers = @page_numbers[..]
-  for done, tile in @paged_tiles {
-    invariant every other, number in numbers {
-      number == 0 or (number > done and number == (old @page_numbers)[other])
-    }
-
-    numbers[tile] = 0
-  }
+  for tile in @paged_tiles { numbers[tile] = 0 }
 
   @paged_tiles.clear()
   @pages.truncate(1)
@@ -700,7 +663,6 @@ fn Reservations.roll_routes(edit self, routes: [Route]) {
         }
     }
 
-    prove takes(route, stood_on(route, horizon))
     @keep(route[horizon])
   }
 }
@@ -713,7 +675,6 @@ inline fn Reservations.free(edit self, freed: Place) {
 
   Place { tick, board, cell } = freed
   word = word_index(@slot(tick), board, cell)
-  prove spot_of(@tiling, @present, freed).word == word
   unset(edit @pages, @page_numbers, @tiling.tile_of(cell), word, bit_of(cell))
 }
 

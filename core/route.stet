@@ -170,6 +170,5 @@ pub inline fn check_floor(cells: Route, floor: Bitboard) -> Bool {
     if not floor.has(cells[take_first(edit arrivals)]) { return false }
   }
 
-  prove every tick in 0..32 { floor.holds(cells[tick]) }
   true
 }

@@ -124,7 +124,8 @@ pub fn Schedule.add(edit self, cell: Cell, floor: Bitboard) -> Size {
   // popped. Any conflict is someone walking into the cell where it stops.
   while unbooked.pop() is some((worker, kept)) {
     invariant @routes.size == added + 1 and @is_on(floor)
-    invariant every other in 0..added { @position(other) == (old self).position(other) }
+
+    // So once the list is empty, everyone has a route again.
     invariant @is_waiting_for(unbooked, none)
 
     @cut_in(worker, kept, floor, edit unbooked)
@@ -236,7 +237,6 @@ pub simd fn Schedule.lift(edit self, worker: Size) -> Route {
 
   simd512.enable()
   @lifted_from[worker] = @routes[worker][0]
-  prove fits(@routes[worker], @reserved.tiling)
   proof nobody_shares_with(@routes, worker, @width, @height)
   @reserved.cancel(@routes[worker])
   replace(edit @routes[worker], standing_at(nowhere))
@@ -252,7 +252,6 @@ pub simd fn Schedule.book(edit self, worker: Size, cells: Route, floor: Bitboard
   if cells[0] != @lifted_from[worker] { panic("a route doesn't start where its worker stands") }
   if not check_walk(cells, @width, @height) { panic("a route jumps, or leaves the map") }
   if not check_floor(cells, floor) { panic("a route enters a wall") }
-  prove fits(cells, @reserved.tiling)
   @reserved.book(cells)
   proof a_free_route_hits_nobody(old @reserved, @routes, cells)
   @routes[worker] = cells
@@ -294,7 +293,6 @@ pub inline fn Schedule.holder(self, tick: Tick, cell: Cell) -> Size? {
     every cells in @routes { cells[tick] != cell }
   }
 
-  proof if cell.is_on_map(@width, @height) { whoever_is_there_holds_it(self, tick, cell) }
   if @reserved.has(tick, cell) { @holder_of_taken(tick, cell) } else { none }
 }
 

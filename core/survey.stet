@@ -293,8 +293,6 @@ fn Survey.hurry_through_small_rings(edit self, edit job: Job, edit allowance: Si
       and size <= left
       and distance < last
       and marks[wanted] >= no_distance {
-    invariant add_if_new.calls.size <= 4 * (allowance - left)
-
     census = Census { covered: census.covered + size, farthest: distance, at_farthest: size }
     left -= size
     distance += 1

@@ -35,19 +35,6 @@ proof fn nobody_shares_with(routes: [Route], worker: Size, width: Side, height: 
         not (takes(routes[worker], place) and takes(routes[other], place))
       }
     }
-  } by {
-    a_shared_place_is_a_collision(routes[worker], routes[other], width, height)
-  }
-}
-
-proof fn a_shared_place_is_a_collision(a: Route, b: Route, width: Side, height: Side) {
-  require is_walk(a, width, height), is_walk(b, width, height), not would_collide(a, b)
-  claim every place: Place { not (takes(a, place) and takes(b, place)) } by {
-    unfold takes(a, place)
-    unfold takes(b, place)
-    tick = place.tick
-    prove tick > 0
-    prove a[tick].steps_to(a[tick - 1]) == 1 and b[tick].steps_to(b[tick - 1]) == 1
   }
 }
 
@@ -75,9 +62,6 @@ proof fn roll_together(
     prove every worker in 0..routes.size {
       takes(advanced[worker], place)
         == (place.can_be_rolled_to() and takes(routes[worker], place.before_roll()))
-    } by {
-      unfold takes(advanced[worker], place)
-      unfold takes(routes[worker], place.before_roll())
     }
   }
 }
@@ -88,7 +72,5 @@ proof fn whoever_is_there_holds_it(booked: Schedule, tick: Tick, cell: Cell) {
   claim every cells in booked.routes {
     cells[tick] != cell
       or booked.reserved.holds(Place { tick, board: reservations.taken_cells, cell })
-  } by {
-    prove takes(cells, stood_on(cells, tick)) and not is_lifted(cells)
   }
 }

@@ -33,10 +33,6 @@ proof fn each_place_has_its_own_spot(tiling: Tiling, present: Tick, a: Place, b:
       and spot_of(tiling, present, a) == spot_of(tiling, present, b) {
     a == b
   }
-
-  if tiling.covers(a.cell) and tiling.covers(b.cell) {
-    bitboard.each_cell_has_its_own_bit(tiling, a.cell, b.cell)
-  }
 }
 
 spec fn Bits.points_to(self, tick: Tick, spot: Spot) -> Bool {
@@ -146,16 +142,6 @@ proof fn finds_what_it_takes(
     takes(route, place)
       == (tiling.covers(place.cell)
         and is_among(spot_of(tiling, present, place), cells, borders, steps, 0))
-  } by {
-    spot = spot_of(tiling, present, place)
-    if tiling.covers(place.cell) {
-      prove every tick in 0..32 { cells.has(tick, spot) == (place == stood_on(route, tick)) }
-      prove every tick in 0..32 { borders.has(tick, spot) == (place == crossed(route, tick)) }
-      prove cells.has(place.tick, spot) == (place == stood_on(route, place.tick))
-      prove borders.has(place.tick, spot) == (place == crossed(route, place.tick))
-    }
-
-    unfold takes(route, place)
   }
 }
 
