@@ -86,6 +86,7 @@ pub type Crowd {
       }
     }
   }
+  // A call that's refused changes nothing.
   claim every method except [tick] {
     if fails {
       identical(@planner, old @planner) and @members == old @members and @next_id == old @next_id
@@ -105,6 +106,14 @@ pub proof fn waiting_is_safe(crowd: Crowd, a: Worker, b: Worker, ticks: Size) {
       and (crowd.route(a)[next] != crowd.route(b)[now]
         or crowd.route(b)[next] != crowd.route(a)[now])
   }
+}
+
+spec fn Crowd.is_on_map(self, point: Point) -> Bool {
+  0 <= point.x < @width and 0 <= point.y < @height
+}
+
+spec fn Crowd.is_vacant(self, point: Point) -> Bool {
+  every cells in @planner.schedule.routes { point_of(cells[0]) != point }
 }
 
 spec fn Crowd.has_floor_at(self, point: Point) -> Bool {
@@ -127,6 +136,7 @@ pub fn Crowd.is_floor(self, point: Point) -> Bool {
 
 // Anyone who was going to cross the cell stops short of it, and is routed again.
 pub fn Crowd.add_wall(edit self, point: Point) fails Refusal {
+  claim succeeds == (@is_on_map(point) and (old self).is_vacant(point))
   claim if succeeds {
     every other: Point {
       @has_floor_at(other) == (other != point and (old self).has_floor_at(other))
@@ -139,6 +149,7 @@ pub fn Crowd.add_wall(edit self, point: Point) fails Refusal {
 }
 
 pub fn Crowd.remove_wall(edit self, point: Point) fails Refusal {
+  claim succeeds == @is_on_map(point)
   claim if succeeds {
     every other: Point {
       @has_floor_at(other) == (other == point or (old self).has_floor_at(other))
@@ -151,6 +162,7 @@ pub fn Crowd.remove_wall(edit self, point: Point) fails Refusal {
 
 // Adds an idle worker.
 pub fn Crowd.add(edit self, point: Point) -> Worker fails Refusal {
+  claim succeeds == (@has_floor_at(point) and (old self).is_vacant(point))
   claim if succeeds {
     @position(result) == point and not (old self).workers().has(result)
   }
@@ -175,6 +187,8 @@ pub fn Crowd.remove(edit self, worker: Worker) fails Refusal {
 // Gives a worker a goal, in place of any that it had. Once it ends a tick there, it has arrived and
 // is idle again. Any number of workers may have the same goal.
 pub fn Crowd.send(edit self, worker: Worker, goal: Point) fails Refusal {
+  claim succeeds == (@workers().has(worker) and @has_floor_at(goal))
+
   @planner.set_goal(@number_of(worker), @floor_at(goal))
 }
 
@@ -260,6 +274,12 @@ inline fn Crowd.number_of(self, worker: Worker) -> Size fails Refusal {
 }
 
 fn Crowd.cell_at(self, point: Point) -> Cell? {
+  claim if result is some(at) {
+    @is_on_map(point) and point_of(at) == point
+  } else {
+    not @is_on_map(point)
+  }
+
   if 0 <= point.x < @width and 0 <= point.y < @height { Cell(point.x, point.y) } else { none }
 }
 

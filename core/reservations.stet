@@ -277,7 +277,7 @@ pub simd fn Reservations.clashes(self, route: Route) -> Clashes {
   Clashes { cells: on_cells, borders: on_borders }
 }
 
-// Every route passes through here, so a bug in planning is a panic and never a collision.
+// It panics if any place is held already, so a bug in planning is never a collision.
 pub simd fn Reservations.book(edit self, route: Route) {
   claim if fits(route, @tiling) {
     every place: Place {
