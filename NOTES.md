@@ -1,7 +1,7 @@
 # Notes
 
 ## Open questions
-None.
+- Should a change to the walls alter the ground that a worker has lost? For now it doesn't. One that was driven back 50 steps has to gain 51 to make headway, even if a new door has shortened its way, so it can be reported as stuck while it's nearer than ever. The other side of this is that a long walk round a new wall counts as headway.
 
 ## Rules that must always hold
 1. No two workers ever stand on one cell.

@@ -80,18 +80,27 @@ bench/colony.stet plays two whole games among rooms and corridors, with a wall c
 The map takes about 3.5 bytes a cell, and 12 more in each tile that a route has ever crossed. Each different goal in use takes a tenth of a byte a cell, and up to 1.5 more for blocks that it shares with no other. A side can be up to 65,472 cells, if you have the memory.
 
 ## What's proved, checked and tested
-**Proved**
-- The shifts that spread one row of cells in a search agree with the rule for a single cell, also at the sides of a tile. Moving cells between rows, and the loops around them, are only tested.
-- The counter behind stuck reports is never early or late, and doesn't repeat until there's headway. The distances that it's fed are only tested.
-- Of two ranks, the one that has waited longer is higher, and ranks never go in a circle. How they're given out and obeyed is only tested.
+**Checked on every booking.** The search isn't proved to find safe routes. So each route is checked as it's booked: it starts where its worker stands, takes one step at a time, keeps to the floor, and shares no cell or crossing with another. A bug in planning would be a panic, and not an unsafe move. There are also checks that a search only bars floor, and that a new worker keeps its cell while others are stopped for it.
 
-**Checked on every booking:** no route shares a cell or a crossing with another. A bug in planning would be a panic, and not a collision.
+**Proved, given those checks.** The proofs cover calls that return. That no call panics or runs forever is only tested.
+- After a tick, no two workers share a cell or have swapped places, and nobody has jumped, entered a wall or left the map.
+- Between calls, every worker has a route, and the routes stay apart and on the floor for good. With no searches allowed, workers follow them and then wait.
+- The boards hold just what the routes say, after any booking, cancel, undo or roll. That includes the vector code that finds a route's bits.
+- Only a tick moves anyone, and only `add_wall` and `remove_wall` change the map. Those two, `add` and `send` are refused just when they should be, and a refusal changes no worker or wall.
+- A tick runs no more searches than `last_work` says, and that's within the allowance.
+- For the requests that a tick works on, surveys expand no more cells than are billed. Floods spread at most one tile for each cell of the allowance, or 256 if that's more. Repairs change at most one distance for every 8 cells of it, plus 21. This leaves out copying and scanning blocks, choosing a flood's tiles, and the plain search that's run after all when a wall changes or a goal is dropped or reached.
+- The counter behind stuck reports is never early or late, and doesn't repeat until there's headway. If a field has the right distances, the counter is fed the ground that the worker really gained, and steps beyond the field add up rightly once they're counted. Collecting those steps, and naming the worker in the event, are only tested.
+- One step of a search spreads a row of cells by the rule for a single cell, and one step of a flood does so for a tile. A search's frame is grown to hold every neighbor of its cells. The loops that join these steps are only tested.
+- A packed block reads back as its distances, exactly or else modulo 128, and a shared pattern isn't changed while it's counted as in use. That fields keep those counts right is only tested.
+- Short of the limit on waiting, the signals let nobody in against the flow, except in a turn that was forced, and end a turn after 31 ticks if the far end is waiting. They hold nobody at a corridor that no one else wants, once it has been followed to its end. What they're told, and that workers obey them, is only tested.
+- Of two ranks, the one that has waited longer is higher, ranks never go in a circle, and one is lost after 12 failures. How they're given out and obeyed is only tested.
 
 **Only tested**
-- No two workers share a cell or swap places, nobody jumps or enters a wall, and a tick keeps to its allowance. The tests include random play that changes the workers, walls, goals and allowance on every tick.
-- With no allowance, workers finish their routes and wait safely.
-- The search, the distances and the stuck reports agree with plain versions.
-- Whole games have the same events, routes and work as on the untuned package, which is kept in tests/plain. A change to a rule has to be made there too.
+- Random play, which changes the workers, walls, goals and allowance on every tick, never fails a check.
+- Fields that are surveyed, flooded or mended have the distances that a plain search of the floor gives. The search for routes agrees with one that goes a cell at a time.
+- While the walls stay as they are, stuck reports agree with the workers' true distances, even for one that's driven far back.
+- Queues hold just the workers who are waiting, and no field outlives its users.
+- Whole games have the same events, routes and work as on the untuned package, which is kept in tests/plain. That shows that tuning changed nothing, and not that a rule holds. A change to a rule has to be made there too.
 - Workers get through doorways, corridors and dead ends, and traffic keeps flowing for thousands of ticks.
 - Crowds at a corridor between rooms take turns of at most 31 ticks, don't meet inside or back out, and don't shut each other out. These tests draw the rooms, the crowds and corridors of 5 to 40 cells.
 - Where corridors join rooms in a ring or a grid, everyone arrives, nobody turns back in a corridor, and nobody waits in a room that no one else comes to. These tests draw the rooms, corridors of 5 to 12 cells, and up to 10 workers.
