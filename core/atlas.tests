@@ -232,3 +232,25 @@ test "a field is right after more changes than are remembered" {
   changes = [Cell(198, 0)] + List.filled(each(254, 256, 600), Cell(50, 50))
   expect_true_renewals(200, 60, Cell(199, 59), [changes], (_, _) => false)
 }
+
+fn Atlas.toggle_wall(edit self, cell: Cell) { @set_wall(cell, @floor.has(cell)) }
+
+type Column = Int where 1 <= it < 300
+type Allowance = Size where 20 <= it <= 2000
+
+test "everyone who keeps asking is served, though walls keep changing" (
+  columns: [Column; 4],
+  allowance: Allowance,
+) {
+  var atlas = Atlas(300, 3)
+  users = columns.map(x => (atlas.acquire(goal.cell), Cell(x, 0)))
+
+  // A field of the whole map takes fewer than 1,000 cells, and each user may need one of its own.
+  for _ in 0..users.size * 1000.ceil_div(allowance) {
+    atlas.toggle_wall(Cell(0, 2))
+    for (target, from) in users { atlas.request(target, from) }
+    _ = atlas.measure(allowance)
+  }
+
+  for (target, from) in users { expect atlas.field_to(target).covers(from) }
+}
