@@ -16,6 +16,7 @@
 10. A worker whose corridor flows the other way waits in the room, and makes way there while there's floor to do so.
 11. A worker that goes into a corridor goes through, unless its goal or the map changes, or it's driven out as described below.
 12. Nobody is kept waiting for a worker that isn't coming.
+13. However often the walls change, every worker gets the distances that it needs to set off.
 
 ## Other rules
 - A worker takes one step north, south, east or west in a tick, or waits, and every step costs the same.

@@ -57,6 +57,9 @@ data Request { goal: Goal, from: Cell }
 // A field that's waiting until its bill is paid. One that was mended is still in the mender.
 data Shortcut { request: Request, findings: Findings, bill: Bill, flooded: Field? }
 
+// Where a goal's request has got to. A goal has one at a time.
+type Stage = unrequested | in_renewals | in_needed | in_hand
+
 data Entry {
   field: Field,
   // How many changes there had been when the field was measured.
@@ -65,7 +68,7 @@ data Entry {
   radius: Size = 0,
   is_exhaustive: Bool = false,
   is_stale: Bool = false,
-  is_requested: Bool = false,
+  stage: Stage = :unrequested,
 }
 
 pub fn Atlas.new(width: Side, height: Side) -> Atlas {
@@ -135,7 +138,7 @@ pub fn Atlas.release(edit self, goal: Goal) {
   @entry(goal).users -= 1
   if @entry(goal).users > 0 { return }
   if @shortcut?.request.goal == goal { @abandon_shortcut() }
-  if @entry(goal).is_requested {
+  if @entry(goal).stage is :in_renewals | :in_needed {
     @needed.retain(request => request.goal != goal)
     @renewals.retain(request => request.goal != goal)
   }
@@ -162,10 +165,16 @@ pub inline fn Atlas.is_measured(self, goal: Goal, from: Cell) -> Bool {
 
 // Asks for an up-to-date field that covers a cell, unless there's no way from there to the goal.
 pub fn Atlas.request(edit self, goal: Goal, from: Cell) {
-  if @entry(goal).is_requested { return }
   is_usable = @is_measured(goal, from)
   if is_usable and not @entry(goal).is_stale { return }
-  @entry(goal).is_requested = true
+  match @entry(goal).stage {
+    :unrequested => {}
+    // A renewal only reaches the worker who asked for it, so it gives way to one who's beyond.
+    :in_renewals if not is_usable => @renewals.retain(request => request.goal != goal)
+    else => return
+  }
+
+  @entry(goal).stage = if is_usable { :in_renewals } else { :in_needed }
   edit queue = if is_usable { @renewals } else { @needed }
   queue.push_back(Request { goal, from })
 }
@@ -205,6 +214,7 @@ fn Atlas.next_request(edit self) -> Request? {
   is_renewal = @needed.is_empty() or (@is_renewals_turn and not @renewals.is_empty())
   request = try if is_renewal { @renewals.pop_front() } else { @needed.pop_front() }
   @is_renewals_turn = not is_renewal
+  @entry(request.goal).stage = :in_hand
   request
 }
 
@@ -268,7 +278,7 @@ fn Atlas.finish_shortcut(edit self) {
   edit entry = @entries[request.goal.number]
   entry.measured_at = @change_count
   (entry.radius, entry.is_exhaustive) = (findings.radius, findings.is_exhaustive)
-  (entry.is_stale, entry.is_requested) = (false, false)
+  (entry.is_stale, entry.stage) = (false, :unrequested)
   if take flooded is some(field) {
     return replace(edit entry.field, field).release(edit @patterns)
   }
@@ -293,6 +303,7 @@ fn Atlas.finish(edit self, take job: Job) {
   if @is_job_stale { job.field.census = none }
 
   // If they did, and then someone took it up again, that request is still in the queue.
-  entry.is_requested = @needed.any(request => request.goal.number == number)
+  is_queued = @needed.any(request => request.goal.number == number)
+  entry.stage = if is_queued { :in_needed } else { :unrequested }
   replace(edit entry.field, take job.field).release(edit @patterns)
 }

@@ -22,13 +22,16 @@ pub type Atlas {
 
 data Request { goal: Cell, from: Cell }
 
+// Where a goal's request has got to. A goal has one at a time.
+type Stage = unrequested | in_renewals | in_needed | in_hand
+
 data Entry {
   field: Field,
   users: Size = 0,
   radius: Size = 0,
   is_exhaustive: Bool = false,
   is_stale: Bool = false,
-  is_requested: Bool = false,
+  stage: Stage = :unrequested,
 }
 
 pub fn Atlas.new(width: Side, height: Side) -> Atlas {
@@ -67,7 +70,7 @@ pub fn Atlas.release(edit self, goal: Cell) {
   edit entry = @entry(goal)
   entry.users -= 1
   if entry.users > 0 { return }
-  if entry.is_requested {
+  if entry.stage is :in_renewals | :in_needed {
     @needed.retain(request => request.goal != goal)
     @renewals.retain(request => request.goal != goal)
   }
@@ -85,10 +88,17 @@ pub fn Atlas.is_exhaustive(self, goal: Cell) -> Bool { @entry(goal).is_exhaustiv
 
 // Asks for an up-to-date field that covers a cell, unless there's no way from there to the goal.
 pub fn Atlas.request(edit self, goal: Cell, from: Cell) {
-  edit entry = @entry(goal)
+  entry = @entry(goal)
   is_usable = entry.is_exhaustive or entry.field.covers(from)
-  if entry.is_requested or (is_usable and not entry.is_stale) { return }
-  entry.is_requested = true
+  if is_usable and not entry.is_stale { return }
+  match @entry(goal).stage {
+    :unrequested => {}
+    // A renewal only reaches the worker who asked for it, so it gives way to one who's beyond.
+    :in_renewals if not is_usable => @renewals.retain(request => request.goal != goal)
+    else => return
+  }
+
+  @entry(goal).stage = if is_usable { :in_renewals } else { :in_needed }
   edit queue = if is_usable { @renewals } else { @needed }
   queue.push_back(Request { goal, from })
 }
@@ -108,6 +118,7 @@ fn Atlas.begin_job(edit self) -> Job? {
   is_renewal = @needed.is_empty() or (@is_renewals_turn and not @renewals.is_empty())
   request = try if is_renewal { @renewals.pop_front() } else { @needed.pop_front() }
   @is_renewals_turn = not is_renewal
+  @entry(request.goal).stage = :in_hand
   @is_job_stale = false
   @survey.begin(request.goal, request.from, @entry(request.goal).radius)
 }
@@ -120,6 +131,7 @@ fn Atlas.finish(edit self, take job: Job) {
   entry.is_stale = @is_job_stale
 
   // If they did, and then someone took it up again, that request is still in the queue.
-  entry.is_requested = @needed.any(request => request.goal == job.field.goal)
+  is_queued = @needed.any(request => request.goal == job.field.goal)
+  entry.stage = if is_queued { :in_needed } else { :unrequested }
   entry.field = take job.field
 }
