@@ -254,3 +254,27 @@ test "everyone who keeps asking is served, though walls keep changing" (
 
   for (target, from) in users { expect atlas.field_to(target).covers(from) }
 }
+
+test "new trips and renewals share the allowance evenly" (seed: u32, allowance: Allowance) {
+  var atlas = Atlas(3000, 3), rng = random.new(seed)
+  travelers = List.filled_by(2, y => (atlas.acquire(Cell(2999, y)), Cell(0, 0)))
+  for (target, from) in travelers { atlas.request(target, from) }
+  renewal = atlas.measure(1_000_000) / travelers.size
+  var newcomers =
+    List.filled_by(rng.below(100), x => (atlas.acquire(Cell(x, 0)), Cell(rng.below(300), 0)))
+
+  var for_newcomers = 0, for_travelers = 0
+  while not newcomers.is_empty() {
+    atlas.toggle_wall(Cell(0, 2))
+    for (target, from) in travelers + newcomers { atlas.request(target, from) }
+    cells = atlas.measure(allowance)
+    newcomers.retain(((target, from)) => not atlas.is_measured(target, from))
+    renewed =
+      travelers.count(((target, _)) => atlas.entry(target).measured_at == atlas.change_count)
+    for_travelers += renewed * renewal
+    for_newcomers += cells - renewed * renewal
+
+    // A renewal's cells count for the newcomers until it's finished.
+    expect (for_newcomers - for_travelers).abs() <= 3 * renewal
+  }
+}
