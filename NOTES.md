@@ -37,5 +37,6 @@
 - Sending a worker to the goal that it already has changes nothing. Any other goal starts its wait and its stuck count again.
 - Steps that a worker takes where its distances aren't measured yet count towards headway, or against it, once they are. Until then it can be reported as stuck, whichever way it's walking. Steps that it takes while there's no way to its goal don't count.
 - A new wall or worker stops everyone who was going to cross that cell, until their routes are next refreshed.
-- After a wall changes, workers steer by the old distances until the allowance has covered new ones.
+- After a wall changes, workers steer by the old distances until the allowance has covered new ones. Such renewals and new trips get about half of `cells_per_tick` each, while both are waiting.
+- One goal is measured at a time, and to the end, even if its worker has since been stopped or sent elsewhere.
 - Following 256 cells of a corridor to its end counts as one search. A corridor that a whole tick's allowance can't follow has no turns.

@@ -36,11 +36,12 @@ pub type Atlas {
   job: Job? = none,
   shortcut: Shortcut? = none,
   is_job_stale: Bool = false,
-  // The goals that are waiting for a survey. The two queues take turns, so a new trip never waits
-  // for hundreds of renewals, and a stream of new trips never shuts them out.
+  // The goals that are waiting for a survey. After each renewal, new trips get as many cells as it
+  // took, so neither queue can shut the other out.
   needed: Deque<Request> = Deque(),
   renewals: Deque<Request> = Deque(),
-  is_renewals_turn: Bool = false,
+  is_renewing: Bool = false,
+  owed_to_new_trips: Size = 0,
   // The allowances that the shortcut has used up.
   payments: List<Size> = [],
   // Scratch space.
@@ -196,6 +197,7 @@ pub fn Atlas.measure(edit self, allowance: Size) -> Size {
     invariant flood.spread_tile.calls.size + @flood.tick_budget <= max(allowance, 256)
     invariant Mender.set.calls.size + @mender.changes_left() <= allowance / 8 + 21
 
+    before = left
     if edit @shortcut is some(shortcut) {
       @payments.push(left)
       if shortcut.bill.pay(edit left) { @finish_shortcut() }
@@ -205,15 +207,21 @@ pub fn Atlas.measure(edit self, allowance: Size) -> Size {
     } else {
       @begin(@next_request() else break, allowance)
     }
+
+    @charge(before - left)
   }
 
   allowance - left
 }
 
+fn Atlas.charge(edit self, cells: Size) {
+  @owed_to_new_trips = max(@owed_to_new_trips + if @is_renewing { cells } else { -cells }, 0)
+}
+
 fn Atlas.next_request(edit self) -> Request? {
-  is_renewal = @needed.is_empty() or (@is_renewals_turn and not @renewals.is_empty())
-  request = try if is_renewal { @renewals.pop_front() } else { @needed.pop_front() }
-  @is_renewals_turn = not is_renewal
+  @is_renewing = @needed.is_empty() or (@owed_to_new_trips == 0 and not @renewals.is_empty())
+  request = try if @is_renewing { @renewals.pop_front() } else { @needed.pop_front() }
+  if @is_renewing { @owed_to_new_trips = 0 }
   @entry(request.goal).stage = :in_hand
   request
 }

@@ -13,11 +13,12 @@ pub type Atlas {
   entries: Map<Cell, Entry> = Map(),
   job: Job? = none,
   is_job_stale: Bool = false,
-  // The goals that are waiting for a survey. The two queues take turns, so a new trip never waits
-  // for hundreds of renewals, and a stream of new trips never shuts them out.
+  // The goals that are waiting for a survey. After each renewal, new trips get as many cells as it
+  // took, so neither queue can shut the other out.
   needed: Deque<Request> = Deque(),
   renewals: Deque<Request> = Deque(),
-  is_renewals_turn: Bool = false,
+  is_renewing: Bool = false,
+  owed_to_new_trips: Size = 0,
 }
 
 data Request { goal: Cell, from: Cell }
@@ -107,17 +108,23 @@ pub fn Atlas.request(edit self, goal: Cell, from: Cell) {
 pub fn Atlas.measure(edit self, allowance: Size) -> Size {
   var left = allowance
   while left > 0 {
+    before = left
     var job = @job.take() else @begin_job() else break
     if @survey.work(edit job, edit left) { @finish(job) } else { @job = job }
+    @charge(before - left)
   }
 
   allowance - left
 }
 
+fn Atlas.charge(edit self, cells: Size) {
+  @owed_to_new_trips = max(@owed_to_new_trips + if @is_renewing { cells } else { -cells }, 0)
+}
+
 fn Atlas.begin_job(edit self) -> Job? {
-  is_renewal = @needed.is_empty() or (@is_renewals_turn and not @renewals.is_empty())
-  request = try if is_renewal { @renewals.pop_front() } else { @needed.pop_front() }
-  @is_renewals_turn = not is_renewal
+  @is_renewing = @needed.is_empty() or (@owed_to_new_trips == 0 and not @renewals.is_empty())
+  request = try if @is_renewing { @renewals.pop_front() } else { @needed.pop_front() }
+  if @is_renewing { @owed_to_new_trips = 0 }
   @entry(request.goal).stage = :in_hand
   @is_job_stale = false
   @survey.begin(request.goal, request.from, @entry(request.goal).radius)
