@@ -81,3 +81,14 @@ test "a ring that's full of idle workers turns as a whole" {
   crowd.send(Worker { id: 0 }, Point(2, 2))
   expect ticks_to_finish(edit crowd, 20) is not none
 }
+
+test "a worker gets into a full room, at the end of a corridor that has turns" {
+  var crowd = scene("""
+    ...#####**
+    A.......**
+    ...#######
+    """)
+
+  crowd.send(Worker { id: 2 }, Point(9, 0))
+  expect ticks_to_finish(edit crowd, 100) is not none
+}
