@@ -92,3 +92,20 @@ test "a worker gets into a full room, at the end of a corridor that has turns" {
   crowd.send(Worker { id: 2 }, Point(9, 0))
   expect ticks_to_finish(edit crowd, 100) is not none
 }
+
+test "everyone gets a turn on a goal in a back room that can't hold them all" {
+  (length, width, height) = (each(1, 4, 5, 6, 12, 40), each(2, 3), each(2, 3))
+  door = each(0, 1)
+  var crowd = Crowd(5 + length + width, 5)
+  for x in 5..crowd.width {
+    for y in 0..5 {
+      if y >= height or (x < 5 + length and y != door) { crowd.add_wall(Point(x, y)) }
+    }
+  }
+
+  for index in 0..width * height + 2 {
+    crowd.send(crowd.add(Point(index / 5, index % 5)), Point(crowd.width - 1, height - 1))
+  }
+
+  expect ticks_to_finish(edit crowd, 1000) is not none
+}
