@@ -42,6 +42,11 @@ pub fn Agent.outranks(self, other: Agent) -> Bool {
   own.is_above(other.rank else return true)
 }
 
+// Whether the other has been lent this worker's rank, to go first.
+pub fn Agent.is_letting_by(self, other: Agent) -> Bool {
+  other.outranks(self) and other.rank?.waiting_since == @rank?.waiting_since
+}
+
 // Records a tick that took the worker `gain` steps nearer, and returns whether it has become stuck.
 pub fn Agent.record(edit self, gain: Int, patience: Patience) -> Bool {
   // A worker keeps its place for the whole trip, and headway wipes out its failures.

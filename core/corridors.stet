@@ -26,9 +26,10 @@ inline fn ways_in(scenery: Scenery) -> Ticks {
   scenery.passages & ((scenery.junctions & scenery.in_open) <<% 1)
 }
 
-// Returns the corridor behind a way in that a route takes at a tick, if its signals apply.
+// Returns the corridor behind a way in that a walker takes at a tick, if its signals apply.
 fn Planner.signaled_corridor(
   edit self,
+  walker: Size,
   mouth: Cell,
   entrance: Cell,
   cells: Route,
@@ -47,6 +48,9 @@ fn Planner.signaled_corridor(
   for index in 1..=length {
     worker = @draft.holder(@schedule, 0, @trail[index]) else continue
     if @is_backed_up(worker, [entrance, exit]) { return none }
+
+    // If the walker queued for one who's waiting to let it by, neither would ever move.
+    if @agents[worker].is_letting_by(@agents[walker]) { return none }
     has_oncoming = has_oncoming or @wants_step(worker, @trail[index], @trail[index - 1])
   }
 

@@ -80,6 +80,7 @@ test "an idle worker that's removed during an errand leaves its queue, and frees
   planner.set_goal(walker, Cell(45, 2))
   planner.agents[walker].rank = Rank(planner.take_ticket())
   planner.let_go_first(idler, walker, Cell(0, 0))
+  planner.agents[walker].rank = none  // The idler wouldn't queue for one who's letting it by.
   for _ in 0..10 { planner.tick() }
   expect planner.agents[idler].queue is not none
   planner.remove(idler)

@@ -33,7 +33,8 @@ simd fn Planner.judge(edit self, worker: Size, cells: Route, pusher: Size? = non
   until_target = on_target ^ (on_target -% 1)
   out = (scenery.junctions & until_target).trailing_zeros()
   if 0 < out <= horizon and (scenery.passages >> (out - 1)) & (scenery.in_open >> out) & 1 == 1 {
-    plan.trespass = @needless_retreat(cells, out, target, pusher).map(cell => Trespass { cell })
+    plan.trespass =
+      @needless_retreat(worker, cells, out, target, pusher).map(cell => Trespass { cell })
   }
 
   var ways = ways_in(scenery) & until_target
@@ -72,7 +73,7 @@ fn Planner.judge_way_in(
   mouth: Cell,
   at: Cell,
 ) -> Bool {
-  var corridor = @signaled_corridor(mouth, at, plan.cells, tick) else return true
+  var corridor = @signaled_corridor(worker, mouth, at, plan.cells, tick) else return true
 
   // One that's held up keeps its part in a turn for as long as a push could still get it in.
   if tick > horizon {
@@ -117,6 +118,7 @@ simd fn Planner.goes_on(self, mouth: Cell, cells: Route, tick: Tick, target: Goa
 // it's backing out of a corridor, unless a pusher is driving it out.
 fn Planner.needless_retreat(
   edit self,
+  worker: Size,
   cells: Route,
   out: Tick,
   target: Goal,
@@ -124,7 +126,7 @@ fn Planner.needless_retreat(
 ) -> Cell? {
   (mouth, entrance) = (cells[out], cells[out - 1])
   if @gain_toward(target, mouth, entrance) != 1 { return none }
-  corridor = try @signaled_corridor(mouth, entrance, cells, 0)
+  corridor = try @signaled_corridor(worker, mouth, entrance, cells, 0)
   is_driven_out = pusher is some(driver)
     and @wants_step(driver, entrance, mouth)
     and @schedule.routes[driver].any(at => @trail[1..=corridor.length].has(at))

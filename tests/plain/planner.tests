@@ -577,9 +577,10 @@ inline fn Planner.is_way_in(self, mouth: Cell, entrance: Cell) -> Bool {
     and @is_in_open(mouth)
 }
 
-// Returns the corridor behind a way in that a route takes at a tick, if its signals apply.
+// Returns the corridor behind a way in that a walker takes at a tick, if its signals apply.
 fn Planner.signaled_corridor(
   edit self,
+  walker: Size,
   mouth: Cell,
   entrance: Cell,
   cells: Route,
@@ -598,6 +599,9 @@ fn Planner.signaled_corridor(
   for index in 1..=length {
     worker = @draft.holder(@schedule, 0, @trail[index]) else continue
     if @is_backed_up(worker, [entrance, exit]) { return none }
+
+    // If the walker queued for one who's waiting to let it by, neither would ever move.
+    if @agents[worker].is_letting_by(@agents[walker]) { return none }
     has_oncoming = has_oncoming or @wants_step(worker, @trail[index], @trail[index - 1])
   }
 
@@ -689,7 +693,7 @@ data Trespass {
 fn Planner.judge(edit self, worker: Size, cells: Route, pusher: Size? = none) -> Plan {
   var plan = Plan { cells }, at = cells[0]
   target = @heading(worker, at) else return plan
-  plan.trespass = @needless_retreat(cells, target, pusher).map(cell => Trespass { cell })
+  plan.trespass = @needless_retreat(worker, cells, target, pusher).map(cell => Trespass { cell })
 
   // This looks past the route's end, to find a worker that's held up just short of an entrance.
   for tick in 1..=horizon + queue_gap {
@@ -697,7 +701,7 @@ fn Planner.judge(edit self, worker: Size, cells: Route, pusher: Size? = none) ->
     mouth = at
     at = cells.get(tick) else @atlas.field_to(target).next_step(mouth) else break
     if not @is_way_in(mouth, at) { continue }
-    var corridor = @signaled_corridor(mouth, at, cells, tick) else continue
+    var corridor = @signaled_corridor(worker, mouth, at, cells, tick) else continue
 
     // One that's held up keeps its part in a turn for as long as a push could still get it in.
     if tick > horizon { corridor.entry = @now + @gain_toward(target, cells[0], at) }
@@ -733,7 +737,13 @@ fn Planner.goes_on(self, mouth: Cell, rest: [Cell], target: Cell) -> Bool {
 }
 
 // Returns the mouth where a route backs out of a corridor, unless a pusher is driving it out.
-fn Planner.needless_retreat(edit self, cells: Route, target: Cell, pusher: Size?) -> Cell? {
+fn Planner.needless_retreat(
+  edit self,
+  worker: Size,
+  cells: Route,
+  target: Cell,
+  pusher: Size?,
+) -> Cell? {
   out = try cells.find_where(at => @exit_count(at) > 2)
   if out == 0 or cells[..out].has(target) { return none }
   (mouth, entrance) = (cells[out], cells[out - 1])
@@ -741,7 +751,7 @@ fn Planner.needless_retreat(edit self, cells: Route, target: Cell, pusher: Size?
     return none
   }
 
-  corridor = try @signaled_corridor(mouth, entrance, cells, 0)
+  corridor = try @signaled_corridor(worker, mouth, entrance, cells, 0)
   is_driven_out = pusher is some(driver)
     and @wants_step(driver, entrance, mouth)
     and @schedule.route_of(driver).any(at => @trail[1..=corridor.length].has(at))
