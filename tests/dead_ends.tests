@@ -109,3 +109,19 @@ test "everyone gets a turn on a goal in a back room that can't hold them all" {
 
   expect ticks_to_finish(edit crowd, 1000) is not none
 }
+
+test "idle workers that have come out of a dead end aren't pushed back in for ever" {
+  var crowd = scene("""
+    #####...##
+    #####...##
+    #####...##
+    ######.###
+    ######.###
+    ######A###
+    ######*###
+    ######**##
+    .a.....###
+    """)
+
+  expect ticks_to_finish(edit crowd, 500) is not none
+}
