@@ -125,3 +125,14 @@ test "idle workers that have come out of a dead end aren't pushed back in for ev
 
   expect ticks_to_finish(edit crowd, 500) is not none
 }
+
+test "a worker gets past idle ones in a dead end that has an alcove, wherever that is" {
+  (depth, alcove, idlers) = (each(8, 12, 16, 20, 24), each(4..8), each(1..=3))
+  var crowd = shaft(depth)
+  at = Point(alcove, each(0, 2))
+  crowd.remove_wall(at)
+  _ = crowd.add(at)
+  for index in 0..idlers { _ = crowd.add(Point(depth + 2 - index, 1)) }
+  crowd.send(crowd.add(Point(0, 0)), Point(depth + 2, 1))
+  expect ticks_to_finish(edit crowd, 1000) is not none
+}
