@@ -12,7 +12,9 @@ const dead_end_attempts = 3
 fn Planner.give_way(edit self, pusher: Size, goal: Goal, jam: Jam, has_met_senior: Bool) -> Bool {
   is_early = @rank_of(pusher).failures < dead_end_attempts
   if is_early and @mouth_of_dead_end(@position(jam.trapped), @position(pusher)) is some(mouth) {
-    @let_go_first(jam.trapped, pusher, mouth)
+    // There may be no room to pass at the mouth, so later attempts send the worker farther.
+    farther = if @rank_of(pusher).failures > 0 { @place_behind(mouth, goal) } else { none }
+    @let_go_first(jam.trapped, pusher, farther else mouth)
     return true
   }
 
