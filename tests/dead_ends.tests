@@ -136,3 +136,31 @@ test "a worker gets past idle ones in a dead end that has an alcove, wherever th
   crowd.send(crowd.add(Point(0, 0)), Point(depth + 2, 1))
   expect ticks_to_finish(edit crowd, 1000) is not none
 }
+
+// Miners go to and fro between a room and the end of a shaft. Returns the most ticks that pass with
+// nobody arriving.
+fn longest_lull(depth: Int, miners: Int, pile: Point) -> Int {
+  var crowd = Crowd(7 + depth, 7), lull = 0, longest = 0
+  for x in 7..crowd.width {
+    for y in [0, 1, 2, 4, 5, 6] { crowd.add_wall(Point(x, y)) }
+  }
+
+  face = Point(crowd.width - 1, 3)
+  for index in 0..miners { crowd.send(crowd.add(Point(index / 7, index % 7)), face) }
+  for _ in 0..1000 {
+    lull += 1
+    for event in checked_tick(edit crowd) {
+      :arrived(miner) = event else continue
+      crowd.send(miner, if crowd.position(miner) == face { pile } else { face })
+      lull = 0
+    }
+
+    longest = max(longest, lull)
+  }
+
+  longest
+}
+
+test "miners who have filled a shaft don't shut one another in" {
+  expect longest_lull(7, 10, Point(1, 2)) <= 300
+}
