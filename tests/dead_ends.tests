@@ -164,3 +164,8 @@ fn longest_lull(depth: Int, miners: Int, pile: Point) -> Int {
 test "miners who have filled a shaft don't shut one another in" {
   expect longest_lull(7, 10, Point(1, 2)) <= 300
 }
+
+test "a shaft keeps working, however deep and busy it is" {
+  set_time_limit(120s)
+  expect longest_lull(each(3, 6, 7, 10, 14), each(4, 10, 11), Point(1, each(0, 2))) <= 300
+}
