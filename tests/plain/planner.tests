@@ -314,13 +314,11 @@ fn Planner.push(edit self, pusher: Size, goal: Cell, delay: Int) {
   has_met_senior = @draft.has_bystanders
   if outcome is :done { @draft.keep() } else { @draft.undo(edit @schedule) }
 
-  should_retry = match outcome {
-    :done | :no_better => false
-    :out_of_searches => true
-    :jammed(jam) => not @give_way(pusher, goal, jam, has_met_senior)
-  }
+  has_given_way = outcome is :jammed(jam) and @give_way(pusher, goal, jam, has_met_senior)
+  should_retry = outcome is :out_of_searches | :jammed(_) and not has_given_way
 
-  is_excused = has_met_senior or @is_standing_by(pusher)
+  // Giving way always counts, or a worker could go on lending its rank for ever.
+  is_excused = (has_met_senior or @is_standing_by(pusher)) and not has_given_way
   edit state = @agents[pusher]
   if outcome is :done {
     state.due = @now + min(state.stride(), refresh_period)
