@@ -155,3 +155,26 @@ test "an endless stream one way doesn't keep a worker from going the other" {
 
   expect crowd.goal(loner) is none
 }
+
+// One worker goes to and fro without a pause. Returns whether another gets to the first of its two
+// cells within 30 ticks.
+fn gets_a_turn(beat: (Point, Point), from: Point, is_added_first: Bool) -> Bool {
+  var crowd = Crowd(5, 5)
+  for at in if is_added_first { [from, beat.1] } else { [beat.1, from] } {
+    crowd.send(crowd.add(at), beat.0)
+  }
+
+  pacer = Worker { id: Int(is_added_first) }
+  for _ in 0..30 {
+    for event in checked_tick(edit crowd) {
+      if event != :arrived(pacer) { return event is :arrived(_) }
+      crowd.send(pacer, if crowd.position(pacer) == beat.0 { beat.1 } else { beat.0 })
+    }
+  }
+
+  false
+}
+
+test "a worker who's moved aside again and again still comes to go first" {
+  expect gets_a_turn((Point(2, 2), Point(2, 3)), Point(0, 1), true)
+}
