@@ -178,3 +178,9 @@ fn gets_a_turn(beat: (Point, Point), from: Point, is_added_first: Bool) -> Bool 
 test "a worker who's moved aside again and again still comes to go first" {
   expect gets_a_turn((Point(2, 2), Point(2, 3)), Point(0, 1), true)
 }
+
+test "no run of short trips keeps another worker from its goal" {
+  beat = (Point(2, 2), each(Point(2, 3), Point(1, 2), Point(3, 3), Point(2, 0)))
+  from = Point(each(0..5), each(0..5))
+  if from != beat.1 { expect gets_a_turn(beat, from, each(false, true)) }
+}
