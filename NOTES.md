@@ -24,7 +24,7 @@
 - Any worker without a goal can be moved.
 - An idle worker that has stepped aside doesn't go back.
 - A worker walks around others if that costs at most 2 ticks, and otherwise tries to move them.
-- A worker's wait is counted from the first time it's held up on its trip. It loses its place after 12 tries that end in giving way, or fail with no earlier waiter in the way, so one that can never arrive doesn't block the rest.
+- A worker's wait is counted from the first time it's held up on its trip, which includes going 8 ticks without headway. It loses its place after 12 tries that end in giving way, or fail with no earlier waiter in the way, so one that can never arrive doesn't block the rest.
 - A worker that's cornered in a dead end goes before a longer waiter. If it's idle, it walks out by itself, and no event is sent. It goes to the mouth, or if that hasn't helped, up to three junctions farther. One with no known way to its goal does the same. The walk is finished even if it's no longer needed, unless the worker's goal is changed.
 - Where a corridor of 5 cells or more opens onto a room, workers wait outside while it flows the other way, and those waiting at one end go through together. This includes dead ends. Those who are waiting step aside for anyone.
 - While the other end is waiting, a turn to enter lasts 31 ticks at most, from when its first worker steps in. It ends sooner if all its workers are through. Nobody waits at a corridor that no one else wants.

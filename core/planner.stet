@@ -210,7 +210,16 @@ fn Planner.refresh(edit self, worker: Size) {
   if heading == @agents[worker].target() { @agents[worker].due = @now + @ticks_to_refresh(worker) }
   goal = heading else return
   delay = @delay_of(found.cells, goal)
+  @rank_if_held_up(worker, delay)
   if delay > tolerated_delay { @push(worker, goal, delay) } else { @agents[worker].jams = 0 }
+}
+
+// A route may look clear each time that it's planned, and then be pushed aside.
+fn Planner.rank_if_held_up(edit self, worker: Size, delay: Int) {
+  if @agents[worker].rank is not none { return }
+  if delay > tolerated_delay or @agents[worker].progress.ticks_without_headway >= refresh_period {
+    @agents[worker].rank = Rank(@take_ticket())
+  }
 }
 
 fn Planner.take_ticket(edit self) -> Size {

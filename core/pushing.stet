@@ -24,7 +24,6 @@ fn Planner.push(edit self, pusher: Size, goal: Goal, delay: Int) {
   proved require @schedule.is_whole()
   claim @schedule.is_whole() and @schedule.is_replan_of(old @schedule, @atlas.floor)
 
-  if @agents[pusher].rank is none { @agents[pusher].rank = Rank(@take_ticket()) }
   if @is_standing_by(pusher) { return }
   outcome = @draft_push(pusher, goal, delay)
   has_met_senior = @draft.has_bystanders
