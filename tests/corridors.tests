@@ -1,4 +1,4 @@
-import crowds { Point }
+import crowds { Crowd, Point }
 import ./helpers { checked_tick, positions, scene, ticks_to_finish }
 import ./traffic { Layout, Traffic }
 
@@ -103,4 +103,40 @@ test "crowds that go to and fro all keep finishing trips" {
   traffic.shuttle(2000)
   expect traffic.arrivals.all(trips => trips >= 25)
   expect traffic.meetings == 0 and traffic.retreats == 0 and traffic.longest_turn <= 31
+}
+
+// A stream comes along a corridor from a junction, where there are no signals, and crowds round its
+// goal. Returns how long a worker takes to go the other way.
+fn ticks_against_stream(length: Int, side: Int, goal: Point) -> Int? {
+  var crowd = Crowd(11 + length + side, side)
+  for x in 8..11 + length {
+    for y in 0..side {
+      if y != 1 and x != 10 { crowd.add_wall(Point(x, y)) }
+    }
+  }
+
+  loner = crowd.add(Point(crowd.width - 1, side - 1))
+  for tick in -50..300 {
+    if crowd.worker_at(Point(0, 0)) is none and crowd.workers().size < 15 {
+      crowd.send(crowd.add(Point(0, 0)), Point(11 + length + goal.x, goal.y))
+    }
+
+    if tick == 0 { crowd.send(loner, Point(0, side - 1)) }
+    for event in checked_tick(edit crowd) {
+      :arrived(worker) = event else continue
+      if worker == loner { return tick }
+      crowd.remove(worker)
+    }
+  }
+
+  none
+}
+
+// The wait is limited to twice the length plus 62 ticks, and then the worker has to push through.
+fn expect_no_shutting_out(length: Int, side: Int, goal: Point) {
+  expect ticks_against_stream(length, side, goal) is some(ticks) and ticks <= 3 * length + 62 + 40
+}
+
+test "a worker who's jostled in a queue doesn't have to start its wait again" {
+  expect_no_shutting_out(20, 4, Point(2, 3))
 }
