@@ -140,3 +140,7 @@ fn expect_no_shutting_out(length: Int, side: Int, goal: Point) {
 test "a worker who's jostled in a queue doesn't have to start its wait again" {
   expect_no_shutting_out(20, 4, Point(2, 3))
 }
+
+test "a stream from a junction doesn't shut out the room, wherever it's going" {
+  expect_no_shutting_out(each(8, 12), 5, Point(each(0..5), each(0..5)))
+}
