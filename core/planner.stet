@@ -203,6 +203,7 @@ fn Planner.refresh(edit self, worker: Size) {
   }
 
   @schedule.book(worker, found.cells, @atlas.floor)
+  earlier_queue = @agents[worker].queue
   @announce(worker, found)
 
   // One that's waiting for its field stays due, so that it sets off as soon as that's ready.
@@ -212,6 +213,7 @@ fn Planner.refresh(edit self, worker: Size) {
   delay = @delay_of(found.cells, goal)
   @rank_if_held_up(worker, delay)
   if delay > tolerated_delay { @push(worker, goal, delay) } else { @agents[worker].jams = 0 }
+  if earlier_queue is some(earlier) { @resume_wait(worker, earlier) }
 }
 
 // A route may look clear each time that it's planned, and then be pushed aside.

@@ -161,6 +161,14 @@ fn Planner.set_queue(edit self, worker: Size, entrance: Cell?, has_turn: Bool = 
   })
 }
 
+// A worker who's kept well back loses sight of its entrance, and only finds it again by a push.
+// It has been waiting all along.
+fn Planner.resume_wait(edit self, worker: Size, earlier: Queue) {
+  if edit @agents[worker].queue is some(queue) and queue.entrance == earlier.entrance {
+    queue.since = earlier.since
+  }
+}
+
 fn Planner.waited_at(self, worker: Size, entrance: Cell) -> Int {
   queue = @agents[worker].queue else return 0
   if queue.entrance == entrance { @now - queue.since } else { 0 }

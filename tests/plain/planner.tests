@@ -187,6 +187,7 @@ fn Planner.refresh(edit self, worker: Size) {
   }
 
   @schedule.book(worker, found.cells)
+  earlier_queue = @agents[worker].queue
   @announce(worker, found)
 
   // One that's waiting for its field stays due, so that it sets off as soon as that's ready.
@@ -196,6 +197,7 @@ fn Planner.refresh(edit self, worker: Size) {
   delay = @delay_of(found.cells, goal)
   @rank_if_held_up(worker, delay)
   if delay > tolerated_delay { @push(worker, goal, delay) } else { @agents[worker].jams = 0 }
+  if earlier_queue is some(earlier) { @resume_wait(worker, earlier) }
 }
 
 // A route may look clear each time that it's planned, and then be pushed aside.
@@ -792,6 +794,14 @@ fn Planner.set_queue(edit self, worker: Size, entrance: Cell?, has_turn: Bool = 
   @agents[worker].queue = entrance.map(at => {
     Queue { entrance: at, since: @now - @waited_at(worker, at), has_turn }
   })
+}
+
+// A worker who's kept well back loses sight of its entrance, and only finds it again by a push.
+// It has been waiting all along.
+fn Planner.resume_wait(edit self, worker: Size, earlier: Queue) {
+  if edit @agents[worker].queue is some(queue) and queue.entrance == earlier.entrance {
+    queue.since = earlier.since
+  }
 }
 
 fn Planner.waited_at(self, worker: Size, entrance: Cell) -> Int {
