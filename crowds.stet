@@ -177,6 +177,11 @@ pub fn Crowd.add(edit self, point: Point) -> Worker fails Refusal {
 }
 
 pub fn Crowd.remove(edit self, worker: Worker) fails Refusal {
+  claim succeeds == (old self).workers().has(worker)
+  claim every other: Worker {
+    @workers().has(other) == (other != worker and (old self).workers().has(other))
+  }
+
   number = @number_of(worker)
   @planner.remove(number)
   _ = @numbers.swap_remove(worker)
@@ -194,6 +199,8 @@ pub fn Crowd.send(edit self, worker: Worker, goal: Point) fails Refusal {
 
 // Makes a worker idle. It stops at the nearest place where it's in nobody's way.
 pub fn Crowd.stop(edit self, worker: Worker) fails Refusal {
+  claim succeeds == @workers().has(worker)
+
   @planner.set_goal(@number_of(worker), none)
 }
 
@@ -221,6 +228,9 @@ pub fn Crowd.tick(edit self) -> List<Event> {
   claim @last_work.cells <= @options.cells_per_tick and @options == old @options
   claim Atlas.measure.calls.size <= 1
   claim before Atlas.measure(_, cells) { cells == old @options.cells_per_tick }
+
+  // The stuck counter is given the number of ticks that the caller chose.
+  claim before Planner.advance(_, patience) { patience == old @options.stuck_after }
 
   // With no new plans, each worker follows its route, and then stays on its last cell.
   claim if @options.searches_per_tick == 0 {
