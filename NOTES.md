@@ -1,7 +1,9 @@
 # Notes
 
 ## Open questions
-- Should a change to the walls alter the ground that a worker has lost? For now it doesn't. One that was driven back 50 steps has to gain 51 to make headway, even if a new door has shortened its way, so it can be reported as stuck while it's nearer than ever. The other side of this is that a long walk round a new wall counts as headway.
+- Should a change to the walls alter the ground that a worker has lost? For now it doesn't. One that was driven back 50 steps has to gain 51 to make headway, even if a new door has shortened its way, so it can be reported as stuck while it's nearer than ever. The other side of this is that a long walk round a new wall counts as headway, so a worker that's led to and fro by two doors that open in turn is never reported. Comparing true distances would mend both, but would report any worker on a long detour.
+- Should a worker that's cornered in a dead end always go before a longer waiter? For now it does. So workers who are given one trip after another inside a dead end can keep another from its goal for good, and that one is reported as stuck. The alternative is to empty the dead end for the longest waiter, which would stop the work there.
+- Should workers who are walking freely get their searches before those in a crush? For now all take equal turns. With the default allowance, a crush of 1,000 workers round one goal slows a worker elsewhere to about a third of its pace. Serving that one first would leave less for the crush.
 
 ## Rules that must always hold
 1. No two workers ever stand on one cell.

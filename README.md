@@ -47,7 +47,7 @@ You can change `crowd.options` between ticks, and `crowd.last_work` says how muc
 
 | Option | Default | Meaning |
 |-|-|-|
-| `stuck_after` | 100 | A worker is reported after this many ticks without getting nearer to its goal than it has been. Time in a queue counts |
+| `stuck_after` | 100 | A worker is reported after this many ticks without getting nearer to its goal than it has been. Time in a queue counts. Only its own steps gain or lose ground, and a change to the walls doesn't |
 | `searches_per_tick` | 512 | Each walking worker takes one search every 8 ticks, or a few at a busy corridor. Moving others aside takes about two for each worker involved, all in one tick, so below 16 or so a file of workers may never be moved |
 | `cells_per_tick` | 200,000 | A new goal's distances are measured outward until they pass its worker, who waits till then. To set hundreds off at once on a large map, raise this for that tick |
 
@@ -62,17 +62,19 @@ A worker that's held up books a route through idle workers and later waiters, wh
 
 A corridor of 5 cells or more that opens onto a room has signals (core/signals.stet). Workers queue outside while it flows the other way, and then go through together. Every route to a goal is judged at each corridor that it enters (core/queuing.stet). Where there's more than one way round, a worker waits rather than go up a corridor that leads away from its goal, and keeps to those that it has booked, since others may be waiting for it. Where waiting could last for good, as when queues fill a small room, the longest waiter goes first instead, and may drive others out. NOTES.md has the exact rules.
 
-The planner doesn't try every combination of moves. Where several workers have hardly any room, as in a sliding puzzle, it can miss a way through, and then they're reported as stuck.
+The planner doesn't try every combination of moves. Where several workers have hardly any room, as in a sliding puzzle, it can miss a way through, and then they're reported as stuck. So is one that's kept out of a dead end by others who never stop working in it, or that wavers between two corridors which both have endless streams from a junction.
+
+A large crush needs a larger allowance. On open floor, 300 workers who share a goal have all been on it after about 1,200 ticks. With 1,000 workers that takes 24,000 ticks, or 3,700 at 4,096 searches a tick.
 
 ## Speed
 These are from bench/main.stet, on one core of a Xeon with AVX-512. Each run is 4,000 ticks, and a worker gets a new goal as it arrives. About a sixth of the workers are idle.
 
 | Map | Workers | Searches a tick | Median tick | 99th percentile |
 |-|-:|-:|-:|-:|
-| Rooms, 256 by 256 | 600 | 75 | 0.3 ms | 0.7 ms |
-| The same, with a wall changed every tick | 600 | 55 | 0.45 ms | 0.75 ms |
+| Rooms, 256 by 256 | 600 | 74 | 0.3 ms | 0.7 ms |
+| The same, with a wall changed every tick | 600 | 70 | 0.45 ms | 0.75 ms |
 | Rooms, 128 by 128 | 1,200 | 508 | 1.0 ms | 1.2 ms |
-| Warehouse aisles, 133 by 61 | 350 | 145 | 0.25 ms | 0.4 ms |
+| Warehouse aisles, 133 by 61 | 350 | 144 | 0.25 ms | 0.4 ms |
 | Two packed rooms with one door | 170 | 239 | 0.3 ms | 0.5 ms |
 
 bench/colony.stet plays two whole games among rooms and corridors, with a wall changed every 10 ticks. 20,000 ticks with 600 workers on 256 by 256 take 8 s, and 5,000 ticks with 1,200 workers on 128 by 128 take 3 s. Its memory peaks at 7 MB. Without AVX-512 they take about a third longer.
@@ -86,21 +88,23 @@ The map takes about 3.5 bytes a cell, and 12 more in each tile that a route has 
 - After a tick, no two workers share a cell or have swapped places, and nobody has jumped, entered a wall or left the map.
 - Between calls, every worker has a route, and the routes stay apart and on the floor for good. With no searches allowed, workers follow them and then wait.
 - The boards hold just what the routes say, after any booking, cancel, undo or roll. That includes the vector code that finds a route's bits.
-- Only a tick moves anyone, and only `add_wall` and `remove_wall` change the map. Those two, `add` and `send` are refused just when they should be, and a refusal changes no worker or wall.
+- Only a tick moves anyone, and only `add_wall` and `remove_wall` change the map. Those two, `add`, `remove`, `send` and `stop` are refused just when they should be, and a refusal changes no worker or wall. `remove` takes out just the worker that it's given. That `send` and `stop` set the goal, and that arrivals are reported, is only tested.
 - A tick runs no more searches than `last_work` says, and that's within the allowance.
-- For the requests that a tick works on, surveys expand no more cells than are billed. Floods spread at most one tile for each cell of the allowance, or 256 if that's more. Repairs change at most one distance for every 8 cells of it, plus 21. This leaves out copying and scanning blocks, choosing a flood's tiles, and the plain search that's run after all when a wall changes or a goal is dropped or reached.
-- The counter behind stuck reports is never early or late, and doesn't repeat until there's headway. If a field has the right distances, the counter is fed the ground that the worker really gained, and steps beyond the field add up rightly once they're counted. Collecting those steps, and naming the worker in the event, are only tested.
+- For the requests that a tick works on, surveys expand no more cells than the allowance. That `last_work.cells` isn't too low is only tested. Floods spread at most one tile for each cell of the allowance, or 256 if that's more. Repairs change at most one distance for every 8 cells of it, plus 21. This leaves out copying and scanning blocks, choosing a flood's tiles, and the plain search that's run after all when a wall changes or a goal is dropped or reached.
+- The counter behind stuck reports goes by `stuck_after`, is never early or late, and doesn't repeat until there's headway. If a field has the right distances, the counter is fed the ground that the worker really gained, and steps beyond the field add up rightly once they're counted. Collecting those steps, and naming the worker in the event, are only tested.
 - One step of a search spreads a row of cells by the rule for a single cell, and one step of a flood does so for a tile. A search's frame is grown to hold every neighbor of its cells. The loops that join these steps are only tested.
 - A packed block reads back as its distances, exactly or else modulo 128, and a shared pattern isn't changed while it's counted as in use. That fields keep those counts right is only tested.
-- Short of the limit on waiting, the signals let nobody in against the flow, except in a turn that was forced, and end a turn after 31 ticks if the far end is waiting. They hold nobody at a corridor that no one else wants, once it has been followed to its end. What they're told, and that workers obey them, is only tested.
+- Short of the limit on waiting, the signals let nobody in against the flow, except in a turn that was forced, and end a turn after 31 ticks if the far end is waiting, unless a change to the walls has left both ends with a turn. They hold nobody at a corridor that no one else wants, once it has been followed to its end. What they're told, and that workers obey them, is only tested.
 - Of two ranks, the one that has waited longer is higher, ranks never go in a circle, and one is lost after 12 failures. How they're given out and obeyed is only tested.
 
 **Only tested**
 - Random play, which changes the workers, walls, goals and allowance on every tick, never fails a check.
 - Fields that are surveyed, flooded or mended have the distances that a plain search of the floor gives. The search for routes agrees with one that goes a cell at a time.
 - While the walls stay as they are, stuck reports agree with the workers' true distances, even for one that's driven far back.
+- While the walls keep changing, every user of a shared field is served, and new trips and renewals share the allowance.
 - Queues hold just the workers who are waiting, and no field outlives its users.
 - Whole games have the same events, routes and work as on the untuned package, which is kept in tests/plain. That shows that tuning changed nothing, and not that a rule holds. A change to a rule has to be made there too.
-- Workers get through doorways, corridors and dead ends, and traffic keeps flowing for thousands of ticks.
+- Workers get through doorways, corridors and dead ends, and traffic keeps flowing for thousands of ticks. That includes full back rooms, dead ends with an alcove, and up to 11 miners who share a shaft.
+- Neither a stream from a junction nor a run of short trips in a room keeps another worker waiting for good.
 - Crowds at a corridor between rooms take turns of at most 31 ticks, don't meet inside or back out, and don't shut each other out. These tests draw the rooms, the crowds and corridors of 5 to 40 cells.
 - Where corridors join rooms in a ring or a grid, everyone arrives, nobody turns back in a corridor, and nobody waits in a room that no one else comes to. These tests draw the rooms, corridors of 5 to 12 cells, and up to 10 workers.

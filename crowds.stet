@@ -42,7 +42,7 @@ pub type Patience = progress.Patience
 
 pub data Options {
   // A worker is stuck once it has gone this many ticks without getting nearer to its goal than it
-  // has already been, whatever the cause.
+  // has already been. Only its own steps gain or lose ground, and a change to the walls doesn't.
   stuck_after: Patience = 100,
   // The most searches for a route that one tick may run.
   searches_per_tick: Size = 512,

@@ -114,3 +114,16 @@ test "lost ground has to be made up, even after a new door has shortened the way
   expect events_in(edit crowd, 5).is_empty() and crowd.is_stuck(first)
   expect events_in(edit crowd, 1).is_empty() and not crowd.is_stuck(first)
 }
+
+test "a worker that's led to and fro by two doors is making headway each time" {
+  var crowd = scene("{".".repeat(10)}A{".".repeat(10)}\n{"#".repeat(20)}.\n{".".repeat(21)}")
+  crowd.options = Options { stuck_after: 20 }
+  crowd.send(first, Point(10, 2))
+  var open = Point(20, 1), shut = Point(0, 1)
+  for _ in 0..20 {
+    expect events_in(edit crowd, 8).is_empty()
+    swap(edit open, edit shut)
+    crowd.remove_wall(open)
+    crowd.add_wall(shut)
+  }
+}
