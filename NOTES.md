@@ -34,6 +34,7 @@
 - A passage of 4 cells or fewer is a doorway. Doorways and junctions have no turns, and a worker may try a way round through one and come back.
 - A worker keeps to the corridors on its booked route, unless it's delayed or moved on the way there, or one of them closes. If it does change its way, or is stopped or removed, those who were waiting for it notice within 8 ticks.
 - Turns give way to rank, so that someone may be driven out, where waiting could last for good: a corridor hasn't cleared in twice its length plus 62 ticks, the queue for another corridor has filled the room and held a worker in this one for 24 ticks, or a worker in the corridor has to let one out of the full room ahead.
+- A worker's wait for a corridor goes on until it steps into one, or has been out of every queue for 31 ticks with no way in booked. So its time in other queues counts towards that limit: in full at a corridor that ends at a junction or a dead end, and by half at one between rooms.
 - Idle workers aren't held to turns, so one may step aside into a corridor. If it's sent against the flow while it's there, rank decides who gives way.
 - A goal that can't be reached is accepted, since a wall may come down. Its worker steps aside like an idle one, and is reported as stuck.
 - Sending a worker to the goal that it already has changes nothing. Any other goal starts its wait and its stuck count again.

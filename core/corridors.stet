@@ -65,7 +65,8 @@ fn Planner.signaled_corridor(
     ticks &= ticks - 1
   }
 
-  Corridor { entrance, exit, length, is_cut_off, has_oncoming, entry: @now + tick }
+  leads_to_room = @is_in_open(@trail[length + 1])
+  Corridor { entrance, exit, length, leads_to_room, is_cut_off, has_oncoming, entry: @now + tick }
 }
 
 fn Planner.wants_step(self, worker: Size, from: Cell, to: Cell) -> Bool {

@@ -2,7 +2,7 @@
 part corridors, dead_ends, pushing, queuing, stepping
 
 import random
-import ./agent { Agent, Errand, Queue }
+import ./agent { Agent, Errand, Queue, Wait }
 import ./atlas { Atlas, Goal }
 import ./cell { Cell, Side }
 import ./draft { Draft }

@@ -14,6 +14,10 @@ pub data Errand { refuge: Cell, progress: Progress = Progress() }
 // A wait to enter a corridor. A worker whose turn has come may still be held up by others.
 pub data Queue { entrance: Cell, since: Int, has_turn: Bool }
 
+// A worker may try several queues, and set off for corridors that then close, before it gets into
+// one. That's all one wait. It has no end while the worker is in a queue.
+pub data Wait { since: Int, end: Int? = none }
+
 pub data Agent {
   goal: Cell? = none,
   progress: Progress = Progress(),
@@ -24,6 +28,7 @@ pub data Agent {
   due: Int = 0,
   rank: Rank? = none,
   queue: Queue? = none,
+  latest_wait: Wait? = none,
   // The tick at which it steps into the last corridor that it's booked to enter.
   last_entry: Int? = none,
   // How many of its pushes have jammed since it last got through.
@@ -34,6 +39,17 @@ pub data Agent {
 pub fn Agent.target(self) -> Cell? { @errand?.refuge else @goal }
 
 pub fn Agent.stride(self) -> Tick { strides[@jams % strides.size] }
+
+// Returns when the worker began to wait for a corridor, if it still is.
+pub fn Agent.wait_start(self, now: Int) -> Int? {
+  wait = try @latest_wait
+  if wait.end is some(end) and end <= now { none } else { wait.since }
+}
+
+// Sets when its wait is over, unless it already is.
+pub fn Agent.end_wait_at(edit self, end: Int, now: Int) {
+  @latest_wait = @wait_start(now).map(since => Wait { since, end })
+}
 
 pub fn Agent.outranks(self, other: Agent) -> Bool {
   own = @rank else return false

@@ -1,7 +1,7 @@
 // Decides whose route is refreshed in each tick, and what it becomes.
 
 import random
-import ./agent { Agent, Errand, Queue }
+import ./agent { Agent, Errand, Queue, Wait }
 import ./atlas { Atlas }
 import ./cell { Cell, Side }
 import ./draft { Draft }
@@ -624,7 +624,8 @@ fn Planner.signaled_corridor(
     has_oncoming = @wants_step(worker, exit, @trail[length - 1])
   }
 
-  Corridor { entrance, exit, length, is_cut_off, has_oncoming, entry: @now + tick }
+  leads_to_room = @is_in_open(@trail[length + 1])
+  Corridor { entrance, exit, length, leads_to_room, is_cut_off, has_oncoming, entry: @now + tick }
 }
 
 fn Planner.wants_step(self, worker: Size, from: Cell, to: Cell) -> Bool {
@@ -722,7 +723,7 @@ fn Planner.judge(edit self, worker: Size, cells: Route, pusher: Size? = none) ->
 
       // The worker isn't coming to the corridors beyond a wrong one, so it mustn't queue for them.
       if not cells[tick..].has(mouth) { break }
-    } else if @signals.allows(corridor, @waited_at(worker, at), @now) {
+    } else if @signals.allows(corridor, @counted_wait(worker, corridor, plan), @now) {
       plan.entered.push(corridor)
       plan.is_held_up = tick > horizon
       if not plan.is_held_up { plan.last_entry = corridor.entry }
@@ -775,7 +776,10 @@ fn Planner.announce(edit self, worker: Size, plan: Plan) {
   match plan.entered {
     [] => @set_queue(worker, plan.closed)
     [next] if plan.is_held_up => @set_queue(worker, next.entrance, has_turn: true)
-    else => @set_queue(worker, none)
+    [next, ..] => {
+      @set_queue(worker, none)
+      @agents[worker].end_wait_at(next.entry, @now)
+    }
   }
 }
 
@@ -789,8 +793,16 @@ fn Planner.promised_steps(self, worker: Size, cells: Route) -> Tick {
 }
 
 fn Planner.set_queue(edit self, worker: Size, entrance: Cell?, has_turn: Bool = false) {
-  if @agents[worker].queue is some(left) { @signals.leave_queue(left.entrance) }
-  if entrance is some(joined) { @signals.join_queue(joined) }
+  if @agents[worker].queue is some(left) {
+    @signals.leave_queue(left.entrance)
+    @agents[worker].end_wait_at(@now + horizon, @now)
+  }
+
+  if entrance is some(joined) {
+    @signals.join_queue(joined)
+    @agents[worker].latest_wait = Wait { since: @agents[worker].wait_start(@now) else @now }
+  }
+
   @agents[worker].queue = entrance.map(at => {
     Queue { entrance: at, since: @now - @waited_at(worker, at), has_turn }
   })
@@ -807,6 +819,16 @@ fn Planner.resume_wait(edit self, worker: Size, earlier: Queue) {
 fn Planner.waited_at(self, worker: Size, entrance: Cell) -> Int {
   queue = @agents[worker].queue else return 0
   if queue.entrance == entrance { @now - queue.since } else { 0 }
+}
+
+// How long a worker counts as having waited for a corridor that it comes to after those in a plan.
+fn Planner.counted_wait(self, worker: Size, corridor: Corridor, plan: Plan) -> Int {
+  here = @waited_at(worker, corridor.entrance)
+  if not plan.entered.is_empty() { return here }
+  in_all = @now - (@agents[worker].wait_start(@now) else @now)
+
+  // A room at the far end gives up its turn to one who stays in this queue, so that gets more time.
+  if corridor.leads_to_room { max(here, in_all / 2) } else { in_all }
 }
 
 // Whether a worker is waiting for a turn where others can get around it. One that's still in the

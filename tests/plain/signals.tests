@@ -12,6 +12,8 @@ pub data Corridor {
   entrance: Cell,
   exit: Cell,
   length: Size,
+  // If not, the far end is a junction or a dead end, and has no signals.
+  leads_to_room: Bool = true,
   // Whether the allowance ran out before its real end was found.
   is_cut_off: Bool = false,
   has_oncoming: Bool,
@@ -50,7 +52,7 @@ pub fn Signals.allows(self, corridor: Corridor, waited: Int, now: Int) -> Bool {
 
 // Records that a worker's way in has been booked.
 pub fn Signals.enter(edit self, corridor: Corridor, now: Int) {
-  Corridor { entrance, exit, length, is_cut_off: _, has_oncoming, entry } = corridor
+  Corridor { entrance, exit, length, has_oncoming, entry, .. } = corridor
   _ = @turns.swap_remove(exit)
 
   // An end only gets two turns in a row if it forces one, or the corridor has fallen out of use.
