@@ -1,5 +1,6 @@
 // Workers who are given one trip after another, in and out of a dead end.
 import crowds { Crowd, Point, Worker }
+import random
 import ./helpers { checked_tick }
 
 // A worker goes round its stops for ever.
@@ -89,5 +90,76 @@ test "a miner who's alone is never turned out" {
   for tick in 1..=3000 {
     mine.tick()
     expect mine.crowd.position(miner).x >= 6 and mine.trips(miner) == tick / 4
+  }
+}
+
+type Shape = straight | bent | alcove | forked | back_room
+
+// The cells that a shape adds to a straight dead end, given a column that's in it.
+fn Shape.extra_cells(self, x: Int, face: Point) -> List<Point> {
+  match self {
+    :straight => []
+    :bent => [Point(face.x, 1), Point(face.x, 0)]
+    :alcove => [Point(x, 1)]
+    :forked => [Point(x, 1), Point(x, 0), Point(x, 3), Point(x, 4)]
+    :back_room => [Point(face.x - 1, 3), Point(face.x, 3)]
+  }
+}
+
+// Up to four miners work in one of several ways, and up to three haulers come and go.
+fn random_mine(shape: Shape, depth: Int, edit rng: random.Rng) -> Mine {
+  var mine = Mine(depth)
+  face = mine.face()
+  inside =
+    List.filled_by(depth, x => Point(5 + x, 2)) + shape.extra_cells(6 + rng.below(depth - 1), face)
+  for at in inside { mine.crowd.remove_wall(at) }
+  for at in rng.sample(inside, 1 + rng.below(min(depth, 4))) {
+    _ = mine.hire(at, match rng.below(4) {
+      0 => [at]
+      1 => [Point(max(face.x - 4, 5), 2), face]
+      2 => [face, Point(4, 2)]
+      else => rng.sample(inside, 2)
+    })
+  }
+
+  for y in 0..=rng.below(3) {
+    goal = if rng.chance(0.5) { face } else { inside[rng.below(inside.size)] }
+    _ = mine.hire(Point(0, y), [goal, Point(0, y)])
+  }
+
+  mine
+}
+
+// This goes beyond what a route can see to the end of.
+type Depth = Int where 2 <= it <= 40
+
+test "nobody is kept out of a dead end for good" (shape: Shape, depth: Depth, seed: u32) {
+  set_time_limit(120s)
+  var rng = random.new(seed)
+  var mine = random_mine(shape, depth, edit rng)
+
+  // A trip may have to wait while each worker in turn goes in, comes out and goes in again.
+  limit = (mine.beats.size + 2) * (4 * depth + 62)
+  while mine.beats.any(beat => beat.trips < 3) {
+    mine.tick()
+    expect mine.longest_trip <= limit
+  }
+}
+
+test "a hauler gets to the face however deep it is, and on a small allowance" {
+  set_time_limit(120s)
+  depth = each(1, 100, 600)
+  var mine = busy_mine(depth)
+  mine.crowd.options.searches_per_tick = each(16, 512)
+  hauler = mine.hire_hauler()
+  expect mine.arrives_by(hauler, 5 * depth + 150)
+}
+
+test "a miner comes out even if its goal changes on every tick" {
+  var mine = busy_mine(20)
+  hauler = mine.hire_hauler()
+  while not mine.arrives_by(hauler, mine.now + 1) {
+    expect mine.now < 300
+    mine.crowd.send(miner, Point(22 + mine.now % 3, 2))
   }
 }
