@@ -2,7 +2,6 @@
 
 ## Open questions
 - Should a change to the walls alter the ground that a worker has lost? For now it doesn't. One that was driven back 50 steps has to gain 51 to make headway, even if a new door has shortened its way, so it can be reported as stuck while it's nearer than ever. The other side of this is that a long walk round a new wall counts as headway, so a worker that's led to and fro by two doors that open in turn is never reported. Comparing true distances would mend both, but would report any worker on a long detour.
-- Should a worker that's cornered in a dead end always go before a longer waiter? For now it does. So workers who are given one trip after another inside a dead end can keep another from its goal for good, and that one is reported as stuck. The alternative is to empty the dead end for the longest waiter, which would stop the work there.
 - Should workers who are walking freely get their searches before those in a crush? For now all take equal turns. With the default allowance, a crush of 1,000 workers round one goal slows a worker elsewhere to about a third of its pace. Serving that one first would leave less for the crush.
 
 ## Rules that must always hold
@@ -19,6 +18,8 @@
 11. A worker that goes into a corridor goes through, unless its goal or the map changes, or it's driven out as described below.
 12. Nobody is kept waiting for a worker that isn't coming.
 13. However often the walls change, every worker gets the distances that it needs to set off.
+14. Given room to pass, other workers' endless trips never keep a worker from its goal for good, at a dead end or at any number of corridors.
+15. Nobody is turned out of a dead end that no one else wants.
 
 ## Other rules
 - A worker takes one step north, south, east or west in a tick, or waits, and every step costs the same.
@@ -28,6 +29,8 @@
 - A worker walks around others if that costs at most 2 ticks, and otherwise tries to move them.
 - A worker's wait is counted from the first time it's held up on its trip, which includes going 8 ticks without headway. It loses its place after 12 tries that end in giving way, or fail with no earlier waiter in the way, so one that can never arrive doesn't block the rest.
 - A worker that's cornered in a dead end goes before a longer waiter. If it's idle, it walks out by itself, and no event is sent. It goes to the mouth, or if that hasn't helped, up to three junctions farther. One with no known way to its goal does the same. The walk is finished even if it's no longer needed, unless the worker's goal is changed.
+- A worker that has given way in the dead end that its goal is in, and is blocked there again, has it cleared. Until it arrives, every later trip to that dead end is on hold: workers in the way walk out to where there's room to pass, and others stop within 8 steps of it. They keep their goals, and their stuck counts run on. A new goal in the dead end doesn't end a hold, and one elsewhere does. Of those who have been kept out or held, the earliest trip goes first.
+- A clearing also ends when its worker is stopped, removed, sent elsewhere or found to have no way. It's given up after 4 ticks for each cell of the dead end plus 124, and then that worker can't have another for as long again.
 - Where a corridor of 5 cells or more opens onto a room, workers wait outside while it flows the other way, and those waiting at one end go through together. This includes dead ends. Those who are waiting step aside for anyone.
 - While the other end is waiting, a turn to enter lasts 31 ticks at most, from when its first worker steps in. It ends sooner if all its workers are through. Nobody waits at a corridor that no one else wants.
 - A worker only goes into such a corridor if that's a shortest way to its goal from there. So it may take a neighboring corridor, but never one that leads away, however long the wait. With 1 or 2 searches a tick, too few to move anyone, an idle worker in the corridor stops it.
@@ -42,4 +45,4 @@
 - A new wall or worker stops everyone who was going to cross that cell, until their routes are next refreshed.
 - After a wall changes, workers steer by the old distances until the allowance has covered new ones. Such renewals and new trips get about half of `cells_per_tick` each, while both are waiting.
 - One goal is measured at a time, and to the end, even if its worker has since been stopped or sent elsewhere.
-- Following 256 cells of a corridor to its end counts as one search. A corridor that a whole tick's allowance can't follow has no turns.
+- Following 256 cells of a corridor to its end counts as one search. A corridor that a whole tick's allowance can't follow has no turns. A dead end is followed several times in the tick that it's cleared, so a very deep one needs a larger allowance.

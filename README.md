@@ -62,7 +62,9 @@ A worker that's held up books a route through idle workers and later waiters, wh
 
 A corridor of 5 cells or more that opens onto a room has signals (core/signals.stet). Workers queue outside while it flows the other way, and then go through together. Every route to a goal is judged at each corridor that it enters (core/queuing.stet). Where there's more than one way round, a worker waits rather than go up a corridor that leads away from its goal, and keeps to those that it has booked, since others may be waiting for it. Where waiting could last for good, as when queues fill a small room, the longest waiter goes first instead, and may drive others out. NOTES.md has the exact rules.
 
-The planner doesn't try every combination of moves. Where several workers have hardly any room, as in a sliding puzzle, it can miss a way through, and then they're reported as stuck. So is one that's kept out of a dead end by others who never stop working in it.
+A worker that's cornered in a dead end goes first. If another is kept out for a second time, the dead end is cleared for it: those on later trips come out and wait until it has arrived, and then carry on (core/clearing.stet).
+
+The planner doesn't try every combination of moves. Where several workers have hardly any room, as in a sliding puzzle, it can miss a way through, and then they're reported as stuck.
 
 A large crush needs a larger allowance. On open floor, 300 workers who share a goal have all been on it after about 1,200 ticks. With 1,000 workers that takes 24,000 ticks, or 3,700 at 4,096 searches a tick.
 
@@ -106,5 +108,6 @@ The map takes about 3.5 bytes a cell, and 12 more in each tile that a route has 
 - Whole games have the same events, routes and work as on the untuned package, which is kept in tests/plain. That shows that tuning changed nothing, and not that a rule holds. A change to a rule has to be made there too.
 - Workers get through doorways, corridors and dead ends, and traffic keeps flowing for thousands of ticks. That includes full back rooms, dead ends with an alcove, and up to 11 miners who share a shaft.
 - Neither endless streams along up to five corridors nor a run of short trips in a room keep another worker waiting for good.
+- Miners and haulers with endless trips don't keep each other out of a dead end. These tests draw up to 7 workers and depths up to 40, with bends, alcoves, forks and back rooms, and try one miner at a depth of 600.
 - Crowds at a corridor between rooms take turns of at most 31 ticks, don't meet inside or back out, and don't shut each other out. These tests draw the rooms, the crowds and corridors of 5 to 40 cells.
 - Where corridors join rooms in a ring or a grid, everyone arrives, nobody turns back in a corridor, and nobody waits in a room that no one else comes to. These tests draw the rooms, corridors of 5 to 12 cells, and up to 10 workers.

@@ -21,6 +21,8 @@ pub data Queue { entrance: Cell, since: Int, has_turn: Bool }
 pub data Wait { since: Int, end: Int? = none }
 
 pub data Agent {
+  // A ticket that it takes whenever its goal changes.
+  trip: Size,
   goal: Goal? = none,
   progress: Progress = Progress(),
   // The steps that it has taken beyond its field, which count once the field covers it again.
@@ -35,10 +37,26 @@ pub data Agent {
   last_entry: Int? = none,
   // How many of its pushes have jammed since it last got through.
   jams: Size = 0,
+  // Once it has been kept out of a dead end, the tick from which it may have that cleared.
+  clears_from: Int? = none,
+  // The earlier trip for which its own is on hold. Until that's over, it's moved like an idle one.
+  held_for: Size? = none,
 }
 
+// A hold outlasts a trip, and so does the walk out, or each new trip would turn the worker back.
+pub fn Agent.begin_trip(edit self, trip: Size, goal: Goal?) {
+  rank = if @errand is none { none } else { @rank }
+  self = Agent { trip, goal, held_for: @held_for, errand: @errand, rank }
+}
+
+pub fn Agent.active_goal(self) -> Goal? {
+  if @held_for is none { @goal } else { none }
+}
+
+pub fn Agent.may_clear(self, now: Int) -> Bool { @clears_from is some(tick) and tick <= now }
+
 // Where it's trying to get to now.
-pub fn Agent.target(self) -> Goal? { @errand?.refuge else @goal }
+pub fn Agent.target(self) -> Goal? { @errand?.refuge else @active_goal() }
 
 pub fn Agent.stride(self) -> Tick { strides[@jams % strides.size] }
 

@@ -14,26 +14,26 @@ fn Planner.give_way(edit self, pusher: Size, goal: Goal, jam: Jam, has_met_senio
   if is_early and @mouth_of_dead_end(@position(jam.trapped), @position(pusher)) is some(mouth) {
     // There may be no room to pass at the mouth, so later attempts send the worker farther.
     farther = if @rank_of(pusher).failures > 0 { @place_behind(mouth, goal) } else { none }
-    @let_go_first(jam.trapped, pusher, farther else mouth)
+    @let_go_first(jam.trapped, @rank_of(pusher), farther else mouth)
     return true
   }
 
   // If even one step jams, with nobody to wait for, then the space ahead is full.
   if has_met_senior or @agents[pusher].stride() > 1 { return false }
   refuge = @place_behind(@position(pusher), goal) else return false
-  @let_go_first(jam.first, pusher, refuge)
+  @let_go_first(jam.first, @rank_of(pusher), refuge)
   true
 }
 
-// Lends a worker a rank just above the pusher's. If it has nowhere to go, it's sent to the refuge.
-fn Planner.let_go_first(edit self, worker: Size, pusher: Size, refuge: Cell) {
+// Lends a worker a rank just above a pusher's. If it has nowhere to go, it's sent to the refuge.
+fn Planner.let_go_first(edit self, worker: Size, rank: Rank, refuge: Cell) {
   if @heading(worker, @position(worker)) is none {
     errand = Errand { refuge: @atlas.acquire(refuge) }
     @end_errand(worker)
     @agents[worker].errand = errand
   }
 
-  @agents[worker].rank = @rank_of(pusher).lent(@take_ticket())
+  @agents[worker].rank = rank.lent(@take_ticket())
   @agents[worker].due = @now
 }
 

@@ -1,5 +1,5 @@
 // Decides whose route is refreshed in each tick, and what it becomes.
-part corridors, dead_ends, pushing, queuing, stepping
+part clearing, corridors, dead_ends, pockets, pushing, queuing, stepping
 
 import random
 import ./agent { Agent, Errand, Queue, Wait }
@@ -47,6 +47,9 @@ pub type Planner {
   pub readonly agents: List<Agent> = [],
   draft: Draft,
   signals: Signals = Signals(),
+  // The clearings by their waiters' trips, and that trip for each of their cells.
+  clearings: Map<Size, Clearing> = Map(),
+  cleared_for: Map<Cell, Size> = Map(),
   // These four are scratch space.
   reach: Reach = Reach(),
   trail: List<Cell> = [],
@@ -94,7 +97,7 @@ pub fn Planner.add(edit self, at: Cell) -> Size {
     @schedule.position(worker) == (old @schedule).position(worker)
   }
 
-  @agents.push(Agent {})
+  @agents.push(Agent { trip: @take_ticket() })
   @schedule.add(at, @atlas.floor)
 }
 
@@ -124,11 +127,13 @@ pub fn Planner.set_wall(edit self, at: Cell, is_wall: Bool) {
 
 pub fn Planner.set_goal(edit self, worker: Size, cell: Cell?) {
   if cell == @agents[worker].goal?.cell { return }
-  @end_errand(worker)
+  @end_clearing(@agents[worker].trip)
+  if @agents[worker].held_for is none { @end_errand(worker) }
   @set_queue(worker, none)
   goal = cell.map(at => @atlas.acquire(at))
   if @agents[worker].goal is some(old_goal) { @atlas.release(old_goal) }
-  @agents[worker] = Agent { goal }
+  trip = @take_ticket()
+  @agents[worker].begin_trip(trip, goal)
 }
 
 // Refreshes the routes that are due, and returns the work that it did. Workers take turns, and the
@@ -140,6 +145,7 @@ pub fn Planner.plan(edit self, allowance: Work) -> Work {
   claim if allowance.searches == 0 { @schedule.routes == old @schedule.routes }
   claim @schedule.is_whole() and @schedule.is_replan_of(old @schedule, @atlas.floor)
 
+  @update_clearings()
   for worker in 0..@agents.size {
     if @agents[worker].due <= @now and @agents[worker].target() is some(target) {
       @atlas.request(target, @position(worker))

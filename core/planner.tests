@@ -79,7 +79,7 @@ test "an idle worker that's removed during an errand leaves its queue, and frees
   (walker, idler) = (planner.add(Cell(2, 1)), planner.add(Cell(45, 0)))
   planner.set_goal(walker, Cell(45, 2))
   planner.agents[walker].rank = Rank(planner.take_ticket())
-  planner.let_go_first(idler, walker, Cell(0, 0))
+  planner.let_go_first(idler, planner.rank_of(walker), Cell(0, 0))
   planner.agents[walker].rank = none  // The idler wouldn't queue for one who's letting it by.
   for _ in 0..10 { planner.tick() }
   expect planner.agents[idler].queue is not none
@@ -102,4 +102,42 @@ test "the steps of a worker with no way to its goal don't pile up" {
   planner.set_goal(planner.add(Cell(3, 1)), Cell(11, 1))
   for _ in 0..20 { planner.tick() }
   expect planner.position(0).x() > 8 and planner.agents[0].unmeasured.is_empty()
+}
+
+test "clearings keep just their own cells, and no hold or field outlives one" (seed: u32) {
+  var rng = random.new(seed), planner = two_rooms(1)
+  cells = List.filled_by(7, x => Cell(4 + x, 1))
+  for _ in 0..300 {
+    (at, goal) = (cells[rng.below(7)], cells[3 + rng.below(4)])
+    if planner.schedule.holder(0, at) is some(worker) {
+      match rng.below(20) {
+        0 => planner.remove(worker)
+        1 => planner.set_goal(worker, cells[rng.below(7)])
+        else => planner.set_goal(worker, planner.agents[worker].goal?.cell else goal)
+      }
+    } else if planner.agents.size < 4 {
+      _ = planner.add(at)
+    }
+
+    planner.tick()
+    var kept = List<(Cell, Size)>()
+    for trip, clearing in planner.clearings {
+      expect planner.agents.any(agent => agent.trip == trip and agent.goal is not none)
+      for cell in clearing.pocket.cells { kept.push((cell, trip)) }
+    }
+
+    expect planner.cleared_for == Map.of_pairs(kept) and planner.cleared_for.size == kept.size
+    for agent in planner.agents {
+      if agent.held_for is some(trip) { expect trip < agent.trip and planner.clearings.has(trip) }
+    }
+  }
+
+  while not planner.agents.is_empty() { planner.remove(0) }
+  expect planner.clearings.is_empty()
+  for x in 0..11 {
+    for y in 0..3 {
+      goal = planner.atlas.acquire(Cell(x, y))
+      expect not planner.atlas.field_to(goal).covers(goal.cell)
+    }
+  }
 }

@@ -30,6 +30,7 @@ fn Planner.push(edit self, pusher: Size, goal: Goal, delay: Int) {
   if outcome is :done { @draft.keep() } else { @draft.undo(edit @schedule, @atlas.floor) }
 
   has_given_way = outcome is :jammed(jam) and @give_way(pusher, goal, jam, has_met_senior)
+  if outcome is :jammed(jam) { @clear_if_kept_out(pusher, jam, has_given_way) }
   should_retry = outcome is :out_of_searches | :jammed(_) and not has_given_way
 
   // Giving way always counts, or a worker could go on lending its rank for ever.
@@ -138,7 +139,7 @@ fn Planner.escape_plan(edit self, pusher: Size, worker: Size, start: Cell) -> Pl
 }
 
 fn Planner.is_long_sidestep(self, worker: Size, cells: Route) -> Bool {
-  @agents[worker].goal is none and step_count(cells) > longest_sidestep
+  @agents[worker].active_goal() is none and step_count(cells) > longest_sidestep
 }
 
 // A worker that's queuing, or has no way to its goal, steps aside however long it has waited.

@@ -163,3 +163,72 @@ test "a miner comes out even if its goal changes on every tick" {
     mine.crowd.send(miner, Point(22 + mine.now % 3, 2))
   }
 }
+
+// Plays until the miner has been brought ten cells out from where it works.
+fn Mine.turn_miner_out(edit self) {
+  while @crowd.position(miner).x > @face().x - 14 {
+    expect @now < 500
+    @tick()
+  }
+}
+
+type Departure = removed | stopped | sent_elsewhere | walled_off
+
+test "a miner turns back once the hauler is no longer coming" {
+  var mine = busy_mine(100)
+  hauler = mine.hire_hauler()
+  mine.turn_miner_out()
+  turned_at = mine.crowd.position(miner)
+  expect mine.crowd.goal(miner) is some(goal) and goal.x >= 100
+  match each(Departure.all) {
+    :removed => mine.crowd.remove(hauler)
+    :stopped => mine.crowd.stop(hauler)
+    :sent_elsewhere => mine.crowd.send(hauler, Point(0, 0))
+    :walled_off => {
+      mine.crowd.send(miner, Point(100, 2))
+      mine.crowd.add_wall(mine.face())
+    }
+  }
+
+  for _ in 0..9 { mine.tick() }
+  expect mine.crowd.route(miner)[20].x > turned_at.x
+}
+
+test "a hauler who can't get in doesn't stop the work for good" {
+  // There's no room at all, or one cell, which isn't enough.
+  var mine = busy_mine(6)
+  has_niche = each(false, true)
+  for x in 0..5 {
+    for y in [0, 1, 3, 4] { mine.crowd.add_wall(Point(x, y)) }
+  }
+
+  if has_niche { mine.crowd.remove_wall(Point(1, 1)) }
+  hauler = mine.hire(Point(3, 2), [mine.face()])
+  for x in 0..3 { _ = mine.crowd.add(Point(x, 2)) }
+  expect not mine.arrives_by(hauler, 1000)
+  expect mine.trips(miner) >= if has_niche { 40 } else { 100 }
+}
+
+test "a miner in another branch isn't turned out" {
+  var mine = busy_mine(20)
+  for y in [0, 1] { mine.crowd.remove_wall(Point(8, y)) }
+  neighbor = mine.hire(Point(8, 0), [Point(8, 1), Point(8, 0)])
+  hauler = mine.hire_hauler()
+  while not mine.arrives_by(hauler, mine.now + 1) {
+    expect mine.now < 200 and mine.crowd.position(neighbor).y < 2
+  }
+}
+
+test "a worker who's sent to a dead end that's being cleared walks up to it, and waits outside" {
+  var mine = Mine(100)
+  for x in 5..40 { mine.crowd.remove_wall(Point(x, 1)) }
+  _ = mine.hire(mine.face(), [Point(100, 2), mine.face()])
+  hauler = mine.hire_hauler()
+  mine.turn_miner_out()
+  latecomer = mine.hire_hauler()
+  while not mine.arrives_by(hauler, mine.now + 1) {
+    expect mine.now < 500 and mine.crowd.position(latecomer).x < 40
+  }
+
+  expect mine.crowd.position(latecomer).x >= 30
+}

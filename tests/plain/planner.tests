@@ -44,6 +44,9 @@ pub type Planner {
   pub readonly agents: List<Agent> = [],
   draft: Draft,
   signals: Signals = Signals(),
+  // The clearings by their waiters' trips, and that trip for each of their cells.
+  clearings: Map<Size, Clearing> = Map(),
+  cleared_for: Map<Cell, Size> = Map(),
   // These two are scratch space.
   reach: Reach = Reach(),
   trail: List<Cell> = [],
@@ -65,7 +68,7 @@ pub fn Planner.new(width: Side, height: Side) -> Planner {
 }
 
 pub fn Planner.add(edit self, at: Cell) -> Size {
-  @agents.push(Agent {})
+  @agents.push(Agent { trip: @take_ticket() })
   @schedule.add(at)
 }
 
@@ -87,16 +90,19 @@ pub fn Planner.set_wall(edit self, at: Cell, is_wall: Bool) {
 
 pub fn Planner.set_goal(edit self, worker: Size, goal: Cell?) {
   if goal == @agents[worker].goal { return }
-  @end_errand(worker)
+  @end_clearing(@agents[worker].trip)
+  if @agents[worker].held_for is none { @end_errand(worker) }
   @set_queue(worker, none)
   if goal is some(new_goal) { @atlas.acquire(new_goal) }
   if @agents[worker].goal is some(old_goal) { @atlas.release(old_goal) }
-  @agents[worker] = Agent { goal }
+  trip = @take_ticket()
+  @agents[worker].begin_trip(trip, goal)
 }
 
 // Refreshes the routes that are due, and returns the work that it did. Workers take turns, and the
 // next call goes on from where the allowance ran out.
 pub fn Planner.plan(edit self, allowance: Work) -> Work {
+  @update_clearings()
   for worker in 0..@agents.size {
     if @agents[worker].due <= @now and @agents[worker].target() is some(target) {
       @atlas.request(target, @position(worker))
@@ -325,6 +331,7 @@ fn Planner.push(edit self, pusher: Size, goal: Cell, delay: Int) {
   if outcome is :done { @draft.keep() } else { @draft.undo(edit @schedule) }
 
   has_given_way = outcome is :jammed(jam) and @give_way(pusher, goal, jam, has_met_senior)
+  if outcome is :jammed(jam) { @clear_if_kept_out(pusher, jam, has_given_way) }
   should_retry = outcome is :out_of_searches | :jammed(_) and not has_given_way
 
   // Giving way always counts, or a worker could go on lending its rank for ever.
@@ -424,7 +431,7 @@ fn Planner.escape_plan(edit self, pusher: Size, worker: Size, start: Cell) -> Pl
 }
 
 fn Planner.is_long_sidestep(self, worker: Size, cells: Route) -> Bool {
-  @agents[worker].goal is none and step_count(cells) > longest_sidestep
+  @agents[worker].active_goal() is none and step_count(cells) > longest_sidestep
 }
 
 // A worker that's queuing, or has no way to its goal, steps aside however long it has waited.
@@ -494,26 +501,26 @@ fn Planner.give_way(edit self, pusher: Size, goal: Cell, jam: Jam, has_met_senio
   if is_early and @mouth_of_dead_end(@position(jam.trapped), @position(pusher)) is some(mouth) {
     // There may be no room to pass at the mouth, so later attempts send the worker farther.
     farther = if @rank_of(pusher).failures > 0 { @place_behind(mouth, goal) } else { none }
-    @let_go_first(jam.trapped, pusher, farther else mouth)
+    @let_go_first(jam.trapped, @rank_of(pusher), farther else mouth)
     return true
   }
 
   // If even one step jams, with nobody to wait for, then the space ahead is full.
   if has_met_senior or @agents[pusher].stride() > 1 { return false }
   refuge = @place_behind(@position(pusher), goal) else return false
-  @let_go_first(jam.first, pusher, refuge)
+  @let_go_first(jam.first, @rank_of(pusher), refuge)
   true
 }
 
-// Lends a worker a rank just above the pusher's. If it has nowhere to go, it's sent to the refuge.
-fn Planner.let_go_first(edit self, worker: Size, pusher: Size, refuge: Cell) {
+// Lends a worker a rank just above a pusher's. If it has nowhere to go, it's sent to the refuge.
+fn Planner.let_go_first(edit self, worker: Size, rank: Rank, refuge: Cell) {
   if @heading(worker, @position(worker)) is none {
     @atlas.acquire(refuge)
     @end_errand(worker)
     @agents[worker].errand = Errand { refuge }
   }
 
-  @agents[worker].rank = @rank_of(pusher).lent(@take_ticket())
+  @agents[worker].rank = rank.lent(@take_ticket())
   @agents[worker].due = @now
 }
 
@@ -849,4 +856,181 @@ fn Planner.ticks_to_refresh(self, worker: Size) -> Int {
   }
 
   refresh_period
+}
+
+// Finds how much has to be cleared to let a worker to its goal in a dead end. That may have bends,
+// alcoves, forks and small rooms, so it's searched outward until there's room to pass.
+
+// This many spare cells are enough however many workers there are. A room that's larger isn't part
+// of a dead end, even if it's full.
+const ample_room = 32
+
+data Pocket {
+  // Every cell short of the mouth, which is the junction where there's room to pass.
+  cells: Set<Cell>,
+  // The cells from the back to the mouth and to the goal. A worker on any other isn't in the way.
+  way: Set<Cell>,
+  // Where those who come out go.
+  refuge: Cell,
+}
+
+// A cell that the search has come to. `from` and `mouth` are the numbers of other visits: the one
+// before it, and the latest junction that its way came out at.
+data Visit { cell: Cell, steps: Size = 0, from: Size = 0, mouth: Size? = none }
+
+// Returns none if the goal is elsewhere, there's nowhere to pass, or the allowance runs out.
+fn Planner.pocket_around(edit self, cornered: Cell, goal: Cell) -> Pocket? {
+  (visits, last) = try @search_for_room(try @back_of_dead_end(cornered))
+  mouth = try last.mouth
+  cells = visits[..mouth].map(visit => visit.cell)
+  var way = Set.of([visits[0].cell])
+  for end in [mouth, try cells.find(goal)] {
+    var index = end
+    while index > 0 {
+      way.add(visits[index].cell)
+      index = visits[index].from
+    }
+  }
+
+  refuge = if @is_in_open(visits[mouth].cell) { visits[mouth].cell } else { last.cell }
+  Pocket { cells: Set.of(cells), way, refuge }
+}
+
+// Returns the last cell of the dead end that a cell is in, or else that cell itself.
+fn Planner.back_of_dead_end(edit self, at: Cell) -> Cell? {
+  if @exit_count(at) != 2 { return at }
+  for next in at.neighbors() {
+    if not @atlas.floor.has(next) { continue }
+    end = try @end_of_corridor(at, next)
+    if @exit_count(end) == 1 { return end }
+  }
+
+  at
+}
+
+// Searches breadth first until the cells to the side of its way could hold twice the workers that
+// it has passed, or there's no more floor. Returns its visits, and the one that it stopped at.
+fn Planner.search_for_room(edit self, back: Cell) -> (List<Visit>, Visit)? {
+  var visits: List<Visit> = [Visit { cell: back }]
+  var seen = Set.of([back]), workers = 0, index = 0
+  loop {
+    here = visits[index]
+    workers += Int(@schedule.holder(0, here.cell) is not none)
+    for next in here.cell.neighbors() {
+      if not @atlas.floor.has(next) or seen.has(next) { continue }
+      seen.add(next)
+      is_mouth = @exit_count(next) > 2 and not @is_in_open(here.cell)
+      mouth: Size? = if is_mouth { visits.size } else { here.mouth }
+      visits.push(Visit { cell: next, steps: here.steps + 1, from: index, mouth })
+    }
+
+    has_room = index - here.steps > min(2 * (workers + 1), ample_room)
+    index += 1
+    if has_room or index == visits.size { return (visits, here) }
+    if index % steps_per_search == 0 and not @take_search() { return none }
+  }
+}
+
+// Clears a dead end for a worker who's being kept out of it. Cornered workers go first, so without
+// this, those who are given one trip after another in there would never come out.
+//
+// It goes by the order of trips, since ranks are lent and lost in just these jams.
+
+// A clearing that hasn't worked in this many walks along its pocket, and this many horizons, is
+// given up. Its waiter then lets the others work for as long again, since it may never get in.
+const clearing_walks = 4
+
+// While it lasts, later trips to the pocket are on hold. Those who have to leave borrow the rank.
+data Clearing { pocket: Pocket, rank: Rank, deadline: Int }
+
+// A pusher lets a cornered worker go first once. If it jams there again, it's being kept out.
+fn Planner.clear_if_kept_out(edit self, pusher: Size, jam: Jam, has_given_way: Bool) {
+  goal = @agents[pusher].goal else return
+  is_first_time = has_given_way and @agents[pusher].clears_from is none
+  if not is_first_time and not @agents[pusher].may_clear(@now) { return }
+  pocket = @pocket_around(@position(jam.trapped), goal) else return
+  if is_first_time {
+    @agents[pusher].clears_from = @now
+  } else {
+    @begin_clearing(@earliest_kept_out(pocket, pusher), pocket, @rank_of(pusher))
+  }
+}
+
+// Only the front of a file jams, and one that's behind it may have been kept out for longer.
+fn Planner.earliest_kept_out(self, pocket: Pocket, pusher: Size) -> Size {
+  var earliest = pusher
+  for worker, agent in @agents {
+    if agent.trip >= @agents[earliest].trip or not agent.may_clear(@now) { continue }
+    if agent.goal is some(goal) and pocket.cells.has(goal) { earliest = worker }
+  }
+
+  earliest
+}
+
+// Where pockets overlap, only the earliest trip has a clearing.
+fn Planner.begin_clearing(edit self, waiter: Size, take pocket: Pocket, rank: Rank) {
+  trip = @agents[waiter].trip
+  rivals = Set.of(pocket.cells.filter_map(at => @cleared_for.get(at)))
+  if rivals.any(rival => rival < trip) { return }
+  for rival in rivals { @end_clearing(rival) }
+  for at in pocket.cells { @cleared_for[at] = trip }
+
+  ticks = clearing_walks * (pocket.cells.size + horizon)
+  @agents[waiter].clears_from = @now + 2 * ticks
+  @atlas.acquire(pocket.refuge)
+  @clearings[trip] = Clearing { pocket, rank, deadline: @now + ticks }
+}
+
+fn Planner.end_clearing(edit self, trip: Size) {
+  clearing = @clearings.swap_remove(trip) else return
+  for at in clearing.pocket.cells { _ = @cleared_for.swap_remove(at) }
+  @atlas.release(clearing.pocket.refuge)
+  for worker in 0..@agents.size {
+    if @agents[worker].held_for == trip { @end_hold(worker) }
+  }
+}
+
+// Brings the clearings and the holds up to date, before a tick's routes are planned.
+fn Planner.update_clearings(edit self) {
+  if @clearings.is_empty() { return }
+  for worker in 0..@agents.size {
+    if @has_clearing_failed(worker) { @end_clearing(@agents[worker].trip) }
+
+    // One that's between trips stays as it is.
+    goal = @agents[worker].goal else continue
+    waiter = @cleared_for.get(goal)
+    if @agents[worker].held_for == waiter { continue }
+    if @agents[worker].held_for is not none { @end_hold(worker) }
+    if waiter is some(trip) and trip < @agents[worker].trip { @hold_if_in_way(worker, trip) }
+  }
+}
+
+fn Planner.has_clearing_failed(self, waiter: Size) -> Bool {
+  clearing = @clearings.get(@agents[waiter].trip) else return false
+  goal = @agents[waiter].goal else panic("a clearing ends with its trip")
+  at = @position(waiter)
+  is_walled_off = @atlas.is_exhaustive(goal) and not @atlas.field_to(goal).covers(at)
+  is_walled_off or clearing.deadline <= @now
+}
+
+// A worker who's far off carries on until it's about to go in.
+fn Planner.hold_if_in_way(edit self, worker: Size, trip: Size) {
+  clearing = @clearings.get(trip) else panic("cells are only kept for a clearing")
+  cells = @schedule.route_of(worker)
+  steps = cells[..=refresh_period].find_where(at => clearing.pocket.way.has(at)) else return
+
+  // It doesn't stop in a corridor if there's a room to wait in first.
+  if not @is_in_open(cells[0]) and cells[..steps].any(at => @is_in_open(at)) { return }
+
+  @agents[worker].held_for = trip
+  @agents[worker].clears_from = @now
+  @agents[worker].due = @now
+  (rank, refuge) = (clearing.rank, clearing.pocket.refuge)
+  if clearing.pocket.cells.has(cells[0]) { @let_go_first(worker, rank, refuge) }
+}
+
+fn Planner.end_hold(edit self, worker: Size) {
+  @end_errand(worker)
+  @agents[worker].held_for = none
+  @agents[worker].due = @now
 }
