@@ -103,16 +103,17 @@ test "a worker that walks the long way round a new wall isn't stuck" {
   expect events_in(edit crowd, 50) == [(46, :arrived(first))]
 }
 
-test "lost ground has to be made up, even after a new door has shortened the way" {
+test "a worker isn't stuck once a new door lets it step nearer than ever" {
   var crowd = scene("..A{".".repeat(17)}a\n.{"#".repeat(20)}\n{".".repeat(21)}")
   _ = checked_tick(edit crowd)
   crowd.send(first, Point(20, 2))
   crowd.options = Options { stuck_after: 3, searches_per_tick: 0 }
   expect events_in(edit crowd, 5) == [(3, :stuck(first))]
   crowd.remove_wall(Point(8, 1))
+  expect crowd.position(first) == Point(8, 0) and crowd.is_stuck(first)
   crowd.options = Options { stuck_after: 3 }
-  expect events_in(edit crowd, 5).is_empty() and crowd.is_stuck(first)
-  expect events_in(edit crowd, 1).is_empty() and not crowd.is_stuck(first)
+  expect events_in(edit crowd, 1).is_empty()
+  expect crowd.position(first) == Point(8, 1) and not crowd.is_stuck(first)
 }
 
 test "a worker that's led to and fro by two doors is making headway each time" {
