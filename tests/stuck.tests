@@ -1,4 +1,5 @@
 import crowds { Crowd, Event, Options, Point, Worker }
+import random
 import ./helpers { checked_tick, scene }
 
 const first = Worker { id: 0 }
@@ -127,4 +128,67 @@ test "a worker that's led to and fro by two doors is making headway each time" {
     crowd.remove_wall(open)
     crowd.add_wall(shut)
   }
+}
+
+// The distance to the east end of row 2, where row 1 is a wall with doors in some columns.
+fn way_through(doors: [Int], at: Point, width: Int) -> Int {
+  if at.y > 0 { return width - 1 - at.x + 2 - at.y }
+  doors.map(x => (at.x - x).abs() + 2 + width - 1 - x).min() else panic("one door stays open")
+}
+
+// Doors open and shut near a worker. It often has no searches, and then follows its old route,
+// which loses it ground. Its reports have to follow the rule in NOTES.md, on every tick.
+fn expect_true_reports(width: crowds.Side, seed: Int) {
+  var rng = random.new(seed), crowd = Crowd(width, 3, Options { stuck_after: 1 + rng.below(4) })
+  for x in 1..width { crowd.add_wall(Point(x, 1)) }
+  crowd.send(crowd.add(Point(width - 28, 0)), Point(width - 1, 0))
+  _ = checked_tick(edit crowd)
+  crowd.send(first, Point(width - 1, 2))
+  crowd.options.searches_per_tick = 0
+
+  var doors: List<Int> = [0], measured: List<Int> = [0]
+  var shortest = Int.max_value(), lost = 0, waited = 0
+  for _ in 0..60 {
+    from = crowd.position(first)
+    if rng.chance(0.3) {
+      toggle_door(edit crowd, edit doors, from.x + rng.below(13) - 4)
+    }
+
+    if rng.chance(0.3) { crowd.options.searches_per_tick = 512 * rng.below(2) }
+    events = checked_tick(edit crowd)
+    if crowd.goal(first) is none { return }
+    if crowd.last_work.cells > 0 { measured = doors }
+
+    before = way_through(measured, from, width)
+    after = way_through(measured, crowd.position(first), width)
+    shortest = min(shortest, before)
+    if after < shortest { expect not crowd.is_stuck(first) }
+
+    lost = min(lost, before - shortest) + after - before
+    waited = if lost < 0 { 0 } else { waited + 1 }
+    (lost, shortest) = (max(lost, 0), min(shortest, after))
+    expect crowd.is_stuck(first) == (waited >= crowd.options.stuck_after)
+    expect events.has(:stuck(first)) == (waited == crowd.options.stuck_after)
+  }
+}
+
+// Shuts the door that was opened last, or else opens one in a column.
+fn toggle_door(edit crowd: Crowd, edit doors: List<Int>, column: Int) {
+  if doors is [_, open] {
+    if crowd.worker_at(Point(open, 1)) is not none { return }
+    crowd.add_wall(Point(open, 1))
+    doors.truncate(1)
+  } else if 0 < column < crowd.width {
+    crowd.remove_wall(Point(column, 1))
+    doors.push(column)
+  }
+}
+
+test "stuck reports go by the measured distances, as doors open and shut" (extra: u8, seed: u32) {
+  expect_true_reports(30 + Int(extra), seed)
+}
+
+test "so they do when a door saves tens of thousands of steps" {
+  set_time_limit(120s)
+  expect_true_reports(each(8210, 20_000), each(0..6))
 }
