@@ -297,6 +297,9 @@ fn Atlas.finish_shortcut(edit self) {
   entry.field.set_area(bill.area, edit @patterns)
   for index, block in @mended_blocks {
     @patterns.release(entry.field.replace_block(@mender.anchors[index], block))
+    if not is_exact {
+      entry.field.add_milestones(@mender.anchors[index], @mender.sheets[index])
+    }
   }
 }
 

@@ -89,12 +89,13 @@ fn Atlas.expect_true_field(self, floor: Set<Cell>, cells: [Cell], target: Goal, 
   needed = distances.get(from) else cells.size
   for cell in cells {
     expected = if distances.get(cell) is some(steps) and steps <= max(rim, needed) {
-      steps % 128
+      steps
     } else {
       none
     }
 
-    expect measured.mark(cell).map(mark => Int(mark) % 128) == expected
+    expect measured.mark(cell).map(mark => Int(mark) % 128) == expected.map(steps => steps % 128)
+    expect measured.steps_from(cell) == expected
   }
 
   if measured.field.census is some(census) {
@@ -277,4 +278,54 @@ test "new trips and renewals share the allowance evenly" (seed: u32, allowance: 
     // A renewal's cells count for the newcomers until it's finished.
     expect (for_newcomers - for_travelers).abs() <= 3 * renewal
   }
+}
+
+// The two sides of the wall are too far apart for a block to be exact.
+test "whole distances are right along a hairpin, however its field comes about" {
+  set_time_limit(120s)
+  (width, allowance) = each((300, 100), (300, plenty), (8300, 5000))
+  var atlas = Atlas(width, 3)
+  for x in 1..width - 1 { atlas.set_wall(Cell(x, 1), true) }
+  expect atlas.acquire(goal.cell) == goal
+  for is_shut in [false, true] {
+    atlas.set_wall(Cell(0, 1), is_shut)
+    atlas.request(goal, Cell(width - 1, 2))
+    while atlas.measure(allowance) > 0 {}
+    atlas.request(goal, Cell(0, 2))
+    while atlas.measure(allowance) > 0 {}
+    for x in 0..width by 7 {
+      expect atlas.field_to(goal).steps_from(Cell(x, 0)) == x
+      expect atlas.field_to(goal).steps_from(Cell(x, 2))
+        == if is_shut { 2 * width - x } else { x + 2 }
+    }
+  }
+}
+
+test "a repair that leaves a block inexact keeps its whole distances" {
+  var atlas = Atlas(300, 9)
+  for x in 0..299 { atlas.set_wall(Cell(x, 6), true) }
+  for x in 0..299 { atlas.set_wall(Cell(x, 7), true) }
+  expect atlas.acquire(goal.cell) == goal
+  for is_wall in [true, false] {
+    atlas.set_wall(Cell(95, 7), is_wall)
+    atlas.request(goal, Cell(0, 8))
+    _ = atlas.measure(plenty)
+  }
+
+  expect not atlas.mender.sheets.is_empty() and atlas.field_to(goal).field.census is none
+  expect atlas.field_to(goal).steps_from(Cell(95, 7)) == 512
+}
+
+test "a wall that's built on a measured cell leaves the distances beyond it readable" {
+  var atlas = Atlas(300, 3)
+  for x in 0..299 { atlas.set_wall(Cell(x, 1), true) }
+  expect atlas.acquire(goal.cell) == goal
+  atlas.request(goal, Cell(0, 2))
+  _ = atlas.measure(100)
+  atlas.set_wall(Cell(50, 0), true)
+  _ = atlas.measure(plenty)
+  expect atlas.field_to(goal).steps_from(far) == 99
+  atlas.request(goal, far)
+  _ = atlas.measure(plenty)
+  expect atlas.field_to(goal).steps_from(far) is none
 }

@@ -1,7 +1,7 @@
 // Walking distances to one goal, which steer a route whose goal is beyond the horizon.
 import ./cell { Cell, margin }
 import ./patterns {
-  Block, Patterns, block_side, block_size, empty_block, modulus, no_distance, uncovered,
+  Block, Marks, Patterns, block_side, block_size, empty_block, modulus, no_distance, uncovered,
 }
 import ./reach { Scores }
 import ./route { Tick, horizon }
@@ -62,6 +62,9 @@ pub data Field {
   area: Area,
   // Only a field that has the exact distances on one state of the map has this, and can be mended.
   census: Census? = none,
+  // Only a field whose blocks aren't all exact has this. It has the distance of each cell that's a
+  // multiple of 128 steps away, unless the cell's block is exact.
+  milestones: Map<Cell, Size>? = none,
 }
 
 pub fn Field.empty(goal: Cell) -> Field {
@@ -80,6 +83,22 @@ pub inline fn Field.block_at(self, cell: Cell) -> Block {
 // Puts a block in place of the one that a cell is in, and returns whichever is left over.
 pub fn Field.replace_block(edit self, cell: Cell, block: Block) -> Block {
   replace(edit @blocks[@extent.block_of(cell) else return block], block)
+}
+
+// Keeps the milestones of a block that may not be exact, given any cell of it.
+pub fn Field.add_milestones(edit self, anchor: Cell, marks: Marks) {
+  if @milestones is none { @milestones = Map() }
+  corner = anchor.moved(-(anchor.column() % block_side), -(anchor.row() % block_side))
+  for place, mark in marks {
+    if mark >= no_distance or mark % modulus != 0 { continue }
+    @add_milestone(corner.moved(place % block_side, place / block_side), mark)
+  }
+}
+
+// A cell keeps the first distance that it's given, since its mark may have wrapped round.
+pub fn Field.add_milestone(edit self, cell: Cell, steps: Size) {
+  if @milestones is none { @milestones = Map() }
+  if edit @milestones is some(known) and not known.has(cell) { known[cell] = steps }
 }
 
 // Changes the area, and with it the extent. Any blocks that this drops are released.
@@ -173,6 +192,21 @@ pub fn Distances.next_step(self, from: Cell) -> Cell? {
   }
 
   neighbors.get(sides.trailing_zeros())
+}
+
+// Returns a cell's whole distance, or none if it isn't covered.
+pub fn Distances.steps_from(self, cell: Cell) -> Size? {
+  to_milestone = Int(try @mark(cell)) % modulus
+  milestones = @field.milestones else return @stored_steps(cell)
+  var at = cell
+  for _ in 0..to_milestone { at = @next_step(at) else panic("a field leads to its goal") }
+
+  to_milestone + (milestones.get(at) else @stored_steps(at))
+}
+
+fn Distances.stored_steps(self, cell: Cell) -> Size {
+  block = @field.block_at(cell)
+  Int(block.base) + @patterns.all[block.pattern()][place_in_block(cell)]
 }
 
 // Starts to fetch what a cell's mark is read from.

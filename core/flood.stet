@@ -382,7 +382,7 @@ pub simd fn Flood.field(
 ) -> Field {
   simd512.enable()
   extent = area.extent()
-  var blocks = List.filled(extent.size(), empty_block), is_exact = true
+  var found = Field { goal, extent, blocks: List.filled(extent.size(), empty_block), area }
   (first, last) = (extent.corner(0, 0), extent.corner(extent.columns - 1, extent.rows - 1))
   @band.grow_to(2 * Int(extent.columns), [0; block_size])
   for row in first.row() / tile_height..=last.row() / tile_height {
@@ -399,11 +399,17 @@ pub simd fn Flood.field(
     }
 
     @packed.clear()
-    if not patterns.pack(@band[..@destinations.size], edit @packed) { is_exact = false }
-    for index, block in @packed { blocks[@destinations[index]] = block }
+    is_exact = patterns.pack(@band[..@destinations.size], edit @packed)
+    for index, block in @packed { found.blocks[@destinations[index]] = block }
+    if is_exact { continue }
+    for index, block in @destinations {
+      corner = extent.corner(block % extent.columns, block / extent.columns)
+      found.add_milestones(corner, @band[index])
+    }
   }
 
-  Field { goal, extent, blocks, area, census: if is_exact { census } else { none } }
+  if found.milestones is none { found.census = census }
+  found
 }
 
 // Adds a tile's blocks to the band, by turning its planes into marks. The goal's comes out as 1.

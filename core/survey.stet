@@ -3,7 +3,7 @@
 import cpu/simd512
 import ./cell { Cell, Side, margin }
 import ./field { Area, Census, Field, Findings, longest_exact }
-import ./patterns { Marks, Patterns, block_side, block_size, no_distance }
+import ./patterns { Marks, Patterns, block_side, block_size, modulus, no_distance }
 import ./route { horizon }
 
 const unmeasured = no_distance
@@ -25,7 +25,8 @@ pub type Survey {
   marks: List<u16>,
   stride: u32,
   steps: Steps,
-  // Changes to rows that count as copied, but which may still be waiting for the rest of a block.
+  // Changes that wait for the end of the job. A row that counts as copied may still be waiting for
+  // the rest of its blocks, and a measured cell may be the only way from others to the goal.
   held_back: List<(Cell, Bool)> = [],
   first_uncopied: Int = 0,
   // These hold positions in `marks`, and only grow. The job says how much of each is in use.
@@ -46,7 +47,6 @@ pub type Job {
   frontier_size: Size = 0,
   next_size: Size = 0,
   census: Census = Census {},
-  is_exact: Bool = true,
   // It's none until the measuring is done.
   rows_copied: Size? = none,
 }
@@ -86,7 +86,7 @@ fn steps_for(stride: Int) -> Steps {
 inline fn Survey.index_of(self, cell: Cell) -> Int { (cell.y() + 1) * @stride + cell.x() }
 
 pub fn Survey.set_wall(edit self, cell: Cell, is_wall: Bool) {
-  if cell.y() < @first_uncopied {
+  if cell.y() < @first_uncopied or @marks[@index_of(cell)] < no_distance {
     @held_back.push((cell, is_wall))
   } else {
     @marks[@index_of(cell)] = if is_wall { wall } else { unmeasured }
@@ -131,7 +131,10 @@ pub fn Survey.work(
       @first_uncopied = area.top + row + rows
       @copy_blocks(edit job, edit patterns, rows == rows_left)
       if rows == rows_left {
-        if job.is_exact and 0 < job.distance < longest_exact { job.field.census = job.census }
+        if job.field.milestones is none and 0 < job.distance < longest_exact {
+          job.field.census = job.census
+        }
+
         @first_uncopied = 0
         for (cell, is_wall) in replace(edit @held_back, []) { @set_wall(cell, is_wall) }
         return true
@@ -286,7 +289,8 @@ fn Survey.hurry_through_small_rings(edit self, edit job: Job, edit allowance: Si
 
   // Position 0 is always a wall.
   wanted = job.wanted.map(cell => @index_of(cell)) else 0
-  last = if job.wanted is none { job.radius + horizon } else { Int.max_value() }
+  rim = if job.wanted is none { job.radius + horizon } else { Int.max_value() }
+  last = min(rim, next_far_milestone(distance))
   stride = @stride
   edit marks = @marks[..]
   while 0 < size < smallest_ragged_ring
@@ -313,6 +317,12 @@ inline fn Survey.end_ring(edit self, edit job: Job) {
     job.census = Census { covered, farthest: job.distance, at_farthest: job.next_size }
   }
 
+  if job.distance == next_far_milestone(job.distance) {
+    for at in @next[..job.next_size] {
+      job.field.add_milestone(Cell(at % @stride, Int(at / @stride) - 1), job.distance)
+    }
+  }
+
   if job.wanted is some(cell) and @marks[@index_of(cell)] < no_distance {
     job.wanted = none
     job.radius = max(job.radius, job.distance)
@@ -332,6 +342,11 @@ inline fn Survey.end_ring(edit self, edit job: Job) {
   @next.grow_to(4 * job.next_size, 0)
   (job.frontier_size, job.next_size) = (job.next_size, 0)
   job.distance += 1
+}
+
+// Once the marks have wrapped round, milestones have to be kept as they're measured.
+inline fn next_far_milestone(distance: Size) -> Int {
+  max(distance.round_up(modulus), longest_exact)
 }
 
 fn Survey.area_around(self, center: Cell, radius: Size) -> Area {
@@ -361,6 +376,7 @@ simd fn Survey.copy_blocks(edit self, edit job: Job, edit patterns: Patterns, is
       for edit mark in line { mark = max(mark, unmeasured) }
     }
 
-    if not patterns.pack(band, edit job.field.blocks) { job.is_exact = false }
+    if patterns.pack(band, edit job.field.blocks) { continue }
+    for column, marks in band { job.field.add_milestones(extent.corner(column, row), marks) }
   }
 }

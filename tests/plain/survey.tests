@@ -15,6 +15,8 @@ pub type Survey {
   height: Side,
   // The whole map, with a wall around it. Between surveys, every floor cell is unmeasured.
   marks: List<u8>,
+  // New walls on measured cells, which wait for the end of the job.
+  held_back: Set<Cell> = Set(),
   // These hold positions in `marks`, and only grow. The job says how much of each is in use.
   frontier: List<u32> = [],
   next: List<u32> = [],
@@ -49,7 +51,12 @@ pub fn Survey.new(width: Side, height: Side) -> Survey {
 inline fn Survey.index_of(self, cell: Cell) -> Int { (cell.y() + 1) * (@width + 1) + cell.x() }
 
 pub fn Survey.set_wall(edit self, cell: Cell, is_wall: Bool) {
-  @marks[@index_of(cell)] = if is_wall { wall } else { unmeasured }
+  _ = @held_back.swap_remove(cell)
+  if @marks[@index_of(cell)] >= modulus {
+    @marks[@index_of(cell)] = if is_wall { wall } else { unmeasured }
+  } else if is_wall {
+    @held_back.add(cell)
+  }
 }
 
 // Begins a field that reaches the wanted cell, and goes out to at least the given radius.
@@ -75,6 +82,7 @@ pub fn Survey.work(edit self, edit job: Job, edit allowance: Size) -> Bool {
       allowance -= min(job.field.area.width.ceil_div(copies_per_cell), allowance)
       if row + 1 == job.field.area.height {
         job.field.marks.grow_by(padding, wall)
+        for cell in @held_back.keys() { @set_wall(cell, true) }
         return true
       }
     } else if job.frontier_size > 0 {
