@@ -1,7 +1,6 @@
 # Notes
 
 ## Open questions
-- Should a change to the walls alter the ground that a worker has lost? For now it doesn't. One that was driven back 50 steps has to gain 51 to make headway, even if a new door has shortened its way, so it can be reported as stuck while it's nearer than ever. The other side of this is that a long walk round a new wall counts as headway, so a worker that's led to and fro by two doors that open in turn is never reported. Comparing true distances would mend both, but would report any worker on a long detour.
 - Should workers who are walking freely get their searches before those in a crush? For now all take equal turns. With the default allowance, a crush of 1,000 workers round one goal slows a worker elsewhere to about a third of its pace. Serving that one first would leave less for the crush.
 
 ## Rules that must always hold
@@ -20,6 +19,7 @@
 13. However often the walls change, every worker gets the distances that it needs to set off.
 14. Given room to pass, other workers' endless trips never keep a worker from its goal for good, at a dead end or at any number of corridors.
 15. Nobody is turned out of a dead end that no one else wants.
+16. A worker that has just stepped nearer to its goal than it has ever been on this trip, by its measured distances, isn't stuck.
 
 ## Other rules
 - A worker takes one step north, south, east or west in a tick, or waits, and every step costs the same.
@@ -41,6 +41,7 @@
 - Idle workers aren't held to turns, so one may step aside into a corridor. If it's sent against the flow while it's there, rank decides who gives way.
 - A goal that can't be reached is accepted, since a wall may come down. Its worker steps aside like an idle one, and is reported as stuck.
 - Sending a worker to the goal that it already has changes nothing. Any other goal starts its wait and its stuck count again.
+- The ground that a worker has to make up is never more than the amount by which its way is now longer than the shortest that it has been on this trip. This goes by distances as they're measured, so it may wait for the allowance. Headway takes a step of the worker's own, and a long walk round a new wall counts.
 - Steps that a worker takes where its distances aren't measured yet count towards headway, or against it, once they are. Until then it can be reported as stuck, whichever way it's walking. Steps that it takes while there's no way to its goal don't count.
 - A new wall or worker stops everyone who was going to cross that cell, until their routes are next refreshed.
 - After a wall changes, workers steer by the old distances until the allowance has covered new ones. Such renewals and new trips get about half of `cells_per_tick` each, while both are waiting.

@@ -42,7 +42,8 @@ pub type Patience = progress.Patience
 
 pub data Options {
   // A worker is stuck once it has gone this many ticks without getting nearer to its goal than it
-  // has already been. Only its own steps gain or lose ground, and a change to the walls doesn't.
+  // has already been. Only its own steps gain or lose ground, and it never has more to make up than
+  // its way is longer than the shortest that it has been.
   stuck_after: Patience = 100,
   // The most searches for a route that one tick may run.
   searches_per_tick: Size = 512,

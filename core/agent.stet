@@ -27,6 +27,8 @@ pub data Agent {
   progress: Progress = Progress(),
   // The steps that it has taken beyond its field, which count once the field covers it again.
   unmeasured: List<(Cell, Cell)> = [],
+  // The edition of its field that its way was last read from.
+  edition: Size = 0,
   errand: Errand? = none,
   // The tick from which its route should be refreshed.
   due: Int = 0,

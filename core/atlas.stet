@@ -65,6 +65,7 @@ data Entry {
   field: Field,
   // How many changes there had been when the field was measured.
   measured_at: Size = 0,
+  edition: Size = 0,
   users: Size = 0,
   radius: Size = 0,
   is_exhaustive: Bool = false,
@@ -152,6 +153,9 @@ pub fn Atlas.release(edit self, goal: Goal) {
 pub inline fn Atlas.field_to(self, goal: Goal) -> Distances {
   Distances { field: @entry(goal).field, patterns: @patterns }
 }
+
+// How many times a goal's field has been measured.
+pub inline fn Atlas.edition(self, goal: Goal) -> Size { @entry(goal).edition }
 
 pub spec fn Atlas.reading(self, goal: Goal, cell: Cell) -> Int? {
   if goal.number < @entries.size { @field_to(goal).reading(cell) } else { none }
@@ -285,6 +289,7 @@ fn Atlas.finish_shortcut(edit self) {
   Shortcut { request, findings, bill, flooded } = @shortcut.take() else panic("there's one in hand")
   edit entry = @entries[request.goal.number]
   entry.measured_at = @change_count
+  entry.edition += 1
   (entry.radius, entry.is_exhaustive) = (findings.radius, findings.is_exhaustive)
   (entry.is_stale, entry.stage) = (false, :unrequested)
   if take flooded is some(field) {
@@ -311,6 +316,7 @@ fn Atlas.finish(edit self, take job: Job) {
   entry.is_exhaustive = job.is_exhaustive()
   entry.is_stale = @is_job_stale
   entry.measured_at = @change_count
+  entry.edition += 1
   if @is_job_stale { job.field.census = none }
 
   // If they did, and then someone took it up again, that request is still in the queue.

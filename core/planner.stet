@@ -170,6 +170,7 @@ pub fn Planner.plan(edit self, allowance: Work) -> Work {
     @next_in_turn = worker + 1
   }
 
+  @take_in_measurements()
   Work { searches: allowance.searches - @searches_left, cells }
 }
 

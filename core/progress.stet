@@ -4,11 +4,15 @@
 pub type Patience = Int where it >= 1
 
 pub type Progress {
-  // How many steps farther from its goal the worker is than the nearest that it has been.
+  // The ground that the worker has lost by its own steps, and has yet to make up.
   pub readonly setback: Size,
   pub readonly ticks_without_headway: Size,
   pub readonly is_stuck: Bool,
+  // How long its way is now, if that's known, and the shortest that it has been measured.
+  pub readonly way: Int? = none,
+  pub readonly shortest: Int? = none,
 }
+  claim if @way is some(steps) { @shortest is some(least) and @setback <= steps - least }
 
 pub fn Progress.new() -> Progress {
   Progress { setback: 0, ticks_without_headway: 0, is_stuck: false }
@@ -35,8 +39,19 @@ pub fn Progress.record(edit self, gain: Int, patience: Patience) -> Bool {
   claim if result { @ticks_without_headway >= patience }
   claim if old @is_stuck { @is_stuck == not is_headway }
 
+  // A step to nearer than ever is headway, whatever has happened to the walls.
+  claim if old @way is some(steps) and old @shortest is some(least) {
+    @way == steps - gain
+      and @shortest == min(least, steps - gain)
+      and (steps - gain >= least or (@ticks_without_headway == 0 and not @is_stuck))
+  }
+
+  if @way is some(steps) and @shortest is some(least) {
+    (@way, @shortest) = (steps - gain, min(least, steps - gain))
+  }
+
   if gain > @setback {
-    self = Progress()
+    (@setback, @ticks_without_headway, @is_stuck) = (0, 0, false)
     return false
   }
 
@@ -47,13 +62,33 @@ pub fn Progress.record(edit self, gain: Int, patience: Patience) -> Bool {
   is_news
 }
 
-// Counts a step of an earlier tick, whose gain wasn't known at the time.
+// Counts a step of an earlier tick, whose gain wasn't known at the time. The way then has to be
+// measured again.
 pub fn Progress.count_late(edit self, gain: Int) {
   spec is_headway = gain > old @setback
 
   claim @setback == max(old @setback - gain, 0)
   claim @ticks_without_headway == if is_headway { 0 } else { old @ticks_without_headway }
-  claim @is_stuck == (old @is_stuck and not is_headway)
+  claim @is_stuck == (old @is_stuck and not is_headway) and @shortest == old @shortest
 
-  if gain > @setback { self = Progress() } else { @setback -= gain }
+  @way = none
+  if gain > @setback {
+    self = Progress { ..Progress(), shortest: @shortest }
+  } else {
+    @setback -= gain
+  }
+}
+
+// Takes in a new measurement of the way. That can forgive lost ground, but it's never headway.
+pub fn Progress.measure(edit self, steps: Size) {
+  claim @way == steps
+  claim @ticks_without_headway == old @ticks_without_headway and @is_stuck == old @is_stuck
+  claim if old @shortest is some(before) {
+    @shortest == min(before, steps) and @setback == min(old @setback, max(steps - before, 0))
+  } else {
+    @shortest == steps - @setback and @setback == old @setback
+  }
+
+  least = min(@shortest else (steps - @setback), steps)
+  (@way, @shortest, @setback) = (steps, least, min(@setback, steps - least))
 }

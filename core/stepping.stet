@@ -1,6 +1,19 @@
 // The second half of a tick: everyone takes a step, which counts towards being stuck or not.
 part of planner
 
+// Brings each worker's progress up to date with its field, before its next step is counted.
+fn Planner.take_in_measurements(edit self) {
+  for worker, edit agent in @agents {
+    goal = agent.goal else continue
+    if agent.edition == @atlas.edition(goal) and agent.unmeasured.is_empty() { continue }
+    at = @schedule.routes[worker][0]
+    if not @atlas.is_measured(goal, at) { continue }
+    agent.catch_up(@atlas.field_to(goal))
+    agent.progress.measure(@atlas.field_to(goal).steps_from(at) else continue)
+    agent.edition = @atlas.edition(goal)
+  }
+}
+
 // Moves everyone by one tick, and returns those who have just arrived or become stuck.
 pub fn Planner.advance(edit self, patience: Patience) -> List<(Size, News)> {
   proved require @is_safe()
@@ -31,8 +44,8 @@ pub fn Planner.advance(edit self, patience: Patience) -> List<(Size, News)> {
   news
 }
 
-// Whether a worker is on its way with no unmeasured steps, and its field has it going from one
-// distance to another in this tick.
+// Whether a worker is on its way, and its field has it going from one distance to another in this
+// tick.
 spec fn Planner.is_stepping(self, worker: Size, step: (Size, Size)) -> Bool {
   opaque
   worker < min(@agents.size, @schedule.routes.size)
@@ -45,7 +58,6 @@ spec fn Planner.is_stepping(self, worker: Size, step: (Size, Size)) -> Bool {
 
 spec fn Planner.is_under_way(self, worker: Size) -> Bool {
   worker < min(@agents.size, @schedule.routes.size)
-    and @agents[worker].unmeasured.is_empty()
     and @agents[worker].goal is some(goal)
     and goal.cell != @schedule.routes[worker][1]
 }
@@ -138,10 +150,6 @@ inline fn Planner.record_step(edit self, worker: Size, patience: Patience) -> Ne
   }
 
   edit state = @agents[worker]
-  if not state.unmeasured.is_empty() and @atlas.is_measured(goal, from) {
-    state.catch_up(@atlas.field_to(goal))
-  }
-
   if @gains[worker] is none { state.unmeasured.push((from, to)) }
   if state.record(@gains[worker] else 0, patience) { :stuck } else { none }
 }

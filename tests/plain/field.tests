@@ -18,7 +18,14 @@ pub inline fn Area.has(self, cell: Cell) -> Bool {
 
 // The marks cover the area row by row. They have `padding` more at each end, so that any row of a
 // window can be read whole.
-pub data Field { goal: Cell, area: Area, marks: List<u8> }
+pub data Field {
+  goal: Cell,
+  area: Area,
+  marks: List<u8>,
+  // The whole distances, laid out like a survey's marks.
+  steps: List<u32> = [],
+  stride: Size = 0,
+}
 
 pub const padding = middle
 
@@ -27,6 +34,10 @@ pub fn Field.empty(goal: Cell) -> Field {
 }
 
 pub fn Field.covers(self, cell: Cell) -> Bool { @mark(cell) is not none }
+
+pub fn Field.steps_from(self, cell: Cell) -> Size? {
+  if @covers(cell) { @steps[(cell.y() + 1) * @stride + cell.x()] } else { none }
+}
 
 inline fn Field.mark(self, cell: Cell) -> u8? {
   if not @area.has(cell) { return none }

@@ -157,6 +157,7 @@ fn Planner.catch_up(edit self, worker: Size, goal: Cell, from: Cell, to: Cell) {
     }
   }
 
+  if field.steps_from(from) is some(steps) { state.progress.measure(steps) }
   if from != to and field.gain(from, to) is none { state.unmeasured.push((from, to)) }
 }
 

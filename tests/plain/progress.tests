@@ -4,10 +4,13 @@
 pub type Patience = Int where it >= 1
 
 pub type Progress {
-  // How many steps farther from its goal the worker is than the nearest that it has been.
+  // The ground that the worker has lost by its own steps, and has yet to make up.
   pub readonly setback: Size,
   pub readonly ticks_without_headway: Size,
   pub readonly is_stuck: Bool,
+  // How long its way is now, if that's known, and the shortest that it has been measured.
+  pub readonly way: Int? = none,
+  pub readonly shortest: Int? = none,
 }
 
 pub fn Progress.new() -> Progress {
@@ -16,8 +19,12 @@ pub fn Progress.new() -> Progress {
 
 // Records a tick that took the worker `gain` steps nearer, and returns whether to report it now.
 pub fn Progress.record(edit self, gain: Int, patience: Patience) -> Bool {
+  if @way is some(steps) and @shortest is some(least) {
+    (@way, @shortest) = (steps - gain, min(least, steps - gain))
+  }
+
   if gain > @setback {
-    self = Progress()
+    (@setback, @ticks_without_headway, @is_stuck) = (0, 0, false)
     return false
   }
 
@@ -28,7 +35,19 @@ pub fn Progress.record(edit self, gain: Int, patience: Patience) -> Bool {
   is_news
 }
 
-// Counts a step of an earlier tick, whose gain wasn't known at the time.
+// Counts a step of an earlier tick, whose gain wasn't known at the time. The way then has to be
+// measured again.
 pub fn Progress.count_late(edit self, gain: Int) {
-  if gain > @setback { self = Progress() } else { @setback -= gain }
+  @way = none
+  if gain > @setback {
+    self = Progress { ..Progress(), shortest: @shortest }
+  } else {
+    @setback -= gain
+  }
+}
+
+// Takes in a new measurement of the way. That can forgive lost ground, but it's never headway.
+pub fn Progress.measure(edit self, steps: Size) {
+  least = min(@shortest else (steps - @setback), steps)
+  (@way, @shortest, @setback) = (steps, least, min(@setback, steps - least))
 }

@@ -62,6 +62,8 @@ pub fn Survey.set_wall(edit self, cell: Cell, is_wall: Bool) {
 // Begins a field that reaches the wanted cell, and goes out to at least the given radius.
 pub fn Survey.begin(edit self, goal: Cell, wanted: Cell, radius: Size) -> Job {
   var job = Job { field: Field.empty(goal), wanted, radius }
+  job.field.steps = List.filled(@marks.size, u32(0))
+  job.field.stride = @width + 1
   at = @index_of(goal)
   if @marks[at] == unmeasured {
     @marks[at] = 0
@@ -120,6 +122,7 @@ fn expand(edit marks: [u8], stride: Size, cells: [u32], mark: u8, edit next: [u3
 // Every cell at the job's distance has been marked, so it either goes one farther or starts to
 // copy.
 fn Survey.end_ring(edit self, edit job: Job) {
+  for at in @next[..job.next_size] { job.field.steps[at] = u32(job.distance) }
   if job.wanted is some(cell) and @marks[@index_of(cell)] < modulus {
     job.wanted = none
     job.radius = max(job.radius, job.distance)
