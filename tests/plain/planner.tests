@@ -986,24 +986,28 @@ fn Planner.end_clearing(edit self, trip: Size) {
   clearing = @clearings.swap_remove(trip) else return
   for at in clearing.pocket.cells { _ = @cleared_for.swap_remove(at) }
   @atlas.release(clearing.pocket.refuge)
-  for worker in 0..@agents.size {
-    if @agents[worker].held_for == trip { @end_hold(worker) }
-  }
 }
 
 // Brings the clearings and the holds up to date, before a tick's routes are planned.
 fn Planner.update_clearings(edit self) {
-  if @clearings.is_empty() { return }
   for worker in 0..@agents.size {
-    if @has_clearing_failed(worker) { @end_clearing(@agents[worker].trip) }
+    if @agents[worker].held_for is some(trip) and not @is_still_held(worker, trip) {
+      @end_hold(worker)
+    }
 
-    // One that's between trips stays as it is.
+    if @clearings.is_empty() or @agents[worker].held_for is not none { continue }
+    if @has_clearing_failed(worker) { @end_clearing(@agents[worker].trip) }
     goal = @agents[worker].goal else continue
-    waiter = @cleared_for.get(goal)
-    if @agents[worker].held_for == waiter { continue }
-    if @agents[worker].held_for is not none { @end_hold(worker) }
-    if waiter is some(trip) and trip < @agents[worker].trip { @hold_if_in_way(worker, trip) }
+    if @cleared_for.get(goal) is some(trip) and trip < @agents[worker].trip {
+      @hold_if_in_way(worker, trip)
+    }
   }
+}
+
+// One that's between trips stays on hold.
+fn Planner.is_still_held(self, worker: Size, trip: Size) -> Bool {
+  goal = @agents[worker].goal else return @clearings.has(trip)
+  @cleared_for.get(goal) == trip
 }
 
 fn Planner.has_clearing_failed(self, waiter: Size) -> Bool {
