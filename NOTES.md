@@ -46,4 +46,4 @@
 - A new wall or worker stops everyone who was going to cross that cell, until their routes are next refreshed.
 - After a wall changes, workers steer by the old distances until the allowance has covered new ones. Such renewals and new trips get about half of `cells_per_tick` each, while both are waiting.
 - One goal is measured at a time, and to the end, even if its worker has since been stopped or sent elsewhere.
-- Following 256 cells of a corridor to its end counts as one search. A corridor that a whole tick's allowance can't follow has no turns. A dead end is followed several times in the tick that it's cleared, so a very deep one needs a larger allowance.
+- Following 256 cells of a corridor to its end counts as one search. A corridor that a whole tick's allowance can't follow has no turns.

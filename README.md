@@ -48,7 +48,7 @@ You can change `crowd.options` between ticks, and `crowd.last_work` says how muc
 | Option | Default | Meaning |
 |-|-|-|
 | `stuck_after` | 100 | A worker is reported after this many ticks without getting nearer to its goal than it has been. Time in a queue counts. Only its own steps gain or lose ground, so a walk round a new wall counts as getting nearer. It never has more to make up than its way is longer than the shortest that it has been |
-| `searches_per_tick` | 512 | Each walking worker takes one search every 8 ticks, or a few at a busy corridor. Moving others aside takes about two for each worker involved, all in one tick, so below 16 or so a file of workers may never be moved |
+| `searches_per_tick` | 512 | Each walking worker takes one search every 8 ticks, or a few at a busy corridor. Moving others aside takes about two for each worker involved, all in one tick, so below 16 or so a file of workers may never be moved. Emptying a dead end takes one more for every 128 cells of its depth |
 | `cells_per_tick` | 200,000 | A new goal's distances are measured outward until they pass its worker, who waits till then. To set hundreds off at once on a large map, raise this for that tick |
 
 Outside the allowance, a tick does a little bookkeeping for each worker. Cells are counted as a plain breadth-first search would measure them, though most fields are found in a faster way. If a wall changes or a goal is dropped while such a field is only partly paid for, that call runs the plain search after all, which takes at most one tick's cells.

@@ -16,10 +16,11 @@ fn Planner.clear_if_kept_out(edit self, pusher: Size, jam: Jam, has_given_way: B
   goal = @agents[pusher].goal else return
   is_first_time = has_given_way and @agents[pusher].clears_from is none
   if not is_first_time and not @agents[pusher].may_clear(@now) { return }
-  pocket = @pocket_around(@position(jam.trapped), goal.cell) else return
+  found = @pocket_around(@position(jam.trapped), goal.cell)
   if is_first_time {
-    @agents[pusher].clears_from = @now
-  } else {
+    // In a very deep dead end, giving way leaves too little of the allowance to look.
+    if found is not none or @searches_left == 0 { @agents[pusher].clears_from = @now }
+  } else if take found is some(pocket) {
     @begin_clearing(@earliest_kept_out(pocket, pusher), pocket, @rank_of(pusher))
   }
 }

@@ -21,7 +21,7 @@ data Visit { cell: Cell, steps: Size = 0, from: Size = 0, mouth: Size? = none }
 
 // Returns none if the goal is elsewhere, there's nowhere to pass, or the allowance runs out.
 fn Planner.pocket_around(edit self, cornered: Cell, goal: Cell) -> Pocket? {
-  (visits, last) = try @search_for_room(try @back_of_dead_end(cornered))
+  (visits, last) = try @search_for_room(@back_of_dead_end(cornered))
   mouth = try last.mouth
   cells = visits[..mouth].map(visit => visit.cell)
   var way = Set.of([visits[0].cell])
@@ -37,12 +37,15 @@ fn Planner.pocket_around(edit self, cornered: Cell, goal: Cell) -> Pocket? {
   Pocket { cells: Set.of(cells), way, refuge }
 }
 
-// Returns the last cell of the dead end that a cell is in, or else that cell itself.
-fn Planner.back_of_dead_end(edit self, at: Cell) -> Cell? {
+// Returns the last cell of the dead end where a worker is cornered, or else the worker's own. That
+// can't be far, so this only looks as far as a corridor is followed for free.
+fn Planner.back_of_dead_end(self, at: Cell) -> Cell {
   if @exit_count(at) != 2 { return at }
   for next in at.neighbors() {
     if not @atlas.floor.has(next) { continue }
-    end = try @end_of_corridor(at, next)
+    var trail: List<Cell> = [at, next]
+    @atlas.terrain.follow(edit trail, steps_per_search)
+    end = trail[trail.size - 1]
     if @exit_count(end) == 1 { return end }
   }
 

@@ -881,7 +881,7 @@ data Visit { cell: Cell, steps: Size = 0, from: Size = 0, mouth: Size? = none }
 
 // Returns none if the goal is elsewhere, there's nowhere to pass, or the allowance runs out.
 fn Planner.pocket_around(edit self, cornered: Cell, goal: Cell) -> Pocket? {
-  (visits, last) = try @search_for_room(try @back_of_dead_end(cornered))
+  (visits, last) = try @search_for_room(@back_of_dead_end(cornered))
   mouth = try last.mouth
   cells = visits[..mouth].map(visit => visit.cell)
   var way = Set.of([visits[0].cell])
@@ -897,12 +897,19 @@ fn Planner.pocket_around(edit self, cornered: Cell, goal: Cell) -> Pocket? {
   Pocket { cells: Set.of(cells), way, refuge }
 }
 
-// Returns the last cell of the dead end that a cell is in, or else that cell itself.
-fn Planner.back_of_dead_end(edit self, at: Cell) -> Cell? {
+// Returns the last cell of the dead end where a worker is cornered, or else the worker's own. That
+// can't be far, so this only looks as far as a corridor is followed for free.
+fn Planner.back_of_dead_end(self, at: Cell) -> Cell {
   if @exit_count(at) != 2 { return at }
   for next in at.neighbors() {
     if not @atlas.floor.has(next) { continue }
-    end = try @end_of_corridor(at, next)
+    var previous = at, end = next
+    for _ in 2..steps_per_search {
+      if @exit_count(end) != 2 { break }
+      onward = end.neighbors().first_where(other => other != previous and @atlas.floor.has(other))
+      (previous, end) = (end, onward else panic("it has two exits"))
+    }
+
     if @exit_count(end) == 1 { return end }
   }
 
@@ -949,10 +956,11 @@ fn Planner.clear_if_kept_out(edit self, pusher: Size, jam: Jam, has_given_way: B
   goal = @agents[pusher].goal else return
   is_first_time = has_given_way and @agents[pusher].clears_from is none
   if not is_first_time and not @agents[pusher].may_clear(@now) { return }
-  pocket = @pocket_around(@position(jam.trapped), goal) else return
+  found = @pocket_around(@position(jam.trapped), goal)
   if is_first_time {
-    @agents[pusher].clears_from = @now
-  } else {
+    // In a very deep dead end, giving way leaves too little of the allowance to look.
+    if found is not none or @searches_left == 0 { @agents[pusher].clears_from = @now }
+  } else if take found is some(pocket) {
     @begin_clearing(@earliest_kept_out(pocket, pusher), pocket, @rank_of(pusher))
   }
 }
