@@ -1,8 +1,5 @@
 # Notes
 
-## Open questions
-- Should workers who are walking freely get their searches before those in a crush? For now all take equal turns. With the default allowance, a crush of 1,000 workers round one goal slows a worker elsewhere to about a third of its pace. Serving that one first would leave less for the crush.
-
 ## Rules that must always hold
 1. No two workers ever stand on one cell.
 2. No two workers ever swap places in one tick.
@@ -24,11 +21,13 @@
 ## Other rules
 - A worker takes one step north, south, east or west in a tick, or waits, and every step costs the same.
 - The allowance is counted in work and not time, so the same calls always give the same moves.
+- Workers who are walking freely and those in a crush take equal turns at the searches.
+- A nearly full room may defeat the planner, and those that it holds up are reported as stuck.
 - Any worker without a goal can be moved.
 - An idle worker that has stepped aside doesn't go back.
 - A worker walks around others if that costs at most 2 ticks, and otherwise tries to move them.
 - A worker's wait is counted from the first time it's held up on its trip, which includes going 8 ticks without headway. It loses its place after 12 tries that end in giving way, or fail with no earlier waiter in the way, so one that can never arrive doesn't block the rest.
-- A worker that's cornered in a dead end goes before a longer waiter. If it's idle, it walks out by itself, and no event is sent. It goes to the mouth, or if that hasn't helped, up to three junctions farther. One with no known way to its goal does the same. The walk is finished even if it's no longer needed, unless the worker's goal is changed.
+- A worker that's cornered in a dead end goes before a longer waiter, unless its trip is on hold, as below. If it's idle, it walks out by itself, and no event is sent. It goes to the mouth, or if that hasn't helped, up to three junctions farther. One with no known way to its goal does the same. The walk is finished even if it's no longer needed, unless the worker's goal is changed.
 - A worker that has given way in the dead end that its goal is in, and is blocked there again, has it cleared. Until it arrives, every later trip to that dead end is on hold: workers in the way walk out to where there's room to pass, and others stop within 8 steps of it. They keep their goals, and their stuck counts run on. A new goal in the dead end doesn't end a hold, and one elsewhere does. Of those who have been kept out or held, the earliest trip goes first.
 - A clearing also ends when its worker is stopped, removed, sent elsewhere or found to have no way. It's given up after 4 ticks for each cell of the dead end plus 124, and then that worker can't have another for as long again.
 - Where a corridor of 5 cells or more opens onto a room, workers wait outside while it flows the other way, and those waiting at one end go through together. This includes dead ends. Those who are waiting step aside for anyone.
@@ -42,6 +41,7 @@
 - A goal that can't be reached is accepted, since a wall may come down. Its worker steps aside like an idle one, and is reported as stuck.
 - Sending a worker to the goal that it already has changes nothing. Any other goal starts its wait and its stuck count again.
 - The ground that a worker has to make up is never more than the amount by which its way is now longer than the shortest that it has been on this trip. This goes by distances as they're measured, so it may wait for the allowance. Headway takes a step of the worker's own, and a long walk round a new wall counts.
+- A worker that's led to and fro by two doors that open in turn isn't reported, since it's always walking the right way.
 - Steps that a worker takes where its distances aren't measured yet count towards headway, or against it, once they are. Until then it can be reported as stuck, whichever way it's walking. Steps that it takes while there's no way to its goal don't count.
 - A new wall or worker stops everyone who was going to cross that cell, until their routes are next refreshed.
 - After a wall changes, workers steer by the old distances until the allowance has covered new ones. Such renewals and new trips get about half of `cells_per_tick` each, while both are waiting.

@@ -64,9 +64,11 @@ A corridor of 5 cells or more that opens onto a room has signals (core/signals.s
 
 A worker that's cornered in a dead end goes first. If another is kept out for a second time, the dead end is cleared for it: those on later trips come out and wait until it has arrived, and then carry on (core/clearing.stet).
 
-The planner doesn't try every combination of moves. Where several workers have hardly any room, as in a sliding puzzle, it can miss a way through, and then they're reported as stuck.
+The planner doesn't try every combination of moves. Where several workers have hardly any room, as in a sliding puzzle or a nearly full room, it can miss a way through, and then they're reported as stuck.
 
-A large crush needs a larger allowance. On open floor, 300 workers who share a goal have all been on it after about 1,200 ticks. With 1,000 workers that takes 24,000 ticks, or 3,700 at 4,096 searches a tick.
+A worker that's led to and fro by two doors that open in turn isn't reported, since it's always walking the right way.
+
+A large crush needs a larger allowance. On open floor, 300 workers who share a goal have all been on it after about 1,200 ticks. With 1,000 workers that takes 24,000 ticks, or 3,700 at 4,096 searches a tick. Free walkers and those in a crush take equal turns at the searches, so by default that crush slows a worker elsewhere to about a third of its pace.
 
 ## Speed
 These are from bench/main.stet, on one core of a Xeon with AVX-512. Each run is 4,000 ticks, and a worker gets a new goal as it arrives. About a sixth of the workers are idle.
@@ -81,7 +83,7 @@ These are from bench/main.stet, on one core of a Xeon with AVX-512. Each run is 
 
 bench/colony.stet plays two whole games among rooms and corridors, with a wall changed every 10 ticks. 20,000 ticks with 600 workers on 256 by 256 take 8 s, and 5,000 ticks with 1,200 workers on 128 by 128 take 3 s. Its memory peaks at 7 MB. Without AVX-512 they take about a third longer.
 
-The map takes about 3.5 bytes a cell, and 12 more in each tile that a route has ever crossed. Each different goal in use takes a tenth of a byte a cell, and up to 1.5 more for blocks that it shares with no other. A side can be up to 65,472 cells, if you have the memory.
+The map takes about 3.5 bytes a cell, and 12 more in each tile that a route has ever crossed. Each different goal in use takes a tenth of a byte a cell, and up to 1.5 more for blocks that it shares with no other. In a long maze it also keeps the cells at every 128th step, and measuring it takes a little longer. A side can be up to 65,472 cells, if you have the memory.
 
 ## What's proved, checked and tested
 **Checked on every booking.** The search isn't proved to find safe routes. So each route is checked as it's booked: it starts where its worker stands, takes one step at a time, keeps to the floor, and shares no cell or crossing with another. A bug in planning would be a panic, and not an unsafe move. There are also checks that a search only bars floor, and that a new worker keeps its cell while others are stopped for it.
@@ -93,7 +95,7 @@ The map takes about 3.5 bytes a cell, and 12 more in each tile that a route has 
 - Only a tick moves anyone, and only `add_wall` and `remove_wall` change the map. Those two, `add`, `remove`, `send` and `stop` are refused just when they should be, and a refusal changes no worker or wall. `remove` takes out just the worker that it's given. That `send` and `stop` set the goal, and that arrivals are reported, is only tested.
 - A tick runs no more searches than `last_work` says, and that's within the allowance.
 - For the requests that a tick works on, surveys expand no more cells than the allowance. That `last_work.cells` isn't too low is only tested. Floods spread at most one tile for each cell of the allowance, or 256 if that's more. Repairs change at most one distance for every 8 cells of it, plus 21. This leaves out copying and scanning blocks, choosing a flood's tiles, and the plain search that's run after all when a wall changes or a goal is dropped or reached.
-- The counter behind stuck reports goes by `stuck_after`, is never early or late, and doesn't repeat until there's headway. If a field has the right distances, the counter is fed the ground that the worker really gained, and steps beyond the field add up rightly once they're counted. Collecting those steps, and naming the worker in the event, are only tested.
+- The counter behind stuck reports goes by `stuck_after`, is never early or late, and doesn't repeat until there's headway. If a field has the right distances, the counter is fed the ground that the worker really gained, and steps beyond the field add up rightly once they're counted. Once the counter has been given a worker's distance, its lost ground is at most the amount by which that exceeds the shortest so far, and a step to nearer than ever leaves it not stuck. A new distance is never headway by itself. Reading that distance from each new field, collecting those steps, and naming the worker in the event, are only tested.
 - One step of a search spreads a row of cells by the rule for a single cell, and one step of a flood does so for a tile. A search's frame is grown to hold every neighbor of its cells. The loops that join these steps are only tested.
 - A packed block reads back as its distances, exactly or else modulo 128, and a shared pattern isn't changed while it's counted as in use. That fields keep those counts right is only tested.
 - Short of the limit on waiting, the signals let nobody in against the flow, except in a turn that was forced, and end a turn after 31 ticks if the far end is waiting, unless a change to the walls has left both ends with a turn. They hold nobody at a corridor that no one else wants, once it has been followed to its end. What they're told, and that workers obey them, is only tested.
@@ -102,9 +104,9 @@ The map takes about 3.5 bytes a cell, and 12 more in each tile that a route has 
 **Only tested**
 - Random play, which changes the workers, walls, goals and allowance on every tick, never fails a check.
 - Fields that are surveyed, flooded or mended have the distances that a plain search of the floor gives. The search for routes agrees with one that goes a cell at a time.
-- While the walls stay as they are, stuck reports agree with the workers' true distances, even for one that's driven far back.
+- While the walls stay as they are, stuck reports agree with the workers' true distances, even for one that's driven far back. As a door opens and shuts, they agree with the distances as measured, even if it saves 40,000 steps.
 - While the walls keep changing, every user of a shared field is served, and new trips and renewals share the allowance.
-- Queues hold just the workers who are waiting, and no field outlives its users.
+- Queues hold just the workers who are waiting, no field outlives its users, and no dead end stays cleared for a worker who has gone.
 - Whole games have the same events, routes and work as on the untuned package, which is kept in tests/plain. That shows that tuning changed nothing, and not that a rule holds. A change to a rule has to be made there too.
 - Workers get through doorways, corridors and dead ends, and traffic keeps flowing for thousands of ticks. That includes full back rooms, dead ends with an alcove, and up to 11 miners who share a shaft.
 - Neither endless streams along up to five corridors nor a run of short trips in a room keep another worker waiting for good.
