@@ -1,4 +1,5 @@
 // Walking distances to one goal, which steer a route whose goal is beyond the horizon.
+import masks
 import ./cell { Cell, margin }
 import ./patterns {
   Block, Marks, Patterns, block_side, block_size, empty_block, modulus, no_distance, uncovered,
@@ -86,12 +87,14 @@ pub fn Field.replace_block(edit self, cell: Cell, block: Block) -> Block {
 }
 
 // Keeps the milestones of a block that may not be exact, given any cell of it.
-pub fn Field.add_milestones(edit self, anchor: Cell, marks: Marks) {
+pub simd fn Field.add_milestones(edit self, anchor: Cell, marks: Marks) {
   if @milestones is none { @milestones = Map() }
   corner = anchor.moved(-(anchor.column() % block_side), -(anchor.row() % block_side))
-  for place, mark in marks {
-    if mark >= no_distance or mark % modulus != 0 { continue }
-    @add_milestone(corner.moved(place % block_side, place / block_side), mark)
+  var places = masks.bitmask_x64(k => (marks[k] < no_distance) & (marks[k] % modulus == 0))
+  while places != 0 {
+    place = places.trailing_zeros()
+    places &= places - 1
+    @add_milestone(corner.moved(place % block_side, place / block_side), marks[place])
   }
 }
 
