@@ -17,6 +17,11 @@
 14. Given room to pass, other workers' endless trips never keep a worker from its goal for good, at a dead end or at any number of corridors.
 15. Nobody is turned out of a dead end that no one else wants.
 16. A worker that has just stepped nearer to its goal than it has ever been on this trip, by its measured distances, isn't stuck.
+17. A worker never leaves its cell while it's working, and isn't stuck. A job of N ticks that starts in tick T and is left alone finishes in tick T + N, whatever the allowance and the walls.
+18. Given room to pass, jobs that end never keep a worker from its goal or its job for good. Only a job with no end may.
+19. Where a job is in a walker's way and there's another, the walker waits at most 40 ticks, allowance permitting, and then goes round, however far.
+20. Those who want the same place get it in turn.
+21. A game without jobs has the moves and events that it would have if there were no such thing.
 
 ## Other rules
 - A worker takes one step north, south, east or west in a tick, or waits, and every step costs the same.
@@ -47,3 +52,10 @@
 - After a wall changes, workers steer by the old distances until the allowance has covered new ones. Such renewals and new trips get about half of `cells_per_tick` each, while both are waiting.
 - One goal is measured at a time, and to the end, even if its worker has since been stopped or sent elsewhere.
 - Following 256 cells of a corridor to its end counts as one search. A corridor that a whole tick's allowance can't follow has no turns.
+
+## Other rules for jobs
+- A job replaces a worker's goal or job, unless it's the job that the worker already has. Stopping, sending or removing the worker ends it with no report.
+- A job on a wall is refused. One beside a wall is accepted, even with no open side.
+- A worker goes to the side that's nearest by walking, of those where nobody is working, and to another if that one is taken or walled first.
+- A worker with no free place, or no way past a job, waits and steps aside for others. Its stuck count runs on.
+- A job that would keep someone waiting for good starts late. Its worker keeps it, makes way, and comes back.
