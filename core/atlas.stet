@@ -12,6 +12,7 @@ import ./field { Distances, Field, Findings }
 import ./flood { Flood }
 import ./mending { Mender, Order }
 import ./patterns { Block, Patterns }
+import ./site { Site }
 import ./survey { Bill, Job, Survey }
 import ./terrain { Terrain }
 
@@ -26,7 +27,7 @@ pub type Atlas {
   // An entry with no users is vacant.
   entries: List<Entry> = [],
   vacancies: List<u32> = [],
-  numbers: Map<Cell, u32> = Map(),
+  numbers: Map<Site, u32> = Map(),
   mender: Mender,
   flood: Flood,
   // The latest cells whose walls came or went, and how many there have ever been.
@@ -48,8 +49,9 @@ pub type Atlas {
   mended_blocks: List<Block> = [],
 }
 
-// A goal that has been acquired, with the number that finds its field without a lookup.
-pub type Goal { pub readonly cell: Cell, number: u32 }
+// A goal that has been acquired, with the number that finds its field without a lookup. Where the
+// field leads to several places, the cell is the one that its holder is making for.
+pub type Goal { pub cell: Cell, number: u32 }
 
 Goal is Equal
 
@@ -122,33 +124,42 @@ pub fn Atlas.search_without(edit self, barred: [Cell], search: fn(Bitboard) -> B
 }
 
 // Workers with the same goal share a field, which is kept until the last of them releases it.
-pub fn Atlas.acquire(edit self, cell: Cell) -> Goal {
-  number = @numbers.get(cell) else @add_entry(cell)
+pub fn Atlas.acquire(edit self, cell: Cell) -> Goal { @acquire_site(Site(cell)) }
+
+pub fn Atlas.acquire_site(edit self, site: Site) -> Goal {
+  number = @numbers.get(site) else @add_entry(site)
   @entries[number].users += 1
-  Goal { cell, number }
+  Goal { cell: site.places().first_where(place => @floor.has(place)) else site.cell, number }
 }
 
-fn Atlas.add_entry(edit self, cell: Cell) -> u32 {
+fn Atlas.add_entry(edit self, site: Site) -> u32 {
   number = @vacancies.pop() else u32(@entries.size)
-  entry = Entry { field: Field.empty(cell) }
+  entry = Entry { field: Field.empty(site) }
   if number < @entries.size { @entries[number] = entry } else { @entries.push(entry) }
-  @numbers[cell] = number
+  @numbers[site] = number
   number
 }
 
 pub fn Atlas.release(edit self, goal: Goal) {
   @entry(goal).users -= 1
   if @entry(goal).users > 0 { return }
-  if @shortcut?.request.goal == goal { @abandon_shortcut() }
+  if @shortcut?.request.goal.number == goal.number { @abandon_shortcut() }
   if @entry(goal).stage is :in_renewals | :in_needed {
-    @needed.retain(request => request.goal != goal)
-    @renewals.retain(request => request.goal != goal)
+    withdraw(edit @needed, goal)
+    withdraw(edit @renewals, goal)
   }
 
-  replace(edit @entries[goal.number].field, Field.empty(goal.cell)).release(edit @patterns)
-  _ = @numbers.swap_remove(goal.cell)
+  site = @site_of(goal)
+  replace(edit @entries[goal.number].field, Field.empty(site)).release(edit @patterns)
+  _ = @numbers.swap_remove(site)
   @vacancies.push(goal.number)
 }
+
+fn withdraw(edit queue: Deque<Request>, goal: Goal) {
+  queue.retain(request => request.goal.number != goal.number)
+}
+
+pub fn Atlas.site_of(self, goal: Goal) -> Site { @entry(goal).field.goal }
 
 pub inline fn Atlas.field_to(self, goal: Goal) -> Distances {
   Distances { field: @entry(goal).field, patterns: @patterns }
@@ -175,7 +186,7 @@ pub fn Atlas.request(edit self, goal: Goal, from: Cell) {
   match @entry(goal).stage {
     :unrequested => {}
     // A renewal only reaches the worker who asked for it, so it gives way to one who's beyond.
-    :in_renewals if not is_usable => @renewals.retain(request => request.goal != goal)
+    :in_renewals if not is_usable => withdraw(edit @renewals, goal)
     else => return
   }
 
@@ -238,7 +249,7 @@ fn Atlas.begin(edit self, request: Request, allowance: Size) {
 }
 
 fn Atlas.begin_survey(edit self, request: Request) -> Job {
-  @survey.begin(request.goal.cell, request.from, @entry(request.goal).radius)
+  @survey.begin(@site_of(request.goal), request.from, @entry(request.goal).radius)
 }
 
 // A shortcut is taken all at once, and may have to be redone as a survey all at once. So it's only
@@ -247,7 +258,7 @@ fn Atlas.find_shortcut(edit self, request: Request, allowance: Size) -> Shortcut
   claim flood.spread_tile.calls.size <= old @flood.tick_budget - @flood.tick_budget
   claim Mender.set.calls.size <= (old @mender).changes_left() - @mender.changes_left()
 
-  (goal, radius) = (request.goal.cell, @entry(request.goal).radius)
+  (goal, radius) = (@site_of(request.goal), @entry(request.goal).radius)
   if @entry(request.goal).field.census is some(census) and census.covered > allowance {
     return none
   }

@@ -83,7 +83,8 @@ test "goals can come and go at any point in a survey" (steps: List<Step>) {
 
 // Checks a field against a plain search of the floor, and not against an earlier version's field.
 fn Atlas.expect_true_field(self, floor: Set<Cell>, cells: [Cell], target: Goal, from: Cell) {
-  (distances, measured) = (plain_distances(floor, target.cell), @field_to(target))
+  site = @site_of(target)
+  (distances, measured) = (plain_distances(floor, site.cell, site.is_beside), @field_to(target))
   rim = cells.filter(cell => measured.covers(cell)).filter_map(cell => distances.get(cell)).max()
     else 0
   needed = distances.get(from) else cells.size
@@ -128,7 +129,7 @@ fn unlikely_marks(number: Int) -> [u16; 64] {
   marks
 }
 
-fn expect_true_fields(seed: u32, is_maze: Bool) {
+fn expect_true_fields(seed: u32, is_maze: Bool, is_beside: Bool = false) {
   var rng = random.new(seed)
   (width, height) = (1 + rng.below(150), 1 + rng.below(24))
   cells = List.filled_by(width * height, index => Cell(index % width, index / width))
@@ -145,16 +146,17 @@ fn expect_true_fields(seed: u32, is_maze: Bool) {
     if is_wall { atlas.set_wall(cell, true) } else { floor.add(cell) }
   }
 
-  var trips = List.filled_by(
-    3,
-    _ => (atlas.acquire(cells[rng.below(cells.size)]), cells[rng.below(cells.size)]),
-  )
+  var trips = List.filled_by(3, _ => {
+    site = Site(cells[rng.below(cells.size)], is_beside)
+    (atlas.acquire_site(site), cells[rng.below(cells.size)])
+  })
+
   for _ in 0..5 {
     for _ in 0..rng.below(8) {
       cell = cells[rng.below(cells.size)]
       edit trip = trips[rng.below(trips.size)]
       match rng.below(8) {
-        0 => atlas.release(replace(edit trip.0, atlas.acquire(cell)))
+        0 => atlas.release(replace(edit trip.0, atlas.acquire_site(Site(cell, is_beside))))
         1 => trip.1 = cell
         2 | 3 => {
           atlas.request(trip.0, trip.1)
@@ -185,6 +187,26 @@ test "fields come to the true distances, as walls and goals change" (seed: u32, 
 
 test "so does a stale field that's shared with a worker who's walled off" {
   expect_true_fields(286_037_731, false)
+}
+
+test "so do fields that lead to a cell's sides" (seed: u32, is_maze: Bool) {
+  expect_true_fields(seed, is_maze, is_beside: true)
+}
+
+test "a field follows a cell's sides as they're walled and dug" {
+  var atlas = Atlas(100, 3)
+  target = atlas.acquire_site(Site(Cell(32, 0), is_beside: true))
+  for (side, steps) in [
+    (Cell(32, 0), 29),
+    (Cell(31, 0), 31),
+    (Cell(32, 1), 35),
+    (Cell(31, 0), 29),
+  ] {
+    atlas.toggle_wall(side)
+    atlas.request(target, near)
+    _ = atlas.measure(plenty)
+    expect atlas.field_to(target).steps_from(near) == steps
+  }
 }
 
 // Measures from a map's north-west corner, and then again after each batch of cells is toggled.

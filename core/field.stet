@@ -6,6 +6,7 @@ import ./patterns {
 }
 import ./reach { Scores }
 import ./route { Tick, horizon }
+import ./site { Site }
 
 pub data Area { left: Int, top: Int, width: Size, height: Size }
 
@@ -56,7 +57,8 @@ pub data Census { covered: Size = 0, farthest: Size = 0, at_farthest: Size = 0 }
 pub data Findings { radius: Size, is_exhaustive: Bool, census: Census }
 
 pub data Field {
-  goal: Cell,
+  // Distances are to the nearest of its places.
+  goal: Site,
   extent: Extent,
   blocks: List<Block>,
   // A wall that changes in here may change the field.
@@ -68,7 +70,7 @@ pub data Field {
   milestones: Map<Cell, Size>? = none,
 }
 
-pub fn Field.empty(goal: Cell) -> Field {
+pub fn Field.empty(goal: Site) -> Field {
   Field {
     goal,
     extent: Extent { left: 0, top: 0, columns: 0, rows: 0 },
@@ -235,7 +237,7 @@ pub fn Distances.ideal_gain(self, from: Cell) -> Tick {
   var at = from
   for _ in 0..steps { at = @next_step(at) else return horizon }
 
-  if at == @field.goal { steps } else { horizon }
+  if @field.goal.has(at) { steps } else { horizon }
 }
 
 // Scores a block of cells by how much nearer to the goal they are than a cell with the given mark.

@@ -10,6 +10,7 @@ import ./cell { Cell, margin }
 import ./field { Area, Census, Extent, Field, Findings, longest_exact, place_in_block }
 import ./patterns { Block, Marks, Patterns, block_side, block_size, empty_block, no_distance }
 import ./route { horizon }
+import ./site { Site }
 
 // The tiles to work on are chosen once for this many rings.
 const rings_per_round = 8
@@ -78,7 +79,7 @@ pub fn Flood.begin_tick(edit self, allowance: Size) { @tick_budget = max(allowan
 pub simd fn Flood.run(
   edit self,
   floor: Bitboard,
-  goal: Cell,
+  goal: Site,
   wanted: Cell,
   least_radius: Size,
   most_cells: Size,
@@ -88,15 +89,13 @@ pub simd fn Flood.run(
 
   simd512.enable()
   @clear()
-  if not floor.has(goal) { return none }
-  (first, stride) = (floor.tiling.tile_of(goal), Int(floor.tiling.columns))
-  @reached[first][goal.row() % tile_height] = bit_of(goal)
-  _ = @place_of(first)
-  @flags[first + stride + 1] = flags_of(@reached[first])
-  @in_play.push(u32(first))
+  places = open_places(floor, goal)
+  if places.is_empty() { return none }
+  @seed(floor, places)
 
-  var census = Census { covered: 1, farthest: 0, at_farthest: 1 }
-  var radius: Size? = if wanted == goal { least_radius } else { none }
+  stride = Int(floor.tiling.columns)
+  var census = Census { covered: places.size, farthest: 0, at_farthest: places.size }
+  var radius: Size? = if places.has(wanted) { least_radius } else { none }
   for rings in 0..longest_exact - rings_per_round by rings_per_round {
     invariant spread_tile.calls.size <= old @tick_budget - @tick_budget
 
@@ -134,6 +133,23 @@ pub simd fn Flood.run(
   }
 
   none
+}
+
+fn open_places(floor: Bitboard, goal: Site) -> List<Cell> {
+  goal.places().filter(place => floor.has(place))
+}
+
+// Makes some cells the first ring.
+inline fn Flood.seed(edit self, floor: Bitboard, cells: [Cell]) {
+  for cell in cells {
+    tile = floor.tiling.tile_of(cell)
+    @reached[tile][cell.row() % tile_height] |= bit_of(cell)
+    _ = @place_of(tile)
+    @flags[tile + floor.tiling.columns + 1] = flags_of(@reached[tile])
+    @in_play.push_unique(u32(tile))
+  }
+
+  @in_play.sort()
 }
 
 inline fn Flood.clear(edit self) {
@@ -359,7 +375,7 @@ inline fn Flood.ring_size(self, ring: Int) -> Size {
   size
 }
 
-// The cell can't be the goal.
+// The cell can't be in the first ring.
 fn Flood.distance_to(self, floor: Bitboard, cell: Cell) -> Size? {
   (tile, row) = (floor.tiling.tile_of(cell), cell.row() % tile_height)
   if @reached[tile][row] & bit_of(cell) == 0 { return none }
@@ -375,7 +391,7 @@ fn Flood.distance_to(self, floor: Bitboard, cell: Cell) -> Size? {
 pub simd fn Flood.field(
   edit self,
   floor: Bitboard,
-  goal: Cell,
+  goal: Site,
   census: Census,
   area: Area,
   edit patterns: Patterns,
@@ -384,6 +400,7 @@ pub simd fn Flood.field(
   extent = area.extent()
   var found = Field { goal, extent, blocks: List.filled(extent.size(), empty_block), area }
   (first, last) = (extent.corner(0, 0), extent.corner(extent.columns - 1, extent.rows - 1))
+  places = open_places(floor, goal)
   @band.grow_to(2 * Int(extent.columns), [0; block_size])
   for row in first.row() / tile_height..=last.row() / tile_height {
     @destinations.clear()
@@ -392,10 +409,11 @@ pub simd fn Flood.field(
       @unslice(floor.tiling.tile_of(corner), corner, census.farthest.bit_width(), extent)
     }
 
-    if goal.row() / tile_height == row {
-      index = @destinations.find_where(block => block == extent.block_of(goal))
+    for place in places {
+      if place.row() / tile_height != row { continue }
+      index = @destinations.find_where(block => block == extent.block_of(place))
         else panic("the goal is covered")
-      @band[index][place_in_block(goal)] = 0
+      @band[index][place_in_block(place)] = 0
     }
 
     @packed.clear()

@@ -3,9 +3,10 @@ import ./helpers { floor_where, plain_distances }
 import ./survey { Survey }
 
 // Whether the first 256 rings or more have fewer than 3 cells each, so that a flood gives up.
-fn is_long_and_narrow(floor: Bitboard, width: Size, height: Size, goal: Cell) -> Bool {
+fn is_long_and_narrow(floor: Bitboard, width: Size, height: Size, goal: Site) -> Bool {
   cells = List.filled_by(width * height, index => Cell(index % width, index / width))
-  distances = plain_distances(Set.of(cells.filter(cell => floor.has(cell))), goal).values()
+  open = Set.of(cells.filter(cell => floor.has(cell)))
+  distances = plain_distances(open, goal.cell, goal.is_beside).values()
   for rings in 256..=(distances.max() else 0) by 8 {
     if distances.count(steps => steps <= rings + 8) < 3 * rings { return true }
   }
@@ -33,15 +34,16 @@ test "a flood finds just what a survey does, and bills the same" (seed: u32, is_
 
   // A later flood would show anything that an earlier one left behind.
   var flood = Flood(floor)
-  for _ in 0..3 {
-    goal = Cell(rng.below(width), rng.below(height))
-    wanted = if rng.chance(0.3) { goal } else { Cell(rng.below(width), rng.below(height)) }
+  for is_beside in [false, true, false, true, false] {
+    goal = Site(Cell(rng.below(width), rng.below(height)), is_beside)
+    wanted = if rng.chance(0.3) { goal.cell } else { Cell(rng.below(width), rng.below(height)) }
     radius = rng.below(20)
     var job = survey.begin(goal, wanted, radius), left: Size = 1_000_000
     expect survey.work(edit job, edit patterns, edit left)
     flood.begin_tick(1_000_000)
     findings = flood.run(floor, goal, wanted, radius, 1_000_000) else {
-      expect not floor.has(goal) or is_long_and_narrow(floor, width, height, goal)
+      expect not goal.places().any(place => floor.has(place))
+        or is_long_and_narrow(floor, width, height, goal)
       continue
     }
 
@@ -69,13 +71,13 @@ test "a way that's too long to be exact, or long and narrow, is left to a survey
 
   var flood = Flood(floor)
   flood.begin_tick(1_000_000)
-  findings = flood.run(floor, Cell(0, 0), Cell(length - 1, 0), 0, 1_000_000)
+  findings = flood.run(floor, Site(Cell(0, 0)), Cell(length - 1, 0), 0, 1_000_000)
   expect findings?.radius == if is_flooded { length - 1 } else { none }
 }
 
 test "floods that come to nothing use up the tick's budget, and the next tick has its own" {
   floor = floor_where(100, 100, (_, _) => true)
-  (goal, wanted) = (Cell(0, 0), Cell(99, 99))
+  (goal, wanted) = (Site(Cell(0, 0)), Cell(99, 99))
   var flood = Flood(floor)
   flood.begin_tick(10_000)
   for _ in 0..100 { expect flood.run(floor, goal, wanted, 0, 5000) is none }

@@ -35,8 +35,9 @@ pub fn collide(a: Route, b: Route) -> Bool {
 }
 
 // The plain version keeps whole distances, for every cell that can be reached.
-pub fn plain_distances(floor: Set<Cell>, goal: Cell) -> Map<Cell, Int> {
+pub fn plain_distances(floor: Set<Cell>, goal: Cell, is_beside: Bool = false) -> Map<Cell, Int> {
   var distances = Map<Cell, Int>(), queue = Deque.of([(goal, 0)])
+  if is_beside { queue = Deque.of(goal.neighbors().map(side => (side, 0))) }
   while queue.pop_front() is some((cell, distance)) {
     if not floor.has(cell) or distances.has(cell) { continue }
     distances[cell] = distance

@@ -97,7 +97,7 @@ simd fn Mender.repair(
   claim Mender.set.calls.size <= old @budget + changes.size + 5
 
   simd512.enable()
-  if not floor.has(stale.field.goal) { return none }
+  if changes.any(cell => stale.field.goal.has(cell)) { return none }
   if not order.was_exhaustive and not stale.covers(order.wanted) { return none }
   limit = u16(if order.was_exhaustive { longest_exact - 1 } else { @census.farthest })
   @forget_cut_off(stale, floor, changes)

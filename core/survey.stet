@@ -5,6 +5,7 @@ import ./cell { Cell, Side, margin }
 import ./field { Area, Census, Field, Findings, longest_exact }
 import ./patterns { Marks, Patterns, block_side, block_size, modulus, no_distance }
 import ./route { horizon }
+import ./site { Site }
 
 const unmeasured = no_distance
 const wall: u16 = u16.max_value()
@@ -94,14 +95,15 @@ pub fn Survey.set_wall(edit self, cell: Cell, is_wall: Bool) {
 }
 
 // Begins a field that reaches the wanted cell, and goes out to at least the given radius.
-pub fn Survey.begin(edit self, goal: Cell, wanted: Cell, radius: Size) -> Job {
+pub fn Survey.begin(edit self, goal: Site, wanted: Cell, radius: Size) -> Job {
   var job = Job { field: Field.empty(goal), wanted, radius }
-  at = @index_of(goal)
-  if @marks[at] == unmeasured {
+  for place in goal.places() {
+    at = @index_of(place)
+    if @marks[at] != unmeasured { continue }
     @marks[at] = 0
-    @next.grow_to(1, 0)
-    @next[0] = u32(at)
-    job.next_size = 1
+    @next.grow_to(job.next_size + 1, 0)
+    @next[job.next_size] = u32(at)
+    job.next_size += 1
   }
 
   job
@@ -188,7 +190,7 @@ fn pay_for_rows(area: Area, rows: Size, edit allowance: Size) -> Size {
 pub type Bill { pub readonly area: Area, cells: Size, rows: Size }
 
 // Returns the bill for a survey that would have the given findings.
-pub fn Survey.bill(self, goal: Cell, findings: Findings) -> Bill {
+pub fn Survey.bill(self, goal: Site, findings: Findings) -> Bill {
   Findings { radius: _, is_exhaustive, census } = findings
   area = @area_around(goal, census.farthest + Int(is_exhaustive) + 1)
   cells = census.covered - if is_exhaustive { 0 } else { census.at_farthest }
@@ -349,7 +351,8 @@ inline fn next_far_milestone(distance: Size) -> Int {
   max(distance.round_up(modulus), longest_exact)
 }
 
-fn Survey.area_around(self, center: Cell, radius: Size) -> Area {
+fn Survey.area_around(self, goal: Site, steps: Size) -> Area {
+  (center, radius) = (goal.cell, steps + Int(goal.is_beside))
   (left, top) = (max(center.x() - radius, 0), max(center.y() - radius, 0))
   width = min(center.x() + radius + 1, @width) - left
   height = min(center.y() + radius + 1, @height) - top

@@ -7,7 +7,7 @@ data Measured { job: Job, patterns: Patterns }
 fn Measured.field(self) -> Distances { Distances { field: @job.field, patterns: @patterns } }
 
 fn Survey.measure(edit self, goal: Cell, wanted: Cell, slice: Size) -> Measured {
-  var job = @begin(goal, wanted, 0), patterns = Patterns()
+  var job = @begin(Site(goal), wanted, 0), patterns = Patterns()
   loop {
     var allowance = slice
     if @work(edit job, edit patterns, edit allowance) { return Measured { job, patterns } }
