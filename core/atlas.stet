@@ -27,7 +27,7 @@ pub type Atlas {
   // An entry with no users is vacant.
   entries: List<Entry> = [],
   vacancies: List<u32> = [],
-  numbers: Map<Site, u32> = Map(),
+  numbers: Map<Course, u32> = Map(),
   mender: Mender,
   flood: Flood,
   // The latest cells whose walls came or went, and how many there have ever been.
@@ -55,6 +55,9 @@ pub type Goal { pub cell: Cell, number: u32 }
 
 Goal is Equal
 
+// What a field is measured for: the way to a site, as it would be if some cells were walls.
+data Course { site: Site, avoided: List<Cell> }
+
 data Request { goal: Goal, from: Cell }
 
 // A field that's waiting until its bill is paid. One that was mended is still in the mender.
@@ -65,6 +68,7 @@ type Stage = unrequested | in_renewals | in_needed | in_hand
 
 data Entry {
   field: Field,
+  avoided: List<Cell>,
   // How many changes there had been when the field was measured.
   measured_at: Size = 0,
   edition: Size = 0,
@@ -126,17 +130,19 @@ pub fn Atlas.search_without(edit self, barred: [Cell], search: fn(Bitboard) -> B
 // Workers with the same goal share a field, which is kept until the last of them releases it.
 pub fn Atlas.acquire(edit self, cell: Cell) -> Goal { @acquire_site(Site(cell)) }
 
-pub fn Atlas.acquire_site(edit self, site: Site) -> Goal {
-  number = @numbers.get(site) else @add_entry(site)
+pub fn Atlas.acquire_site(edit self, site: Site, avoided: [Cell] = []) -> Goal {
+  course = Course { site, avoided }
+  number = @numbers.get(course) else @add_entry(course)
   @entries[number].users += 1
-  Goal { cell: site.places().first_where(place => @floor.has(place)) else site.cell, number }
+  open = site.places().filter(place => @floor.has(place) and not avoided.has(place))
+  Goal { cell: open.first() else site.cell, number }
 }
 
-fn Atlas.add_entry(edit self, site: Site) -> u32 {
+fn Atlas.add_entry(edit self, course: Course) -> u32 {
   number = @vacancies.pop() else u32(@entries.size)
-  entry = Entry { field: Field.empty(site) }
+  entry = Entry { field: Field.empty(course.site), avoided: course.avoided }
   if number < @entries.size { @entries[number] = entry } else { @entries.push(entry) }
-  @numbers[site] = number
+  @numbers[course] = number
   number
 }
 
@@ -151,7 +157,7 @@ pub fn Atlas.release(edit self, goal: Goal) {
 
   site = @site_of(goal)
   replace(edit @entries[goal.number].field, Field.empty(site)).release(edit @patterns)
-  _ = @numbers.swap_remove(site)
+  _ = @numbers.swap_remove(Course { site, avoided: replace(edit @entry(goal).avoided, []) })
   @vacancies.push(goal.number)
 }
 
@@ -160,6 +166,8 @@ fn withdraw(edit queue: Deque<Request>, goal: Goal) {
 }
 
 pub fn Atlas.site_of(self, goal: Goal) -> Site { @entry(goal).field.goal }
+
+pub fn Atlas.avoided_by(self, goal: Goal) -> [Cell] { @entry(goal).avoided }
 
 pub inline fn Atlas.field_to(self, goal: Goal) -> Distances {
   Distances { field: @entry(goal).field, patterns: @patterns }
@@ -242,14 +250,21 @@ fn Atlas.next_request(edit self) -> Request? {
 }
 
 fn Atlas.begin(edit self, request: Request, allowance: Size) {
+  claim @floor == old @floor
+
   @is_job_stale = false
   @payments.clear()
+  avoided = @avoided_by(request.goal).filter(cell => @floor.has(cell))
+  @floor.remove_all(avoided)
   @shortcut = @find_shortcut(request, allowance)
+  @floor.add_all(avoided)
+  proof bitboard.same_bits_make_the_same_board(@floor, old @floor)
   if @shortcut is none { @job = @begin_survey(request) }
 }
 
 fn Atlas.begin_survey(edit self, request: Request) -> Job {
-  @survey.begin(@site_of(request.goal), request.from, @entry(request.goal).radius)
+  entry = @entries[request.goal.number]
+  @survey.begin(entry.field.goal, request.from, entry.radius, entry.avoided)
 }
 
 // A shortcut is taken all at once, and may have to be redone as a survey all at once. So it's only
@@ -321,7 +336,8 @@ fn Atlas.finish_shortcut(edit self) {
 
 fn Atlas.finish(edit self, take job: Job) {
   // Everyone may have given up on this goal since the job began.
-  number = @numbers.get(job.field.goal) else return job.field.release(edit @patterns)
+  course = Course { site: job.field.goal, avoided: job.avoided }
+  number = @numbers.get(course) else return job.field.release(edit @patterns)
   edit entry = @entries[number]
   entry.radius = job.radius
   entry.is_exhaustive = job.is_exhaustive()

@@ -84,7 +84,8 @@ test "goals can come and go at any point in a survey" (steps: List<Step>) {
 // Checks a field against a plain search of the floor, and not against an earlier version's field.
 fn Atlas.expect_true_field(self, floor: Set<Cell>, cells: [Cell], target: Goal, from: Cell) {
   site = @site_of(target)
-  (distances, measured) = (plain_distances(floor, site.cell, site.is_beside), @field_to(target))
+  open = floor.difference(Set.of(@avoided_by(target)))
+  (distances, measured) = (plain_distances(open, site.cell, site.is_beside), @field_to(target))
   rim = cells.filter(cell => measured.covers(cell)).filter_map(cell => distances.get(cell)).max()
     else 0
   needed = distances.get(from) else cells.size
@@ -129,7 +130,11 @@ fn unlikely_marks(number: Int) -> [u16; 64] {
   marks
 }
 
-fn expect_true_fields(seed: u32, is_maze: Bool, is_beside: Bool = false) {
+fn some_of(cells: [Cell], count: Size, edit rng: random.Rng) -> List<Cell> {
+  List.filled_by(count, _ => cells[rng.below(cells.size)])
+}
+
+fn expect_true_fields(seed: u32, is_maze: Bool, is_beside: Bool = false, avoided: Size = 0) {
   var rng = random.new(seed)
   (width, height) = (1 + rng.below(150), 1 + rng.below(24))
   cells = List.filled_by(width * height, index => Cell(index % width, index / width))
@@ -148,7 +153,7 @@ fn expect_true_fields(seed: u32, is_maze: Bool, is_beside: Bool = false) {
 
   var trips = List.filled_by(3, _ => {
     site = Site(cells[rng.below(cells.size)], is_beside)
-    (atlas.acquire_site(site), cells[rng.below(cells.size)])
+    (atlas.acquire_site(site, some_of(cells, avoided, edit rng)), cells[rng.below(cells.size)])
   })
 
   for _ in 0..5 {
@@ -156,7 +161,10 @@ fn expect_true_fields(seed: u32, is_maze: Bool, is_beside: Bool = false) {
       cell = cells[rng.below(cells.size)]
       edit trip = trips[rng.below(trips.size)]
       match rng.below(8) {
-        0 => atlas.release(replace(edit trip.0, atlas.acquire_site(Site(cell, is_beside))))
+        0 => {
+          next = atlas.acquire_site(Site(cell, is_beside), some_of(cells, avoided, edit rng))
+          atlas.release(replace(edit trip.0, next))
+        }
         1 => trip.1 = cell
         2 | 3 => {
           atlas.request(trip.0, trip.1)
@@ -191,6 +199,24 @@ test "so does a stale field that's shared with a worker who's walled off" {
 
 test "so do fields that lead to a cell's sides" (seed: u32, is_maze: Bool) {
   expect_true_fields(seed, is_maze, is_beside: true)
+}
+
+test "so do fields that keep off some cells" (seed: u32, is_beside: Bool, avoided: u8) {
+  expect_true_fields(seed, false, is_beside, avoided)
+}
+
+test "a wall that's built on an avoided cell during a survey is there for the next" {
+  var atlas = Atlas(100, 3)
+  round = atlas.acquire_site(Site(goal.cell), [Cell(1, 0)])
+  atlas.request(round, near)
+  _ = atlas.measure(20)
+  is_built = each(false, true)
+  atlas.set_wall(Cell(1, 0), is_built)
+  straight = atlas.acquire(goal.cell)
+  atlas.request(straight, near)
+  while atlas.measure(20) > 0 {}
+  expect atlas.field_to(round).steps_from(near) == 4
+  expect atlas.field_to(straight).steps_from(near) == if is_built { 4 } else { 2 }
 }
 
 test "a field follows a cell's sides as they're walled and dug" {

@@ -10,6 +10,9 @@ import ./site { Site }
 const unmeasured = no_distance
 const wall: u16 = u16.max_value()
 
+// Floor that the job in hand treats as a wall.
+const left_out: u16 = wall - 1
+
 // Copying this many marks is charged as measuring one cell.
 const copies_per_cell = 16
 
@@ -42,6 +45,7 @@ pub type Survey {
 pub type Job {
   pub field: Field,
   wanted: Cell?,
+  pub readonly avoided: List<Cell>,
   // The job measures one horizon farther than this, so a worker that's pushed back stays covered.
   pub readonly radius: Size,
   distance: Size = 0,
@@ -87,7 +91,8 @@ fn steps_for(stride: Int) -> Steps {
 inline fn Survey.index_of(self, cell: Cell) -> Int { (cell.y() + 1) * @stride + cell.x() }
 
 pub fn Survey.set_wall(edit self, cell: Cell, is_wall: Bool) {
-  if cell.y() < @first_uncopied or @marks[@index_of(cell)] < no_distance {
+  mark = @marks[@index_of(cell)]
+  if cell.y() < @first_uncopied or mark < no_distance or mark == left_out {
     @held_back.push((cell, is_wall))
   } else {
     @marks[@index_of(cell)] = if is_wall { wall } else { unmeasured }
@@ -95,8 +100,15 @@ pub fn Survey.set_wall(edit self, cell: Cell, is_wall: Bool) {
 }
 
 // Begins a field that reaches the wanted cell, and goes out to at least the given radius.
-pub fn Survey.begin(edit self, goal: Site, wanted: Cell, radius: Size) -> Job {
-  var job = Job { field: Field.empty(goal), wanted, radius }
+pub fn Survey.begin(
+  edit self,
+  goal: Site,
+  wanted: Cell,
+  radius: Size,
+  avoided: [Cell] = [],
+) -> Job {
+  @change_marks(avoided, from: unmeasured, to: left_out)
+  var job = Job { field: Field.empty(goal), wanted, avoided, radius }
   for place in goal.places() {
     at = @index_of(place)
     if @marks[at] != unmeasured { continue }
@@ -107,6 +119,12 @@ pub fn Survey.begin(edit self, goal: Site, wanted: Cell, radius: Size) -> Job {
   }
 
   job
+}
+
+fn Survey.change_marks(edit self, cells: [Cell], from: u16, to: u16) {
+  for cell in cells {
+    if @marks[@index_of(cell)] == from { @marks[@index_of(cell)] = to }
+  }
 }
 
 // How many times a neighbor has been looked at. Measuring a cell looks at four.
@@ -138,6 +156,7 @@ pub fn Survey.work(
         }
 
         @first_uncopied = 0
+        @change_marks(job.avoided, from: left_out, to: unmeasured)
         for (cell, is_wall) in replace(edit @held_back, []) { @set_wall(cell, is_wall) }
         return true
       }
