@@ -23,6 +23,7 @@ fn main() {
       match event {
         :arrived(worker) => Console.print("{worker.id} is at {crowd.position(worker)}")
         :stuck(worker) => crowd.stop(worker)
+        :started(_) | :finished(_) => {}
       }
     }
   }

@@ -1,16 +1,18 @@
 // Routes many workers over a grid without collisions.
 //
-// Make a Crowd, add workers, send them to goals, and call `tick` once for each step of the game.
-// The same calls always give the same moves.
+// Make a Crowd, add workers, give them goals or jobs, and call `tick` once for each step of the
+// game. The same calls always give the same moves.
 
 pub module
 
+import ./core/assignment { Assignment }
 import ./core/atlas { Atlas }
 import ./core/cell { Cell }
-import ./core/planner { Planner }
+import ./core/planner { News, Planner }
 import ./core/progress
 import ./core/reach { Reach }
 import ./core/route { follows_on }
+import ./core/site { Site }
 
 // A map's width or height, from 1 to 65,472 cells.
 pub type Side = cell.Side
@@ -55,8 +57,20 @@ pub data Options {
 pub type Work = planner.Work
 
 // A stuck worker keeps its goal and keeps trying. It isn't reported again until it has made
-// headway.
-pub type Event = arrived(Worker) | stuck(Worker)
+// headway. One with a job is reported as it starts and finishes, and not as arriving.
+pub type Event = arrived(Worker) | stuck(Worker) | started(Worker) | finished(Worker)
+
+// A job is done on its target, or on floor to the target's north, south, east or west.
+pub type Target = on(Point) | beside(Point)
+
+// A number of ticks, which is at least 1.
+pub type Length = assignment.Length
+
+// A job whose `ticks` is none has no end.
+pub data Job { target: Target, ticks: Length? }
+
+// Until a job starts, all its ticks are left.
+pub data JobStatus { job: Job, has_started: Bool, ticks_left: Length? }
 
 pub type Crowd {
   pub readonly width: Side,
@@ -190,19 +204,35 @@ pub fn Crowd.remove(edit self, worker: Worker) fails Refusal {
   if @members.get(number) is some(moved) { @numbers[moved] = number }
 }
 
-// Gives a worker a goal, in place of any that it had. Once it ends a tick there, it has arrived and
+// Gives a worker a goal, in place of any goal or job. Once it ends a tick there, it has arrived and
 // is idle again. Any number of workers may have the same goal.
 pub fn Crowd.send(edit self, worker: Worker, goal: Point) fails Refusal {
   claim succeeds == (@workers().has(worker) and @has_floor_at(goal))
 
-  @planner.set_goal(@number_of(worker), @floor_at(goal))
+  (number, at) = (@number_of(worker), @floor_at(goal))
+  @planner.end_job(number)
+  @planner.set_goal(number, at)
+}
+
+// Gives a worker a job, in place of any goal or other job. It walks there, and from the tick that
+// it starts until the one that it finishes, nothing moves it. Then it's idle.
+pub fn Crowd.assign(edit self, worker: Worker, job: Job) fails Refusal {
+  number = @number_of(worker)
+  wanted = match job.target {
+    :on(point) => Site(@floor_at(point))
+    :beside(point) => Site(@cell_at(point) else fail :off_map(point), is_beside: true)
+  }
+
+  @planner.assign(number, wanted, job.ticks)
 }
 
 // Makes a worker idle. It stops at the nearest place where it's in nobody's way.
 pub fn Crowd.stop(edit self, worker: Worker) fails Refusal {
   claim succeeds == @workers().has(worker)
 
-  @planner.set_goal(@number_of(worker), none)
+  number = @number_of(worker)
+  @planner.end_job(number)
+  @planner.set_goal(number, none)
 }
 
 // Plans within the allowance, and then moves each worker by at most one cell.
@@ -242,10 +272,19 @@ pub fn Crowd.tick(edit self) -> List<Event> {
 
   allowance = Work { searches: @options.searches_per_tick, cells: @options.cells_per_tick }
   @last_work = @planner.plan(allowance)
-  @planner.advance(@options.stuck_after).map(((number, news)) => match news {
-    :arrived => Event.arrived(@members[number])
-    :stuck => Event.stuck(@members[number])
-  })
+  @planner.start_jobs(may_cut: allowance.searches > 0)
+  of_jobs = @planner.work()
+  of_trips = @planner.advance(@options.stuck_after)
+  (of_trips + of_jobs).map(((number, news)) => event_of(news, @members[number]))
+}
+
+fn event_of(news: News, worker: Worker) -> Event {
+  match news {
+    :arrived => :arrived(worker)
+    :stuck => :stuck(worker)
+    :started => :started(worker)
+    :finished => :finished(worker)
+  }
 }
 
 // Returns every worker, in no particular order.
@@ -255,9 +294,25 @@ pub fn Crowd.position(self, worker: Worker) -> Point fails Refusal {
   point_of(@planner.position(@number_of(worker)))
 }
 
-// Returns none if the worker is idle.
+// Returns none if the worker is idle, or has a job.
 pub fn Crowd.goal(self, worker: Worker) -> Point? fails Refusal {
-  point_of(try @planner.agents[@number_of(worker)].goal?.cell)
+  number = @number_of(worker)
+  if @planner.jobs[number] is not none { return none }
+  point_of(try @planner.agents[number].goal?.cell)
+}
+
+pub fn Crowd.job(self, worker: Worker) -> JobStatus? fails Refusal {
+  status_of(try @planner.jobs[@number_of(worker)])
+}
+
+fn status_of(given: Assignment) -> JobStatus {
+  point = point_of(given.site.cell)
+  target: Target = if given.site.is_beside { :beside(point) } else { :on(point) }
+  JobStatus {
+    job: Job { target, ticks: given.ticks },
+    has_started: given.stage is :working,
+    ticks_left: given.ticks_left,
+  }
 }
 
 pub fn Crowd.is_stuck(self, worker: Worker) -> Bool fails Refusal {

@@ -123,6 +123,7 @@ fn Game.play(edit self, workers: Size, ticks: Int) {
           if worker.id < busy { @send_somewhere(worker) }
         }
         :stuck(worker) => @digest = mixed(@digest, worker.id)
+        :started(_) | :finished(_) => {}
       }
     }
 

@@ -65,6 +65,7 @@ fn run(scenario: Scenario) -> List<Text> {
           crowd.send(worker, floor[rng.below(floor.size)])
         }
         :stuck(_) => stuck += 1
+        :started(_) | :finished(_) => {}
       }
     }
   }

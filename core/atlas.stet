@@ -21,6 +21,8 @@ const remembered_changes = 256
 
 pub type Atlas {
   pub readonly floor: Bitboard,
+  // The floor where nobody is working. Routes are found on this, and the terrain is its shape.
+  pub readonly free: Bitboard,
   pub readonly terrain: Terrain,
   survey: Survey,
   patterns: Patterns = Patterns(),
@@ -89,7 +91,14 @@ pub fn Atlas.new(width: Side, height: Side) -> Atlas {
 
   terrain = Terrain(floor, width, height)
   flood = Flood(floor)
-  Atlas { floor, terrain, flood, survey: Survey(width, height), mender: Mender(width, height) }
+  Atlas {
+    floor,
+    free: floor,
+    terrain,
+    flood,
+    survey: Survey(width, height),
+    mender: Mender(width, height),
+  }
 }
 
 pub fn Atlas.set_wall(edit self, cell: Cell, is_wall: Bool) {
@@ -107,7 +116,7 @@ pub fn Atlas.set_wall(edit self, cell: Cell, is_wall: Bool) {
   @changes.push(cell)
   @change_count += 1
   if is_wall { @floor.remove(cell) } else { @floor.add(cell) }
-  @terrain.update_around(@floor, cell)
+  @set_free(cell, not is_wall)
   @survey.set_wall(cell, is_wall)
   @is_job_stale = true
   for edit entry in @entries {
@@ -115,15 +124,24 @@ pub fn Atlas.set_wall(edit self, cell: Cell, is_wall: Bool) {
   }
 }
 
-// Runs a search on the floor, as it would be without some of its cells.
-pub fn Atlas.search_without(edit self, barred: [Cell], search: fn(Bitboard) -> Bool) -> Bool {
-  claim @floor == old @floor
+pub fn Atlas.set_worked(edit self, cell: Cell, is_worked: Bool) { @set_free(cell, not is_worked) }
 
-  if not barred.all(cell => @floor.has(cell)) { panic("putting a barred wall back would open it") }
-  @floor.remove_all(barred)
-  is_found = search(@floor)
-  @floor.add_all(barred)
-  proof bitboard.same_bits_make_the_same_board(@floor, old @floor)
+pub inline fn Atlas.is_worked(self, cell: Cell) -> Bool { not @free.has(cell) and @floor.has(cell) }
+
+fn Atlas.set_free(edit self, cell: Cell, is_free: Bool) {
+  if is_free { @free.add(cell) } else { @free.remove(cell) }
+  @terrain.update_around(@free, cell)
+}
+
+// Runs a search on the free floor, as it would be without some of its cells.
+pub fn Atlas.search_without(edit self, barred: [Cell], search: fn(Bitboard) -> Bool) -> Bool {
+  claim @floor == old @floor and @free == old @free
+
+  if not barred.all(cell => @free.has(cell)) { panic("putting a barred wall back would open it") }
+  @free.remove_all(barred)
+  is_found = search(@free)
+  @free.add_all(barred)
+  proof bitboard.same_bits_make_the_same_board(@free, old @free)
   is_found
 }
 

@@ -62,7 +62,7 @@ fn Planner.mouth_of_dead_end(edit self, at: Cell, pusher_at: Cell) -> Cell? {
   if @exit_count(at) > 2 { return none }
   var is_dead_end = @exit_count(at) == 1, mouth: Cell? = none
   for next in at.neighbors() {
-    if not @atlas.floor.has(next) { continue }
+    if not @atlas.free.has(next) { continue }
     end = try @end_of_corridor(at, next)
     if @exit_count(end) == 1 { is_dead_end = not @trail.has(pusher_at) } else { mouth = end }
   }
@@ -76,7 +76,7 @@ fn Planner.place_behind(edit self, origin: Cell, goal: Goal) -> Cell? {
   var at = origin
   for _ in 0..=@rng.below(3) {
     ways = at.neighbors().filter(next => {
-      @atlas.floor.has(next) and @atlas.field_to(goal).gain(at, next) != 1
+      @atlas.free.has(next) and @atlas.field_to(goal).gain(at, next) != 1
     })
 
     way = @rng.choice(ways) else break

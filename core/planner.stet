@@ -1,8 +1,9 @@
 // Decides whose route is refreshed in each tick, and what it becomes.
-part clearing, corridors, dead_ends, pockets, pushing, queuing, stepping
+part clearing, corridors, dead_ends, pockets, pushing, queuing, stepping, working
 
 import random
 import ./agent { Agent, Errand, Queue, Wait }
+import ./assignment { Assignment, Length }
 import ./atlas { Atlas, Goal }
 import ./cell { Cell, Side }
 import ./draft { Draft }
@@ -13,6 +14,7 @@ import ./reach { Reach }
 import ./route { Route, Tick, Ticks, follows_on, horizon, step_count, ticks_on }
 import ./schedule { Conflict, Schedule }
 import ./signals { Corridor, Signals }
+import ./site { Site }
 import ./terrain { Scenery }
 
 // A route is extended long before it runs out, so that others see where the worker is going.
@@ -29,7 +31,7 @@ pub data Work {
   cells: Size,
 }
 
-pub type News = arrived | stuck
+pub type News = arrived | stuck | started | finished
 
 // What a search has to keep to, besides the reservations.
 data Limits {
@@ -45,6 +47,9 @@ pub type Planner {
   pub readonly atlas: Atlas,
   pub readonly schedule: Schedule,
   pub readonly agents: List<Agent> = [],
+  pub readonly jobs: List<Assignment?> = [],
+  // Until this is so, a game spends no time on jobs.
+  has_had_jobs: Bool = false,
   draft: Draft,
   signals: Signals = Signals(),
   // The clearings by their waiters' trips, and that trip for each of their cells.
@@ -98,16 +103,20 @@ pub fn Planner.add(edit self, at: Cell) -> Size {
   }
 
   @agents.push(Agent { trip: @take_ticket() })
+  @jobs.push(none)
   @schedule.add(at, @atlas.floor)
 }
 
 // The last worker takes the removed one's number.
 pub fn Planner.remove(edit self, worker: Size) {
+  @end_job(worker)
+
   // Even one with no goal may be on an errand, and queuing for that.
   @end_errand(worker)
   @set_queue(worker, none)
   @set_goal(worker, none)
   @agents.swap_remove(worker)
+  _ = @jobs.swap_remove(worker)
   @schedule.remove(worker)
 }
 
@@ -127,10 +136,14 @@ pub fn Planner.set_wall(edit self, at: Cell, is_wall: Bool) {
 
 pub fn Planner.set_goal(edit self, worker: Size, cell: Cell?) {
   if cell == @agents[worker].goal?.cell { return }
+  @begin_trip(worker, cell.map(at => Site(at)))
+}
+
+fn Planner.begin_trip(edit self, worker: Size, site: Site?) {
   @end_clearing(@agents[worker].trip)
   if @agents[worker].held_for is none { @end_errand(worker) }
   @set_queue(worker, none)
-  goal = cell.map(at => @atlas.acquire(at))
+  goal = site.map(wanted => @atlas.acquire_site(wanted, @sides_to_avoid(wanted)))
   if @agents[worker].goal is some(old_goal) { @atlas.release(old_goal) }
   trip = @take_ticket()
   @agents[worker].begin_trip(trip, goal)
@@ -200,6 +213,7 @@ fn Planner.refresh(edit self, worker: Size) {
   proved require @schedule.is_whole()
   claim @schedule.is_whole() and @schedule.is_replan_of(old @schedule, @atlas.floor)
 
+  if @has_had_jobs { @choose_side(worker) }
   before = @schedule.lift(worker)
   start = before[0]
   promised = before[1..=@promised_steps(worker, before)]

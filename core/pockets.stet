@@ -42,7 +42,7 @@ fn Planner.pocket_around(edit self, cornered: Cell, goal: Cell) -> Pocket? {
 fn Planner.back_of_dead_end(self, at: Cell) -> Cell {
   if @exit_count(at) != 2 { return at }
   for next in at.neighbors() {
-    if not @atlas.floor.has(next) { continue }
+    if not @atlas.free.has(next) { continue }
     var trail: List<Cell> = [at, next]
     @atlas.terrain.follow(edit trail, steps_per_search)
     end = trail[trail.size - 1]
@@ -61,7 +61,7 @@ fn Planner.search_for_room(edit self, back: Cell) -> (List<Visit>, Visit)? {
     here = visits[index]
     workers += Int(@schedule.holder(0, here.cell) is not none)
     for next in here.cell.neighbors() {
-      if not @atlas.floor.has(next) or seen.has(next) { continue }
+      if not @atlas.free.has(next) or seen.has(next) { continue }
       seen.add(next)
       is_mouth = @exit_count(next) > 2 and not @is_in_open(here.cell)
       mouth: Size? = if is_mouth { visits.size } else { here.mouth }

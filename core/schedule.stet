@@ -117,22 +117,41 @@ pub fn Schedule.add(edit self, cell: Cell, floor: Bitboard) -> Size {
   @routes.push(standing_at(nowhere))
   @lifted_from.push(cell)
   if @routes.size.round_up(tags_per_step) > @column_size { @widen_columns() }
-  var unbooked = List<(Size, Route)>()
-  @cut_in(added, standing_at(cell), floor, edit unbooked)
+  _ = @force_in(added, standing_at(cell), floor)
+  added
+}
+
+// Has a worker stay wherever its next step takes it. Returns those who are stopped for that.
+pub fn Schedule.halt(edit self, worker: Size, floor: Bitboard) -> List<Size> {
+  proved require @is_whole()
+  claim @is_whole() and @is_replan_of(old self, floor)
+
+  @force_in(worker, stopped_before(@lift(worker), 2), floor)
+}
+
+// Books the one route that's missing, whose steps are free. Returns those who are stopped for it.
+fn Schedule.force_in(edit self, forcer: Size, cells: Route, floor: Bitboard) -> List<Size> {
+  proved require @is_waiting_for([], forcer)
+  claim @is_whole() and @is_replan_of(old self, floor)
+  claim @routes.get(forcer) == cells
+
+  var unbooked = List<(Size, Route)>(), stopped = List<Size>()
+  @cut_in(forcer, cells, floor, edit unbooked)
 
   // The latest cut is always on top, so the steps that a route keeps are still free when it's
   // popped. Any conflict is someone walking into the cell where it stops.
   while unbooked.pop() is some((worker, kept)) {
-    invariant @routes.size == added + 1 and @is_on(floor)
+    invariant @is_replan_of(old self, floor)
 
     // So once the list is empty, everyone has a route again.
     invariant @is_waiting_for(unbooked, none)
 
     @cut_in(worker, kept, floor, edit unbooked)
+    stopped.push(worker)
   }
 
-  if @routes[added] != standing_at(cell) { panic("a route was cut too late") }
-  added
+  if @routes[forcer] != cells { panic("a route was cut too late") }
+  stopped
 }
 
 // Books a route, and lifts those in its way. They're listed as far as they're clear of it.

@@ -144,7 +144,7 @@ inline fn Planner.record_step(edit self, worker: Size, patience: Patience) -> Ne
   (from, to) = (@position(worker), @schedule.routes[worker][1])
   if @agents[worker].errand is not none { @follow_errand(worker, from, to) }
   goal = try @agents[worker].goal
-  if to == goal.cell {
+  if to == goal.cell and @jobs[worker] is none {
     @set_goal(worker, none)
     return :arrived
   }

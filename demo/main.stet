@@ -45,6 +45,7 @@ fn main() {
       match event {
         :arrived(worker) => Console.print("tick {tick}: {name_of(worker)} has arrived")
         :stuck(worker) => Console.print("tick {tick}: {name_of(worker)} is stuck")
+        :started(_) | :finished(_) => {}
       }
     }
 

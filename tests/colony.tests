@@ -133,6 +133,7 @@ pub fn Game.tick(edit self) -> List<Worker> {
     match event {
       :arrived(worker) => arrived.push(worker)
       :stuck(_) => @stuck_reports += 1
+      :started(_) | :finished(_) => panic("nobody has a job")
     }
   }
 

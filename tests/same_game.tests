@@ -112,6 +112,7 @@ fn Twins.tick(edit self) {
   expect @slow.tick() == events.map(event => match event {
     :arrived(worker) => plain.Event.arrived(plain_worker(worker))
     :stuck(worker) => plain.Event.stuck(plain_worker(worker))
+    :started(_) | :finished(_) => panic("nobody has a job")
   })
 
   expect @fast.last_work.cells == @slow.last_work.cells

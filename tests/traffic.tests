@@ -131,6 +131,7 @@ fn Traffic.tick(edit self) -> List<Size> {
     match event {
       :arrived(worker) => arrived.push(worker.id)
       :stuck(_) => @stuck_reports += 1
+      :started(_) | :finished(_) => panic("nobody has a job")
     }
   }
 

@@ -1,0 +1,100 @@
+// Starts and ends jobs. While a worker is working, its cell is out of the free floor, so no search
+// runs into it and nobody pushes it.
+part of planner
+
+pub fn Planner.assign(edit self, worker: Size, site: Site, ticks: Length?) {
+  if @jobs[worker] is some(job) and job.site == site and job.ticks == ticks { return }
+  @end_job(worker)
+  @begin_trip(worker, site)
+  @jobs[worker] = Assignment { site, ticks, ticks_left: ticks }
+  @has_had_jobs = true
+}
+
+// Ends any job that a worker has, and with it any trip there.
+pub fn Planner.end_job(edit self, worker: Size) {
+  job = @jobs[worker].take() else return
+  if job.stage is :working { @atlas.set_worked(@position(worker), false) }
+  @set_goal(worker, none)
+}
+
+// Comes between a tick's planning and its steps. A job may only cut routes short in a tick that's
+// allowed some planning.
+pub fn Planner.start_jobs(edit self, may_cut: Bool) {
+  proved require @is_safe()
+  claim @is_safe() and @schedule.is_replan_of(old @schedule, @atlas.floor)
+  claim if not may_cut { @schedule.routes == old @schedule.routes }
+
+  if not @has_had_jobs { return }
+  for worker in 0..@jobs.size {
+    invariant @is_safe() and @schedule.is_replan_of(old @schedule, @atlas.floor)
+    invariant if not may_cut { @schedule.routes == old @schedule.routes }
+
+    if not @is_ready_to_start(worker) { continue }
+    place = @schedule.routes[worker][1]
+    if @schedule.routes[worker][1..].any(at => at != place) {
+      if not may_cut { continue }
+      for stopped in @schedule.halt(worker, @atlas.floor) { @agents[stopped].due = @now }
+    }
+
+    @set_goal(worker, none)
+    @atlas.set_worked(place, true)
+    if edit @jobs[worker] is some(job) { job.stage = :starting }
+  }
+}
+
+// One that's making way for another doesn't stop as it passes over its place.
+fn Planner.is_ready_to_start(self, worker: Size) -> Bool {
+  @jobs[worker] is some(job)
+    and job.stage is :on_the_way
+    and job.site.has(@schedule.routes[worker][1])
+    and @agents[worker].errand is none
+    and @agents[worker].held_for is none
+}
+
+// Counts a tick of each job, and returns those that start or finish in it.
+pub fn Planner.work(edit self) -> List<(Size, News)> {
+  var news = List<(Size, News)>()
+  if not @has_had_jobs { return news }
+  for worker in 0..@jobs.size {
+    if @work_at(worker) is some(event) { news.push((worker, event)) }
+  }
+
+  news
+}
+
+fn Planner.work_at(edit self, worker: Size) -> News? {
+  job = try @jobs[worker]
+  match job.stage {
+    :on_the_way => none
+    :starting => {
+      @jobs[worker] = Assignment { ..job, stage: :working }
+      :started
+    }
+    :working => {
+      if @schedule.routes[worker][1] != @position(worker) { panic("a worker is leaving its job") }
+      rest = job.after_tick() else {
+        @end_job(worker)
+        return :finished
+      }
+
+      @jobs[worker] = rest
+      none
+    }
+  }
+}
+
+// If every place is taken, a worker sets off for the nearest all the same.
+fn Planner.sides_to_avoid(self, site: Site) -> List<Cell> {
+  if not site.places().any(at => @atlas.free.has(at)) { return [] }
+  site.places().filter(at => @atlas.is_worked(at))
+}
+
+// Once a route could reach it, a worker makes for the side that its field leads to.
+fn Planner.choose_side(edit self, worker: Size) {
+  if @jobs[worker]?.site.is_beside != true { return }
+  var at = @position(worker)
+  if edit @agents[worker].goal is some(goal) {
+    for _ in 0..horizon { at = @atlas.field_to(goal).next_step(at) else break }
+    if @atlas.site_of(goal).has(at) { goal.cell = at }
+  }
+}
