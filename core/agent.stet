@@ -32,6 +32,8 @@ pub data Agent {
   errand: Errand? = none,
   // The tick from which its route should be refreshed.
   due: Int = 0,
+  // The tick from which it should look for jobs in its way.
+  next_look: Int = 0,
   rank: Rank? = none,
   queue: Queue? = none,
   latest_wait: Wait? = none,
@@ -49,6 +51,12 @@ pub data Agent {
 pub fn Agent.begin_trip(edit self, trip: Size, goal: Goal?) {
   rank = if @errand is none { none } else { @rank }
   self = Agent { trip, goal, held_for: @held_for, errand: @errand, rank }
+}
+
+// Has the worker go on with its trip by another field, and returns the one that it had.
+pub fn Agent.change_field(edit self, goal: Goal) -> Goal {
+  (@edition, @due) = (0, 0)
+  replace(edit @goal, goal) else panic("it's on a trip")
 }
 
 pub fn Agent.active_goal(self) -> Goal? {

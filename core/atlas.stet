@@ -23,6 +23,8 @@ pub type Atlas {
   pub readonly floor: Bitboard,
   // The floor where nobody is working. Routes are found on this, and the terrain is its shape.
   pub readonly free: Bitboard,
+  // How many times that has changed.
+  pub readonly free_edition: Size = 0,
   pub readonly terrain: Terrain,
   survey: Survey,
   patterns: Patterns = Patterns(),
@@ -131,6 +133,7 @@ pub inline fn Atlas.is_worked(self, cell: Cell) -> Bool { not @free.has(cell) an
 fn Atlas.set_free(edit self, cell: Cell, is_free: Bool) {
   if is_free { @free.add(cell) } else { @free.remove(cell) }
   @terrain.update_around(@free, cell)
+  @free_edition += 1
 }
 
 // Runs a search on the free floor, as it would be without some of its cells.

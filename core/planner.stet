@@ -1,5 +1,5 @@
 // Decides whose route is refreshed in each tick, and what it becomes.
-part clearing, corridors, dead_ends, pockets, pushing, queuing, stepping, working
+part clearing, corridors, dead_ends, detours, pockets, pushing, queuing, stepping, working
 
 import random
 import ./agent { Agent, Errand, Queue, Wait }
@@ -7,6 +7,7 @@ import ./assignment { Assignment, Length }
 import ./atlas { Atlas, Goal }
 import ./cell { Cell, Side }
 import ./draft { Draft }
+import ./holdup { Holdup, Scout }
 import ./patterns { modulus }
 import ./progress { Patience }
 import ./rank { Rank }
@@ -16,6 +17,7 @@ import ./schedule { Conflict, Schedule }
 import ./signals { Corridor, Signals }
 import ./site { Site }
 import ./terrain { Scenery }
+import ./way { Way, bypass }
 
 // A route is extended long before it runs out, so that others see where the worker is going.
 const refresh_period = 8
@@ -50,6 +52,8 @@ pub type Planner {
   pub readonly jobs: List<Assignment?> = [],
   // Until this is so, a game spends no time on jobs.
   has_had_jobs: Bool = false,
+  // These are by trip.
+  holdups: Map<Size, Holdup> = Map(),
   draft: Draft,
   signals: Signals = Signals(),
   // The clearings by their waiters' trips, and that trip for each of their cells.
@@ -141,6 +145,7 @@ pub fn Planner.set_goal(edit self, worker: Size, cell: Cell?) {
 
 fn Planner.begin_trip(edit self, worker: Size, site: Site?) {
   @end_clearing(@agents[worker].trip)
+  @end_holdup(@agents[worker].trip)
   if @agents[worker].held_for is none { @end_errand(worker) }
   @set_queue(worker, none)
   goal = site.map(wanted => @atlas.acquire_site(wanted, @sides_to_avoid(wanted)))
@@ -176,6 +181,7 @@ pub fn Planner.plan(edit self, allowance: Work) -> Work {
     if @searches_left == 0 { break }
     worker = if @next_in_turn < @agents.size { @next_in_turn } else { @next_in_turn % @agents.size }
     has_whole_allowance = @searches_left == allowance.searches
+    if @has_had_jobs { @mind_jobs(worker) }
     if @needs_route(worker) { @refresh(worker) }
 
     // One that was cut off by the end of the allowance has the first turn in the next tick.

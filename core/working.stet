@@ -25,6 +25,7 @@ pub fn Planner.start_jobs(edit self, may_cut: Bool) {
   claim if not may_cut { @schedule.routes == old @schedule.routes }
 
   if not @has_had_jobs { return }
+  @follow_ways()
   for worker in 0..@jobs.size {
     invariant @is_safe() and @schedule.is_replan_of(old @schedule, @atlas.floor)
     invariant if not may_cut { @schedule.routes == old @schedule.routes }
@@ -33,12 +34,26 @@ pub fn Planner.start_jobs(edit self, may_cut: Bool) {
     place = @schedule.routes[worker][1]
     if @schedule.routes[worker][1..].any(at => at != place) {
       if not may_cut { continue }
-      for stopped in @schedule.halt(worker, @atlas.floor) { @agents[stopped].due = @now }
+      for stopped in @schedule.halt(worker, @atlas.floor) {
+        (@agents[stopped].due, @agents[stopped].next_look) = (@now, @now)
+      }
     }
 
     @set_goal(worker, none)
     @atlas.set_worked(place, true)
+    for _, edit holdup in @holdups {
+      if edit holdup.way is some(way) { way.skirt(place, @atlas.free) }
+    }
+
     if edit @jobs[worker] is some(job) { job.stage = :starting }
+  }
+}
+
+fn Planner.follow_ways(edit self) {
+  for worker, agent in @agents {
+    edit holdup = @holdups.get(agent.trip) else continue
+    (from, to) = (@schedule.routes[worker][0], @schedule.routes[worker][1])
+    if from != to and edit holdup.way is some(way) { way.follow(to) }
   }
 }
 
