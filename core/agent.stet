@@ -45,6 +45,8 @@ pub data Agent {
   clears_from: Int? = none,
   // The earlier trip for which its own is on hold. Until that's over, it's moved like an idle one.
   held_for: Size? = none,
+  // Whether it's waiting for a job to end, or to start its own. It's then moved like an idle one.
+  is_waiting: Bool = false,
 }
 
 // A hold outlasts a trip, and so does the walk out, or each new trip would turn the worker back.
@@ -55,15 +57,17 @@ pub fn Agent.begin_trip(edit self, trip: Size, goal: Goal?) {
 
 // Has the worker go on with its trip by another field, and returns the one that it had.
 pub fn Agent.change_field(edit self, goal: Goal) -> Goal {
-  (@edition, @due) = (0, 0)
+  (@edition, @due, @next_look) = (0, 0, 0)
   replace(edit @goal, goal) else panic("it's on a trip")
 }
 
 pub fn Agent.active_goal(self) -> Goal? {
-  if @held_for is none { @goal } else { none }
+  if @held_for is none and not @is_waiting { @goal } else { none }
 }
 
-pub fn Agent.may_clear(self, now: Int) -> Bool { @clears_from is some(tick) and tick <= now }
+pub fn Agent.may_clear(self, now: Int) -> Bool {
+  @clears_from is some(tick) and tick <= now and not @is_waiting
+}
 
 // Where it's trying to get to now.
 pub fn Agent.target(self) -> Goal? { @errand?.refuge else @active_goal() }

@@ -17,22 +17,41 @@ type Hindrance = brief | lasting
 fn Planner.mind_jobs(edit self, worker: Size) {
   goal = @agents[worker].goal else return
   trip = @agents[worker].trip
-  has_news = @holdups.get(trip) is some(known) and @has_scouted(worker, known)
+  has_news = @holdups.get(trip) is some(known) and (@has_scouted(worker, known) or @is_woken(known))
   if @agents[worker].next_look > @now and not has_news { return }
 
   // At an even pace, every look could fall between one job and the next.
   @agents[worker].next_look = @now + refresh_period - @rng.below(refresh_period / 2)
-  var hindrance = @hindrance(worker, goal)
   var holdup = @holdups.swap_remove(trip) else {
-    if hindrance is none and @atlas.avoided_by(goal).is_empty() { return }
-    Holdup { shunned: @atlas.avoided_by(goal) }
+    if @atlas.avoided_by(goal).is_empty() and @hindrance(worker, goal) is none { return }
+    Holdup { site: @atlas.site_of(goal), shunned: @atlas.avoided_by(goal) }
   }
 
-  @update_way(worker, goal, edit holdup)
-  if @is_worth_scouting(worker, goal, holdup, hindrance) { @begin_scouting(goal, edit holdup) }
-  if @has_scouted(worker, holdup) { @hear_scout(worker, goal, edit holdup) }
+  @reconsider(worker, goal, edit holdup)
   if holdup.scout is some(scout) { @atlas.request(scout.goal, @position(worker)) }
+  holdup.watched = @jobs_to_watch(holdup)
+  @set_waiting(worker, @should_wait(worker, holdup))
   @holdups[trip] = holdup
+}
+
+fn Planner.reconsider(edit self, worker: Size, goal: Goal, edit holdup: Holdup) {
+  was_at_places = holdup.is_place_taken()
+  @update_way(worker, goal, edit holdup)
+  if @has_scouted(worker, holdup) and @hear_scout(worker, goal, edit holdup) { return }
+  if @is_woken(holdup) {
+    (holdup.next_scouting, holdup.is_choosing) = (@now, was_at_places)
+  }
+
+  // Nothing else keeps a waiting worker's field up to date.
+  @atlas.request(goal, @position(worker))
+  hindrance = @hindrance(worker, goal)
+  if hindrance is not none or holdup.has_no_way_round { holdup.take_right_of_way() }
+  if @is_worth_scouting(worker, goal, holdup, hindrance) { @begin_scouting(worker, edit holdup) }
+  if holdup.scout is none { holdup.is_choosing = false }
+}
+
+fn Planner.is_woken(self, holdup: Holdup) -> Bool {
+  not holdup.watched.all(at => @atlas.is_worked(at))
 }
 
 fn Planner.end_holdup(edit self, trip: Size) {
@@ -63,7 +82,7 @@ fn Planner.hindrance(edit self, worker: Size, goal: Goal) -> Hindrance? {
     if not is_in_sight or not @may_follow(steps) { break }
   }
 
-  found
+  if @atlas.free.has(at) and @must_defer(worker, at) { :lasting } else { found }
 }
 
 fn Planner.can_skirt(self, goal: Goal, from: Cell, worked: Cell) -> Bool {
@@ -130,17 +149,12 @@ fn Planner.update_way(edit self, worker: Size, goal: Goal, edit holdup: Holdup) 
     holdup.way = @trace_way(goal, at)
   }
 
-  if holdup.awaited != @obstacle(holdup) { holdup.awaited = none }
+  holdup.set_obstacle(if holdup.way is some(way) { @obstacle_on(worker, way) } else { none })
 }
 
 fn Planner.is_usable(self, way: Way) -> Bool {
   (way.beyond == 0 or way.cells.size > steps_per_search / 2)
     and way.cells.all(at => @atlas.floor.has(at))
-}
-
-// Returns the first cell on a worker's way that it can't have.
-fn Planner.obstacle(self, holdup: Holdup) -> Cell? {
-  (try holdup.way).cells.last_where(at => @atlas.is_worked(at))
 }
 
 fn Planner.is_worth_scouting(
@@ -151,10 +165,9 @@ fn Planner.is_worth_scouting(
   hindrance: Hindrance?,
 ) -> Bool {
   if holdup.scout is not none or holdup.next_scouting > @now { return false }
-  if holdup.awaited is not none { return holdup.scouted_edition != @atlas.free_edition }
-  hindrance == :lasting
-    or holdup.shunned.any(at => @atlas.free.has(at))
-    or @is_leaving_field(worker, goal)
+  if holdup.is_only_place_taken() { return @is_leaving_field(worker, goal) }
+  if holdup.has_no_way_round { return holdup.scouted_edition != @atlas.free_edition }
+  hindrance == :lasting or @has_shunned_in_vain(holdup) or @is_leaving_field(worker, goal)
 }
 
 // A field has no distances where it kept off a job, though that may since have ended.
@@ -164,56 +177,64 @@ fn Planner.is_leaving_field(self, worker: Size, goal: Goal) -> Bool {
     and not @schedule.routes[worker].all(at => @atlas.field_to(goal).covers(at))
 }
 
-fn Planner.begin_scouting(edit self, goal: Goal, edit holdup: Holdup) {
-  holdup.scout = Scout { goal: @acquire_round_jobs(@atlas.site_of(goal)), is_first_try: true }
-  holdup.scouted_edition = @atlas.free_edition
+fn Planner.begin_scouting(edit self, worker: Size, edit holdup: Holdup) {
+  barred = @barred_places(worker, holdup.site)
+  goal = @atlas.acquire_site(holdup.site, @worked_cells() + barred)
+  holdup.scout = Scout { goal, is_first_try: true }
+  holdup.scouted_edition = if barred.is_empty() { @atlas.free_edition } else { none }
 }
 
-// Acquires a field that keeps off the jobs that have at least some ticks left.
-fn Planner.acquire_round_jobs(edit self, site: Site, least_ticks: Int = 1) -> Goal {
-  var avoided = List<Cell>()
-  if not @has_had_jobs { return @atlas.acquire_site(site) }
+fn Planner.barred_places(self, worker: Size, site: Site) -> List<Cell> {
+  site.places().filter(at => @atlas.free.has(at) and @must_defer(worker, at))
+}
+
+// Returns the cells of the jobs that have more than some ticks left.
+fn Planner.worked_cells(self, ticks: Int = 0) -> List<Cell> {
+  var cells = List<Cell>()
+  if not @has_had_jobs { return cells }
   for worker, job in @jobs {
-    if job?.stage == :working and (job?.ticks_left else for_good) >= least_ticks {
-      avoided.push(@position(worker))
+    if job?.stage == :working and (job?.ticks_left else for_good) > ticks {
+      cells.push(@position(worker))
     }
   }
 
-  @atlas.acquire_site(site, avoided)
+  cells
 }
 
 fn Planner.has_scouted(self, worker: Size, holdup: Holdup) -> Bool {
   holdup.scout is some(scout) and @atlas.is_measured(scout.goal, @position(worker))
 }
 
-// With no way round every job, a worker tries for one that will be free sooner than its own.
-fn Planner.hear_scout(edit self, worker: Size, goal: Goal, edit holdup: Holdup) {
+// Returns whether the worker changes course. With no way round every job, it makes a second try,
+// for one that will be free well before its own.
+fn Planner.hear_scout(edit self, worker: Size, goal: Goal, edit holdup: Holdup) -> Bool {
   scout = holdup.scout.take() else panic("it has scouted")
-  (at, site) = (@position(worker), @atlas.site_of(goal))
+  at = @position(worker)
   own = if @atlas.field_to(goal).covers(at) { holdup.way } else { none }
-  if @trace_way(scout.goal, at) is some(found) and @is_no_worse(found, own else found) {
-    return @change_course(worker, scout.goal, found, edit holdup)
+  found = @trace_way(scout.goal, at)
+  is_last_resort = own is none and not scout.is_first_try
+  if is_last_resort or (found is some(way) and @is_no_worse(way, own else way)) {
+    is_turn = holdup.obstacle is not none or @has_shunned_in_vain(holdup)
+    holdup.shunned.retain(cell => @atlas.is_worked(cell))
+    holdup.change_way(found, is_turn, had_no_way: not scout.is_first_try)
+    @atlas.release(@agents[worker].change_field(scout.goal))
+    return true
   }
 
   @atlas.release(scout.goal)
-  wait = own.map(way => @wait_on(way))
-  if scout.is_first_try and wait != 0 {
-    second = if wait is some(ticks) {
-      @acquire_round_jobs(site, ticks)
-    } else {
-      @atlas.acquire_site(site)
-    }
-
+  sooner = own.map(way => @wait_on(way) - horizon)
+  if scout.is_first_try and (sooner else for_good) > 0 {
+    avoided = sooner.map(ticks => @worked_cells(ticks) + @barred_places(worker, holdup.site))
+    second = @atlas.acquire_site(holdup.site, avoided else [])
     holdup.scout = Scout { goal: second, is_first_try: false }
   } else {
-    holdup.awaited = @obstacle(holdup)
+    holdup.has_no_way_round = holdup.obstacle is not none
     holdup.next_scouting = @now + scouting_period
   }
+
+  false
 }
 
-fn Planner.change_course(edit self, worker: Size, goal: Goal, take way: Way, edit holdup: Holdup) {
-  holdup.shunned.retain(at => @atlas.is_worked(at))
-  if @obstacle(holdup) is some(at) { holdup.shunned = [at] }
-  (holdup.way, holdup.awaited) = (way, none)
-  @atlas.release(@agents[worker].change_field(goal))
+fn Planner.has_shunned_in_vain(self, holdup: Holdup) -> Bool {
+  holdup.shunned.any(at => @atlas.free.has(at))
 }

@@ -1,19 +1,71 @@
 // What's kept for a trip once a job has got in its way.
 import ./atlas { Goal }
 import ./cell { Cell }
+import ./route { horizon }
+import ./site { Site }
 import ./way { Way }
+
+// Jobs that come and go could lead a worker to and fro for good. So once they have changed its
+// course this often, it has right of way all the way to its goal.
+const most_turns = 3
 
 // A field that's being measured, in case it has a better way. The first try keeps off every job.
 pub data Scout { goal: Goal, is_first_try: Bool }
 
+// The first cell on a worker's way that it can't have. If nobody is working there, it's the place
+// for the worker's own job, where an earlier trip has right of way.
+pub data Obstacle { cell: Cell, is_worked: Bool }
+
 pub data Holdup {
+  site: Site,
   // It may go through jobs, but not through walls.
   way: Way? = none,
+  obstacle: Obstacle? = none,
+  has_no_way_round: Bool = false,
   scout: Scout? = none,
   next_scouting: Int = 0,
+  // While the free floor is at this edition, another scout would find nothing new.
+  scouted_edition: Size? = none,
   // The jobs that the worker has turned away from, whose ends may bring it back.
   shunned: List<Cell>,
-  // The cell on its way that it has found no way round, and the free floor's edition at the time.
-  awaited: Cell? = none,
-  scouted_edition: Size = 0,
+  // The jobs whose ends it has to notice at once.
+  watched: List<Cell> = [],
+  // Whether one of those has left a place free, and it has yet to settle on one.
+  is_choosing: Bool = false,
+  turns: Size = 0,
+  // It has right of way up to where its way has this many steps left.
+  right_of_way: Size? = none,
+}
+
+pub fn Holdup.set_obstacle(edit self, obstacle: Obstacle?) {
+  if obstacle?.cell != @obstacle?.cell { @has_no_way_round = false }
+  @obstacle = obstacle
+  if @is_only_place_taken() { @has_no_way_round = true }
+}
+
+pub fn Holdup.is_place_taken(self) -> Bool { @obstacle is some(found) and @site.has(found.cell) }
+
+pub fn Holdup.is_only_place_taken(self) -> Bool { @is_place_taken() and not @site.is_beside }
+
+// The right goes on past the obstacle, or its worker could take a step and block the way again.
+pub fn Holdup.take_right_of_way(edit self) {
+  if @way is some(way) and @obstacle is some(obstacle) {
+    end = max(way.steps_left_at(obstacle.cell) - horizon, 0)
+    @right_of_way = min(end, @right_of_way else end)
+  }
+}
+
+pub fn Holdup.follow(edit self, to: Cell) {
+  edit way = @way else return
+  way.follow(to)
+  if @right_of_way is some(end) and way.length() < end { @right_of_way = none }
+}
+
+// One that has had no way at all has waited long enough.
+pub fn Holdup.change_way(edit self, take way: Way?, is_turn: Bool, had_no_way: Bool) {
+  @turns = if had_no_way or @has_no_way_round { most_turns } else { @turns + Int(is_turn) }
+  @right_of_way = if @turns >= most_turns { 0 } else { none }
+  if @obstacle is some(found) and found.is_worked { @shunned = [found.cell] }
+  @way = way
+  @set_obstacle(none)
 }

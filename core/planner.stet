@@ -1,5 +1,14 @@
 // Decides whose route is refreshed in each tick, and what it becomes.
-part clearing, corridors, dead_ends, detours, pockets, pushing, queuing, stepping, working
+part clearing
+part corridors
+part dead_ends
+part detours
+part pockets
+part pushing
+part queuing
+part right_of_way
+part stepping
+part working
 
 import random
 import ./agent { Agent, Errand, Queue, Wait }
@@ -7,7 +16,7 @@ import ./assignment { Assignment, Length }
 import ./atlas { Atlas, Goal }
 import ./cell { Cell, Side }
 import ./draft { Draft }
-import ./holdup { Holdup, Scout }
+import ./holdup { Holdup, Obstacle, Scout }
 import ./patterns { modulus }
 import ./progress { Patience }
 import ./rank { Rank }

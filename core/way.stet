@@ -17,6 +17,10 @@ pub fn Way.new(take cells: List<Cell>, beyond: Size) -> Way {
 
 pub fn Way.length(self) -> Size { @cells.size - 1 + @beyond }
 
+pub fn Way.steps_left_at(self, cell: Cell) -> Size {
+  @beyond + (@cells.find(cell) else panic("the cell is on the way"))
+}
+
 // A worker that leaves its way lengthens it, so that it always leads on from where the worker is.
 pub fn Way.follow(edit self, to: Cell) {
   if @cells.size > 1 and @cells[@cells.size - 2] == to { return @cells.truncate(@cells.size - 1) }

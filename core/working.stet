@@ -53,7 +53,7 @@ fn Planner.follow_ways(edit self) {
   for worker, agent in @agents {
     edit holdup = @holdups.get(agent.trip) else continue
     (from, to) = (@schedule.routes[worker][0], @schedule.routes[worker][1])
-    if from != to and edit holdup.way is some(way) { way.follow(to) }
+    if from != to { holdup.follow(to) }
   }
 }
 
@@ -64,6 +64,7 @@ fn Planner.is_ready_to_start(self, worker: Size) -> Bool {
     and job.site.has(@schedule.routes[worker][1])
     and @agents[worker].errand is none
     and @agents[worker].held_for is none
+    and not @must_defer(worker, @schedule.routes[worker][1])
 }
 
 // Counts a tick of each job, and returns those that start or finish in it.

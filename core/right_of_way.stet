@@ -1,0 +1,65 @@
+// Keeps one job after another from blocking anyone for good. A worker that jobs have held up gets
+// right of way, and those on later trips don't start a job that would cut its way.
+//
+// Like clearings, this goes by the order of trips, so no two workers ever wait for each other.
+part of planner
+
+// Whether a worker has a job, and an earlier trip has right of way over a place for it.
+fn Planner.must_defer(self, worker: Size, place: Cell) -> Bool {
+  job = @jobs[worker] else return false
+  own = @agents[worker].trip
+  job.site.has(place)
+    and @holdups.any((trip, holdup) => trip < own and @bars(holdup, place, job.ticks else for_good))
+}
+
+// A job is let be if it can be skirted, or will be over before the way is free.
+fn Planner.bars(self, holdup: Holdup, place: Cell, ticks: Int) -> Bool {
+  end = holdup.right_of_way else return false
+  way = holdup.way else return false
+  if holdup.is_choosing and holdup.site.has(place) { return true }
+  index = way.cells.find(place) else return false
+  if index + way.beyond < end or way.bypass_at(index, @atlas.free) is not none { return false }
+
+  // One that's deferring itself only keeps its turn at its place.
+  if index > 0 and holdup.obstacle?.is_worked == false { return false }
+  wait = @wait_on(way)
+  wait < for_good and wait <= ticks
+}
+
+fn Planner.obstacle_on(self, worker: Size, way: Way) -> Obstacle? {
+  if way.cells.last_where(at => @atlas.is_worked(at)) is some(cell) {
+    return Obstacle { cell, is_worked: true }
+  }
+
+  place = way.cells[0]
+  if @must_defer(worker, place) { Obstacle { cell: place, is_worked: false } } else { none }
+}
+
+fn Planner.jobs_to_watch(self, holdup: Holdup) -> List<Cell> {
+  obstacle = holdup.obstacle else return []
+  cells: List<Cell> = if holdup.is_place_taken() { holdup.site.places() } else { [obstacle.cell] }
+  cells.filter(at => @atlas.is_worked(at))
+}
+
+// A worker with no way round walks up to its obstacle, or to the last room before that.
+fn Planner.should_wait(self, worker: Size, holdup: Holdup) -> Bool {
+  if not holdup.has_no_way_round { return false }
+  agent = @agents[worker]
+  if agent.is_waiting or agent.progress.ticks_without_headway >= refresh_period { return true }
+  way = holdup.way else return false
+  approach =
+    way.cells[(way.cells.find_where(at => at == holdup.obstacle?.cell) else return false)..]
+  spot = approach[1..].find_where(at => @is_in_open(at)) else 0
+  approach.size - 2 - spot <= refresh_period
+}
+
+fn Planner.set_waiting(edit self, worker: Size, is_waiting: Bool) {
+  if @agents[worker].is_waiting == is_waiting { return }
+  if is_waiting {
+    @end_clearing(@agents[worker].trip)
+  } else if @agents[worker].held_for is none {
+    @end_errand(worker)
+  }
+
+  (@agents[worker].is_waiting, @agents[worker].due) = (is_waiting, @now)
+}
