@@ -35,6 +35,9 @@ fn Planner.mind_jobs(edit self, worker: Size) {
 }
 
 fn Planner.reconsider(edit self, worker: Size, goal: Goal, edit holdup: Holdup) {
+  // If one that has deferred kept its rank, it could drive the other back over its place.
+  if holdup.is_deferring() and @agents[worker].errand is none { @agents[worker].rank = none }
+
   was_at_places = holdup.is_place_taken()
   @update_way(worker, goal, edit holdup)
   if @has_scouted(worker, holdup) and @hear_scout(worker, goal, edit holdup) { return }

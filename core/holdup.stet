@@ -43,6 +43,8 @@ pub fn Holdup.set_obstacle(edit self, obstacle: Obstacle?) {
   if @is_only_place_taken() { @has_no_way_round = true }
 }
 
+pub fn Holdup.is_deferring(self) -> Bool { @obstacle?.is_worked == false }
+
 pub fn Holdup.is_place_taken(self) -> Bool { @obstacle is some(found) and @site.has(found.cell) }
 
 pub fn Holdup.is_only_place_taken(self) -> Bool { @is_place_taken() and not @site.is_beside }

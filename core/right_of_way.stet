@@ -21,7 +21,7 @@ fn Planner.bars(self, holdup: Holdup, place: Cell, ticks: Int) -> Bool {
   if index + way.beyond < end or way.bypass_at(index, @atlas.free) is not none { return false }
 
   // One that's deferring itself only keeps its turn at its place.
-  if index > 0 and holdup.obstacle?.is_worked == false { return false }
+  if index > 0 and holdup.is_deferring() { return false }
   wait = @wait_on(way)
   wait < for_good and wait <= ticks
 }
