@@ -32,8 +32,9 @@ pub data Agent {
   errand: Errand? = none,
   // The tick from which its route should be refreshed.
   due: Int = 0,
-  // The tick from which it should look for jobs in its way.
+  // The ticks from which it should look for jobs in its way, and for jobs that shut it in.
   next_look: Int = 0,
+  next_look_around: Int = 0,
   rank: Rank? = none,
   queue: Queue? = none,
   latest_wait: Wait? = none,

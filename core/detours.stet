@@ -22,11 +22,14 @@ fn Planner.mind_jobs(edit self, worker: Size) {
 
   // At an even pace, every look could fall between one job and the next.
   @agents[worker].next_look = @now + refresh_period - @rng.below(refresh_period / 2)
+  room = @room_needed(worker)
   var holdup = @holdups.swap_remove(trip) else {
-    if @atlas.avoided_by(goal).is_empty() and @hindrance(worker, goal) is none { return }
+    is_clear = room.is_empty() and @hindrance(worker, goal) is none
+    if is_clear and @atlas.avoided_by(goal).is_empty() { return }
     Holdup { site: @atlas.site_of(goal), shunned: @atlas.avoided_by(goal) }
   }
 
+  if @is_floundering(worker) { holdup.room.extend(room) } else { holdup.room.clear() }
   @reconsider(worker, goal, edit holdup)
   if holdup.scout is some(scout) { @atlas.request(scout.goal, @position(worker)) }
   holdup.watched = @jobs_to_watch(holdup)

@@ -35,6 +35,8 @@ pub data Holdup {
   turns: Size = 0,
   // It has right of way up to where its way has this many steps left.
   right_of_way: Size? = none,
+  // Cells that it needs kept free, to get past the workers that jobs have shut in with it.
+  room: Set<Cell> = Set(),
 }
 
 pub fn Holdup.set_obstacle(edit self, obstacle: Obstacle?) {

@@ -6,6 +6,8 @@ part of planner
 // of a dead end, even if it's full.
 const ample_room = 32
 
+fn is_room_to_pass(spare: Int, workers: Int) -> Bool { spare > min(2 * (workers + 1), ample_room) }
+
 data Pocket {
   // Every cell short of the mouth, which is the junction where there's room to pass.
   cells: Set<Cell>,
@@ -68,7 +70,7 @@ fn Planner.search_for_room(edit self, back: Cell) -> (List<Visit>, Visit)? {
       visits.push(Visit { cell: next, steps: here.steps + 1, from: index, mouth })
     }
 
-    has_room = index - here.steps > min(2 * (workers + 1), ample_room)
+    has_room = is_room_to_pass(index - here.steps, workers)
     index += 1
     if has_room or index == visits.size { return (visits, here) }
     if index % steps_per_search == 0 and not @take_search() { return none }

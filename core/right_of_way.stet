@@ -14,6 +14,7 @@ fn Planner.must_defer(self, worker: Size, place: Cell) -> Bool {
 
 // A job is let be if it can be skirted, or will be over before the way is free.
 fn Planner.bars(self, holdup: Holdup, place: Cell, ticks: Int) -> Bool {
+  if holdup.room.has(place) { return true }
   end = holdup.right_of_way else return false
   way = holdup.way else return false
   if holdup.is_choosing and holdup.site.has(place) { return true }
@@ -24,6 +25,39 @@ fn Planner.bars(self, holdup: Holdup, place: Cell, ticks: Int) -> Bool {
   if index > 0 and holdup.is_deferring() { return false }
   wait = @wait_on(way)
   wait < for_good and wait <= ticks
+}
+
+fn Planner.is_floundering(self, worker: Size) -> Bool {
+  @agents[worker].progress.ticks_without_headway >= horizon
+    and @agents[worker].active_goal() is some(goal)
+    and @atlas.field_to(goal).covers(@position(worker))
+}
+
+// Jobs that aren't on a worker's way may still leave it too little room to get past others. If so,
+// this returns the cells that it's shut into, and those of the jobs around them that will end.
+fn Planner.room_needed(edit self, worker: Size) -> List<Cell> {
+  if @agents[worker].next_look_around > @now or not @is_floundering(worker) { return [] }
+  var cells: List<Cell> = [@position(worker)]
+  var seen = Set.of(cells), jobs = List<Cell>(), workers = 0, spare = 0, index = 0
+  while cells.get(index) is some(at) {
+    invariant Reach.spread.calls.size <= old @searches_left - @searches_left
+
+    index += 1
+    @agents[worker].next_look_around = @now + horizon + index
+    workers += Int(@schedule.reserved.has(0, at))
+    spare += Int(@exit_count(at) > 2)
+    if is_room_to_pass(spare, workers) or not @may_follow(index) { return [] }
+    for next in at.neighbors() {
+      if not @atlas.floor.has(next) or seen.has(next) { continue }
+      seen.add(next)
+      match @ticks_left_at(next) {
+        0 => cells.push(next)
+        left => if left < for_good { jobs.push(next) }
+      }
+    }
+  }
+
+  if jobs.is_empty() or workers == 1 { [] } else { cells + jobs }
 }
 
 fn Planner.obstacle_on(self, worker: Size, way: Way) -> Obstacle? {

@@ -134,3 +134,16 @@ test "a warehouse keeps working" {
   counts = crew.map(worker => shift.ends(worker).size)
   expect counts.sum() >= 800 and counts.all(count => count >= 5)
 }
+
+test "jobs behind a walker don't leave it without room to pass for good" {
+  var shift = Shift(12, 5, (x, y) => x >= 5 and y != 2)
+  for x in 5..each(6, 8) {
+    _ = shift.hire_for_good(Point(x, 2), [:work(on(x, 2, each(1, 20)))])
+  }
+
+  _ = shift.crowd.add(Point(11, 2))
+  shift.play_to(1)
+  expect shift.sees_by(:arrived(shift.hire(Point(9, 2), :walk(Point(11, 2)))), 400)
+  shift.play_to(500)
+  expect shift.longest_gap(a) <= 200
+}
