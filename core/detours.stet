@@ -29,7 +29,13 @@ fn Planner.mind_jobs(edit self, worker: Size) {
     Holdup { site: @atlas.site_of(goal), shunned: @atlas.avoided_by(goal) }
   }
 
-  if @is_floundering(worker) { holdup.room.extend(room) } else { holdup.room.clear() }
+  if @is_floundering(worker) {
+    holdup.room.extend(room)
+    @agents[worker].due = @now  // Its pushes mustn't keep an even pace either.
+  } else {
+    holdup.room.clear()
+  }
+
   @reconsider(worker, goal, edit holdup)
   if holdup.scout is some(scout) { @atlas.request(scout.goal, @position(worker)) }
   holdup.watched = @jobs_to_watch(holdup)
@@ -171,22 +177,24 @@ fn Planner.is_worth_scouting(
   hindrance: Hindrance?,
 ) -> Bool {
   if holdup.scout is not none or holdup.next_scouting > @now { return false }
-  if holdup.is_only_place_taken() { return @is_leaving_field(worker, goal) }
+  if holdup.is_only_place_taken() { return @is_field_outworn(worker, goal) }
   if holdup.has_no_way_round { return holdup.scouted_edition != @atlas.free_edition }
-  hindrance == :lasting or @has_shunned_in_vain(holdup) or @is_leaving_field(worker, goal)
+  hindrance == :lasting or @has_shunned_in_vain(holdup) or @is_field_outworn(worker, goal)
 }
 
-// A field has no distances where it kept off a job, though that may since have ended.
-fn Planner.is_leaving_field(self, worker: Size, goal: Goal) -> Bool {
-  not @atlas.avoided_by(goal).is_empty()
-    and @atlas.is_measured(goal, @position(worker))
-    and not @schedule.routes[worker].all(at => @atlas.field_to(goal).covers(at))
+// A field has no distances where it kept off a job, though that may since have ended. A route
+// may then leave the field, or a search take a short cut that the field says is a wrong turn.
+fn Planner.is_field_outworn(self, worker: Size, goal: Goal) -> Bool {
+  avoided = @atlas.avoided_by(goal)
+  if avoided.is_empty() or not @atlas.is_measured(goal, @position(worker)) { return false }
+  not @schedule.routes[worker].all(at => @atlas.field_to(goal).covers(at))
+    or (@is_floundering(worker) and avoided.any(at => @atlas.free.has(at)))
 }
 
 fn Planner.begin_scouting(edit self, worker: Size, edit holdup: Holdup) {
   barred = @barred_places(worker, holdup.site)
   goal = @atlas.acquire_site(holdup.site, @worked_cells() + barred)
-  holdup.scout = Scout { goal, is_first_try: true }
+  holdup.scout = Scout { goal, is_first_try: true, is_renewal: holdup.obstacle is none }
   holdup.scouted_edition = if barred.is_empty() { @atlas.free_edition } else { none }
 }
 
@@ -219,7 +227,10 @@ fn Planner.hear_scout(edit self, worker: Size, goal: Goal, edit holdup: Holdup) 
   own = if @atlas.field_to(goal).covers(at) { holdup.way } else { none }
   found = @trace_way(scout.goal, at)
   is_last_resort = own is none and not scout.is_first_try
-  if is_last_resort or (found is some(way) and @is_no_worse(way, own else way)) {
+  is_good = found is some(way)
+    and (@is_no_worse(way, own else way) or (scout.is_renewal and @wait_on(way) == 0))
+  if is_good or is_last_resort {
+    if scout.is_renewal { holdup.next_scouting = @now + scouting_period }
     is_turn = holdup.obstacle is not none or @has_shunned_in_vain(holdup)
     holdup.shunned.retain(cell => @atlas.is_worked(cell))
     holdup.change_way(found, is_turn, had_no_way: not scout.is_first_try)

@@ -10,7 +10,8 @@ import ./way { Way }
 const most_turns = 3
 
 // A field that's being measured, in case it has a better way. The first try keeps off every job.
-pub data Scout { goal: Goal, is_first_try: Bool }
+// If the worker's way was free when it began, it's only to bring the worker's field up to date.
+pub data Scout { goal: Goal, is_first_try: Bool, is_renewal: Bool = false }
 
 // The first cell on a worker's way that it can't have. If nobody is working there, it's the place
 // for the worker's own job, where an earlier trip has right of way.

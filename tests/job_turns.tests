@@ -70,13 +70,17 @@ test "four workers take a side each, and the fifth waits for one" {
   expect ends.size == 5 and shift.ticks_of(:started(fifth))[0] > ends[0]
 }
 
-test "a crew that outnumbers a rock's sides shares them evenly" {
+test "a crew that outnumbers a rock's sides gets them in turn" {
   var shift = lone_rock()
-  round: List<Order> = [:work(beside(4, 4, each(10, 100)))]
-  crew = List.filled_by(each(5, 8, 9), x => shift.hire_for_good(Point(x, 0), round))
+  ticks = each(10, 100)
+  crew = List.filled_by(each(5, 8, 9), x => {
+    shift.hire_for_good(Point(x, 0), [:work(beside(4, 4, ticks))])
+  })
+
+  // A worker may miss one round, if it leaves its side for another that an earlier one then takes.
   shift.play_to(1500)
-  counts = crew.map(worker => shift.ends(worker).size).sorted()
-  expect counts[crew.size - 1] <= counts[0] * 5 / 4 + 1
+  rounds = crew.size.ceil_div(4) + 1
+  expect crew.all(worker => shift.longest_gap(worker) <= rounds * (ticks + 12))
 }
 
 test "a miner with one job after another and a hauler share the face" {

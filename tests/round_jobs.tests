@@ -85,3 +85,11 @@ test "a walker that has no way takes the first door to come free" {
 
   expect shift.sees_by(:arrived(b), 200 + 40 + 84)
 }
+
+test "a walker gets round the shortest of jobs, at a corridor's mouth" {
+  var shift = Shift(19, 5, (x, y) => 5 <= x < 14 and y != 3 and (y != 0 or x < 9))
+  _ = shift.hire_for_good(Point(14, 1), [:work(on(14, 1, each(1, 3, 7)))])
+  _ = shift.hire_for_good(Point(10, 3), [:walk(Point(10, 3))])
+  shift.play_to(each(1..9))
+  expect shift.sees_by(:arrived(shift.hire(Point(14, 0), :walk(Point(10, 3)))), 80)
+}
