@@ -179,7 +179,7 @@ fn Planner.is_worth_scouting(
   if holdup.scout is not none or holdup.next_scouting > @now { return false }
   if holdup.is_only_place_taken() { return @is_field_outworn(worker, goal) }
   if holdup.has_no_way_round { return holdup.scouted_edition != @atlas.free_edition }
-  hindrance == :lasting or @has_shunned_in_vain(holdup) or @is_field_outworn(worker, goal)
+  hindrance == :lasting or @should_turn_back(holdup) or @is_field_outworn(worker, goal)
 }
 
 // A field has no distances where it kept off a job, though that may since have ended. A route
@@ -231,7 +231,7 @@ fn Planner.hear_scout(edit self, worker: Size, goal: Goal, edit holdup: Holdup) 
     and (@is_no_worse(way, own else way) or (scout.is_renewal and @wait_on(way) == 0))
   if is_good or is_last_resort {
     if scout.is_renewal { holdup.next_scouting = @now + scouting_period }
-    is_turn = holdup.obstacle is not none or @has_shunned_in_vain(holdup)
+    is_turn = holdup.obstacle is not none or @should_turn_back(holdup)
     holdup.shunned.retain(cell => @atlas.is_worked(cell))
     holdup.change_way(found, is_turn, had_no_way: not scout.is_first_try)
     @atlas.release(@agents[worker].change_field(scout.goal))
@@ -252,6 +252,9 @@ fn Planner.hear_scout(edit self, worker: Size, goal: Goal, edit holdup: Holdup) 
   false
 }
 
-fn Planner.has_shunned_in_vain(self, holdup: Holdup) -> Bool {
-  holdup.shunned.any(at => @atlas.free.has(at))
+// One that's nearly there doesn't turn back, since another may be counting on what it gave up.
+fn Planner.should_turn_back(self, holdup: Holdup) -> Bool {
+  holdup.way is some(way)
+    and way.length() > horizon
+    and holdup.shunned.any(at => @atlas.free.has(at))
 }

@@ -1,5 +1,6 @@
 // What's kept for a trip once a job has got in its way.
 import ./atlas { Goal }
+import ./bitboard { Bitboard }
 import ./cell { Cell }
 import ./route { horizon }
 import ./site { Site }
@@ -31,7 +32,7 @@ pub data Holdup {
   shunned: List<Cell>,
   // The jobs whose ends it has to notice at once.
   watched: List<Cell> = [],
-  // Whether one of those has left a place free, and it has yet to settle on one.
+  // Whether a place may have come free for it, and it has yet to settle on one.
   is_choosing: Bool = false,
   turns: Size = 0,
   // It has right of way up to where its way has this many steps left.
@@ -66,9 +67,13 @@ pub fn Holdup.follow(edit self, to: Cell) {
   if @right_of_way is some(end) and way.length() < end { @right_of_way = none }
 }
 
-// One that has had no way at all has waited long enough.
+// One that has had no way at all has waited long enough, and one that goes to a side near by keeps
+// its turn.
 pub fn Holdup.change_way(edit self, take way: Way?, is_turn: Bool, had_no_way: Bool) {
-  @turns = if had_no_way or @has_no_way_round { most_turns } else { @turns + Int(is_turn) }
+  is_next = had_no_way
+    or @has_no_way_round
+    or (@is_place_taken() and way is some(new) and new.length() <= horizon)
+  @turns = if is_next { most_turns } else { @turns + Int(is_turn) }
   @right_of_way = if @turns >= most_turns { 0 } else { none }
   if @obstacle is some(found) and found.is_worked { @shunned = [found.cell] }
   @way = way

@@ -12,12 +12,17 @@ fn Planner.must_defer(self, worker: Size, place: Cell) -> Bool {
     and @holdups.any((trip, holdup) => trip < own and @bars(holdup, place, job.ticks else for_good))
 }
 
+// Those who have been waiting for any side of a target have first choice of one that comes free.
+fn Planner.is_being_chosen(self, worker: Size, place: Cell) -> Bool {
+  own = @agents[worker].trip
+  @holdups.any((trip, holdup) => trip < own and holdup.is_choosing and holdup.site.has(place))
+}
+
 // A job is let be if it can be skirted, or will be over before the way is free.
 fn Planner.bars(self, holdup: Holdup, place: Cell, ticks: Int) -> Bool {
   if holdup.room.has(place) { return true }
   end = holdup.right_of_way else return false
   way = holdup.way else return false
-  if holdup.is_choosing and holdup.site.has(place) { return true }
   index = way.cells.find(place) else return false
   if index + way.beyond < end or way.bypass_at(index, @atlas.free) is not none { return false }
 

@@ -59,12 +59,14 @@ fn Planner.follow_ways(edit self) {
 
 // One that's making way for another doesn't stop as it passes over its place.
 fn Planner.is_ready_to_start(self, worker: Size) -> Bool {
+  place = @schedule.routes[worker][1]
   @jobs[worker] is some(job)
     and job.stage is :on_the_way
-    and job.site.has(@schedule.routes[worker][1])
+    and job.site.has(place)
     and @agents[worker].errand is none
     and @agents[worker].held_for is none
-    and not @must_defer(worker, @schedule.routes[worker][1])
+    and not @must_defer(worker, place)
+    and not @is_being_chosen(worker, place)
 }
 
 // Counts a tick of each job, and returns those that start or finish in it.
