@@ -10,6 +10,14 @@ import ./way { Way }
 // course this often, it has right of way all the way to its goal.
 const most_turns = 3
 
+// With no room to pass, a right of way would hold up jobs for good. So it lapses once its worker
+// has gone this many ticks without headway, for as long as it went unused. The patience doubles
+// each time, so that a worker that can get through has the time in the end.
+const first_patience = 4 * horizon
+
+// One that has to back out of a dead end gets more time.
+const ticks_per_lost_step = 4
+
 // A field that's being measured, in case it has a better way. The first try keeps off every job.
 // If the worker's way was free when it began, it's only to bring the worker's field up to date.
 pub data Scout { goal: Goal, is_first_try: Bool, is_renewal: Bool = false }
@@ -17,6 +25,9 @@ pub data Scout { goal: Goal, is_first_try: Bool, is_renewal: Bool = false }
 // The first cell on a worker's way that it can't have. If nobody is working there, it's the place
 // for the worker's own job, where an earlier trip has right of way.
 pub data Obstacle { cell: Cell, is_worked: Bool }
+
+// How long a worker has had right of way without making headway, and the most ground it has lost.
+pub data Unused { ticks: Size = 0, setback: Size = 0 }
 
 pub data Holdup {
   site: Site,
@@ -39,6 +50,9 @@ pub data Holdup {
   right_of_way: Size? = none,
   // Cells that it needs kept free, to get past the workers that jobs have shut in with it.
   room: Set<Cell> = Set(),
+  unused: Unused = Unused {},
+  patience: Size = first_patience,
+  lapsed_until: Int = 0,
 }
 
 pub fn Holdup.set_obstacle(edit self, obstacle: Obstacle?) {
@@ -65,6 +79,15 @@ pub fn Holdup.follow(edit self, to: Cell) {
   edit way = @way else return
   way.follow(to)
   if @right_of_way is some(end) and way.length() < end { @right_of_way = none }
+}
+
+pub fn Holdup.count_unused_tick(edit self, now: Int, setback: Size) {
+  if now < @lapsed_until or (@right_of_way is none and @room.is_empty()) { return }
+  @unused.ticks += 1
+  @unused.setback = max(@unused.setback, setback)
+  if @unused.ticks < @patience + ticks_per_lost_step * @unused.setback { return }
+  (@lapsed_until, @patience, @unused) = (now + @unused.ticks, 2 * @patience, Unused {})
+  @is_choosing = false
 }
 
 // One that has had no way at all has waited long enough, and one that goes to a side near by keeps

@@ -16,7 +16,7 @@ import ./assignment { Assignment, Length }
 import ./atlas { Atlas, Goal }
 import ./cell { Cell, Side }
 import ./draft { Draft }
-import ./holdup { Holdup, Obstacle, Scout }
+import ./holdup { Holdup, Obstacle, Scout, Unused }
 import ./patterns { modulus }
 import ./progress { Patience }
 import ./rank { Rank }

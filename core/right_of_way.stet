@@ -20,6 +20,7 @@ fn Planner.is_being_chosen(self, worker: Size, place: Cell) -> Bool {
 
 // A job is let be if it can be skirted, or will be over before the way is free.
 fn Planner.bars(self, holdup: Holdup, place: Cell, ticks: Int) -> Bool {
+  if @now < holdup.lapsed_until { return false }
   if holdup.room.has(place) { return true }
   end = holdup.right_of_way else return false
   way = holdup.way else return false

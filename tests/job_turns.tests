@@ -151,3 +151,14 @@ test "jobs behind a walker don't leave it without room to pass for good" {
   shift.play_to(500)
   expect shift.longest_gap(a) <= 200
 }
+
+test "a walker that has no room to pass doesn't stop the work for good" {
+  // In the longest, the worker is driven to the end and back between jobs.
+  (width, least) = each((7, 30), (12, 30), (60, 14))
+  var shift = Shift(width, 1, (_, _) => false)
+  _ = shift.hire_for_good(Point(3, 0), [:work(on(3, 0, 20))])
+  shift.play_to(1)
+  _ = shift.hire(Point(0, 0), :walk(Point(shift.crowd.width - 1, 0)))
+  shift.play_to(2000)
+  expect shift.ends(a).size >= least
+}
