@@ -27,7 +27,7 @@ fn Planner.give_way(edit self, pusher: Size, goal: Goal, jam: Jam, has_met_senio
 
 // Lends a worker a rank just above a pusher's. If it has nowhere to go, it's sent to the refuge.
 fn Planner.let_go_first(edit self, worker: Size, rank: Rank, refuge: Cell) {
-  if @heading(worker, @position(worker)) is none {
+  if @heading(worker, @position(worker)) is none and not @is_errand_behind_scouts(worker) {
     errand = Errand { refuge: @atlas.acquire_site(Site(refuge), @worked_cells()) }
     @end_errand(worker)
     @agents[worker].errand = errand
@@ -35,6 +35,11 @@ fn Planner.let_go_first(edit self, worker: Size, rank: Rank, refuge: Cell) {
 
   @agents[worker].rank = rank.lent(@take_ticket())
   @agents[worker].due = @now
+}
+
+// With scouts in the queue, a field can take so long that an errand would always be replaced first.
+fn Planner.is_errand_behind_scouts(self, worker: Size) -> Bool {
+  @has_had_jobs and @agents[worker].errand is some(errand) and @atlas.edition(errand.refuge) == 0
 }
 
 fn Planner.follow_errand(edit self, worker: Size, from: Cell, to: Cell) {

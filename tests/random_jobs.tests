@@ -1,5 +1,5 @@
 // Drawn crews go round their jobs and trips, mostly where they're in each other's way.
-import crowds { Point }
+import crowds { Options, Point }
 import random
 import ./job_helpers { Order, Shift, beside, on }
 
@@ -48,8 +48,9 @@ fn random_shift(layout: Layout, length: Int, seed: Int) -> Shift {
   shift
 }
 
-fn expect_all_served(layout: Layout, length: Int, seed: Int) {
+fn expect_all_served(layout: Layout, length: Int, seed: Int, options: Options = Options {}) {
   var shift = random_shift(layout, length, seed)
+  shift.crowd.options = options
   crew = copy shift.crowd.workers()
 
   // This is the limit for trips to a dead end, with time for a job in each worker's turn.
@@ -66,6 +67,11 @@ type Length = Int where 1 <= it <= 45
 test "jobs that end keep nobody waiting for good" (layout: Layout, length: Length, seed: u32) {
   set_time_limit(120s)
   expect_all_served(layout, length, seed)
+}
+
+test "nor do they on a small allowance" (layout: Layout, length: Length, seed: u32) {
+  set_time_limit(120s)
+  expect_all_served(layout, length, seed, Options { searches_per_tick: 16, cells_per_tick: 20 })
 }
 
 test "a worker that has made way doesn't use its rank to come back too soon" {
