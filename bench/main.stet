@@ -1,9 +1,11 @@
 // Times the package on several kinds of map, and shows how well the traffic flows on each. Every
-// worker that arrives is at once sent to a new random goal.
-import crowds { Crowd, Point }
+// worker that arrives is at once sent to a new random goal. Then some of the maps are played again
+// with jobs in place of goals.
+import crowds { Crowd, Job, Point, Worker }
 import random
 
 const ticks = 4000
+const job_ticks = 40
 
 table Scenario | width: crowds.Side | height: crowds.Side | busy: Size | idle: Size {
   colony       | 256                | 256                 | 500        | 100
@@ -30,7 +32,16 @@ fn Scenario.has_wall(self, x: Int, y: Int) -> Bool {
   }
 }
 
-fn run(scenario: Scenario) -> List<Text> {
+// Half the workers do their jobs on the point, and half beside it.
+fn order(edit crowd: Crowd, worker: Worker, point: Point, has_jobs: Bool) {
+  if not has_jobs { return crowd.send(worker, point) }
+  crowd.assign(worker, Job {
+    target: if worker.id % 2 == 0 { :on(point) } else { :beside(point) },
+    ticks: job_ticks,
+  })
+}
+
+fn run(scenario: Scenario, has_jobs: Bool) -> List<Text> {
   var crowd = Crowd(scenario.width, scenario.height), rng = random.new(1), floor = List<Point>()
   for y in 0..crowd.height {
     for x in 0..crowd.width {
@@ -40,7 +51,9 @@ fn run(scenario: Scenario) -> List<Text> {
 
   for index, point in rng.sample(floor, scenario.busy + scenario.idle) {
     worker = crowd.add(point)
-    if index < scenario.busy { crowd.send(worker, floor[rng.below(floor.size)]) }
+    if index < scenario.busy {
+      order(edit crowd, worker, floor[rng.below(floor.size)], has_jobs)
+    }
   }
 
   var sent_at = List.filled(scenario.busy, 0), times = List<Duration>()
@@ -59,13 +72,13 @@ fn run(scenario: Scenario) -> List<Text> {
     for sent in sent_at { longest_trip = max(longest_trip, tick - sent) }
     for event in events {
       match event {
-        :arrived(worker) => {
+        :arrived(worker) | :finished(worker) => {
           trips += 1
           sent_at[worker.id] = tick
-          crowd.send(worker, floor[rng.below(floor.size)])
+          order(edit crowd, worker, floor[rng.below(floor.size)], has_jobs)
         }
         :stuck(_) => stuck += 1
-        :started(_) | :finished(_) => {}
+        :started(_) => {}
       }
     }
   }
@@ -92,5 +105,9 @@ fn main() {
   print_row("", [
     "workers", "trips", "longest trip", "stuck", "searches/tick", "median us", "99% us",
   ])
-  for scenario in Scenario.all { print_row(scenario.name, run(scenario)) }
+  for scenario in Scenario.all { print_row(scenario.name, run(scenario, has_jobs: false)) }
+  Console.print("with jobs")
+  for scenario in [Scenario.colony, :crowded, :building, :warehouse, :mine] {
+    print_row(scenario.name, run(scenario, has_jobs: true))
+  }
 }
