@@ -47,16 +47,17 @@ fn Planner.reconsider(edit self, worker: Size, goal: Goal, edit holdup: Holdup) 
   // If one that has deferred kept its rank, it could drive the other back over its place.
   if holdup.is_deferring() and @agents[worker].errand is none { @agents[worker].rank = none }
 
-  was_at_places = holdup.is_place_taken()
+  wants_side = holdup.site.is_beside and holdup.is_place_taken() and holdup.right_of_way == 0
   @update_way(worker, goal, edit holdup)
   if @has_scouted(worker, holdup) and @hear_scout(worker, goal, edit holdup) { return }
   if @is_woken(holdup) {
-    (holdup.next_scouting, holdup.is_choosing) = (@now, was_at_places)
+    (holdup.next_scouting, holdup.is_choosing) = (@now, wants_side)
   }
 
   // Nothing else keeps a waiting worker's field up to date.
   @atlas.request(goal, @position(worker))
   hindrance = @hindrance(worker, goal)
+  if hindrance is not none and holdup.is_only_place_taken() { holdup.has_no_way_round = true }
   if hindrance is not none or holdup.has_no_way_round { holdup.take_right_of_way() }
   if @is_worth_scouting(worker, goal, holdup, hindrance) { @begin_scouting(worker, edit holdup) }
   if holdup.scout is none { holdup.is_choosing = false }
@@ -113,16 +114,18 @@ fn Planner.ticks_left_at(self, at: Cell) -> Int {
   @jobs[worker]?.ticks_left else for_good
 }
 
-// How long it will be until every job that's now on a way is over.
-fn Planner.wait_on(self, way: Way) -> Int {
+// How long it will be until every job that's now on some cells is over.
+fn Planner.wait_on(self, cells: [Cell]) -> Int {
   var longest = 0
-  for at in way.cells { longest = max(longest, @ticks_left_at(at)) }
+  for at in cells { longest = max(longest, @ticks_left_at(at)) }
   longest
 }
 
-// Of two ways, the one that's free sooner is better, however long it is.
+// Of two ways, the one that's free sooner is better, however long it is. An end that they share
+// doesn't count.
 fn Planner.is_no_worse(self, way: Way, other: Way) -> Bool {
-  (@wait_on(way), way.length()) <= (@wait_on(other), other.length())
+  shared = Int(way.cells[0] == other.cells[0])
+  (@wait_on(way.cells[shared..]), way.length()) <= (@wait_on(other.cells[shared..]), other.length())
 }
 
 // Follows a field, but skirts the jobs that it can. Returns none if it has no way on the floor.
@@ -191,10 +194,13 @@ fn Planner.is_field_outworn(self, worker: Size, goal: Goal) -> Bool {
     or (@is_floundering(worker) and avoided.any(at => @atlas.free.has(at)))
 }
 
+// A job at the worker's own place is no reason to wait anywhere else.
 fn Planner.begin_scouting(edit self, worker: Size, edit holdup: Holdup) {
   barred = @barred_places(worker, holdup.site)
-  goal = @atlas.acquire_site(holdup.site, @worked_cells() + barred)
-  holdup.scout = Scout { goal, is_first_try: true, is_renewal: holdup.obstacle is none }
+  kept = holdup.kept_place()
+  goal = @atlas.acquire_site(holdup.site, (@worked_cells() + barred).filter(at => at != kept))
+  is_renewal = holdup.obstacle is none or holdup.is_only_place_taken()
+  holdup.scout = Scout { goal, is_first_try: true, is_renewal }
   holdup.scouted_edition = if barred.is_empty() { @atlas.free_edition } else { none }
 }
 
@@ -228,10 +234,10 @@ fn Planner.hear_scout(edit self, worker: Size, goal: Goal, edit holdup: Holdup) 
   found = @trace_way(scout.goal, at)
   is_last_resort = own is none and not scout.is_first_try
   is_good = found is some(way)
-    and (@is_no_worse(way, own else way) or (scout.is_renewal and @wait_on(way) == 0))
+    and (@is_no_worse(way, own else way) or (scout.is_renewal and @wait_on(way.cells[1..]) == 0))
   if is_good or is_last_resort {
     if scout.is_renewal { holdup.next_scouting = @now + scouting_period }
-    is_turn = holdup.obstacle is not none or @should_turn_back(holdup)
+    is_turn = not scout.is_renewal or @should_turn_back(holdup)
     holdup.shunned.retain(cell => @atlas.is_worked(cell))
     holdup.change_way(found, is_turn, had_no_way: not scout.is_first_try)
     @atlas.release(@agents[worker].change_field(scout.goal))
@@ -239,10 +245,11 @@ fn Planner.hear_scout(edit self, worker: Size, goal: Goal, edit holdup: Holdup) 
   }
 
   @atlas.release(scout.goal)
-  sooner = own.map(way => @wait_on(way) - horizon)
+  site = holdup.site
+  sooner = own.map(way => @wait_on(way.cells[Int(not site.is_beside)..]) - horizon)
   if scout.is_first_try and (sooner else for_good) > 0 {
-    avoided = sooner.map(ticks => @worked_cells(ticks) + @barred_places(worker, holdup.site))
-    second = @atlas.acquire_site(holdup.site, avoided else [])
+    avoided = sooner.map(ticks => @worked_cells(ticks) + @barred_places(worker, site)) else []
+    second = @atlas.acquire_site(site, avoided.filter(cell => site.is_beside or cell != site.cell))
     holdup.scout = Scout { goal: second, is_first_try: false }
   } else {
     holdup.has_no_way_round = holdup.obstacle is not none

@@ -58,7 +58,6 @@ pub data Holdup {
 pub fn Holdup.set_obstacle(edit self, obstacle: Obstacle?) {
   if obstacle?.cell != @obstacle?.cell { @has_no_way_round = false }
   @obstacle = obstacle
-  if @is_only_place_taken() { @has_no_way_round = true }
 }
 
 pub fn Holdup.is_deferring(self) -> Bool { @obstacle?.is_worked == false }
@@ -66,6 +65,12 @@ pub fn Holdup.is_deferring(self) -> Bool { @obstacle?.is_worked == false }
 pub fn Holdup.is_place_taken(self) -> Bool { @obstacle is some(found) and @site.has(found.cell) }
 
 pub fn Holdup.is_only_place_taken(self) -> Bool { @is_place_taken() and not @site.is_beside }
+
+// Returns the place that the worker is making for, unless it wants another side.
+pub fn Holdup.kept_place(self) -> Cell? {
+  if not @site.is_beside { return @site.cell }
+  if @way is some(way) and way.beyond == 0 and not @is_place_taken() { way.cells[0] } else { none }
+}
 
 // The right goes on past the obstacle, or its worker could take a step and block the way again.
 pub fn Holdup.take_right_of_way(edit self) {
@@ -98,7 +103,10 @@ pub fn Holdup.change_way(edit self, take way: Way?, is_turn: Bool, had_no_way: B
     or (@is_place_taken() and way is some(new) and new.length() <= horizon)
   @turns = if is_next { most_turns } else { @turns + Int(is_turn) }
   @right_of_way = if @turns >= most_turns { 0 } else { none }
-  if @obstacle is some(found) and found.is_worked { @shunned = [found.cell] }
+  if @obstacle is some(found) and found.is_worked and not @is_only_place_taken() {
+    @shunned = [found.cell]
+  }
+
   @way = way
   @set_obstacle(none)
 }

@@ -29,7 +29,7 @@ fn Planner.bars(self, holdup: Holdup, place: Cell, ticks: Int) -> Bool {
 
   // One that's deferring itself only keeps its turn at its place.
   if index > 0 and holdup.is_deferring() { return false }
-  wait = @wait_on(way)
+  wait = @wait_on(way.cells)
   wait < for_good and wait <= ticks
 }
 

@@ -162,3 +162,12 @@ test "a walker that has no room to pass doesn't stop the work for good" {
   shift.play_to(2000)
   expect shift.ends(a).size >= least
 }
+
+test "a place isn't kept for a walker who's still far off" {
+  var shift = Shift(200, 9, (x, y) => x == 5 and 0 < y < 8)
+  _ = shift.hire_for_good(Point(199, 0), [:work(on(199, 0, 9))])
+  _ = shift.hire(Point(5, 0), :work(on(5, 0, each(none, 35))))
+  shift.play_to(1)
+  expect shift.sees_by(:arrived(shift.hire(Point(0, 0), :walk(Point(199, 0)))), 240)
+  expect shift.ends(a).first_items(18) == List.filled_by(18, k => 10 * (k + 1))
+}

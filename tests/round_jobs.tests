@@ -22,6 +22,13 @@ test "a walker goes round a job however far, and isn't stuck" {
   expect shift.sees_by(:arrived(b), 2 * height + 10) and shift.log.size == 2
 }
 
+test "it does so even if someone is working at its goal" {
+  var shift = two_doors(41, 500)
+  _ = shift.hire(Point(12, 0), :work(on(12, 0, each(none, 600))))
+  shift.play_to(130)
+  expect shift.crowd.position(b).x > 10 and shift.crowd.position(b).y <= 10
+}
+
 test "going round waits for the allowance" {
   var shift = two_doors(41, none)
   shift.play_to(2)
