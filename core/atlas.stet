@@ -186,6 +186,8 @@ fn withdraw(edit queue: Deque<Request>, goal: Goal) {
   queue.retain(request => request.goal.number != goal.number)
 }
 
+pub fn Atlas.field_count(self) -> Size { @numbers.size }
+
 pub fn Atlas.site_of(self, goal: Goal) -> Site { @entry(goal).field.goal }
 
 pub fn Atlas.avoided_by(self, goal: Goal) -> [Cell] { @entry(goal).avoided }

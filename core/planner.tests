@@ -13,6 +13,8 @@ fn two_rooms(length: Size) -> Planner {
 
 fn Planner.tick(edit self) {
   _ = @plan(plenty)
+  @start_jobs(may_cut: true)
+  _ = @work()
   _ = @advance(100)
 }
 
@@ -141,4 +143,41 @@ test "clearings keep just their own cells, and no hold or field outlives one" (s
       expect not planner.atlas.field_to(goal).covers(goal.cell)
     }
   }
+}
+
+test "just the cells of jobs are out of the free floor, and no holdup outlives its trip" (
+  seed: u32,
+) {
+  var rng = random.new(seed), planner = two_rooms(6)
+  all = List.filled_by(16 * 3, index => Cell(index % 16, index / 16))
+  cells = all.filter(cell => planner.atlas.floor.has(cell))
+  for _ in 0..200 {
+    (at, goal) = (cells[rng.below(cells.size)], cells[rng.below(cells.size)])
+    if planner.schedule.holder(0, at) is some(worker) {
+      match rng.below(8) {
+        0 => planner.remove(worker)
+        1 => planner.end_job(worker)
+        else => planner.assign(worker, Site(goal, rng.chance(0.5)), Length.of(rng.below(60)))
+      }
+    } else if planner.agents.size < 6 {
+      _ = planner.add(at)
+    }
+
+    planner.tick()
+    for cell in cells {
+      is_worked =
+        planner.schedule.holder(0, cell) is some(worker) and planner.jobs[worker]?.stage == :working
+      expect planner.atlas.free.has(cell) != is_worked
+    }
+
+    for trip, holdup in planner.holdups {
+      worker = planner.agents.find_where(agent => agent.trip == trip) else panic("it's over")
+      way = holdup.way else continue
+      expect way.cells.last() == planner.position(worker)
+      for k in 1..way.cells.size { expect way.cells[k].neighbors().has(way.cells[k - 1]) }
+    }
+  }
+
+  while not planner.agents.is_empty() { planner.remove(0) }
+  expect planner.atlas.field_count() == 0 and planner.signals.queue_sizes.is_empty()
 }

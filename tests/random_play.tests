@@ -1,6 +1,7 @@
-import crowds { Crowd, Options, Point, Worker }
+import crowds { Crowd, Job, Length, Options, Point, Target, Worker }
 import random
 import ./helpers { checked_tick, plain_distance, positions }
+import ./job_helpers { checked_job_tick }
 
 fn random_point(crowd: Crowd, edit rng: random.Rng) -> Point {
   Point(rng.below(crowd.width), rng.below(crowd.height))
@@ -62,6 +63,49 @@ test "the same calls give the same moves" (seed: u32) {
   })
 
   expect play[0] == play[1]
+}
+
+fn random_job(edit crowd: Crowd, edit rng: random.Rng) {
+  worker = rng.choice(crowd.workers()) else return
+  point = if rng.chance(0.2) {
+    crowd.route(worker)[rng.below(3)]
+  } else {
+    random_point(crowd, edit rng)
+  }
+
+  target: Target = if crowd.is_floor(point) and rng.chance(0.5) {
+    :on(point)
+  } else {
+    :beside(point)
+  }
+
+  crowd.assign(worker, Job { target, ticks: Length.of(rng.below(12)) })
+}
+
+// Returns each tick's events and positions.
+fn play_with_jobs(seed: u32) -> List<(List<crowds.Event>, List<Point>)> {
+  var rng = random.new(seed), crowd = random_crowd(edit rng, Options {})
+  List.filled_by(80, _ => {
+    random_call(edit crowd, edit rng)
+    if rng.chance(0.5) { random_job(edit crowd, edit rng) }
+    crowd.options = Options {
+      stuck_after: 1 + rng.below(5),
+      searches_per_tick: rng.below(1 << rng.below(7)),
+      cells_per_tick: rng.below(200),
+    }
+
+    routes = crowd.workers().map(worker => crowd.route(worker))
+    events = checked_job_tick(edit crowd)
+    for index, worker in crowd.workers() {
+      expect crowd.options.searches_per_tick > 0 or crowd.route(worker)[..31] == routes[index][1..]
+    }
+
+    (events, positions(crowd))
+  })
+}
+
+test "whatever is called, jobs hold their workers, end on time and can be replayed" (seed: u32) {
+  expect play_with_jobs(seed) == play_with_jobs(seed)
 }
 
 data Record { distance: Int?, tick: Int }

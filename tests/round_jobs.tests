@@ -1,5 +1,7 @@
 // Walkers who find a job in their way, and have another.
 import crowds { Point, Worker }
+import random
+import ./helpers { plain_distance }
 import ./job_helpers { Shift, beside, on }
 
 const a = Worker { id: 0 }
@@ -99,4 +101,67 @@ test "a walker gets round the shortest of jobs, at a corridor's mouth" {
   _ = shift.hire_for_good(Point(10, 3), [:walk(Point(10, 3))])
   shift.play_to(each(1..9))
   expect shift.sees_by(:arrived(shift.hire(Point(14, 0), :walk(Point(10, 3)))), 80)
+}
+
+type Ground = rubble | rooms | aisles
+
+// Draws a map with endless jobs on it, and a twin that has walls in their place.
+fn random_works(ground: Ground, edit rng: random.Rng) -> (Shift, crowds.Crowd) {
+  var shift = Shift(49, 22, (x, y) => match ground {
+    :rubble => rng.chance(0.2)
+    :rooms => (x % 12 > 4 or y % 9 > 3) and x % 12 != 2 and y % 9 != 1
+    :aisles => x % 12 != 0 and y % 3 != 0
+  })
+
+  var walled = copy shift.crowd
+  for _ in 0..rng.below(if ground is :rubble { 120 } else { 25 }) {
+    at = any_floor(walled, edit rng)
+    walled.add_wall(at)
+    _ = shift.hire(at, :work(on(at.x, at.y, none)))
+  }
+
+  shift.play_to(1)
+  (shift, walled)
+}
+
+fn any_floor(crowd: crowds.Crowd, edit rng: random.Rng) -> Point {
+  loop {
+    at = Point(rng.below(crowd.width), rng.below(crowd.height))
+    if crowd.is_floor(at) { return at }
+  }
+}
+
+test "a walker among jobs is stuck just if it has no way round" (ground: Ground, seed: u32) {
+  set_time_limit(120s)
+  var rng = random.new(seed)
+  var (shift, walled) = random_works(ground, edit rng)
+  (start, goal) = (any_floor(walled, edit rng), any_floor(walled, edit rng))
+  shift.crowd.options.stuck_after = 41
+  walker = shift.hire(start, :walk(goal))
+  if plain_distance(walled, start, goal) is some(steps) {
+    expect shift.sees_by(:arrived(walker), 3 * steps + 41) and not shift.log.has(:stuck(walker))
+  } else {
+    expect shift.sees_by(:stuck(walker), 300)
+  }
+}
+
+test "a worker goes straight to the nearest side that's free" (seed: u32, taken: [Bool; 4]) {
+  var rng = random.new(seed), shift = Shift(40, 20, (_, _) => rng.chance(0.25))
+  target = Point(rng.below(40), rng.below(20))
+  sides = [(1, 0), (0, 1), (-1, 0), (0, -1)].map(((dx, dy)) => Point(target.x + dx, target.y + dy))
+  var walled = copy shift.crowd
+  for index, at in sides {
+    if not taken[index] or not walled.is_floor(at) { continue }
+    walled.add_wall(at)
+    _ = shift.hire(at, :work(on(at.x, at.y, none)))
+  }
+
+  shift.play_to(1)
+  start = any_floor(walled, edit rng)
+  worker = shift.hire(start, :work(beside(target.x, target.y, 5)))
+  steps = sides
+    .filter(at => walled.is_floor(at))
+    .filter_map(at => plain_distance(walled, start, at))
+    .min()
+  expect shift.sees_by(:started(worker), 1 + max(steps else 100, 1)) == (steps is not none)
 }
