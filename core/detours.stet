@@ -31,7 +31,9 @@ fn Planner.mind_jobs(edit self, worker: Size) {
 
   if @is_floundering(worker) {
     holdup.room.extend(room)
-    @agents[worker].due = @now  // Its pushes mustn't keep an even pace either.
+
+    // Its pushes mustn't keep an even pace either, or always share the allowance with a long look.
+    @agents[worker].due = min(@agents[worker].due, @now + 1)
   } else {
     holdup.room.clear()
   }
@@ -56,9 +58,12 @@ fn Planner.reconsider(edit self, worker: Size, goal: Goal, edit holdup: Holdup) 
 
   // Nothing else keeps a waiting worker's field up to date.
   @atlas.request(goal, @position(worker))
-  hindrance = @hindrance(worker, goal)
-  if hindrance is not none and holdup.is_only_place_taken() { holdup.has_no_way_round = true }
-  if hindrance is not none or holdup.has_no_way_round { holdup.take_right_of_way() }
+  hindrance: Hindrance? = if holdup.has_no_way_round { :lasting } else { @hindrance(worker, goal) }
+  if hindrance is not none {
+    holdup.take_right_of_way()
+    if holdup.is_only_place_taken() { holdup.has_no_way_round = true }
+  }
+
   if @is_worth_scouting(worker, goal, holdup, hindrance) { @begin_scouting(worker, edit holdup) }
   if holdup.scout is none { holdup.is_choosing = false }
 }
@@ -72,10 +77,11 @@ fn Planner.end_holdup(edit self, trip: Size) {
 }
 
 // Looks along a worker's field as far as a route goes, and on to the end of a corridor that it's
-// going to enter or is stalled in.
+// going to enter or is standing in.
 fn Planner.hindrance(edit self, worker: Size, goal: Goal) -> Hindrance? {
   stalled = @agents[worker].progress.ticks_without_headway
-  var at = @position(worker), sees_through = stalled >= refresh_period, steps = 0
+  var at = @position(worker), steps = 0
+  var sees_through = stalled >= refresh_period and @schedule.routes[worker][1] == at
   var found: Hindrance? = none
   while @atlas.field_to(goal).next_step(at) is some(next) {
     invariant Reach.spread.calls.size <= old @searches_left - @searches_left

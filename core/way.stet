@@ -2,6 +2,10 @@
 import ./bitboard { Bitboard }
 import ./cell { Cell }
 
+// If a worker rejoins its way after a longer loop than this, that stays until the way is next
+// traced.
+const longest_loop = 256
+
 pub type Way {
   // These run from the far end back to where the worker stands.
   pub readonly cells: List<Cell>,
@@ -23,8 +27,9 @@ pub fn Way.steps_left_at(self, cell: Cell) -> Size {
 
 // A worker that leaves its way lengthens it, so that it always leads on from where the worker is.
 pub fn Way.follow(edit self, to: Cell) {
-  if @cells.size > 1 and @cells[@cells.size - 2] == to { return @cells.truncate(@cells.size - 1) }
-  if @cells.find(to) is some(index) { @cells.truncate(index + 1) } else { @cells.push(to) }
+  first = max(@cells.size - longest_loop, 0)
+  index = @cells[first..].find_last_where(at => at == to) else return @cells.push(to)
+  @cells.truncate(first + index + 1)
 }
 
 // Takes the way round a cell that's no longer free, if there's floor right next to it for that.
