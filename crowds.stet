@@ -5,7 +5,7 @@
 
 pub module
 
-import ./core/assignment { Assignment }
+import ./core/assignment { Assignment, is_last_tick, is_tick_later, is_working }
 import ./core/atlas { Atlas }
 import ./core/cell { Cell }
 import ./core/planner { News, Planner }
@@ -87,7 +87,7 @@ pub type Crowd {
 }
   claim @planner.is_safe()
   claim @planner.schedule.width == @width and @planner.schedule.height == @height
-  claim @members.size == @planner.schedule.routes.size
+  claim @members.size == @planner.schedule.routes.size and @members.size == @planner.jobs.size
   claim every number, worker in @members { @numbers.get(worker) == number and worker.id < @next_id }
   claim every worker, number in @numbers { @members.get(number) == worker }
   claim every method except [add_wall, remove_wall] {
@@ -99,6 +99,17 @@ pub type Crowd {
       if (old @numbers).get(worker) is some(before) {
         @planner.schedule.position(number) == (old @planner).schedule.position(before)
       }
+    }
+  }
+  // Walls, and workers who come or go, change nobody else's job.
+  claim every method except [tick, assign, send, stop] {
+    every worker, number in @numbers {
+      @planner.jobs[number]
+        == if (old @numbers).get(worker) is some(before) {
+          (old @planner.jobs)[before]
+        } else {
+          none
+        }
     }
   }
   // A call that's refused changes nothing.
@@ -133,6 +144,16 @@ spec fn Crowd.is_vacant(self, point: Point) -> Bool {
 
 spec fn Crowd.has_floor_at(self, point: Point) -> Bool {
   @cell_at(point) is some(at) and @planner.atlas.floor.holds(at)
+}
+
+spec fn Crowd.assignment(self, worker: Worker) -> Assignment? {
+  try @planner.jobs.get(try @numbers.get(worker))
+}
+
+spec fn Crowd.has_jobs_of(self, before: Crowd, except: Worker) -> Bool {
+  every worker, _ in @numbers {
+    except == worker or @assignment(worker) == before.assignment(worker)
+  }
 }
 
 spec fn steps_between(a: Point, b: Point) -> Int { (a.x - b.x).abs() + (a.y - b.y).abs() }
@@ -208,6 +229,9 @@ pub fn Crowd.remove(edit self, worker: Worker) fails Refusal {
 // is idle again. Any number of workers may have the same goal.
 pub fn Crowd.send(edit self, worker: Worker, goal: Point) fails Refusal {
   claim succeeds == (@workers().has(worker) and @has_floor_at(goal))
+  claim if succeeds {
+    @assignment(worker) is none and @has_jobs_of(old self, except: worker)
+  }
 
   (number, at) = (@number_of(worker), @floor_at(goal))
   @planner.end_job(number)
@@ -217,6 +241,21 @@ pub fn Crowd.send(edit self, worker: Worker, goal: Point) fails Refusal {
 // Gives a worker a job, in place of any goal or other job. It walks there, and from the tick that
 // it starts until the one that it finishes, nothing moves it. Then it's idle.
 pub fn Crowd.assign(edit self, worker: Worker, job: Job) fails Refusal {
+  claim succeeds
+    == (@workers().has(worker) and match job.target {
+      :on(point) => @has_floor_at(point)
+      :beside(point) => @is_on_map(point)
+    })
+
+  claim @has_jobs_of(old self, except: worker)
+  claim if succeeds {
+    if (old self).job(worker)?.job == job {
+      identical(@planner, old @planner)
+    } else {
+      @job(worker) == JobStatus { job, has_started: false, ticks_left: job.ticks }
+    }
+  }
+
   number = @number_of(worker)
   wanted = match job.target {
     :on(point) => Site(@floor_at(point))
@@ -229,6 +268,7 @@ pub fn Crowd.assign(edit self, worker: Worker, job: Job) fails Refusal {
 // Makes a worker idle. It stops at the nearest place where it's in nobody's way.
 pub fn Crowd.stop(edit self, worker: Worker) fails Refusal {
   claim succeeds == @workers().has(worker)
+  claim @assignment(worker) is none and @has_jobs_of(old self, except: worker)
 
   number = @number_of(worker)
   @planner.end_job(number)
@@ -254,6 +294,15 @@ pub fn Crowd.tick(edit self) -> List<Event> {
 
   claim @workers() == (old self).workers()
 
+  // Nobody leaves a job, and each one counts down and is reported on time.
+  claim every worker in @workers() {
+    if is_working((old self).assignment(worker)) {
+      @position(worker) == (old self).position(worker)
+    }
+  }
+
+  claim every worker in @workers() { @has_counted_job(worker, old self, result) }
+
   // It keeps to its allowance, and runs no search that it doesn't report.
   claim Reach.spread.calls.size <= @last_work.searches <= @options.searches_per_tick
   claim @last_work.cells <= @options.cells_per_tick and @options == old @options
@@ -276,6 +325,13 @@ pub fn Crowd.tick(edit self) -> List<Event> {
   of_jobs = @planner.work()
   of_trips = @planner.advance(@options.stuck_after)
   (of_trips + of_jobs).map(((number, news)) => event_of(news, @members[number]))
+}
+
+spec fn Crowd.has_counted_job(self, worker: Worker, earlier: Crowd, events: [Event]) -> Bool {
+  (before, after) = (earlier.assignment(worker), @assignment(worker))
+  is_tick_later(after, before)
+    and events.has(:started(worker)) == (is_working(after) and not is_working(before))
+    and events.has(:finished(worker)) == is_last_tick(before)
 }
 
 fn event_of(news: News, worker: Worker) -> Event {
@@ -302,6 +358,13 @@ pub fn Crowd.goal(self, worker: Worker) -> Point? fails Refusal {
 }
 
 pub fn Crowd.job(self, worker: Worker) -> JobStatus? fails Refusal {
+  claim succeeds == @workers().has(worker)
+  claim if succeeds {
+    (result is none) == (@assignment(worker) is none)
+      and (result?.has_started == true) == is_working(@assignment(worker))
+      and result?.ticks_left == @assignment(worker)?.ticks_left
+  }
+
   status_of(try @planner.jobs[@number_of(worker)])
 }
 

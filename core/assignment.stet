@@ -14,3 +14,24 @@ pub fn Assignment.after_tick(self) -> Assignment? {
   left = @ticks_left else return self
   Assignment { ..self, ticks_left: try Length.of(left - 1) }
 }
+
+// Whether this is what a tick makes of a job. One that's being worked at has a tick less to go, and
+// ends just if that was its last. Any other can only start.
+pub spec fn is_tick_later(after: Assignment?, before: Assignment?) -> Bool {
+  earlier = before else return after is none
+  later = after else return is_last_tick(earlier)
+  if later.site != earlier.site or later.ticks != earlier.ticks { return false }
+  if earlier.stage is not :working { return later.ticks_left == earlier.ticks_left }
+  later.stage is :working
+    and if earlier.ticks_left is some(left) {
+      later.ticks_left is some(rest) and rest == left - 1
+    } else {
+      later.ticks_left is none
+    }
+}
+
+pub spec fn is_last_tick(job: Assignment?) -> Bool {
+  job is some(given) and given.stage is :working and given.ticks_left == 1
+}
+
+pub spec fn is_working(job: Assignment?) -> Bool { job is some(given) and given.stage is :working }

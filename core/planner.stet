@@ -12,7 +12,7 @@ part working
 
 import random
 import ./agent { Agent, Errand, Queue, Wait }
-import ./assignment { Assignment, Length }
+import ./assignment { Assignment, Length, is_last_tick, is_tick_later, is_working }
 import ./atlas { Atlas, Goal }
 import ./cell { Cell, Side }
 import ./draft { Draft }
@@ -59,7 +59,7 @@ pub type Planner {
   pub readonly schedule: Schedule,
   pub readonly agents: List<Agent> = [],
   pub readonly jobs: List<Assignment?> = [],
-  // Until this is so, a game spends no time on jobs.
+  // Until this is so, nobody looks out for jobs.
   has_had_jobs: Bool = false,
   // These are by trip.
   holdups: Map<Size, Holdup> = Map(),

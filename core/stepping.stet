@@ -22,6 +22,8 @@ pub fn Planner.advance(edit self, patience: Patience) -> List<(Size, News)> {
     follows_on(cells, (old @schedule.routes)[worker])
   }
 
+  claim every entry in result { entry.1 is :arrived | :stuck }
+
   // The stuck counter is fed the ground that each worker gains, and its reports are passed on.
   claim every worker in 0..min(@agents.size, old @agents.size) {
     every step: (Size, Size) {
@@ -100,7 +102,7 @@ fn Planner.read_gains(edit self) {
 }
 
 fn Planner.record_steps(edit self, patience: Patience) -> List<(Size, News)> {
-  claim @agents.size == old @agents.size
+  claim @agents.size == old @agents.size and every entry in result { entry.1 is :arrived | :stuck }
   claim every worker in 0..@agents.size {
     if (old self).is_under_way(worker) and @gains.get(worker) is some(some(gain)) {
       is_recorded(
@@ -136,7 +138,7 @@ spec fn is_recorded(
 }
 
 inline fn Planner.record_step(edit self, worker: Size, patience: Patience) -> News? {
-  claim @has_other_agents_of(old self, worker)
+  claim @has_other_agents_of(old self, worker) and result != :started and result != :finished
   claim if (old self).is_under_way(worker) and @gains.get(worker) is some(some(gain)) {
     is_recorded((old @agents)[worker], @agents[worker], gain, patience, result == :stuck)
   }

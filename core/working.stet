@@ -23,12 +23,14 @@ pub fn Planner.start_jobs(edit self, may_cut: Bool) {
   proved require @is_safe()
   claim @is_safe() and @schedule.is_replan_of(old @schedule, @atlas.floor)
   claim if not may_cut { @schedule.routes == old @schedule.routes }
+  claim have_only_begun(@jobs, old @jobs)
 
   if not @has_had_jobs { return }
   @follow_ways()
   for worker in 0..@jobs.size {
     invariant @is_safe() and @schedule.is_replan_of(old @schedule, @atlas.floor)
     invariant if not may_cut { @schedule.routes == old @schedule.routes }
+    invariant have_only_begun(@jobs, old @jobs)
 
     if not @is_ready_to_start(worker) { continue }
     place = @schedule.routes[worker][1]
@@ -46,6 +48,15 @@ pub fn Planner.start_jobs(edit self, may_cut: Bool) {
     }
 
     if edit @jobs[worker] is some(job) { job.stage = :starting }
+  }
+}
+
+spec fn have_only_begun(jobs: [Assignment?], before: [Assignment?]) -> Bool {
+  jobs.size == before.size and every worker in 0..jobs.size {
+    jobs[worker] == before[worker]
+      or (before[worker] is some(job)
+        and job.stage is :on_the_way
+        and jobs[worker] == Assignment { ..job, stage: :starting })
   }
 }
 
@@ -75,16 +86,47 @@ fn Planner.is_ready_to_start(self, worker: Size) -> Bool {
 
 // Counts a tick of each job, and returns those that start or finish in it.
 pub fn Planner.work(edit self) -> List<(Size, News)> {
+  claim @jobs.size == old @jobs.size and every entry in result { entry.0 < @jobs.size }
+  claim every worker in 0..@jobs.size {
+    @has_worked(
+      worker,
+      (old @jobs)[worker],
+      result.has((worker, :started)),
+      result.has((worker, :finished)),
+    )
+  }
+
   var news = List<(Size, News)>()
-  if not @has_had_jobs { return news }
   for worker in 0..@jobs.size {
+    invariant @jobs.size == old @jobs.size and every entry in news { entry.0 < worker }
+    invariant every later in worker..@jobs.size { @jobs[later] == (old @jobs)[later] }
+
     if @work_at(worker) is some(event) { news.push((worker, event)) }
   }
 
   news
 }
 
-fn Planner.work_at(edit self, worker: Size) -> News? {
+// Whether a tick of a worker's job has been counted and reported, and the worker is staying at it.
+spec fn Planner.has_worked(
+  self,
+  worker: Size,
+  before: Assignment?,
+  starts: Bool,
+  finishes: Bool,
+) -> Bool {
+  worker < @jobs.size
+    and is_tick_later(@jobs[worker], before)
+    and starts == (is_working(@jobs[worker]) and not is_working(before))
+    and finishes == is_last_tick(before)
+    and (not is_working(before)
+      or (@schedule.routes.get(worker) is some(cells) and cells[1] == cells[0]))
+}
+
+inline fn Planner.work_at(edit self, worker: Size) -> News? {
+  claim @has_worked(worker, (old @jobs)[worker], result == :started, result == :finished)
+  claim @jobs == (old @jobs).with_item_at(worker, @jobs[worker])
+
   job = try @jobs[worker]
   match job.stage {
     :on_the_way => none
