@@ -11,7 +11,7 @@
 8. Crowds that meet at a corridor between rooms go through in turns, and don't drive each other back out. Where waiting could last for good, rule 7 comes first.
 9. A stream from one end of a corridor never shuts out the other end.
 10. A worker whose corridor flows the other way waits in the room, and makes way there while there's floor to do so.
-11. A worker that goes into a corridor goes through, unless its goal or the map changes, or it's driven out as described below.
+11. A worker that goes into a corridor goes through, unless its goal or the map changes, a job blocks it, or it's driven out as described below.
 12. Nobody is kept waiting for a worker that isn't coming.
 13. However often the walls change, every worker gets the distances that it needs to set off.
 14. Given room to pass, other workers' endless trips never keep a worker from its goal for good, at a dead end or at any number of corridors.
@@ -28,7 +28,7 @@
 - The allowance is counted in work and not time, so the same calls always give the same moves.
 - Workers who are walking freely and those in a crush take equal turns at the searches.
 - A nearly full room may defeat the planner, and those that it holds up are reported as stuck.
-- Any worker without a goal can be moved.
+- Any worker without a goal can be moved, unless it's working.
 - An idle worker that has stepped aside doesn't go back.
 - A worker walks around others if that costs at most 2 ticks, and otherwise tries to move them.
 - A worker's wait is counted from the first time it's held up on its trip, which includes going 8 ticks without headway. It loses its place after 12 tries that end in giving way, or fail with no earlier waiter in the way, so one that can never arrive doesn't block the rest.
@@ -54,8 +54,19 @@
 - Following 256 cells of a corridor to its end counts as one search. A corridor that a whole tick's allowance can't follow has no turns.
 
 ## Other rules for jobs
-- A job replaces a worker's goal or job, unless it's the job that the worker already has. Stopping, sending or removing the worker ends it with no report.
-- A job on a wall is refused. One beside a wall is accepted, even with no open side.
-- A worker goes to the side that's nearest by walking, of those where nobody is working, and to another if that one is taken or walled first.
-- A worker with no free place, or no way past a job, waits and steps aside for others. Its stuck count runs on.
-- A job that would keep someone waiting for good starts late. Its worker keeps it, makes way, and comes back.
+- A job is the same only if its target, whether it's on or beside, and its whole length are. Until it starts, all its ticks are left.
+- A tick reports arrivals and stuck workers first, and then starts and finishes.
+- A job that starts stops everyone who was going to cross its cell, and they're routed again in the next tick. In a tick with no searches, a job only starts if its worker was booked to stay there.
+- A worker starts on the first side that it steps on and may use, unless it's walking out of a dead end for someone, or is on hold for a clearing. If all are being worked at, it sets off for the nearest.
+- A wall on the target of a job that's yet to start on it leaves the worker with no way, and it keeps the job.
+- A walker looks for jobs every 5 to 8 ticks. It sees 31 steps along its way, and on to the end of a corridor that it's about to enter or is standing in. It waits for a job that will end within 8 ticks of its getting there, and otherwise tries to go round at once.
+- A walker that has gone round turns back if the job ends, that's then shorter, and it's over 31 steps from its goal.
+- With no way round every job, a walker takes one that will be free at least 31 ticks sooner than its own, however long it is. It tries again every 16 ticks or so, while jobs or walls are changing.
+- A worker waits within 8 steps of the job, or of the last room before it, or wherever it's brought to a stop on the way there. It's then moved like an idle one. Its stuck count runs on, and so does that of a worker whose job starts late.
+- A worker that a job holds up has right of way until it's 31 steps past, or goes round. It has it all the way to its goal once jobs have changed its course three times, or it has changed course after having no way, or for another side within 31 steps.
+- Right of way only holds up jobs that were given after the worker's own goal or job. It doesn't hold up one that can be passed on the cells next to it, or that will end before the jobs already in the way do.
+- A worker that has gone 31 ticks without headway, and that jobs have shut in with others and too little room to pass, holds up later jobs there and at the ways out until it makes headway or has to wait for a job.
+- A worker whose job starts late loses its rank.
+- Right of way lapses if its worker goes 124 ticks without headway, plus 4 for each step that it's driven back, not counting waits for jobs. It comes back after as long again, and the 124 doubles each time. So with no room to pass, the work goes on, in spells.
+- Turns at a place go by when the jobs or goals were given, among those who have come in sight of it. At a target with several sides, a waiter takes whichever comes free, and may miss a round if it loses that one to an earlier waiter.
+- Each 256 steps of a way that a worker looks along count as one search, after the first 256. Right of way only covers the part that the allowance has let it follow.

@@ -1,6 +1,6 @@
 # crowds
 
-A Stet package that routes hundreds of workers over a grid without collisions. They pass each other in doorways, take turns at corridors and back out of dead ends. Idle workers step aside, and the one that has waited longest goes first.
+A Stet package that routes hundreds of workers over a grid without collisions. They pass each other in doorways, take turns at corridors and back out of dead ends. Idle workers step aside, and the one that has waited longest goes first. A worker with a job walks there and stays until it's done, and the others go round it.
 
 Add it to your project with `stet add PATH/TO/crowds game/crowds`, and then:
 
@@ -34,14 +34,44 @@ To watch a larger scene, build the demo with `stet build demo/main.stet -o tmp/d
 
 | Call | What it does |
 |-|-|
-| `tick()` | Plans, moves each worker by at most one cell (never diagonally), and returns who arrived or became stuck |
+| `tick()` | Plans, moves each worker by at most one cell (never diagonally), and returns who arrived, became stuck, or started or finished a job |
 | `add(point)`, `remove(worker)` | Adds an idle worker, or removes one |
 | `send(worker, goal)`, `stop(worker)` | Gives a worker a goal, or makes it idle. One that arrives is idle again |
+| `assign(worker, job)` | Gives a worker a job, in place of any goal or other job. One that finishes is idle again |
 | `add_wall(point)`, `remove_wall(point)` | Changes the map, at any time |
-| `position`, `goal`, `route`, `is_stuck` | Ask about a worker. A route covers the next 31 ticks |
+| `position`, `goal`, `job`, `route`, `is_stuck` | Ask about a worker. One with a job has no goal. A route covers the next 31 ticks |
 | `workers()`, `worker_at(point)`, `is_floor(point)` | Ask about the map |
 
 A call fails with a `Refusal`, and changes nothing, if its worker is unknown or it can't use its point.
+
+## Jobs
+```stet
+import game/crowds { Crowd, Job, Point }
+
+fn main() {
+  var crowd = Crowd(9, 5)
+  rock = Point(6, 2)
+  crowd.add_wall(rock)
+
+  miner = crowd.add(Point(0, 2))
+  crowd.assign(miner, Job { target: :beside(rock), ticks: 40 })
+
+  for tick in 1..=50 {
+    for event in crowd.tick() {
+      match event {
+        :started(worker) => Console.print("tick {tick}: digging from {crowd.position(worker)}")
+        :finished(_) => crowd.remove_wall(rock)
+        :stuck(worker) => crowd.stop(worker)
+        :arrived(_) => {}
+      }
+    }
+  }
+}
+```
+
+A job is done `:on` a cell or `:beside` it, at the side that's nearest by walking, of those where nobody is working. With `ticks: none` it has no end. This miner starts in tick 5 and finishes in tick 45, and nothing moves it in between. `send`, `stop`, `remove` or a different job ends a job at once, with no event. Changes to the walls don't, and nor does giving the same job again. `crowd.job(miner)` returns the job, whether it has started, and the ticks that are left.
+
+Others walk round a job, however far, after waiting 40 ticks at most if the allowance keeps up. With no other way they wait, step aside for others, and are reported as stuck as usual. So if a queue for a place may last longer than `stuck_after`, don't stop everyone who's reported. A new job that would keep them waiting starts late, and those who want the same place get it in turn. Only a job with no end can block someone for good, given room to pass.
 
 ## Options
 You can change `crowd.options` between ticks, and `crowd.last_work` says how much of the allowance a tick used.
@@ -50,9 +80,9 @@ You can change `crowd.options` between ticks, and `crowd.last_work` says how muc
 |-|-|-|
 | `stuck_after` | 100 | A worker is reported after this many ticks without getting nearer to its goal than it has been. Time in a queue counts. Only its own steps gain or lose ground, so a walk round a new wall counts as getting nearer. It never has more to make up than its way is longer than the shortest that it has been |
 | `searches_per_tick` | 512 | Each walking worker takes one search every 8 ticks, or a few at a busy corridor. Moving others aside takes about two for each worker involved, all in one tick, so below 16 or so a file of workers may never be moved. Emptying a dead end takes one more for every 128 cells of its depth |
-| `cells_per_tick` | 200,000 | A new goal's distances are measured outward until they pass its worker, who waits till then. To set hundreds off at once on a large map, raise this for that tick |
+| `cells_per_tick` | 200,000 | A new goal's distances are measured outward until they pass its worker, who waits till then. To set hundreds off at once on a large map, raise this for that tick. Each try at a way round jobs costs as much as a new goal |
 
-Outside the allowance, a tick does a little bookkeeping for each worker. Cells are counted as a plain breadth-first search would measure them, though most fields are found in a faster way. If a wall changes or a goal is dropped while such a field is only partly paid for, that call runs the plain search after all, which takes at most one tick's cells.
+Outside the allowance, a tick does a little bookkeeping for each worker. With jobs, that includes checking the ways of those who have been held up, and listing the jobs for each try at a way round. Cells are counted as a plain breadth-first search would measure them, though most fields are found in a faster way. If a wall changes or a goal is dropped while such a field is only partly paid for, that call runs the plain search after all, which takes at most one tick's cells.
 
 ## How it works
 For the present and each of the next 31 ticks, three bitboards hold the reserved cells and the two kinds of crossing (core/reservations.stet). A search spreads a worker's reachable cells through them by shifts, in tiles of 32 by 16 cells, and traces a route back from the end that's nearest to the goal (core/reach.stet). A route's last cell stays reserved for good, which is the worker's safe place to wait.
@@ -64,6 +94,8 @@ A worker that's held up books a route through idle workers and later waiters, wh
 A corridor of 5 cells or more that opens onto a room has signals (core/signals.stet). Workers queue outside while it flows the other way, and then go through together. Every route to a goal is judged at each corridor that it enters (core/queuing.stet). Where there's more than one way round, a worker waits rather than go up a corridor that leads away from its goal, and keeps to those that it has booked, since others may be waiting for it. Where waiting could last for good, as when queues fill a small room, the longest waiter goes first instead, and may drive others out. NOTES.md has the exact rules.
 
 A worker that's cornered in a dead end goes first. If another is kept out for a second time, the dead end is cleared for it: those on later trips come out and wait until it has arrived, and then carry on (core/clearing.stet).
+
+Searches and signals treat a job's cell as a wall, but fields take no notice of it. A walker looks along its field every few ticks, and if a job is in its way, it gets a field that keeps off jobs (core/detours.stet). If there's no such way, or jobs keep turning it back, it gets right of way. Then workers who were given their orders later don't start jobs that would cut its way, or leave it no room to pass (core/right_of_way.stet).
 
 The planner doesn't try every combination of moves. Where several workers have hardly any room, as in a sliding puzzle or a nearly full room, it can miss a way through, and then they're reported as stuck.
 
@@ -82,18 +114,30 @@ These are from bench/main.stet, on one core of a Xeon with AVX-512. Each run is 
 | Warehouse aisles, 133 by 61 | 350 | 144 | 0.25 ms | 0.4 ms |
 | Two packed rooms with one door | 170 | 239 | 0.3 ms | 0.5 ms |
 
+In these, a worker gets a job of 40 ticks in place of each goal. Half are on a cell and half beside one.
+
+| Map | Workers | Jobs finished | Searches a tick | Median tick | 99th percentile |
+|-|-:|-:|-:|-:|-:|
+| Rooms, 256 by 256 | 600 | 8,881 | 59 | 0.3 ms | 0.7 ms |
+| The same, with a wall changed every tick | 600 | 8,851 | 57 | 0.55 ms | 0.9 ms |
+| Rooms, 128 by 128 | 1,200 | 25,147 | 366 | 1.5 ms | 2.6 ms |
+| Warehouse aisles, 133 by 61 | 350 | 7,687 | 115 | 0.4 ms | 0.8 ms |
+
 bench/colony.stet plays two whole games among rooms and corridors, with a wall changed every 10 ticks. 20,000 ticks with 600 workers on 256 by 256 take 8 s, and 5,000 ticks with 1,200 workers on 128 by 128 take 3 s. Its memory peaks at 7 MB. Without AVX-512 they take about a third longer.
 
-The map takes about 3.5 bytes a cell, and 12 more in each tile that a route has ever crossed. Each different goal in use takes a tenth of a byte a cell, and up to 1.5 more for blocks that it shares with no other. In a long maze it also keeps the cells at every 128th step, and measuring it takes a little longer. A side can be up to 65,472 cells, if you have the memory.
+The map takes about 3.6 bytes a cell, and 12 more in each tile that a route has ever crossed. Each different goal in use, or way round jobs, takes a tenth of a byte a cell, and up to 1.5 more for blocks that it shares with no other. In a long maze it also keeps the cells at every 128th step, and measuring it takes a little longer. A side can be up to 65,472 cells, if you have the memory.
 
 ## What's proved, checked and tested
-**Checked on every booking.** The search isn't proved to find safe routes. So each route is checked as it's booked: it starts where its worker stands, takes one step at a time, keeps to the floor, and shares no cell or crossing with another. A bug in planning would be a panic, and not an unsafe move. There are also checks that a search only bars floor, and that a new worker keeps its cell while others are stopped for it.
+**Checked on every booking.** The search isn't proved to find safe routes. So each route is checked as it's booked: it starts where its worker stands, takes one step at a time, keeps to the floor, and shares no cell or crossing with another. A bug in planning would be a panic, and not an unsafe move. There are also checks that a search only bars floor, and that a new worker, or one that starts a job, keeps its cell while others are stopped for it.
+
+**Checked on every tick.** No worker leaves its cell while it's working. A plan that moved one would be a panic.
 
 **Proved, given those checks.** The proofs cover calls that return. That no call panics or runs forever is only tested.
 - After a tick, no two workers share a cell or have swapped places, and nobody has jumped, entered a wall or left the map.
 - Between calls, every worker has a route, and the routes stay apart and on the floor for good. With no searches allowed, workers follow them and then wait.
 - The boards hold just what the routes say, after any booking, cancel, undo or roll. That includes the vector code that finds a route's bits.
-- Only a tick moves anyone, and only `add_wall` and `remove_wall` change the map. Those two, `add`, `remove`, `send` and `stop` are refused just when they should be, and a refusal changes no worker or wall. `remove` takes out just the worker that it's given. That `send` and `stop` set the goal, and that arrivals are reported, is only tested.
+- Only a tick moves anyone, and only `add_wall` and `remove_wall` change the map. Those two, `add`, `remove`, `send`, `stop` and `assign` are refused just when they should be, and a refusal changes no worker or wall. `remove` takes out just the worker that it's given. That `send` and `stop` set the goal, and that arrivals are reported, is only tested.
+- A job that has started has one tick less to go after each tick, whatever the allowance, and ends just as its last is over. Its start and its finish are each reported in just that tick. No tick drops a job that has yet to start. Walls and calls about other workers change nobody's job, `send` and `stop` end one, and giving the same job again changes nothing. That a job starts at all, and only on its place, and that its worker isn't then stuck, is only tested.
 - A tick runs no more searches than `last_work` says, and that's within the allowance.
 - For the requests that a tick works on, surveys expand no more cells than the allowance. That `last_work.cells` isn't too low is only tested. Floods spread at most one tile for each cell of the allowance, or 256 if that's more. Repairs change at most one distance for every 8 cells of it, plus 21. This leaves out copying and scanning blocks, choosing a flood's tiles, and the plain search that's run after all when a wall changes or a goal is dropped or reached.
 - The counter behind stuck reports goes by `stuck_after`, is never early or late, and doesn't repeat until there's headway. If a field has the right distances, the counter is fed the ground that the worker really gained, and steps beyond the field add up rightly once they're counted. Once the counter has been given a worker's distance, its lost ground is at most the amount by which that exceeds the shortest so far, and a step to nearer than ever leaves it not stuck. A new distance is never headway by itself. Reading that distance from each new field, collecting those steps, and naming the worker in the event, are only tested.
@@ -103,14 +147,16 @@ The map takes about 3.5 bytes a cell, and 12 more in each tile that a route has 
 - Of two ranks, the one that has waited longer is higher, ranks never go in a circle, and one is lost after 12 failures. How they're given out and obeyed is only tested.
 
 **Only tested**
-- Random play, which changes the workers, walls, goals and allowance on every tick, never fails a check.
+- Random play, which changes the workers, walls, goals, jobs and allowance on every tick, never fails a check.
 - Fields that are surveyed, flooded or mended have the distances that a plain search of the floor gives. The search for routes agrees with one that goes a cell at a time.
 - While the walls stay as they are, stuck reports agree with the workers' true distances, even for one that's driven far back. As a door opens and shuts, they agree with the distances as measured, even if it saves 40,000 steps.
 - While the walls keep changing, every user of a shared field is served, and new trips and renewals share the allowance.
 - Queues hold just the workers who are waiting, no field outlives its users, and no dead end stays cleared for a worker who has gone.
-- Whole games have the same events, routes and work as on the untuned package, which is kept in tests/plain. That shows that tuning changed nothing, and not that a rule holds. A change to a rule has to be made there too.
+- Whole games without jobs have the same events, routes and work as on the untuned package, which is kept in tests/plain. That shows that tuning changed nothing, and not that a rule holds. A change to a rule has to be made there too, unless it's about jobs.
 - Workers get through doorways, corridors and dead ends, and traffic keeps flowing for thousands of ticks. That includes full back rooms, dead ends with an alcove, and up to 11 miners who share a shaft.
 - Neither endless streams along up to five corridors nor a run of short trips in a room keep another worker waiting for good.
 - Miners and haulers with endless trips don't keep each other out of a dead end. These tests draw up to 7 workers and depths up to 40, with bends, alcoves, forks and back rooms, and try one miner at a depth of 600.
 - Crowds at a corridor between rooms take turns of at most 31 ticks, don't meet inside or back out, and don't shut each other out. These tests draw the rooms, the crowds and corridors of 5 to 40 cells.
 - Where corridors join rooms in a ring or a grid, everyone arrives, nobody turns back in a corridor, and nobody waits in a room that no one else comes to. These tests draw the rooms, corridors of 5 to 12 cells, and up to 10 workers.
+- A worker goes to the nearest side that's free. A lone walker among jobs with no end arrives, and never goes over 40 ticks without headway, just if a plain search finds a way round them.
+- Jobs that end keep nobody from a goal or a job for good, and those who want one place get it in turn. These tests draw up to 6 workers with endless rounds of jobs and trips, at corridors and dead ends of up to 45 cells, with alcoves, forks and back rooms. They also try one miner in the deepest dead end, and one walker on the longest way round, that a map's side allows.
