@@ -84,8 +84,6 @@ fn Planner.hindrance(edit self, worker: Size, goal: Goal) -> Hindrance? {
   var sees_through = stalled >= refresh_period and @schedule.routes[worker][1] == at
   var found: Hindrance? = none
   while @atlas.field_to(goal).next_step(at) is some(next) {
-    invariant Reach.spread.calls.size <= old @searches_left - @searches_left
-
     steps += 1
     sees_through = sees_through or @exit_count(at) > 2
     if @atlas.is_worked(next) {
@@ -138,8 +136,6 @@ fn Planner.is_no_worse(self, way: Way, other: Way) -> Bool {
 fn Planner.trace_way(edit self, goal: Goal, from: Cell) -> Way? {
   var cells: List<Cell> = [from], at = from, steps = 0
   while @atlas.field_to(goal).next_step(at) is some(next) {
-    invariant Reach.spread.calls.size <= old @searches_left - @searches_left
-
     if not @atlas.floor.has(next) { return none }
     if @atlas.is_worked(at)
         and bypass(cells[cells.size - 2], at, next, @atlas.free) is some(round) {

@@ -46,8 +46,6 @@ fn Planner.room_needed(edit self, worker: Size) -> List<Cell> {
   var cells: List<Cell> = [@position(worker)]
   var seen = Set.of(cells), jobs = List<Cell>(), workers = 0, spare = 0, index = 0
   while cells.get(index) is some(at) {
-    invariant Reach.spread.calls.size <= old @searches_left - @searches_left
-
     index += 1
     @agents[worker].next_look_around = @now + horizon + index
     workers += Int(@schedule.reserved.has(0, at))

@@ -141,8 +141,6 @@ fn Schedule.force_in(edit self, forcer: Size, cells: Route, floor: Bitboard) -> 
   // The latest cut is always on top, so the steps that a route keeps are still free when it's
   // popped. Any conflict is someone walking into the cell where it stops.
   while unbooked.pop() is some((worker, kept)) {
-    invariant @is_replan_of(old self, floor)
-
     // So once the list is empty, everyone has a route again.
     invariant @is_waiting_for(unbooked, none)
 

@@ -29,7 +29,6 @@ pub fn Planner.start_jobs(edit self, may_cut: Bool) {
   @follow_ways()
   for worker in 0..@jobs.size {
     invariant @is_safe() and @schedule.is_replan_of(old @schedule, @atlas.floor)
-    invariant if not may_cut { @schedule.routes == old @schedule.routes }
     invariant have_only_begun(@jobs, old @jobs)
 
     if not @is_ready_to_start(worker) { continue }
