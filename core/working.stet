@@ -63,9 +63,10 @@ fn Planner.follow_ways(edit self) {
   for worker, agent in @agents {
     edit holdup = @holdups.get(agent.trip) else continue
     (from, to) = (@schedule.routes[worker][0], @schedule.routes[worker][1])
-    if agent.progress.ticks_without_headway == 0 { holdup.unused = Unused {} }
     if from != to { holdup.follow(to) }
-    if holdup.is_choosing or not agent.is_waiting {
+    if agent.progress.ticks_without_headway == 0 or (agent.is_waiting and not holdup.is_choosing) {
+      holdup.unused = Unused {}
+    } else {
       holdup.count_unused_tick(@now, agent.progress.setback)
     }
   }

@@ -171,3 +171,12 @@ test "a place isn't kept for a walker who's still far off" {
   expect shift.sees_by(:arrived(shift.hire(Point(0, 0), :walk(Point(199, 0)))), 240)
   expect shift.ends(a).first_items(18) == List.filled_by(18, k => 10 * (k + 1))
 }
+
+test "nobody loses its turn in a long queue for a target's one side" {
+  var shift = Shift(20, 20, (x, y) => y == 0 and 9 <= x <= 11)
+  crew =
+    List.filled_by(70, k => shift.hire(Point(k % 10 * 2, 3 + k / 10 * 2), :work(beside(10, 0, 20))))
+  shift.play_to(3000)
+  starts = crew.flat_map(worker => shift.ticks_of(:started(worker)))
+  expect starts.size == 70 and starts.filter(tick => tick > 10).is_sorted()
+}
