@@ -239,9 +239,9 @@ fn Planner.hear_scout(edit self, worker: Size, goal: Goal, edit holdup: Holdup) 
     and (@is_no_worse(way, own else way) or (scout.is_renewal and @wait_on(way.cells[1..]) == 0))
   if is_good or is_last_resort {
     if scout.is_renewal { holdup.next_scouting = @now + scouting_period }
-    is_turn = not scout.is_renewal or @should_turn_back(holdup)
+    is_diversion = not scout.is_renewal or @should_turn_back(holdup)
     holdup.shunned.retain(cell => @atlas.is_worked(cell))
-    holdup.change_way(found, is_turn, had_no_way: not scout.is_first_try)
+    holdup.change_way(found, is_diversion, had_no_way: not scout.is_first_try)
     @atlas.release(@agents[worker].change_field(scout.goal))
     return true
   }

@@ -1,6 +1,5 @@
 // What's kept for a trip once a job has got in its way.
 import ./atlas { Goal }
-import ./bitboard { Bitboard }
 import ./cell { Cell }
 import ./route { horizon }
 import ./site { Site }
@@ -8,7 +7,7 @@ import ./way { Way }
 
 // Jobs that come and go could lead a worker to and fro for good. So once they have changed its
 // course this often, it has right of way all the way to its goal.
-const most_turns = 3
+const most_diversions = 3
 
 // With no room to pass, a right of way would hold up jobs for good. So it lapses once its worker
 // has gone this many ticks without headway, for as long as it went unused. The patience doubles
@@ -45,7 +44,7 @@ pub data Holdup {
   watched: List<Cell> = [],
   // Whether a place may have come free for it, and it has yet to settle on one.
   is_choosing: Bool = false,
-  turns: Size = 0,
+  diversions: Size = 0,
   // It has right of way up to where its way has this many steps left.
   right_of_way: Size? = none,
   // Cells that it needs kept free, to get past the workers that jobs have shut in with it.
@@ -70,6 +69,13 @@ pub fn Holdup.is_only_place_taken(self) -> Bool { @is_place_taken() and not @sit
 pub fn Holdup.kept_place(self) -> Cell? {
   if not @site.is_beside { return @site.cell }
   if @way is some(way) and way.beyond == 0 and not @is_place_taken() { way.cells[0] } else { none }
+}
+
+// Returns the cells from just short of the obstacle back to the worker.
+pub fn Holdup.approach(self) -> [Cell] {
+  way = @way else panic("an obstacle is on a way")
+  obstacle = @obstacle else panic("it has one")
+  way.cells[way.steps_left_at(obstacle.cell) - way.beyond + 1..]
 }
 
 // The right goes on past the obstacle, or its worker could take a step and block the way again.
@@ -97,12 +103,12 @@ pub fn Holdup.count_unused_tick(edit self, now: Int, setback: Size) {
 
 // One that has had no way at all has waited long enough, and one that goes to a side near by keeps
 // its turn.
-pub fn Holdup.change_way(edit self, take way: Way?, is_turn: Bool, had_no_way: Bool) {
+pub fn Holdup.change_way(edit self, take way: Way?, is_diversion: Bool, had_no_way: Bool) {
   is_next = had_no_way
     or @has_no_way_round
     or (@is_place_taken() and way is some(new) and new.length() <= horizon)
-  @turns = if is_next { most_turns } else { @turns + Int(is_turn) }
-  @right_of_way = if @turns >= most_turns { 0 } else { none }
+  @diversions = if is_next { most_diversions } else { @diversions + Int(is_diversion) }
+  @right_of_way = if @diversions >= most_diversions { 0 } else { none }
   if @obstacle is some(found) and found.is_worked and not @is_only_place_taken() {
     @shunned = [found.cell]
   }

@@ -84,11 +84,9 @@ fn Planner.should_wait(self, worker: Size, holdup: Holdup) -> Bool {
   if not holdup.has_no_way_round { return false }
   agent = @agents[worker]
   if agent.is_waiting or agent.progress.ticks_without_headway >= refresh_period { return true }
-  way = holdup.way else return false
-  approach =
-    way.cells[(way.cells.find_where(at => at == holdup.obstacle?.cell) else return false)..]
-  spot = approach[1..].find_where(at => @is_in_open(at)) else 0
-  approach.size - 2 - spot <= refresh_period
+  approach = holdup.approach()
+  spot = approach.find_where(at => @is_in_open(at)) else 0
+  approach.size - 1 - spot <= refresh_period
 }
 
 fn Planner.set_waiting(edit self, worker: Size, is_waiting: Bool) {
