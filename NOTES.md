@@ -1,5 +1,9 @@
 # Notes
 
+## Open questions
+- Should asking a worker off its cell interrupt a job that it's working at? The ticket has it leave within 3 ticks, but rule 17 says that it stays. The rule is kept, so it steps off when the job ends, and a job with no end has to be stopped first.
+- Do those 3 ticks come before turns at corridors? Rules 10 and 11 are kept, so a worker whose only free floor is the wrong way over a corridor's end may take longer.
+
 ## Rules that must always hold
 1. No two workers ever stand on one cell.
 2. No two workers ever swap places in one tick.
@@ -22,6 +26,8 @@
 19. Where a job is in a walker's way and there's another, the walker waits at most 40 ticks, allowance permitting, and then goes round, however far.
 20. Those who want the same place get it in turn.
 21. A game without jobs has the moves and events that it would have if there were no such thing.
+22. Given room, a worker that's asked off a cell leaves it, once it isn't working, and loses none of its orders.
+23. A game that never asks anyone off a cell has the moves, events and speed that it would have if there were no such call.
 
 ## Other rules
 - A worker takes one step north, south, east or west in a tick, or waits, and every step costs the same.
@@ -70,3 +76,9 @@
 - Right of way lapses if its worker goes 124 ticks with no headway and no job to wait for, plus 4 for each step that it's driven back. It comes back after as long again, and the 124 doubles each time. So with no room to pass, the work goes on, in spells.
 - Turns at a place go by when the jobs or goals were given, among those who have come in sight of it. At a target with several sides, a waiter takes whichever comes free, and may miss a round if it loses that one to an earlier waiter.
 - Each 256 steps of a way that a worker looks along count as one search, after the first 256. Right of way only covers the part that the allowance has let it follow.
+
+## Other rules for stepping off
+- With free floor next to it, a worker that's asked off has left within 3 ticks, allowance permitting. One that's booked to walk off by then just does so.
+- If it's hemmed in, others make way as they would for a walker that was first held up when it was asked. Its own rank and stuck count carry on.
+- A request is over once its worker has ended a tick on another cell, or is removed. Asking again changes nothing, and nor do new orders.
+- It doesn't start a job on that cell before it has stepped off, unless it has no room to, since the job may be to dig itself out.
