@@ -275,6 +275,15 @@ pub fn Crowd.stop(edit self, worker: Worker) fails Refusal {
   @planner.set_goal(number, none)
 }
 
+// Asks whoever is standing on a point to step off it, which it does as soon as it has room and
+// isn't working. It keeps its goal or job. Nothing happens if nobody is there, and the cell isn't
+// closed.
+pub fn Crowd.ask_off(edit self, point: Point) fails Refusal {
+  claim succeeds == @is_on_map(point)
+
+  @planner.ask_off(@cell_at(point) else fail :off_map(point))
+}
+
 // Plans within the allowance, and then moves each worker by at most one cell.
 pub fn Crowd.tick(edit self) -> List<Event> {
   // No two workers end up on one cell, or swap places.
@@ -322,6 +331,7 @@ pub fn Crowd.tick(edit self) -> List<Event> {
   allowance = Work { searches: @options.searches_per_tick, cells: @options.cells_per_tick }
   @last_work = @planner.plan(allowance)
   @planner.start_jobs(may_cut: allowance.searches > 0)
+  @planner.end_requests()
   of_jobs = @planner.work()
   of_trips = @planner.advance(@options.stuck_after)
   (of_trips + of_jobs).map(((number, news)) => event_of(news, @members[number]))

@@ -1,4 +1,5 @@
 // Decides whose route is refreshed in each tick, and what it becomes.
+part asking
 part clearing
 part corridors
 part dead_ends
@@ -21,6 +22,7 @@ import ./patterns { modulus }
 import ./progress { Patience }
 import ./rank { Rank }
 import ./reach { Reach }
+import ./request { Request }
 import ./route { Route, Tick, Ticks, follows_on, horizon, step_count, ticks_on }
 import ./schedule { Conflict, Schedule }
 import ./signals { Corridor, Signals }
@@ -63,6 +65,8 @@ pub type Planner {
   has_had_jobs: Bool = false,
   // These are by trip.
   holdups: Map<Size, Holdup> = Map(),
+  // These are by the cell that the worker has yet to leave.
+  pub readonly requests: Map<Cell, Request> = Map(),
   draft: Draft,
   signals: Signals = Signals(),
   // The clearings by their waiters' trips, and that trip for each of their cells.
@@ -123,6 +127,7 @@ pub fn Planner.add(edit self, at: Cell) -> Size {
 // The last worker takes the removed one's number.
 pub fn Planner.remove(edit self, worker: Size) {
   @end_job(worker)
+  @requests.swap_remove(@position(worker))
 
   // Even one with no goal may be on an errand, and queuing for that.
   @end_errand(worker)
@@ -191,7 +196,8 @@ pub fn Planner.plan(edit self, allowance: Work) -> Work {
     worker = if @next_in_turn < @agents.size { @next_in_turn } else { @next_in_turn % @agents.size }
     has_whole_allowance = @searches_left == allowance.searches
     if @has_had_jobs { @mind_jobs(worker) }
-    if @needs_route(worker) { @refresh(worker) }
+    if @needs_route(worker) and not @is_refresh_put_off(worker) { @refresh(worker) }
+    if not @requests.is_empty() { @mind_request(worker) }
 
     // One that was cut off by the end of the allowance has the first turn in the next tick.
     if @searches_left == 0 and not has_whole_allowance { break }

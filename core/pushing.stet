@@ -144,6 +144,7 @@ fn Planner.is_long_sidestep(self, worker: Size, cells: Route) -> Bool {
 
 // A worker that's queuing, or has no way to its goal, steps aside however long it has waited.
 fn Planner.may_move(self, pusher: Size, other: Size) -> Bool {
+  if @is_stepping_off(other) { return false }
   @agents[pusher].outranks(@agents[other])
     or @is_standing_by(other)
     or @heading(other, @position(other)) is none

@@ -29,6 +29,12 @@ pub inline fn take_first(edit ticks: Ticks) -> Int {
 
 pub inline fn standing_at(cell: Cell) -> Route { [cell; horizon + 1] }
 
+pub fn one_step(from: Cell, to: Cell) -> Route {
+  var cells = standing_at(to)
+  cells[0] = from
+  cells
+}
+
 // Vector code works on the packed cells of half a route at a time.
 pub const lanes = 16
 

@@ -9,8 +9,8 @@ import ./bitboard { Bitboard }
 import ./cell { Cell, Side }
 import ./reservations { Place, Reservations, crossed, fits, stood_on, takes }
 import ./route {
-  Route, Tick, check_floor, check_walk, follows_on, horizon, is_walk, keeps_to, standing_at,
-  ticks_following, ticks_together, would_collide,
+  Route, Tick, check_floor, check_walk, follows_on, horizon, is_walk, keeps_to, one_step,
+  standing_at, ticks_following, ticks_together, would_collide,
 }
 
 // Stands for a worker whose route is lifted. It's in the margin, where no route goes.
@@ -121,12 +121,13 @@ pub fn Schedule.add(edit self, cell: Cell, floor: Bitboard) -> Size {
   added
 }
 
-// Has a worker stay wherever its next step takes it. Returns those who are stopped for that.
-pub fn Schedule.halt(edit self, worker: Size, floor: Bitboard) -> List<Size> {
+// Has a worker stay on a place from the next tick on, which is its own cell or a neighbor that
+// nobody else has then. Returns those who are stopped for that.
+pub fn Schedule.halt(edit self, worker: Size, place: Cell, floor: Bitboard) -> List<Size> {
   proved require @is_whole()
   claim @is_whole() and @is_replan_of(old self, floor)
 
-  @force_in(worker, stopped_before(@lift(worker), 2), floor)
+  @force_in(worker, one_step(@lift(worker)[0], place), floor)
 }
 
 // Books the one route that's missing, whose steps are free. Returns those who are stopped for it.

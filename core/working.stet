@@ -35,7 +35,7 @@ pub fn Planner.start_jobs(edit self, may_cut: Bool) {
     place = @schedule.routes[worker][1]
     if @schedule.routes[worker][1..].any(at => at != place) {
       if not may_cut { continue }
-      for stopped in @schedule.halt(worker, @atlas.floor) {
+      for stopped in @schedule.halt(worker, place, @atlas.floor) {
         (@agents[stopped].due, @agents[stopped].next_look) = (@now, @now)
       }
     }

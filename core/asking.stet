@@ -1,0 +1,83 @@
+// Gets workers off the cells that they're asked to leave. A request belongs to a cell and not to a
+// trip, so orders and requests never cancel each other.
+part of planner
+
+// A worker that's booked to leave within this many ticks of being asked is left to do so.
+const ticks_to_leave = 3
+
+pub fn Planner.ask_off(edit self, at: Cell) {
+  if @schedule.holder(0, at) is none or @requests.has(at) { return }
+  ticket = @take_ticket()
+  @requests[at] = Request { ticket, deadline: @now + ticks_to_leave }
+}
+
+// Ends the requests of those whose next step takes them off their cells.
+pub fn Planner.end_requests(edit self) {
+  if @requests.is_empty() { return }
+  for worker, cells in @schedule.routes {
+    if cells[1] == cells[0] or @requests.swap_remove(cells[0]) is none { continue }
+
+    // One that was only dodging someone is booked to come back.
+    if cells[horizon] == cells[0] { @agents[worker].due = @now }
+  }
+}
+
+// Whether a worker has to take the next step that it's booked for.
+fn Planner.is_stepping_off(self, worker: Size) -> Bool {
+  not @requests.is_empty()
+    and @requests.get(@position(worker)) is some(request)
+    and request.deadline <= @now + 1
+    and @schedule.routes[worker][1] != @position(worker)
+}
+
+fn Planner.is_refresh_put_off(self, worker: Size) -> Bool {
+  not @requests.is_empty()
+    and (@is_stepping_off(worker) or @requests.get(@position(worker))?.has_next_turn == true)
+}
+
+// Follows any refresh of the worker's own route, which may be all that it takes.
+fn Planner.mind_request(edit self, worker: Size) {
+  proved require @schedule.is_whole()
+  claim @schedule.is_whole() and @schedule.is_replan_of(old @schedule, @atlas.floor)
+
+  at = @position(worker)
+  var request = @requests.get(at) else return
+  in_time = @schedule.routes[worker][1..=max(request.deadline - @now, 1)]
+  if @atlas.is_worked(at) or in_time.any(cell => cell != at) { return }
+  request.has_next_turn = @searches_left == 0
+  if @take_search() and @way_off(worker) is some(to) {
+    @shift(worker, to)
+    request.deadline = @now + 1
+  }
+
+  @requests[at] = request
+}
+
+// Has a worker go to a cell in this tick, and stop there. It's routed again in the next, and so are
+// those who are stopped for it.
+fn Planner.shift(edit self, worker: Size, to: Cell) {
+  proved require @schedule.is_whole()
+  claim @schedule.is_whole() and @schedule.is_replan_of(old @schedule, @atlas.floor)
+
+  if @schedule.holder(1, to) is some(rival) { @halt(rival, @position(rival)) }
+  @halt(worker, to)
+}
+
+fn Planner.halt(edit self, worker: Size, place: Cell) {
+  proved require @schedule.is_whole()
+  claim @schedule.is_whole() and @schedule.is_replan_of(old @schedule, @atlas.floor)
+
+  for stopped in @schedule.halt(worker, place, @atlas.floor) { @agents[stopped].due = @now + 1 }
+  @agents[worker].due = @now + 1
+}
+
+// Picks the empty cell next to a worker that others will need last.
+fn Planner.way_off(self, worker: Size) -> Cell? {
+  empty = @position(worker).neighbors().filter(next => {
+    @atlas.free.has(next)
+      and not @schedule.reserved.has(0, next)
+      and not (@schedule.holder(1, next) is some(rival) and @is_stepping_off(rival))
+  })
+
+  empty.max_by(next => @schedule.reserved.ticks_taken(next).trailing_zeros())
+}
