@@ -44,40 +44,52 @@ fn Planner.mind_request(edit self, worker: Size) {
   var request = @requests.get(at) else return
   in_time = @schedule.routes[worker][1..=max(request.deadline - @now, 1)]
   if @atlas.is_worked(at) or in_time.any(cell => cell != at) { return }
+  if not @is_worth_looking(at, request) { return }
   request.has_next_turn = @searches_left == 0
-  if @take_search() and @way_off(worker) is some(to) {
-    @shift(worker, to)
-    request.deadline = @now + 1
+  match @way_off(worker, request) {
+    :found(way) => if not way.trouble.meets_senior { @move_up(way.cells) }
+    :no_room => request.shut_in_at = @now
+    :out_of_searches => {}
   }
 
+  if @schedule.routes[worker][1] != at { request.deadline = @now + 1 }
   @requests[at] = request
 }
 
-// Has a worker go to a cell in this tick, and stop there. It's routed again in the next, and so are
-// those who are stopped for it.
-fn Planner.shift(edit self, worker: Size, to: Cell) {
+// A request may wait for good, so one with no room costs no more than a walker does.
+fn Planner.is_worth_looking(self, at: Cell, request: Request) -> Bool {
+  shut_in_at = request.shut_in_at else return true
+  shut_in_at + refresh_period <= @now or at.neighbors().any(next => @is_empty_floor(next))
+}
+
+fn Planner.is_empty_floor(self, at: Cell) -> Bool {
+  @atlas.floor.has(at) and not @schedule.reserved.has(0, at)
+}
+
+// Moves a file up by one cell, from its far end. Each worker after the first takes a search, and if
+// those run out, the gap is that much nearer in the next tick.
+fn Planner.move_up(edit self, cells: [Cell]) {
   proved require @schedule.is_whole()
   claim @schedule.is_whole() and @schedule.is_replan_of(old @schedule, @atlas.floor)
 
-  if @schedule.holder(1, to) is some(rival) { @halt(rival, @position(rival)) }
-  @halt(worker, to)
+  if @schedule.holder(1, cells[0]) is some(rival) { @halt(rival, @position(rival)) }
+
+  // If workers were going round a full ring, that has stopped the one who was leaving too.
+  if @schedule.reserved.has(1, cells[0]) { return }
+  for index in 1..cells.size {
+    invariant @schedule.is_whole() and @schedule.is_replan_of(old @schedule, @atlas.floor)
+
+    if index > 1 and not @take_search() { return }
+    @halt(@standing_on(cells[index]) else panic("a file has no gaps"), cells[index - 1])
+  }
 }
 
+// Has a worker end this tick on a place, and stop there. It's routed again in the next tick, and so
+// are those who are stopped for it.
 fn Planner.halt(edit self, worker: Size, place: Cell) {
   proved require @schedule.is_whole()
   claim @schedule.is_whole() and @schedule.is_replan_of(old @schedule, @atlas.floor)
 
   for stopped in @schedule.halt(worker, place, @atlas.floor) { @agents[stopped].due = @now + 1 }
   @agents[worker].due = @now + 1
-}
-
-// Picks the empty cell next to a worker that others will need last.
-fn Planner.way_off(self, worker: Size) -> Cell? {
-  empty = @position(worker).neighbors().filter(next => {
-    @atlas.free.has(next)
-      and not @schedule.reserved.has(0, next)
-      and not (@schedule.holder(1, next) is some(rival) and @is_stepping_off(rival))
-  })
-
-  empty.max_by(next => @schedule.reserved.ticks_taken(next).trailing_zeros())
 }

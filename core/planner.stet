@@ -9,6 +9,7 @@ part pushing
 part queuing
 part right_of_way
 part stepping
+part way_off
 part working
 
 import random

@@ -7,4 +7,6 @@ pub data Request {
   deadline: Int,
   // Whether its own route took all the searches in its last turn, so that this has the next.
   has_next_turn: Bool = false,
+  // The latest tick in which it was found to have no room.
+  shut_in_at: Int? = none,
 }

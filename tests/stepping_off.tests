@@ -1,5 +1,6 @@
 // Workers are asked off their cells.
 import crowds { Point, Worker }
+import ./helpers { positions }
 import ./job_helpers { Shift, on }
 
 const middle = Point(2, 2)
@@ -156,4 +157,63 @@ test "a worker finishes its job before it steps off" {
   shift.crowd.ask_off(middle)
   shift.play_to(22)
   expect shift.ends(cook) == [21] and shift.crowd.position(cook) != middle
+}
+
+test "others make way for a worker that's hemmed in" {
+  var shift = Shift(6, 1, (_, _) => false)
+  shift.crowd.options.searches_per_tick = each(1, 2, 512)
+  for x in 0..3 { _ = shift.crowd.add(Point(x, 0)) }
+  shift.crowd.ask_off(Point(0, 0))
+  shift.play_to(10)
+  expect positions(shift.crowd) == [Point(1, 0), Point(2, 0), Point(3, 0)] and shift.log.is_empty()
+}
+
+test "a crowd makes way toward the nearest floor, and leaves the cell empty" {
+  var shift = Shift(11, 11, (_, _) => false)
+  block = square(1, 9)
+  for at in block { _ = shift.crowd.add(at) }
+  asked = each(block)
+  shift.crowd.ask_off(asked)
+  shift.play_to(3)
+  after = positions(shift.crowd)
+  depth = 5 - max((asked.x - 5).abs(), (asked.y - 5).abs())
+  expect not after.has(asked)
+  expect shift.crowd.workers().count(worker => after[worker.id] != block[worker.id]) == depth
+}
+
+test "a file moves up though it's longer than a route, and than the allowance" {
+  var shift = Shift(201, 1, (_, _) => false)
+  shift.crowd.options.searches_per_tick = 16
+  for x in 0..200 { _ = shift.crowd.add(Point(x, 0)) }
+  shift.crowd.ask_off(Point(80, 0))
+  shift.play_to(30)
+  expect shift.crowd.worker_at(Point(80, 0)) is none
+}
+
+test "a full room waits quietly, and makes way once it has a door" {
+  var shift = Shift(6, 3, (x, _) => x == 3)
+  for at in square(0, 3) { _ = shift.crowd.add(at) }
+  shift.crowd.ask_off(Point(0, 0))
+  var searches = 0
+  for tick in 1..=80 {
+    shift.play_to(tick)
+    searches += shift.crowd.last_work.searches
+  }
+
+  expect positions(shift.crowd) == square(0, 3) and searches == 10
+  shift.crowd.remove_wall(Point(3, 2))
+  shift.play_to(88)
+  expect shift.crowd.worker_at(Point(0, 0)) is none
+}
+
+test "requests that can't be met don't keep the allowance from a walker" {
+  var shift = Shift(40, 3, (_, y) => y == 1)
+  shift.crowd.options.searches_per_tick = 4
+  for x in 0..40 {
+    _ = shift.crowd.add(Point(x, 2))
+    shift.crowd.ask_off(Point(x, 2))
+  }
+
+  walker = shift.hire(Point(0, 0), :walk(Point(39, 0)))
+  expect shift.sees_by(:arrived(walker), 100)
 }
