@@ -80,7 +80,14 @@ fn Planner.move_up(edit self, cells: [Cell]) {
     invariant @schedule.is_whole() and @schedule.is_replan_of(old @schedule, @atlas.floor)
 
     if index > 1 and not @take_search() { return }
-    @halt(@standing_on(cells[index]) else panic("a file has no gaps"), cells[index - 1])
+    (from, to) = (cells[index], cells[index - 1])
+    worker = @standing_on(from) else panic("a file has no gaps")
+    @halt(worker, to)
+
+    // One that doesn't go into a corridor keeps its place in any queue.
+    if @judge_step(worker, from, to) is some(plan) and plan.last_entry is not none {
+      @announce(worker, plan)
+    }
   }
 }
 

@@ -24,7 +24,7 @@ import ./progress { Patience }
 import ./rank { Rank }
 import ./reach { Reach }
 import ./request { Request }
-import ./route { Route, Tick, Ticks, follows_on, horizon, step_count, ticks_on }
+import ./route { Route, Tick, Ticks, follows_on, horizon, one_step, step_count, ticks_on }
 import ./schedule { Conflict, Schedule }
 import ./signals { Corridor, Signals }
 import ./site { Site }

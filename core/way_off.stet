@@ -11,7 +11,7 @@ type Look = found(WayOff) | no_room | out_of_searches
 data WayOff { cells: List<Cell>, trouble: Trouble }
 
 // What's wrong with a way, from the worst to the least.
-data Trouble { meets_senior: Bool = false, steps: Size = 0 }
+data Trouble { trespasses: Bool = false, meets_senior: Bool = false, steps: Size = 0 }
 
 Trouble is Ordered
 
@@ -41,6 +41,7 @@ fn Planner.way_off(edit self, asked: Size, request: Request) -> Look {
     for to in at.neighbors() {
       if not @atlas.free.has(to) or to == start or came_from.has(to) { continue }
       further = Trouble {
+        trespasses: trouble.trespasses or @judge_step(mover, at, to)?.trespass is not none,
         meets_senior: trouble.meets_senior or not @may_take(asked, request, to),
         steps: trouble.steps + 1,
       }
@@ -63,6 +64,15 @@ fn Planner.way_off(edit self, asked: Size, request: Request) -> Look {
 fn Planner.standing_on(self, at: Cell) -> Size? {
   worker = try @schedule.holder(0, at)
   if @schedule.routes[worker][1] == at { worker } else { none }
+}
+
+// Returns none unless the step is over the end of a passage.
+fn Planner.judge_step(edit self, worker: Size, from: Cell, to: Cell) -> Plan? {
+  if @is_way_in(from, to) or @is_way_in(to, from) {
+    @judge(worker, one_step(from, to))
+  } else {
+    none
+  }
 }
 
 // Whether whoever has a cell in the next tick has to give it up. A request ranks as a wait that
