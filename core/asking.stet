@@ -44,11 +44,15 @@ fn Planner.mind_request(edit self, worker: Size) {
   var request = @requests.get(at) else return
   in_time = @schedule.routes[worker][1..=max(request.deadline - @now, 1)]
   if @atlas.is_worked(at) or in_time.any(cell => cell != at) { return }
-  if not @is_worth_looking(at, request) { return }
+  if not @is_worth_looking(worker, request) { return }
   request.has_next_turn = @searches_left == 0
   match @way_off(worker, request) {
-    :found(way) => if not way.trouble.meets_senior { @move_up(way.cells) }
-    :no_room => request.shut_in_at = @now
+    :found(way) if way.trouble.wait == 0 => {
+      request.shut_in = none
+      if not way.trouble.meets_senior { @move_up(way.cells) }
+    }
+    :found(way) => request.shut_in = ShutIn { seen_at: @now, way: way.cells }
+    :no_room => request.shut_in = ShutIn { seen_at: @now, way: [] }
     :out_of_searches => {}
   }
 
@@ -57,9 +61,35 @@ fn Planner.mind_request(edit self, worker: Size) {
 }
 
 // A request may wait for good, so one with no room costs no more than a walker does.
-fn Planner.is_worth_looking(self, at: Cell, request: Request) -> Bool {
-  shut_in_at = request.shut_in_at else return true
-  shut_in_at + refresh_period <= @now or at.neighbors().any(next => @is_empty_floor(next))
+fn Planner.is_worth_looking(self, worker: Size, request: Request) -> Bool {
+  seen_at = request.shut_in?.seen_at else return true
+  at = @position(worker)
+  seen_at + refresh_period <= @now
+    or at.neighbors().any(next => @is_empty_floor(next))
+    or (@jobs[worker] is some(job) and job.site.has(at))
+}
+
+// A worker steps off before it starts a job on its cell, unless it has just been found to be shut
+// in. The job may be to dig itself out.
+fn Planner.must_step_off_first(self, worker: Size, place: Cell, ticks: Int) -> Bool {
+  request = @requests.get(place) else return false
+  if place != @position(worker) { return false }
+  shut_in = request.shut_in else return true
+  shut_in.seen_at < @now or @would_prolong(shut_in, place, ticks)
+}
+
+// Without this, one job after another could keep a worker hemmed in for good.
+fn Planner.is_kept_for_request(self, worker: Size, place: Cell, ticks: Int) -> Bool {
+  own = @agents[worker].trip
+  @requests.any((_, request) => {
+    request.ticket < own
+      and request.shut_in is some(shut_in)
+      and @would_prolong(shut_in, place, ticks)
+  })
+}
+
+fn Planner.would_prolong(self, shut_in: ShutIn, place: Cell, ticks: Int) -> Bool {
+  shut_in.way.has(place) and @wait_on(shut_in.way) <= ticks
 }
 
 fn Planner.is_empty_floor(self, at: Cell) -> Bool {

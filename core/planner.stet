@@ -23,7 +23,7 @@ import ./patterns { modulus }
 import ./progress { Patience }
 import ./rank { Rank }
 import ./reach { Reach }
-import ./request { Request }
+import ./request { Request, ShutIn }
 import ./route { Route, Tick, Ticks, follows_on, horizon, one_step, step_count, ticks_on }
 import ./schedule { Conflict, Schedule }
 import ./signals { Corridor, Signals }

@@ -11,7 +11,13 @@ type Look = found(WayOff) | no_room | out_of_searches
 data WayOff { cells: List<Cell>, trouble: Trouble }
 
 // What's wrong with a way, from the worst to the least.
-data Trouble { trespasses: Bool = false, meets_senior: Bool = false, steps: Size = 0 }
+data Trouble {
+  // The ticks until every job that's on it is over.
+  wait: Int = 0,
+  trespasses: Bool = false,
+  meets_senior: Bool = false,
+  steps: Size = 0,
+}
 
 Trouble is Ordered
 
@@ -39,8 +45,10 @@ fn Planner.way_off(edit self, asked: Size, request: Request) -> Look {
   while @standing_on(at) is some(mover) {
     if came_from.size % workers_per_search == 0 and not @take_search() { return :out_of_searches }
     for to in at.neighbors() {
-      if not @atlas.free.has(to) or to == start or came_from.has(to) { continue }
+      if not @atlas.floor.has(to) or @ticks_left_at(to) == for_good { continue }
+      if to == start or came_from.has(to) { continue }
       further = Trouble {
+        wait: max(trouble.wait, @ticks_left_at(to)),
         trespasses: trouble.trespasses or @judge_step(mover, at, to)?.trespass is not none,
         meets_senior: trouble.meets_senior or not @may_take(asked, request, to),
         steps: trouble.steps + 1,

@@ -74,14 +74,16 @@ fn Planner.follow_ways(edit self) {
 
 // One that's making way for another doesn't stop as it passes over its place.
 fn Planner.is_ready_to_start(self, worker: Size) -> Bool {
-  place = @schedule.routes[worker][1]
-  @jobs[worker] is some(job)
-    and job.stage is :on_the_way
+  job = @jobs[worker] else return false
+  (place, ticks) = (@schedule.routes[worker][1], job.ticks else for_good)
+  job.stage is :on_the_way
     and job.site.has(place)
     and @agents[worker].errand is none
     and @agents[worker].held_for is none
     and not @must_defer(worker, place)
     and not @is_being_chosen(worker, place)
+    and not @must_step_off_first(worker, place, ticks)
+    and not @is_kept_for_request(worker, place, ticks)
 }
 
 // Counts a tick of each job, and returns those that start or finish in it.
