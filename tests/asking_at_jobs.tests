@@ -1,5 +1,6 @@
 // Workers are asked off their cells while they, or those around them, have jobs.
-import crowds { Length, Point }
+import crowds { Length, Point, Worker }
+import random
 import ./job_helpers { Shift, beside, on }
 
 const corner = Point(0, 0)
@@ -99,4 +100,34 @@ test "short jobs go on while a worker is hemmed in by a long one" {
   shift.play_to(1)
   expect leaves_corner_by(edit shift, 200) is none
   expect crew.all(worker => shift.ends(worker).size == 20)
+}
+
+// A house of 5 by 5 with a door.
+fn house_walls() -> List<Point> {
+  List
+    .filled_by(25, k => Point(4 + k % 5, 4 + k / 5))
+    .filter(at => (at.x is 4 | 8 or at.y is 4 | 8) and at != Point(6, 8))
+}
+
+test "ten builders finish a house, though they stand in its gaps" (seed: u32) {
+  var shift = Shift(13, 13, (_, _) => false), rng = random.new(seed), plan = house_walls()
+  rng.shuffle(edit plan)
+  for x in 0..10 { _ = shift.crowd.add(Point(x, rng.below(13))) }
+  var in_hand = Map<Worker, Point>(), ready = List<Point>()
+  while house_walls().any(at => shift.crowd.is_floor(at)) {
+    expect shift.now < 100
+    for builder in copy shift.crowd.workers() {
+      if shift.crowd.job(builder) is not none { continue }
+      if in_hand.swap_remove(builder) is some(wall) { ready.push(wall) }
+      wall = plan.pop() else continue
+      shift.crowd.assign(builder, beside(wall.x, wall.y, 10))
+      in_hand[builder] = wall
+    }
+
+    for at in ready {
+      shift.crowd.add_wall(at) catch :occupied(_) { shift.crowd.ask_off(at) }
+    }
+
+    shift.play_to(shift.now + 1)
+  }
 }

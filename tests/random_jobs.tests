@@ -1,6 +1,7 @@
 // Drawn crews go round their jobs and trips, mostly where they're in each other's way.
 import crowds { Options, Point }
 import random
+import ./asking_helpers { Askings }
 import ./job_helpers { Order, Shift, beside, on }
 
 type Layout = corridor | wide_corridor | two_corridors | dead_end | alcove | fork | back_room
@@ -48,13 +49,16 @@ fn random_shift(layout: Layout, length: Int, seed: Int) -> Shift {
   shift
 }
 
+// This is the limit for trips to a dead end, with time for a job in each worker's turn.
+fn longest_wait(workers: Int, length: Int) -> Int {
+  (workers + 2) * (4 * length + 62 + longest_job)
+}
+
 fn expect_all_served(layout: Layout, length: Int, seed: Int, options: Options = Options {}) {
   var shift = random_shift(layout, length, seed)
   shift.crowd.options = options
   crew = copy shift.crowd.workers()
-
-  // This is the limit for trips to a dead end, with time for a job in each worker's turn.
-  limit = (crew.size + 2) * (4 * length + 62 + longest_job)
+  limit = longest_wait(crew.size, length)
   while shift.now < 300 or crew.any(worker => (shift.ends(worker).last() else 0) < 200) {
     shift.play_to(shift.now + 50)
     expect crew.all(worker => shift.longest_gap(worker) <= limit)
@@ -76,4 +80,29 @@ test "nor do they on a small allowance" (layout: Layout, length: Length, seed: u
 
 test "a worker that has made way doesn't use its rank to come back too soon" {
   expect_all_served(:two_corridors, 18, 7)
+}
+
+test "workers who are asked off all step off, and still get their turns" (
+  layout: Layout,
+  length: Length,
+  seed: u32,
+) {
+  set_time_limit(120s)
+  var shift = random_shift(layout, length, seed), rng = random.new(seed), askings = Askings()
+  if rng.chance(0.5) {
+    shift.crowd.options = Options { searches_per_tick: 16, cells_per_tick: 20 }
+  }
+
+  crew = copy shift.crowd.workers()
+  limit = longest_wait(crew.size, length)
+  while shift.now < 300 or crew.any(worker => (shift.ends(worker).last() else 0) < 200) {
+    for worker in crew {
+      if rng.chance(0.1) { askings.ask(edit shift.crowd, shift.crowd.position(worker)) }
+    }
+
+    shift.play_to(shift.now + 1)
+    askings.count_tick(shift.crowd)
+    expect askings.waiting_for(4 * longest_job).is_empty()
+    expect crew.all(worker => shift.longest_gap(worker) <= limit)
+  }
 }

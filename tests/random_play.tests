@@ -1,5 +1,6 @@
 import crowds { Crowd, Job, Length, Options, Point, Target, Worker }
 import random
+import ./asking_helpers { Askings, exits, has_room, is_worked }
 import ./helpers { checked_tick, plain_distance, positions }
 import ./job_helpers { checked_job_tick }
 
@@ -106,6 +107,74 @@ fn play_with_jobs(seed: u32) -> List<(List<crowds.Event>, List<Point>)> {
 
 test "whatever is called, jobs hold their workers, end on time and can be replayed" (seed: u32) {
   expect play_with_jobs(seed) == play_with_jobs(seed)
+}
+
+// Whether a worker had free floor next to it all through a tick. One that's going somewhere may
+// have to keep to the signals at a corridor.
+fn had_free_floor(before: Crowd, after: Crowd, at: Point) -> Bool {
+  worker = before.worker_at(at) else panic("it was asked there")
+  is_idle = before.goal(worker) is none and before.job(worker) is none
+  not is_worked(before, at) and exits(before, at).any(next => {
+    before.worker_at(next) is none
+      and after.worker_at(next) is none
+      and (is_idle or (exits(before, at).size == 2) == (exits(before, next).size == 2))
+  })
+}
+
+test "whatever is called, a worker with free floor next to it steps off in 3 ticks" (seed: u32) {
+  set_time_limit(120s)
+  var rng = random.new(seed), crowd = random_crowd(edit rng, Options { searches_per_tick: 100_000 })
+  var askings = Askings()
+  for _ in 0..60 {
+    for _ in 0..2 { random_call(edit crowd, edit rng) }
+    if rng.chance(0.3) { random_job(edit crowd, edit rng) }
+    for _ in 0..2 { askings.ask(edit crowd, random_point(crowd, edit rng)) }
+    before = crowd
+    _ = checked_job_tick(edit crowd)
+    askings.count_tick(crowd)
+    expect not askings.waiting_for(3).any(at => had_free_floor(before, crowd, at))
+  }
+}
+
+test "whatever is called or allowed, nobody who has room is left on its cell" (seed: u32) {
+  set_time_limit(120s)
+  var rng = random.new(seed), crowd = random_crowd(edit rng, Options {}), askings = Askings()
+  for _ in 0..60 {
+    for _ in 0..2 { random_call(edit crowd, edit rng) }
+    if rng.chance(0.3) { random_job(edit crowd, edit rng) }
+    askings.ask(edit crowd, random_point(crowd, edit rng))
+    crowd.options = Options {
+      searches_per_tick: rng.below(1 << rng.below(7)),
+      cells_per_tick: rng.below(200),
+    }
+
+    _ = checked_job_tick(edit crowd)
+    askings.count_tick(crowd)
+  }
+
+  // Each earlier waiter that can't arrive takes 12 tries to lose its rank.
+  var ticks_left = 100 * crowd.workers().size
+  crowd.options = Options {}
+  while askings.waiting_for(0).any(at => has_room(crowd, at)) {
+    expect ticks_left > 0
+    ticks_left -= 1
+    _ = checked_job_tick(edit crowd)
+    askings.count_tick(crowd)
+  }
+}
+
+test "asking where nobody stands changes no move, event or work" (seed: u32) {
+  play = [false, true].map(asks => {
+    var rng = random.new(seed), crowd = random_crowd(edit rng, Options { searches_per_tick: 30 })
+    List.filled_by(20, _ => {
+      random_call(edit crowd, edit rng)
+      point = random_point(crowd, edit rng)
+      if asks and crowd.worker_at(point) is none { crowd.ask_off(point) }
+      (crowd.tick(), positions(crowd), crowd.last_work)
+    })
+  })
+
+  expect play[0] == play[1]
 }
 
 data Record { distance: Int?, tick: Int }
