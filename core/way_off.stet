@@ -87,10 +87,21 @@ fn Planner.judge_step(edit self, worker: Size, from: Cell, to: Cell) -> Plan? {
 // began when it was made, but free floor next to its worker is taken whoever was coming.
 fn Planner.may_take(self, asked: Size, request: Request, cell: Cell) -> Bool {
   other = @schedule.holder(1, cell) else return true
-  if @is_stepping_off(other) { return false }
+  if @must_keep_going(other) { return false }
   is_free_beside = @is_empty_floor(cell) and cell.neighbors().has(@position(asked))
   is_senior = @agents[other].rank is some(rank) and rank.waiting_since < request.ticket
   is_free_beside or not is_senior or @may_move(asked, other)
+}
+
+// Whether a worker is stepping off, or one who's following close behind it is.
+fn Planner.must_keep_going(self, leader: Size) -> Bool {
+  var worker = leader
+  while not @is_stepping_off(worker) {
+    worker = @schedule.holder(1, @position(worker)) else return false
+    if worker == leader { return false }
+  }
+
+  true
 }
 
 fn Planner.drawbacks(edit self, mover: Size, to: Cell) -> Drawbacks {

@@ -121,10 +121,8 @@ fn had_free_floor(before: Crowd, after: Crowd, at: Point) -> Bool {
   })
 }
 
-test "whatever is called, a worker with free floor next to it steps off in 3 ticks" (seed: u32) {
-  set_time_limit(120s)
-  var rng = random.new(seed), crowd = random_crowd(edit rng, Options { searches_per_tick: 100_000 })
-  var askings = Askings()
+fn expect_prompt_steps(seed: u32) {
+  var rng = random.new(seed), crowd = random_crowd(edit rng, Options {}), askings = Askings()
   for _ in 0..60 {
     for _ in 0..2 { random_call(edit crowd, edit rng) }
     if rng.chance(0.3) { random_job(edit crowd, edit rng) }
@@ -132,8 +130,22 @@ test "whatever is called, a worker with free floor next to it steps off in 3 tic
     before = crowd
     _ = checked_job_tick(edit crowd)
     askings.count_tick(crowd)
+    if crowd.last_work.searches == crowd.options.searches_per_tick { continue }
     expect not askings.waiting_for(3).any(at => had_free_floor(before, crowd, at))
   }
+}
+
+test "whatever is called, a worker with free floor next to it steps off in 3 ticks" (seed: u32) {
+  set_time_limit(120s)
+  expect_prompt_steps(seed)
+}
+
+test "a worker that's following another off its cell isn't stopped for a third who's asked" {
+  expect_prompt_steps(371)
+}
+
+test "a worker steps off after a tick whose whole allowance went on someone else" {
+  expect_prompt_steps(4032)
 }
 
 test "whatever is called or allowed, nobody who has room is left on its cell" (seed: u32) {
