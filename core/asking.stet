@@ -41,23 +41,29 @@ fn Planner.mind_request(edit self, worker: Size) {
   claim @schedule.is_whole() and @schedule.is_replan_of(old @schedule, @atlas.floor)
 
   at = @position(worker)
-  var request = @requests.get(at) else return
+  request = @requests.get(at) else return
   in_time = @schedule.routes[worker][1..=max(request.deadline - @now, 1)]
   if @atlas.is_worked(at) or in_time.any(cell => cell != at) { return }
   if not @is_worth_looking(worker, request) { return }
-  request.has_next_turn = @searches_left == 0
-  match @way_off(worker, request) {
+  has_next_turn = @searches_left == 0
+  match @way_off(worker, request.ticket) {
     :found(way) if way.trouble.wait == 0 => {
-      request.shut_in = none
+      @set_shut_in(at, none)
       if not way.trouble.meets_senior { @move_up(way.cells) }
     }
-    :found(way) => request.shut_in = ShutIn { seen_at: @now, way: way.cells }
-    :no_room => request.shut_in = ShutIn { seen_at: @now, way: [] }
+    :found(way) => @set_shut_in(at, ShutIn { seen_at: @now, way: way.cells })
+    :no_room(cells) => for cell in cells { @set_shut_in(cell, ShutIn { seen_at: @now, way: [] }) }
     :out_of_searches => {}
   }
 
-  if @schedule.routes[worker][1] != at { request.deadline = @now + 1 }
-  @requests[at] = request
+  if edit @requests.get(at) is some(kept) {
+    kept.has_next_turn = has_next_turn
+    if @schedule.routes[worker][1] != at { kept.deadline = @now + 1 }
+  }
+}
+
+fn Planner.set_shut_in(edit self, at: Cell, take shut_in: ShutIn?) {
+  if edit @requests.get(at) is some(request) { request.shut_in = shut_in }
 }
 
 // A request may wait for good, so one with no room costs no more than a walker does.

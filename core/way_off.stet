@@ -5,7 +5,8 @@ part of planner
 // Looking past this many workers is charged as one search.
 const workers_per_search = 32
 
-type Look = found(WayOff) | no_room | out_of_searches
+// With no room, it gives the cells of all who are shut in together.
+type Look = found(WayOff) | no_room(List<Cell>) | out_of_searches
 
 // The cells run from the far end back to the worker's own.
 data WayOff { cells: List<Cell>, trouble: Trouble }
@@ -39,7 +40,7 @@ fn is_better(a: FileStep, b: FileStep) -> Bool {
   (a.trouble, a.drawbacks) < (b.trouble, b.drawbacks)
 }
 
-fn Planner.way_off(edit self, asked: Size, request: Request) -> Look {
+fn Planner.way_off(edit self, asked: Size, ticket: Size) -> Look {
   start = @position(asked)
   var came_from = Map<Cell, Cell>(), steps = Heap<FileStep>(), at = start, trouble = Trouble {}
   while @standing_on(at) is some(mover) {
@@ -50,7 +51,7 @@ fn Planner.way_off(edit self, asked: Size, request: Request) -> Look {
       further = Trouble {
         wait: max(trouble.wait, @ticks_left_at(to)),
         trespasses: trouble.trespasses or @judge_step(mover, at, to)?.trespass is not none,
-        meets_senior: trouble.meets_senior or not @may_take(asked, request, to),
+        meets_senior: trouble.meets_senior or not @may_take(asked, ticket, to),
         steps: trouble.steps + 1,
       }
 
@@ -59,7 +60,7 @@ fn Planner.way_off(edit self, asked: Size, request: Request) -> Look {
     }
 
     while steps.peek() is some(step) and came_from.has(step.to) { steps.pop(is_better) }
-    best = steps.pop(is_better) else return :no_room
+    best = steps.pop(is_better) else return :no_room(came_from.keys() + [start])
     came_from[best.to] = best.from
     (at, trouble) = (best.to, best.trouble)
   }
@@ -85,11 +86,11 @@ fn Planner.judge_step(edit self, worker: Size, from: Cell, to: Cell) -> Plan? {
 
 // Whether whoever has a cell in the next tick has to give it up. A request ranks as a wait that
 // began when it was made, but free floor next to its worker is taken whoever was coming.
-fn Planner.may_take(self, asked: Size, request: Request, cell: Cell) -> Bool {
+fn Planner.may_take(self, asked: Size, ticket: Size, cell: Cell) -> Bool {
   other = @schedule.holder(1, cell) else return true
   if @must_keep_going(other) { return false }
   is_free_beside = @is_empty_floor(cell) and cell.neighbors().has(@position(asked))
-  is_senior = @agents[other].rank is some(rank) and rank.waiting_since < request.ticket
+  is_senior = @agents[other].rank is some(rank) and rank.waiting_since < ticket
   is_free_beside or not is_senior or @may_move(asked, other)
 }
 

@@ -206,6 +206,21 @@ test "a full room waits quietly, and makes way once it has a door" {
   expect shift.crowd.worker_at(Point(0, 0)) is none
 }
 
+test "those who are shut in together share one look for room" {
+  var shift = Shift(8, 8, (_, _) => false), searches = 0
+  for at in square(0, 8) {
+    _ = shift.crowd.add(at)
+    shift.crowd.ask_off(at)
+  }
+
+  for tick in 1..=80 {
+    shift.play_to(tick)
+    searches += shift.crowd.last_work.searches
+  }
+
+  expect searches == 20
+}
+
 test "requests that can't be met don't keep the allowance from a walker" {
   var shift = Shift(40, 3, (_, y) => y == 1)
   shift.crowd.options.searches_per_tick = 4
@@ -216,4 +231,22 @@ test "requests that can't be met don't keep the allowance from a walker" {
 
   walker = shift.hire(Point(0, 0), :walk(Point(39, 0)))
   expect shift.sees_by(:arrived(walker), 100)
+}
+
+test "a wall goes up through the middle of a packed crowd" {
+  var shift = Shift(15, 15, (_, _) => false)
+  for at in square(2, 11) { _ = shift.crowd.add(at) }
+  walls = List.filled_by(7, k => Point(4 + k, 7))
+  expect builds_by(edit shift, walls, walls.size + 1) and shift.log.is_empty()
+}
+
+test "an idle worker that was only dodging a walker doesn't go back once it's asked" {
+  var shift = Shift(40, 2, (x, y) => y == 1 and x != 3)
+  idler = shift.hire(Point(2, 0), :walk(Point(39, 0)))
+  shift.play_to(1)
+  shift.crowd.stop(idler)
+  _ = shift.hire(Point(0, 0), :walk(Point(39, 0)))
+  shift.crowd.ask_off(Point(3, 0))
+  shift.play_to(50)
+  expect shift.crowd.position(idler) == Point(3, 1)
 }
