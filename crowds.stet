@@ -112,6 +112,10 @@ pub type Crowd {
         }
     }
   }
+  // No order or wall cancels a request to step off.
+  claim every method except [tick, ask_off, remove] {
+    identical(@planner.requests, old @planner.requests)
+  }
   // A call that's refused changes nothing.
   claim every method except [tick] {
     if fails {
@@ -144,6 +148,10 @@ spec fn Crowd.is_vacant(self, point: Point) -> Bool {
 
 spec fn Crowd.has_floor_at(self, point: Point) -> Bool {
   @cell_at(point) is some(at) and @planner.atlas.floor.holds(at)
+}
+
+spec fn Crowd.is_asked_at(self, point: Point) -> Bool {
+  @cell_at(point) is some(at) and @planner.requests.has(at)
 }
 
 spec fn Crowd.assignment(self, worker: Worker) -> Assignment? {
@@ -218,6 +226,13 @@ pub fn Crowd.remove(edit self, worker: Worker) fails Refusal {
     @workers().has(other) == (other != worker and (old self).workers().has(other))
   }
 
+  claim if succeeds {
+    every point: Point {
+      @is_asked_at(point)
+        == ((old self).is_asked_at(point) and point != (old self).position(worker))
+    }
+  }
+
   number = @number_of(worker)
   @planner.remove(number)
   _ = @numbers.swap_remove(worker)
@@ -280,6 +295,13 @@ pub fn Crowd.stop(edit self, worker: Worker) fails Refusal {
 // closed.
 pub fn Crowd.ask_off(edit self, point: Point) fails Refusal {
   claim succeeds == @is_on_map(point)
+  claim every other: Point {
+    @is_asked_at(other)
+      == ((old self).is_asked_at(other) or (other == point and not @is_vacant(point)))
+  }
+
+  claim @planner.agents == old @planner.agents
+  claim if @is_vacant(point) or (old self).is_asked_at(point) { identical(@planner, old @planner) }
 
   @planner.ask_off(@cell_at(point) else fail :off_map(point))
 }
@@ -311,6 +333,13 @@ pub fn Crowd.tick(edit self) -> List<Event> {
   }
 
   claim every worker in @workers() { @has_counted_job(worker, old self, result) }
+
+  // A request to step off lasts until its worker has left, and no longer.
+  claim every cell, _ in @planner.requests { (old @planner.requests).has(cell) }
+  claim every number, before in old @planner.schedule.routes {
+    @planner.requests.has(before[0])
+      == ((old @planner.requests).has(before[0]) and @planner.position(number) == before[0])
+  }
 
   // It keeps to its allowance, and runs no search that it doesn't report.
   claim Reach.spread.calls.size <= @last_work.searches <= @options.searches_per_tick

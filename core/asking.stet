@@ -13,12 +13,42 @@ pub fn Planner.ask_off(edit self, at: Cell) {
 
 // Ends the requests of those whose next step takes them off their cells.
 pub fn Planner.end_requests(edit self) {
+  claim every cell: Cell {
+    @requests.has(cell)
+      == ((old @requests).has(cell) and not is_left(cell, @schedule.routes, @schedule.routes.size))
+  }
+
   if @requests.is_empty() { return }
   for worker, cells in @schedule.routes {
+    invariant every cell: Cell {
+      @requests.has(cell)
+        == ((old @requests).has(cell) and not is_left(cell, @schedule.routes, worker))
+    }
+
     if cells[1] == cells[0] or @requests.swap_remove(cells[0]) is none { continue }
 
     // One that was only dodging someone is booked to come back.
     if cells[horizon] == cells[0] { @agents[worker].due = @now }
+  }
+}
+
+// Whether one of the first routes steps off a cell.
+spec fn is_left(cell: Cell, routes: [Route], count: Int) -> Bool {
+  any worker in 0..min(count, routes.size) {
+    routes[worker][0] == cell and routes[worker][1] != cell
+  }
+}
+
+pub spec fn Planner.has_requests_of(self, before: Planner) -> Bool {
+  every cell: Cell { @requests.has(cell) == before.requests.has(cell) }
+}
+
+// Whether everyone has the goal, job, rank and stuck count that it had.
+spec fn Planner.has_orders_of(self, before: Planner) -> Bool {
+  @jobs == before.jobs and @agents.size == before.agents.size and every worker in 0..@agents.size {
+    @agents[worker].goal == before.agents[worker].goal
+      and @agents[worker].rank == before.agents[worker].rank
+      and @agents[worker].progress == before.agents[worker].progress
   }
 }
 
@@ -39,6 +69,7 @@ fn Planner.is_refresh_put_off(self, worker: Size) -> Bool {
 fn Planner.mind_request(edit self, worker: Size) {
   proved require @schedule.is_whole()
   claim @schedule.is_whole() and @schedule.is_replan_of(old @schedule, @atlas.floor)
+  claim @has_orders_of(old self) and @has_requests_of(old self)
 
   at = @position(worker)
   request = @requests.get(at) else return
@@ -107,6 +138,7 @@ fn Planner.is_empty_floor(self, at: Cell) -> Bool {
 fn Planner.move_up(edit self, cells: [Cell]) {
   proved require @schedule.is_whole()
   claim @schedule.is_whole() and @schedule.is_replan_of(old @schedule, @atlas.floor)
+  claim @has_orders_of(old self)
 
   if @schedule.holder(1, cells[0]) is some(rival) { @halt(rival, @position(rival)) }
 
@@ -114,6 +146,7 @@ fn Planner.move_up(edit self, cells: [Cell]) {
   if @schedule.reserved.has(1, cells[0]) { return }
   for index in 1..cells.size {
     invariant @schedule.is_whole() and @schedule.is_replan_of(old @schedule, @atlas.floor)
+    invariant @has_orders_of(old self)
 
     if index > 1 and not @take_search() { return }
     (from, to) = (cells[index], cells[index - 1])
@@ -132,6 +165,7 @@ fn Planner.move_up(edit self, cells: [Cell]) {
 fn Planner.halt(edit self, worker: Size, place: Cell) {
   proved require @schedule.is_whole()
   claim @schedule.is_whole() and @schedule.is_replan_of(old @schedule, @atlas.floor)
+  claim @has_orders_of(old self)
 
   for stopped in @schedule.halt(worker, place, @atlas.floor) { @agents[stopped].due = @now + 1 }
   @agents[worker].due = @now + 1
