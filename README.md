@@ -39,6 +39,7 @@ To watch a larger scene, build the demo with `stet build demo/main.stet -o tmp/d
 | `send(worker, goal)`, `stop(worker)` | Gives a worker a goal, or makes it idle. One that arrives is idle again |
 | `assign(worker, job)` | Gives a worker a job, in place of any goal or other job. One that finishes is idle again |
 | `add_wall(point)`, `remove_wall(point)` | Changes the map, at any time |
+| `ask_off(point)` | Asks whoever is standing there to step off. It keeps its goal or job |
 | `position`, `goal`, `job`, `route`, `is_stuck` | Ask about a worker. One with a job has no goal. A route covers the next 31 ticks |
 | `workers()`, `worker_at(point)`, `is_floor(point)` | Ask about the map |
 
@@ -73,13 +74,35 @@ A job is done `:on` a cell or `:beside` it, at the side that's nearest by walkin
 
 Others walk round a job, however far, after waiting 40 ticks at most if the allowance keeps up. With no other way they wait, step aside for others, and are reported as stuck as usual. So if a queue for a place may last longer than `stuck_after`, don't stop everyone who's reported. A new job that would keep them waiting starts late, and those who want the same place get it in turn. Only a job with no end can block someone for good, given room to pass.
 
+## Building where a worker stands
+```stet
+import game/crowds { Crowd, Point }
+
+fn main() {
+  var crowd = Crowd(5, 5)
+  gap = Point(2, 2)
+  idler = crowd.add(gap)
+
+  while crowd.is_floor(gap) {
+    crowd.add_wall(gap) catch :occupied(_) { crowd.ask_off(gap) }
+    _ = crowd.tick()
+  }
+
+  Console.print("the wall is up, and the worker is at {crowd.position(idler)}")
+}
+```
+
+`ask_off` moves nobody by itself. With free floor next to it, the worker has left within 3 ticks if the allowance keeps up, and one that's about to walk off just does so. If it's hemmed in, others make way as they would for a walker. It keeps its goal or job, its rank and its stuck count, and there's no event. An idle worker doesn't go back. At a wall or an empty cell, nothing happens.
+
+A worker that can't step off yet does so when it can. One that's working finishes first, so `stop` it if its job has no end. One with a goal or a job also keeps to the turns at a corridor. The request lasts until that worker has left or is removed, whatever orders it's given meanwhile. The cell isn't closed, so ask again whenever the wall is refused, as above. Nor does the worker know that a wall is coming: from the last gap of a house with no door, it may step inside.
+
 ## Options
 You can change `crowd.options` between ticks, and `crowd.last_work` says how much of the allowance a tick used.
 
 | Option | Default | Meaning |
 |-|-|-|
 | `stuck_after` | 100 | A worker is reported after this many ticks without getting nearer to its goal than it has been. Time in a queue counts. Only its own steps gain or lose ground, so a walk round a new wall counts as getting nearer. It never has more to make up than its way is longer than the shortest that it has been |
-| `searches_per_tick` | 512 | Each walking worker takes one search every 8 ticks, or a few at a busy corridor. Moving others aside takes about two for each worker involved, all in one tick, so below 16 or so a file of workers may never be moved. Emptying a dead end takes one more for every 128 cells of its depth |
+| `searches_per_tick` | 512 | Each walking worker takes one search every 8 ticks, or a few at a busy corridor. Moving others aside takes about two for each worker involved, all in one tick, so below 16 or so a file of workers may never be moved. Emptying a dead end takes one more for every 128 cells of its depth. Stepping off a cell takes one for each worker that moves, over several ticks if need be, and one more in each of those ticks for every 32 workers who are nearer than the free floor |
 | `cells_per_tick` | 200,000 | A new goal's distances are measured outward until they pass its worker, who waits till then. To set hundreds off at once on a large map, raise this for that tick. Each try at a way round jobs costs as much as a new goal |
 
 Outside the allowance, a tick does a little bookkeeping for each worker. With jobs, that includes checking the ways of those who have been held up, and listing the jobs for each try at a way round. Cells are counted as a plain breadth-first search would measure them, though most fields are found in a faster way. If a wall changes or a goal is dropped while such a field is only partly paid for, that call runs the plain search after all, which takes at most one tick's cells.
@@ -96,6 +119,8 @@ A corridor of 5 cells or more that opens onto a room has signals (core/signals.s
 A worker that's cornered in a dead end goes first. If another is kept out for a second time, the dead end is cleared for it: those on later trips come out and wait until it has arrived, and then carry on (core/clearing.stet).
 
 Searches and signals treat a job's cell as a wall, but fields take no notice of it. A walker looks along its field every few ticks, and if a job is in its way, it gets a field that keeps off jobs (core/detours.stet). If there's no such way, or jobs keep turning it back, it gets right of way. Then workers who were given their orders later don't start jobs that would cut its way, or leave it no room to pass (core/right_of_way.stet).
+
+A worker that's asked off a cell looks outward for the nearest free floor, past those who are standing still (core/way_off.stet). That file moves up by one, and anyone who was going to cross it is stopped short and routed again in the next tick (core/asking.stet).
 
 The planner doesn't try every combination of moves. Where several workers have hardly any room, as in a sliding puzzle or a nearly full room, it can miss a way through, and then they're reported as stuck.
 
@@ -128,7 +153,7 @@ bench/colony.stet plays two whole games among rooms and corridors, with a wall c
 The map takes about 3.6 bytes a cell, and 12 more in each tile that a route has ever crossed. Each different goal in use, or way round jobs, takes a tenth of a byte a cell, and up to 1.5 more for blocks that it shares with no other. In a long maze it also keeps the cells at every 128th step, and measuring it takes a little longer. A side can be up to 65,472 cells, if you have the memory.
 
 ## What's proved, checked and tested
-**Checked on every booking.** The search isn't proved to find safe routes. So each route is checked as it's booked: it starts where its worker stands, takes one step at a time, keeps to the floor, and shares no cell or crossing with another. A bug in planning would be a panic, and not an unsafe move. There are also checks that a search only bars floor, and that a new worker, or one that starts a job, keeps its cell while others are stopped for it.
+**Checked on every booking.** The search isn't proved to find safe routes. So each route is checked as it's booked: it starts where its worker stands, takes one step at a time, keeps to the floor, and shares no cell or crossing with another. A bug in planning would be a panic, and not an unsafe move. There are also checks that a search only bars floor, and that a new worker, or one that starts a job or steps off for a request, keeps its cell while others are stopped for it.
 
 **Checked on every tick.** No worker leaves its cell while it's working. A plan that moved one would be a panic.
 
@@ -136,8 +161,9 @@ The map takes about 3.6 bytes a cell, and 12 more in each tile that a route has 
 - After a tick, no two workers share a cell or have swapped places, and nobody has jumped, entered a wall or left the map.
 - Between calls, every worker has a route, and the routes stay apart and on the floor for good. With no searches allowed, workers follow them and then wait.
 - The boards hold just what the routes say, after any booking, cancel, undo or roll. That includes the vector code that finds a route's bits.
-- Only a tick moves anyone, and only `add_wall` and `remove_wall` change the map. Those two, `add`, `remove`, `send`, `stop` and `assign` are refused just when they should be, and a refusal changes no worker or wall. `remove` takes out just the worker that it's given. That `send` and `stop` set the goal, and that arrivals are reported, is only tested.
+- Only a tick moves anyone, and only `add_wall` and `remove_wall` change the map. Those two, `add`, `remove`, `send`, `stop`, `assign` and `ask_off` are refused just when they should be, and a refusal changes no worker or wall. `remove` takes out just the worker that it's given. That `send` and `stop` set the goal, and that arrivals are reported, is only tested.
 - A job that has started has one tick less to go after each tick, whatever the allowance, and ends just as its last is over. Its start and its finish are each reported in just that tick. No tick drops a job that has yet to start. Walls and calls about other workers change nobody's job, `send` and `stop` end one, and giving the same job again changes nothing. That a job starts at all, and only on its place, and that its worker isn't then stuck, is only tested.
+- `ask_off` makes a request just if someone is standing there, and asking again changes nothing. The request ends just when that worker leaves the cell or is removed, and no order or wall cancels it. Neither asking nor booking the step changes anyone's goal, job, rank or stuck count. The step itself then counts like any other. That the worker does leave, and how soon, is only tested.
 - A tick runs no more searches than `last_work` says, and that's within the allowance.
 - For the requests that a tick works on, surveys expand no more cells than the allowance. That `last_work.cells` isn't too low is only tested. Floods spread at most one tile for each cell of the allowance, or 256 if that's more. Repairs change at most one distance for every 8 cells of it, plus 21. This leaves out copying and scanning blocks, choosing a flood's tiles, and the plain search that's run after all when a wall changes or a goal is dropped or reached.
 - The counter behind stuck reports goes by `stuck_after`, is never early or late, and doesn't repeat until there's headway. If a field has the right distances, the counter is fed the ground that the worker really gained, and steps beyond the field add up rightly once they're counted. Once the counter has been given a worker's distance, its lost ground is at most the amount by which that exceeds the shortest so far, and a step to nearer than ever leaves it not stuck. A new distance is never headway by itself. Reading that distance from each new field, collecting those steps, and naming the worker in the event, are only tested.
@@ -147,12 +173,12 @@ The map takes about 3.6 bytes a cell, and 12 more in each tile that a route has 
 - Of two ranks, the one that has waited longer is higher, ranks never go in a circle, and one is lost after 12 failures. How they're given out and obeyed is only tested.
 
 **Only tested**
-- Random play, which changes the workers, walls, goals, jobs and allowance on every tick, never fails a check.
+- Random play, which changes the workers, walls, goals, jobs and allowance on every tick, and asks workers off their cells, never fails a check.
 - Fields that are surveyed, flooded or mended have the distances that a plain search of the floor gives. The search for routes agrees with one that goes a cell at a time.
 - While the walls stay as they are, stuck reports agree with the workers' true distances, even for one that's driven far back. As a door opens and shuts, they agree with the distances as measured, even if it saves 40,000 steps.
 - While the walls keep changing, every user of a shared field is served, and new trips and renewals share the allowance.
 - Queues hold just the workers who are waiting, no field outlives its users, and no dead end stays cleared for a worker who has gone.
-- Whole games without jobs have the same events, routes and work as on the untuned package, which is kept in tests/plain. That shows that tuning changed nothing, and not that a rule holds. A change to a rule has to be made there too, unless it's about jobs.
+- Whole games without jobs or `ask_off` have the same events, routes and work as on the untuned package, which is kept in tests/plain. That shows that tuning changed nothing, and not that a rule holds. A change to a rule has to be made there too, unless it's about those.
 - Workers get through doorways, corridors and dead ends, and traffic keeps flowing for thousands of ticks. That includes full back rooms, dead ends with an alcove, and up to 11 miners who share a shaft.
 - Neither endless streams along up to five corridors nor a run of short trips in a room keep another worker waiting for good.
 - Miners and haulers with endless trips don't keep each other out of a dead end. These tests draw up to 7 workers and depths up to 40, with bends, alcoves, forks and back rooms, and try one miner at a depth of 600.
@@ -160,3 +186,4 @@ The map takes about 3.6 bytes a cell, and 12 more in each tile that a route has 
 - Where corridors join rooms in a ring or a grid, everyone arrives, nobody turns back in a corridor, and nobody waits in a room that no one else comes to. These tests draw the rooms, corridors of 5 to 12 cells, and up to 10 workers.
 - A worker goes to the nearest side that's free. A lone walker among jobs with no end arrives, and never goes over 40 ticks without headway, just if a plain search finds a way round them.
 - Jobs that end keep nobody from a goal or a job for good, and those who want one place get it in turn. These tests draw up to 6 workers with endless rounds of jobs and trips, at corridors and dead ends of up to 45 cells, with alcoves, forks and back rooms. They also try one miner in the deepest dead end, and one walker on the longest way round, that a map's side allows.
+- In random play, a worker that's asked off is never still there after 3 ticks with free floor next to it, apart from jobs, corridors and the allowance, and none that has room stays for good. Crowds that are asked at a corridor keep their turns, crews still get to their jobs, and ten builders finish a house. These tests also try the longest file that a map's side allows, and ask 10,000 workers at once.
