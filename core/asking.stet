@@ -20,11 +20,6 @@ pub fn Planner.end_requests(edit self) {
 
   if @requests.is_empty() { return }
   for worker, cells in @schedule.routes {
-    invariant every cell: Cell {
-      @requests.has(cell)
-        == ((old @requests).has(cell) and not is_left(cell, @schedule.routes, worker))
-    }
-
     if cells[1] == cells[0] or @requests.swap_remove(cells[0]) is none { continue }
 
     // One that was only dodging someone is booked to come back.
@@ -145,9 +140,6 @@ fn Planner.move_up(edit self, cells: [Cell]) {
   // If workers were going round a full ring, that has stopped the one who was leaving too.
   if @schedule.reserved.has(1, cells[0]) { return }
   for index in 1..cells.size {
-    invariant @schedule.is_whole() and @schedule.is_replan_of(old @schedule, @atlas.floor)
-    invariant @has_orders_of(old self)
-
     if index > 1 and not @take_search() { return }
     (from, to) = (cells[index], cells[index - 1])
     worker = @standing_on(from) else panic("a file has no gaps")

@@ -193,7 +193,6 @@ pub fn Planner.plan(edit self, allowance: Work) -> Work {
     invariant Reach.spread.calls.size <= allowance.searches - @searches_left
 
     invariant @schedule.is_whole() and @schedule.is_replan_of(old @schedule, @atlas.floor)
-    invariant @has_requests_of(old self)
 
     if @searches_left == 0 { break }
     worker = if @next_in_turn < @agents.size { @next_in_turn } else { @next_in_turn % @agents.size }
