@@ -160,17 +160,25 @@ The map takes about 3.6 bytes a cell, and 12 more in each tile that a route has 
 **Proved, given those checks.** The proofs cover calls that return. That no call panics or runs forever is only tested.
 - After a tick, no two workers share a cell or have swapped places, and nobody has jumped, entered a wall or left the map.
 - Between calls, every worker has a route, and the routes stay apart and on the floor for good. With no searches allowed, workers follow them and then wait.
-- The boards hold just what the routes say, after any booking, cancel, undo or roll. That includes the vector code that finds a route's bits.
-- Only a tick moves anyone, and only `add_wall` and `remove_wall` change the map. Those two, `add`, `remove`, `send`, `stop`, `assign` and `ask_off` are refused just when they should be, and a refusal changes no worker or wall. `remove` takes out just the worker that it's given. That `send` and `stop` set the goal, and that arrivals are reported, is only tested.
-- A job that has started has one tick less to go after each tick, whatever the allowance, and ends just as its last is over. Its start and its finish are each reported in just that tick. No tick drops a job that has yet to start. Walls and calls about other workers change nobody's job, `send` and `stop` end one, and giving the same job again changes nothing. That a job starts at all, and only on its place, and that its worker isn't then stuck, is only tested.
-- `ask_off` makes a request just if someone is standing there, and asking again changes nothing. The request ends just when that worker leaves the cell or is removed, and no order or wall cancels it. Neither asking nor booking the step changes anyone's goal, job, rank or stuck count. The step itself then counts like any other. That the worker does leave, and how soon, is only tested.
-- A tick runs no more searches than `last_work` says, and that's within the allowance.
-- For the requests that a tick works on, surveys expand no more cells than the allowance. That `last_work.cells` isn't too low is only tested. Floods spread at most one tile for each cell of the allowance, or 256 if that's more. Repairs change at most one distance for every 8 cells of it, plus 21. This leaves out copying and scanning blocks, choosing a flood's tiles, and the plain search that's run after all when a wall changes or a goal is dropped or reached.
-- The counter behind stuck reports goes by `stuck_after`, is never early or late, and doesn't repeat until there's headway. If a field has the right distances, the counter is fed the ground that the worker really gained, and steps beyond the field add up rightly once they're counted. Once the counter has been given a worker's distance, its lost ground is at most the amount by which that exceeds the shortest so far, and a step to nearer than ever leaves it not stuck. A new distance is never headway by itself. Reading that distance from each new field, collecting those steps, and naming the worker in the event, are only tested.
-- One step of a search spreads a row of cells by the rule for a single cell, and one step of a flood does so for a tile. A search's frame is grown to hold every neighbor of its cells. The loops that join these steps are only tested.
-- A packed block reads back as its distances, exactly or else modulo 128, and a shared pattern isn't changed while it's counted as in use. That fields keep those counts right is only tested.
-- Short of the limit on waiting, the signals let nobody in against the flow, except in a turn that was forced, and end a turn after 31 ticks if the far end is waiting, unless a change to the walls has left both ends with a turn. They hold nobody at a corridor that no one else wants, once it has been followed to its end. What they're told, and that workers obey them, is only tested.
-- Of two ranks, the one that has waited longer is higher, ranks never go in a circle, and one is lost after 12 failures. How they're given out and obeyed is only tested.
+- Only a tick moves anyone, and only `add_wall` and `remove_wall` change the map. `remove` takes out just the worker that it's given.
+- `add_wall`, `remove_wall`, `add`, `remove`, `send`, `stop`, `assign` and `ask_off` are refused just when they should be, and a refusal changes no worker or wall.
+- A job that has started counts down by one in each tick, whatever the allowance, and ends on time. Its start and its finish are each reported in just that tick. That a job starts at all, and only on its place, and that its worker isn't then stuck, is only tested.
+- No tick drops a job that has yet to start. Walls and calls about other workers change nobody's job, `send` and `stop` end one, and giving the same job again changes nothing.
+- `ask_off` makes a request just if someone is standing there, and asking again changes nothing. The request ends just when that worker leaves the cell or is removed, and no order or wall cancels it. Neither asking nor planning the step off changes anyone's goal, job, rank or stuck count.
+- A tick runs no more searches for a route than `last_work` says, and that's within the allowance. Other work that's charged as searches, such as looking for floor to step off to or for jobs ahead, isn't proved to be paid for.
+- Measuring distances one cell at a time keeps within `cells_per_tick`, and flooding and mending them have limits in proportion to it. This leaves out their bookkeeping, and the plain search that's run after all when a wall changes or a goal is dropped or reached. That `last_work.cells` isn't too low is only tested.
+
+No proof says that a worker gets anywhere. It's only tested that `send` and `stop` set its goal, that it keeps that goal from tick to tick, that it arrives and is reported, and that it steps off when it's asked. REVIEWS.md has a case where one never steps off and another never arrives.
+
+**Proved of one part at a time.** That the planner gives these parts the right facts, and acts on their answers, is only tested.
+- The stuck counter reports after `stuck_after` ticks without headway, never early or late, and not again until there's headway. Given the right distances, it counts the ground that a worker really gains, even by steps that are measured late. That nothing else restarts the count is only tested.
+- Once that counter knows a worker's distance, a step to nearer than ever leaves the worker not stuck. The worker never has more to make up than its way is longer than the shortest that it has been. A new distance is never headway by itself.
+- A corridor's signals let nobody in against the flow, and end a turn after 31 ticks if the far end is waiting. There are two exceptions. A worker that has waited twice the corridor's length plus 62 ticks may force a turn, which others can join. And a turn may run over if a change to the walls has left both ends with one.
+- The signals hold nobody at a corridor that no one else wants, once the allowance has covered finding its far end.
+- The longer waiter has the higher rank, ranks never go in a circle, and a rank is lost after 12 failed tries at getting through.
+- The reservation boards hold just what the routes say, after any change to a route and after each tick.
+- One step of a search or a flood reaches just the cells that it should, and the area that a search works in grows to hold them. Whole searches and floods are only tested.
+- A stored block of distances reads back as it was written, exactly or else modulo 128. One that fields share isn't changed while it's counted as in use.
 
 **Only tested**
 - Random play, which changes the workers, walls, goals, jobs and allowance on every tick, and asks workers off their cells, never fails a check.
@@ -186,4 +194,4 @@ The map takes about 3.6 bytes a cell, and 12 more in each tile that a route has 
 - Where corridors join rooms in a ring or a grid, everyone arrives, nobody turns back in a corridor, and nobody waits in a room that no one else comes to. These tests draw the rooms, corridors of 5 to 12 cells, and up to 10 workers.
 - A worker goes to the nearest side that's free. A lone walker among jobs with no end arrives, and never goes over 40 ticks without headway, just if a plain search finds a way round them.
 - Jobs that end keep nobody from a goal or a job for good, and those who want one place get it in turn. These tests draw up to 6 workers with endless rounds of jobs and trips, at corridors and dead ends of up to 45 cells, with alcoves, forks and back rooms. They also try one miner in the deepest dead end, and one walker on the longest way round, that a map's side allows.
-- In random play, a worker that's asked off is never still there after 3 ticks with free floor next to it, apart from jobs, corridors and the allowance, and none that has room stays for good. Crowds that are asked at a corridor keep their turns, crews still get to their jobs, and ten builders finish a house. These tests also try the longest file that a map's side allows, and ask 10,000 workers at once.
+- In random play, a worker that's asked off is never still there after 3 ticks with free floor next to it, apart from jobs, corridors and the allowance. In those games, none that has room stays for good. Crowds that are asked at a corridor keep their turns, crews still get to their jobs, and ten builders finish a house. These tests also try the longest file that a map's side allows, and ask 10,000 workers at once.
