@@ -31,3 +31,33 @@ README.md or NOTES.md names each of these.
 - **Should asking end a job that has no end?** This is open in NOTES.md. The worker stayed for 10,000 ticks with no event, so README.md's loop would never end.
 
 I haven't listed the limits that the owner has already accepted, such as those in TICKET.md.
+
+## 2027-01-08, at 88f5fa4
+I looked where the review above didn't, from throwaway callers, in about three million drawn games. They covered mazes, long corridors and halls two cells wide, shared goals behind jobs while walls come down, endless rounds of short jobs, turns at one place, and colonies of up to 400 workers. I compared stuck reports and a lone walker's times with a plain search. I found three more bugs, and saw each again from a new project that got the package by `stet add`.
+
+The package never panicked. 400 games were the same move for move without AVX-512, and when the crowd was copied and rolled back. Memory stayed level over 500,000 ticks, no tick took over 12 ms with up to 1,200 workers queuing at jobs, and the far corner of a map of 65,472 by 40,000 worked.
+
+### Bug 3: a walker waits for good at a job, next to a new door that leads round it
+**Input.** The map is 64 by 64, column 5 is wall except for (5, 0), and `cells_per_tick` is 1,000. Add A at (5, 0), B at (0, 0) and C at (0, 1). Give A a job with no end on (5, 0). After tick 1, send B to (10, 0). After tick 11, remove the wall at (5, 5), and send C to (10, 0) too.
+
+**Right answer.** Both go through the new door, by rule 19. If those last two calls come after tick 30, both have arrived by tick 55.
+
+**What it did.** B arrived in tick 50. C was reported as stuck in tick 111, and was standing at (0, 4) after 100,000 ticks, with none of the allowance in use. Sending it there again changed nothing. It only set off when I built an unrelated wall at (30, 30). If A's job is of 1,000 ticks, C waits it out, and arrives in tick 1,015.
+
+It happens with the default options too, on a map of 1024 by 1024, if the wall that's removed is (5, 1023), and the last two calls come after tick 5. About 1 in 24,000 drawn games among rooms with a small `cells_per_tick` ended like this, and none of 2,100 colonies with the default did.
+
+### Bug 4: two jobs of one tick keep a walker shuffling for good on open floor
+**Input.** The map is 9 by 9, with no walls. Add A at (1, 0), B at (0, 1) and C at (4, 4). Give A a job of 1 tick beside (0, 0) before every tick, and give B the same before every tick but the first. After tick 50, send C to (0, 0).
+
+**Right answer.** One of the jobs starts late, and C arrives, by rule 18. It arrives in tick 63 if B also begins before the first tick, and in tick 62 if the jobs are of 2 ticks.
+
+**What it did.** C was reported as stuck in tick 155. After 100,000 ticks and 99,999 finished jobs, it was still stepping to and fro between (3, 0) and (3, 1). It's the same if C has a job of 3 ticks on (0, 0). Drawn games showed it at the corners of rooms too.
+
+### Bug 5: a worker is reported as stuck after 100 steps straight toward its goal
+**Input.** The map is 165 by 5. Columns 5 and up are wall, except for row 2. Add A at (150, 2), B at (152, 2) and C at (138, 2). Send B to (135, 2), and then C to (146, 2). After tick 1, send A to (143, 2). After tick 9, send B to (13, 2).
+
+**Right answer.** B isn't reported, by rule 5. README.md says that while the walls stay as they are, stuck reports agree with the workers' true distances. NOTES.md does allow a report while a worker's distances aren't measured yet, but nothing was short here: those 100 ticks used 735 of their 20,000,000 cells.
+
+**What it did.** B stepped nearer in each of ticks 10 to 109, and was reported as stuck in tick 109, at (43, 2). It walked on, and arrived in tick 139. README.md's first example stops whoever is reported, and so would have cancelled the trip.
+
+In drawn games of up to four workers in such a dead end, with no wall changed, reports also came early, or didn't come when they were due.
