@@ -1,6 +1,7 @@
 // Workers are asked off their cells while others are going by.
 import crowds { Point, Worker }
 import random
+import ./asking_helpers { Askings }
 import ./helpers { checked_tick, scene, ticks_to_finish }
 import ./job_helpers { Shift }
 import ./traffic { Layout, Traffic }
@@ -88,4 +89,37 @@ test "a worker with an earlier wait isn't moved for a request, until it loses it
   }
 
   expect (ticks > 3) == is_earlier and ticks < 50
+}
+
+fn points(pairs: [(Int, Int)]) -> List<Point> { pairs.map(((x, y)) => Point(x, y)) }
+
+// The walker's one step turns a full ring of four, and the worker who's asked is next to that.
+fn expect_both_done(starts: [Point], walls: [Point], keeps_asking: Bool) {
+  var shift = Shift(12, 12, (x, y) => walls.has(Point(x, y))), askings = Askings()
+  for at in starts { _ = shift.crowd.add(at) }
+  walker = shift.crowd.worker_at(Point(1, 0)) else panic("it's one of the starts")
+  shift.crowd.send(walker, Point(0, 0))
+  askings.ask(edit shift.crowd, Point(0, 2))
+  for tick in 1..=40 {
+    shift.play_to(tick)
+    askings.count_tick(shift.crowd)
+    for at in askings.waiting_for(0) {
+      if keeps_asking { askings.ask(edit shift.crowd, at) }
+    }
+  }
+
+  expect askings.waiting_for(0).is_empty() and shift.log.keys() == [:arrived(walker)]
+}
+
+const corner_crowd = points([(0, 0), (1, 0), (0, 1), (1, 1), (0, 2), (1, 2), (0, 3), (2, 1)])
+
+test "a request and a walker in a crowded corner don't freeze each other" {
+  var starts = corner_crowd, rng = random.new(each(0..100))
+  expect_both_done(starts, [], keeps_asking: false)
+  rng.shuffle(edit starts)
+  expect_both_done(starts, [], keeps_asking: each(false, true))
+}
+
+test "nor do they when the only way off is through the walker" {
+  expect_both_done(corner_crowd[..5], corner_crowd[5..each(7, 8)], keeps_asking: each(false, true))
 }
