@@ -1,9 +1,9 @@
 // Workers are asked off their cells while others are going by.
 import crowds { Point, Worker }
 import random
-import ./asking_helpers { Askings }
-import ./helpers { checked_tick, scene, ticks_to_finish }
-import ./job_helpers { Shift }
+import ./asking_helpers { Askings, exits }
+import ./helpers { checked_tick, positions, scene, ticks_to_finish }
+import ./job_helpers { Shift, on }
 import ./traffic { Layout, Traffic }
 
 type Length = Int where 5 <= it <= 40
@@ -122,4 +122,45 @@ test "a request and a walker in a crowded corner don't freeze each other" {
 
 test "nor do they when the only way off is through the walker" {
   expect_both_done(corner_crowd[..5], corner_crowd[5..each(7, 8)], keeps_asking: each(false, true))
+}
+
+// Fills the corner of an open map with workers, and a few walls that shut nobody in.
+fn packed_corner(edit rng: random.Rng) -> Shift {
+  var shift = Shift(12, 12, (_, _) => false), cells = List<Point>()
+  for y in 0..3 + rng.below(2) {
+    for x in 0..2 + rng.below(2) { cells.push(Point(x, y)) }
+  }
+
+  rng.shuffle(edit cells)
+  for at in cells {
+    if at.x > 1 and at.y > 0 and rng.chance(0.3) {
+      shift.crowd.add_wall(at)
+    } else {
+      _ = shift.crowd.add(at)
+    }
+  }
+
+  shift
+}
+
+test "whoever is asked in a packed crowd leaves, and whoever has orders is done" (seed: u32) {
+  set_time_limit(120s)
+  var rng = random.new(seed)
+  packed = packed_corner(edit rng)
+  (crew, cells) = (packed.crowd.workers(), positions(packed.crowd))
+  for asked in cells {
+    var shift = copy packed, askings = Askings()
+    walkers = rng.sample(crew, 1 + rng.below(2))
+    for walker in walkers {
+      to = rng.choice(exits(packed.crowd, cells[walker.id])) else panic("nobody is shut in")
+      shift.give(walker, if rng.chance(0.7) { :walk(to) } else { :work(on(to.x, to.y, 3)) })
+    }
+
+    askings.ask(edit shift.crowd, asked)
+    while not askings.waiting_for(0).is_empty() or walkers.any(one => shift.ends(one).is_empty()) {
+      expect shift.now < 40
+      shift.play_to(shift.now + 1)
+      askings.count_tick(shift.crowd)
+    }
+  }
 }
