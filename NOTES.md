@@ -83,6 +83,7 @@
 - A request is over once its worker has ended a tick on another cell, or is removed. Asking again changes nothing, and nor do new orders.
 - It takes free floor next to it even from an earlier waiter who was about to step there. Anyone who was going to cross the cells that are stepped onto is stopped, and routed again in the next tick.
 - The fewest workers move that can, by one cell each. Of equal ways, the last step goes to a cell that's empty already, then to the one that others need last, then toward that worker's goal, and then into the open.
+- Workers who are going round a full ring count as standing still, so they're only stopped if the way off leads through them.
 - A worker that's going somewhere only steps against a corridor's signals, into one that leads away, or back out of one, if there's no other floor to make way on.
 - It doesn't start a job on the cell that it's asked off before it has left, and may then come straight back. If it has no room, the job does start, since it may be to dig itself out. Finding that out takes a search.
 - If jobs that end hem it in, jobs on its way out that were given after the request start late, and so does its own, unless they'll end before the jobs already in the way do.

@@ -168,7 +168,7 @@ The map takes about 3.6 bytes a cell, and 12 more in each tile that a route has 
 - A tick runs no more searches for a route than `last_work` says, and that's within the allowance. Other work that's charged as searches, such as looking for floor to step off to or for jobs ahead, isn't proved to be paid for.
 - Measuring distances one cell at a time keeps within `cells_per_tick`, and flooding and mending them have limits in proportion to it. This leaves out their bookkeeping, and the plain search that's run after all when a wall changes or a goal is dropped or reached. That `last_work.cells` isn't too low is only tested.
 
-No proof says that a worker gets anywhere. It's only tested that `send` and `stop` set its goal, that it keeps that goal from tick to tick, that it arrives and is reported, and that it steps off when it's asked. REVIEWS.md has a case where one never steps off and another never arrives.
+No proof says that a worker gets anywhere. It's only tested that `send` and `stop` set its goal, that it keeps that goal from tick to tick, that it arrives and is reported, and that it steps off when it's asked.
 
 **Proved of one part at a time.** That the planner gives these parts the right facts, and acts on their answers, is only tested.
 - The stuck counter reports after `stuck_after` ticks without headway, never early or late, and not again until there's headway. Given the right distances, it counts the ground that a worker really gains, even by steps that are measured late. That nothing else restarts the count is only tested.
@@ -194,4 +194,4 @@ No proof says that a worker gets anywhere. It's only tested that `send` and `sto
 - Where corridors join rooms in a ring or a grid, everyone arrives, nobody turns back in a corridor, and nobody waits in a room that no one else comes to. These tests draw the rooms, corridors of 5 to 12 cells, and up to 10 workers.
 - A worker goes to the nearest side that's free. A lone walker among jobs with no end arrives, and never goes over 40 ticks without headway, just if a plain search finds a way round them.
 - Jobs that end keep nobody from a goal or a job for good, and those who want one place get it in turn. These tests draw up to 6 workers with endless rounds of jobs and trips, at corridors and dead ends of up to 45 cells, with alcoves, forks and back rooms. They also try one miner in the deepest dead end, and one walker on the longest way round, that a map's side allows.
-- In random play, a worker that's asked off is never still there after 3 ticks with free floor next to it, apart from jobs, corridors and the allowance. In those games, none that has room stays for good. Crowds that are asked at a corridor keep their turns, crews still get to their jobs, and ten builders finish a house. These tests also try the longest file that a map's side allows, and ask 10,000 workers at once.
+- In random play, a worker that's asked off is never still there after 3 ticks with free floor next to it, apart from jobs, corridors and the allowance. In those games, none that has room stays for good. In a packed corner, the worker who's asked and those who have orders are all done in 40 ticks. Crowds that are asked at a corridor keep their turns, crews still get to their jobs, and ten builders finish a house. These tests also try the longest file that a map's side allows, and ask 10,000 workers at once.

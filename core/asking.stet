@@ -135,14 +135,11 @@ fn Planner.move_up(edit self, cells: [Cell]) {
   claim @schedule.is_whole() and @schedule.is_replan_of(old @schedule, @atlas.floor)
   claim @has_orders_of(old self)
 
-  if @schedule.holder(1, cells[0]) is some(rival) { @halt(rival, @position(rival)) }
-
-  // If workers were going round a full ring, that has stopped the one who was leaving too.
-  if @schedule.reserved.has(1, cells[0]) { return }
   for index in 1..cells.size {
     if index > 1 and not @take_search() { return }
     (from, to) = (cells[index], cells[index - 1])
-    worker = @standing_on(from) else panic("a file has no gaps")
+    worker = @schedule.holder(0, from) else panic("a file has no gaps")
+    if @schedule.holder(1, to) is some(rival) { @halt(rival, @position(rival)) }
     @halt(worker, to)
 
     // One that doesn't go into a corridor keeps its place in any queue.

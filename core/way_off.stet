@@ -1,5 +1,5 @@
-// Finds a way off a cell: a file of workers who are standing still, and a cell at its end for them
-// to move up to. With free floor next to it, the worker who was asked is the whole file.
+// Finds a way off a cell: a file of workers who leave no gap behind them, and a cell at its end for
+// them to move up to. With free floor next to it, the worker who was asked is the whole file.
 part of planner
 
 // Looking past this many workers is charged as one search.
@@ -43,7 +43,7 @@ fn is_better(a: FileStep, b: FileStep) -> Bool {
 fn Planner.way_off(edit self, asked: Size, ticket: Size) -> Look {
   start = @position(asked)
   var came_from = Map<Cell, Cell>(), steps = Heap<FileStep>(), at = start, trouble = Trouble {}
-  while @standing_on(at) is some(mover) {
+  while @blocker_on(at) is some(mover) {
     if came_from.size % workers_per_search == 0 and not @take_search() { return :out_of_searches }
     for to in at.neighbors() {
       if not @atlas.floor.has(to) or @ticks_left_at(to) == for_good { continue }
@@ -70,9 +70,19 @@ fn Planner.way_off(edit self, asked: Size, ticket: Size) -> Look {
   :found(WayOff { cells, trouble })
 }
 
-fn Planner.standing_on(self, at: Cell) -> Size? {
-  worker = try @schedule.holder(0, at)
-  if @schedule.routes[worker][1] == at { worker } else { none }
+// Returns the worker on a cell, if stopping whoever has that in the next tick wouldn't free it.
+// Such a worker is standing still, or going round a full ring, which would stop as a whole.
+fn Planner.blocker_on(self, at: Cell) -> Size? {
+  leader = try @schedule.holder(0, at)
+  var worker = try @follower_of(leader)
+  while worker != leader { worker = try @follower_of(worker) }
+  leader
+}
+
+// Returns whoever has a worker's cell in the next tick, which may be the worker itself.
+fn Planner.follower_of(self, worker: Size) -> Size? {
+  at = @position(worker)
+  if @schedule.routes[worker][1] == at { worker } else { @schedule.holder(1, at) }
 }
 
 // Returns none unless the step is over the end of a passage.
@@ -98,7 +108,7 @@ fn Planner.may_take(self, asked: Size, ticket: Size, cell: Cell) -> Bool {
 fn Planner.must_keep_going(self, leader: Size) -> Bool {
   var worker = leader
   while not @is_stepping_off(worker) {
-    worker = @schedule.holder(1, @position(worker)) else return false
+    worker = @follower_of(worker) else return false
     if worker == leader { return false }
   }
 
