@@ -6,6 +6,7 @@ import ./job_helpers { Shift, beside, on }
 
 const a = Worker { id: 0 }
 const b = Worker { id: 1 }
+const c = Worker { id: 2 }
 
 // A works in the near door, and B wants to get through. The other door is at the far end.
 fn two_doors(height: Int, ticks: Int?) -> Shift {
@@ -164,4 +165,29 @@ test "a worker goes straight to the nearest side that's free" (seed: u32, taken:
     .filter_map(at => plain_distance(walled, start, at))
     .min()
   expect shift.sees_by(:started(worker), 1 + max(steps else 100, 1)) == (steps is not none)
+}
+
+// A job fills the only door, and B is held up. Then another is opened, and C is sent after B.
+fn new_door(side: Int, door: Int, ticks: Int?, opened_after: Int, cells_per_tick: Size) -> Shift {
+  var shift = Shift(side, side, (x, y) => x == 5 and y > 0)
+  shift.crowd.options.cells_per_tick = cells_per_tick
+  for at in [Point(5, 0), Point(0, 0), Point(0, 1)] { _ = shift.crowd.add(at) }
+  shift.crowd.assign(a, on(5, 0, ticks))
+  shift.play_to(1)
+  shift.crowd.send(b, Point(10, 0))
+  shift.play_to(opened_after)
+  shift.crowd.remove_wall(Point(5, door))
+  shift.crowd.send(c, Point(10, 0))
+  shift
+}
+
+test "two walkers with one goal both go round by a new door, whenever it's opened" {
+  var shift = new_door(64, 5, each(none, 1000), each(1..=40), 1000)
+  expect [b, c].all(one => shift.sees_by(:arrived(one), 100) and not shift.log.has(:stuck(one)))
+}
+
+test "so they do on a large map, with the default options" {
+  set_time_limit(120s)
+  var shift = new_door(1024, 1023, none, 5, 200_000)
+  expect [b, c].all(one => shift.sees_by(:arrived(one), 2200))
 }
