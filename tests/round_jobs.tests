@@ -191,3 +191,31 @@ test "so they do on a large map, with the default options" {
   var shift = new_door(1024, 1023, none, 5, 200_000)
   expect [b, c].all(one => shift.sees_by(:arrived(one), 2200))
 }
+
+test "whenever doors come and go, all who end up with a way round take it" (seed: u32) {
+  set_time_limit(120s)
+  var rng = random.new(seed), shift = Shift(16, 16, (x, y) => x == 5 and y > 0)
+  shift.crowd.options.cells_per_tick = 16 << rng.below(5)
+  _ = shift.hire(Point(5, 0), :work(on(5, 0, none)))
+  var walkers = List<Worker>(), door = Point(5, 15)
+  for change in 0..1 + 2 * rng.below(3) {
+    for is_changed in [false, true] {
+      shift.play_to(shift.now + 1 + rng.below(1 << rng.below(6)))
+      while shift.crowd.worker_at(door) is not none { shift.play_to(shift.now + 1) }
+      if is_changed and change % 2 == 0 {
+        door.y = 1 + rng.below(15)
+        shift.crowd.remove_wall(door)
+      } else if is_changed {
+        shift.crowd.add_wall(door)
+      }
+
+      start = Point(rng.below(5), rng.below(4))
+      if shift.crowd.worker_at(start) is none {
+        walkers.push(shift.hire(start, :walk(Point(10, 0))))
+      }
+    }
+  }
+
+  limit = shift.now + 300
+  expect walkers.all(walker => shift.sees_by(:arrived(walker), limit))
+}
