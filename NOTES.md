@@ -66,6 +66,7 @@
 - A worker starts on the first side that it steps on and may use, unless it's walking out of a dead end for someone, or is on hold for a clearing. If all are being worked at, it sets off for the nearest.
 - A wall on the target of a job that's yet to start on it leaves the worker with no way, and it keeps the job.
 - A walker looks for jobs every 5 to 8 ticks. It sees 31 steps along its way, and on to the end of a corridor that it's about to enter or is standing in. It waits for a job that will end within 8 ticks of its getting there, and otherwise tries to go round at once.
+- A try at a way round waits for distances that take in every wall that had changed when it began.
 - A walker that has gone round turns back if the job ends, that's then shorter, and it's over 31 steps from its goal.
 - With no way round every job, a walker takes one that will be free at least 31 ticks sooner than its own, however long it is. It tries again every 16 ticks or so, while jobs or walls are changing.
 - A worker waits within 8 steps of the job, or of the last room before it, or wherever it's brought to a stop on the way there. It's then moved like an idle one. Its stuck count runs on, and so does that of a worker whose job starts late.

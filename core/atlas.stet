@@ -36,11 +36,11 @@ pub type Atlas {
   flood: Flood,
   // The latest cells whose walls came or went, and how many there have ever been.
   changes: List<Cell> = [],
-  change_count: Size = 0,
+  pub readonly change_count: Size = 0,
   // At most one of these is in hand at a time.
   job: Job? = none,
   shortcut: Shortcut? = none,
-  is_job_stale: Bool = false,
+  job_stale_since: Size? = none,
   // The goals that are waiting for a survey. After each renewal, new trips get as many cells as it
   // took, so neither queue can shut the other out.
   needed: Deque<Request> = Deque(),
@@ -79,7 +79,8 @@ data Entry {
   users: Size = 0,
   radius: Size = 0,
   is_exhaustive: Bool = false,
-  is_stale: Bool = false,
+  // If it's out of date, how many changes there had been before the first that it missed.
+  stale_since: Size? = none,
   stage: Stage = :unrequested,
 }
 
@@ -116,14 +117,17 @@ pub fn Atlas.set_wall(edit self, cell: Cell, is_wall: Bool) {
   @abandon_shortcut()
   if @changes.size == 2 * remembered_changes { @changes.remove_range(0, remembered_changes) }
   @changes.push(cell)
-  @change_count += 1
   if is_wall { @floor.remove(cell) } else { @floor.add(cell) }
   @set_free(cell, not is_wall)
   @survey.set_wall(cell, is_wall)
-  @is_job_stale = true
+  @job_stale_since = @job_stale_since else @change_count
   for edit entry in @entries {
-    if entry.field.area.has(cell) { entry.is_stale = true }
+    if entry.stale_since is none and entry.field.area.has(cell) {
+      entry.stale_since = @change_count
+    }
   }
+
+  @change_count += 1
 }
 
 pub fn Atlas.set_worked(edit self, cell: Cell, is_worked: Bool) { @set_free(cell, not is_worked) }
@@ -210,10 +214,15 @@ pub inline fn Atlas.is_measured(self, goal: Goal, from: Cell) -> Bool {
   @entry(goal).is_exhaustive or @field_to(goal).covers(from)
 }
 
+// Whether a goal's field takes in the first so many changes to the walls.
+pub fn Atlas.knows_of(self, goal: Goal, changes: Size) -> Bool {
+  (@entry(goal).stale_since else changes) >= changes
+}
+
 // Asks for an up-to-date field that covers a cell, unless there's no way from there to the goal.
 pub fn Atlas.request(edit self, goal: Goal, from: Cell) {
   is_usable = @is_measured(goal, from)
-  if is_usable and not @entry(goal).is_stale { return }
+  if is_usable and @entry(goal).stale_since is none { return }
   match @entry(goal).stage {
     :unrequested => {}
     // A renewal only reaches the worker who asked for it, so it gives way to one who's beyond.
@@ -275,7 +284,7 @@ fn Atlas.next_request(edit self) -> Request? {
 fn Atlas.begin(edit self, request: Request, allowance: Size) {
   claim @floor == old @floor
 
-  @is_job_stale = false
+  @job_stale_since = none
   @payments.clear()
   avoided = @avoided_by(request.goal).filter(cell => @floor.has(cell))
   @floor.remove_all(avoided)
@@ -340,7 +349,7 @@ fn Atlas.finish_shortcut(edit self) {
   entry.measured_at = @change_count
   entry.edition += 1
   (entry.radius, entry.is_exhaustive) = (findings.radius, findings.is_exhaustive)
-  (entry.is_stale, entry.stage) = (false, :unrequested)
+  (entry.stale_since, entry.stage) = (none, :unrequested)
   if take flooded is some(field) {
     return replace(edit entry.field, field).release(edit @patterns)
   }
@@ -364,10 +373,10 @@ fn Atlas.finish(edit self, take job: Job) {
   edit entry = @entries[number]
   entry.radius = job.radius
   entry.is_exhaustive = job.is_exhaustive()
-  entry.is_stale = @is_job_stale
+  entry.stale_since = @job_stale_since
   entry.measured_at = @change_count
   entry.edition += 1
-  if @is_job_stale { job.field.census = none }
+  if @job_stale_since is not none { job.field.census = none }
 
   // If they did, and then someone took it up again, that request is still in the queue.
   is_queued = @needed.any(request => request.goal.number == number)

@@ -202,7 +202,7 @@ fn Planner.begin_scouting(edit self, worker: Size, edit holdup: Holdup) {
   kept = holdup.kept_place()
   goal = @atlas.acquire_site(holdup.site, (@worked_cells() + barred).filter(at => at != kept))
   is_renewal = holdup.obstacle is none or holdup.is_only_place_taken()
-  holdup.scout = Scout { goal, is_first_try: true, is_renewal }
+  holdup.scout = Scout { goal, wall_changes: @atlas.change_count, is_first_try: true, is_renewal }
   holdup.scouted_edition = if barred.is_empty() { @atlas.free_edition } else { none }
 }
 
@@ -224,7 +224,9 @@ fn Planner.worked_cells(self, ticks: Int = 0) -> List<Cell> {
 }
 
 fn Planner.has_scouted(self, worker: Size, holdup: Holdup) -> Bool {
-  holdup.scout is some(scout) and @atlas.is_measured(scout.goal, @position(worker))
+  holdup.scout is some(scout)
+    and @atlas.is_measured(scout.goal, @position(worker))
+    and @atlas.knows_of(scout.goal, scout.wall_changes)
 }
 
 // Returns whether the worker changes course. With no way round every job, it makes a second try,
@@ -252,7 +254,7 @@ fn Planner.hear_scout(edit self, worker: Size, goal: Goal, edit holdup: Holdup) 
   if scout.is_first_try and (sooner else for_good) > 0 {
     avoided = sooner.map(ticks => @worked_cells(ticks) + @barred_places(worker, site)) else []
     second = @atlas.acquire_site(site, avoided.filter(cell => site.is_beside or cell != site.cell))
-    holdup.scout = Scout { goal: second, is_first_try: false }
+    holdup.scout = Scout { goal: second, wall_changes: scout.wall_changes, is_first_try: false }
   } else {
     holdup.has_no_way_round = holdup.obstacle is not none
     holdup.next_scouting = @now + scouting_period

@@ -19,7 +19,13 @@ const ticks_per_lost_step = 4
 
 // A field that's being measured, in case it has a better way. The first try keeps off every job.
 // If the worker's way was free when it began, it's only to bring the worker's field up to date.
-pub data Scout { goal: Goal, is_first_try: Bool, is_renewal: Bool = false }
+pub data Scout {
+  goal: Goal,
+  // How many times the walls had changed. A field that others share may not know of them all yet.
+  wall_changes: Size,
+  is_first_try: Bool,
+  is_renewal: Bool = false,
+}
 
 // The first cell on a worker's way that it can't have. If nobody is working there, it's the place
 // for the worker's own job, where an earlier trip has right of way.
