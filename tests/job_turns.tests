@@ -180,3 +180,19 @@ test "nobody loses its turn in a long queue for a target's one side" {
   starts = crew.flat_map(worker => shift.ticks_of(:started(worker)))
   expect starts.size == 70 and starts.filter(tick => tick > 10).is_sorted()
 }
+
+test "two short jobs that are out of step beside a corner let a third worker in" {
+  var shift = Shift(9, 9, (_, _) => false)
+  round: List<Order> = [:work(beside(0, 0, 1))]
+  _ = shift.hire_for_good(Point(1, 0), round)
+  for at in [Point(0, 1), Point(4, 4)] { _ = shift.crowd.add(at) }
+  shift.play_to(1)
+  shift.give(b, round[0])
+  shift.rounds[b] = round
+  shift.play_to(50)
+  third = Worker { id: 2 }
+  shift.give(third, each(Order.walk(Point(0, 0)), :work(on(0, 0, 3))))
+  shift.play_to(200)
+  expect shift.ends(third) is [tick] and tick <= 110 and not shift.log.has(:stuck(third))
+  expect [a, b].all(worker => shift.ends(worker).count(end => end > 150) >= 10)
+}
