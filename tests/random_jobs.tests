@@ -1,7 +1,7 @@
 // Drawn crews go round their jobs and trips, mostly where they're in each other's way.
 import crowds { Options, Point }
 import random
-import ./asking_helpers { Askings }
+import ./asking_helpers { Askings, exits }
 import ./job_helpers { Order, Shift, beside, on }
 
 type Layout = corridor | wide_corridor | two_corridors | dead_end | alcove | fork | back_room
@@ -105,4 +105,28 @@ test "workers who are asked off all step off, and still get their turns" (
     expect askings.waiting_for(4 * longest_job).is_empty()
     expect crew.all(worker => shift.longest_gap(worker) <= limit)
   }
+}
+
+// Workers repeat very short jobs around a point, each from a tick of its own. The last is sent in.
+fn expect_way_in(seed: Int) {
+  var rng = random.new(seed), shift = Shift(9, 9, (_, _) => false)
+  (center, ticks) = (Point(rng.below(3) / 2, rng.below(3) / 2), 1 + rng.below(3) / 2)
+  for at in exits(shift.crowd, center) {
+    job = if rng.chance(0.5) { on(at.x, at.y, ticks) } else { beside(center.x, center.y, ticks) }
+    _ = shift.hire_for_good(at, [:work(job)])
+    shift.play_to(shift.now + rng.below(3))
+  }
+
+  _ = shift.hire_for_good(Point(3 + rng.below(6), rng.below(9)), [
+    random_order(center, edit rng),
+    :walk(Point(8, 8)),
+  ])
+
+  shift.play_to(400)
+  expect shift.crowd.workers().all(worker => shift.longest_gap(worker) <= 100)
+}
+
+test "very short jobs on every side of a place keep nobody out, in step or not" (seed: u32) {
+  set_time_limit(120s)
+  expect_way_in(seed)
 }
