@@ -118,7 +118,7 @@ A corridor of 5 cells or more that opens onto a room has signals (core/signals.s
 
 A worker that's cornered in a dead end goes first. If another is kept out for a second time, the dead end is cleared for it: those on later trips come out and wait until it has arrived, and then carry on (core/clearing.stet).
 
-Searches and signals treat a job's cell as a wall, but fields take no notice of it. A walker looks along its field every few ticks, and if a job is in its way, it gets a field that keeps off jobs (core/detours.stet). If there's no such way, or jobs keep turning it back, it gets right of way. Then workers who were given their orders later don't start jobs that would cut its way, or leave it no room to pass (core/right_of_way.stet).
+Searches and signals treat a job's cell as a wall, but fields take no notice of it. A walker looks along its field every few ticks, and if a job is in its way, it gets a field that keeps off jobs (core/detours.stet). If there's no such way, or jobs keep turning it back, it gets right of way. Then workers who were given their orders later don't start jobs that would cut its way, or leave it no room to pass. Nor do they start again where a job has cut the route of a worker who's getting nowhere (core/right_of_way.stet).
 
 A worker that's asked off a cell looks outward for the nearest free floor, past those who are standing still (core/way_off.stet). That file moves up by one, and anyone who was going to cross it is stopped short and routed again in the next tick (core/asking.stet).
 
@@ -193,5 +193,5 @@ No proof says that a worker gets anywhere. It's only tested that `send` and `sto
 - Crowds at a corridor between rooms take turns of at most 31 ticks, don't meet inside or back out, and don't shut each other out. These tests draw the rooms, the crowds and corridors of 5 to 40 cells.
 - Where corridors join rooms in a ring or a grid, everyone arrives, nobody turns back in a corridor, and nobody waits in a room that no one else comes to. These tests draw the rooms, corridors of 5 to 12 cells, and up to 10 workers.
 - A worker goes to the nearest side that's free. A lone walker among jobs with no end arrives, and never goes over 40 ticks without headway, just if a plain search finds a way round them. Walkers who share a goal all take a new door round a job, whenever it's opened.
-- Jobs that end keep nobody from a goal or a job for good, and those who want one place get it in turn. These tests draw up to 6 workers with endless rounds of jobs and trips, at corridors and dead ends of up to 45 cells, with alcoves, forks and back rooms. They also try one miner in the deepest dead end, and one walker on the longest way round, that a map's side allows.
+- Jobs that end keep nobody from a goal or a job for good, and those who want one place get it in turn. These tests draw up to 6 workers with endless rounds of jobs and trips, at corridors and dead ends of up to 45 cells, with alcoves, forks and back rooms, and jobs of 1 or 2 ticks on every side of a place. They also try one miner in the deepest dead end, and one walker on the longest way round, that a map's side allows.
 - In random play, a worker that's asked off is never still there after 3 ticks with free floor next to it, apart from jobs, corridors and the allowance. In those games, none that has room stays for good. In a packed corner, the worker who's asked and those who have orders are all done in 40 ticks. Crowds that are asked at a corridor keep their turns, crews still get to their jobs, and ten builders finish a house. These tests also try the longest file that a map's side allows, and ask 10,000 workers at once.

@@ -26,7 +26,7 @@ fn Planner.mind_jobs(edit self, worker: Size) {
   var holdup = @holdups.swap_remove(trip) else {
     is_clear = room.is_empty() and @hindrance(worker, goal) is none
     if is_clear and @atlas.avoided_by(goal).is_empty() { return }
-    Holdup { site: @atlas.site_of(goal), shunned: @atlas.avoided_by(goal) }
+    @new_holdup(goal)
   }
 
   if @is_floundering(worker) {
@@ -43,6 +43,10 @@ fn Planner.mind_jobs(edit self, worker: Size) {
   holdup.watched = @jobs_to_watch(holdup)
   @set_waiting(worker, @should_wait(worker, holdup))
   @holdups[trip] = holdup
+}
+
+fn Planner.new_holdup(self, goal: Goal) -> Holdup {
+  Holdup { site: @atlas.site_of(goal), shunned: @atlas.avoided_by(goal) }
 }
 
 fn Planner.reconsider(edit self, worker: Size, goal: Goal, edit holdup: Holdup) {

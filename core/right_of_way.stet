@@ -39,6 +39,14 @@ fn Planner.is_floundering(self, worker: Size) -> Bool {
     and @atlas.field_to(goal).covers(@position(worker))
 }
 
+// Short jobs on two ways can take turns at cutting a worker's route, with one way free whenever it
+// looks. So a place where one has done that is kept free until the worker gets on.
+fn Planner.keep_free_if_floundering(edit self, worker: Size, place: Cell) {
+  if not @is_floundering(worker) { return }
+  goal = @agents[worker].goal else panic("one that's floundering has a goal")
+  @holdups.get_or_insert(@agents[worker].trip, @new_holdup(goal)).room.add(place)
+}
+
 // Jobs that aren't on a worker's way may still leave it too little room to get past others. If so,
 // this returns the cells that it's shut into, and those of the jobs around them that will end.
 fn Planner.room_needed(edit self, worker: Size) -> List<Cell> {

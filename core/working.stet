@@ -37,6 +37,7 @@ pub fn Planner.start_jobs(edit self, may_cut: Bool) {
       if not may_cut { continue }
       for stopped in @schedule.halt(worker, place, @atlas.floor) {
         (@agents[stopped].due, @agents[stopped].next_look) = (@now, @now)
+        @keep_free_if_floundering(stopped, place)
       }
     }
 
