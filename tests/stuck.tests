@@ -1,6 +1,6 @@
 import crowds { Crowd, Event, Options, Point, Worker }
 import random
-import ./helpers { checked_tick, scene }
+import ./helpers { checked_tick, plain_distance, scene }
 
 const first = Worker { id: 0 }
 const second = Worker { id: 1 }
@@ -191,4 +191,70 @@ test "stuck reports go by the measured distances, as doors open and shut" (extra
 test "so they do when a door saves tens of thousands of steps" {
   set_time_limit(120s)
   expect_true_reports(each(8210, 20_000), each(0..6))
+}
+
+// A room of 5 by 5, with a dead end that runs east along row 2.
+fn dead_end(width: crowds.Side, options: Options) -> Crowd {
+  var crowd = Crowd(width, 5, options)
+  for x in 5..width {
+    for y in [0, 1, 3, 4] { crowd.add_wall(Point(x, y)) }
+  }
+
+  crowd
+}
+
+test "a worker that's sent on as it walks out of a dead end for another isn't stuck" {
+  var crowd = dead_end(165, Options {})
+  crew = [150, 152, 138].map(x => crowd.add(Point(x, 2)))
+  crowd.send(crew[1], Point(135, 2))
+  crowd.send(crew[2], Point(146, 2))
+  _ = checked_tick(edit crowd)
+  crowd.send(crew[0], Point(143, 2))
+  _ = events_in(edit crowd, 8)
+  crowd.send(crew[1], Point(13, 2))
+  events = events_in(edit crowd, 151).map(((_, event)) => event)
+  expect events.has(:arrived(crew[1])) and not events.has(:stuck(crew[1]))
+}
+
+// Keeps its own account of how near each worker has been, and judges the reports by that.
+type Referee { crowd: Crowd, records: Map<Worker, Record> = Map() }
+
+data Record { nearest: Int?, waited: Int = 0 }
+
+fn Referee.send(edit self, worker: Worker, goal: Point) {
+  if @crowd.goal(worker) == goal { return }
+  @crowd.send(worker, goal)
+  @records[worker] = Record { nearest: plain_distance(@crowd, @crowd.position(worker), goal) }
+}
+
+fn Referee.tick(edit self) -> List<Event> {
+  events = checked_tick(edit @crowd)
+  for worker, edit record in @records {
+    distance =
+      @crowd.goal(worker).map(goal => plain_distance(@crowd, @crowd.position(worker), goal)) else 0
+    is_nearer = distance is some(steps) and record.nearest is some(least) and steps < least
+    if is_nearer or @crowd.goal(worker) is none {
+      record = Record { nearest: distance }
+    } else {
+      record.waited += 1
+    }
+
+    expect events.has(:stuck(worker)) == (record.waited == @crowd.options.stuck_after)
+    expect @crowd.is_stuck(worker) == (record.waited >= @crowd.options.stuck_after)
+  }
+
+  events
+}
+
+test "three workers who keep wanting the end of a dead end are reported just when it's due" {
+  var game = Referee { crowd: dead_end(11, Options { stuck_after: 1 }) }
+  (face, homes) = (Point(10, 2), [Point(8, 2), Point(8, 2), Point(0, 0)])
+  game.send(game.crowd.add(face), homes[0])
+  for at in [Point(9, 2), Point(0, 0)] { game.send(game.crowd.add(at), face) }
+  for _ in 0..1500 {
+    for event in game.tick() {
+      :arrived(worker) = event else continue
+      game.send(worker, if game.crowd.position(worker) == face { homes[worker.id] } else { face })
+    }
+  }
 }
