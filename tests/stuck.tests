@@ -258,3 +258,25 @@ test "three workers who keep wanting the end of a dead end are reported just whe
     }
   }
 }
+
+// Workers share a few goals, and get new ones as they arrive or on the way, and are asked off.
+test "so are any workers, whenever they're sent and whoever shares their goals" (seed: u32) {
+  set_time_limit(120s)
+  var rng = random.new(seed)
+  depth = 1 + rng.below(if rng.chance(0.5) { 10 } else { 80 })
+  var game = Referee { crowd: dead_end(5 + depth, Options { stuck_after: 1 + rng.below(3) }) }
+  floor = List.filled_by(5 + depth, x => Point(x, 2)) + [Point(0, 0)]
+  goals = rng.sample(floor, 2) + [Point(4 + depth, 2)]
+  crew = rng.sample(floor, 2 + rng.below(4)).map(at => game.crowd.add(at))
+  for _ in 0..120 {
+    for worker in crew {
+      if game.crowd.goal(worker) is none or rng.chance(0.03) {
+        game.send(worker, goals[rng.below(3)])
+      }
+
+      if rng.chance(0.01) { game.crowd.ask_off(game.crowd.position(worker)) }
+    }
+
+    _ = game.tick()
+  }
+}
