@@ -28,6 +28,7 @@
 21. A game without jobs has the moves and events that it would have if there were no such thing.
 22. Given room, a worker that's asked off a cell leaves it, once it isn't working, and loses none of its orders.
 23. A game that never asks anyone off a cell has the moves, events and speed that it would have if there were no such call.
+24. With fixed walls and cells to spare, a worker is reported as stuck just when it has gone the chosen number of ticks without headway, by true walking distance.
 
 ## Other rules
 - A worker takes one step north, south, east or west in a tick, or waits, and every step costs the same.
@@ -53,7 +54,8 @@
 - Sending a worker to the goal that it already has changes nothing. Any other goal starts its wait and its stuck count again.
 - The ground that a worker has to make up is never more than the amount by which its way is now longer than the shortest that it has been on this trip. This goes by distances as they're measured, so it may wait for the allowance. Headway takes a step of the worker's own, and a long walk round a new wall counts.
 - A worker that's led to and fro by two doors that open in turn isn't reported, since it's always walking the right way.
-- Steps that a worker takes where its distances aren't measured yet count towards headway, or against it, once they are. Until then it can be reported as stuck, whichever way it's walking. Steps that it takes while there's no way to its goal don't count.
+- A tick that has cells to spare has measured every new goal as far as each of its workers, even one that's on hold.
+- Steps that a worker takes where its distances aren't measured yet count towards headway, or against it, once they are. So if the allowance is short, it can be reported as stuck whichever way it's walking. Steps that it takes while there's no way to its goal don't count.
 - A new wall or worker stops everyone who was going to cross that cell, until their routes are next refreshed.
 - After a wall changes, workers steer by the old distances until the allowance has covered new ones. Such renewals and new trips get about half of `cells_per_tick` each, while both are waiting.
 - One goal is measured at a time, and to the end, even if its worker has since been stopped or sent elsewhere.

@@ -183,7 +183,7 @@ No proof says that a worker gets anywhere. It's only tested that `send` and `sto
 **Only tested**
 - Random play, which changes the workers, walls, goals, jobs and allowance on every tick, and asks workers off their cells, never fails a check.
 - Fields that are surveyed, flooded or mended have the distances that a plain search of the floor gives. The search for routes agrees with one that goes a cell at a time.
-- While the walls stay as they are, stuck reports agree with the workers' true distances, even for one that's driven far back. As a door opens and shuts, they agree with the distances as measured, even if it saves 40,000 steps.
+- While the walls stay as they are and there are cells to spare, stuck reports agree with the workers' true distances to the tick, even for one that's driven far back, is on hold or shares its goal. As a door opens and shuts, they agree with the distances as measured, even if it saves 40,000 steps.
 - While the walls keep changing, every user of a shared field is served, and new trips and renewals share the allowance.
 - Queues hold just the workers who are waiting, no field outlives its users, and no dead end stays cleared for a worker who has gone.
 - Whole games without jobs or `ask_off` have the same events, routes and work as on the untuned package, which is kept in tests/plain. That shows that tuning changed nothing, and not that a rule holds. A change to a rule has to be made there too, unless it's about those.

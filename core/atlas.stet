@@ -45,6 +45,8 @@ pub type Atlas {
   // took, so neither queue can shut the other out.
   needed: Deque<Request> = Deque(),
   renewals: Deque<Request> = Deque(),
+  // Every request since the last call of `measure`, including those whose goals already had one.
+  asked: Deque<Request> = Deque(),
   is_renewing: Bool = false,
   owed_to_new_trips: Size = 0,
   // The allowances that the shortcut has used up.
@@ -175,9 +177,10 @@ pub fn Atlas.release(edit self, goal: Goal) {
   @entry(goal).users -= 1
   if @entry(goal).users > 0 { return }
   if @shortcut?.request.goal.number == goal.number { @abandon_shortcut() }
-  if @entry(goal).stage is :in_renewals | :in_needed {
+  if @entry(goal).stage is not :unrequested {
     withdraw(edit @needed, goal)
     withdraw(edit @renewals, goal)
+    withdraw(edit @asked, goal)
   }
 
   site = @site_of(goal)
@@ -223,6 +226,7 @@ pub fn Atlas.knows_of(self, goal: Goal, changes: Size) -> Bool {
 pub fn Atlas.request(edit self, goal: Goal, from: Cell) {
   is_usable = @is_measured(goal, from)
   if is_usable and @entry(goal).stale_since is none { return }
+  @asked.push_back(Request { goal, from })
   match @entry(goal).stage {
     :unrequested => {}
     // A renewal only reaches the worker who asked for it, so it gives way to one who's beyond.
@@ -235,7 +239,8 @@ pub fn Atlas.request(edit self, goal: Goal, from: Cell) {
   queue.push_back(Request { goal, from })
 }
 
-// Works on the requests, and returns how much of the allowance that took.
+// Works on the requests, and returns how much of the allowance that took. If it leaves any, all the
+// requests have been met.
 pub fn Atlas.measure(edit self, allowance: Size) -> Size {
   claim result <= allowance
 
@@ -266,6 +271,7 @@ pub fn Atlas.measure(edit self, allowance: Size) -> Size {
     @charge(before - left)
   }
 
+  @asked.clear()
   allowance - left
 }
 
@@ -274,6 +280,11 @@ fn Atlas.charge(edit self, cells: Size) {
 }
 
 fn Atlas.next_request(edit self) -> Request? {
+  // A field that was measured for one worker may stop short of another who asked for it.
+  if @needed.is_empty() and @renewals.is_empty() {
+    for request in replace(edit @asked, Deque()) { @request(request.goal, request.from) }
+  }
+
   @is_renewing = @needed.is_empty() or (@owed_to_new_trips == 0 and not @renewals.is_empty())
   request = try if @is_renewing { @renewals.pop_front() } else { @needed.pop_front() }
   if @is_renewing { @owed_to_new_trips = 0 }

@@ -180,12 +180,7 @@ pub fn Planner.plan(edit self, allowance: Work) -> Work {
   claim @has_requests_of(old self)
 
   @update_clearings()
-  for worker in 0..@agents.size {
-    if @agents[worker].due <= @now and @agents[worker].target() is some(target) {
-      @atlas.request(target, @position(worker))
-    }
-  }
-
+  @request_fields()
   cells = @atlas.measure(allowance.cells)
   @searches_allowed = allowance.searches
   @searches_left = allowance.searches
@@ -208,6 +203,17 @@ pub fn Planner.plan(edit self, allowance: Work) -> Work {
 
   @take_in_measurements()
   Work { searches: allowance.searches - @searches_left, cells }
+}
+
+// A worker that's on hold or on an errand needs its goal's field too, to count its headway by. One
+// that's waiting for a job asks for that as it looks ahead.
+fn Planner.request_fields(edit self) {
+  for worker, agent in @agents {
+    if agent.due > @now { continue }
+    at = @position(worker)
+    if agent.errand is some(errand) { @atlas.request(errand.refuge, at) }
+    if agent.goal is some(goal) and not agent.is_waiting { @atlas.request(goal, at) }
+  }
 }
 
 // Until a way to the goal is known, no step is nearer or farther.

@@ -17,6 +17,8 @@ pub type Atlas {
   // took, so neither queue can shut the other out.
   needed: Deque<Request> = Deque(),
   renewals: Deque<Request> = Deque(),
+  // Every request since the last call of `measure`. With cells to spare, they're all met.
+  asked: List<Request> = [],
   is_renewing: Bool = false,
   owed_to_new_trips: Size = 0,
 }
@@ -71,6 +73,7 @@ pub fn Atlas.release(edit self, goal: Cell) {
   edit entry = @entry(goal)
   entry.users -= 1
   if entry.users > 0 { return }
+  @asked.retain(request => request.goal != goal)
   if entry.stage is :in_renewals | :in_needed {
     @needed.retain(request => request.goal != goal)
     @renewals.retain(request => request.goal != goal)
@@ -92,6 +95,7 @@ pub fn Atlas.request(edit self, goal: Cell, from: Cell) {
   entry = @entry(goal)
   is_usable = entry.is_exhaustive or entry.field.covers(from)
   if is_usable and not entry.is_stale { return }
+  @asked.push(Request { goal, from })
   match @entry(goal).stage {
     :unrequested => {}
     // A renewal only reaches the worker who asked for it, so it gives way to one who's beyond.
@@ -114,6 +118,7 @@ pub fn Atlas.measure(edit self, allowance: Size) -> Size {
     @charge(before - left)
   }
 
+  @asked.clear()
   allowance - left
 }
 
@@ -122,6 +127,10 @@ fn Atlas.charge(edit self, cells: Size) {
 }
 
 fn Atlas.begin_job(edit self) -> Job? {
+  if @needed.is_empty() and @renewals.is_empty() {
+    for request in replace(edit @asked, []) { @request(request.goal, request.from) }
+  }
+
   @is_renewing = @needed.is_empty() or (@owed_to_new_trips == 0 and not @renewals.is_empty())
   request = try if @is_renewing { @renewals.pop_front() } else { @needed.pop_front() }
   if @is_renewing { @owed_to_new_trips = 0 }

@@ -104,8 +104,9 @@ pub fn Planner.set_goal(edit self, worker: Size, goal: Cell?) {
 pub fn Planner.plan(edit self, allowance: Work) -> Work {
   @update_clearings()
   for worker in 0..@agents.size {
-    if @agents[worker].due <= @now and @agents[worker].target() is some(target) {
-      @atlas.request(target, @position(worker))
+    if @agents[worker].due > @now { continue }
+    for wanted in [@agents[worker].errand?.refuge, @agents[worker].goal] {
+      if wanted is some(goal) { @atlas.request(goal, @position(worker)) }
     }
   }
 
