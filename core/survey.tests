@@ -62,3 +62,25 @@ test "a goal inside a wall can't be reached from anywhere" {
   measured = survey.measure(Cell(0, 0), Cell(1, 0), 10)
   expect measured.job.is_exhaustive() and not measured.field().covers(Cell(1, 0))
 }
+
+// A mixture of two floors could have steps that lead round in a circle.
+test "a field has the distances of the floor as it was when measuring began" (seed: u16) {
+  var rng = random.new(seed), survey = Survey(12, 12), patterns = Patterns()
+  cells = List.filled_by(12 * 12, index => Cell(index % 12, index / 12))
+  var floor = Set.of(cells)
+  for _ in 0..3 {
+    [goal, start] = rng.sample(floor.keys(), 2) else panic("there's plenty of floor")
+    distances = plain_distances(floor, goal)
+    var job = survey.begin(Site(goal), start, cells.size)
+    loop {
+      cell = cells[rng.below(cells.size)]
+      survey.set_wall(cell, floor.has(cell))
+      if floor.has(cell) { _ = floor.swap_remove(cell) } else { floor.add(cell) }
+      var allowance: Size = rng.below(16)
+      if survey.work(edit job, edit patterns, edit allowance) { break }
+    }
+
+    measured = Distances { field: job.field, patterns }
+    for cell in cells { expect measured.steps_from(cell) == distances.get(cell) }
+  }
+}

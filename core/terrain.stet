@@ -91,6 +91,8 @@ pub simd fn Terrain.along(self, cells: Route) -> Scenery {
 // Adds to a trail of at least two cells for as long as its last has two exits. It stops short if
 // that brings it back to its first cell, or it reaches the given size.
 pub fn Terrain.follow(self, edit trail: List<Cell>, size: Size) {
+  // From a wall, it could be led into a ring that never brings it back.
+  require @at(trail[0]).is_floor()
   claim if old trail.size <= size { trail.size <= size }
 
   (start, previous) = (trail[0], trail[trail.size - 2])

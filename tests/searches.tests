@@ -1,5 +1,6 @@
 // A tick only uses the searches that its workers need, however many are allowed.
-import crowds { Point, Worker }
+import crowds { Point }
+import random
 import ./helpers { scene }
 import ./job_helpers { Shift, on }
 
@@ -58,4 +59,34 @@ test "so does one that looks along distances that were measured as a door was op
   shift.play_thriftily_to(each(2..20))
   shift.crowd.remove_wall(Point(37, 1))
   shift.play_thriftily_to(60)
+}
+
+// A room's corner leads to a few more cells. Walls and jobs keep coming and going, mostly in that
+// corner, and the distances are often out of date.
+test "no tick of a small game comes near a large allowance" (seed: u32) {
+  set_time_limit(120s)
+  var rng = random.new(seed)
+  var shift = Shift(6 + rng.below(2), 3, (x, y) => (x, y) == (3, 0) or (x > 3 and y == 2))
+  shift.crowd.options.searches_per_tick = 10_000
+  crew = [0, 1].map(y => shift.crowd.add(Point(0, y)))
+  for tick in 1..=100 {
+    at = if rng.chance(0.4) {
+      Point(3, 1)
+    } else {
+      Point(rng.below(shift.crowd.width), rng.below(shift.crowd.height))
+    }
+
+    worker = crew[rng.below(2)]
+    if not shift.crowd.is_floor(at) {
+      shift.crowd.remove_wall(at)
+    } else if rng.chance(0.3) {
+      shift.crowd.add_wall(at) catch :occupied(_) { shift.crowd.ask_off(at) }
+    } else {
+      shift.give(worker, if rng.chance(0.7) { :walk(at) } else { :work(on(at.x, at.y, 9)) })
+    }
+
+    shift.crowd.options.cells_per_tick = rng.below(60)
+    shift.play_to(tick)
+    expect shift.crowd.last_work.searches <= 16 * crew.size
+  }
 }
