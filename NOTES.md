@@ -29,6 +29,7 @@
 22. Given room, a worker that's asked off a cell leaves it, once it isn't working, and loses none of its orders.
 23. A game that never asks anyone off a cell has the moves, events and speed that it would have if there were no such call.
 24. With fixed walls and cells to spare, a worker is reported as stuck just when it has gone the chosen number of ticks without headway, by true walking distance.
+25. A tick only uses the searches that its workers need, however many are allowed.
 
 ## Other rules
 - A worker takes one step north, south, east or west in a tick, or waits, and every step costs the same.
@@ -58,7 +59,7 @@
 - Steps that a worker takes where its distances aren't measured yet count towards headway, or against it, once they are. So if the allowance is short, it can be reported as stuck whichever way it's walking. Steps that it takes while there's no way to its goal don't count.
 - A new wall or worker stops everyone who was going to cross that cell, until their routes are next refreshed.
 - After a wall changes, workers steer by the old distances until the allowance has covered new ones. Such renewals and new trips get about half of `cells_per_tick` each, while both are waiting.
-- One goal is measured at a time, and to the end, even if its worker has since been stopped or sent elsewhere.
+- One goal is measured at a time, on the floor as it was when that began, and to the end, even if its worker has since been stopped or sent elsewhere.
 - Following 256 cells of a corridor to its end counts as one search. A corridor that a whole tick's allowance can't follow has no turns.
 
 ## Other rules for jobs

@@ -153,7 +153,7 @@ bench/colony.stet plays two whole games among rooms and corridors, with a wall c
 The map takes about 3.6 bytes a cell, and 12 more in each tile that a route has ever crossed. Each different goal in use, or way round jobs, takes a tenth of a byte a cell, and up to 1.5 more for blocks that it shares with no other. In a long maze it also keeps the cells at every 128th step, and measuring it takes a little longer. A side can be up to 65,472 cells, if you have the memory.
 
 ## What's proved, checked and tested
-**Checked on every booking.** The search isn't proved to find safe routes. So each route is checked as it's booked: it starts where its worker stands, takes one step at a time, keeps to the floor, and shares no cell or crossing with another. A bug in planning would be a panic, and not an unsafe move. There are also checks that a search only bars floor, and that a new worker, or one that starts a job or steps off for a request, keeps its cell while others are stopped for it.
+**Checked on every booking.** The search isn't proved to find safe routes. So each route is checked as it's booked: it starts where its worker stands, takes one step at a time, keeps to the floor, and shares no cell or crossing with another. A bug in planning would be a panic, and not an unsafe move. There are also checks that a search only bars floor, that a corridor is only followed from floor, and that a new worker, or one that starts a job or steps off for a request, keeps its cell while others are stopped for it.
 
 **Checked on every tick.** No worker leaves its cell while it's working. A plan that moved one would be a panic.
 
@@ -182,7 +182,8 @@ No proof says that a worker gets anywhere. It's only tested that `send` and `sto
 
 **Only tested**
 - Random play, which changes the workers, walls, goals, jobs and allowance on every tick, and asks workers off their cells, never fails a check.
-- Fields that are surveyed, flooded or mended have the distances that a plain search of the floor gives. The search for routes agrees with one that goes a cell at a time.
+- Small games with changing walls, jobs and requests take at most 16 searches a worker in a tick, however many are allowed.
+- Fields that are surveyed, flooded or mended have the distances that a plain search of the floor gives, as it was when measuring began. The search for routes agrees with one that goes a cell at a time.
 - While the walls stay as they are and there are cells to spare, stuck reports agree with the workers' true distances to the tick, even for one that's driven far back, is on hold or shares its goal. As a door opens and shuts, they agree with the distances as measured, even if it saves 40,000 steps.
 - While the walls keep changing, every user of a shared field is served, and new trips and renewals share the allowance.
 - Queues hold just the workers who are waiting, no field outlives its users, and no dead end stays cleared for a worker who has gone.

@@ -340,8 +340,8 @@ fn Atlas.mend(edit self, request: Request) -> Findings? {
   @mender.mend(stale, @floor, @changes.last_items(missed), order)
 }
 
-// What a survey makes of a wall that changes under it depends on just how far it has got. So the
-// survey that the shortcut stood in for is run after all, as far as it has been paid for.
+// A shortcut can't outlast its goal, or the floor that it was found on. So the survey that it stood
+// in for is run after all, as far as it has been paid for.
 fn Atlas.abandon_shortcut(edit self) {
   Shortcut { request, flooded, .. } = @shortcut.take() else return
   if take flooded is some(field) { field.release(edit @patterns) }

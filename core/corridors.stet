@@ -17,6 +17,7 @@ inline fn Planner.is_way_in(self, mouth: Cell, entrance: Cell) -> Bool {
   inside.exit_count() == 2
     and inside.is_floor()
     and outside.exit_count() > 2
+    and outside.is_floor()
     and outside.is_in_open()
 }
 

@@ -29,10 +29,9 @@ pub type Survey {
   marks: List<u16>,
   stride: u32,
   steps: Steps,
-  // Changes that wait for the end of the job. A row that counts as copied may still be waiting for
-  // the rest of its blocks, and a measured cell may be the only way from others to the goal.
-  held_back: List<(Cell, Bool)> = [],
-  first_uncopied: Int = 0,
+  // While there's a job, this has the changes that wait for its end. A field of two floors could
+  // lead round in a circle.
+  held_back: Map<Cell, Bool>? = none,
   // These hold positions in `marks`, and only grow. The job says how much of each is in use.
   frontier: List<u32> = [],
   next: List<u32> = [],
@@ -91,9 +90,8 @@ fn steps_for(stride: Int) -> Steps {
 inline fn Survey.index_of(self, cell: Cell) -> Int { (cell.y() + 1) * @stride + cell.x() }
 
 pub fn Survey.set_wall(edit self, cell: Cell, is_wall: Bool) {
-  mark = @marks[@index_of(cell)]
-  if cell.y() < @first_uncopied or mark < no_distance or mark == left_out {
-    @held_back.push((cell, is_wall))
+  if edit @held_back is some(changes) {
+    changes[cell] = is_wall
   } else {
     @marks[@index_of(cell)] = if is_wall { wall } else { unmeasured }
   }
@@ -107,6 +105,7 @@ pub fn Survey.begin(
   radius: Size,
   avoided: [Cell] = [],
 ) -> Job {
+  @held_back = Map()
   @change_marks(avoided, from: unmeasured, to: left_out)
   var job = Job { field: Field.empty(goal), wanted, avoided, radius }
   for place in goal.places() {
@@ -148,16 +147,15 @@ pub fn Survey.work(
       rows_left = area.height - row
       rows = pay_for_rows(area, rows_left, edit allowance)
       job.rows_copied = row + rows
-      @first_uncopied = area.top + row + rows
-      @copy_blocks(edit job, edit patterns, rows == rows_left)
+      @copy_blocks(edit job, edit patterns, area.top + row + rows, rows == rows_left)
       if rows == rows_left {
         if job.field.milestones is none and 0 < job.distance < longest_exact {
           job.field.census = job.census
         }
 
-        @first_uncopied = 0
         @change_marks(job.avoided, from: left_out, to: unmeasured)
-        for (cell, is_wall) in replace(edit @held_back, []) { @set_wall(cell, is_wall) }
+        changes = @held_back.take() else panic("there's a job")
+        for cell, is_wall in changes { @set_wall(cell, is_wall) }
         return true
       }
     } else if job.frontier_size > 0 {
@@ -380,12 +378,18 @@ fn Survey.area_around(self, goal: Site, steps: Size) -> Area {
 
 // Moves the rows of blocks that have been paid for into the field, and leaves their marks ready for
 // the next job.
-simd fn Survey.copy_blocks(edit self, edit job: Job, edit patterns: Patterns, is_last: Bool) {
+simd fn Survey.copy_blocks(
+  edit self,
+  edit job: Job,
+  edit patterns: Patterns,
+  first_unpaid: Int,
+  is_last: Bool,
+) {
   simd512.enable()
   extent = job.field.extent
   for row in job.field.blocks.size / extent.columns..extent.rows {
     top = (extent.top + row) * block_side - margin
-    if top + block_side > @first_uncopied and not is_last { return }
+    if top + block_side > first_unpaid and not is_last { return }
     first = @index_of(Cell(Int(extent.left) * block_side - margin, top))
     @band.grow_to(extent.columns, [0; block_size])
     edit band = @band[..extent.columns]

@@ -19,8 +19,11 @@ test "a worker that's asked off beside a job in the door of a small room takes a
   shift.play_thriftily_to(1)
   shift.crowd.send(asked, Point(0, 0))
   shift.crowd.ask_off(Point(3, 1))
-  shift.play_thriftily_to(4)
-  expect shift.crowd.position(asked) != Point(3, 1)
+  while shift.crowd.position(asked) == Point(3, 1) {
+    expect shift.now < 4
+    shift.play_thriftily_to(shift.now + 1)
+  }
+
   shift.play_thriftily_to(70)
   expect shift.log.has(:arrived(asked))
 }

@@ -593,6 +593,7 @@ inline fn Planner.is_way_in(self, mouth: Cell, entrance: Cell) -> Bool {
     and @exit_count(entrance) == 2
     and @exit_count(mouth) > 2
     and @atlas.floor.has(entrance)
+    and @atlas.floor.has(mouth)
     and @is_in_open(mouth)
 }
 

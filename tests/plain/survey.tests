@@ -15,8 +15,9 @@ pub type Survey {
   height: Side,
   // The whole map, with a wall around it. Between surveys, every floor cell is unmeasured.
   marks: List<u8>,
-  // New walls on measured cells, which wait for the end of the job.
-  held_back: Set<Cell> = Set(),
+  // Changes to the walls, which wait for the end of the job.
+  held_back: Map<Cell, Bool> = Map(),
+  has_job: Bool = false,
   // These hold positions in `marks`, and only grow. The job says how much of each is in use.
   frontier: List<u32> = [],
   next: List<u32> = [],
@@ -51,16 +52,16 @@ pub fn Survey.new(width: Side, height: Side) -> Survey {
 inline fn Survey.index_of(self, cell: Cell) -> Int { (cell.y() + 1) * (@width + 1) + cell.x() }
 
 pub fn Survey.set_wall(edit self, cell: Cell, is_wall: Bool) {
-  _ = @held_back.swap_remove(cell)
-  if @marks[@index_of(cell)] >= modulus {
+  if @has_job {
+    @held_back[cell] = is_wall
+  } else {
     @marks[@index_of(cell)] = if is_wall { wall } else { unmeasured }
-  } else if is_wall {
-    @held_back.add(cell)
   }
 }
 
 // Begins a field that reaches the wanted cell, and goes out to at least the given radius.
 pub fn Survey.begin(edit self, goal: Cell, wanted: Cell, radius: Size) -> Job {
+  @has_job = true
   var job = Job { field: Field.empty(goal), wanted, radius }
   job.field.steps = List.filled(@marks.size, u32(0))
   job.field.stride = @width + 1
@@ -84,7 +85,8 @@ pub fn Survey.work(edit self, edit job: Job, edit allowance: Size) -> Bool {
       allowance -= min(job.field.area.width.ceil_div(copies_per_cell), allowance)
       if row + 1 == job.field.area.height {
         job.field.marks.grow_by(padding, wall)
-        for cell in @held_back.keys() { @set_wall(cell, true) }
+        @has_job = false
+        for cell, is_wall in replace(edit @held_back, Map()) { @set_wall(cell, is_wall) }
         return true
       }
     } else if job.frontier_size > 0 {
