@@ -118,7 +118,7 @@ A corridor of 5 cells or more that opens onto a room has signals (core/signals.s
 
 A worker that's cornered in a dead end goes first. If another is kept out for a second time, the dead end is cleared for it: those on later trips come out and wait until it has arrived, and then carry on (core/clearing.stet).
 
-Searches and signals treat a job's cell as a wall, but fields take no notice of it. A walker looks along its field every few ticks, and if a job is in its way, it gets a field that keeps off jobs (core/detours.stet). If there's no such way, or jobs keep turning it back, it gets right of way. Then workers who were given their orders later don't start jobs that would cut its way, or leave it no room to pass. Nor do they start again where a job has cut the route of a worker who's getting nowhere (core/right_of_way.stet).
+Searches and signals treat a job's cell as a wall, but fields take no notice of it. A walker looks along its field every few ticks, and if a job is in its way, it gets a field that keeps off jobs (core/detours.stet). If there's no such way, or jobs keep turning it back, it gets right of way. Then workers who were given their orders later don't start jobs that would cut its way, or leave it no room to pass. Nor do they start on the route of a worker whom jobs keep stopping (core/right_of_way.stet).
 
 A worker that's asked off a cell looks outward for the nearest free floor, past those who are standing still (core/way_off.stet). That file moves up by one, and anyone who was going to cross it is stopped short and routed again in the next tick (core/asking.stet).
 

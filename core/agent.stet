@@ -20,6 +20,10 @@ pub data Queue { entrance: Cell, since: Int, has_turn: Bool }
 // one. That's all one wait. It has no end while the worker is in a queue.
 pub data Wait { since: Int, end: Int? = none }
 
+// How many times jobs have stopped a worker as they started, since its way was last shorter than
+// ever. Headway wouldn't do, since one that's led to and fro by new fields keeps making some.
+pub data Cuts { count: Size = 0, shortest: Int? = none }
+
 pub data Agent {
   // A ticket that it takes whenever its goal changes.
   trip: Size,
@@ -35,6 +39,7 @@ pub data Agent {
   // The ticks from which it should look for jobs in its way, and for jobs that shut it in.
   next_look: Int = 0,
   next_look_around: Int = 0,
+  cuts: Cuts = Cuts {},
   rank: Rank? = none,
   queue: Queue? = none,
   latest_wait: Wait? = none,
@@ -72,6 +77,14 @@ pub fn Agent.may_clear(self, now: Int) -> Bool {
 
 // Where it's trying to get to now.
 pub fn Agent.target(self) -> Goal? { @errand?.refuge else @active_goal() }
+
+pub fn Agent.cut_count(self) -> Size {
+  if @cuts.shortest == @progress.shortest { @cuts.count } else { 0 }
+}
+
+pub fn Agent.count_cut(edit self) {
+  @cuts = Cuts { count: @cut_count() + 1, shortest: @progress.shortest }
+}
 
 pub fn Agent.stride(self) -> Tick { strides[@jams % strides.size] }
 

@@ -245,7 +245,10 @@ fn Planner.hear_scout(edit self, worker: Size, goal: Goal, edit holdup: Holdup) 
     and (@is_no_worse(way, own else way) or (scout.is_renewal and @wait_on(way.cells[1..]) == 0))
   if is_good or is_last_resort {
     if scout.is_renewal { holdup.next_scouting = @now + scouting_period }
-    is_diversion = not scout.is_renewal or @should_turn_back(holdup)
+
+    // Renewals drop a right of way too, so they can't go uncounted for one that's getting nowhere.
+    is_stalled = @agents[worker].progress.ticks_without_headway >= horizon
+    is_diversion = not scout.is_renewal or is_stalled or @should_turn_back(holdup)
     holdup.shunned.retain(cell => @atlas.is_worked(cell))
     holdup.change_way(found, is_diversion, had_no_way: not scout.is_first_try)
     @atlas.release(@agents[worker].change_field(scout.goal))

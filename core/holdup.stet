@@ -53,7 +53,8 @@ pub data Holdup {
   diversions: Size = 0,
   // It has right of way up to where its way has this many steps left.
   right_of_way: Size? = none,
-  // Cells that it needs kept free: where jobs have cut its route, or have shut it in with others.
+  // Cells that it needs kept free: its route if jobs keep cutting that, and any room that it needs
+  // to get past the workers that jobs have shut in with it.
   room: Set<Cell> = Set(),
   unused: Unused = Unused {},
   patience: Size = first_patience,

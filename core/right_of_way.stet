@@ -4,6 +4,9 @@
 // Like clearings, this goes by the order of trips, so no two workers ever wait for each other.
 part of planner
 
+// Once jobs have cut a worker's route this often, later ones keep off it until the worker gets on.
+const most_cuts = 3
+
 // Whether a worker has a job, and an earlier trip has right of way over a place for it.
 fn Planner.must_defer(self, worker: Size, place: Cell) -> Bool {
   job = @jobs[worker] else return false
@@ -40,11 +43,12 @@ fn Planner.is_floundering(self, worker: Size) -> Bool {
 }
 
 // Short jobs on two ways can take turns at cutting a worker's route, with one way free whenever it
-// looks. So a place where one has done that is kept free until the worker gets on.
-fn Planner.keep_free_if_floundering(edit self, worker: Size, place: Cell) {
-  if not @is_floundering(worker) { return }
-  goal = @agents[worker].goal else panic("one that's floundering has a goal")
-  @holdups.get_or_insert(@agents[worker].trip, @new_holdup(goal)).room.add(place)
+// looks.
+fn Planner.keep_route_free_if_cut(edit self, worker: Size) {
+  if @agents[worker].cut_count() < most_cuts { return }
+  goal = @agents[worker].active_goal() else return
+  edit holdup = @holdups.get_or_insert(@agents[worker].trip, @new_holdup(goal))
+  holdup.room.extend(@schedule.routes[worker][1..])
 }
 
 // Jobs that aren't on a worker's way may still leave it too little room to get past others. If so,

@@ -37,7 +37,7 @@ pub fn Planner.start_jobs(edit self, may_cut: Bool) {
       if not may_cut { continue }
       for stopped in @schedule.halt(worker, place, @atlas.floor) {
         (@agents[stopped].due, @agents[stopped].next_look) = (@now, @now)
-        @keep_free_if_floundering(stopped, place)
+        @agents[stopped].count_cut()
       }
     }
 
@@ -61,7 +61,9 @@ spec fn have_only_begun(jobs: [Assignment?], before: [Assignment?]) -> Bool {
 }
 
 fn Planner.follow_ways(edit self) {
-  for worker, agent in @agents {
+  for worker in 0..@agents.size {
+    @keep_route_free_if_cut(worker)
+    agent = @agents[worker]
     edit holdup = @holdups.get(agent.trip) else continue
     (from, to) = (@schedule.routes[worker][0], @schedule.routes[worker][1])
     if from != to { holdup.follow(to) }
