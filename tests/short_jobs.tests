@@ -29,3 +29,13 @@ test "a worker whose place is only free when its way isn't still gets its turn" 
   shift.play_to(1000)
   expect shift.longest_gap(last) <= 200
 }
+
+// The third worker can never arrive, and the fourth only has to get as far as the short job.
+test "a walker who's blocked for good doesn't keep others from the jobs in front" (seed: u32) {
+  var rng = random.new(seed), shift = Shift(26, 5, (x, y) => 5 <= x < 21 and y != 2)
+  _ = shift.hire(Point(10, 2), :work(on(10, 2, none)))
+  _ = shift.hire_after(0, 12, 2, [:work(on(12, 2, 1 + rng.below(2)))])
+  _ = shift.hire_after(rng.below(6), 22 + rng.below(3), 2, [:walk(Point(7, 2))])
+  last = shift.hire_after(shift.now + rng.below(4), 25, rng.below(5), [:work(on(13, 2, 1))])
+  expect shift.sees_by(:finished(last), 300)
+}
