@@ -73,6 +73,7 @@
 - A walker that has gone round turns back if the job ends, that's then shorter, and it's over 31 steps from its goal.
 - With no way round every job, a walker takes one that will be free at least 31 ticks sooner than its own, however long it is. It tries again every 16 ticks or so, while jobs or walls are changing.
 - A worker waits within 8 steps of the job, or of the last room before it, or wherever it's brought to a stop on the way there. It's then moved like an idle one. Its stuck count runs on, and so does that of a worker whose job starts late.
+- A worker that's waiting with an endless job on its way goes on waiting, as nearer jobs come and go.
 - A worker that a job holds up has right of way until it's 31 steps past, or goes round. It has it all the way to its goal once jobs have changed its course three times, or it has changed course after having no way, or for another side within 31 steps. After 31 ticks without headway, new distances round jobs count as a change of course.
 - Right of way only holds up jobs that were given after the worker's own goal or job. It doesn't hold up one that can be passed on the cells next to it, or that will end before the jobs already in the way do.
 - A worker that has gone 31 ticks without headway, and that jobs have shut in with others and too little room to pass, holds up later jobs there and at the ways out until it makes headway or has to wait for a job.

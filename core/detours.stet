@@ -170,7 +170,17 @@ fn Planner.update_way(edit self, worker: Size, goal: Goal, edit holdup: Holdup) 
     holdup.way = @trace_way(goal, at)
   }
 
-  holdup.set_obstacle(if holdup.way is some(way) { @obstacle_on(worker, way) } else { none })
+  // Each short job in front of one with no end would set a waiter off again, to push others in
+  // vain.
+  if @agents[worker].is_waiting and @endless_job_on(holdup.way) is some(cell) {
+    holdup.obstacle = Obstacle { cell, is_worked: true }
+  } else {
+    holdup.set_obstacle(if holdup.way is some(way) { @obstacle_on(worker, way) } else { none })
+  }
+}
+
+fn Planner.endless_job_on(self, way: Way?) -> Cell? {
+  (try way).cells.last_where(at => @ticks_left_at(at) == for_good)
 }
 
 fn Planner.is_usable(self, way: Way) -> Bool {

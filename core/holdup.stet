@@ -27,8 +27,9 @@ pub data Scout {
   is_renewal: Bool = false,
 }
 
-// The first cell on a worker's way that it can't have. If nobody is working there, it's the place
-// for the worker's own job, where an earlier trip has right of way.
+// The first cell on a worker's way that it can't have, or for a waiter the first job with no end.
+// If nobody is working there, it's the place for the worker's own job, where an earlier trip has
+// right of way.
 pub data Obstacle { cell: Cell, is_worked: Bool }
 
 // How long a worker has had right of way without making headway, and the most ground it has lost.
