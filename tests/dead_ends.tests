@@ -1,4 +1,5 @@
 import crowds { Crowd, Options, Point, Worker }
+import random
 import ./helpers { checked_tick, scene, ticks_to_finish }
 
 // A room of 3 by 3, with a dead end that runs east along row 1.
@@ -168,4 +169,26 @@ test "miners who have filled a shaft don't shut one another in" {
 test "a shaft keeps working, however deep and busy it is" {
   set_time_limit(120s)
   expect longest_lull(each(3, 6, 7, 10, 14), each(4, 10, 11), Point(1, each(0, 2))) <= 300
+}
+
+// The keeper is sent to the face again whenever it arrives, which it does on every tick.
+test "a worker who keeps being sent to where it stands still comes out for another" (seed: u32) {
+  set_time_limit(120s)
+  var rng = random.new(seed)
+  depth = 20 + rng.below(50)
+  var crowd = shaft(depth)
+  face = Point(depth + 2, 1)
+  (keeper, walker) = (crowd.add(face), crowd.add(Point(depth + 1, 1)))
+  for x in rng.sample(List.filled_by(10, k => depth - k), 1 + rng.below(2)) {
+    _ = crowd.add(Point(x, 1))
+  }
+
+  crowd.send(walker, face)
+  var ticks = 0
+  while crowd.goal(walker) is not none {
+    expect ticks < 4 * depth + 124
+    ticks += 1
+    crowd.send(keeper, face)
+    _ = checked_tick(edit crowd)
+  }
 }
