@@ -56,9 +56,10 @@ pub data Agent {
 }
 
 // A hold outlasts a trip, and so does the walk out, or each new trip would turn the worker back.
+// Nor could it ever try a shorter push, if its jams were forgotten on every tick.
 pub fn Agent.begin_trip(edit self, trip: Size, goal: Goal?) {
-  rank = if @errand is none { none } else { @rank }
-  self = Agent { trip, goal, held_for: @held_for, errand: @errand, rank }
+  (rank, jams) = if @errand is none { (none, 0) } else { (@rank, @jams) }
+  self = Agent { trip, goal, held_for: @held_for, errand: @errand, rank, jams }
 }
 
 // Has the worker go on with its trip by another field, and returns the one that it had.

@@ -43,8 +43,8 @@ pub data Agent {
 
 // A hold outlasts a trip, and so does the walk out, or each new trip would turn the worker back.
 pub fn Agent.begin_trip(edit self, trip: Size, goal: Cell?) {
-  rank = if @errand is none { none } else { @rank }
-  self = Agent { trip, goal, held_for: @held_for, errand: @errand, rank }
+  (rank, jams) = if @errand is none { (none, 0) } else { (@rank, @jams) }
+  self = Agent { trip, goal, held_for: @held_for, errand: @errand, rank, jams }
 }
 
 pub fn Agent.active_goal(self) -> Cell? {
