@@ -181,3 +181,22 @@ test "just the cells of jobs are out of the free floor, and no holdup outlives i
   while not planner.agents.is_empty() { planner.remove(0) }
   expect planner.atlas.field_count() == 0 and planner.signals.queue_sizes.is_empty()
 }
+
+// A job beside a cell may be done in either of two dead ends, so its worker may have both cleared.
+test "whatever is cleared for whom, just the cells of the clearings are kept" (
+  steps: List<(Bool, Bool)>,
+) {
+  var planner = Planner(7, 1)
+  for x in [2, 4] { planner.set_goal(planner.add(Cell(x, 0)), Cell(3, 0)) }
+  for (is_second, is_east) in steps {
+    cells = Set.of([Cell(if is_east { 6 } else { 0 }, 0)])
+    pocket = Pocket { cells, way: cells, refuge: Cell(1, 0) }
+    planner.begin_clearing(Size(Int(is_second)), pocket, Rank(0))
+    expect planner.cleared_for.all(
+      (at, trip) => planner.clearings.get(trip)?.pocket.cells.has(at) == true
+    )
+  }
+
+  while not planner.agents.is_empty() { planner.remove(0) }
+  expect planner.cleared_for.is_empty() and planner.atlas.field_count() == 0
+}
