@@ -42,6 +42,9 @@ fn Planner.begin_clearing(edit self, waiter: Size, take pocket: Pocket, rank: Ra
   rivals = Set.of(pocket.cells.filter_map(at => @cleared_for.get(at)))
   if rivals.any(rival => rival < trip) { return }
   for rival in rivals { @end_clearing(rival) }
+
+  // One that's making for another side of its job's target may have a clearing elsewhere.
+  @end_clearing(trip)
   for at in pocket.cells { @cleared_for[at] = trip }
 
   ticks = clearing_walks * (pocket.cells.size + horizon)
