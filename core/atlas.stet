@@ -280,9 +280,11 @@ fn Atlas.charge(edit self, cells: Size) {
 }
 
 fn Atlas.next_request(edit self) -> Request? {
-  // A field that was measured for one worker may stop short of another who asked for it.
+  // A field that was measured for one worker may stop short of others who asked for it. The last
+  // goes first, or a file that asked in order would be measured to one worker after another.
   if @needed.is_empty() and @renewals.is_empty() {
-    for request in replace(edit @asked, Deque()) { @request(request.goal, request.from) }
+    var unmet = replace(edit @asked, Deque())
+    while unmet.pop_back() is some(request) { @request(request.goal, request.from) }
   }
 
   @is_renewing = @needed.is_empty() or (@owed_to_new_trips == 0 and not @renewals.is_empty())

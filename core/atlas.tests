@@ -28,6 +28,14 @@ test "a shared field is measured once, and grows for a worker that's beyond it" 
   expect atlas.numbers.is_empty() and atlas.entries.all(entry => entry.field.blocks.is_empty())
 }
 
+test "with cells to spare, a shared field reaches all who asked, and isn't measured for each" {
+  var atlas = Atlas(3000, 1)
+  askers = List.filled_by(30, k => (atlas.acquire(goal.cell), Cell(100 * k, 0)))
+  for (target, from) in askers { atlas.request(target, from) }
+  expect atlas.measure(1_000_000) < 2 * 3000
+  expect askers.all(((target, from)) => atlas.field_to(target).covers(from))
+}
+
 test "a new wall renews a field, even if it's built in the middle of the survey" {
   var atlas = requested_atlas()
   _ = atlas.measure(each(20, plenty))

@@ -128,7 +128,7 @@ fn Atlas.charge(edit self, cells: Size) {
 
 fn Atlas.begin_job(edit self) -> Job? {
   if @needed.is_empty() and @renewals.is_empty() {
-    for request in replace(edit @asked, []) { @request(request.goal, request.from) }
+    for request in replace(edit @asked, []).reversed() { @request(request.goal, request.from) }
   }
 
   @is_renewing = @needed.is_empty() or (@owed_to_new_trips == 0 and not @renewals.is_empty())
