@@ -1,8 +1,8 @@
 # Notes
 
 ## Open questions
-- Should asking a worker off its cell interrupt a job that it's working at? The ticket has it leave within 3 ticks, but rule 17 says that it stays. The rule is kept, so it steps off when the job ends, and a job with no end has to be stopped first.
-- Do those 3 ticks come before turns at corridors? Rules 10 and 11 are kept, so a worker whose only free floor is the wrong way over a corridor's end may take longer.
+- Does "room to pass" in rule 26 cover a full nook, or several workers who have to be driven down a long dead end? The planner doesn't try every combination of moves. If those in the way are sent back in whenever they arrive, it can still keep a worker out for good, and then reports it as stuck. Drawn games with up to 8 workers and endless trips showed that about 4 times in a million.
+- What is true distance in rule 24, among jobs? It's taken to be the way round the jobs that the worker is steering by, so a walk round a job is headway, as a walk round a new wall is.
 
 ## Rules that must always hold
 1. No two workers ever stand on one cell.
@@ -30,6 +30,7 @@
 23. A game that never asks anyone off a cell has the moves, events and speed that it would have if there were no such call.
 24. With fixed walls and cells to spare, a worker is reported as stuck just when it has gone the chosen number of ticks without headway, by true walking distance.
 25. A tick only uses the searches that its workers need, however many are allowed.
+26. Given room to pass, a worker gets to its goal or job, and leaves a cell that it's asked off. Only a job with no end, with no way round it, or too small an allowance may prevent that for good.
 
 ## Other rules
 - A worker takes one step north, south, east or west in a tick, or waits, and every step costs the same.
@@ -85,6 +86,7 @@
 
 ## Other rules for stepping off
 - With free floor next to it, a worker that's asked off has left within 3 ticks, allowance permitting. One that's booked to walk off by then just does so.
+- A worker that's working finishes its job first, and turns at corridors come before the 3 ticks.
 - If it's hemmed in, others make way as they would for a walker that was first held up when it was asked. Its own rank and stuck count carry on.
 - A request is over once its worker has ended a tick on another cell, or is removed. Asking again changes nothing, and nor do new orders.
 - It takes free floor next to it even from an earlier waiter who was about to step there. Anyone who was going to cross the cells that are stepped onto is stopped, and routed again in the next tick.

@@ -94,7 +94,7 @@ fn main() {
 
 `ask_off` moves nobody by itself. With free floor next to it, the worker has left within 3 ticks if the allowance keeps up, and one that's about to walk off just does so. If it's hemmed in, others make way as they would for a walker. It keeps its goal or job, its rank and its stuck count, and there's no event. An idle worker doesn't go back. At a wall or an empty cell, nothing happens.
 
-A worker that can't step off yet does so when it can. One that's working finishes first, so `stop` it if its job has no end. One with a goal or a job also keeps to the turns at a corridor. The request lasts until that worker has left or is removed, whatever orders it's given meanwhile. The cell isn't closed, so ask again whenever the wall is refused, as above. Nor does the worker know that a wall is coming: from the last gap of a house with no door, it may step inside.
+A worker that can't step off yet does so when it can. One that's working finishes first, so `stop` it if its job has no end. One with a goal or a job also keeps to the turns at a corridor. The request lasts until that worker has left or is removed, whatever orders it's given meanwhile. The cell isn't closed, so ask again whenever the wall is refused, as above, and workers who keep being sent there can keep the wall from going up. Nor does the worker know that a wall is coming: from the last gap of a house with no door, it may step inside. A request that's too deep in a crowd for the allowance stays unmet, with no event.
 
 ## Options
 You can change `crowd.options` between ticks, and `crowd.last_work` says how much of the allowance a tick used.
@@ -122,7 +122,7 @@ Searches and signals treat a job's cell as a wall, but fields take no notice of 
 
 A worker that's asked off a cell looks outward for the nearest free floor, past those who are standing still (core/way_off.stet). That file moves up by one, and anyone who was going to cross it is stopped short and routed again in the next tick (core/asking.stet).
 
-The planner doesn't try every combination of moves. Where several workers have hardly any room, as in a sliding puzzle or a nearly full room, it can miss a way through, and then they're reported as stuck.
+The planner doesn't try every combination of moves. Where several workers have hardly any room, as in a sliding puzzle or a nearly full room, it can miss a way through, and then they're reported as stuck. That can also happen, rarely, to one who has to drive several others a long way down a dead end, if they keep being sent back in.
 
 A worker that's led to and fro by two doors that open in turn isn't reported, since it's always walking the right way.
 
@@ -144,9 +144,9 @@ In these, a worker gets a job of 40 ticks in place of each goal. Half are on a c
 | Map | Workers | Jobs finished | Searches a tick | Median tick | 99th percentile |
 |-|-:|-:|-:|-:|-:|
 | Rooms, 256 by 256 | 600 | 8,881 | 59 | 0.3 ms | 0.7 ms |
-| The same, with a wall changed every tick | 600 | 8,851 | 57 | 0.55 ms | 0.9 ms |
-| Rooms, 128 by 128 | 1,200 | 25,147 | 366 | 1.5 ms | 2.6 ms |
-| Warehouse aisles, 133 by 61 | 350 | 7,687 | 115 | 0.4 ms | 0.8 ms |
+| The same, with a wall changed every tick | 600 | 8,797 | 57 | 0.55 ms | 0.9 ms |
+| Rooms, 128 by 128 | 1,200 | 25,153 | 362 | 1.5 ms | 2.6 ms |
+| Warehouse aisles, 133 by 61 | 350 | 7,656 | 116 | 0.4 ms | 0.8 ms |
 
 bench/colony.stet plays two whole games among rooms and corridors, with a wall changed every 10 ticks. 20,000 ticks with 600 workers on 256 by 256 take 8 s, and 5,000 ticks with 1,200 workers on 128 by 128 take 3 s. Its memory peaks at 7 MB. Without AVX-512 they take about a third longer.
 
@@ -190,9 +190,9 @@ No proof says that a worker gets anywhere. It's only tested that `send` and `sto
 - Whole games without jobs or `ask_off` have the same events, routes and work as on the untuned package, which is kept in tests/plain. That shows that tuning changed nothing, and not that a rule holds. A change to a rule has to be made there too, unless it's about those.
 - Workers get through doorways, corridors and dead ends, and traffic keeps flowing for thousands of ticks. That includes full back rooms, dead ends with an alcove, and up to 11 miners who share a shaft.
 - Neither endless streams along up to five corridors nor a run of short trips in a room keep another worker waiting for good.
-- Miners and haulers with endless trips don't keep each other out of a dead end. These tests draw up to 7 workers and depths up to 40, with bends, alcoves, forks and back rooms, and try one miner at a depth of 600.
+- Miners and haulers with endless trips don't keep each other out of a dead end. These tests draw up to 7 workers and depths up to 40, with bends, alcoves, forks and back rooms, and try one miner at a depth of 600. Others draw idle workers in a dead end whose last worker keeps being sent to where it stands.
 - Crowds at a corridor between rooms take turns of at most 31 ticks, don't meet inside or back out, and don't shut each other out. These tests draw the rooms, the crowds and corridors of 5 to 40 cells.
 - Where corridors join rooms in a ring or a grid, everyone arrives, nobody turns back in a corridor, and nobody waits in a room that no one else comes to. These tests draw the rooms, corridors of 5 to 12 cells, and up to 10 workers.
 - A worker goes to the nearest side that's free. A lone walker among jobs with no end arrives, and never goes over 40 ticks without headway, just if a plain search finds a way round them. Walkers who share a goal all take a new door round a job, whenever it's opened.
-- Jobs that end keep nobody from a goal or a job for good, and those who want one place get it in turn. These tests draw up to 6 workers with endless rounds of jobs and trips, at corridors and dead ends of up to 45 cells, with alcoves, forks and back rooms, and jobs of 1 or 2 ticks on every side of a place. They also try one miner in the deepest dead end, and one walker on the longest way round, that a map's side allows.
+- Jobs that end keep nobody from a goal or a job for good, and those who want one place get it in turn. These tests draw up to 6 workers with endless rounds of jobs and trips, at corridors and dead ends of up to 45 cells, with alcoves, forks and back rooms, and jobs of 1 or 2 ticks on every side of a place, or in front of one with no end. They also try one miner in the deepest dead end, and one walker on the longest way round, that a map's side allows.
 - In random play, a worker that's asked off is never still there after 3 ticks with free floor next to it, apart from jobs, corridors and the allowance. In those games, none that has room stays for good. In a packed corner, the worker who's asked and those who have orders are all done in 40 ticks. Crowds that are asked at a corridor keep their turns, crews still get to their jobs, and ten builders finish a house. These tests also try the longest file that a map's side allows, and ask 10,000 workers at once.
