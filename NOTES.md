@@ -1,42 +1,27 @@
 # Notes
 
-## Open questions
-- Does "room to pass" in rule 26 cover a full nook, or several workers who have to be driven down a long dead end? The planner doesn't try every combination of moves. If those in the way are sent back in whenever they arrive, it can still keep a worker out for good, and then reports it as stuck. Drawn games with up to 8 workers and endless trips showed that about 4 times in a million.
-- What is true distance in rule 24, among jobs? It's taken to be the way round the jobs that the worker is steering by, so a walk round a job is headway, as a walk round a new wall is.
-
 ## Rules that must always hold
 1. No two workers ever stand on one cell.
 2. No two workers ever swap places in one tick.
 3. A worker never jumps, and never enters a wall or leaves the map.
 4. A worker that gets no new plan has a safe place to wait, for as long as it takes.
-5. A stuck worker is reported after the chosen number of ticks, and one that's getting nearer isn't.
-6. A tick never plans more than its allowance.
-7. Workers that meet in a doorway or a corridor get past each other, given room to pass, also where there's more than one way round: idle ones step aside, and long waiters go first.
+5. A stuck worker is reported after the chosen number of ticks, and one that's getting nearer isn't. With fixed walls and cells to spare, it's reported just when it has gone that long without headway, by true walking distance. Among jobs, true distance is by the way round that the worker is steering by. In any game, a worker that has just stepped nearer to its goal than it has ever been on this trip, by its measured distances, isn't stuck.
+6. A tick never plans more than its allowance, and only uses the searches that its workers need, however many are allowed.
+7. Given room to pass, a worker gets to its goal or its job. It also leaves a cell that it's asked off, once it isn't working, and loses none of its orders. Idle workers step aside, and long waiters go first. This holds in doorways, at dead ends, at any number of corridors and where there's more than one way round, even if others have endless trips or one job after another. Only a job with no end and no way round it, or too small an allowance, may prevent that for good. There's one limit: a full nook, or several workers who have to be driven down a long dead end and keep being sent back, may keep a worker out, and it's then reported as stuck.
 8. Crowds that meet at a corridor between rooms go through in turns, and don't drive each other back out. Where waiting could last for good, rule 7 comes first.
 9. A stream from one end of a corridor never shuts out the other end.
 10. A worker whose corridor flows the other way waits in the room, and makes way there while there's floor to do so.
 11. A worker that goes into a corridor goes through, unless its goal or the map changes, a job blocks it, or it's driven out as described below.
 12. Nobody is kept waiting for a worker that isn't coming.
 13. However often the walls change, every worker gets the distances that it needs to set off.
-14. Given room to pass, other workers' endless trips never keep a worker from its goal for good, at a dead end or at any number of corridors.
-15. Nobody is turned out of a dead end that no one else wants.
-16. A worker that has just stepped nearer to its goal than it has ever been on this trip, by its measured distances, isn't stuck.
-17. A worker never leaves its cell while it's working, and isn't stuck. A job of N ticks that starts in tick T and is left alone finishes in tick T + N, whatever the allowance and the walls.
-18. Given room to pass, jobs that end never keep a worker from its goal or its job for good. Only a job with no end may.
-19. Where a job is in a walker's way and there's another, the walker waits at most 40 ticks, allowance permitting, and then goes round, however far.
-20. Those who want the same place get it in turn.
-21. A game without jobs has the moves and events that it would have if there were no such thing.
-22. Given room, a worker that's asked off a cell leaves it, once it isn't working, and loses none of its orders.
-23. A game that never asks anyone off a cell has the moves, events and speed that it would have if there were no such call.
-24. With fixed walls and cells to spare, a worker is reported as stuck just when it has gone the chosen number of ticks without headway, by true walking distance.
-25. A tick only uses the searches that its workers need, however many are allowed.
-26. Given room to pass, a worker gets to its goal or job, and leaves a cell that it's asked off. Only a job with no end, with no way round it, or too small an allowance may prevent that for good.
+14. Nobody is turned out of a dead end that no one else wants.
+15. A worker never leaves its cell while it's working, and isn't stuck. A job of N ticks that starts in tick T and is left alone finishes in tick T + N, whatever the allowance and the walls.
+16. Where a job is in a walker's way and there's another, the walker waits at most 40 ticks, allowance permitting, and then goes round, however far.
+17. Those who want the same place get it in turn.
 
 ## Other rules
 - A worker takes one step north, south, east or west in a tick, or waits, and every step costs the same.
 - The allowance is counted in work and not time, so the same calls always give the same moves.
-- Workers who are walking freely and those in a crush take equal turns at the searches.
-- A nearly full room may defeat the planner, and those that it holds up are reported as stuck.
 - Any worker without a goal can be moved, unless it's working.
 - An idle worker that has stepped aside doesn't go back.
 - A worker walks around others if that costs at most 2 ticks, and otherwise tries to move them.
@@ -54,8 +39,7 @@
 - Idle workers aren't held to turns, so one may step aside into a corridor. If it's sent against the flow while it's there, rank decides who gives way.
 - A goal that can't be reached is accepted, since a wall may come down. Its worker steps aside like an idle one, and is reported as stuck.
 - Sending a worker to the goal that it already has changes nothing. Any other goal starts its wait and its stuck count again.
-- The ground that a worker has to make up is never more than the amount by which its way is now longer than the shortest that it has been on this trip. This goes by distances as they're measured, so it may wait for the allowance. Headway takes a step of the worker's own, and a long walk round a new wall counts.
-- A worker that's led to and fro by two doors that open in turn isn't reported, since it's always walking the right way.
+- The ground that a worker has to make up goes by distances as they're measured, so a shorter way may have to wait for the allowance before it counts.
 - A tick that has cells to spare has measured every new goal as far as each of its workers, even one that's on hold.
 - Steps that a worker takes where its distances aren't measured yet count towards headway, or against it, once they are. So if the allowance is short, it can be reported as stuck whichever way it's walking. Steps that it takes while there's no way to its goal don't count.
 - A new wall or worker stops everyone who was going to cross that cell, until their routes are next refreshed.
@@ -85,10 +69,7 @@
 - Each 256 steps of a way that a worker looks along count as one search, after the first 256. Right of way only covers the part that the allowance has let it follow.
 
 ## Other rules for stepping off
-- With free floor next to it, a worker that's asked off has left within 3 ticks, allowance permitting. One that's booked to walk off by then just does so.
-- A worker that's working finishes its job first, and turns at corridors come before the 3 ticks.
-- If it's hemmed in, others make way as they would for a walker that was first held up when it was asked. Its own rank and stuck count carry on.
-- A request is over once its worker has ended a tick on another cell, or is removed. Asking again changes nothing, and nor do new orders.
+- Others make way for a worker that's asked off as they would for a walker that was first held up when it was asked.
 - It takes free floor next to it even from an earlier waiter who was about to step there. Anyone who was going to cross the cells that are stepped onto is stopped, and routed again in the next tick.
 - The fewest workers move that can, by one cell each. Of equal ways, the last step goes to a cell that's empty already, then to the one that others need last, then toward that worker's goal, and then into the open.
 - Workers who are going round a full ring count as standing still, so they're only stopped if the way off leads through them.
