@@ -131,3 +131,18 @@ test "ten builders finish a house, though they stand in its gaps" (seed: u32) {
     shift.play_to(shift.now + 1)
   }
 }
+
+test "on a map of one cell, a worker that's asked off still arrives, works and is reported" {
+  var shift = Shift(1, 1, (_, _) => false)
+  shift.crowd.options.stuck_after = 3
+  worker = shift.crowd.add(Point(0, 0))
+  shift.crowd.ask_off(Point(0, 0))
+  shift.give(worker, :walk(Point(0, 0)))
+  shift.play_to(1)
+  shift.give(worker, :work(on(0, 0, 2)))
+  shift.play_to(10)
+  shift.give(worker, :work(beside(0, 0, 2)))
+  shift.play_to(30)
+  expect shift.ticks_of(:arrived(worker)) == [1] and shift.ticks_of(:stuck(worker)) == [13]
+  expect shift.ticks_of(:started(worker)) == [2] and shift.ticks_of(:finished(worker)) == [4]
+}

@@ -1,6 +1,6 @@
 // Giving jobs, getting to them and doing them.
-import crowds { JobStatus, Options, Point, Worker }
-import ./job_helpers { Shift, beside, on }
+import crowds { Crowd, JobStatus, Options, Point, Worker }
+import ./job_helpers { Shift, beside, checked_job_tick, on }
 
 const a = Worker { id: 0 }
 
@@ -129,4 +129,42 @@ test "a walker who's following a worker to its place goes round it without a pau
   var shift = Shift(12, 3, (_, _) => false)
   _ = shift.hire(Point(2, 1), :work(on(5, 1, 50)))
   expect shift.sees_by(:arrived(shift.hire(Point(0, 1), :walk(Point(11, 1)))), 13)
+}
+
+test "a job beside the cell that a worker is working on is another job" {
+  var shift = Shift(5, 1, (_, _) => false)
+  _ = shift.hire(Point(0, 0), :work(on(0, 0, 10)))
+  shift.play_to(5)
+  shift.crowd.assign(a, beside(0, 0, 10))
+  shift.play_to(6)
+  expect shift.crowd.position(a) == Point(1, 0)
+  shift.play_to(30)
+  expect shift.ticks_of(:started(a)) == [1, 6] and shift.ticks_of(:finished(a)) == [16]
+}
+
+test "a worker whose target is walled keeps its job, and does it once the wall is down" {
+  var shift = Shift { crowd: Crowd(7, 1, Options { stuck_after: 10 }) }
+  _ = shift.hire(Point(0, 0), :work(on(6, 0, 3)))
+  shift.crowd.add_wall(Point(6, 0))
+  for tick in 1..=20 {
+    shift.play_to(tick)
+    expect shift.crowd.position(a) == Point(0, 0) and shift.crowd.job(a)?.job == on(6, 0, 3)
+  }
+
+  shift.crowd.remove_wall(Point(6, 0))
+  shift.play_to(40)
+  expect shift.ticks_of(:stuck(a)) == [10]
+  expect shift.ticks_of(:started(a)) == [26] and shift.ticks_of(:finished(a)) == [29]
+}
+
+test "a tick reports arrivals and stuck workers first, and then starts and finishes" {
+  var shift = Shift(3, 7, (x, y) => y % 2 == 1 or (x, y) == (1, 4))
+  shift.crowd.options.stuck_after = 2
+  [_, b, c, d] = [0, 2, 4, 6].map(y => shift.crowd.add(Point(0, y))) else panic("there are four")
+  shift.give(a, :work(on(0, 0, 1)))
+  shift.give(b, :work(on(2, 2, 5)))
+  shift.give(c, :walk(Point(2, 4)))
+  shift.give(d, :walk(Point(2, 6)))
+  expect checked_job_tick(edit shift.crowd) == [:started(a)]
+  expect checked_job_tick(edit shift.crowd) == [:stuck(c), :arrived(d), :finished(a), :started(b)]
 }

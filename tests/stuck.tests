@@ -43,6 +43,15 @@ test "repeating an order doesn't put off the report, and a new goal starts the c
   expect events_in(edit crowd, 20) == [(ticks, :stuck(first))]
 }
 
+test "a lower `stuck_after` applies at once, and a higher one doesn't take a report back" {
+  var crowd = scene("A#a")
+  expect events_in(edit crowd, 20).is_empty()
+  crowd.options.stuck_after = 5
+  expect events_in(edit crowd, 10) == [(1, :stuck(first))]
+  crowd.options.stuck_after = 1000
+  expect events_in(edit crowd, 1070).is_empty() and crowd.is_stuck(first)
+}
+
 // The first worker drives the second out of the east end of a corridor, far beyond the distances
 // that were measured for it.
 fn driven_back(width: crowds.Side, options: Options) -> Crowd {
