@@ -8,9 +8,6 @@ const notice_steps = 2 * refresh_period
 // The fewest ticks between one walker's tries at finding a better way.
 const scouting_period = 2 * refresh_period
 
-// Stands for the ticks that a job with no end has left.
-const for_good = Int.max_value()
-
 // A brief hindrance isn't worth going round.
 type Hindrance = brief | lasting
 
@@ -116,19 +113,6 @@ fn Planner.may_follow(edit self, steps_so_far: Size) -> Bool {
   steps_so_far % steps_per_search != 0 or (@searches_left > 1 and @take_search())
 }
 
-fn Planner.ticks_left_at(self, at: Cell) -> Int {
-  if not @atlas.is_worked(at) { return 0 }
-  worker = @schedule.holder(horizon, at) else panic("a worker keeps the cell that it works on")
-  @jobs[worker]?.ticks_left else for_good
-}
-
-// How long it will be until every job that's now on some cells is over.
-fn Planner.wait_on(self, cells: [Cell]) -> Int {
-  var longest = 0
-  for at in cells { longest = max(longest, @ticks_left_at(at)) }
-  longest
-}
-
 // Of two ways, the one that's free sooner is better, however long it is. An end that they share
 // doesn't count.
 fn Planner.is_no_worse(self, way: Way, other: Way) -> Bool {
@@ -222,19 +206,6 @@ fn Planner.begin_scouting(edit self, worker: Size, edit holdup: Holdup) {
 
 fn Planner.barred_places(self, worker: Size, site: Site) -> List<Cell> {
   site.places().filter(at => @atlas.free.has(at) and @must_defer(worker, at))
-}
-
-// Returns the cells of the jobs that have more than some ticks left.
-fn Planner.worked_cells(self, ticks: Int = 0) -> List<Cell> {
-  var cells = List<Cell>()
-  if not @has_had_jobs { return cells }
-  for worker, job in @jobs {
-    if job?.stage == :working and (job?.ticks_left else for_good) > ticks {
-      cells.push(@position(worker))
-    }
-  }
-
-  cells
 }
 
 fn Planner.has_scouted(self, worker: Size, holdup: Holdup) -> Bool {

@@ -1,6 +1,9 @@
-// Starts and ends jobs. While a worker is working, its cell is out of the free floor, so no search
-// runs into it and nobody pushes it.
+// Starts and ends jobs, and says how long they have left. While a worker is working, its cell is
+// out of the free floor, so no search runs into it and nobody pushes it.
 part of planner
+
+// Stands for the ticks that a job with no end has left.
+const for_good = Int.max_value()
 
 pub fn Planner.assign(edit self, worker: Size, site: Site, ticks: Length?) {
   if @jobs[worker] is some(job) and job.site == site and job.ticks == ticks { return }
@@ -15,6 +18,32 @@ pub fn Planner.end_job(edit self, worker: Size) {
   job = @jobs[worker].take() else return
   if job.stage is :working { @atlas.set_worked(@position(worker), false) }
   @set_goal(worker, none)
+}
+
+fn Planner.ticks_left_at(self, at: Cell) -> Int {
+  if not @atlas.is_worked(at) { return 0 }
+  worker = @schedule.holder(horizon, at) else panic("a worker keeps the cell that it works on")
+  @jobs[worker]?.ticks_left else for_good
+}
+
+// How long it will be until every job that's now on some cells is over.
+fn Planner.wait_on(self, cells: [Cell]) -> Int {
+  var longest = 0
+  for at in cells { longest = max(longest, @ticks_left_at(at)) }
+  longest
+}
+
+// Returns the cells of the jobs that have more than some ticks left.
+fn Planner.worked_cells(self, ticks: Int = 0) -> List<Cell> {
+  var cells = List<Cell>()
+  if not @has_had_jobs { return cells }
+  for worker, job in @jobs {
+    if job?.stage == :working and (job?.ticks_left else for_good) > ticks {
+      cells.push(@position(worker))
+    }
+  }
+
+  cells
 }
 
 // Comes between a tick's planning and its steps. A job may only cut routes short in a tick that's
