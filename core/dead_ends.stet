@@ -39,7 +39,9 @@ fn Planner.let_go_first(edit self, worker: Size, rank: Rank, refuge: Cell) {
 
 // With scouts in the queue, a field can take so long that an errand would always be replaced first.
 fn Planner.is_errand_behind_scouts(self, worker: Size) -> Bool {
-  @has_had_jobs and @agents[worker].errand is some(errand) and @atlas.edition(errand.refuge) == 0
+  @do_walkers_look_for_jobs()
+    and @agents[worker].errand is some(errand)
+    and @atlas.edition(errand.refuge) == 0
 }
 
 fn Planner.follow_errand(edit self, worker: Size, from: Cell, to: Cell) {

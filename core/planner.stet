@@ -62,7 +62,7 @@ pub type Planner {
   pub readonly schedule: Schedule,
   pub readonly agents: List<Agent> = [],
   pub readonly jobs: List<Assignment?> = [],
-  // Until this is so, nobody looks out for jobs.
+  // Read this through `may_have_jobs` or `do_walkers_look_for_jobs`, to show why it matters.
   has_had_jobs: Bool = false,
   // These are by trip.
   holdups: Map<Size, Holdup> = Map(),
@@ -192,7 +192,7 @@ pub fn Planner.plan(edit self, allowance: Work) -> Work {
     if @searches_left == 0 { break }
     worker = if @next_in_turn < @agents.size { @next_in_turn } else { @next_in_turn % @agents.size }
     has_whole_allowance = @searches_left == allowance.searches
-    if @has_had_jobs { @mind_jobs(worker) }
+    if @do_walkers_look_for_jobs() { @mind_jobs(worker) }
     if @needs_route(worker) and not @is_refresh_put_off(worker) { @refresh(worker) }
     if not @requests.is_empty() { @mind_request(worker) }
 
@@ -242,7 +242,7 @@ fn Planner.refresh(edit self, worker: Size) {
   proved require @schedule.is_whole()
   claim @schedule.is_whole() and @schedule.is_replan_of(old @schedule, @atlas.floor)
 
-  if @has_had_jobs { @choose_side(worker) }
+  if @may_have_jobs() { @choose_side(worker) }
   before = @schedule.lift(worker)
   start = before[0]
   promised = before[1..=@promised_steps(worker, before)]

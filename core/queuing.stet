@@ -52,7 +52,7 @@ simd fn Planner.judge(edit self, worker: Size, cells: Route, pusher: Size? = non
   var mouth = cells[horizon]
   for tick in horizon + 1..=horizon + queue_gap {
     at = @atlas.field_to(target).next_step(mouth) else break
-    if @has_had_jobs and @atlas.is_worked(at) { break }
+    if @may_have_jobs() and @atlas.is_worked(at) { break }
     if @is_way_in(mouth, at) and not @judge_way_in(edit plan, worker, target, tick, mouth, at) {
       break
     }

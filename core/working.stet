@@ -5,6 +5,14 @@ part of planner
 // Stands for the ticks that a job with no end has left.
 const for_good = Int.max_value()
 
+// This only saves time. What it skips would find nothing to do before the first job, so any check
+// of it could go without changing a move.
+inline fn Planner.may_have_jobs(self) -> Bool { @has_had_jobs }
+
+// This is a rule, and no check of it may go. From the first job on, walkers look ahead, which draws
+// random numbers, takes searches and delays fields. A game without jobs must have none of that.
+inline fn Planner.do_walkers_look_for_jobs(self) -> Bool { @has_had_jobs }
+
 pub fn Planner.assign(edit self, worker: Size, site: Site, ticks: Length?) {
   if @jobs[worker] is some(job) and job.site == site and job.ticks == ticks { return }
   @end_job(worker)
@@ -36,7 +44,7 @@ fn Planner.wait_on(self, cells: [Cell]) -> Int {
 // Returns the cells of the jobs that have more than some ticks left.
 fn Planner.worked_cells(self, ticks: Int = 0) -> List<Cell> {
   var cells = List<Cell>()
-  if not @has_had_jobs { return cells }
+  if not @may_have_jobs() { return cells }
   for worker, job in @jobs {
     if job?.stage == :working and (job?.ticks_left else for_good) > ticks {
       cells.push(@position(worker))
@@ -54,7 +62,7 @@ pub fn Planner.start_jobs(edit self, may_cut: Bool) {
   claim if not may_cut { @schedule.routes == old @schedule.routes }
   claim have_only_begun(@jobs, old @jobs)
 
-  if not @has_had_jobs { return }
+  if not @may_have_jobs() { return }
   @follow_ways()
   for worker in 0..@jobs.size {
     invariant @is_safe() and @schedule.is_replan_of(old @schedule, @atlas.floor)
