@@ -79,7 +79,7 @@ fn Planner.wants_step(self, worker: Size, from: Cell, to: Cell) -> Bool {
 fn Planner.is_backed_up(self, worker: Size, ends: [Cell]) -> Bool {
   @agents[worker].queue is some(queue)
     and not ends.has(queue.entrance)
-    and @agents[worker].progress.ticks_without_headway >= backed_up_after
+    and @has_waited(worker, backed_up_after)
 }
 
 // Follows a corridor from a first step to a junction or a dead end, and leaves the cells in

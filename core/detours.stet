@@ -8,6 +8,10 @@ const notice_steps = 2 * refresh_period
 // The fewest ticks between one walker's tries at finding a better way.
 const scouting_period = 2 * refresh_period
 
+// After this many ticks without headway, a walker tries to go round any job that it sees, even one
+// that's about to end or that it could skirt.
+const impatient_after = 2 * refresh_period
+
 // A brief hindrance isn't worth going round.
 type Hindrance = brief | lasting
 
@@ -80,15 +84,14 @@ fn Planner.end_holdup(edit self, trip: Size) {
 // Looks along a worker's field as far as a route goes, and on to the end of a corridor that it's
 // going to enter or is standing in.
 fn Planner.hindrance(edit self, worker: Size, goal: Goal) -> Hindrance? {
-  stalled = @agents[worker].progress.ticks_without_headway
   var at = @position(worker), steps = 0
-  var sees_through = stalled >= refresh_period and @schedule.routes[worker][1] == at
+  var sees_through = @has_waited(worker, stalled_after) and @schedule.routes[worker][1] == at
   var found: Hindrance? = none
   while @atlas.field_to(goal).next_step(at) is some(next) {
     steps += 1
     sees_through = sees_through or @exit_count(at) > 2
     if @atlas.is_worked(next) {
-      if stalled >= scouting_period { return :lasting }
+      if @has_waited(worker, impatient_after) { return :lasting }
       if not @can_skirt(goal, at, next) {
         if @ticks_left_at(next) > steps + refresh_period { return :lasting }
         if steps <= notice_steps { found = :brief }
@@ -228,8 +231,8 @@ fn Planner.hear_scout(edit self, worker: Size, goal: Goal, edit holdup: Holdup) 
     if scout.is_renewal { holdup.next_scouting = @now + scouting_period }
 
     // Renewals drop a right of way too, so they can't go uncounted for one that's getting nowhere.
-    is_stalled = @agents[worker].progress.ticks_without_headway >= horizon
-    is_diversion = not scout.is_renewal or is_stalled or @should_turn_back(holdup)
+    is_getting_nowhere = @has_waited(worker, floundering_after)
+    is_diversion = not scout.is_renewal or is_getting_nowhere or @should_turn_back(holdup)
     holdup.shunned.retain(cell => @atlas.is_worked(cell))
     holdup.change_way(found, is_diversion, had_no_way: not scout.is_first_try)
     @atlas.release(@agents[worker].change_field(scout.goal))

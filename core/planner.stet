@@ -37,6 +37,11 @@ const refresh_period = 8
 // A worker puts up with this many ticks of delay, which is enough to walk around someone.
 const tolerated_delay = 2
 
+// These are limits on a worker's ticks without headway. One that has stalled has seen a whole
+// refresh come to nothing, and one that's floundering a whole route.
+const stalled_after = refresh_period
+const floundering_after = horizon
+
 // An amount of planning.
 pub data Work {
   // Searches for a route, each of which covers the next 31 ticks.
@@ -269,9 +274,14 @@ fn Planner.refresh(edit self, worker: Size) {
 // A route may look clear each time that it's planned, and then be pushed aside.
 fn Planner.rank_if_held_up(edit self, worker: Size, delay: Int) {
   if @agents[worker].rank is not none { return }
-  if delay > tolerated_delay or @agents[worker].progress.ticks_without_headway >= refresh_period {
+  if delay > tolerated_delay or @has_waited(worker, stalled_after) {
     @agents[worker].rank = Rank(@take_ticket())
   }
+}
+
+// Whether a worker has gone so many ticks without headway.
+inline fn Planner.has_waited(self, worker: Size, ticks: Int) -> Bool {
+  @agents[worker].progress.ticks_without_headway >= ticks
 }
 
 fn Planner.take_ticket(edit self) -> Size {

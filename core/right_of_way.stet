@@ -7,6 +7,9 @@ part of planner
 // Once jobs have cut a worker's route this often, later ones keep off it until the worker gets on.
 const most_cuts = 3
 
+// A worker stops to wait once it's this near the spot, since it would be there by its next look.
+const waiting_steps = refresh_period
+
 // Whether a worker has a job, and an earlier trip has right of way over a place for it.
 fn Planner.must_defer(self, worker: Size, place: Cell) -> Bool {
   job = @jobs[worker] else return false
@@ -37,7 +40,7 @@ fn Planner.bars(self, holdup: Holdup, place: Cell, ticks: Int) -> Bool {
 }
 
 fn Planner.is_floundering(self, worker: Size) -> Bool {
-  @agents[worker].progress.ticks_without_headway >= horizon
+  @has_waited(worker, floundering_after)
     and @agents[worker].active_goal() is some(goal)
     and @atlas.field_to(goal).covers(@position(worker))
 }
@@ -94,11 +97,10 @@ fn Planner.jobs_to_watch(self, holdup: Holdup) -> List<Cell> {
 // A worker with no way round walks up to its obstacle, or to the last room before that.
 fn Planner.should_wait(self, worker: Size, holdup: Holdup) -> Bool {
   if not holdup.has_no_way_round { return false }
-  agent = @agents[worker]
-  if agent.is_waiting or agent.progress.ticks_without_headway >= refresh_period { return true }
+  if @agents[worker].is_waiting or @has_waited(worker, stalled_after) { return true }
   approach = holdup.approach()
   spot = approach.find_where(at => @is_in_open(at)) else 0
-  approach.size - 1 - spot <= refresh_period
+  approach.size - 1 - spot <= waiting_steps
 }
 
 fn Planner.set_waiting(edit self, worker: Size, is_waiting: Bool) {
