@@ -30,15 +30,7 @@ fn Planner.mind_jobs(edit self, worker: Size) {
     @new_holdup(goal)
   }
 
-  if @is_floundering(worker) {
-    holdup.room.extend(room)
-
-    // Its pushes mustn't keep an even pace either, or always share the allowance with a long look.
-    @agents[worker].due = min(@agents[worker].due, @now + 1)
-  } else {
-    holdup.room.clear()
-  }
-
+  @update_kept_cells(worker, room, edit holdup)
   @reconsider(worker, goal, edit holdup)
   if holdup.scout is some(scout) { @atlas.request(scout.goal, @position(worker)) }
   holdup.watched = @jobs_to_watch(holdup)
@@ -54,7 +46,8 @@ fn Planner.reconsider(edit self, worker: Size, goal: Goal, edit holdup: Holdup) 
   // If one that has deferred kept its rank, it could drive the other back over its place.
   if holdup.is_deferring() and @agents[worker].errand is none { @agents[worker].rank = none }
 
-  wants_side = holdup.site.is_beside and holdup.is_place_taken() and holdup.right_of_way == 0
+  wants_side =
+    holdup.site.is_beside and holdup.is_place_taken() and holdup.right_of_way.is_all_the_way()
   @update_way(worker, goal, edit holdup)
   if @has_scouted(worker, holdup) and @hear_scout(worker, goal, edit holdup) { return }
   if @is_woken(holdup) {

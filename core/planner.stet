@@ -3,11 +3,11 @@ part asking
 part clearing
 part corridors
 part dead_ends
+part deferring
 part detours
 part pockets
 part pushing
 part queuing
-part right_of_way
 part stepping
 part way_off
 part working
@@ -18,7 +18,7 @@ import ./assignment { Assignment, Length, is_last_tick, is_tick_later, is_workin
 import ./atlas { Atlas, Goal }
 import ./cell { Cell, Side }
 import ./draft { Draft }
-import ./holdup { Holdup, Obstacle, Scout, Unused }
+import ./holdup { Holdup, Obstacle, Scout }
 import ./patterns { modulus }
 import ./progress { Patience }
 import ./rank { Rank }

@@ -1,115 +1,95 @@
-// Keeps one job after another from blocking anyone for good. A worker that jobs have held up gets
-// right of way, and those on later trips don't start a job that would cut its way.
-//
-// Like clearings, this goes by the order of trips, so no two workers ever wait for each other.
-part of planner
+// The cells that a worker may keep later jobs off, and for how long. core/deferring.stet grants
+// this right, and holds jobs to it.
+import ./cell { Cell }
+import ./route { horizon }
 
-// Once jobs have cut a worker's route this often, later ones keep off it until the worker gets on.
-const most_cuts = 3
+// A right that only ends when its way has no steps left.
+const all_the_way = 0
 
-// A worker stops to wait once it's this near the spot, since it would be there by its next look.
-const waiting_steps = refresh_period
+// The right goes on past an obstacle, or its worker could take a step and block the way again.
+const steps_past_obstacle = horizon
 
-// Whether a worker has a job, and an earlier trip has right of way over a place for it.
-fn Planner.must_defer(self, worker: Size, place: Cell) -> Bool {
-  job = @jobs[worker] else return false
-  own = @agents[worker].trip
-  job.site.has(place)
-    and @holdups.any((trip, holdup) => trip < own and @bars(holdup, place, job.ticks else for_good))
+// Jobs that come and go could lead a worker to and fro for good. So once they have changed its
+// course this often, it has right of way all the way to its goal.
+const most_diversions = 3
+
+// With no room to pass, a right of way would hold up jobs for good. So it lapses once its worker
+// has gone this many ticks without headway, for as long as it went unused. The patience doubles
+// each time, so that a worker that can get through has the time in the end.
+const first_patience = 4 * horizon
+
+// One that has to back out of a dead end gets more time.
+const ticks_per_lost_step = 4
+
+// How a change of course counts towards having right of way all the way to the goal.
+pub type Diversion = uncounted | counted | final
+
+// How long a worker has had right of way without making headway, and the most ground it has lost.
+data Unused { ticks: Size = 0, setback: Size = 0 }
+
+pub type RightOfWay {
+  // It covers the worker's way up to where that has this many steps left.
+  pub readonly end: Size? = none,
+  diversions: Size = 0,
+  // The cells that the worker needs, to get past others that jobs have shut in with it.
+  room_to_pass: Set<Cell> = Set(),
+  // The cells that it has been booked to cross, if jobs keep cutting its route.
+  cut_route: Set<Cell> = Set(),
+  unused: Unused = Unused {},
+  patience: Size = first_patience,
+  lapsed_until: Int = 0,
 }
 
-// Those who have been waiting for any side of a target have first choice of one that comes free.
-fn Planner.is_being_chosen(self, worker: Size, place: Cell) -> Bool {
-  own = @agents[worker].trip
-  @holdups.any((trip, holdup) => trip < own and holdup.is_choosing and holdup.site.has(place))
+pub fn RightOfWay.new() -> RightOfWay { RightOfWay {} }
+
+pub fn RightOfWay.is_all_the_way(self) -> Bool { @end == all_the_way }
+
+pub fn RightOfWay.has_lapsed(self, now: Int) -> Bool { now < @lapsed_until }
+
+// Extends the right past an obstacle, where the way has so many steps left.
+pub fn RightOfWay.extend_past(edit self, steps_left: Size) {
+  end = max(steps_left - steps_past_obstacle, all_the_way)
+  @end = min(end, @end else end)
 }
 
-// A job is let be if it can be skirted, or will be over before the way is free.
-fn Planner.bars(self, holdup: Holdup, place: Cell, ticks: Int) -> Bool {
-  if @now < holdup.lapsed_until { return false }
-  if holdup.room.has(place) { return true }
-  end = holdup.right_of_way else return false
-  way = holdup.way else return false
-  index = way.cells.find(place) else return false
-  if index + way.beyond < end or way.bypass_at(index, @atlas.free) is not none { return false }
-
-  // One that's deferring itself only keeps its turn at its place.
-  if index > 0 and holdup.is_deferring() { return false }
-  wait = @wait_on(way.cells)
-  wait < for_good and wait <= ticks
+// Takes in that the worker's way now has so many steps left.
+pub fn RightOfWay.advance_to(edit self, steps_left: Size) {
+  if @end is some(end) and steps_left < end { @end = none }
 }
 
-fn Planner.is_floundering(self, worker: Size) -> Bool {
-  @has_waited(worker, floundering_after)
-    and @agents[worker].active_goal() is some(goal)
-    and @atlas.field_to(goal).covers(@position(worker))
-}
-
-// Short jobs on two ways can take turns at cutting a worker's route, with one way free whenever it
-// looks.
-fn Planner.keep_route_free_if_cut(edit self, worker: Size) {
-  if @agents[worker].cut_count() < most_cuts { return }
-  goal = @agents[worker].active_goal() else return
-  edit holdup = @holdups.get_or_insert(@agents[worker].trip, @new_holdup(goal))
-  holdup.room.extend(@schedule.routes[worker][1..])
-}
-
-// Jobs that aren't on a worker's way may still leave it too little room to get past others. If so,
-// this returns the cells that it's shut into, and those of the jobs around them that will end.
-fn Planner.room_needed(edit self, worker: Size) -> List<Cell> {
-  if @agents[worker].next_look_around > @now or not @is_floundering(worker) { return [] }
-  var cells: List<Cell> = [@position(worker)]
-  var seen = Set.of(cells), jobs = List<Cell>(), workers = 0, spare = 0, index = 0
-  while cells.get(index) is some(at) {
-    index += 1
-    @agents[worker].next_look_around = @now + horizon + index
-    workers += Int(@schedule.reserved.has(0, at))
-    spare += Int(@exit_count(at) > 2)
-    if is_room_to_pass(spare, workers) or not @may_follow(index) { return [] }
-    for next in at.neighbors() {
-      if not @atlas.floor.has(next) or seen.has(next) { continue }
-      seen.add(next)
-      match @ticks_left_at(next) {
-        0 => cells.push(next)
-        left => if left < for_good { jobs.push(next) }
-      }
-    }
+pub fn RightOfWay.change_course(edit self, diversion: Diversion) {
+  match diversion {
+    :uncounted => {}
+    :counted => @diversions += 1
+    :final => @diversions = most_diversions
   }
 
-  if jobs.is_empty() or workers == 1 { [] } else { cells + jobs }
+  @end = if @diversions >= most_diversions { all_the_way } else { none }
 }
 
-fn Planner.obstacle_on(self, worker: Size, way: Way) -> Obstacle? {
-  if way.cells.last_where(at => @atlas.is_worked(at)) is some(cell) {
-    return Obstacle { cell, is_worked: true }
-  }
-
-  place = way.cells[0]
-  if @must_defer(worker, place) { Obstacle { cell: place, is_worked: false } } else { none }
+// Whether a cell is kept free of any later job, whether or not it's on the worker's way.
+pub fn RightOfWay.keeps_free(self, cell: Cell) -> Bool {
+  @room_to_pass.has(cell) or @cut_route.has(cell)
 }
 
-fn Planner.jobs_to_watch(self, holdup: Holdup) -> List<Cell> {
-  obstacle = holdup.obstacle else return []
-  cells: List<Cell> = if holdup.is_place_taken() { holdup.site.places() } else { [obstacle.cell] }
-  cells.filter(at => @atlas.is_worked(at))
+pub fn RightOfWay.keep_room_to_pass(edit self, cells: [Cell]) { @room_to_pass.extend(cells) }
+
+pub fn RightOfWay.keep_cut_route(edit self, cells: [Cell]) { @cut_route.extend(cells) }
+
+pub fn RightOfWay.release_kept_cells(edit self) {
+  @room_to_pass.clear()
+  @cut_route.clear()
 }
 
-// A worker with no way round walks up to its obstacle, or to the last room before that.
-fn Planner.should_wait(self, worker: Size, holdup: Holdup) -> Bool {
-  if not holdup.has_no_way_round { return false }
-  if @agents[worker].is_waiting or @has_waited(worker, stalled_after) { return true }
-  approach = holdup.approach()
-  spot = approach.find_where(at => @is_in_open(at)) else 0
-  approach.size - 1 - spot <= waiting_steps
-}
+pub fn RightOfWay.forget_unused_ticks(edit self) { @unused = Unused {} }
 
-fn Planner.set_waiting(edit self, worker: Size, is_waiting: Bool) {
-  if @agents[worker].is_waiting == is_waiting { return }
-  if is_waiting {
-    @end_clearing(@agents[worker].trip)
-  } else if @agents[worker].held_for is none {
-    @end_errand(worker)
-  }
-
-  (@agents[worker].is_waiting, @agents[worker].due) = (is_waiting, @now)
+// Returns whether the right lapses in this tick.
+pub fn RightOfWay.count_unused_tick(edit self, now: Int, setback: Size) -> Bool {
+  covers_nothing = @end is none and @room_to_pass.is_empty() and @cut_route.is_empty()
+  if @has_lapsed(now) or covers_nothing { return false }
+  @unused.ticks += 1
+  @unused.setback = max(@unused.setback, setback)
+  if @unused.ticks < @patience + ticks_per_lost_step * @unused.setback { return false }
+  (@lapsed_until, @patience, @unused) = (now + @unused.ticks, 2 * @patience, Unused {})
+  true
 }

@@ -97,21 +97,6 @@ spec fn have_only_begun(jobs: [Assignment?], before: [Assignment?]) -> Bool {
   }
 }
 
-fn Planner.follow_ways(edit self) {
-  for worker in 0..@agents.size {
-    @keep_route_free_if_cut(worker)
-    agent = @agents[worker]
-    edit holdup = @holdups.get(agent.trip) else continue
-    (from, to) = (@schedule.routes[worker][0], @schedule.routes[worker][1])
-    if from != to { holdup.follow(to) }
-    if agent.progress.ticks_without_headway == 0 or (agent.is_waiting and not holdup.is_choosing) {
-      holdup.unused = Unused {}
-    } else {
-      holdup.count_unused_tick(@now, agent.progress.setback)
-    }
-  }
-}
-
 // One that's making way for another doesn't stop as it passes over its place.
 fn Planner.is_ready_to_start(self, worker: Size) -> Bool {
   job = @jobs[worker] else return false
