@@ -5,9 +5,6 @@ part of planner
 // A walker takes no notice of a job that's farther off than this, and will be over when it's there.
 const notice_steps = 2 * refresh_period
 
-// The fewest ticks between one walker's tries at finding a better way.
-const scouting_period = 2 * refresh_period
-
 // After this many ticks without headway, a walker tries to go round any job that it sees, even one
 // that's about to end or that it could skirt.
 const impatient_after = 2 * refresh_period
@@ -32,14 +29,14 @@ fn Planner.mind_jobs(edit self, worker: Size) {
 
   @update_kept_cells(worker, room, edit holdup)
   @reconsider(worker, goal, edit holdup)
-  if holdup.scout is some(scout) { @atlas.request(scout.goal, @position(worker)) }
+  if holdup.scouting.scout is some(scout) { @atlas.request(scout.goal, @position(worker)) }
   holdup.watched = @jobs_to_watch(holdup)
   @set_waiting(worker, @should_wait(worker, holdup))
   @holdups[trip] = holdup
 }
 
 fn Planner.new_holdup(self, goal: Goal) -> Holdup {
-  Holdup { site: @atlas.site_of(goal), shunned: @atlas.avoided_by(goal) }
+  Holdup { site: @atlas.site_of(goal), scouting: Scouting { shunned: @atlas.avoided_by(goal) } }
 }
 
 fn Planner.reconsider(edit self, worker: Size, goal: Goal, edit holdup: Holdup) {
@@ -51,7 +48,7 @@ fn Planner.reconsider(edit self, worker: Size, goal: Goal, edit holdup: Holdup) 
   @update_way(worker, goal, edit holdup)
   if @has_scouted(worker, holdup) and @hear_scout(worker, goal, edit holdup) { return }
   if @is_woken(holdup) {
-    (holdup.next_scouting, holdup.is_choosing) = (@now, wants_side)
+    (holdup.scouting.next_try, holdup.is_choosing) = (@now, wants_side)
   }
 
   // Nothing else keeps a waiting worker's field up to date.
@@ -63,7 +60,7 @@ fn Planner.reconsider(edit self, worker: Size, goal: Goal, edit holdup: Holdup) 
   }
 
   if @is_worth_scouting(worker, goal, holdup, hindrance) { @begin_scouting(worker, edit holdup) }
-  if holdup.scout is none { holdup.is_choosing = false }
+  if holdup.scouting.scout is none { holdup.is_choosing = false }
 }
 
 fn Planner.is_woken(self, holdup: Holdup) -> Bool {
@@ -71,7 +68,7 @@ fn Planner.is_woken(self, holdup: Holdup) -> Bool {
 }
 
 fn Planner.end_holdup(edit self, trip: Size) {
-  if @holdups.swap_remove(trip)?.scout is some(scout) { @atlas.release(scout.goal) }
+  if @holdups.swap_remove(trip)?.scouting.scout is some(scout) { @atlas.release(scout.goal) }
 }
 
 // Looks along a worker's field as far as a route goes, and on to the end of a corridor that it's
@@ -166,90 +163,4 @@ fn Planner.endless_job_on(self, way: Way?) -> Cell? {
 fn Planner.is_usable(self, way: Way) -> Bool {
   (way.beyond == 0 or way.cells.size > steps_per_search / 2)
     and way.cells.all(at => @atlas.floor.has(at))
-}
-
-fn Planner.is_worth_scouting(
-  self,
-  worker: Size,
-  goal: Goal,
-  holdup: Holdup,
-  hindrance: Hindrance?,
-) -> Bool {
-  if holdup.scout is not none or holdup.next_scouting > @now { return false }
-  if holdup.is_only_place_taken() { return @is_field_outworn(worker, goal) }
-  if holdup.has_no_way_round { return holdup.scouted_edition != @atlas.free_edition }
-  hindrance == :lasting or @should_turn_back(holdup) or @is_field_outworn(worker, goal)
-}
-
-// A field has no distances where it kept off a job, though that may since have ended. A route
-// may then leave the field, or a search take a short cut that the field says is a wrong turn.
-fn Planner.is_field_outworn(self, worker: Size, goal: Goal) -> Bool {
-  avoided = @atlas.avoided_by(goal)
-  if avoided.is_empty() or not @atlas.is_measured(goal, @position(worker)) { return false }
-  not @schedule.routes[worker].all(at => @atlas.field_to(goal).covers(at))
-    or (@is_floundering(worker) and avoided.any(at => @atlas.free.has(at)))
-}
-
-// A job at the worker's own place is no reason to wait anywhere else.
-fn Planner.begin_scouting(edit self, worker: Size, edit holdup: Holdup) {
-  barred = @barred_places(worker, holdup.site)
-  kept = holdup.kept_place()
-  goal = @atlas.acquire_site(holdup.site, (@worked_cells() + barred).filter(at => at != kept))
-  is_renewal = holdup.obstacle is none or holdup.is_only_place_taken()
-  holdup.scout = Scout { goal, wall_changes: @atlas.change_count, is_first_try: true, is_renewal }
-  holdup.scouted_edition = if barred.is_empty() { @atlas.free_edition } else { none }
-}
-
-fn Planner.barred_places(self, worker: Size, site: Site) -> List<Cell> {
-  site.places().filter(at => @atlas.free.has(at) and @must_defer(worker, at))
-}
-
-fn Planner.has_scouted(self, worker: Size, holdup: Holdup) -> Bool {
-  holdup.scout is some(scout)
-    and @atlas.is_measured(scout.goal, @position(worker))
-    and @atlas.knows_of(scout.goal, scout.wall_changes)
-}
-
-// Returns whether the worker changes course. With no way round every job, it makes a second try,
-// for one that will be free well before its own.
-fn Planner.hear_scout(edit self, worker: Size, goal: Goal, edit holdup: Holdup) -> Bool {
-  scout = holdup.scout.take() else panic("it has scouted")
-  at = @position(worker)
-  own = if @atlas.field_to(goal).covers(at) { holdup.way } else { none }
-  found = @trace_way(scout.goal, at)
-  is_last_resort = own is none and not scout.is_first_try
-  is_good = found is some(way)
-    and (@is_no_worse(way, own else way) or (scout.is_renewal and @wait_on(way.cells[1..]) == 0))
-  if is_good or is_last_resort {
-    if scout.is_renewal { holdup.next_scouting = @now + scouting_period }
-
-    // Renewals drop a right of way too, so they can't go uncounted for one that's getting nowhere.
-    is_getting_nowhere = @has_waited(worker, floundering_after)
-    is_diversion = not scout.is_renewal or is_getting_nowhere or @should_turn_back(holdup)
-    holdup.shunned.retain(cell => @atlas.is_worked(cell))
-    holdup.change_way(found, is_diversion, had_no_way: not scout.is_first_try)
-    @atlas.release(@agents[worker].change_field(scout.goal))
-    return true
-  }
-
-  @atlas.release(scout.goal)
-  site = holdup.site
-  sooner = own.map(way => @wait_on(way.cells[Int(not site.is_beside)..]) - horizon)
-  if scout.is_first_try and (sooner else for_good) > 0 {
-    avoided = sooner.map(ticks => @worked_cells(ticks) + @barred_places(worker, site)) else []
-    second = @atlas.acquire_site(site, avoided.filter(cell => site.is_beside or cell != site.cell))
-    holdup.scout = Scout { goal: second, wall_changes: scout.wall_changes, is_first_try: false }
-  } else {
-    holdup.has_no_way_round = holdup.obstacle is not none
-    holdup.next_scouting = @now + scouting_period
-  }
-
-  false
-}
-
-// One that's nearly there doesn't turn back, since another may be counting on what it gave up.
-fn Planner.should_turn_back(self, holdup: Holdup) -> Bool {
-  holdup.way is some(way)
-    and way.length() > horizon
-    and holdup.shunned.any(at => @atlas.free.has(at))
 }

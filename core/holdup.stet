@@ -2,18 +2,29 @@
 import ./atlas { Goal }
 import ./cell { Cell }
 import ./right_of_way { Diversion, RightOfWay }
-import ./route { horizon }
 import ./site { Site }
 import ./way { Way }
 
-// A field that's being measured, in case it has a better way. The first try keeps off every job.
-// If the worker's way was free when it began, it's only to bring the worker's field up to date.
+// A scout's first try keeps off every job. If the worker's way was free when that began, it's only
+// a renewal, to bring the worker's field up to date. A second try keeps off just the longest jobs.
+pub type Purpose = way_round | renewal | second_try
+
+// A field that's being measured, in case it has a better way.
 pub data Scout {
   goal: Goal,
+  purpose: Purpose,
   // How many times the walls had changed. A field that others share may not know of them all yet.
   wall_changes: Size,
-  is_first_try: Bool,
-  is_renewal: Bool = false,
+}
+
+// A worker's tries at finding a better way.
+pub data Scouting {
+  scout: Scout? = none,
+  next_try: Int = 0,
+  // While the free floor is at this edition, another scout would find nothing new.
+  tried_edition: Size? = none,
+  // The jobs that the worker has turned away from, whose ends may bring it back.
+  shunned: List<Cell>,
 }
 
 // The first cell on a worker's way that it can't have, or for a waiter the first job with no end.
@@ -27,12 +38,7 @@ pub data Holdup {
   way: Way? = none,
   obstacle: Obstacle? = none,
   has_no_way_round: Bool = false,
-  scout: Scout? = none,
-  next_scouting: Int = 0,
-  // While the free floor is at this edition, another scout would find nothing new.
-  scouted_edition: Size? = none,
-  // The jobs that the worker has turned away from, whose ends may bring it back.
-  shunned: List<Cell>,
+  scouting: Scouting,
   // The jobs whose ends it has to notice at once.
   watched: List<Cell> = [],
   // Whether a place may have come free for it, and it has yet to settle on one.
@@ -76,16 +82,10 @@ pub fn Holdup.follow(edit self, to: Cell) {
   @right_of_way.advance_to(way.length())
 }
 
-// One that has had no way at all has waited long enough, and one that goes to a side near by keeps
-// its turn.
-pub fn Holdup.change_way(edit self, take way: Way?, is_diversion: Bool, had_no_way: Bool) {
-  is_next = had_no_way
-    or @has_no_way_round
-    or (@is_place_taken() and way is some(new) and new.length() <= horizon)
-  diversion: Diversion = if is_next { :final } else if is_diversion { :counted } else { :uncounted }
+pub fn Holdup.change_way(edit self, take way: Way?, diversion: Diversion) {
   @right_of_way.change_course(diversion)
   if @obstacle is some(found) and found.is_worked and not @is_only_place_taken() {
-    @shunned = [found.cell]
+    @scouting.shunned = [found.cell]
   }
 
   @way = way

@@ -8,6 +8,7 @@ part detours
 part pockets
 part pushing
 part queuing
+part scouting
 part stepping
 part way_off
 part working
@@ -18,12 +19,13 @@ import ./assignment { Assignment, Length, is_last_tick, is_tick_later, is_workin
 import ./atlas { Atlas, Goal }
 import ./cell { Cell, Side }
 import ./draft { Draft }
-import ./holdup { Holdup, Obstacle, Scout }
+import ./holdup { Holdup, Obstacle, Purpose, Scout, Scouting }
 import ./patterns { modulus }
 import ./progress { Patience }
 import ./rank { Rank }
 import ./reach { Reach }
 import ./request { Request, ShutIn }
+import ./right_of_way { Diversion }
 import ./route { Route, Tick, Ticks, follows_on, horizon, one_step, step_count, ticks_on }
 import ./schedule { Conflict, Schedule }
 import ./signals { Corridor, Signals }
