@@ -7,9 +7,6 @@ part of planner
 // Once jobs have cut a worker's route this often, later ones keep off it until the worker gets on.
 const most_cuts = 3
 
-// A worker stops to wait once it's this near the spot, since it would be there by its next look.
-const waiting_steps = refresh_period
-
 // Whether a worker has a job, and an earlier trip has right of way over a place for it.
 fn Planner.must_defer(self, worker: Size, place: Cell) -> Bool {
   job = @jobs[worker] else return false
@@ -21,7 +18,7 @@ fn Planner.must_defer(self, worker: Size, place: Cell) -> Bool {
 // Those who have been waiting for any side of a target have first choice of one that comes free.
 fn Planner.is_being_chosen(self, worker: Size, place: Cell) -> Bool {
   own = @agents[worker].trip
-  @holdups.any((trip, holdup) => trip < own and holdup.is_choosing and holdup.site.has(place))
+  @holdups.any((trip, holdup) => trip < own and holdup.watch.is_choosing and holdup.site.has(place))
 }
 
 // A job is let be if it can be skirted, or will be over before the way is free.
@@ -53,10 +50,11 @@ fn Planner.follow_ways(edit self) {
     edit holdup = @holdups.get(agent.trip) else continue
     (from, to) = (@schedule.routes[worker][0], @schedule.routes[worker][1])
     if from != to { holdup.follow(to) }
-    if agent.progress.ticks_without_headway == 0 or (agent.is_waiting and not holdup.is_choosing) {
+    if agent.progress.ticks_without_headway == 0
+        or (agent.is_waiting and not holdup.watch.is_choosing) {
       holdup.right_of_way.forget_unused_ticks()
     } else if holdup.right_of_way.count_unused_tick(@now, agent.progress.setback) {
-      holdup.is_choosing = false
+      holdup.watch.is_choosing = false
     }
   }
 }
@@ -103,39 +101,4 @@ fn Planner.room_needed(edit self, worker: Size) -> List<Cell> {
   }
 
   if jobs.is_empty() or workers == 1 { [] } else { cells + jobs }
-}
-
-fn Planner.obstacle_on(self, worker: Size, way: Way) -> Obstacle? {
-  if way.cells.last_where(at => @atlas.is_worked(at)) is some(cell) {
-    return Obstacle { cell, is_worked: true }
-  }
-
-  place = way.cells[0]
-  if @must_defer(worker, place) { Obstacle { cell: place, is_worked: false } } else { none }
-}
-
-fn Planner.jobs_to_watch(self, holdup: Holdup) -> List<Cell> {
-  obstacle = holdup.obstacle else return []
-  cells: List<Cell> = if holdup.is_place_taken() { holdup.site.places() } else { [obstacle.cell] }
-  cells.filter(at => @atlas.is_worked(at))
-}
-
-// A worker with no way round walks up to its obstacle, or to the last room before that.
-fn Planner.should_wait(self, worker: Size, holdup: Holdup) -> Bool {
-  if not holdup.has_no_way_round { return false }
-  if @agents[worker].is_waiting or @has_waited(worker, stalled_after) { return true }
-  approach = holdup.approach()
-  spot = approach.find_where(at => @is_in_open(at)) else 0
-  approach.size - 1 - spot <= waiting_steps
-}
-
-fn Planner.set_waiting(edit self, worker: Size, is_waiting: Bool) {
-  if @agents[worker].is_waiting == is_waiting { return }
-  if is_waiting {
-    @end_clearing(@agents[worker].trip)
-  } else if @agents[worker].held_for is none {
-    @end_errand(worker)
-  }
-
-  (@agents[worker].is_waiting, @agents[worker].due) = (is_waiting, @now)
 }

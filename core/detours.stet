@@ -1,5 +1,7 @@
 // Takes walkers round jobs. Fields take no notice of jobs, or they'd all be stale on every tick. So
-// each walker looks ahead, and one that finds a job in its way gets a field that keeps off them.
+// each walker looks ahead. One that finds a job in its way tries for a field that keeps off them
+// (scouting.stet), waits if there's none (waiting.stet), and has later jobs start late
+// (deferring.stet).
 part of planner
 
 // A walker takes no notice of a job that's farther off than this, and will be over when it's there.
@@ -30,7 +32,7 @@ fn Planner.mind_jobs(edit self, worker: Size) {
   @update_kept_cells(worker, room, edit holdup)
   @reconsider(worker, goal, edit holdup)
   if holdup.scouting.scout is some(scout) { @atlas.request(scout.goal, @position(worker)) }
-  holdup.watched = @jobs_to_watch(holdup)
+  holdup.watch.jobs = @jobs_to_watch(holdup)
   @set_waiting(worker, @should_wait(worker, holdup))
   @holdups[trip] = holdup
 }
@@ -46,25 +48,27 @@ fn Planner.reconsider(edit self, worker: Size, goal: Goal, edit holdup: Holdup) 
   wants_side =
     holdup.site.is_beside and holdup.is_place_taken() and holdup.right_of_way.is_all_the_way()
   @update_way(worker, goal, edit holdup)
+  @update_obstacle(worker, edit holdup)
   if @has_scouted(worker, holdup) and @hear_scout(worker, goal, edit holdup) { return }
   if @is_woken(holdup) {
-    (holdup.scouting.next_try, holdup.is_choosing) = (@now, wants_side)
+    (holdup.scouting.next_try, holdup.watch.is_choosing) = (@now, wants_side)
   }
 
   // Nothing else keeps a waiting worker's field up to date.
   @atlas.request(goal, @position(worker))
-  hindrance: Hindrance? = if holdup.has_no_way_round { :lasting } else { @hindrance(worker, goal) }
+  hindrance: Hindrance? = if holdup.has_no_way_round() {
+    :lasting
+  } else {
+    @hindrance(worker, goal)
+  }
+
   if hindrance is not none {
     holdup.take_right_of_way()
-    if holdup.is_only_place_taken() { holdup.has_no_way_round = true }
+    if holdup.is_only_place_taken() { holdup.rule_out_way_round() }
   }
 
   if @is_worth_scouting(worker, goal, holdup, hindrance) { @begin_scouting(worker, edit holdup) }
-  if holdup.scouting.scout is none { holdup.is_choosing = false }
-}
-
-fn Planner.is_woken(self, holdup: Holdup) -> Bool {
-  not holdup.watched.all(at => @atlas.is_worked(at))
+  if holdup.scouting.scout is none { holdup.watch.is_choosing = false }
 }
 
 fn Planner.end_holdup(edit self, trip: Size) {
@@ -146,18 +150,6 @@ fn Planner.update_way(edit self, worker: Size, goal: Goal, edit holdup: Holdup) 
   } else {
     holdup.way = @trace_way(goal, at)
   }
-
-  // Each short job in front of one with no end would set a waiter off again, to push others in
-  // vain.
-  if @agents[worker].is_waiting and @endless_job_on(holdup.way) is some(cell) {
-    holdup.obstacle = Obstacle { cell, is_worked: true }
-  } else {
-    holdup.set_obstacle(if holdup.way is some(way) { @obstacle_on(worker, way) } else { none })
-  }
-}
-
-fn Planner.endless_job_on(self, way: Way?) -> Cell? {
-  (try way).cells.last_where(at => @ticks_left_at(at) == for_good)
 }
 
 fn Planner.is_usable(self, way: Way) -> Bool {

@@ -30,25 +30,43 @@ pub data Scouting {
 // The first cell on a worker's way that it can't have, or for a waiter the first job with no end.
 // If nobody is working there, it's the place for the worker's own job, where an earlier trip has
 // right of way.
-pub data Obstacle { cell: Cell, is_worked: Bool }
+pub data Obstacle { cell: Cell, is_worked: Bool, has_no_way_round: Bool = false }
+
+// What a worker that's held up is watching for.
+pub data Watch {
+  // The cells of the jobs whose ends it has to notice at once.
+  jobs: List<Cell> = [],
+  // Whether a place may have come free for it, and it has yet to settle on one.
+  is_choosing: Bool = false,
+}
 
 pub data Holdup {
   site: Site,
   // It may go through jobs, but not through walls.
   way: Way? = none,
   obstacle: Obstacle? = none,
-  has_no_way_round: Bool = false,
   scouting: Scouting,
-  // The jobs whose ends it has to notice at once.
-  watched: List<Cell> = [],
-  // Whether a place may have come free for it, and it has yet to settle on one.
-  is_choosing: Bool = false,
+  watch: Watch = Watch {},
   right_of_way: RightOfWay = RightOfWay(),
 }
 
+// There may be a way round an obstacle on another cell, so that has to be found out afresh.
 pub fn Holdup.set_obstacle(edit self, obstacle: Obstacle?) {
-  if obstacle?.cell != @obstacle?.cell { @has_no_way_round = false }
-  @obstacle = obstacle
+  @obstacle = obstacle.map(found => {
+    Obstacle { ..found, has_no_way_round: @has_no_way_round() and found.cell == @obstacle?.cell }
+  })
+}
+
+// Has a waiter go on waiting, for a job with no end. That may not be the job that it stopped for,
+// and then `set_obstacle` would forget that it has no way round, and set it off again.
+pub fn Holdup.keep_waiting_for(edit self, cell: Cell) {
+  @obstacle = Obstacle { cell, is_worked: true, has_no_way_round: @has_no_way_round() }
+}
+
+pub fn Holdup.has_no_way_round(self) -> Bool { @obstacle?.has_no_way_round == true }
+
+pub fn Holdup.rule_out_way_round(edit self) {
+  if edit @obstacle is some(found) { found.has_no_way_round = true }
 }
 
 pub fn Holdup.is_deferring(self) -> Bool { @obstacle?.is_worked == false }

@@ -10,6 +10,7 @@ part pushing
 part queuing
 part scouting
 part stepping
+part waiting
 part way_off
 part working
 

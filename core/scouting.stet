@@ -20,7 +20,7 @@ fn Planner.is_worth_scouting(
 ) -> Bool {
   if holdup.scouting.scout is not none or holdup.scouting.next_try > @now { return false }
   if holdup.is_only_place_taken() { return @is_field_outworn(worker, goal) }
-  if holdup.has_no_way_round { return holdup.scouting.tried_edition != @atlas.free_edition }
+  if holdup.has_no_way_round() { return holdup.scouting.tried_edition != @atlas.free_edition }
   hindrance == :lasting or @should_turn_back(holdup) or @is_field_outworn(worker, goal)
 }
 
@@ -77,7 +77,7 @@ fn Planner.hear_scout(edit self, worker: Size, goal: Goal, edit holdup: Holdup) 
     }
     :give_up => {
       @atlas.release(scout.goal)
-      holdup.has_no_way_round = holdup.obstacle is not none
+      holdup.rule_out_way_round()
       holdup.scouting.next_try = @now + scouting_period
     }
   }
@@ -97,11 +97,8 @@ fn Planner.verdict_on(
 ) -> Verdict {
   is_on_field = @atlas.field_to(goal).covers(@position(worker))
   own = (if is_on_field { holdup.way } else { none }) else {
-    return if found is none and purpose is not :second_try {
-      :try_again([])
-    } else {
-      :change_course
-    }
+    if found is none and purpose is not :second_try { return :try_again([]) }
+    return :change_course
   }
 
   if found is some(way) and @is_worth_taking(way, own, purpose) { return :change_course }
@@ -140,7 +137,7 @@ fn Planner.diversion_to(
   holdup: Holdup,
 ) -> Diversion {
   // One that has had no way at all has waited long enough.
-  if purpose is :second_try or holdup.has_no_way_round { return :final }
+  if purpose is :second_try or holdup.has_no_way_round() { return :final }
 
   // One that goes to a side near by keeps its turn.
   if holdup.is_place_taken() and way is some(new) and new.length() <= horizon { return :final }
