@@ -124,19 +124,19 @@ pub fn Agent.record(edit self, gain: Int, patience: Patience) -> Bool {
 // Counts the unmeasured steps. Any that are still beyond the field went out over its rim and came
 // back to it, so they add up to nothing.
 pub fn Agent.catch_up(edit self, distances: Distances) {
-  claim every way: List<Size> {
+  claim every lengths: List<Size> {
     every rim: Size {
-      if goes_by(old @unmeasured, way, distances, rim) {
-        has_counted(@progress, old @progress, way, old @unmeasured.size, rim)
+      if goes_by(old @unmeasured, lengths, distances, rim) {
+        has_counted(@progress, old @progress, lengths, old @unmeasured.size, rim)
       }
     }
   }
 
   for done, (from, to) in @unmeasured {
-    invariant every way: List<Size> {
+    invariant every lengths: List<Size> {
       every rim: Size {
-        if goes_by(@unmeasured, way, distances, rim) {
-          has_counted(@progress, old @progress, way, done, rim)
+        if goes_by(@unmeasured, lengths, distances, rim) {
+          has_counted(@progress, old @progress, lengths, done, rim)
         }
       }
     }
@@ -147,26 +147,32 @@ pub fn Agent.catch_up(edit self, distances: Distances) {
   @unmeasured.clear()
 }
 
-// Whether `way` has a worker's distances before and after each of some steps, and a field is right
-// about them.
-spec fn goes_by(steps: [(Cell, Cell)], way: [Size], distances: Distances, rim: Size) -> Bool {
-  way.size == steps.size + 1 and every k in 0..steps.size {
-    distances.is_right(steps[k].0, way[k], rim)
-      and distances.is_right(steps[k].1, way[k + 1], rim)
-      and (way[k] - way[k + 1]).abs() <= 1
+// Whether `lengths` has a worker's distances before and after each of some steps, and a field is
+// right about them.
+spec fn goes_by(steps: [(Cell, Cell)], lengths: [Size], distances: Distances, rim: Size) -> Bool {
+  lengths.size == steps.size + 1 and every k in 0..steps.size {
+    distances.is_right(steps[k].0, lengths[k], rim)
+      and distances.is_right(steps[k].1, lengths[k + 1], rim)
+      and (lengths[k] - lengths[k + 1]).abs() <= 1
   }
 }
 
-// The first steps of a way are headway just if one of them ends nearer than the worker had been.
+// The first steps of a walk are headway just if one of them ends nearer than the worker had been.
 // Otherwise it has all the lost ground to make up.
-spec fn has_counted(now: Progress, before: Progress, way: [Size], steps: Size, rim: Size) -> Bool {
-  if steps >= way.size { return false }
-  nearest = min(way[0], rim) - before.setback
-  if any k in 0..=steps { way[k] < nearest } {
+spec fn has_counted(
+  now: Progress,
+  before: Progress,
+  lengths: [Size],
+  steps: Size,
+  rim: Size,
+) -> Bool {
+  if steps >= lengths.size { return false }
+  nearest = min(lengths[0], rim) - before.setback
+  if any k in 0..=steps { lengths[k] < nearest } {
     return now.ticks_without_headway == 0 and not now.is_stuck
   }
 
-  now.setback == min(way[steps], rim) - nearest
+  now.setback == min(lengths[steps], rim) - nearest
     and now.ticks_without_headway == before.ticks_without_headway
     and now.is_stuck == before.is_stuck
 }

@@ -13,7 +13,7 @@ import ./flood { Flood }
 import ./mending { Mender, Order }
 import ./patterns { Block, Patterns }
 import ./site { Site }
-import ./survey { Bill, Job, Survey }
+import ./survey { Bill, Sweep, Survey }
 import ./terrain { Terrain }
 
 // A field that has missed more changes than this is measured afresh.
@@ -38,9 +38,9 @@ pub type Atlas {
   changes: List<Cell> = [],
   pub readonly change_count: Size = 0,
   // At most one of these is in hand at a time.
-  job: Job? = none,
+  sweep: Sweep? = none,
   shortcut: Shortcut? = none,
-  job_stale_since: Size? = none,
+  sweep_stale_since: Size? = none,
   // The goals that are waiting for a survey. After each renewal, new trips get as many cells as it
   // took, so neither queue can shut the other out.
   needed: Deque<Request> = Deque(),
@@ -122,7 +122,7 @@ pub fn Atlas.set_wall(edit self, cell: Cell, is_wall: Bool) {
   if is_wall { @floor.remove(cell) } else { @floor.add(cell) }
   @set_free(cell, not is_wall)
   @survey.set_wall(cell, is_wall)
-  @job_stale_since = @job_stale_since else @change_count
+  @sweep_stale_since = @sweep_stale_since else @change_count
   for edit entry in @entries {
     if entry.stale_since is none and entry.field.area.has(cell) {
       entry.stale_since = @change_count
@@ -261,9 +261,13 @@ pub fn Atlas.measure(edit self, allowance: Size) -> Size {
     if edit @shortcut is some(shortcut) {
       @payments.push(left)
       if shortcut.bill.pay(edit left) { @finish_shortcut() }
-    } else if @job.take() is some(taken) {
-      var job = taken
-      if @survey.work(edit job, edit @patterns, edit left) { @finish(job) } else { @job = job }
+    } else if @sweep.take() is some(taken) {
+      var sweep = taken
+      if @survey.work(edit sweep, edit @patterns, edit left) {
+        @finish(sweep)
+      } else {
+        @sweep = sweep
+      }
     } else {
       @begin(@next_request() else break, allowance)
     }
@@ -297,17 +301,17 @@ fn Atlas.next_request(edit self) -> Request? {
 fn Atlas.begin(edit self, request: Request, allowance: Size) {
   claim @floor == old @floor
 
-  @job_stale_since = none
+  @sweep_stale_since = none
   @payments.clear()
   avoided = @avoided_by(request.goal).filter(cell => @floor.has(cell))
   @floor.remove_all(avoided)
   @shortcut = @find_shortcut(request, allowance)
   @floor.add_all(avoided)
   proof bitboard.same_bits_make_the_same_board(@floor, old @floor)
-  if @shortcut is none { @job = @begin_survey(request) }
+  if @shortcut is none { @sweep = @begin_survey(request) }
 }
 
-fn Atlas.begin_survey(edit self, request: Request) -> Job {
+fn Atlas.begin_survey(edit self, request: Request) -> Sweep {
   entry = @entries[request.goal.number]
   @survey.begin(entry.field.goal, request.from, entry.radius, entry.avoided)
 }
@@ -347,13 +351,13 @@ fn Atlas.mend(edit self, request: Request) -> Findings? {
 fn Atlas.abandon_shortcut(edit self) {
   Shortcut { request, flooded, .. } = @shortcut.take() else return
   if take flooded is some(field) { field.release(edit @patterns) }
-  var job = @begin_survey(request)
+  var sweep = @begin_survey(request)
   for payment in @payments {
     var left = payment
-    if @survey.work(edit job, edit @patterns, edit left) { panic("its bill isn't paid yet") }
+    if @survey.work(edit sweep, edit @patterns, edit left) { panic("its bill isn't paid yet") }
   }
 
-  @job = job
+  @sweep = sweep
 }
 
 fn Atlas.finish_shortcut(edit self) {
@@ -379,20 +383,20 @@ fn Atlas.finish_shortcut(edit self) {
   }
 }
 
-fn Atlas.finish(edit self, take job: Job) {
-  // Everyone may have given up on this goal since the job began.
-  course = Course { site: job.field.goal, avoided: job.avoided }
-  number = @numbers.get(course) else return job.field.release(edit @patterns)
+fn Atlas.finish(edit self, take sweep: Sweep) {
+  // Everyone may have given up on this goal since the sweep began.
+  course = Course { site: sweep.field.goal, avoided: sweep.avoided }
+  number = @numbers.get(course) else return sweep.field.release(edit @patterns)
   edit entry = @entries[number]
-  entry.radius = job.radius
-  entry.is_exhaustive = job.is_exhaustive()
-  entry.stale_since = @job_stale_since
+  entry.radius = sweep.radius
+  entry.is_exhaustive = sweep.is_exhaustive()
+  entry.stale_since = @sweep_stale_since
   entry.measured_at = @change_count
   entry.edition += 1
-  if @job_stale_since is not none { job.field.census = none }
+  if @sweep_stale_since is not none { sweep.field.census = none }
 
   // If they did, and then someone took it up again, that request is still in the queue.
   is_queued = @needed.any(request => request.goal.number == number)
   entry.stage = if is_queued { :in_needed } else { :unrequested }
-  replace(edit entry.field, take job.field).release(edit @patterns)
+  replace(edit entry.field, take sweep.field).release(edit @patterns)
 }

@@ -15,9 +15,9 @@ const backed_up_after = 3 * refresh_period
 inline fn Planner.is_way_in(self, mouth: Cell, entrance: Cell) -> Bool {
   (outside, inside) = (@atlas.terrain.at(mouth), @atlas.terrain.at(entrance))
   inside.exit_count() == 2
-    and inside.is_floor()
+    and inside.is_free()
     and outside.exit_count() > 2
-    and outside.is_floor()
+    and outside.is_free()
     and outside.is_in_open()
 }
 

@@ -38,8 +38,8 @@ test "a flood finds just what a survey does, and bills the same" (seed: u32, is_
     goal = Site(Cell(rng.below(width), rng.below(height)), is_beside)
     wanted = if rng.chance(0.3) { goal.cell } else { Cell(rng.below(width), rng.below(height)) }
     radius = rng.below(20)
-    var job = survey.begin(goal, wanted, radius), left: Size = 1_000_000
-    expect survey.work(edit job, edit patterns, edit left)
+    var sweep = survey.begin(goal, wanted, radius), left: Size = 1_000_000
+    expect survey.work(edit sweep, edit patterns, edit left)
     flood.begin_tick(1_000_000)
     findings = flood.run(floor, goal, wanted, radius, 1_000_000) else {
       expect not goal.places().any(place => floor.has(place))
@@ -49,8 +49,8 @@ test "a flood finds just what a survey does, and bills the same" (seed: u32, is_
 
     bill = survey.bill(goal, findings)
     expect bill.total() == 1_000_000 - left
-    expect findings.radius == job.radius and findings.is_exhaustive == job.is_exhaustive()
-    expect flood.field(floor, goal, findings.census, bill.area, edit patterns) == job.field
+    expect findings.radius == sweep.radius and findings.is_exhaustive == sweep.is_exhaustive()
+    expect flood.field(floor, goal, findings.census, bill.area, edit patterns) == sweep.field
     if findings.census.covered > 1 {
       expect flood.run(floor, goal, wanted, radius, findings.census.covered - 1) is none
     }

@@ -349,7 +349,7 @@ fn Planner.polite_try(
   has_route = @take_search()
     and @atlas.search_without(
       limits.barred,
-      floor => @reach.spread(floor, @schedule.reserved, start, visit, limits.first_steps),
+      free => @reach.spread(free, @schedule.reserved, start, visit, limits.first_steps),
     )
   if not has_route { return none }
 

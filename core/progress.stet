@@ -9,10 +9,10 @@ pub type Progress {
   pub readonly ticks_without_headway: Size,
   pub readonly is_stuck: Bool,
   // How long its way is now, if that's known, and the shortest that it has been measured.
-  pub readonly way: Int? = none,
+  pub readonly distance: Int? = none,
   pub readonly shortest: Int? = none,
 }
-  claim if @way is some(steps) { @shortest is some(least) and @setback <= steps - least }
+  claim if @distance is some(steps) { @shortest is some(least) and @setback <= steps - least }
 
 pub fn Progress.new() -> Progress {
   Progress { setback: 0, ticks_without_headway: 0, is_stuck: false }
@@ -40,14 +40,14 @@ pub fn Progress.record(edit self, gain: Int, patience: Patience) -> Bool {
   claim if old @is_stuck { @is_stuck == not is_headway }
 
   // A step to nearer than ever is headway, whatever has happened to the walls.
-  claim if old @way is some(steps) and old @shortest is some(least) {
-    @way == steps - gain
+  claim if old @distance is some(steps) and old @shortest is some(least) {
+    @distance == steps - gain
       and @shortest == min(least, steps - gain)
       and (steps - gain >= least or (@ticks_without_headway == 0 and not @is_stuck))
   }
 
-  if @way is some(steps) and @shortest is some(least) {
-    (@way, @shortest) = (steps - gain, min(least, steps - gain))
+  if @distance is some(steps) and @shortest is some(least) {
+    (@distance, @shortest) = (steps - gain, min(least, steps - gain))
   }
 
   if gain > @setback {
@@ -71,7 +71,7 @@ pub fn Progress.count_late(edit self, gain: Int) {
   claim @ticks_without_headway == if is_headway { 0 } else { old @ticks_without_headway }
   claim @is_stuck == (old @is_stuck and not is_headway) and @shortest == old @shortest
 
-  @way = none
+  @distance = none
   if gain > @setback {
     self = Progress { ..Progress(), shortest: @shortest }
   } else {
@@ -81,7 +81,7 @@ pub fn Progress.count_late(edit self, gain: Int) {
 
 // Takes in a new measurement of the way. That can forgive lost ground, but it's never headway.
 pub fn Progress.measure(edit self, steps: Size) {
-  claim @way == steps
+  claim @distance == steps
   claim @ticks_without_headway == old @ticks_without_headway and @is_stuck == old @is_stuck
   claim if old @shortest is some(before) {
     @shortest == min(before, steps) and @setback == min(old @setback, max(steps - before, 0))
@@ -90,5 +90,5 @@ pub fn Progress.measure(edit self, steps: Size) {
   }
 
   least = min(@shortest else (steps - @setback), steps)
-  (@way, @shortest, @setback) = (steps, least, min(@setback, steps - least))
+  (@distance, @shortest, @setback) = (steps, least, min(@setback, steps - least))
 }

@@ -164,7 +164,7 @@ fn Planner.forced_route(
   while @take_search()
       and @atlas.search_without(
         limits.barred,
-        floor => @reach.spread(floor, @draft.pinned, start, visit, limits.first_steps),
+        free => @reach.spread(free, @draft.pinned, start, visit, limits.first_steps),
       ) {
     end = @end_toward(heading, stride) else @end_toward_room()
     found = @reach.trace_shunning(end, @draft.pinned, @schedule.reserved)

@@ -567,11 +567,12 @@ inline fn is_in(patch: Patch, x: Int, y: Int) -> Bool {
   (patch[(x >> 5) * window_height + y] >> (x & 31)) & 1 == 1
 }
 
-type Way = clear | shunned | barred
+// Whether a traced route may step back to a neighbor.
+type Access = clear | shunned | barred
 
-// Returns the way to a neighbor that's in the patch. It's the first that's clear, or else the last
+// Returns the step to a neighbor that's in the patch. It's the first that's clear, or else the last
 // that's only shunned.
-inline fn step_back(patch: Patch, x: Int, y: Int, way: fn(Int, Int) -> Way) -> (Int, Int) {
+inline fn step_back(patch: Patch, x: Int, y: Int, access: fn(Int, Int) -> Access) -> (Int, Int) {
   (east, west) = (is_in(patch, x + 1, y), is_in(patch, x - 1, y))
   (south, north) = (is_in(patch, x, y + 1), is_in(patch, x, y - 1))
 
@@ -579,7 +580,7 @@ inline fn step_back(patch: Patch, x: Int, y: Int, way: fn(Int, Int) -> Way) -> (
   var possible = (0, 0)
   if east {
     if not (west | south | north) { return (1, 0) }
-    match way(1, 0) {
+    match access(1, 0) {
       :clear => return (1, 0)
       :shunned => possible = (1, 0)
       :barred => {}
@@ -588,7 +589,7 @@ inline fn step_back(patch: Patch, x: Int, y: Int, way: fn(Int, Int) -> Way) -> (
 
   if west {
     if not (east | south | north) { return (-1, 0) }
-    match way(-1, 0) {
+    match access(-1, 0) {
       :clear => return (-1, 0)
       :shunned => possible = (-1, 0)
       :barred => {}
@@ -597,14 +598,14 @@ inline fn step_back(patch: Patch, x: Int, y: Int, way: fn(Int, Int) -> Way) -> (
 
   if south {
     if not (east | west | north) { return (0, 1) }
-    match way(0, 1) {
+    match access(0, 1) {
       :clear => return (0, 1)
       :shunned => possible = (0, 1)
       :barred => {}
     }
   }
 
-  if north and (possible == (0, 0) or way(0, -1) is not :barred) { return (0, -1) }
+  if north and (possible == (0, 0) or access(0, -1) is not :barred) { return (0, -1) }
   if possible == (0, 0) {
     panic("every cell that's reached was reached from somewhere")
   }

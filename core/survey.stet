@@ -10,7 +10,7 @@ import ./site { Site }
 const unmeasured = no_distance
 const wall: u16 = u16.max_value()
 
-// Floor that the job in hand treats as a wall.
+// Floor that the sweep in hand treats as a wall.
 const left_out: u16 = wall - 1
 
 // Copying this many marks is charged as measuring one cell.
@@ -29,10 +29,10 @@ pub type Survey {
   marks: List<u16>,
   stride: u32,
   steps: Steps,
-  // While there's a job, this has the changes that wait for its end. A field of two floors could
+  // While there's a sweep, this has the changes that wait for its end. A field of two floors could
   // lead round in a circle.
   held_back: Map<Cell, Bool>? = none,
-  // These hold positions in `marks`, and only grow. The job says how much of each is in use.
+  // These hold positions in `marks`, and only grow. The sweep says how much of each is in use.
   frontier: List<u32> = [],
   next: List<u32> = [],
   // Scratch space, for the sides on which each cell found a neighbor, and for a row of blocks.
@@ -40,12 +40,12 @@ pub type Survey {
   band: List<Marks> = [],
 }
 
-// A survey has one job at a time, which has to be finished before the next is begun.
-pub type Job {
+// A field that's being measured. A survey has to finish one sweep before it begins the next.
+pub type Sweep {
   pub field: Field,
   wanted: Cell?,
   pub readonly avoided: List<Cell>,
-  // The job measures one horizon farther than this, so a worker that's pushed back stays covered.
+  // The sweep measures one horizon farther than this, so a worker that's pushed back stays covered.
   pub readonly radius: Size,
   distance: Size = 0,
   frontier_size: Size = 0,
@@ -55,8 +55,8 @@ pub type Job {
   rows_copied: Size? = none,
 }
 
-// Whether a finished job measured every cell that the goal can be reached from.
-pub fn Job.is_exhaustive(self) -> Bool { @next_size == 0 }
+// Whether a finished sweep measured every cell that the goal can be reached from.
+pub fn Sweep.is_exhaustive(self) -> Bool { @next_size == 0 }
 
 pub fn Survey.new(width: Side, height: Side) -> Survey {
   stride = (width + 1).round_up(block_side)
@@ -104,20 +104,20 @@ pub fn Survey.begin(
   wanted: Cell,
   radius: Size,
   avoided: [Cell] = [],
-) -> Job {
+) -> Sweep {
   @held_back = Map()
   @change_marks(avoided, from: unmeasured, to: left_out)
-  var job = Job { field: Field.empty(goal), wanted, avoided, radius }
+  var sweep = Sweep { field: Field.empty(goal), wanted, avoided, radius }
   for place in goal.places() {
     at = @index_of(place)
     if @marks[at] != unmeasured { continue }
     @marks[at] = 0
-    @next.grow_to(job.next_size + 1, 0)
-    @next[job.next_size] = u32(at)
-    job.next_size += 1
+    @next.grow_to(sweep.next_size + 1, 0)
+    @next[sweep.next_size] = u32(at)
+    sweep.next_size += 1
   }
 
-  job
+  sweep
 }
 
 fn Survey.change_marks(edit self, cells: [Cell], from: u16, to: u16) {
@@ -129,10 +129,11 @@ fn Survey.change_marks(edit self, cells: [Cell], from: u16, to: u16) {
 // How many times a neighbor has been looked at. Measuring a cell looks at four.
 pub spec fn looks() -> Int { add_if_new.calls.size + visit.calls.size }
 
-// Works until the allowance, which is in cells, is used up. Returns true once the job is finished.
+// Works until the allowance, which is in cells, is used up. Returns true once the sweep is
+// finished.
 pub fn Survey.work(
   edit self,
-  edit job: Job,
+  edit sweep: Sweep,
   edit patterns: Patterns,
   edit allowance: Size,
 ) -> Bool {
@@ -142,31 +143,31 @@ pub fn Survey.work(
   while allowance > 0 {
     invariant looks() <= 4 * (old allowance - allowance)
 
-    if job.rows_copied is some(row) {
-      area = job.field.area
+    if sweep.rows_copied is some(row) {
+      area = sweep.field.area
       rows_left = area.height - row
       rows = pay_for_rows(area, rows_left, edit allowance)
-      job.rows_copied = row + rows
-      @copy_blocks(edit job, edit patterns, area.top + row + rows, rows == rows_left)
+      sweep.rows_copied = row + rows
+      @copy_blocks(edit sweep, edit patterns, area.top + row + rows, rows == rows_left)
       if rows == rows_left {
-        if job.field.milestones is none and 0 < job.distance < longest_exact {
-          job.field.census = job.census
+        if sweep.field.milestones is none and 0 < sweep.distance < longest_exact {
+          sweep.field.census = sweep.census
         }
 
-        @change_marks(job.avoided, from: left_out, to: unmeasured)
-        changes = @held_back.take() else panic("there's a job")
+        @change_marks(sweep.avoided, from: left_out, to: unmeasured)
+        changes = @held_back.take() else panic("there's a sweep")
         for cell, is_wall in changes { @set_wall(cell, is_wall) }
         return true
       }
-    } else if job.frontier_size > 0 {
-      count = min(job.frontier_size, allowance)
-      batch = @frontier[job.frontier_size - count..job.frontier_size]
-      mark = u16(job.distance % longest_exact)
-      edit next = @next[job.next_size..]
+    } else if sweep.frontier_size > 0 {
+      count = min(sweep.frontier_size, allowance)
+      batch = @frontier[sweep.frontier_size - count..sweep.frontier_size]
+      mark = u16(sweep.distance % longest_exact)
+      edit next = @next[sweep.next_size..]
       if smallest_ragged_ring <= count <= largest_ragged_ring {
         @fresh.grow_to(count, 0)
         edit fresh = @fresh[..count]
-        job.next_size += expand_in_passes(
+        sweep.next_size += expand_in_passes(
           edit @marks,
           @stride,
           @steps,
@@ -176,17 +177,17 @@ pub fn Survey.work(
           edit next,
         )
       } else {
-        job.next_size += expand(edit @marks, @stride, batch, mark, edit next)
+        sweep.next_size += expand(edit @marks, @stride, batch, mark, edit next)
       }
 
-      job.frontier_size -= count
+      sweep.frontier_size -= count
       allowance -= count
     } else {
-      if job.next_size < smallest_ragged_ring {
-        @hurry_through_small_rings(edit job, edit allowance)
+      if sweep.next_size < smallest_ragged_ring {
+        @hurry_through_small_rings(edit sweep, edit allowance)
       }
 
-      if allowance > 0 { @end_ring(edit job) }
+      if allowance > 0 { @end_ring(edit sweep) }
     }
   }
 
@@ -298,17 +299,17 @@ inline fn visit(edit marks: [u16], at: Int, mark: u16) -> u8 {
 
 // Does what `end_ring` and `expand` would in turn, for as long as the rings are small and nothing
 // else happens. Along a corridor, going back to `work` for each would take most of the time.
-fn Survey.hurry_through_small_rings(edit self, edit job: Job, edit allowance: Size) {
+fn Survey.hurry_through_small_rings(edit self, edit sweep: Sweep, edit allowance: Size) {
   claim allowance <= old allowance
   claim add_if_new.calls.size <= 4 * (old allowance - allowance)
 
   var ring = [u32(0); 4 * smallest_ragged_ring], next = [u32(0); 4 * smallest_ragged_ring]
-  var size = job.next_size, distance = job.distance, census = job.census, left = allowance
+  var size = sweep.next_size, distance = sweep.distance, census = sweep.census, left = allowance
   ring[..size].copy_from(@next[..size])
 
   // Position 0 is always a wall.
-  wanted = job.wanted.map(cell => @index_of(cell)) else 0
-  rim = if job.wanted is none { job.radius + horizon } else { Int.max_value() }
+  wanted = sweep.wanted.map(cell => @index_of(cell)) else 0
+  rim = if sweep.wanted is none { sweep.radius + horizon } else { Int.max_value() }
   last = min(rim, next_far_milestone(distance))
   stride = @stride
   edit marks = @marks[..]
@@ -325,42 +326,42 @@ fn Survey.hurry_through_small_rings(edit self, edit job: Job, edit allowance: Si
 
   @next.grow_to(size, 0)
   @next[..size].copy_from(ring[..size])
-  (job.next_size, job.distance, job.census, allowance) = (size, distance, census, left)
+  (sweep.next_size, sweep.distance, sweep.census, allowance) = (size, distance, census, left)
 }
 
-// Every cell at the job's distance has been marked, so it either goes one farther or starts to
+// Every cell at the sweep's distance has been marked, so it either goes one farther or starts to
 // copy.
-inline fn Survey.end_ring(edit self, edit job: Job) {
-  if job.next_size > 0 {
-    covered = job.census.covered + job.next_size
-    job.census = Census { covered, farthest: job.distance, at_farthest: job.next_size }
+inline fn Survey.end_ring(edit self, edit sweep: Sweep) {
+  if sweep.next_size > 0 {
+    covered = sweep.census.covered + sweep.next_size
+    sweep.census = Census { covered, farthest: sweep.distance, at_farthest: sweep.next_size }
   }
 
-  if job.distance == next_far_milestone(job.distance) {
-    for at in @next[..job.next_size] {
-      job.field.add_milestone(Cell(at % @stride, Int(at / @stride) - 1), job.distance)
+  if sweep.distance == next_far_milestone(sweep.distance) {
+    for at in @next[..sweep.next_size] {
+      sweep.field.add_milestone(Cell(at % @stride, Int(at / @stride) - 1), sweep.distance)
     }
   }
 
-  if job.wanted is some(cell) and @marks[@index_of(cell)] < no_distance {
-    job.wanted = none
-    job.radius = max(job.radius, job.distance)
+  if sweep.wanted is some(cell) and @marks[@index_of(cell)] < no_distance {
+    sweep.wanted = none
+    sweep.radius = max(sweep.radius, sweep.distance)
   }
 
-  if job.next_size == 0 or (job.wanted is none and job.distance >= job.radius + horizon) {
+  if sweep.next_size == 0 or (sweep.wanted is none and sweep.distance >= sweep.radius + horizon) {
     // The area takes in the walls that border the field too, since opening one would change it.
-    area = @area_around(job.field.goal, job.distance + 1)
-    job.field.area = area
-    job.field.extent = area.extent()
-    job.field.blocks.reserve_exact(area.extent().size())
-    job.rows_copied = 0
+    area = @area_around(sweep.field.goal, sweep.distance + 1)
+    sweep.field.area = area
+    sweep.field.extent = area.extent()
+    sweep.field.blocks.reserve_exact(area.extent().size())
+    sweep.rows_copied = 0
     return
   }
 
   swap(edit @frontier, edit @next)
-  @next.grow_to(4 * job.next_size, 0)
-  (job.frontier_size, job.next_size) = (job.next_size, 0)
-  job.distance += 1
+  @next.grow_to(4 * sweep.next_size, 0)
+  (sweep.frontier_size, sweep.next_size) = (sweep.next_size, 0)
+  sweep.distance += 1
 }
 
 // Once the marks have wrapped round, milestones have to be kept as they're measured.
@@ -377,17 +378,17 @@ fn Survey.area_around(self, goal: Site, steps: Size) -> Area {
 }
 
 // Moves the rows of blocks that have been paid for into the field, and leaves their marks ready for
-// the next job.
+// the next sweep.
 simd fn Survey.copy_blocks(
   edit self,
-  edit job: Job,
+  edit sweep: Sweep,
   edit patterns: Patterns,
   first_unpaid: Int,
   is_last: Bool,
 ) {
   simd512.enable()
-  extent = job.field.extent
-  for row in job.field.blocks.size / extent.columns..extent.rows {
+  extent = sweep.field.extent
+  for row in sweep.field.blocks.size / extent.columns..extent.rows {
     top = (extent.top + row) * block_side - margin
     if top + block_side > first_unpaid and not is_last { return }
     first = @index_of(Cell(Int(extent.left) * block_side - margin, top))
@@ -402,7 +403,9 @@ simd fn Survey.copy_blocks(
       for edit mark in line { mark = max(mark, unmeasured) }
     }
 
-    if patterns.pack(band, edit job.field.blocks) { continue }
-    for column, marks in band { job.field.add_milestones(extent.corner(column, row), marks) }
+    if patterns.pack(band, edit sweep.field.blocks) { continue }
+    for column, marks in band {
+      sweep.field.add_milestones(extent.corner(column, row), marks)
+    }
   }
 }

@@ -2,15 +2,15 @@ import random
 import ./field { Distances }
 import ./helpers { plain_distances }
 
-data Measured { job: Job, patterns: Patterns }
+data Measured { sweep: Sweep, patterns: Patterns }
 
-fn Measured.field(self) -> Distances { Distances { field: @job.field, patterns: @patterns } }
+fn Measured.field(self) -> Distances { Distances { field: @sweep.field, patterns: @patterns } }
 
 fn Survey.measure(edit self, goal: Cell, wanted: Cell, slice: Size) -> Measured {
-  var job = @begin(Site(goal), wanted, 0), patterns = Patterns()
+  var sweep = @begin(Site(goal), wanted, 0), patterns = Patterns()
   loop {
     var allowance = slice
-    if @work(edit job, edit patterns, edit allowance) { return Measured { job, patterns } }
+    if @work(edit sweep, edit patterns, edit allowance) { return Measured { sweep, patterns } }
   }
 }
 
@@ -30,7 +30,7 @@ test "a field agrees with plain distances, however its work is sliced" (seed: u1
     measured = survey.measure(goal, start, slice)
     distances = plain_distances(floor, goal)
     distance = distances.get(start) else {
-      expect measured.job.is_exhaustive() and not measured.field().covers(start)
+      expect measured.sweep.is_exhaustive() and not measured.field().covers(start)
       continue
     }
 
@@ -52,15 +52,15 @@ fn score_of(field: Distances, start: Cell, cell: Cell) -> u8 {
 test "a short trip on a large map measures only its surroundings" {
   var survey = Survey(1000, 1000)
   measured = survey.measure(Cell(500, 500), Cell(505, 500), 100_000)
-  expect measured.job.field.area == Area { left: 463, top: 463, width: 75, height: 75 }
-  expect not measured.job.is_exhaustive()
+  expect measured.sweep.field.area == Area { left: 463, top: 463, width: 75, height: 75 }
+  expect not measured.sweep.is_exhaustive()
 }
 
 test "a goal inside a wall can't be reached from anywhere" {
   var survey = Survey(3, 1)
   survey.set_wall(Cell(0, 0), true)
   measured = survey.measure(Cell(0, 0), Cell(1, 0), 10)
-  expect measured.job.is_exhaustive() and not measured.field().covers(Cell(1, 0))
+  expect measured.sweep.is_exhaustive() and not measured.field().covers(Cell(1, 0))
 }
 
 // A mixture of two floors could have steps that lead round in a circle.
@@ -71,16 +71,16 @@ test "a field has the distances of the floor as it was when measuring began" (se
   for _ in 0..3 {
     [goal, start] = rng.sample(floor.keys(), 2) else panic("there's plenty of floor")
     distances = plain_distances(floor, goal)
-    var job = survey.begin(Site(goal), start, cells.size)
+    var sweep = survey.begin(Site(goal), start, cells.size)
     loop {
       cell = cells[rng.below(cells.size)]
       survey.set_wall(cell, floor.has(cell))
       if floor.has(cell) { _ = floor.swap_remove(cell) } else { floor.add(cell) }
       var allowance: Size = rng.below(16)
-      if survey.work(edit job, edit patterns, edit allowance) { break }
+      if survey.work(edit sweep, edit patterns, edit allowance) { break }
     }
 
-    measured = Distances { field: job.field, patterns }
+    measured = Distances { field: sweep.field, patterns }
     for cell in cells { expect measured.steps_from(cell) == distances.get(cell) }
   }
 }

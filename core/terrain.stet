@@ -1,40 +1,40 @@
-// The shape of the floor around each cell, which tells corridors from rooms without looking at a
-// cell's neighbors.
+// The shape of the free floor around each cell, which tells corridors from rooms without looking at
+// a cell's neighbors. A cell is free if it isn't a wall and nobody is working on it.
 import masks
 import ./bitboard { Bitboard }
 import ./cell { Cell, Side }
 import ./route { Route, Ticks, horizon }
 
-// The low four bits say which neighbors are floor: east, south, west and north.
+// The low four bits say which neighbors are free: east, south, west and north.
 pub data Shape { bits: u8 }
 
 const exit_bits: u8 = 15
-const floor_bit: u8 = 16
+const free_bit: u8 = 16
 const open_bit: u8 = 32
 const junction_bit: u8 = 64
 const passage_bit: u8 = 128
 
-pub inline fn Shape.is_floor(self) -> Bool { @bits & floor_bit != 0 }
+pub inline fn Shape.is_free(self) -> Bool { @bits & free_bit != 0 }
 
 pub inline fn Shape.exits(self) -> u8 { @bits & exit_bits }
 
 pub inline fn Shape.exit_count(self) -> Size { (0x4332_3221_3221_2110 >> (4 * Int(@exits()))) & 15 }
 
-// Whether the cell is part of a square of floor, where workers can walk around each other.
+// Whether the cell is part of a square of free cells, where workers can walk around each other.
 pub inline fn Shape.is_in_open(self) -> Bool { @bits & open_bit != 0 }
 
-fn shape_at(floor: Bitboard, at: Cell) -> Shape {
-  var shape = Shape { bits: if floor.has(at) { floor_bit } else { 0 } }
+fn shape_at(free: Bitboard, at: Cell) -> Shape {
+  var shape = Shape { bits: if free.has(at) { free_bit } else { 0 } }
   sides = at.neighbors()
   for side, next in sides {
-    if not floor.has(next) { continue }
+    if not free.has(next) { continue }
     turn = (side + 1) % 4
     shape.bits |= u8(1) << side
-    if floor.has(sides[turn]) and floor.has(next.neighbors()[turn]) { shape.bits |= open_bit }
+    if free.has(sides[turn]) and free.has(next.neighbors()[turn]) { shape.bits |= open_bit }
   }
 
   if shape.exit_count() > 2 { shape.bits |= junction_bit }
-  if shape.exit_count() == 2 and shape.is_floor() and not shape.is_in_open() {
+  if shape.exit_count() == 2 and shape.is_free() and not shape.is_in_open() {
     shape.bits |= passage_bit
   }
 
@@ -43,30 +43,30 @@ fn shape_at(floor: Bitboard, at: Cell) -> Shape {
 
 pub type Terrain { width: Side, height: Side, shapes: List<u8> }
 
-// Makes the terrain of a floor that has no walls yet.
-pub fn Terrain.new(floor: Bitboard, width: Side, height: Side) -> Terrain {
-  shapes = List.filled(width * height, exit_bits | floor_bit | open_bit | junction_bit)
+// Makes the terrain of a map whose cells are all still free.
+pub fn Terrain.new(free: Bitboard, width: Side, height: Side) -> Terrain {
+  shapes = List.filled(width * height, exit_bits | free_bit | open_bit | junction_bit)
   var terrain = Terrain { width, height, shapes }
   for x in 0..width {
-    for y in [0, height - 1] { terrain.update(floor, Cell(x, y)) }
+    for y in [0, height - 1] { terrain.update(free, Cell(x, y)) }
   }
 
   for y in 0..height {
-    for x in [0, width - 1] { terrain.update(floor, Cell(x, y)) }
+    for x in [0, width - 1] { terrain.update(free, Cell(x, y)) }
   }
 
   terrain
 }
 
-// Takes in a change to one cell of the floor.
-pub fn Terrain.update_around(edit self, floor: Bitboard, at: Cell) {
+// Takes in a change to whether one cell is free.
+pub fn Terrain.update_around(edit self, free: Bitboard, at: Cell) {
   for y in max(at.y() - 1, 0)..min(at.y() + 2, @height) {
-    for x in max(at.x() - 1, 0)..min(at.x() + 2, @width) { @update(floor, Cell(x, y)) }
+    for x in max(at.x() - 1, 0)..min(at.x() + 2, @width) { @update(free, Cell(x, y)) }
   }
 }
 
-fn Terrain.update(edit self, floor: Bitboard, at: Cell) {
-  @shapes[@index_of(at)] = shape_at(floor, at).bits
+fn Terrain.update(edit self, free: Bitboard, at: Cell) {
+  @shapes[@index_of(at)] = shape_at(free, at).bits
 }
 
 inline fn Terrain.index_of(self, at: Cell) -> Int { at.y() * @width + at.x() }
@@ -91,8 +91,8 @@ pub simd fn Terrain.along(self, cells: Route) -> Scenery {
 // Adds to a trail of at least two cells for as long as its last has two exits. It stops short if
 // that brings it back to its first cell, or it reaches the given size.
 pub fn Terrain.follow(self, edit trail: List<Cell>, size: Size) {
-  // From a wall, it could be led into a ring that never brings it back.
-  require @at(trail[0]).is_floor()
+  // From a wall or a job, it could be led into a ring that never brings it back.
+  require @at(trail[0]).is_free()
   claim if old trail.size <= size { trail.size <= size }
 
   (start, previous) = (trail[0], trail[trail.size - 2])
@@ -106,7 +106,7 @@ pub fn Terrain.follow(self, edit trail: List<Cell>, size: Size) {
     back = side ^ 2
 
     // Along a straight stretch, no step has to wait to see where the last one went.
-    straight = floor_bit | passage_bit | (u8(1) << side) | (u8(1) << back)
+    straight = free_bit | passage_bit | (u8(1) << side) | (u8(1) << back)
     loop {
       index += steps[side]
       at = Cell { packed: u32(at.packed + cell_steps[side]) }
