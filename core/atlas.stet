@@ -1,7 +1,8 @@
 // What is known about the map: its floor, and a field for each goal that some worker has.
 //
-// Fields are measured on request, within an allowance. When a wall changes, the fields near it stay
-// in use until their replacements are ready, so that building doesn't bring everyone to a halt.
+// Fields are measured as they're needed, within an allowance. When a wall changes, the fields near
+// it stay in use until their replacements are ready, so that building doesn't bring everyone to a
+// halt.
 //
 // A survey is the rule for what a field is and costs, but few are run. Most fields come by a
 // shortcut, which is to mend the old one or else to flood the floor. That's billed as the survey
@@ -43,10 +44,10 @@ pub type Atlas {
   sweep_stale_since: Size? = none,
   // The goals that are waiting for a survey. After each renewal, new trips get as many cells as it
   // took, so neither queue can shut the other out.
-  needed: Deque<Request> = Deque(),
-  renewals: Deque<Request> = Deque(),
-  // Every request since the last call of `measure`, including those whose goals already had one.
-  asked: Deque<Request> = Deque(),
+  new_trips: Deque<Need> = Deque(),
+  renewals: Deque<Need> = Deque(),
+  // Every need since the last call of `measure`, including those whose goals already had one.
+  latest: Deque<Need> = Deque(),
   is_renewing: Bool = false,
   owed_to_new_trips: Size = 0,
   // The allowances that the shortcut has used up.
@@ -64,13 +65,14 @@ Goal is Equal
 // What a field is measured for: the way to a site, as it would be if some cells were walls.
 data Course { site: Site, avoided: List<Cell> }
 
-data Request { goal: Goal, from: Cell }
+// A worker's need for a goal's field to cover its cell.
+data Need { goal: Goal, from: Cell }
 
 // A field that's waiting until its bill is paid. One that was mended is still in the mender.
-data Shortcut { request: Request, findings: Findings, bill: Bill, flooded: Field? }
+data Shortcut { need: Need, findings: Findings, bill: Bill, flooded: Field? }
 
-// Where a goal's request has got to. A goal has one at a time.
-type Stage = unrequested | in_renewals | in_needed | in_hand
+// Where a goal's need has got to. A goal has one at a time.
+type Stage = unneeded | in_renewals | in_new_trips | in_hand
 
 data Entry {
   field: Field,
@@ -83,7 +85,7 @@ data Entry {
   is_exhaustive: Bool = false,
   // If it's out of date, how many changes there had been before the first that it missed.
   stale_since: Size? = none,
-  stage: Stage = :unrequested,
+  stage: Stage = :unneeded,
 }
 
 pub fn Atlas.new(width: Side, height: Side) -> Atlas {
@@ -176,11 +178,11 @@ fn Atlas.add_entry(edit self, course: Course) -> u32 {
 pub fn Atlas.release(edit self, goal: Goal) {
   @entry(goal).users -= 1
   if @entry(goal).users > 0 { return }
-  if @shortcut?.request.goal.number == goal.number { @abandon_shortcut() }
-  if @entry(goal).stage is not :unrequested {
-    withdraw(edit @needed, goal)
+  if @shortcut?.need.goal.number == goal.number { @abandon_shortcut() }
+  if @entry(goal).stage is not :unneeded {
+    withdraw(edit @new_trips, goal)
     withdraw(edit @renewals, goal)
-    withdraw(edit @asked, goal)
+    withdraw(edit @latest, goal)
   }
 
   site = @site_of(goal)
@@ -189,8 +191,8 @@ pub fn Atlas.release(edit self, goal: Goal) {
   @vacancies.push(goal.number)
 }
 
-fn withdraw(edit queue: Deque<Request>, goal: Goal) {
-  queue.retain(request => request.goal.number != goal.number)
+fn withdraw(edit queue: Deque<Need>, goal: Goal) {
+  queue.retain(need => need.goal.number != goal.number)
 }
 
 pub fn Atlas.field_count(self) -> Size { @numbers.size }
@@ -222,25 +224,26 @@ pub fn Atlas.knows_of(self, goal: Goal, changes: Size) -> Bool {
   (@entry(goal).stale_since else changes) >= changes
 }
 
-// Asks for an up-to-date field that covers a cell, unless there's no way from there to the goal.
-pub fn Atlas.request(edit self, goal: Goal, from: Cell) {
+// Notes the need for an up-to-date field that covers a cell, unless there's no way from there to
+// the goal.
+pub fn Atlas.add_need(edit self, goal: Goal, from: Cell) {
   is_usable = @is_measured(goal, from)
   if is_usable and @entry(goal).stale_since is none { return }
-  @asked.push_back(Request { goal, from })
+  @latest.push_back(Need { goal, from })
   match @entry(goal).stage {
-    :unrequested => {}
-    // A renewal only reaches the worker who asked for it, so it gives way to one who's beyond.
+    :unneeded => {}
+    // A renewal only reaches the worker who needed it, so it gives way to one who's beyond.
     :in_renewals if not is_usable => withdraw(edit @renewals, goal)
     else => return
   }
 
-  @entry(goal).stage = if is_usable { :in_renewals } else { :in_needed }
-  edit queue = if is_usable { @renewals } else { @needed }
-  queue.push_back(Request { goal, from })
+  @entry(goal).stage = if is_usable { :in_renewals } else { :in_new_trips }
+  edit queue = if is_usable { @renewals } else { @new_trips }
+  queue.push_back(Need { goal, from })
 }
 
-// Works on the requests, and returns how much of the allowance that took. If it leaves any, all the
-// requests have been met.
+// Works on the needs, and returns how much of the allowance that took. If it leaves any, all the
+// needs have been met.
 pub fn Atlas.measure(edit self, allowance: Size) -> Size {
   claim result <= allowance
 
@@ -269,13 +272,13 @@ pub fn Atlas.measure(edit self, allowance: Size) -> Size {
         @sweep = sweep
       }
     } else {
-      @begin(@next_request() else break, allowance)
+      @begin(@next_need() else break, allowance)
     }
 
     @charge(before - left)
   }
 
-  @asked.clear()
+  @latest.clear()
   allowance - left
 }
 
@@ -283,64 +286,62 @@ fn Atlas.charge(edit self, cells: Size) {
   @owed_to_new_trips = max(@owed_to_new_trips + if @is_renewing { cells } else { -cells }, 0)
 }
 
-fn Atlas.next_request(edit self) -> Request? {
-  // A field that was measured for one worker may stop short of others who asked for it. The last
-  // goes first, or a file that asked in order would be measured to one worker after another.
-  if @needed.is_empty() and @renewals.is_empty() {
-    var unmet = replace(edit @asked, Deque())
-    while unmet.pop_back() is some(request) { @request(request.goal, request.from) }
+fn Atlas.next_need(edit self) -> Need? {
+  // A field that was measured for one worker may stop short of others who need it. The last
+  // goes first, or a file that came in order would be measured to one worker after another.
+  if @new_trips.is_empty() and @renewals.is_empty() {
+    var unmet = replace(edit @latest, Deque())
+    while unmet.pop_back() is some(need) { @add_need(need.goal, need.from) }
   }
 
-  @is_renewing = @needed.is_empty() or (@owed_to_new_trips == 0 and not @renewals.is_empty())
-  request = try if @is_renewing { @renewals.pop_front() } else { @needed.pop_front() }
+  @is_renewing = @new_trips.is_empty() or (@owed_to_new_trips == 0 and not @renewals.is_empty())
+  need = try if @is_renewing { @renewals.pop_front() } else { @new_trips.pop_front() }
   if @is_renewing { @owed_to_new_trips = 0 }
-  @entry(request.goal).stage = :in_hand
-  request
+  @entry(need.goal).stage = :in_hand
+  need
 }
 
-fn Atlas.begin(edit self, request: Request, allowance: Size) {
+fn Atlas.begin(edit self, need: Need, allowance: Size) {
   claim @floor == old @floor
 
   @sweep_stale_since = none
   @payments.clear()
-  avoided = @avoided_by(request.goal).filter(cell => @floor.has(cell))
+  avoided = @avoided_by(need.goal).filter(cell => @floor.has(cell))
   @floor.remove_all(avoided)
-  @shortcut = @find_shortcut(request, allowance)
+  @shortcut = @find_shortcut(need, allowance)
   @floor.add_all(avoided)
   proof bitboard.same_bits_make_the_same_board(@floor, old @floor)
-  if @shortcut is none { @sweep = @begin_survey(request) }
+  if @shortcut is none { @sweep = @begin_survey(need) }
 }
 
-fn Atlas.begin_survey(edit self, request: Request) -> Sweep {
-  entry = @entries[request.goal.number]
-  @survey.begin(entry.field.goal, request.from, entry.radius, entry.avoided)
+fn Atlas.begin_survey(edit self, need: Need) -> Sweep {
+  entry = @entries[need.goal.number]
+  @survey.begin(entry.field.goal, need.from, entry.radius, entry.avoided)
 }
 
 // A shortcut is taken all at once, and may have to be redone as a survey all at once. So it's only
 // for a field that one tick's allowance could pay for.
-fn Atlas.find_shortcut(edit self, request: Request, allowance: Size) -> Shortcut? {
+fn Atlas.find_shortcut(edit self, need: Need, allowance: Size) -> Shortcut? {
   claim flood.spread_tile.calls.size <= old @flood.tick_budget - @flood.tick_budget
   claim Mender.set.calls.size <= (old @mender).changes_left() - @mender.changes_left()
 
-  (goal, radius) = (@site_of(request.goal), @entry(request.goal).radius)
-  if @entry(request.goal).field.census is some(census) and census.covered > allowance {
-    return none
-  }
+  (goal, radius) = (@site_of(need.goal), @entry(need.goal).radius)
+  if @entry(need.goal).field.census is some(census) and census.covered > allowance { return none }
 
-  mended = @mend(request)
-  findings = mended else try @flood.run(@floor, goal, request.from, radius, allowance)
+  mended = @mend(need)
+  findings = mended else try @flood.run(@floor, goal, need.from, radius, allowance)
   bill = @survey.bill(goal, findings)
   if bill.total() > allowance { return none }
-  if mended is not none { return Shortcut { request, findings, bill, flooded: none } }
+  if mended is not none { return Shortcut { need, findings, bill, flooded: none } }
   flooded = @flood.field(@floor, goal, findings.census, bill.area, edit @patterns)
-  Shortcut { request, findings, bill, flooded }
+  Shortcut { need, findings, bill, flooded }
 }
 
-fn Atlas.mend(edit self, request: Request) -> Findings? {
-  entry = @entry(request.goal)
+fn Atlas.mend(edit self, need: Need) -> Findings? {
+  entry = @entry(need.goal)
   missed = @change_count - entry.measured_at
   if missed > remembered_changes { return none }
-  order = Order { wanted: request.from, radius: entry.radius, was_exhaustive: entry.is_exhaustive }
+  order = Order { wanted: need.from, radius: entry.radius, was_exhaustive: entry.is_exhaustive }
   stale = Distances { field: entry.field, patterns: @patterns }
   for cell in @changes.last_items(missed) { stale.prefetch(cell) }
   @mender.mend(stale, @floor, @changes.last_items(missed), order)
@@ -349,9 +350,9 @@ fn Atlas.mend(edit self, request: Request) -> Findings? {
 // A shortcut can't outlast its goal, or the floor that it was found on. So the survey that it stood
 // in for is run after all, as far as it has been paid for.
 fn Atlas.abandon_shortcut(edit self) {
-  Shortcut { request, flooded, .. } = @shortcut.take() else return
+  Shortcut { need, flooded, .. } = @shortcut.take() else return
   if take flooded is some(field) { field.release(edit @patterns) }
-  var sweep = @begin_survey(request)
+  var sweep = @begin_survey(need)
   for payment in @payments {
     var left = payment
     if @survey.work(edit sweep, edit @patterns, edit left) { panic("its bill isn't paid yet") }
@@ -361,12 +362,12 @@ fn Atlas.abandon_shortcut(edit self) {
 }
 
 fn Atlas.finish_shortcut(edit self) {
-  Shortcut { request, findings, bill, flooded } = @shortcut.take() else panic("there's one in hand")
-  edit entry = @entries[request.goal.number]
+  Shortcut { need, findings, bill, flooded } = @shortcut.take() else panic("there's one in hand")
+  edit entry = @entries[need.goal.number]
   entry.measured_at = @change_count
   entry.edition += 1
   (entry.radius, entry.is_exhaustive) = (findings.radius, findings.is_exhaustive)
-  (entry.stale_since, entry.stage) = (none, :unrequested)
+  (entry.stale_since, entry.stage) = (none, :unneeded)
   if take flooded is some(field) {
     return replace(edit entry.field, field).release(edit @patterns)
   }
@@ -395,8 +396,8 @@ fn Atlas.finish(edit self, take sweep: Sweep) {
   entry.edition += 1
   if @sweep_stale_since is not none { sweep.field.census = none }
 
-  // If they did, and then someone took it up again, that request is still in the queue.
-  is_queued = @needed.any(request => request.goal.number == number)
-  entry.stage = if is_queued { :in_needed } else { :unrequested }
+  // If they did, and then someone took it up again, that need is still in the queue.
+  is_queued = @new_trips.any(need => need.goal.number == number)
+  entry.stage = if is_queued { :in_new_trips } else { :unneeded }
   replace(edit entry.field, take sweep.field).release(edit @patterns)
 }

@@ -6,20 +6,20 @@ const near = Cell(2, 0)
 const far = Cell(99, 0)
 const plenty = 10_000
 
-fn requested_atlas() -> Atlas {
+fn atlas_with_need() -> Atlas {
   var atlas = Atlas(100, 3)
   expect atlas.acquire(goal.cell) == goal
-  atlas.request(goal, near)
+  atlas.add_need(goal, near)
   atlas
 }
 
 test "a shared field is measured once, and grows for a worker that's beyond it" {
-  var atlas = requested_atlas()
+  var atlas = atlas_with_need()
   expect atlas.measure(plenty) > 0 and not atlas.field_to(goal).covers(far)
   expect atlas.acquire(goal.cell) == goal
-  atlas.request(goal, Cell(5, 1))
+  atlas.add_need(goal, Cell(5, 1))
   expect atlas.measure(plenty) == 0
-  atlas.request(goal, far)
+  atlas.add_need(goal, far)
   expect atlas.measure(plenty) > 0 and atlas.field_to(goal).covers(far)
 
   atlas.release(goal)
@@ -31,35 +31,35 @@ test "a shared field is measured once, and grows for a worker that's beyond it" 
 test "with cells to spare, a shared field reaches all who asked, and isn't measured for each" {
   var atlas = Atlas(3000, 1)
   askers = List.filled_by(30, k => (atlas.acquire(goal.cell), Cell(100 * k, 0)))
-  for (target, from) in askers { atlas.request(target, from) }
+  for (target, from) in askers { atlas.add_need(target, from) }
   expect atlas.measure(1_000_000) < 2 * 3000
   expect askers.all(((target, from)) => atlas.field_to(target).covers(from))
 }
 
 test "a new wall renews a field, even if it's built in the middle of the survey" {
-  var atlas = requested_atlas()
+  var atlas = atlas_with_need()
   _ = atlas.measure(each(20, plenty))
   atlas.set_wall(Cell(1, 0), true)
   _ = atlas.measure(plenty)
   expect atlas.field_to(goal).gain(near, Cell(3, 0)) == -1  // The stale field is still in use.
-  atlas.request(goal, near)
+  atlas.add_need(goal, near)
   _ = atlas.measure(plenty)
   expect atlas.field_to(goal).ideal_gain(near) == 4
 }
 
 test "a goal that's walled in isn't measured again until a wall near it changes" {
-  var atlas = requested_atlas()
+  var atlas = atlas_with_need()
   for cell in [Cell(1, 0), Cell(0, 1)] { atlas.set_wall(cell, true) }
   _ = atlas.measure(plenty)
   atlas.set_wall(far, true)
-  atlas.request(goal, near)
+  atlas.add_need(goal, near)
   expect atlas.measure(plenty) == 0 and not atlas.field_to(goal).covers(near)
   atlas.set_wall(Cell(1, 0), false)
-  atlas.request(goal, near)
+  atlas.add_need(goal, near)
   expect atlas.measure(plenty) > 0 and atlas.field_to(goal).covers(near)
 }
 
-type Step = acquire(Bool) | release(Bool) | request(Bool, Bool) | measure(u8) | wall(Bool)
+type Step = acquire(Bool) | release(Bool) | need(Bool, Bool) | measure(u8) | wall(Bool)
 
 test "goals can come and go at any point in a survey" (steps: List<Step>) {
   var atlas = Atlas(100, 3), held = List<Goal>()
@@ -69,9 +69,8 @@ test "goals can come and go at any point in a survey" (steps: List<Step>) {
       :release(which) => if held.find_where(one => one.cell.y() == Int(which)) is some(at) {
         atlas.release(held.remove(at))
       }
-      :request(which, is_far) => if held.first_where(one => one.cell.y() == Int(which))
-          is some(one) {
-        atlas.request(one, if is_far { far } else { near })
+      :need(which, is_far) => if held.first_where(one => one.cell.y() == Int(which)) is some(one) {
+        atlas.add_need(one, if is_far { far } else { near })
       }
       :measure(allowance) => _ = atlas.measure(allowance)
       :wall(is_wall) => atlas.set_wall(Cell(1, 0), is_wall)
@@ -80,7 +79,7 @@ test "goals can come and go at any point in a survey" (steps: List<Step>) {
 
   _ = atlas.measure(plenty)
   for target in held {
-    atlas.request(target, far)
+    atlas.add_need(target, far)
     _ = atlas.measure(plenty)
     expect atlas.field_to(target).covers(far)
   }
@@ -175,7 +174,7 @@ fn expect_true_fields(seed: u32, is_maze: Bool, is_beside: Bool = false, avoided
         }
         1 => trip.1 = cell
         2 | 3 => {
-          atlas.request(trip.0, trip.1)
+          atlas.add_need(trip.0, trip.1)
           _ = atlas.measure(rng.below(2 * cells.size))
         }
         else => {
@@ -186,9 +185,9 @@ fn expect_true_fields(seed: u32, is_maze: Bool, is_beside: Bool = false, avoided
     }
 
     // The first round finishes whatever a change interrupted. A field that's shared takes one
-    // request in each round.
+    // need in each round.
     for _ in 0..=trips.size {
-      for (target, from) in trips { atlas.request(target, from) }
+      for (target, from) in trips { atlas.add_need(target, from) }
       _ = atlas.measure(1_000_000)
     }
 
@@ -216,12 +215,12 @@ test "so do fields that keep off some cells" (seed: u32, is_beside: Bool, avoide
 test "a wall that's built on an avoided cell during a survey is there for the next" {
   var atlas = Atlas(100, 3)
   round = atlas.acquire_site(Site(goal.cell), [Cell(1, 0)])
-  atlas.request(round, near)
+  atlas.add_need(round, near)
   _ = atlas.measure(20)
   is_built = each(false, true)
   atlas.set_wall(Cell(1, 0), is_built)
   straight = atlas.acquire(goal.cell)
-  atlas.request(straight, near)
+  atlas.add_need(straight, near)
   while atlas.measure(20) > 0 {}
   expect atlas.field_to(round).steps_from(near) == 4
   expect atlas.field_to(straight).steps_from(near) == if is_built { 4 } else { 2 }
@@ -237,7 +236,7 @@ test "a field follows a cell's sides as they're walled and dug" {
     (Cell(31, 0), 29),
   ] {
     atlas.toggle_wall(side)
-    atlas.request(target, near)
+    atlas.add_need(target, near)
     _ = atlas.measure(plenty)
     expect atlas.field_to(target).steps_from(near) == steps
   }
@@ -260,7 +259,7 @@ fn expect_true_renewals(
       if floor.has(cell) { _ = floor.swap_remove(cell) } else { floor.add(cell) }
     }
 
-    atlas.request(target, from)
+    atlas.add_need(target, from)
     allowance = each(500, 1_000_000)
     while atlas.measure(allowance) > 0 {}
     atlas.expect_true_field(floor, cells, target, from)
@@ -305,7 +304,7 @@ test "everyone who keeps asking is served, though walls keep changing" (
   // A field of the whole map takes fewer than 1,000 cells, and each user may need one of its own.
   for _ in 0..users.size * 1000.ceil_div(allowance) {
     atlas.toggle_wall(Cell(0, 2))
-    for (target, from) in users { atlas.request(target, from) }
+    for (target, from) in users { atlas.add_need(target, from) }
     _ = atlas.measure(allowance)
   }
 
@@ -315,7 +314,7 @@ test "everyone who keeps asking is served, though walls keep changing" (
 test "new trips and renewals share the allowance evenly" (seed: u32, allowance: Allowance) {
   var atlas = Atlas(3000, 3), rng = random.new(seed)
   travelers = List.filled_by(2, y => (atlas.acquire(Cell(2999, y)), Cell(0, 0)))
-  for (target, from) in travelers { atlas.request(target, from) }
+  for (target, from) in travelers { atlas.add_need(target, from) }
   renewal = atlas.measure(1_000_000) / travelers.size
   var newcomers =
     List.filled_by(rng.below(100), x => (atlas.acquire(Cell(x, 0)), Cell(rng.below(300), 0)))
@@ -323,7 +322,7 @@ test "new trips and renewals share the allowance evenly" (seed: u32, allowance: 
   var for_newcomers = 0, for_travelers = 0
   while not newcomers.is_empty() {
     atlas.toggle_wall(Cell(0, 2))
-    for (target, from) in travelers + newcomers { atlas.request(target, from) }
+    for (target, from) in travelers + newcomers { atlas.add_need(target, from) }
     cells = atlas.measure(allowance)
     newcomers.retain(((target, from)) => not atlas.is_measured(target, from))
     renewed =
@@ -345,9 +344,9 @@ test "whole distances are right along a hairpin, however its field comes about" 
   expect atlas.acquire(goal.cell) == goal
   for is_shut in [false, true] {
     atlas.set_wall(Cell(0, 1), is_shut)
-    atlas.request(goal, Cell(width - 1, 2))
+    atlas.add_need(goal, Cell(width - 1, 2))
     while atlas.measure(allowance) > 0 {}
-    atlas.request(goal, Cell(0, 2))
+    atlas.add_need(goal, Cell(0, 2))
     while atlas.measure(allowance) > 0 {}
     for x in 0..width by 7 {
       expect atlas.field_to(goal).steps_from(Cell(x, 0)) == x
@@ -364,7 +363,7 @@ test "a repair that leaves a block inexact keeps its whole distances" {
   expect atlas.acquire(goal.cell) == goal
   for is_wall in [true, false] {
     atlas.set_wall(Cell(95, 7), is_wall)
-    atlas.request(goal, Cell(0, 8))
+    atlas.add_need(goal, Cell(0, 8))
     _ = atlas.measure(plenty)
   }
 
@@ -376,12 +375,12 @@ test "a wall that's built on a measured cell leaves the distances beyond it read
   var atlas = Atlas(300, 3)
   for x in 0..299 { atlas.set_wall(Cell(x, 1), true) }
   expect atlas.acquire(goal.cell) == goal
-  atlas.request(goal, Cell(0, 2))
+  atlas.add_need(goal, Cell(0, 2))
   _ = atlas.measure(100)
   atlas.set_wall(Cell(50, 0), true)
   _ = atlas.measure(plenty)
   expect atlas.field_to(goal).steps_from(far) == 99
-  atlas.request(goal, far)
+  atlas.add_need(goal, far)
   _ = atlas.measure(plenty)
   expect atlas.field_to(goal).steps_from(far) is none
 }

@@ -31,7 +31,7 @@ fn Planner.mind_jobs(edit self, worker: Size) {
 
   @update_kept_cells(worker, room, edit holdup)
   @reconsider(worker, goal, edit holdup)
-  if holdup.scouting.scout is some(scout) { @atlas.request(scout.goal, @position(worker)) }
+  if holdup.scouting.scout is some(scout) { @atlas.add_need(scout.goal, @position(worker)) }
   holdup.watch.jobs = @jobs_to_watch(holdup)
   @set_waiting(worker, @should_wait(worker, holdup))
   @holdups[trip] = holdup
@@ -55,7 +55,7 @@ fn Planner.reconsider(edit self, worker: Size, goal: Goal, edit holdup: Holdup) 
   }
 
   // Nothing else keeps a waiting worker's field up to date.
-  @atlas.request(goal, @position(worker))
+  @atlas.add_need(goal, @position(worker))
   hindrance: Hindrance? = if holdup.has_no_way_round() {
     :lasting
   } else {

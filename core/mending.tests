@@ -37,7 +37,7 @@ test "a renewed field is the plain version's, at the same cost" (seed: u32, is_s
       from = Cell((from.x() + twins.rng.below(9) - 4).clamp(0, width - 1), twins.rng.below(height))
     }
 
-    twins.fast.request(held, from)
+    twins.fast.add_need(held, from)
     twins.slow.request(twin_of(goal), twin_of(from))
     allowance = if is_sliced { twins.rng.below(2 * width * height) } else { 10_000 }
     expect twins.fast.measure(allowance) == twins.slow.measure(allowance)
@@ -55,7 +55,7 @@ test "a renewed field is the plain version's, at the same cost" (seed: u32, is_s
 test "a wall that only changes a few distances is mended in a few blocks" {
   var atlas = Atlas(100, 100), mender = Mender(100, 100)
   (goal, from, wall) = (atlas.acquire(Cell(0, 0)), Cell(99, 99), Cell(90, 0))
-  atlas.request(goal, from)
+  atlas.add_need(goal, from)
   _ = atlas.measure(100_000)
   atlas.set_wall(wall, true)
   order = Order { wanted: from, radius: 198, was_exhaustive: true }
@@ -68,7 +68,7 @@ test "a wall that only changes a few distances is mended in a few blocks" {
 test "repairs that come to nothing use up the tick's budget, and then aren't tried" {
   var atlas = Atlas(100, 100), mender = Mender(100, 100)
   (goal, from, walls) = (atlas.acquire(Cell(0, 0)), Cell(99, 99), [Cell(1, 0), Cell(0, 1)])
-  atlas.request(goal, from)
+  atlas.add_need(goal, from)
   _ = atlas.measure(100_000)
   for wall in walls { atlas.set_wall(wall, true) }
   order = Order { wanted: from, radius: 198, was_exhaustive: true }

@@ -188,7 +188,7 @@ pub fn Planner.plan(edit self, allowance: Work) -> Work {
   claim @has_requests_of(old self)
 
   @update_clearings()
-  @request_fields()
+  @list_needed_fields()
   cells = @atlas.measure(allowance.cells)
   @searches_allowed = allowance.searches
   @searches_left = allowance.searches
@@ -215,12 +215,12 @@ pub fn Planner.plan(edit self, allowance: Work) -> Work {
 
 // A worker that's on hold or on an errand needs its goal's field too, to count its headway by. One
 // that's waiting for a job asks for that as it looks ahead.
-fn Planner.request_fields(edit self) {
+fn Planner.list_needed_fields(edit self) {
   for worker, agent in @agents {
     if agent.due > @now { continue }
     at = @position(worker)
-    if agent.errand is some(errand) { @atlas.request(errand.refuge, at) }
-    if agent.goal is some(goal) and not agent.is_waiting { @atlas.request(goal, at) }
+    if agent.errand is some(errand) { @atlas.add_need(errand.refuge, at) }
+    if agent.goal is some(goal) and not agent.is_waiting { @atlas.add_need(goal, at) }
   }
 }
 
