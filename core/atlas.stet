@@ -157,9 +157,7 @@ pub fn Atlas.search_without(edit self, barred: [Cell], search: fn(Bitboard) -> B
 }
 
 // Workers with the same goal share a field, which is kept until the last of them releases it.
-pub fn Atlas.acquire(edit self, cell: Cell) -> Goal { @acquire_site(Site(cell)) }
-
-pub fn Atlas.acquire_site(edit self, site: Site, avoided: [Cell] = []) -> Goal {
+pub fn Atlas.acquire(edit self, site: Site, avoided: [Cell] = []) -> Goal {
   course = Course { site, avoided }
   number = @numbers.get(course) else @add_entry(course)
   @entries[number].users += 1

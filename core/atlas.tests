@@ -8,7 +8,7 @@ const plenty = 10_000
 
 fn atlas_with_need() -> Atlas {
   var atlas = Atlas(100, 3)
-  expect atlas.acquire(goal.cell) == goal
+  expect atlas.acquire(Site(goal.cell)) == goal
   atlas.add_need(goal, near)
   atlas
 }
@@ -16,7 +16,7 @@ fn atlas_with_need() -> Atlas {
 test "a shared field is measured once, and grows for a worker that's beyond it" {
   var atlas = atlas_with_need()
   expect atlas.measure(plenty) > 0 and not atlas.field_to(goal).covers(far)
-  expect atlas.acquire(goal.cell) == goal
+  expect atlas.acquire(Site(goal.cell)) == goal
   atlas.add_need(goal, Cell(5, 1))
   expect atlas.measure(plenty) == 0
   atlas.add_need(goal, far)
@@ -30,7 +30,7 @@ test "a shared field is measured once, and grows for a worker that's beyond it" 
 
 test "with cells to spare, a shared field reaches all who asked, and isn't measured for each" {
   var atlas = Atlas(3000, 1)
-  askers = List.filled_by(30, k => (atlas.acquire(goal.cell), Cell(100 * k, 0)))
+  askers = List.filled_by(30, k => (atlas.acquire(Site(goal.cell)), Cell(100 * k, 0)))
   for (target, from) in askers { atlas.add_need(target, from) }
   expect atlas.measure(1_000_000) < 2 * 3000
   expect askers.all(((target, from)) => atlas.field_to(target).covers(from))
@@ -65,7 +65,7 @@ test "goals can come and go at any point in a survey" (steps: List<Step>) {
   var atlas = Atlas(100, 3), held = List<Goal>()
   for step in steps {
     match step {
-      :acquire(which) => held.push(atlas.acquire(Cell(0, Int(which))))
+      :acquire(which) => held.push(atlas.acquire(Site(Cell(0, Int(which)))))
       :release(which) => if held.find_where(one => one.cell.y() == Int(which)) is some(at) {
         atlas.release(held.remove(at))
       }
@@ -160,7 +160,7 @@ fn expect_true_fields(seed: u32, is_maze: Bool, is_beside: Bool = false, avoided
 
   var trips = List.filled_by(3, _ => {
     site = Site(cells[rng.below(cells.size)], is_beside)
-    (atlas.acquire_site(site, some_of(cells, avoided, edit rng)), cells[rng.below(cells.size)])
+    (atlas.acquire(site, some_of(cells, avoided, edit rng)), cells[rng.below(cells.size)])
   })
 
   for _ in 0..5 {
@@ -169,7 +169,7 @@ fn expect_true_fields(seed: u32, is_maze: Bool, is_beside: Bool = false, avoided
       edit trip = trips[rng.below(trips.size)]
       match rng.below(8) {
         0 => {
-          next = atlas.acquire_site(Site(cell, is_beside), some_of(cells, avoided, edit rng))
+          next = atlas.acquire(Site(cell, is_beside), some_of(cells, avoided, edit rng))
           atlas.release(replace(edit trip.0, next))
         }
         1 => trip.1 = cell
@@ -214,12 +214,12 @@ test "so do fields that keep off some cells" (seed: u32, is_beside: Bool, avoide
 
 test "a wall that's built on an avoided cell during a survey is there for the next" {
   var atlas = Atlas(100, 3)
-  round = atlas.acquire_site(Site(goal.cell), [Cell(1, 0)])
+  round = atlas.acquire(Site(goal.cell), [Cell(1, 0)])
   atlas.add_need(round, near)
   _ = atlas.measure(20)
   is_built = each(false, true)
   atlas.set_wall(Cell(1, 0), is_built)
-  straight = atlas.acquire(goal.cell)
+  straight = atlas.acquire(Site(goal.cell))
   atlas.add_need(straight, near)
   while atlas.measure(20) > 0 {}
   expect atlas.field_to(round).steps_from(near) == 4
@@ -228,7 +228,7 @@ test "a wall that's built on an avoided cell during a survey is there for the ne
 
 test "a field follows a cell's sides as they're walled and dug" {
   var atlas = Atlas(100, 3)
-  target = atlas.acquire_site(Site(Cell(32, 0), is_beside: true))
+  target = atlas.acquire(Site(Cell(32, 0), is_beside: true))
   for (side, steps) in [
     (Cell(32, 0), 29),
     (Cell(31, 0), 31),
@@ -252,7 +252,7 @@ fn expect_true_renewals(
 ) {
   cells = List.filled_by(width * height, index => Cell(index % width, index / width))
   var atlas = Atlas(width, height), floor = Set.of(cells)
-  target = atlas.acquire(Cell(0, 0))
+  target = atlas.acquire(Site(Cell(0, 0)))
   for batch in [cells.filter(cell => is_wall(cell.x(), cell.y()))] + batches {
     for cell in batch {
       atlas.set_wall(cell, floor.has(cell))
@@ -299,7 +299,7 @@ test "everyone who keeps asking is served, though walls keep changing" (
   allowance: Allowance,
 ) {
   var atlas = Atlas(300, 3)
-  users = columns.map(x => (atlas.acquire(goal.cell), Cell(x, 0)))
+  users = columns.map(x => (atlas.acquire(Site(goal.cell)), Cell(x, 0)))
 
   // A field of the whole map takes fewer than 1,000 cells, and each user may need one of its own.
   for _ in 0..users.size * 1000.ceil_div(allowance) {
@@ -313,11 +313,11 @@ test "everyone who keeps asking is served, though walls keep changing" (
 
 test "new trips and renewals share the allowance evenly" (seed: u32, allowance: Allowance) {
   var atlas = Atlas(3000, 3), rng = random.new(seed)
-  travelers = List.filled_by(2, y => (atlas.acquire(Cell(2999, y)), Cell(0, 0)))
+  travelers = List.filled_by(2, y => (atlas.acquire(Site(Cell(2999, y))), Cell(0, 0)))
   for (target, from) in travelers { atlas.add_need(target, from) }
   renewal = atlas.measure(1_000_000) / travelers.size
   var newcomers =
-    List.filled_by(rng.below(100), x => (atlas.acquire(Cell(x, 0)), Cell(rng.below(300), 0)))
+    List.filled_by(rng.below(100), x => (atlas.acquire(Site(Cell(x, 0))), Cell(rng.below(300), 0)))
 
   var for_newcomers = 0, for_travelers = 0
   while not newcomers.is_empty() {
@@ -341,7 +341,7 @@ test "whole distances are right along a hairpin, however its field comes about" 
   (width, allowance) = each((300, 100), (300, plenty), (8300, 5000))
   var atlas = Atlas(width, 3)
   for x in 1..width - 1 { atlas.set_wall(Cell(x, 1), true) }
-  expect atlas.acquire(goal.cell) == goal
+  expect atlas.acquire(Site(goal.cell)) == goal
   for is_shut in [false, true] {
     atlas.set_wall(Cell(0, 1), is_shut)
     atlas.add_need(goal, Cell(width - 1, 2))
@@ -360,7 +360,7 @@ test "a repair that leaves a block inexact keeps its whole distances" {
   var atlas = Atlas(300, 9)
   for x in 0..299 { atlas.set_wall(Cell(x, 6), true) }
   for x in 0..299 { atlas.set_wall(Cell(x, 7), true) }
-  expect atlas.acquire(goal.cell) == goal
+  expect atlas.acquire(Site(goal.cell)) == goal
   for is_wall in [true, false] {
     atlas.set_wall(Cell(95, 7), is_wall)
     atlas.add_need(goal, Cell(0, 8))
@@ -374,7 +374,7 @@ test "a repair that leaves a block inexact keeps its whole distances" {
 test "a wall that's built on a measured cell leaves the distances beyond it readable" {
   var atlas = Atlas(300, 3)
   for x in 0..299 { atlas.set_wall(Cell(x, 1), true) }
-  expect atlas.acquire(goal.cell) == goal
+  expect atlas.acquire(Site(goal.cell)) == goal
   atlas.add_need(goal, Cell(0, 2))
   _ = atlas.measure(100)
   atlas.set_wall(Cell(50, 0), true)

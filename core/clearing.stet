@@ -49,7 +49,7 @@ fn Planner.begin_clearing(edit self, waiter: Size, take pocket: Pocket, rank: Ra
 
   ticks = clearing_walks * (pocket.cells.size + horizon)
   @agents[waiter].clears_from = @now + 2 * ticks
-  refuge = @atlas.acquire(pocket.refuge)
+  refuge = @atlas.acquire(Site(pocket.refuge))
   @clearings[trip] = Clearing { pocket, refuge, rank, deadline: @now + ticks }
 }
 

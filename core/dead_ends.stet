@@ -28,7 +28,7 @@ fn Planner.give_way(edit self, pusher: Size, goal: Goal, jam: Jam, has_met_senio
 // Lends a worker a rank just above a pusher's. If it has nowhere to go, it's sent to the refuge.
 fn Planner.let_go_first(edit self, worker: Size, rank: Rank, refuge: Cell) {
   if @heading(worker, @position(worker)) is none and not @is_errand_behind_scouts(worker) {
-    errand = Errand { refuge: @atlas.acquire_site(Site(refuge), @worked_cells()) }
+    errand = Errand { refuge: @atlas.acquire(Site(refuge), @worked_cells()) }
     @end_errand(worker)
     @agents[worker].errand = errand
   }

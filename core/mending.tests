@@ -1,5 +1,6 @@
 import random
 import ./atlas { Atlas }
+import ./site { Site }
 import /tests/plain/atlas as plain
 import /tests/plain/cell as plain_cell
 
@@ -26,7 +27,7 @@ test "a renewed field is the plain version's, at the same cost" (seed: u32, is_s
 
   goal = twins.any_cell()
   var from = twins.any_cell()
-  held = twins.fast.acquire(goal)
+  held = twins.fast.acquire(Site(goal))
   twins.slow.acquire(twin_of(goal))
   for _ in 0..30 {
     for _ in 0..twins.rng.below(5) {
@@ -54,7 +55,7 @@ test "a renewed field is the plain version's, at the same cost" (seed: u32, is_s
 
 test "a wall that only changes a few distances is mended in a few blocks" {
   var atlas = Atlas(100, 100), mender = Mender(100, 100)
-  (goal, from, wall) = (atlas.acquire(Cell(0, 0)), Cell(99, 99), Cell(90, 0))
+  (goal, from, wall) = (atlas.acquire(Site(Cell(0, 0))), Cell(99, 99), Cell(90, 0))
   atlas.add_need(goal, from)
   _ = atlas.measure(100_000)
   atlas.set_wall(wall, true)
@@ -67,7 +68,7 @@ test "a wall that only changes a few distances is mended in a few blocks" {
 
 test "repairs that come to nothing use up the tick's budget, and then aren't tried" {
   var atlas = Atlas(100, 100), mender = Mender(100, 100)
-  (goal, from, walls) = (atlas.acquire(Cell(0, 0)), Cell(99, 99), [Cell(1, 0), Cell(0, 1)])
+  (goal, from, walls) = (atlas.acquire(Site(Cell(0, 0))), Cell(99, 99), [Cell(1, 0), Cell(0, 1)])
   atlas.add_need(goal, from)
   _ = atlas.measure(100_000)
   for wall in walls { atlas.set_wall(wall, true) }

@@ -171,7 +171,7 @@ fn Planner.begin_trip(edit self, worker: Size, site: Site?) {
   @end_holdup(@agents[worker].trip)
   if @agents[worker].held_for is none { @end_errand(worker) }
   @set_queue(worker, none)
-  goal = site.map(wanted => @atlas.acquire_site(wanted, @sides_to_avoid(wanted)))
+  goal = site.map(wanted => @atlas.acquire(wanted, @sides_to_avoid(wanted)))
   if @agents[worker].goal is some(old_goal) { @atlas.release(old_goal) }
   trip = @take_ticket()
   @agents[worker].begin_trip(trip, goal)

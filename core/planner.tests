@@ -71,7 +71,7 @@ test "queues hold just the workers who are waiting, and no field outlives its us
   while not planner.agents.is_empty() { planner.remove(0) }
   expect planner.signals.queue_sizes.is_empty()
   for cell in cells {
-    goal = planner.atlas.acquire(cell)
+    goal = planner.atlas.acquire(Site(cell))
     expect not planner.atlas.field_to(goal).covers(cell)
   }
 }
@@ -93,7 +93,7 @@ test "an idle worker that's removed during an errand leaves its queue, and frees
   planner.set_goal(latecomer, Cell(45, 0))
   for _ in 0..10 { planner.tick() }
   expect planner.position(latecomer) == Cell(12, 1)
-  refuge = planner.atlas.acquire(Cell(0, 0))
+  refuge = planner.atlas.acquire(Site(Cell(0, 0)))
   expect not planner.atlas.field_to(refuge).covers(refuge.cell)
 }
 
@@ -139,7 +139,7 @@ test "clearings keep just their own cells, and no hold or field outlives one" (s
   expect planner.clearings.is_empty()
   for x in 0..11 {
     for y in 0..3 {
-      goal = planner.atlas.acquire(Cell(x, y))
+      goal = planner.atlas.acquire(Site(Cell(x, y)))
       expect not planner.atlas.field_to(goal).covers(goal.cell)
     }
   }

@@ -44,7 +44,7 @@ fn Planner.should_turn_back(self, holdup: Holdup) -> Bool {
 fn Planner.begin_scouting(edit self, worker: Size, edit holdup: Holdup) {
   barred = @barred_places(worker, holdup.site)
   kept = holdup.kept_place()
-  goal = @atlas.acquire_site(holdup.site, (@worked_cells() + barred).filter(at => at != kept))
+  goal = @atlas.acquire(holdup.site, (@worked_cells() + barred).filter(at => at != kept))
   is_way_free = holdup.obstacle is none or holdup.is_only_place_taken()
   purpose: Purpose = if is_way_free { :renewal } else { :way_round }
   holdup.scouting.scout = Scout { goal, purpose, wall_changes: @atlas.change_count }
@@ -72,7 +72,7 @@ fn Planner.hear_scout(edit self, worker: Size, goal: Goal, edit holdup: Holdup) 
     }
     :try_again(avoided) => {
       @atlas.release(scout.goal)
-      second = @atlas.acquire_site(holdup.site, avoided)
+      second = @atlas.acquire(holdup.site, avoided)
       holdup.scouting.scout = Scout { ..scout, goal: second, purpose: :second_try }
     }
     :give_up => {
