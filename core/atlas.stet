@@ -7,6 +7,7 @@
 // A survey is the rule for what a field is and costs, but few are run. Most fields come by a
 // shortcut, which is to mend the old one or else to flood the floor. That's billed as the survey
 // that it stands in for, and takes effect on the same tick, so a caller can't tell which was done.
+import ./backlog { Backlog, Need }
 import ./bitboard { Bitboard }
 import ./cell { Cell, Side }
 import ./field { Distances, Field, Findings }
@@ -42,14 +43,7 @@ pub type Atlas {
   sweep: Sweep? = none,
   shortcut: Shortcut? = none,
   sweep_stale_since: Size? = none,
-  // The goals that are waiting for a survey. After each renewal, new trips get as many cells as it
-  // took, so neither queue can shut the other out.
-  new_trips: Deque<Need> = Deque(),
-  renewals: Deque<Need> = Deque(),
-  // Every need since the last call of `measure`, including those whose goals already had one.
-  latest: Deque<Need> = Deque(),
-  is_renewing: Bool = false,
-  owed_to_new_trips: Size = 0,
+  backlog: Backlog = Backlog(),
   // The allowances that the shortcut has used up.
   payments: List<Size> = [],
   // Scratch space.
@@ -58,21 +52,15 @@ pub type Atlas {
 
 // A goal that has been acquired, with the number that finds its field without a lookup. Where the
 // field leads to several places, the cell is the one that its holder is making for.
-pub type Goal { pub cell: Cell, number: u32 }
+pub type Goal { pub cell: Cell, pub readonly number: u32 }
 
 Goal is Equal
 
 // What a field is measured for: the way to a site, as it would be if some cells were walls.
 data Course { site: Site, avoided: List<Cell> }
 
-// A worker's need for a goal's field to cover its cell.
-data Need { goal: Goal, from: Cell }
-
 // A field that's waiting until its bill is paid. One that was mended is still in the mender.
 data Shortcut { need: Need, findings: Findings, bill: Bill, flooded: Field? }
-
-// Where a goal's need has got to. A goal has one at a time.
-type Stage = unneeded | in_renewals | in_new_trips | in_hand
 
 data Entry {
   field: Field,
@@ -85,7 +73,6 @@ data Entry {
   is_exhaustive: Bool = false,
   // If it's out of date, how many changes there had been before the first that it missed.
   stale_since: Size? = none,
-  stage: Stage = :unneeded,
 }
 
 pub fn Atlas.new(width: Side, height: Side) -> Atlas {
@@ -177,20 +164,11 @@ pub fn Atlas.release(edit self, goal: Goal) {
   @entry(goal).users -= 1
   if @entry(goal).users > 0 { return }
   if @shortcut?.need.goal.number == goal.number { @abandon_shortcut() }
-  if @entry(goal).stage is not :unneeded {
-    withdraw(edit @new_trips, goal)
-    withdraw(edit @renewals, goal)
-    withdraw(edit @latest, goal)
-  }
-
+  @backlog.withdraw(goal)
   site = @site_of(goal)
   replace(edit @entries[goal.number].field, Field.empty(site)).release(edit @patterns)
   _ = @numbers.swap_remove(Course { site, avoided: replace(edit @entry(goal).avoided, []) })
   @vacancies.push(goal.number)
-}
-
-fn withdraw(edit queue: Deque<Need>, goal: Goal) {
-  queue.retain(need => need.goal.number != goal.number)
 }
 
 pub fn Atlas.field_count(self) -> Size { @numbers.size }
@@ -227,17 +205,7 @@ pub fn Atlas.knows_of(self, goal: Goal, changes: Size) -> Bool {
 pub fn Atlas.add_need(edit self, goal: Goal, from: Cell) {
   is_usable = @is_measured(goal, from)
   if is_usable and @entry(goal).stale_since is none { return }
-  @latest.push_back(Need { goal, from })
-  match @entry(goal).stage {
-    :unneeded => {}
-    // A renewal only reaches the worker who needed it, so it gives way to one who's beyond.
-    :in_renewals if not is_usable => withdraw(edit @renewals, goal)
-    else => return
-  }
-
-  @entry(goal).stage = if is_usable { :in_renewals } else { :in_new_trips }
-  edit queue = if is_usable { @renewals } else { @new_trips }
-  queue.push_back(Need { goal, from })
+  @backlog.add(Need { goal, from }, if is_usable { :renewal } else { :new_trip })
 }
 
 // Works on the needs, and returns how much of the allowance that took. If it leaves any, all the
@@ -273,30 +241,22 @@ pub fn Atlas.measure(edit self, allowance: Size) -> Size {
       @begin(@next_need() else break, allowance)
     }
 
-    @charge(before - left)
+    @backlog.charge(before - left)
   }
 
-  @latest.clear()
+  @backlog.forget_latest()
   allowance - left
-}
-
-fn Atlas.charge(edit self, cells: Size) {
-  @owed_to_new_trips = max(@owed_to_new_trips + if @is_renewing { cells } else { -cells }, 0)
 }
 
 fn Atlas.next_need(edit self) -> Need? {
   // A field that was measured for one worker may stop short of others who need it. The last
   // goes first, or a file that came in order would be measured to one worker after another.
-  if @new_trips.is_empty() and @renewals.is_empty() {
-    var unmet = replace(edit @latest, Deque())
+  if @backlog.is_empty() {
+    var unmet = @backlog.take_latest()
     while unmet.pop_back() is some(need) { @add_need(need.goal, need.from) }
   }
 
-  @is_renewing = @new_trips.is_empty() or (@owed_to_new_trips == 0 and not @renewals.is_empty())
-  need = try if @is_renewing { @renewals.pop_front() } else { @new_trips.pop_front() }
-  if @is_renewing { @owed_to_new_trips = 0 }
-  @entry(need.goal).stage = :in_hand
-  need
+  @backlog.take_next()
 }
 
 fn Atlas.begin(edit self, need: Need, allowance: Size) {
@@ -365,7 +325,8 @@ fn Atlas.finish_shortcut(edit self) {
   entry.measured_at = @change_count
   entry.edition += 1
   (entry.radius, entry.is_exhaustive) = (findings.radius, findings.is_exhaustive)
-  (entry.stale_since, entry.stage) = (none, :unneeded)
+  entry.stale_since = none
+  @backlog.finish(need.goal.number)
   if take flooded is some(field) {
     return replace(edit entry.field, field).release(edit @patterns)
   }
@@ -393,9 +354,6 @@ fn Atlas.finish(edit self, take sweep: Sweep) {
   entry.measured_at = @change_count
   entry.edition += 1
   if @sweep_stale_since is not none { sweep.field.census = none }
-
-  // If they did, and then someone took it up again, that need is still in the queue.
-  is_queued = @new_trips.any(need => need.goal.number == number)
-  entry.stage = if is_queued { :in_new_trips } else { :unneeded }
+  @backlog.finish(number)
   replace(edit entry.field, take sweep.field).release(edit @patterns)
 }
