@@ -39,13 +39,8 @@ pub type Atlas {
   // The latest cells whose walls came or went, and how many there have ever been.
   changes: List<Cell> = [],
   pub readonly change_count: Size = 0,
-  // At most one of these is in hand at a time.
-  sweep: Sweep? = none,
-  shortcut: Shortcut? = none,
-  sweep_stale_since: Size? = none,
   backlog: Backlog = Backlog(),
-  // The allowances that the shortcut has used up.
-  payments: List<Size> = [],
+  in_hand: InHand = :nothing,
   // Scratch space.
   mended_blocks: List<Block> = [],
 }
@@ -59,8 +54,21 @@ Goal is Equal
 // What a field is measured for: the way to a site, as it would be if some cells were walls.
 data Course { site: Site, avoided: List<Cell> }
 
+// One field is measured at a time.
+type InHand = nothing | survey(Surveying) | shortcut(Shortcut)
+
+// If the walls have changed since the sweep began, it has how many changes there had been by then.
+data Surveying { sweep: Sweep, stale_since: Size? = none }
+
 // A field that's waiting until its bill is paid. One that was mended is still in the mender.
-data Shortcut { need: Need, findings: Findings, bill: Bill, flooded: Field? }
+data Shortcut {
+  need: Need,
+  findings: Findings,
+  bill: Bill,
+  flooded: Field?,
+  // The allowances that it has used up.
+  payments: List<Size> = [],
+}
 
 data Entry {
   field: Field,
@@ -111,7 +119,10 @@ pub fn Atlas.set_wall(edit self, cell: Cell, is_wall: Bool) {
   if is_wall { @floor.remove(cell) } else { @floor.add(cell) }
   @set_free(cell, not is_wall)
   @survey.set_wall(cell, is_wall)
-  @sweep_stale_since = @sweep_stale_since else @change_count
+  if edit @in_hand is :survey(surveying) {
+    surveying.stale_since = surveying.stale_since else @change_count
+  }
+
   for edit entry in @entries {
     if entry.stale_since is none and entry.field.area.has(cell) {
       entry.stale_since = @change_count
@@ -163,7 +174,10 @@ fn Atlas.add_entry(edit self, course: Course) -> u32 {
 pub fn Atlas.release(edit self, goal: Goal) {
   @entry(goal).users -= 1
   if @entry(goal).users > 0 { return }
-  if @shortcut?.need.goal.number == goal.number { @abandon_shortcut() }
+  if @in_hand is :shortcut(shortcut) and shortcut.need.goal.number == goal.number {
+    @abandon_shortcut()
+  }
+
   @backlog.withdraw(goal)
   site = @site_of(goal)
   replace(edit @entries[goal.number].field, Field.empty(site)).release(edit @patterns)
@@ -227,18 +241,16 @@ pub fn Atlas.measure(edit self, allowance: Size) -> Size {
     invariant Mender.set.calls.size + @mender.changes_left() <= allowance / 8 + 21
 
     before = left
-    if edit @shortcut is some(shortcut) {
-      @payments.push(left)
-      if shortcut.bill.pay(edit left) { @finish_shortcut() }
-    } else if @sweep.take() is some(taken) {
-      var sweep = taken
-      if @survey.work(edit sweep, edit @patterns, edit left) {
-        @finish(sweep)
-      } else {
-        @sweep = sweep
+    match edit @in_hand {
+      :nothing => @begin(@next_need() else break, allowance)
+      :survey(surveying) => if @survey.work(edit surveying.sweep, edit @patterns, edit left) {
+        @finish()
       }
-    } else {
-      @begin(@next_need() else break, allowance)
+      :shortcut(shortcut) => if shortcut.bill.pay(edit left) {
+        @finish()
+      } else {
+        shortcut.payments.push(before)
+      }
     }
 
     @backlog.charge(before - left)
@@ -262,14 +274,15 @@ fn Atlas.next_need(edit self) -> Need? {
 fn Atlas.begin(edit self, need: Need, allowance: Size) {
   claim @floor == old @floor
 
-  @sweep_stale_since = none
-  @payments.clear()
   avoided = @avoided_by(need.goal).filter(cell => @floor.has(cell))
   @floor.remove_all(avoided)
-  @shortcut = @find_shortcut(need, allowance)
+  found = @find_shortcut(need, allowance)
   @floor.add_all(avoided)
   proof bitboard.same_bits_make_the_same_board(@floor, old @floor)
-  if @shortcut is none { @sweep = @begin_survey(need) }
+  @in_hand = match take found {
+    some(shortcut) => :shortcut(shortcut)
+    none => :survey(Surveying { sweep: @begin_survey(need) })
+  }
 }
 
 fn Atlas.begin_survey(edit self, need: Need) -> Sweep {
@@ -308,25 +321,30 @@ fn Atlas.mend(edit self, need: Need) -> Findings? {
 // A shortcut can't outlast its goal, or the floor that it was found on. So the survey that it stood
 // in for is run after all, as far as it has been paid for.
 fn Atlas.abandon_shortcut(edit self) {
-  Shortcut { need, flooded, .. } = @shortcut.take() else return
-  if take flooded is some(field) { field.release(edit @patterns) }
+  :shortcut(shortcut) = edit @in_hand else return
+  if shortcut.flooded.take() is some(field) { field.release(edit @patterns) }
+  (need, payments) = (shortcut.need, replace(edit shortcut.payments, []))
   var sweep = @begin_survey(need)
-  for payment in @payments {
+  for payment in payments {
     var left = payment
     if @survey.work(edit sweep, edit @patterns, edit left) { panic("its bill isn't paid yet") }
   }
 
-  @sweep = sweep
+  @in_hand = :survey(Surveying { sweep })
 }
 
-fn Atlas.finish_shortcut(edit self) {
-  Shortcut { need, findings, bill, flooded } = @shortcut.take() else panic("there's one in hand")
+fn Atlas.finish(edit self) {
+  match replace(edit @in_hand, :nothing) {
+    :nothing => panic("there's something to finish")
+    :survey(surveying) => @finish_survey(surveying)
+    :shortcut(shortcut) => @finish_shortcut(shortcut)
+  }
+}
+
+fn Atlas.finish_shortcut(edit self, take shortcut: Shortcut) {
+  Shortcut { need, findings, bill, flooded, .. } = take shortcut
+  @mark_measured(need.goal.number, findings.radius, findings.is_exhaustive, stale_since: none)
   edit entry = @entries[need.goal.number]
-  entry.measured_at = @change_count
-  entry.edition += 1
-  (entry.radius, entry.is_exhaustive) = (findings.radius, findings.is_exhaustive)
-  entry.stale_since = none
-  @backlog.finish(need.goal.number)
   if take flooded is some(field) {
     return replace(edit entry.field, field).release(edit @patterns)
   }
@@ -343,17 +361,27 @@ fn Atlas.finish_shortcut(edit self) {
   }
 }
 
-fn Atlas.finish(edit self, take sweep: Sweep) {
+fn Atlas.finish_survey(edit self, take surveying: Surveying) {
+  var Surveying { sweep, stale_since } = take surveying
+
   // Everyone may have given up on this goal since the sweep began.
   course = Course { site: sweep.field.goal, avoided: sweep.avoided }
   number = @numbers.get(course) else return sweep.field.release(edit @patterns)
+  @mark_measured(number, sweep.radius, sweep.is_exhaustive(), stale_since)
+  if stale_since is not none { sweep.field.census = none }
+  replace(edit @entries[number].field, take sweep.field).release(edit @patterns)
+}
+
+fn Atlas.mark_measured(
+  edit self,
+  number: u32,
+  radius: Size,
+  is_exhaustive: Bool,
+  stale_since: Size?,
+) {
   edit entry = @entries[number]
-  entry.radius = sweep.radius
-  entry.is_exhaustive = sweep.is_exhaustive()
-  entry.stale_since = @sweep_stale_since
+  (entry.radius, entry.is_exhaustive, entry.stale_since) = (radius, is_exhaustive, stale_since)
   entry.measured_at = @change_count
   entry.edition += 1
-  if @sweep_stale_since is not none { sweep.field.census = none }
   @backlog.finish(number)
-  replace(edit entry.field, take sweep.field).release(edit @patterns)
 }
