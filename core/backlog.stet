@@ -28,9 +28,11 @@ pub fn Backlog.new() -> Backlog { Backlog {} }
 
 pub fn Backlog.is_empty(self) -> Bool { @new_trips.is_empty() and @renewals.is_empty() }
 
-pub fn Backlog.add(edit self, need: Need, urgency: Urgency) {
+// Makes room for one more number that a goal may have.
+pub fn Backlog.add_number(edit self) { @standings.push(:unneeded) }
+
+pub inline fn Backlog.add(edit self, need: Need, urgency: Urgency) {
   @latest.push_back(need)
-  @standings.grow_to(Int(need.goal.number) + 1, :unneeded)
   match @standings[need.goal.number] {
     :unneeded => {}
     // A renewal only reaches the worker who needed it, so it gives way to one who's beyond.
@@ -45,7 +47,7 @@ pub fn Backlog.add(edit self, need: Need, urgency: Urgency) {
 
 // Drops every need for a goal that nobody has any more.
 pub fn Backlog.withdraw(edit self, goal: Goal) {
-  if @standings.get(goal.number) is none | some(:unneeded) { return }
+  if @standings[goal.number] is :unneeded { return }
   @standings[goal.number] = :unneeded
   remove_from(edit @new_trips, goal)
   remove_from(edit @renewals, goal)
@@ -74,7 +76,7 @@ pub fn Backlog.charge(edit self, cells: Size) {
 // If everyone gave up on a goal while it was in hand, and then someone took it up again, that need
 // stays in its queue.
 pub fn Backlog.finish(edit self, number: u32) {
-  if @standings.get(number) is some(:in_hand) { @standings[number] = :unneeded }
+  if @standings[number] is :in_hand { @standings[number] = :unneeded }
 }
 
 pub fn Backlog.take_latest(edit self) -> Deque<Need> { replace(edit @latest, Deque()) }

@@ -78,6 +78,7 @@ fn Planner.end_holdup(edit self, trip: Size) {
 // Looks along a worker's field as far as a route goes, and on to the end of a corridor that it's
 // going to enter or is standing in.
 fn Planner.hindrance(edit self, worker: Size, goal: Goal) -> Hindrance? {
+  is_impatient = @has_waited(worker, impatient_after)
   var at = @position(worker), steps = 0
   var sees_through = @has_waited(worker, stalled_after) and @schedule.routes[worker][1] == at
   var found: Hindrance? = none
@@ -85,7 +86,7 @@ fn Planner.hindrance(edit self, worker: Size, goal: Goal) -> Hindrance? {
     steps += 1
     sees_through = sees_through or @exit_count(at) > 2
     if @atlas.is_worked(next) {
-      if @has_waited(worker, impatient_after) { return :lasting }
+      if is_impatient { return :lasting }
       if not @can_skirt(goal, at, next) {
         if @ticks_left_at(next) > steps + refresh_period { return :lasting }
         if steps <= notice_steps { found = :brief }

@@ -36,7 +36,13 @@ pub fn Atlas.acquire(edit self, site: Site, avoided: [Cell] = []) -> Goal {
 fn Atlas.add_entry(edit self, course: Course) -> u32 {
   number = @vacancies.pop() else u32(@entries.size)
   entry = Entry { field: Field.empty(course.site), avoided: course.avoided }
-  if number < @entries.size { @entries[number] = entry } else { @entries.push(entry) }
+  if number < @entries.size {
+    @entries[number] = entry
+  } else {
+    @entries.push(entry)
+    @backlog.add_number()
+  }
+
   @numbers[course] = number
   number
 }
