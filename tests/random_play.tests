@@ -1,8 +1,9 @@
 import crowds { Crowd, Job, Length, Options, Point, Target, Worker }
 import random
 import ./asking_helpers { Askings, exits, has_room, is_worked }
-import ./helpers { checked_tick, plain_distance, positions }
+import ./helpers { checked_tick, positions }
 import ./job_helpers { checked_job_tick }
+import ./stuck_helpers { Referee }
 
 fn random_point(crowd: Crowd, edit rng: random.Rng) -> Point {
   Point(rng.below(crowd.width), rng.below(crowd.height))
@@ -189,62 +190,34 @@ test "asking where nobody stands changes no move, event or work" (seed: u32) {
   expect play[0] == play[1]
 }
 
-data Record { distance: Int?, tick: Int }
-
-// Judges the reports by plain distances. The workers have to have just been sent.
-fn expect_true_reports(edit crowd: Crowd, ticks: Int, cells_per_tick: fn() -> Size) {
-  stuck_after = crowd.options.stuck_after
-  var records = Map<Worker, Record>()
-  for worker in crowd.workers() {
-    goal = crowd.goal(worker) else continue
-    records[worker] = Record {
-      distance: plain_distance(crowd, crowd.position(worker), goal),
-      tick: 0,
-    }
-  }
-
-  for tick in 1..=ticks {
-    events = checked_tick(edit crowd)
-    crowd.options.cells_per_tick = cells_per_tick()
-    for worker in crowd.workers() {
-      var waited = 0
-      if crowd.goal(worker) is some(goal) and edit records.get(worker) is some(best) {
-        distance = plain_distance(crowd, crowd.position(worker), goal)
-        if distance is some(now) and best.distance is some(least) and now < least {
-          best = Record { distance, tick }
-        }
-
-        waited = tick - best.tick
-      }
-
-      expect events.has(:stuck(worker)) == (waited == stuck_after)
-      expect crowd.is_stuck(worker) == (waited >= stuck_after)
-    }
-  }
-}
-
 test "reports come exactly when a worker's best distance has stood for that long" (seed: u32) {
   var rng = random.new(seed)
   stuck_after = 1 + rng.below(6)
-  var crowd = random_crowd(edit rng, Options { stuck_after, searches_per_tick: 30 })
-  for worker in copy crowd.workers() {
-    goal = random_point(crowd, edit rng)
-    if crowd.is_floor(goal) { crowd.send(worker, goal) }
+  var game = Referee(random_crowd(edit rng, Options { stuck_after, searches_per_tick: 30 }))
+  for worker in copy game.crowd.workers() {
+    goal = random_point(game.crowd, edit rng)
+    if game.crowd.is_floor(goal) { game.send(worker, goal) }
   }
 
-  expect_true_reports(edit crowd, 30, () => 200_000)
+  for _ in 0..30 { _ = game.tick() }
 }
 
 test "so they do when workers are driven far back, and measuring lags behind" (seed: u32) {
   var rng = random.new(seed)
   width = 50 + rng.below(40)
-  var crowd = Crowd(width, 3, Options { stuck_after: 1 + rng.below(60) })
+  var game = Referee(Crowd(width, 3, Options { stuck_after: 1 + rng.below(60) }))
   for x in 0..width - 4 {
-    for y in [0, 2] { crowd.add_wall(Point(x, y)) }
+    for y in [0, 2] { game.crowd.add_wall(Point(x, y)) }
   }
 
-  crowd.send(crowd.add(Point(5, 1)), Point(width - 1, 1))
-  for x in 6..7 + rng.below(3) { crowd.send(crowd.add(Point(x, 1)), Point(rng.below(5), 1)) }
+  game.send(game.crowd.add(Point(5, 1)), Point(width - 1, 1))
+  for x in 6..7 + rng.below(3) {
+    game.send(game.crowd.add(Point(x, 1)), Point(rng.below(5), 1))
+  }
+
   most = 1 << rng.below(10)
-  expect_true_reports(edit crowd, 2 * width + 20, () => rng.below(most))
+  for _ in 0..2 * width + 20 {
+    _ = game.tick()
+    game.crowd.options.cells_per_tick = rng.below(most)
+  }
 }

@@ -1,6 +1,7 @@
 import crowds { Crowd, Event, Options, Point, Worker }
 import random
-import ./helpers { checked_tick, plain_distance, scene }
+import ./helpers { checked_tick, scene }
+import ./stuck_helpers { Referee }
 
 const first = Worker { id: 0 }
 const second = Worker { id: 1 }
@@ -147,7 +148,7 @@ fn way_through(doors: [Int], at: Point, width: Int) -> Int {
 
 // Doors open and shut near a worker. It often has no searches, and then follows its old route,
 // which loses it ground. Its reports have to follow the rule in NOTES.md, on every tick.
-fn expect_true_reports(width: crowds.Side, seed: Int) {
+fn expect_reports_by_measured_distances(width: crowds.Side, seed: Int) {
   var rng = random.new(seed), crowd = Crowd(width, 3, Options { stuck_after: 1 + rng.below(4) })
   for x in 1..width { crowd.add_wall(Point(x, 1)) }
   crowd.send(crowd.add(Point(width - 28, 0)), Point(width - 1, 0))
@@ -194,12 +195,12 @@ fn toggle_door(edit crowd: Crowd, edit doors: List<Int>, column: Int) {
 }
 
 test "stuck reports go by the measured distances, as doors open and shut" (extra: u8, seed: u32) {
-  expect_true_reports(30 + Int(extra), seed)
+  expect_reports_by_measured_distances(30 + Int(extra), seed)
 }
 
 test "so they do when a door saves tens of thousands of steps" {
   set_time_limit(120s)
-  expect_true_reports(each(8210, 20_000), each(0..6))
+  expect_reports_by_measured_distances(each(8210, 20_000), each(0..6))
 }
 
 // A room of 5 by 5, with a dead end that runs east along row 2.
@@ -225,38 +226,8 @@ test "a worker that's sent on as it walks out of a dead end for another isn't st
   expect events.has(:arrived(crew[1])) and not events.has(:stuck(crew[1]))
 }
 
-// Keeps its own account of how near each worker has been, and judges the reports by that.
-type Referee { crowd: Crowd, records: Map<Worker, Record> = Map() }
-
-data Record { nearest: Int?, waited: Int = 0 }
-
-fn Referee.send(edit self, worker: Worker, goal: Point) {
-  if @crowd.goal(worker) == goal { return }
-  @crowd.send(worker, goal)
-  @records[worker] = Record { nearest: plain_distance(@crowd, @crowd.position(worker), goal) }
-}
-
-fn Referee.tick(edit self) -> List<Event> {
-  events = checked_tick(edit @crowd)
-  for worker, edit record in @records {
-    distance =
-      @crowd.goal(worker).map(goal => plain_distance(@crowd, @crowd.position(worker), goal)) else 0
-    is_nearer = distance is some(steps) and record.nearest is some(least) and steps < least
-    if is_nearer or @crowd.goal(worker) is none {
-      record = Record { nearest: distance }
-    } else {
-      record.waited += 1
-    }
-
-    expect events.has(:stuck(worker)) == (record.waited == @crowd.options.stuck_after)
-    expect @crowd.is_stuck(worker) == (record.waited >= @crowd.options.stuck_after)
-  }
-
-  events
-}
-
 test "three workers who keep wanting the end of a dead end are reported just when it's due" {
-  var game = Referee { crowd: dead_end(11, Options { stuck_after: 1 }) }
+  var game = Referee(dead_end(11, Options { stuck_after: 1 }))
   (face, homes) = (Point(10, 2), [Point(8, 2), Point(8, 2), Point(0, 0)])
   game.send(game.crowd.add(face), homes[0])
   for at in [Point(9, 2), Point(0, 0)] { game.send(game.crowd.add(at), face) }
@@ -273,7 +244,7 @@ test "so are any workers, whenever they're sent and whoever shares their goals" 
   set_time_limit(120s)
   var rng = random.new(seed)
   depth = 1 + rng.below(if rng.chance(0.5) { 10 } else { 80 })
-  var game = Referee { crowd: dead_end(5 + depth, Options { stuck_after: 1 + rng.below(3) }) }
+  var game = Referee(dead_end(5 + depth, Options { stuck_after: 1 + rng.below(3) }))
   floor = List.filled_by(5 + depth, x => Point(x, 2)) + [Point(0, 0)]
   goals = rng.sample(floor, 2) + [Point(4 + depth, 2)]
   crew = rng.sample(floor, 2 + rng.below(4)).map(at => game.crowd.add(at))
