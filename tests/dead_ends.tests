@@ -1,16 +1,10 @@
 import crowds { Crowd, Options, Point, Worker }
 import random
-import ./helpers { checked_tick, scene, ticks_to_finish }
-
-// A room of 3 by 3, with a dead end that runs east along row 1.
-fn shaft(depth: Int, options: Options = Options {}) -> Crowd {
-  side = "...{"#".repeat(depth)}"
-  scene([side, ".".repeat(depth + 3), side].join("\n"), options)
-}
+import ./helpers { checked_tick, room_with_dead_end, scene, ticks_to_finish }
 
 test "a worker who came first still backs out, to let another leave a dead end" {
   depth = each(3, 50)
-  var crowd = shaft(depth)
+  var crowd = room_with_dead_end(3, depth)
   face = Point(depth + 2, 1)
   (entering, leaving) = (crowd.add(Point(depth + 1, 1)), crowd.add(face))
   crowd.send(entering, face)
@@ -21,14 +15,14 @@ test "a worker who came first still backs out, to let another leave a dead end" 
 
 test "idle workers come out of a dead end, and the caller isn't told of their errands" {
   (depth, idlers) = (each(4, 40), each(1, 3))
-  var crowd = shaft(depth)
+  var crowd = room_with_dead_end(3, depth)
   for index in 0..idlers { _ = crowd.add(Point(depth + 2 - index, 1)) }
   crowd.send(crowd.add(Point(0, 0)), Point(depth + 2, 1))
   expect ticks_to_finish(edit crowd, (idlers + 1) * (2 * depth + 16)) is not none
 }
 
 test "an order takes the place of an errand, even one to the same cell" {
-  var crowd = shaft(6)
+  var crowd = room_with_dead_end(3, 6)
   idler = crowd.add(Point(8, 1))
   crowd.send(crowd.add(Point(0, 0)), Point(8, 1))
   for _ in 0..3 { _ = checked_tick(edit crowd) }
@@ -71,7 +65,7 @@ test "a worker whose own goal is walled off still comes out of a dead end" {
 }
 
 test "an idle worker is fetched from a dead end that takes several searches to follow" {
-  var crowd = shaft(600, Options { searches_per_tick: 16 })
+  var crowd = room_with_dead_end(3, 600, Options { searches_per_tick: 16 })
   _ = crowd.add(Point(602, 1))
   crowd.send(crowd.add(Point(601, 1)), Point(602, 1))
   expect ticks_to_finish(edit crowd, 1300) is not none
@@ -129,7 +123,7 @@ test "idle workers that have come out of a dead end aren't pushed back in for ev
 
 test "a worker gets past idle ones in a dead end that has an alcove, wherever that is" {
   (depth, alcove, idlers) = (each(8, 12, 16, 20, 24), each(4..8), each(1..=3))
-  var crowd = shaft(depth)
+  var crowd = room_with_dead_end(3, depth)
   at = Point(alcove, each(0, 2))
   crowd.remove_wall(at)
   _ = crowd.add(at)
@@ -141,11 +135,7 @@ test "a worker gets past idle ones in a dead end that has an alcove, wherever th
 // Miners go to and fro between a room and the end of a shaft. Returns the most ticks that pass with
 // nobody arriving.
 fn longest_lull(depth: Int, miners: Int, pile: Point) -> Int {
-  var crowd = Crowd(7 + depth, 7), lull = 0, longest = 0
-  for x in 7..crowd.width {
-    for y in [0, 1, 2, 4, 5, 6] { crowd.add_wall(Point(x, y)) }
-  }
-
+  var crowd = room_with_dead_end(7, depth), lull = 0, longest = 0
   face = Point(crowd.width - 1, 3)
   for index in 0..miners { crowd.send(crowd.add(Point(index / 7, index % 7)), face) }
   for _ in 0..1000 {
@@ -176,7 +166,7 @@ test "a worker who keeps being sent to where it stands still comes out for anoth
   set_time_limit(120s)
   var rng = random.new(seed)
   depth = 20 + rng.below(50)
-  var crowd = shaft(depth)
+  var crowd = room_with_dead_end(3, depth)
   face = Point(depth + 2, 1)
   (keeper, walker) = (crowd.add(face), crowd.add(Point(depth + 1, 1)))
   for x in rng.sample(List.filled_by(10, k => depth - k), 1 + rng.below(2)) {

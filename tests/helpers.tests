@@ -24,6 +24,18 @@ pub fn scene(drawing: Str, options: Options = Options {}) -> Crowd {
   crowd
 }
 
+// Builds a square room, with a dead end that runs east along its middle row.
+pub fn room_with_dead_end(side: Int, depth: Int, options: Options = Options {}) -> Crowd {
+  var crowd = Crowd(side + depth, side, options)
+  for x in side..crowd.width {
+    for y in 0..side {
+      if y != side / 2 { crowd.add_wall(Point(x, y)) }
+    }
+  }
+
+  crowd
+}
+
 pub fn positions(crowd: Crowd) -> List<Point> {
   crowd.workers().map(worker => crowd.position(worker))
 }

@@ -1,22 +1,14 @@
 // Workers who are given one trip after another, in and out of a dead end.
 import crowds { Crowd, Point, Worker }
 import random
-import ./helpers { checked_tick }
+import ./helpers { checked_tick, room_with_dead_end }
 
 // A worker goes round its stops for ever.
 data Beat { stops: List<Point>, trips: Int = 0, sent_at: Int = 0 }
 
 type Mine { crowd: Crowd, beats: List<Beat> = [], now: Int = 0, longest_trip: Int = 0 }
 
-// A room of 5 by 5, with a dead end that runs east along row 2.
-fn Mine.new(depth: Int) -> Mine {
-  var crowd = Crowd(5 + depth, 5)
-  for x in 5..crowd.width {
-    for y in [0, 1, 3, 4] { crowd.add_wall(Point(x, y)) }
-  }
-
-  Mine { crowd }
-}
+fn Mine.new(depth: Int) -> Mine { Mine { crowd: room_with_dead_end(5, depth) } }
 
 fn Mine.face(self) -> Point { Point(@crowd.width - 1, 2) }
 

@@ -1,6 +1,6 @@
 import crowds { Crowd, Event, Options, Point, Worker }
 import random
-import ./helpers { checked_tick, scene }
+import ./helpers { checked_tick, room_with_dead_end, scene }
 import ./stuck_helpers { Referee }
 
 const first = Worker { id: 0 }
@@ -203,18 +203,8 @@ test "so they do when a door saves tens of thousands of steps" {
   expect_reports_by_measured_distances(each(8210, 20_000), each(0..6))
 }
 
-// A room of 5 by 5, with a dead end that runs east along row 2.
-fn dead_end(width: crowds.Side, options: Options) -> Crowd {
-  var crowd = Crowd(width, 5, options)
-  for x in 5..width {
-    for y in [0, 1, 3, 4] { crowd.add_wall(Point(x, y)) }
-  }
-
-  crowd
-}
-
 test "a worker that's sent on as it walks out of a dead end for another isn't stuck" {
-  var crowd = dead_end(165, Options {})
+  var crowd = room_with_dead_end(5, 160)
   crew = [150, 152, 138].map(x => crowd.add(Point(x, 2)))
   crowd.send(crew[1], Point(135, 2))
   crowd.send(crew[2], Point(146, 2))
@@ -227,7 +217,7 @@ test "a worker that's sent on as it walks out of a dead end for another isn't st
 }
 
 test "three workers who keep wanting the end of a dead end are reported just when it's due" {
-  var game = Referee(dead_end(11, Options { stuck_after: 1 }))
+  var game = Referee(room_with_dead_end(5, 6, Options { stuck_after: 1 }))
   (face, homes) = (Point(10, 2), [Point(8, 2), Point(8, 2), Point(0, 0)])
   game.send(game.crowd.add(face), homes[0])
   for at in [Point(9, 2), Point(0, 0)] { game.send(game.crowd.add(at), face) }
@@ -244,7 +234,7 @@ test "so are any workers, whenever they're sent and whoever shares their goals" 
   set_time_limit(120s)
   var rng = random.new(seed)
   depth = 1 + rng.below(if rng.chance(0.5) { 10 } else { 80 })
-  var game = Referee(dead_end(5 + depth, Options { stuck_after: 1 + rng.below(3) }))
+  var game = Referee(room_with_dead_end(5, depth, Options { stuck_after: 1 + rng.below(3) }))
   floor = List.filled_by(5 + depth, x => Point(x, 2)) + [Point(0, 0)]
   goals = rng.sample(floor, 2) + [Point(4 + depth, 2)]
   crew = rng.sample(floor, 2 + rng.below(4)).map(at => game.crowd.add(at))
