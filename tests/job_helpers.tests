@@ -53,6 +53,8 @@ pub data Shift {
   crowd: Crowd,
   now: Int = 0,
   log: Map<Event, List<Int>> = Map(),
+  // The ticks in which each worker arrived or finished.
+  end_ticks: Map<Worker, List<Int>> = Map(),
   rounds: Map<Worker, List<Order>> = Map(),
 }
 
@@ -88,10 +90,7 @@ pub fn Shift.hire_for_good(edit self, at: Point, take round: List<Order>) -> Wor
 
 pub fn Shift.ticks_of(self, event: Event) -> List<Int> { @log.get(event) else [] }
 
-// Returns the ticks in which a worker arrived or finished.
-pub fn Shift.ends(self, worker: Worker) -> List<Int> {
-  (@ticks_of(:arrived(worker)) + @ticks_of(:finished(worker))).sorted()
-}
+pub fn Shift.ends(self, worker: Worker) -> [Int] { @end_ticks.get(worker) else [] }
 
 // The most ticks that a worker has gone without arriving or finishing.
 pub fn Shift.longest_gap(self, worker: Worker) -> Int {
@@ -104,11 +103,15 @@ pub fn Shift.play_to(edit self, last: Int) {
     @now += 1
     for event in checked_job_tick(edit @crowd) {
       @log.get_or_insert(event, []).push(@now)
-      if event is :arrived(worker) | :finished(worker) and @rounds.get(worker) is some(round) {
-        @give(worker, round[@ends(worker).size % round.size])
-      }
+      if event is :arrived(worker) | :finished(worker) { @end_order(worker) }
     }
   }
+}
+
+fn Shift.end_order(edit self, worker: Worker) {
+  @end_ticks.get_or_insert(worker, []).push(@now)
+  round = @rounds.get(worker) else return
+  @give(worker, round[@ends(worker).size % round.size])
 }
 
 // Plays until an event has happened, and returns whether that's by a tick.

@@ -1,53 +1,38 @@
 // Workers who are given one trip after another, in and out of a dead end.
-import crowds { Crowd, Point, Worker }
+import crowds { Point, Worker }
 import random
-import ./helpers { checked_tick, room_with_dead_end }
+import ./helpers { room_with_dead_end }
+import ./job_helpers { Order, Shift }
 
-// A worker goes round its stops for ever.
-data Beat { stops: List<Point>, trips: Int = 0, sent_at: Int = 0 }
+fn empty_mine(depth: Int) -> Shift { Shift { crowd: room_with_dead_end(5, depth) } }
 
-type Mine { crowd: Crowd, beats: List<Beat> = [], now: Int = 0, longest_trip: Int = 0 }
+fn Shift.face(self) -> Point { Point(@crowd.width - 1, 2) }
 
-fn Mine.new(depth: Int) -> Mine { Mine { crowd: room_with_dead_end(5, depth) } }
-
-fn Mine.face(self) -> Point { Point(@crowd.width - 1, 2) }
-
-fn Mine.hire(edit self, at: Point, take stops: List<Point>) -> Worker {
-  worker = @crowd.add(at)
-  @crowd.send(worker, stops[0])
-  @beats.push(Beat { stops, sent_at: @now })
-  worker
+fn Shift.hire_walker(edit self, at: Point, stops: List<Point>) -> Worker {
+  @hire_for_good(at, stops.map(stop => Order.walk(stop)))
 }
 
-fn Mine.hire_hauler(edit self) -> Worker { @hire(Point(0, 0), [@face(), Point(0, 0)]) }
+fn Shift.hire_hauler(edit self) -> Worker { @hire_walker(Point(0, 0), [@face(), Point(0, 0)]) }
 
-fn Mine.trips(self, worker: Worker) -> Int { @beats[worker.id].trips }
+fn Shift.trips(self, worker: Worker) -> Int { @ends(worker).size }
 
-fn Mine.tick(edit self) {
-  @now += 1
-  for beat in @beats { @longest_trip = max(@longest_trip, @now - beat.sent_at) }
-  for event in checked_tick(edit @crowd) {
-    :arrived(worker) = event else continue
-    edit beat = @beats[worker.id]
-    beat.trips += 1
-    beat.sent_at = @now
-    @crowd.send(worker, beat.stops[beat.trips % beat.stops.size])
-  }
+fn Shift.longest_trip(self) -> Int {
+  @crowd.workers().map(worker => @longest_gap(worker)).max() else 0
 }
 
 // Plays until a worker finishes the trip that it's on, and returns whether that's by a tick.
-fn Mine.arrives_by(edit self, worker: Worker, limit: Int) -> Bool {
+fn Shift.arrives_by(edit self, worker: Worker, limit: Int) -> Bool {
   before = @trips(worker)
-  while @trips(worker) == before and @now < limit { @tick() }
+  while @trips(worker) == before and @now < limit { @play_to(@now + 1) }
   @trips(worker) > before
 }
 
 const miner = Worker { id: 0 }
 
 // One miner works the last five cells.
-fn busy_mine(depth: Int) -> Mine {
-  var mine = Mine(depth)
-  _ = mine.hire(mine.face(), [Point(depth, 2), mine.face()])
+fn busy_mine(depth: Int) -> Shift {
+  var mine = empty_mine(depth)
+  _ = mine.hire_walker(mine.face(), [Point(depth, 2), mine.face()])
   mine
 }
 
@@ -61,9 +46,9 @@ test "a busy miner lets a hauler to the face, and then carries on" {
 
 test "so do two miners, in a deep dead end or one that they nearly fill" {
   (depth, near_end, limit) = each((30, Point(30, 2), 400), (3, Point(6, 2), 200))
-  var mine = Mine(depth)
-  _ = mine.hire(mine.face(), [near_end, mine.face()])
-  mate = mine.hire(Point(depth + 3, 2), [mine.face(), near_end])
+  var mine = empty_mine(depth)
+  _ = mine.hire_walker(mine.face(), [near_end, mine.face()])
+  mate = mine.hire_walker(Point(depth + 3, 2), [mine.face(), near_end])
   hauler = mine.hire_hauler()
   expect mine.arrives_by(hauler, limit)
   mine.crowd.stop(hauler)
@@ -73,14 +58,14 @@ test "so do two miners, in a deep dead end or one that they nearly fill" {
 test "a miner and a hauler who both keep going don't shut each other out" {
   var mine = busy_mine(6)
   _ = mine.hire_hauler()
-  for _ in 0..3000 { mine.tick() }
-  expect mine.longest_trip <= 300
+  mine.play_to(3000)
+  expect mine.longest_trip() <= 300
 }
 
 test "a miner who's alone is never turned out" {
   var mine = busy_mine(6)
   for tick in 1..=3000 {
-    mine.tick()
+    mine.play_to(tick)
     expect mine.crowd.position(miner).x >= 6 and mine.trips(miner) == tick / 4
   }
 }
@@ -99,14 +84,14 @@ fn Shape.extra_cells(self, x: Int, face: Point) -> List<Point> {
 }
 
 // Up to four miners work in one of several ways, and up to three haulers come and go.
-fn random_mine(shape: Shape, depth: Int, edit rng: random.Rng) -> Mine {
-  var mine = Mine(depth)
+fn random_mine(shape: Shape, depth: Int, edit rng: random.Rng) -> Shift {
+  var mine = empty_mine(depth)
   face = mine.face()
   inside =
     List.filled_by(depth, x => Point(5 + x, 2)) + shape.extra_cells(6 + rng.below(depth - 1), face)
   for at in inside { mine.crowd.remove_wall(at) }
   for at in rng.sample(inside, 1 + rng.below(min(depth, 4))) {
-    _ = mine.hire(at, match rng.below(4) {
+    _ = mine.hire_walker(at, match rng.below(4) {
       0 => [at]
       1 => [Point(max(face.x - 4, 5), 2), face]
       2 => [face, Point(4, 2)]
@@ -116,7 +101,7 @@ fn random_mine(shape: Shape, depth: Int, edit rng: random.Rng) -> Mine {
 
   for y in 0..=rng.below(3) {
     goal = if rng.chance(0.5) { face } else { inside[rng.below(inside.size)] }
-    _ = mine.hire(Point(0, y), [goal, Point(0, y)])
+    _ = mine.hire_walker(Point(0, y), [goal, Point(0, y)])
   }
 
   mine
@@ -131,11 +116,12 @@ test "nobody is kept out of a dead end for good" (shape: Shape, depth: Depth, se
   var mine = random_mine(shape, depth, edit rng)
 
   // A trip may have to wait while each worker in turn goes in, comes out and goes in again.
-  limit = (mine.beats.size + 2) * (4 * depth + 62)
-  while mine.beats.any(beat => beat.trips < 3) {
-    mine.tick()
-    expect mine.longest_trip <= limit
+  limit = (mine.crowd.workers().size + 2) * (4 * depth + 62)
+  for worker in copy mine.crowd.workers() {
+    while mine.trips(worker) < 3 { expect mine.arrives_by(worker, mine.now + limit) }
   }
+
+  expect mine.longest_trip() <= limit
 }
 
 test "a hauler gets to the face however deep it is, and on a small allowance" {
@@ -157,10 +143,10 @@ test "a miner comes out even if its goal changes on every tick" {
 }
 
 // Plays until the miner has been brought ten cells out from where it works.
-fn Mine.turn_miner_out(edit self) {
+fn Shift.turn_miner_out(edit self) {
   while @crowd.position(miner).x > @face().x - 14 {
     expect @now < 500
-    @tick()
+    @play_to(@now + 1)
   }
 }
 
@@ -182,7 +168,7 @@ test "a miner turns back once the hauler is no longer coming" {
     }
   }
 
-  for _ in 0..9 { mine.tick() }
+  mine.play_to(mine.now + 9)
   expect mine.crowd.route(miner)[20].x > turned_at.x
 }
 
@@ -195,7 +181,7 @@ test "a hauler who can't get in doesn't stop the work for good" {
   }
 
   if has_niche { mine.crowd.remove_wall(Point(1, 1)) }
-  hauler = mine.hire(Point(3, 2), [mine.face()])
+  hauler = mine.hire_walker(Point(3, 2), [mine.face()])
   for x in 0..3 { _ = mine.crowd.add(Point(x, 2)) }
   expect not mine.arrives_by(hauler, 1000)
   expect mine.trips(miner) >= if has_niche { 40 } else { 100 }
@@ -204,7 +190,7 @@ test "a hauler who can't get in doesn't stop the work for good" {
 test "a miner in another branch isn't turned out" {
   var mine = busy_mine(20)
   for y in [0, 1] { mine.crowd.remove_wall(Point(8, y)) }
-  neighbor = mine.hire(Point(8, 0), [Point(8, 1), Point(8, 0)])
+  neighbor = mine.hire_walker(Point(8, 0), [Point(8, 1), Point(8, 0)])
   hauler = mine.hire_hauler()
   while not mine.arrives_by(hauler, mine.now + 1) {
     expect mine.now < 200 and mine.crowd.position(neighbor).y < 2
@@ -212,9 +198,9 @@ test "a miner in another branch isn't turned out" {
 }
 
 test "a worker who's sent to a dead end that's being cleared walks up to it, and waits outside" {
-  var mine = Mine(100)
+  var mine = empty_mine(100)
   for x in 5..40 { mine.crowd.remove_wall(Point(x, 1)) }
-  _ = mine.hire(mine.face(), [Point(100, 2), mine.face()])
+  _ = mine.hire_walker(mine.face(), [Point(100, 2), mine.face()])
   hauler = mine.hire_hauler()
   mine.turn_miner_out()
   latecomer = mine.hire_hauler()
