@@ -4,7 +4,7 @@ import random
 import ./asking_helpers { Askings, exits }
 import ./helpers { checked_tick, positions, scene, ticks_to_finish }
 import ./job_helpers { Shift, on }
-import ./traffic { Layout, Traffic }
+import ./traffic_helpers { Layout, Traffic }
 
 type Length = Int where 5 <= it <= 40
 

@@ -1,6 +1,6 @@
 import crowds { Crowd, Point }
 import ./helpers { checked_tick, positions, scene, ticks_to_finish }
-import ./traffic { Layout, Traffic }
+import ./traffic_helpers { Layout, Traffic }
 
 test "two crowds change rooms without meeting in the corridor" {
   layout = Layout { length: each(5..=40), is_upright: each(false, true) }

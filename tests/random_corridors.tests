@@ -1,6 +1,6 @@
 import crowds { Point }
 import random
-import ./traffic { Layout, Traffic, Trip }
+import ./traffic_helpers { Layout, Traffic, Trip }
 
 // This runs from the shortest corridor that has turns to one that no route can see through.
 type Length = Int where 5 <= it <= 40

@@ -1,6 +1,6 @@
 import crowds { Point }
 import random
-import ./colony { Colony, Game, ring }
+import ./colony_helpers { Colony, Game, ring }
 import ./helpers { checked_tick, scene }
 
 // A trip is a start's x and y, and then a goal's. It's also tried with x and y exchanged.
