@@ -20,16 +20,14 @@
 17. Those who want the same place get it in turn.
 
 ## Other rules
-- A worker takes one step north, south, east or west in a tick, or waits, and every step costs the same.
-- The allowance is counted in work and not time, so the same calls always give the same moves.
-- Any worker without a goal can be moved, unless it's working.
-- An idle worker that has stepped aside doesn't go back.
+- Every step costs the same.
+- Any worker without a goal can be moved, unless it's working, and it doesn't go back.
 - A worker walks around others if that costs at most 2 ticks, and otherwise tries to move them.
 - A worker's wait is counted from the first time it's held up on its trip, which includes going 8 ticks without headway. It loses its place after 12 tries that end in giving way, or fail with no earlier waiter in the way, so one that can never arrive doesn't block the rest.
 - A worker that's cornered in a dead end goes before a longer waiter, unless its trip is on hold, as below. If it's idle, it walks out by itself, and no event is sent. It goes to the mouth, or if that hasn't helped, up to three junctions farther. One with no known way to its goal does the same. The walk is finished even if it's no longer needed, unless the worker's goal is changed.
 - A worker that has given way in the dead end that its goal is in, and is blocked there again, has it cleared. Until it arrives, every later trip to that dead end is on hold: workers in the way walk out to where there's room to pass, and others stop within 8 steps of it. They keep their goals, and their stuck counts run on. A new goal in the dead end doesn't end a hold, and one elsewhere does. Of those who have been kept out or held, the earliest trip goes first.
 - A clearing also ends when its worker is stopped, removed, sent elsewhere or found to have no way. It's given up after 4 ticks for each cell of the dead end plus 124, and then that worker can't have another for as long again.
-- Where a corridor of 5 cells or more opens onto a room, workers wait outside while it flows the other way, and those waiting at one end go through together. This includes dead ends. Those who are waiting step aside for anyone.
+- A dead end has turns as any corridor of 5 cells or more does, if it opens onto a room. Those who are waiting for a turn step aside for anyone.
 - While the other end is waiting, a turn to enter lasts 31 ticks at most, from when its first worker steps in. It ends sooner if all its workers are through. Nobody waits at a corridor that no one else wants.
 - A worker only goes into such a corridor if that's a shortest way to its goal from there. So it may take a neighboring corridor, but never one that leads away, however long the wait. With 1 or 2 searches a tick, too few to move anyone, an idle worker in the corridor stops it.
 - A passage of 4 cells or fewer is a doorway. Doorways and junctions have no turns, and a worker may try a way round through one and come back.
